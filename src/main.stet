@@ -4,6 +4,8 @@
 import cli
 import io
 import ./archive
+import ./decoding
+import ./rows
 
 type HeadSize = Size where it >= 1, "must be at least 1"
 
@@ -24,7 +26,12 @@ fn run(options: Options) {
       continue
     }
 
-    Console.print("{entry.path}: read {head.bytes.size} bytes")
+    text = decoding.decode(head.bytes, head.is_cut) else {
+      Console.print("{entry.path}: not text")
+      continue
+    }
+
+    Console.print("{entry.path}: read {rows.split(text, :comma).size} rows")
   }
 }
 

@@ -1,0 +1,87 @@
+// Splits text into rows of cells. The csv library isn't used, because a preamble is free text: a
+// stray quote there must cost nothing, and comments and blank lines are clues to the header.
+
+pub table Delimiter | byte: Ascii {
+  tab               | '\t'
+  semicolon         | ';'
+  bar               | '|'
+  comma             | ','
+  spaces            | ' '
+}
+
+// A row with something in it. Its cells have no quotes or spaces around them.
+// - `line` is the number of its first line, `start` is that line's offset, and `text` is all of it.
+// - `is_comment` says that it began with a #, which isn't in its first cell.
+pub data Row {
+  cells: List<Str>,
+  text: Str,
+  line: Int,
+  start: Int,
+  is_comment: Bool,
+  follows_gap: Bool,
+}
+
+// The number of cells, without the empty ones that a spreadsheet pads a row with.
+pub fn Row.width(self) -> Int {
+  if @cells.find_last_where(cell => not cell.is_empty()) is some(last) { last + 1 } else { 0 }
+}
+
+// A row may leave off its last cells, which are then empty.
+pub fn Row.cell(self, column: Int) -> Str { @cells.get(column) else "" }
+
+pub fn Row.filled_count(self) -> Int { @cells.count(cell => not cell.is_empty()) }
+
+// Cells are borrowed from the text, so a quote inside one is still doubled.
+pub fn unescape(cell: Str) -> Text { cell.replace(`""`, `"`) }
+
+pub fn split(text: Str, delimiter: Delimiter) -> List<Row> {
+  var rows = List<Row>(), at = 0, line = 1, follows_gap = false
+  while at < text.size {
+    start = at
+    is_comment = text[at] == '#' and (delimiter == :spaces or text.get(at + 1) != delimiter.byte)
+    if is_comment { at = text.skip(at, "#") }
+
+    var cells = List<Str>()
+    loop {
+      (cell, end) = next_cell(text, at, delimiter)
+      cells.push(cell)
+      at = end + 1
+      if end == text.size or text[end] == '\n' { break }
+    }
+
+    row = Row { cells, text: text[start..at - 1], line, start, is_comment, follows_gap }
+    line += 1 + row.text.count("\n")
+    follows_gap = row.width() == 0
+    if not follows_gap { rows.push(row) }
+  }
+
+  rows
+}
+
+// Returns the cell that begins at `from`, and the offset of the delimiter or line end after it.
+fn next_cell(text: Str, from: Int, delimiter: Delimiter) -> (Str, Int) {
+  start = text.skip(from, " ")
+
+  // A quote only opens a cell if a later one closes it at a cell's end. Otherwise it's plain text.
+  if text.get(start) == '"' and closing_quote(text, start + 1) is some(close) {
+    end = if delimiter == :spaces { close + 1 } else { text.skip(close + 1, " ") }
+    if is_cell_end(text, end, delimiter) { return (text[start + 1..close].trim(), end) }
+  }
+
+  var end = start
+  while not is_cell_end(text, end, delimiter) { end += 1 }
+  (text[start..end].trim(), end)
+}
+
+fn is_cell_end(text: Str, at: Int, delimiter: Delimiter) -> Bool {
+  at == text.size or text[at] == '\n' or text[at] == delimiter.byte
+}
+
+fn closing_quote(text: Str, from: Int) -> Int? {
+  var at = from
+  loop {
+    at += try text[at..].find('"')
+    if text.get(at + 1) != '"' { return at }
+    at += 2
+  }
+}
