@@ -1,0 +1,97 @@
+// What a heading says, apart from how it was typed.
+import unicode
+import ./units { Quantity, Unit }
+
+// Returns the heading's words in lower case, so "Yield (kg/ha)" and "yield_kg_ha" are one column.
+// Signs that may carry meaning, such as % or <, are kept as words.
+pub fn key_of(heading: Str) -> Text {
+  var spaced = ""
+  for char in unicode.name_key(unicode.nfkc(heading.replace("º", "°"))).chars {
+    if is_separator(char) {
+      spaced.push(' ')
+    } else if char is '%' | '#' | '<' | '>' | '+' {
+      spaced.add(" {char} ")
+    } else {
+      spaced.push_char(char)
+    }
+  }
+
+  spaced.words().list().join(" ")
+}
+
+fn is_separator(char: Char) -> Bool {
+  char.is_space()
+    or char is '_' | '-' | '−' | '.' | ',' | ':' | ';' | '/' | '°' | '^' | '"' | '\''
+    or char is '(' | ')' | '[' | ']'
+}
+
+// Returns a different key for each of a header's columns. A repeated heading is numbered, and one
+// that's blank is called "(unnamed)". key_of leaves no brackets, so these can't clash with another.
+pub fn keys_of(headings: [Str]) -> List<Text> {
+  var seen = Map<Text, Int>(), keys = List<Text>()
+  for heading in headings {
+    plain = key_of(heading)
+    key = if plain.is_empty() { "(unnamed)" } else { plain }
+    seen.increment(key)
+    keys.push(if seen[key] == 1 { key } else { "{key} ({seen[key]})" })
+  }
+
+  keys
+}
+
+// A key without the unit at its end, and that unit.
+pub data Name { stem: Text, unit: Unit? }
+
+pub fn name_of(key: Str) -> Name {
+  words = key.words().list()
+  for start in max(words.size - 3, 1)..words.size {
+    if units.named(words[start..].join(" ")) is some(unit) {
+      name = Name { stem: words[..start].join(" "), unit }
+
+      // "organic c" is carbon.
+      is_bare_letter = words[start] is "c" | "f"
+      if not is_bare_letter or suggested_quantity(name.stem) == :temperature { return name }
+    }
+  }
+
+  Name { stem: key, unit: none }
+}
+
+pub fn suggested_quantity(key: Str) -> Quantity? {
+  key.words().filter_map(word => units.quantity_suggested_by(word)).first()
+}
+
+// Whether a column says which observation a row is, and not what was measured. Tables on any
+// subject have these, and their numbers have no unit.
+pub fn is_bookkeeping(key: Str) -> Bool {
+  words = key.words().filter(word => not word.starts_with("("))
+  words.all(word => bookkeeping_words.has(word))
+    or (words.last() is some("id" | "code" | "date" | "year"))
+}
+
+const bookkeeping_words: [Str] = [
+  "station", "site", "location", "field", "trial", "plot", "block", "rep", "replicate", "row",
+  "col", "column", "entry", "sample", "record", "name", "no", "number", "#", "date", "time",
+  "timestamp", "year", "month", "day", "doy", "season", "crop", "variety", "cultivar", "treatment",
+  "notes", "note", "comment", "comments", "remarks", "observer", "flag",
+]
+
+expect key_of(each("Yield (kg/ha)", "yield_kg_ha", " YIELD [kg/ha] ")) == "yield kg ha"
+expect key_of(each("Moisture%", "moisture (%)")) == "moisture %"
+expect key_of(each("Temp °C", "Temp (ºC)", "temp ℃")) == "temp c"
+
+expect keys_of(["", "Flag", "flag", "flag (2)", ""])
+  == ["(unnamed)", "flag", "flag (2)", "flag 2", "(unnamed) (2)"]
+
+test "no two columns of a header have the same key" (headings: List<Text>) {
+  keys = keys_of((headings + headings).map(heading => heading[..]))
+  expect Set.of(keys).size == 2 * headings.size
+}
+
+expect name_of(key_of(each("Grain yield (kg ha⁻¹)", "grain_yield_kg_per_ha")))
+  == Name { stem: "grain yield", unit: :kg_ha }
+
+expect name_of("air temp f") == Name { stem: "air temp", unit: :fahrenheit }
+expect name_of(each("organic c", "m", "yield")).unit is none
+expect is_bookkeeping(each("plot no", "sowing date", "bag id", "(unnamed)", "flag (2)"))
+expect not is_bookkeeping(each("plot yield", "ph"))
