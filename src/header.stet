@@ -1,0 +1,220 @@
+// Finds the header beneath a preamble.
+//
+// For each delimiter, the rows are divided into blocks. A block begins at a row that looks like a
+// header, and lasts until a better header for the rows below takes over. The table is the largest
+// block whose rows line up with its header.
+import ./cells
+import ./headings
+import ./rows { Delimiter, Row }
+import ./units
+
+// A header and the rows under it. `misfits` counts the rows that don't line up with the header, and
+// `has_values` says which columns have held a number or a date.
+pub data Block {
+  delimiter: Delimiter,
+  header: Row,
+  unit_row: Row? = none,
+  rows: List<Row> = [],
+  misfits: Int = 0,
+  has_values: List<Bool>,
+  is_last: Bool = false,
+}
+
+pub fn Block.headings(self) -> [Str] { @header.cells[..@header.width()] }
+
+// How many rows are consulted about whether the row above them is a header.
+const lookahead = 12
+
+// Returns every block, for every delimiter.
+pub fn find_blocks(text: Str) -> List<Block> {
+  Delimiter.all
+    .filter(delimiter => text.has(delimiter.byte))
+    .flat_map(delimiter => blocks_of(rows.split(text, delimiter), delimiter))
+}
+
+// Returns the block that is the file's table. A tie goes to the first.
+pub fn choose(blocks: [Block], is_cut: Bool) -> read Block? {
+  at = try blocks.find_min_by(block => {
+    (not block.is_table(is_cut), block.may_be_settings(), -block.weight())
+  })
+
+  if blocks[at].is_table(is_cut) { blocks[at] } else { none }
+}
+
+fn blocks_of(all_rows: [Row], delimiter: Delimiter) -> List<Block> {
+  var blocks = List<Block>()
+  for at, row in all_rows {
+    below = all_rows[at + 1..].first_items(lookahead)
+    if could_be_header(row, below) and (blocks.last()?.gives_way_to(row, below) else true) {
+      blocks.push(Block { delimiter, header: row, has_values: List.filled(row.width(), false) })
+    } else if edit blocks.last() is some(block) {
+      block.add(row)
+    }
+  }
+
+  if edit blocks.last() is some(block) { block.is_last = true }
+  blocks
+}
+
+fn could_be_header(row: Row, below: [Row]) -> Bool {
+  if row.cells.size < 2 or row.cell(0).ends_with(":") or row.text[0] is '{' | '<' { return false }
+  has_names = if has_value(row) {
+    is_headed_by_years(row)
+  } else {
+    row.cells.count(cell => cells.kind_of(cell) == :word) >= 2
+  }
+
+  has_names and not recurs_in(row, below)
+}
+
+fn is_value(cell: Str) -> Bool { cells.kind_of(cell).is_value() }
+fn has_value(row: Row) -> Bool { row.cells.any(cell => is_value(cell)) }
+
+// As in "variety,2004,2005,2006", which is the one kind of header that has numbers in it.
+fn is_headed_by_years(row: Row) -> Bool {
+  if row.width() < 4 or is_value(row.cell(0)) { return false }
+  first = row.cells.first_where(cell => is_value(cell))?.to_int() else return false
+  if not (1900 < first < 2100) { return false }
+  values = row.cells.filter(cell => is_value(cell))
+  values.size >= 3 and every i in 0..values.size { values[i].to_int() == first + i }
+}
+
+// A word that turns up again in its own column is data, unless the whole header was repeated.
+fn recurs_in(row: Row, others: [Row]) -> Bool {
+  others.any(other => {
+    shares_a_word(row, other) and other.cells != row.cells and not is_unit_row(other)
+  })
+}
+
+fn shares_a_word(row: Row, other: Row) -> Bool {
+  for column, cell in row.cells {
+    if cell == other.cell(column) and cells.kind_of(cell) == :word { return true }
+  }
+
+  false
+}
+
+fn is_unit_row(row: Row) -> Bool {
+  if has_value(row) { return false }
+  unit_count = row.cells.count(cell => {
+    cell.get(0) is some('(' | '[') or units.named(headings.key_of(cell)) is not none
+  })
+
+  unit_count > 0 and 2 * unit_count >= row.cells.count(cell => cells.kind_of(cell) == :word)
+}
+
+// Whether `row`, which could be a header, is a better one than this block's for the rows below it.
+fn Block.gives_way_to(self, row: Row, below: [Row]) -> Bool {
+  width = @header.width()
+  if row.cells == @header.cells
+      or (@rows.is_empty() and is_unit_row(row) and row.width() <= width) {
+    return false
+  }
+
+  if @rows.is_empty() and @header.is_comment { return true }
+  if row.is_comment and not row.follows_gap and not @header.is_comment and row.width() <= width {
+    return false
+  }
+
+  if row.width() > width {
+    // It may only be a row with a delimiter in its text, after which the table carries on.
+    size = @header.cells.size
+    return row.cells.size == size or below.first()?.cells.size != size or @may_be_settings()
+  }
+
+  value_columns = List.filled_by(width, i => i).filter(column => mostly_values(below, column))
+  if not value_columns.all(column => is_named(row, column)) { return false }
+  if recurs_in(row, @rows.last_items(lookahead)) { return false }
+  if row.width() == width and familiar_count(@header) >= 2 and familiar_count(row) == 0 {
+    return false
+  }
+
+  is_all_words = not @rows.is_empty() and not @has_values.has(true)
+  value_columns.any(column => not @has_values[column])
+    or (row.follows_gap and not (is_all_words and row.width() == width))
+    or (@rows.is_empty() and 2 * row.width() <= width and row.cells.size < width)
+}
+
+fn mostly_values(some_rows: [Row], column: Int) -> Bool {
+  kinds = some_rows.map(row => cells.kind_of(row.cell(column)))
+  kinds.count(kind => kind.is_value()) > kinds.count(kind => kind == :word)
+}
+
+// The first column may go without a name, as row numbers often do.
+fn is_named(row: Row, column: Int) -> Bool {
+  cells.kind_of(row.cell(column)) != :empty or (column == 0 and row.cell(0).is_empty())
+}
+
+fn is_familiar(heading: Str) -> Bool {
+  key = headings.key_of(heading)
+  not key.is_empty()
+    and (headings.is_bookkeeping(key) or headings.suggested_quantity(key) is not none)
+}
+
+fn familiar_count(row: Row) -> Int { row.cells.count(cell => is_familiar(cell)) }
+
+fn Block.add(edit self, row: Row) {
+  from row
+
+  if row.cells == @header.cells or (row.is_comment and not has_value(row)) { return }
+  if @rows.is_empty() and @unit_row is none and is_unit_row(row) {
+    @unit_row = row
+  } else if row.is_comment {
+    // Data that was commented out says nothing for or against the header.
+  } else if @fits(row) {
+    for column, edit seen in @has_values { seen = seen or is_value(row.cell(column)) }
+    @rows.push(row)
+  } else {
+    @misfits += 1
+  }
+}
+
+// A row may leave off its last cells, unless only spaces show which cells it has.
+fn Block.fits(self, row: Row) -> Bool {
+  width = @has_values.size
+  if @delimiter == :spaces {
+    row.width() == width
+  } else {
+    row.width() <= width < 2 * row.cells.size
+  }
+}
+
+// Prose has commas and spaces too, so a block needs more to show for itself the fewer values it
+// has.
+fn Block.is_table(self, is_cut: Bool) -> Bool {
+  if @delimiter == :spaces {
+    return not @header.text.bytes.any(byte => byte is ',' | ';' | '|' | '\t' | ':' | '=')
+      and @rows.size > @misfits
+      and 2 * @value_count() >= @rows.size * @has_values.size
+  }
+
+  if @may_be_settings() and @has_values[1] and 4 * @value_count() < 3 * @rows.size { return false }
+  if 2 * @rows.count(row => has_value(row)) > @rows.size {
+    // Lines at the end of a short table, such as a signature, shouldn't outvote it.
+    return 2 * @rows.size >= @misfits
+  }
+
+  is_terse = @headings().all(heading => heading.words().count() <= 5)
+  is_compact = not @header.text.contains(", ") and not @header.text.contains("; ")
+  if @rows.is_empty() {
+    return is_terse
+      and is_compact
+      and @is_last
+      and not is_cut
+      and @misfits == 0
+      and not @header.is_comment
+  }
+
+  full_rows = @rows.count(row => row.cells.size >= @has_values.size)
+  is_terse and (is_compact or full_rows >= 3) and 4 * full_rows >= 3 * (@rows.size + @misfits)
+}
+
+// A preamble such as "Station,Ames" over "Latitude,42.0" looks like a table of two columns.
+fn Block.may_be_settings(self) -> Bool {
+  @has_values.size == 2 and not @has_values[0] and not is_familiar(@header.cell(1))
+}
+
+fn Block.value_count(self) -> Int { @rows.sum(row => row.cells.count(cell => is_value(cell))) }
+
+// Values count twice, since the wrong delimiter leaves few of them whole.
+fn Block.weight(self) -> Int { @rows.sum(row => row.filled_count()) + @value_count() }

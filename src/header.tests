@@ -1,0 +1,103 @@
+// Returns the headings of a text's table, with bars between them.
+fn header_of(text: Str, is_cut: Bool = false) -> Text? {
+  blocks = find_blocks(text)
+  (try choose(blocks, is_cut)).headings().join("|")
+}
+
+table Preamble | text: Str {
+  nothing      | ""
+  title        | "Winter wheat trial\n"
+  prose        | "Sown late, after rain, by hand, in rows, as agreed, see the diary.\n"
+  labels       | "Station: Ames, Iowa\nYear: 2004\n"
+  settings     | "Station,Ames\nLatitude,42.0\nOperator,Bo\nElevation,280\n"
+  padded       | "Station,Ames,,\nYear,2004,,\n,,,\n"
+  comments     | "# Wheat, barley, oats\n# checked; twice\n"
+  stray_quote  | "\"Quoted title\n"
+  dictionary   | "column,meaning,source\nplot,its number,map\ndry,weighed,scale\n\n"
+}
+
+test "the header is found beneath each preamble, with each delimiter" {
+  delimiter = each(",", ";", "\t", "|", "   ")
+  table = "date,plot,variety,yield\n2004-08-01,1,Apollo,4.5\n2004-08-01,2,Brock,NA\n2004-08-02,3,Apollo,5\n"
+  footer = each("", "End of file\n", "\nChecked by Ann, Bo\n")
+  text = each(Preamble.all).text + table.replace(",", delimiter) + footer
+  expect header_of(text, each(false, true)) == "date|plot|variety|yield"
+}
+
+test "a table of two columns is told from a preamble of two" {
+  expect header_of(
+    each(Preamble.all).text + "date,rain\n2004-08-01,0\n2004-08-02,1.5\n2004-08-03,2\n"
+  ) == "date|rain"
+}
+
+test "a table with no numbers" {
+  expect header_of(
+    each("", "Seed list\n", "Station,Ames\nYear,2004\n", "# a, b, c\n")
+      + "name,origin,habit\nApollo,DE,winter\nBrock,UK,spring\n"
+  ) == "name|origin|habit"
+}
+
+test "a row of words isn't mistaken for the header" {
+  expect header_of("variety,yield\nApollo,failed\nBrock,4.5\nCadenza,5\n") == "variety|yield"
+  expect header_of("a,b,c\nnorth,oats,failed\nnorth,rye,4\nsouth,oats,5\n") == "a|b|c"
+  expect header_of("a,b,c\nnorth,oats,NA\nsouth,rye,4\n") == "a|b|c"
+  expect header_of("a,b,c\nw,x,1\nnorth,oats,hail, wind\nsouth,rye,4\neast,corn,5\n") == "a|b|c"
+}
+
+test "a row of units belongs to the header above it" {
+  blocks = find_blocks("plot,ph,yield\n,ph,(kg/ha)\n1,6.5,4500\n")
+  block = choose(blocks, false) else panic("no table")
+  expect block.header.line == 1 and block.unit_row?.line == 2 and block.rows.size == 1
+}
+
+test "a logger's four lines of header" {
+  text = "TOA5,Ames,CR1000,s1,os,prog,sig,Daily\nTIMESTAMP,RECORD,AirT,RH,Rain\nTS,RN,Deg C,%,mm\n"
+    + ",,Avg,Smp,Tot\n\"2004-08-01 00:00\",1,20.5,60,0\n\"2004-08-02 00:00\",2,21,65,0\n"
+  expect header_of(text) == "TIMESTAMP|RECORD|AirT|RH|Rain"
+}
+
+expect header_of("plot;yield, t;moisture, %\n1;4,5;12,3\n2;4,6;12,1\n")
+  == "plot|yield, t|moisture, %"
+
+expect header_of("# Ames\n# plot,yield\n1,4.5\n") == "plot|yield"
+expect header_of("a,b,c\n# seen by Al, Bo, Cy\n1,2,3\na,b,c\n4,5,6\n") == "a|b|c"
+expect header_of(",Soil,,Grain\nplot,n,p,protein\n1,2,3,4\n") == "plot|n|p|protein"
+expect header_of("Trial,Wheat\nvariety,2004,2005,2006\nApollo,4,5,6\n") == "variety|2004|2005|2006"
+expect header_of(",plot,yield\n1,7,4.5\n") == "|plot|yield"
+expect header_of("plot,yield,notes\n1,4.5\n2,4.6\n") == "plot|yield|notes"
+expect header_of("Ames\nplot,yield\n") == "plot|yield"
+
+test "what isn't a table has no header" {
+  text = each(
+    "",
+    "1,2,3\n4,5,6\n",
+    "north,oats,4\nnorth,rye,5\n",
+    "Dear Ann,\nHere are the files, at last.\nThe rest, I fear, are lost.\nYours, Bo\n",
+    "Station,Ames\nLatitude,42.0\nOperator,Bo\nSoil,loam\n",
+    "\{\"a\":\"x\",\"b\":\"y\"}\n\{\"a\":\"z\",\"b\":\"w\"}\n",
+    "plot,yield\n1,2,3,4\n5,6,7,8\n",
+  )
+  expect header_of(text) is none
+}
+
+// The line may have been the last of a long preamble.
+expect header_of("plot,yield", is_cut: true) is none
+
+table Piece  | text: Str {
+  word       | "a"
+  other_word | "plot"
+  unit       | "mm"
+  number     | "1"
+  comma      | ","
+  space      | " "
+  quote      | "\""
+  comment    | "#"
+  line_end   | "\n"
+}
+
+test "any text gives blocks of two columns or more" (pieces: List<Piece>) {
+  text = pieces.map(piece => piece.text).join("") + "\nx,y\n"
+  blocks = find_blocks(text)
+  _ = choose(blocks, false)
+  expect blocks.all(block => block.headings().size >= 2)
+}
