@@ -21,6 +21,7 @@ pub data Block {
 }
 
 pub fn Block.headings(self) -> [Str] { @header.cells[..@header.width()] }
+pub fn Block.column(self, at: Int) -> List<Str> { @rows.map(row => row.cell(at)) }
 
 // How many rows are consulted about whether the row above them is a header.
 const lookahead = 12
@@ -158,12 +159,12 @@ fn Block.add(edit self, row: Row) {
 
   if row.cells == @header.cells or (row.is_comment and not has_value(row)) { return }
   if @rows.is_empty() and @unit_row is none and is_unit_row(row) {
-    @unit_row = row
+    @unit_row = copy row
   } else if row.is_comment {
     // Data that was commented out says nothing for or against the header.
   } else if @fits(row) {
     for column, edit seen in @has_values { seen = seen or is_value(row.cell(column)) }
-    @rows.push(row)
+    @rows.push(copy row)
   } else {
     @misfits += 1
   }

@@ -4,8 +4,7 @@
 import cli
 import io
 import ./archive
-import ./decoding
-import ./rows
+import ./tables
 
 type HeadSize = Size where it >= 1, "must be at least 1"
 
@@ -14,24 +13,26 @@ type HeadSize = Size where it >= 1, "must be at least 1"
 data Options {
   folder: cli.File,
   bytes: HeadSize = 65_536,  // read at most N bytes of each file
+  stations_by_folder: Bool,  // name stations by their folders, whatever the tables say
 }
 
 Options is cli.Cli { folder as "FOLDER", bytes as "--bytes N" }
 
+fn examine(folder: io.Folder, entry: archive.Entry, options: Options) -> tables.File {
+  head = archive.read_head(folder, entry, options.bytes) catch obstacle {
+    return tables.unassigned(entry.path, :not_read(obstacle))
+  }
+
+  tables.examine(entry.path, head, options.stations_by_folder)
+}
+
 fn run(options: Options) {
   folder = io.Folder.open_to_read(options.folder.path())
   for entry in archive.list(folder) {
-    head = archive.read_head(folder, entry, options.bytes) catch obstacle {
-      Console.print("{entry.path}: {obstacle.message()}")
-      continue
+    match examine(folder, entry, options).contents {
+      :table(table) => Console.print("{entry.path}: {table.keys().join(", ")}")
+      :unassigned(reason) => Console.print("{entry.path}: {reason.message()}")
     }
-
-    text = decoding.decode(head.bytes, head.is_cut) else {
-      Console.print("{entry.path}: not text")
-      continue
-    }
-
-    Console.print("{entry.path}: read {rows.split(text, :comma).size} rows")
   }
 }
 

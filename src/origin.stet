@@ -1,0 +1,97 @@
+// Works out which station a table came from, and when.
+import ./cells
+import ./dates { Period }
+import ./header { Block }
+import ./headings
+import ./rows
+
+const station_labels: [Str] = ["station", "station name", "station id", "station code"]
+const year_labels: [Str] = ["year", "yr", "season", "harvest year", "crop year"]
+const date_labels: [Str] = ["date", "dates", "period", "start date", "sowing date", "harvest date"]
+
+// Returns the stations that a table names, in its preamble or else in a column.
+pub fn named_stations(preamble: Str, block: Block, keys: [Text]) -> List<Text> {
+  for label in station_labels {
+    if labeled(preamble, label) is some([name, ..]) { return [name] }
+  }
+
+  column =
+    station_labels.filter_map(label => keys.find_where(key => key == label)).first() else return []
+  names = block.column(column).filter(cell => cells.kind_of(cell) != :empty)
+  Set.of(names.map(name => rows.unescape(name))).keys()
+}
+
+// Returns the first folder with a letter in its name, which passes over folders for years.
+pub fn folder_station(path: Str) -> Str? {
+  (folders, some(_)) = path.cut_last('/') else return none
+  folders.split('/').first_where(name => name.bytes.any(byte => byte.is_letter() or byte >= 0x80))
+}
+
+pub fn period(path: Str, preamble: Str, block: Block, keys: [Text]) -> Period? {
+  sampled_period(block, keys)
+    else labeled_period(preamble)
+    else path_period(path)
+    else title_period(preamble)
+}
+
+// Uses one column, since another may be of something else, such as when a variety was released.
+fn sampled_period(block: Block, keys: [Text]) -> Period? {
+  columns = List.filled_by(keys.size, i => i).sorted_by(column => keys[column] != "date")
+  for column in columns {
+    values = block.column(column).filter(cell => cells.kind_of(cell) != :empty)
+    var days = dates.parse_column(values)
+    if keys[column].words().has("date") {
+      days += values.filter_map(cell => dates.parse_compact(cell))
+    }
+
+    if 2 * days.size > values.size { return dates.cover(days) }
+  }
+
+  column = try keys.find_where(key => year_labels.has(key))
+  dates.cover(block.column(column).filter_map(cell => dates.find_in(cell)))
+}
+
+fn labeled_period(preamble: Str) -> Period? {
+  periods = (date_labels + year_labels).filter_map(label => {
+    fields = try labeled(preamble, label)
+
+    // The comma in "March 3, 2004" puts its year in a second field.
+    dates.parse_column(fields[..1]).first()
+      else dates.find_in(fields[0])
+      else dates.parse(fields.first_items(2).join(" "), :day_first)
+  })
+
+  dates.cover(periods)
+}
+
+// The file's own name is the most exact, and then the folders from the inside out.
+fn path_period(path: Str) -> Period? {
+  path.split('/').filter_map(name => dates.find_in(name)).last()
+}
+
+// A title is a first line that isn't a label and its value, such as "Elevation: 1950".
+fn title_period(preamble: Str) -> Period? {
+  title = fields_of(preamble.cut('\n').0)
+  if title.size == 1 { dates.find_in(title[0]) } else { none }
+}
+
+// Returns the fields that follow a label, as in "# Station: Ames" or "Year,2004,,".
+fn labeled(preamble: Str, label: Str) -> List<Str>? {
+  for line in preamble.split('\n') {
+    fields = fields_of(line)
+    for at in 1..fields.size {
+      if headings.key_of(fields[at - 1]) == label { return copy fields[at..] }
+    }
+  }
+
+  none
+}
+
+const field_ends = ascii_set(":=,;|\t")
+const field_padding = ascii_set("#\" ")
+
+fn fields_of(line: Str) -> List<Str> {
+  line.split_in(field_ends)
+    .map(field => field.trim_chars(field_padding))
+    .filter(field => not field.is_empty())
+}

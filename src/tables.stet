@@ -1,0 +1,94 @@
+// Turns the top of a file into a Table, or the reason that it isn't one.
+import ./archive { Head, Obstacle }
+import ./dates { Period }
+import ./decoding
+import ./header { Block }
+import ./headings
+import ./origin
+import ./rows { Delimiter }
+import ./samples { Sample }
+import ./units { Unit }
+
+// `key` identifies the column, and `heading` is how this file spells it. `unit` is the one that the
+// heading or a row of units states.
+pub data Column { key: Text, heading: Text, unit: Unit?, sample: Sample }
+
+pub data Table {
+  columns: List<Column>,
+  delimiter: Delimiter,
+  header_line: Int,
+  stations: List<Text>,
+  period: Period?,
+}
+
+pub fn Table.keys(self) -> List<Text> { @columns.map(column => column.key) }
+
+pub type Reason = not_read(Obstacle) | empty | not_text | no_header | no_header_in_top
+
+pub fn Reason.message(self) -> Text {
+  match self {
+    :not_read(obstacle) => obstacle.message()
+    :empty => "empty"
+    :not_text => "not text, so perhaps compressed or a spreadsheet"
+    :no_header => "no header of two or more columns with rows that line up beneath it"
+    :no_header_in_top => "no header with rows beneath it in the part that was read (see --bytes)"
+  }
+}
+
+pub type Contents = table(Table) | unassigned(Reason)
+
+// `headers` has the keys of every line that might be a header, even if the file is unassigned or
+// the line heads a second table. Columns that are together in any of them can't be a rename.
+pub data File { path: Text, contents: Contents, headers: List<List<Text>> = [] }
+
+pub fn File.table(self) -> read Table? {
+  if @contents is :table(table) { table } else { none }
+}
+
+pub fn unassigned(path: Str, take reason: Reason) -> File {
+  File { path, contents: :unassigned(reason) }
+}
+
+// With `stations_by_folder`, what a table says about its station is ignored.
+pub fn examine(path: Str, head: Head, stations_by_folder: Bool = false) -> File {
+  text = decoding.decode(head.bytes, head.is_cut) else return unassigned(path, :not_text)
+  if text.is_blank() and not head.is_cut { return unassigned(path, :empty) }
+
+  blocks = header.find_blocks(text)
+  contents: Contents = if header.choose(blocks, head.is_cut) is some(block) {
+    :table(table_of(path, text[..block.header.start], block, stations_by_folder))
+  } else {
+    :unassigned(if head.is_cut { :no_header_in_top } else { :no_header })
+  }
+
+  File { path, contents, headers: blocks.map(block => headings.keys_of(block.headings())) }
+}
+
+fn table_of(path: Str, preamble: Str, block: Block, stations_by_folder: Bool) -> Table {
+  keys = headings.keys_of(block.headings())
+  columns = List.filled_by(keys.size, at => Column {
+    key: keys[at],
+    heading: rows.unescape(block.header.cell(at)),
+    unit: unit_in_row(block, at) else headings.name_of(keys[at]).unit,
+
+    // Semicolons are what a spreadsheet writes where the decimal mark is a comma.
+    sample: samples.of_column(
+      block.column(at),
+      if block.delimiter == :semicolon { :comma } else { :point },
+    ),
+  })
+
+  var stations = if stations_by_folder { [] } else { origin.named_stations(preamble, block, keys) }
+  if stations.is_empty() and origin.folder_station(path) is some(name) { stations.push(name) }
+  Table {
+    columns,
+    delimiter: block.delimiter,
+    header_line: block.header.line,
+    stations,
+    period: origin.period(path, preamble, block, keys),
+  }
+}
+
+fn unit_in_row(block: Block, column: Int) -> Unit? {
+  units.named(headings.key_of(try block.unit_row?.cell(column)))
+}

@@ -1,0 +1,67 @@
+fn file_of(text: Str, path: Str = "a.csv", is_cut: Bool = false) -> File {
+  examine(path, Head { bytes: copy text.bytes, is_cut })
+}
+
+fn table_in(text: Str, path: Str = "a.csv") -> Table {
+  file_of(text, path).table() else panic("there's no table")
+}
+
+fn when(text: Str, path: Str = "a.csv") -> Text {
+  table_in(text, path).period?.text() else "undated"
+}
+
+test "a table's columns, units and samples" {
+  table = table_in("Trial\n\nPlot;Height (cm);Yield\n;;t/ha\n1;80;4,250\n")
+  expect table.keys() == ["plot", "height cm", "yield"]
+  expect table.columns.map(column => column.unit) == [none, :cm, :t_ha]
+  expect table.columns[2].sample.spread?.middle == 4.25
+  expect table.header_line == 3 and table.delimiter == :semicolon
+}
+
+test "the station comes from the preamble, a column or the folder" {
+  rows = "station,plot,yield\nAmes,1,4\nBoone,2,5\nAmes,3,4\n"
+  expect table_in("# Station: Clay, Iowa\n{rows}", "Dale/a.csv").stations == ["Clay"]
+  expect table_in(rows, "Dale/a.csv").stations == ["Ames", "Boone"]
+  expect table_in("plot,yield\n1,4\n", "2004/Dale/wheat/a.csv").stations == ["Dale"]
+  expect table_in("plot,yield\n1,4\n", each("a.csv", "2004/a.csv")).stations.is_empty()
+
+  by_folder = examine("Dale/a.csv", Head { bytes: copy rows.bytes, is_cut: false }, true)
+  expect by_folder.table()?.stations == ["Dale"]
+}
+
+test "the period comes from the rows, a label, the path or the title" {
+  plain = "plot,yield\n1,2010\n"
+  expect when("Year: 2001\nreleased,date\n1990-01-05,2004-03-01\n1991-01-05,2004-08-01\n")
+    == "2004-03 to 2004-08"
+  expect when("date,yield\n20040301,4\n") == "2004-03"
+  expect when("year,yield\n2004,4\n2005,5\n") == "2004 to 2005"
+  expect when("Station: Ames; Year: 2001\n{plain}", "2002/a.csv") == "2001"
+  expect when("Date: March 3, 2001\n{plain}") == "2001-03"
+  expect when("Trial of 1999\n{plain}", "2002/a_2003.csv") == "2003"
+  expect when("Trial of 1999\n{plain}") == "1999"
+  expect when("Elevation: 1950\n{plain}") == "undated"
+}
+
+test "each file that isn't a table has a reason" {
+  expect file_of(each("", " \n")).contents == :unassigned(:empty)
+  expect file_of("a,b\n\u{0}").contents == :unassigned(:not_text)
+  expect file_of("1,2\n3,4\n").contents == :unassigned(:no_header)
+  expect file_of(each("Title\nplot,yi", "plo"), is_cut: true).contents
+    == :unassigned(:no_header_in_top)
+}
+
+test "a header is remembered even if its table is refused or comes second" {
+  expect file_of("yld,yield\n1,2,3,4\n").headers == [["yld", "yield"]]
+  expect file_of("a,b,c\n1,2,3\n\nyld,yield\n1,2\n").headers == [["a", "b", "c"], ["yld", "yield"]]
+}
+
+test "a damaged file is a table with columns, or has a reason" (
+  position: u16,
+  byte: u8,
+  is_cut: Bool,
+) {
+  var bytes = copy "# Station: Å\nYear,2004\n\ndate,\"a b\",c\n,mm,%\n3 Apr 04,\"1,5\",é\n4/4/04,2e3,x\n".bytes
+  at = Int(position) % bytes.size
+  if is_cut { bytes.truncate(at) } else { bytes[at] = byte }
+  expect (examine("a", Head { bytes, is_cut }).table()?.columns.size else 2) >= 2
+}
