@@ -2,8 +2,11 @@
 //
 // Surveys the tops of the delimited text tables below a folder.
 import cli
+import cores
 import io
 import ./archive
+import ./report
+import ./survey
 import ./tables
 
 type HeadSize = Size where it >= 1, "must be at least 1"
@@ -12,6 +15,7 @@ type HeadSize = Size where it >= 1, "must be at least 1"
 // which can be combined.
 data Options {
   folder: cli.File,
+  files: Bool,               // list the files of each layout
   bytes: HeadSize = 65_536,  // read at most N bytes of each file
   stations_by_folder: Bool,  // name stations by their folders, whatever the tables say
 }
@@ -26,18 +30,23 @@ fn examine(folder: io.Folder, entry: archive.Entry, options: Options) -> tables.
   tables.examine(entry.path, head, options.stations_by_folder)
 }
 
-fn run(options: Options) {
+fn examine_all(options: Options) -> List<tables.File> {
   folder = io.Folder.open_to_read(options.folder.path())
-  for entry in archive.list(folder) {
-    match examine(folder, entry, options).contents {
-      :table(table) => Console.print("{entry.path}: {table.keys().join(", ")}")
-      :unassigned(reason) => Console.print("{entry.path}: {reason.message()}")
-    }
-  }
+  cores.map(archive.list(folder), entry => examine(folder, entry, options))
+}
+
+// Whether the system refused something, so that the survey may be missing tables.
+fn was_unreadable(file: tables.File) -> Bool {
+  file.contents is :unassigned(:not_read(:unreadable(_) | :unlisted_folder(_)))
 }
 
 fn main() -> u8 {
   options = cli.read<Options>("column-tree") catch e { return cli.report(e) }
-  run(options) catch e { return io.report(2, "column-tree: {e}") }
-  0
+  files = examine_all(options) catch e { return io.report(2, "column-tree: {e}") }
+  found = survey.of(files)
+  io.with_stdout(add => add(report.render(found, options.files))) catch e {
+    return io.report(3, "column-tree: the report is incomplete: {e}")
+  }
+
+  if found.files.any(file => was_unreadable(file)) { 1 } else { 0 }
 }

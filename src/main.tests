@@ -10,3 +10,44 @@ test "a folder that's missing, or a wrong option, ends with 2" with scenarios {
     expect run_command("--help").stdout.contains("usage")
   })
 }
+
+const small_archive: [(Str, [u8])] = [
+  ("in/Ames/2004.csv", "Wheat trial\nPlot,Yield\n1,4.5\n"),
+  ("in/Ames/2005.csv", "plot;yield\n1;4,6\n"),
+  ("in/b\u{1b}[2J.zip", "PK\u{0}"),
+]
+
+test "every file is under its layout or has a reason" with scenarios {
+  scenarios.run(main, autostart: false, files: small_archive, () => {
+    expect run_command("in --files") == CommandResult {
+      stdout: """
+        3 files: 2 in 1 layout, 1 unassigned
+
+        Layouts
+        =======
+        L1  Plot | Yield
+            Ames: 2 files, 2004 to 2005
+              - Ames/2004.csv
+              - Ames/2005.csv
+
+        Unassigned
+        ==========
+        b\u{fffd}[2J.zip: not text, so perhaps compressed or a spreadsheet
+
+        """,
+    }
+
+    expect run_command("in --bytes 20").stdout.contains("Ames/2004.csv: no header with rows")
+  })
+}
+
+test "a file or a folder that can't be read is listed, and the run ends with 1" with scenarios {
+  scenarios.run(main, autostart: false, files: small_archive, () => {
+    path = each("Ames", "Ames/2004.csv")
+    scenarios.main_host().edit_disk(disk => { disk.denied = ["in/{path}"] })
+    outcome = run_command("in")
+    expect outcome.exit_code == 1
+    expect outcome.stdout.lines()
+      .any(line => line.starts_with("{path}: ") and line.contains("denied"))
+  })
+}
