@@ -1,0 +1,104 @@
+// Keeps track of which headings are one column under different names. Guesswork elsewhere proposes
+// renames, and this module has the last word.
+
+// Headings with the same id are one column. Each starts with an id of its own.
+pub type Lineages { pub readonly headers: List<Set<Text>>, pub readonly ids: Map<Text, Int> }
+  // Two columns that appear together are never one, even through a chain of renames.
+  claim every header in @headers { keeps_apart(header, @ids) }
+
+spec fn keeps_apart(header: Set<Text>, ids: Map<Text, Int>) -> Bool {
+  every a in header {
+    ids.has(a) and every b in header {
+      if a != b { ids.get(a) != ids.get(b) }
+    }
+  }
+}
+
+// Takes the keys of every header that was seen.
+pub fn Lineages.new(take headers: List<Set<Text>>) -> Lineages {
+  claim identical(result.headers, old headers)
+
+  var ids = Map<Text, Int>()
+  for at, header in headers {
+    invariant are_numbered_apart(ids)
+    invariant every done in headers[..at] {
+      every key in done { ids.has(key) }
+    }
+
+    number_new_keys(edit ids, header)
+  }
+
+  Lineages { headers, ids }
+}
+
+spec fn are_numbered_apart(ids: Map<Text, Int>) -> Bool {
+  every a, id in ids {
+    id < ids.size and every b, other in ids {
+      if a != b { id != other }
+    }
+  }
+}
+
+fn number_new_keys(edit ids: Map<Text, Int>, keys: Set<Text>) {
+  proved require are_numbered_apart(ids)
+  claim are_numbered_apart(ids)
+  claim every key: Text { ids.has(key) == ((old ids).has(key) or keys.has(key)) }
+
+  for key in keys {
+    invariant are_numbered_apart(ids)
+
+    if not ids.has(key) { ids[key] = ids.size }
+  }
+}
+
+pub fn Lineages.id(self, key: Str) -> Int {
+  @ids.get(key) else panic("every column is in a header")
+}
+
+// Makes two headings one column, and returns true, unless that would merge two columns of a table.
+pub fn Lineages.join(edit self, a: Str, b: Str) -> Bool {
+  claim identical(@headers, old @headers)
+  claim if result { @ids.get(a) == @ids.get(b) } else { identical(@ids, old @ids) }
+
+  kept = @id(a)
+  merged = @id(b)
+  if kept == merged { return true }
+  if @are_together(kept, merged) { return false }
+  for _, edit id in @ids {
+    if id == merged { id = kept }
+  }
+
+  true
+}
+
+fn Lineages.are_together(self, first: Int, second: Int) -> Bool {
+  claim result == any header in @headers {
+    (any key in header { @ids.get(key) == first })
+      and (any key in header { @ids.get(key) == second })
+  }
+
+  first_keys = @keys_with(first)
+  second_keys = @keys_with(second)
+  @headers.any(header => {
+    first_keys.any(key => header.has(key)) and second_keys.any(key => header.has(key))
+  })
+}
+
+fn Lineages.keys_with(self, id: Int) -> List<Text> {
+  claim every key: Text { result.has(key) == (@ids.get(key) == id) }
+
+  var keys = List<Text>()
+  for key, own in @ids {
+    if own == id { keys.push(key) }
+  }
+
+  keys
+}
+
+test "a chain of renames can't join two columns of one table" {
+  var lineages = Lineages([Set.of(["tmin", "tmax"]), Set.of(["temp"]), Set.of(["low"])])
+  expect not lineages.join("tmin", "tmax")
+  expect lineages.join("tmin", "temp") and lineages.join("low", "temp")
+  expect not lineages.join(each("temp", "low"), "tmax")
+  expect lineages.id("low") == lineages.id("tmin") and lineages.id("low") != lineages.id("tmax")
+}
