@@ -6,6 +6,7 @@ import ./dates
 // Where most of some numbers lie: their 10th, 50th and 90th percentiles.
 pub data Spread { low: F64, middle: F64, high: F64 }
 
+pub fn Spread.has(self, value: F64) -> Bool { @low <= value <= @high }
 pub fn Spread.overlaps(self, other: Spread) -> Bool { @low <= other.high and other.low <= @high }
 
 // `count` is how many values the spread or the words came from.
