@@ -3,14 +3,14 @@ import printf
 import ./dates { Period }
 import ./layouts { Use }
 import ./survey { Survey }
-import ./tables
+import ./warnings { Scale }
 
 // Names and headings come from other people's files, so every line is made safe for a terminal.
 fn add_line(edit out: Text, line: Str) { out.add("{printf.replace_control_chars(line)}\n") }
 
 fn add_title(edit out: Text, title: Str) { out.add("\n{title}\n{"=".repeat(title.size)}\n") }
 
-// With `lists_files`, each layout is followed by its files.
+// With `lists_files`, each layout and each side of a warning is followed by its files.
 pub fn render(found: Survey, lists_files: Bool) -> Text {
   var out = ""
   assigned = found.layouts.sum(layout => layout.files.size)
@@ -20,6 +20,7 @@ pub fn render(found: Survey, lists_files: Bool) -> Text {
   )
 
   add_layouts(edit out, found, lists_files)
+  add_warnings(edit out, found, lists_files)
   add_unassigned(edit out, found)
   out
 }
@@ -30,13 +31,57 @@ fn add_layouts(edit out: Text, found: Survey, lists_files: Bool) {
   for at, layout in found.layouts {
     add_line(
       edit out,
-      "{layouts.label(at)}  {layout.columns.map(column => shown(column)).join(" | ")}",
+      "{layouts.label(at)}  {layout.columns.map(column => column.shown()).join(" | ")}",
     )
     for use in layout.usage { add_line(edit out, "    {describe_use(use)}") }
-    if lists_files {
-      for file in layout.files { add_line(edit out, "      - {found.files[file].path}") }
+    if lists_files { add_paths(edit out, found, layout.files) }
+  }
+}
+
+fn add_paths(edit out: Text, found: Survey, files: [Int]) {
+  for file in files { add_line(edit out, "      - {found.files[file].path}") }
+}
+
+fn add_warnings(edit out: Text, found: Survey, lists_files: Bool) {
+  if not found.warnings.is_empty() { add_title(edit out, "Unit warnings") }
+  for at, warning in found.warnings {
+    names = warning.keys.map(key => found.heading(key)).join(" / ")
+    place = if warning.station is some(station) { " at {station}" } else { "" }
+    add_line(edit out, "{warnings.label(at)}  {names} seems to have changed units{place}")
+    for scale in warning.scales {
+      add_line(edit out, "    {describe_scale(scale)}")
+      for use in layouts.usage_of(scale.files, found.files) {
+        add_line(edit out, "        {describe_use(use)}")
+      }
+
+      if lists_files { add_paths(edit out, found, scale.files) }
     }
   }
+}
+
+fn describe_scale(scale: Scale) -> Text {
+  var facts = List<Text>()
+  if scale.unit is some(unit) { facts.push("labeled {unit.symbol}") }
+  if scale.spread is some(spread) { facts.push("values near {rounded(spread.middle)}") }
+  if scale.jump is some(jump) {
+    if jump.guess?.0.quantity != :temperature { facts.push(describe_ratio(jump.ratio)) }
+    if jump.guess is some((from, to)) { facts.push("as if {from.symbol} became {to.symbol}") }
+  }
+
+  facts.join(", ")
+}
+
+fn describe_ratio(ratio: F64) -> Text {
+  if ratio.abs() >= 1.0 {
+    "{rounded(ratio)} times larger"
+  } else {
+    "{rounded(1.0 / ratio)} times smaller"
+  }
+}
+
+// Keeps three significant digits.
+fn rounded(number: F64) -> Text {
+  "{printf.format_double(number, 'e', 2).to_float() else number}"
 }
 
 fn add_unassigned(edit out: Text, found: Survey) {
@@ -47,11 +92,6 @@ fn add_unassigned(edit out: Text, found: Survey) {
 
   if not lines.is_empty() { add_title(edit out, "Unassigned") }
   for line in lines { add_line(edit out, line) }
-}
-
-// A heading that's blank or repeated is shown by its key, which tells it from the others.
-fn shown(column: tables.Column) -> Str {
-  if column.key.ends_with(")") { column.key } else { column.heading }
 }
 
 fn describe_use(use: Use) -> Text {

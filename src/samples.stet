@@ -60,7 +60,7 @@ pub fn typical(spreads: [Spread]) -> Spread? {
 }
 
 // This takes one of the numbers, and not the mean of two, which may be in different units.
-fn median(take numbers: List<F64>) -> F64? {
+pub fn median(take numbers: List<F64>) -> F64? {
   numbers.sort_by(number => number)
   numbers.get(numbers.size / 2)
 }

@@ -1,10 +1,20 @@
 // Works out everything that the report says, from the files' tops. It uses no ports.
 import ./headings
 import ./layouts { Layout }
+import ./lineages { Lineages }
 import ./tables { File }
+import ./warnings { Warning }
 
 // Files and layouts are in order of date, with the undated ones last.
-pub data Survey { files: List<File>, layouts: List<Layout> }
+pub data Survey {
+  files: List<File>,
+  layouts: List<Layout>,
+  spellings: Map<Text, Text>,
+  warnings: List<Warning>,
+}
+
+// Returns the heading that a key was first seen as.
+pub fn Survey.heading(self, key: Str) -> Str { @spellings[key] }
 
 pub fn of(take files: List<File>) -> Survey {
   files.sort_by(file => {
@@ -15,7 +25,27 @@ pub fn of(take files: List<File>) -> Survey {
   unify_stations(edit files)
   groups = layouts.group(files.map(file => file.table()?.keys()))
   all_layouts = groups.map(group => layouts.summarize(group, files))
-  Survey { files, layouts: all_layouts }
+  lineages = Lineages(distinct_headers(files))
+  unit_warnings = warnings.find(files, all_layouts, lineages)
+  Survey {
+    files,
+    layouts: all_layouts,
+    spellings: first_spellings(all_layouts),
+    warnings: unit_warnings,
+  }
+}
+
+fn first_spellings(all_layouts: [Layout]) -> Map<Text, Text> {
+  var spellings = Map<Text, Text>()
+  for layout in all_layouts {
+    for column in layout.columns { _ = spellings.get_or_insert(column.key, column.shown()) }
+  }
+
+  spellings
+}
+
+fn distinct_headers(files: [File]) -> List<Set<Text>> {
+  Set.of(files.flat_map(file => file.headers)).map(keys => Set.of(keys))
 }
 
 // Spells each station as its earliest file does, so "North Farm" and north_farm/ are one.

@@ -13,6 +13,11 @@ import ./units { Unit }
 // heading or a row of units states.
 pub data Column { key: Text, heading: Text, unit: Unit?, sample: Sample }
 
+// A heading that's blank or repeated is shown by its key, which tells it from the others.
+pub fn Column.shown(self) -> Str {
+  if @key.ends_with(")") { @key } else { @heading }
+}
+
 pub data Table {
   columns: List<Column>,
   delimiter: Delimiter,

@@ -1,0 +1,157 @@
+// Finds the headings that seem to have been used with more than one unit.
+import ./headings
+import ./jumps { Jump }
+import ./layouts { Layout }
+import ./lineages { Lineages }
+import ./samples { Spread }
+import ./tables { File }
+import ./units { Quantity, Unit }
+
+// Files that seem to agree on a unit. `unit` is the one that they state, if any do. `jump` is from
+// the values of the warning's first scale.
+pub data Scale { files: List<Int>, unit: Unit?, spread: Spread?, jump: Jump? = none }
+
+// `scales` has two or more, by date. `station` is set if the change only shows within its files.
+pub data Warning { keys: List<Text>, station: Text?, scales: List<Scale> }
+
+pub fn label(warning: Int) -> Text { "W{warning + 1}" }
+
+// What one file says about a column.
+data Reading { file: Int, unit: Unit?, spread: Spread? }
+
+// One measurement, under all of its headings.
+data Series { keys: Set<Text>, readings: List<Reading> }
+
+pub fn find(files: [File], all_layouts: [Layout], take lineages: Lineages) -> List<Warning> {
+  join_stems(all_layouts, edit lineages)
+  all_series(files, lineages).flat_map(series => warnings_for(series, files))
+}
+
+// "yield", "yield kg ha" and "yield t ha" are one familiar heading, unless a table has two of them.
+fn join_stems(all_layouts: [Layout], edit lineages: Lineages) {
+  var by_stem = Map<Text, List<Text>>()
+  for key in Set.of(all_layouts.flat_map(layout => layout.keys())) {
+    if headings.is_bookkeeping(key) { continue }
+    edit earlier = by_stem.get_or_insert(headings.name_of(key).stem, [])
+    if not earlier.any(other => lineages.join(other, key)) { earlier.push(key) }
+  }
+}
+
+fn all_series(files: [File], lineages: Lineages) -> List<Series> {
+  var by_lineage = Map<Int, Series>()
+  for at, file in files {
+    table = file.table() else continue
+    for column in table.columns {
+      // One value alone says too little.
+      sample = column.sample
+      spread = if sample.kind == :number and sample.count >= 2 { sample.spread } else { none }
+      if spread is none and column.unit is none { continue }
+
+      edit series = by_lineage.get_or_insert_by(lineages.id(column.key), () => Series {
+        keys: Set(),
+        readings: [],
+      })
+
+      _ = series.keys.add(column.key)
+      series.readings.push(Reading { file: at, unit: column.unit, spread })
+    }
+  }
+
+  by_lineage.values().filter(series => not series.keys.all(key => headings.is_bookkeeping(key)))
+}
+
+fn warnings_for(series: Series, files: [File]) -> List<Warning> {
+  keys = series.keys.keys()
+  quantity = series.readings.filter_map(reading => reading.unit?.quantity).first()
+    else keys.filter_map(key => headings.suggested_quantity(key)).first()
+  scales = scales_of(series.readings, quantity)
+  if scales.size > 1 { return [Warning { keys, station: none, scales }] }
+
+  // Other stations' values can fill the gap that a change leaves in one station's.
+  var by_station = Map<Text, List<Reading>>()
+  for reading in series.readings {
+    for station in layouts.table_at(files, reading.file).stations {
+      by_station.get_or_insert(station, []).push(reading)
+    }
+  }
+
+  by_station
+    .map((station, readings) => Warning { keys, station, scales: scales_of(readings, quantity) })
+    .filter(warning => warning.scales.count(scale => scale.files.size >= 2) >= 2)
+}
+
+// Each cluster joins the largest scale that it doesn't conflict with, or else starts one.
+fn scales_of(readings: [Reading], quantity: Quantity?) -> List<Scale> {
+  stated = Set.of(readings.map(reading => reading.unit)).keys()
+  clusters =
+    stated.flat_map(unit => clusters_of(readings.filter(reading => reading.unit == unit), quantity))
+
+  var scales = List<Scale>()
+  for cluster in clusters.sorted_by(cluster => -cluster.files.size) {
+    if edit scales.first_where(scale => not conflict(scale, cluster, quantity)) is some(scale) {
+      scale.files.extend(cluster.files)
+      scale.unit = scale.unit else cluster.unit
+      scale.spread = scale.spread else cluster.spread
+    } else {
+      scales.push(cluster)
+    }
+  }
+
+  for edit scale in scales { scale.files.sort() }
+  scales.sort_by(scale => scale.files[0])
+  for at in 1..scales.size {
+    scales[at].jump = jump_between(scales[0], scales[at], quantity)
+  }
+
+  scales
+}
+
+fn conflict(a: Scale, b: Scale, quantity: Quantity?) -> Bool {
+  (a.unit is some(first) and b.unit is some(second) and first != second)
+    or jump_between(a, b, quantity) is not none
+}
+
+fn jump_between(a: Scale, b: Scale, quantity: Quantity?) -> Jump? {
+  jumps.between(try a.spread, try b.spread, quantity, a.unit)
+}
+
+// Divides readings that state the same unit wherever there's a gap between their middle values.
+// Ordinary variation leaves no gaps, however far apart its extremes are.
+fn clusters_of(readings: [Reading], quantity: Quantity?) -> List<Scale> {
+  unit = readings[0].unit
+  measured = readings
+    .filter_map(reading => (reading.file, try reading.spread))
+    .sorted_by(((_, spread)) => spread.middle)
+  unmeasured = readings.filter(reading => reading.spread is none).map(reading => reading.file)
+
+  var clusters = List<Scale>(), start = 0
+  min_gap = min_gap_for(measured.map(((_, spread)) => spread))
+  for end in 1..=measured.size {
+    if end == measured.size
+        or is_gap(measured[end - 1].1.middle, measured[end].1.middle, min_gap, quantity) {
+      part = measured[start..end]
+      spread = samples.typical(part.map(((_, own)) => own))
+      clusters.push(Scale { files: part.map(((file, _)) => file), unit, spread })
+      start = end
+    }
+  }
+
+  if not unmeasured.is_empty() {
+    clusters.push(Scale { files: unmeasured, unit, spread: none })
+  }
+
+  clusters
+}
+
+// The more a column varies within a file, as rainfall does, the wider a gap has to be.
+fn min_gap_for(spreads: [Spread]) -> F64 {
+  widths = spreads.map(spread => jumps.factor_between(spread.low, spread.high))
+  max(1.5, samples.median(widths)?.sqrt() else 0.0)
+}
+
+fn is_gap(lower: F64, upper: F64, min_gap: F64, quantity: Quantity?) -> Bool {
+  if quantity == :temperature { return upper >= jumps.too_warm and upper - lower >= 8.0 }
+
+  // Values that hover around zero have any ratio at all.
+  (lower > 0.0 or upper < 0.0) and jumps.factor_between(lower, upper) >= min_gap
+}

@@ -1,0 +1,65 @@
+import random
+import ./fixtures { plots, survey_of }
+import ./report
+
+// Surveys one station's tables, a year apart, and returns the files of each scale that's warned of.
+fn scales_in(texts: [Text]) -> List<List<Int>> {
+  paths = List.filled_by(texts.size, i => "Ames/{2000 + i}.csv")
+  found = survey_of(List.filled_by(texts.size, i => (paths[i][..], texts[i][..])))
+  found.warnings.flat_map(warning => warning.scales.map(scale => scale.files))
+}
+
+test "values that jump under the same heading, even if they jump back" {
+  heading = each("yield", "yield (kg/ha)", "mystery")
+  expect scales_in([5200.0, 4100.0, 5.5, 4.8, 6000.0].map(middle => plots(heading, middle)))
+    == [[0, 1, 4], [2, 3]]
+}
+
+test "stated units that differ, even if the values don't" {
+  expect scales_in([
+    plots("yield (kg/ha)", 5000.0),
+    plots("yield_lb_ac", 4800.0),
+    plots("yield", 5100.0),
+  ]) == [[0, 2], [1]]
+  expect scales_in(["plot,yield\n,kg/ha\n1,NA\n2,4\n", "plot,yield\n,t/ha\n1,4\n"]) == [[0], [1]]
+}
+
+test "no warning for a bad year, for plot numbers, or for two units side by side" {
+  expect scales_in([5200.0, 1900.0, 4800.0].map(middle => plots("yield", middle))).is_empty()
+  expect scales_in([2.0, 2000.0].map(middle => plots("sample_id", middle))).is_empty()
+  expect scales_in(["temp_c,temp_f\n20,68\n21,70\n", "temp_c,temp_f\n10,50\n11,52\n"]).is_empty()
+}
+
+test "no warning for eighty years of showers" {
+  var rng = random.new(each(0..10))
+  years = List.filled_by(80, _ => {
+    days = List.filled_by(20, day => {
+      rain = if rng.below(3) == 0 { -6.0 * rng.float().ln() } else { 0.0 }
+      "{day},{rain.to_fixed(1)}\n"
+    })
+
+    "day,rain\n{days.join("")}"
+  })
+
+  expect scales_in(years).is_empty()
+}
+
+test "a change at one station shows though others fill the gap" {
+  found = survey_of([
+    ("Ames/2000.csv", plots("height", 90.0)),
+    ("Ames/2001.csv", plots("height", 92.0)),
+    ("Ames/2002.csv", plots("height", 36.0)),
+    ("Ames/2003.csv", plots("height", 35.0)),
+    ("Boone/2000.csv", plots("height", 50.0)),
+    ("Clay/2000.csv", plots("height", 68.0)),
+  ])
+
+  expect report.render(found, false).ends_with("""
+    W1  height seems to have changed units at Ames
+        values near 92
+            Ames: 2 files, 2000 to 2001
+        values near 36, 2.56 times smaller, as if cm became in
+            Ames: 2 files, 2002 to 2003
+
+    """)
+}
