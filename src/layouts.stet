@@ -54,6 +54,10 @@ pub data Layout { columns: List<Column>, files: List<Int>, usage: List<Use>, per
 
 pub fn Layout.keys(self) -> List<Text> { @columns.map(column => column.key) }
 
+pub fn Layout.shares_a_station(self, other: Layout) -> Bool {
+  @usage.any(use => other.usage.any(others => others.station == use.station))
+}
+
 pub fn label(layout: Int) -> Text { "L{layout + 1}" }
 
 pub fn summarize(group: Group, files: [File]) -> Layout {

@@ -23,6 +23,10 @@ test "every file is under its layout or has a reason" with scenarios {
       stdout: """
         3 files: 2 in 1 layout, 1 unassigned
 
+        Family tree
+        ===========
+        L1 (2004 to 2005)  Plot | Yield
+
         Layouts
         =======
         L1  Plot | Yield

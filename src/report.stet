@@ -1,7 +1,8 @@
 // Writes a survey for people to read.
 import printf
 import ./dates { Period }
-import ./layouts { Use }
+import ./family { Descent }
+import ./layouts { Layout, Use }
 import ./survey { Survey }
 import ./warnings { Scale }
 
@@ -19,20 +20,78 @@ pub fn render(found: Survey, lists_files: Bool) -> Text {
     "{count_files(found.files.size)}: {assigned.with_commas()} in {found.layouts.size.with_noun("layout", "layouts")}, {(found.files.size - assigned).with_commas()} unassigned",
   )
 
+  add_tree(edit out, found)
   add_layouts(edit out, found, lists_files)
   add_warnings(edit out, found, lists_files)
   add_unassigned(edit out, found)
   out
 }
 
+fn add_tree(edit out: Text, found: Survey) {
+  if not found.layouts.is_empty() { add_title(edit out, "Family tree") }
+  var children = List.filled(found.layouts.size, List<Int>())
+  for at, descent in found.descents {
+    if descent is some(known) { children[known.parent].push(at) }
+  }
+
+  for number, members in family.families(found.descents) {
+    if number > 0 { out.add("\n") }
+
+    // Each entry has a layout, the start of its line and the start of its children's lines. A line
+    // of descent can be thousands long, so this doesn't recurse.
+    var pending: List<(Int, Text, Text)> = [(members[0], "", "")]
+    while pending.pop() is some((at, branch, indent)) {
+      layout = found.layouts[at]
+      changes = if found.descents[at] is some(descent) {
+        describe_descent(descent, found)
+      } else {
+        header_of(layout)
+      }
+
+      add_line(
+        edit out,
+        "{branch}{layouts.label(at)} ({describe_period(layout.period)})  {changes}",
+      )
+      for child in reverse children[at] {
+        is_last = child == children[at].last()
+        pending.push(
+          if is_last {
+            (child, "{indent}└─ ", "{indent}   ")
+          } else {
+            (child, "{indent}├─ ", "{indent}│  ")
+          }
+        )
+      }
+    }
+  }
+}
+
+fn header_of(layout: Layout) -> Text { layout.columns.map(column => column.shown()).join(" | ") }
+
+fn list_headings(keys: [Text], found: Survey) -> Text {
+  keys.map(key => found.heading(key)).join(", ")
+}
+
+fn describe_descent(descent: Descent, found: Survey) -> Text {
+  var changes = List<Text>()
+  if not descent.added.is_empty() { changes.push("added {list_headings(descent.added, found)}") }
+  if not descent.removed.is_empty() {
+    changes.push("removed {list_headings(descent.removed, found)}")
+  }
+
+  for (from, to) in descent.renamed {
+    changes.push("renamed {found.heading(from)} → {found.heading(to)}")
+  }
+
+  if descent.is_reordered { changes.push("reordered") }
+  changes.join("; ")
+}
+
 fn add_layouts(edit out: Text, found: Survey, lists_files: Bool) {
   if found.layouts.is_empty() { return }
   add_title(edit out, "Layouts")
   for at, layout in found.layouts {
-    add_line(
-      edit out,
-      "{layouts.label(at)}  {layout.columns.map(column => column.shown()).join(" | ")}",
-    )
+    add_line(edit out, "{layouts.label(at)}  {header_of(layout)}")
     for use in layout.usage { add_line(edit out, "    {describe_use(use)}") }
     if lists_files { add_paths(edit out, found, layout.files) }
   }

@@ -1,15 +1,18 @@
 // Works out everything that the report says, from the files' tops. It uses no ports.
+import ./family { Descent }
 import ./headings
 import ./layouts { Layout }
 import ./lineages { Lineages }
 import ./tables { File }
 import ./warnings { Warning }
 
-// Files and layouts are in order of date, with the undated ones last.
+// Files and layouts are in order of date, with the undated ones last. `descents` has an entry for
+// each layout.
 pub data Survey {
   files: List<File>,
   layouts: List<Layout>,
   spellings: Map<Text, Text>,
+  descents: List<Descent?>,
   warnings: List<Warning>,
 }
 
@@ -26,11 +29,13 @@ pub fn of(take files: List<File>) -> Survey {
   groups = layouts.group(files.map(file => file.table()?.keys()))
   all_layouts = groups.map(group => layouts.summarize(group, files))
   lineages = Lineages(distinct_headers(files))
+  descents = family.trace(all_layouts, lineages)
   unit_warnings = warnings.find(files, all_layouts, lineages)
   Survey {
     files,
     layouts: all_layouts,
     spellings: first_spellings(all_layouts),
+    descents,
     warnings: unit_warnings,
   }
 }
