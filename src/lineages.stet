@@ -60,15 +60,18 @@ pub fn Lineages.join(edit self, a: Str, b: Str) -> Bool {
   claim identical(@headers, old @headers)
   claim if result { @ids.get(a) == @ids.get(b) } else { identical(@ids, old @ids) }
 
+  if not @can_join(a, b) { return false }
   kept = @id(a)
   merged = @id(b)
-  if kept == merged { return true }
-  if @are_together(kept, merged) { return false }
   for _, edit id in @ids {
     if id == merged { id = kept }
   }
 
   true
+}
+
+pub fn Lineages.can_join(self, a: Str, b: Str) -> Bool {
+  @id(a) == @id(b) or not @are_together(@id(a), @id(b))
 }
 
 fn Lineages.are_together(self, first: Int, second: Int) -> Bool {

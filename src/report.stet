@@ -22,6 +22,7 @@ pub fn render(found: Survey, lists_files: Bool) -> Text {
 
   add_tree(edit out, found)
   add_layouts(edit out, found, lists_files)
+  add_renames(edit out, found)
   add_warnings(edit out, found, lists_files)
   add_unassigned(edit out, found)
   out
@@ -99,6 +100,17 @@ fn add_layouts(edit out: Text, found: Survey, lists_files: Bool) {
 
 fn add_paths(edit out: Text, found: Survey, files: [Int]) {
   for file in files { add_line(edit out, "      - {found.files[file].path}") }
+}
+
+fn add_renames(edit out: Text, found: Survey) {
+  if not found.renames.is_empty() { add_title(edit out, "Apparent renames") }
+  for rename in found.renames {
+    names = "{found.heading(rename.from)} → {found.heading(rename.to)}"
+    confidence = if rename.is_likely() { "likely" } else { "possible" }
+    between = "{layouts.label(rename.earlier)} to {layouts.label(rename.later)}"
+    add_line(edit out, "{names} ({confidence}, {between})")
+    add_line(edit out, "    {rename.clues.map(clue => clue.description).join(", ")}")
+  }
 }
 
 fn add_warnings(edit out: Text, found: Survey, lists_files: Bool) {

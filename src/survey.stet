@@ -3,6 +3,7 @@ import ./family { Descent }
 import ./headings
 import ./layouts { Layout }
 import ./lineages { Lineages }
+import ./renames { Rename }
 import ./tables { File }
 import ./warnings { Warning }
 
@@ -12,6 +13,7 @@ pub data Survey {
   files: List<File>,
   layouts: List<Layout>,
   spellings: Map<Text, Text>,
+  renames: List<Rename>,
   descents: List<Descent?>,
   warnings: List<Warning>,
 }
@@ -28,13 +30,15 @@ pub fn of(take files: List<File>) -> Survey {
   unify_stations(edit files)
   groups = layouts.group(files.map(file => file.table()?.keys()))
   all_layouts = groups.map(group => layouts.summarize(group, files))
-  lineages = Lineages(distinct_headers(files))
+  var lineages = Lineages(distinct_headers(files))
+  accepted = renames.find(all_layouts, edit lineages)
   descents = family.trace(all_layouts, lineages)
   unit_warnings = warnings.find(files, all_layouts, lineages)
   Survey {
     files,
     layouts: all_layouts,
     spellings: first_spellings(all_layouts),
+    renames: accepted,
     descents,
     warnings: unit_warnings,
   }

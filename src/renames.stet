@@ -1,0 +1,118 @@
+// Proposes renames between layouts that are close, and accepts them from the best supported down.
+import ./evidence { Clue }
+import ./kinship
+import ./layouts { Layout }
+import ./lineages { Lineages }
+
+// The column `from` in the layout `earlier` seems to be `to` in the layout `later`.
+pub data Rename { from: Text, to: Text, earlier: Int, later: Int, clues: List<Clue> }
+
+pub fn Rename.points(self) -> Int { evidence.points(@clues) }
+
+// One that has barely enough evidence is only possible.
+pub fn Rename.is_likely(self) -> Bool { @points() > evidence.enough_points }
+
+// Returns the renames that were accepted, which `lineages` then knows.
+pub fn find(all_layouts: [Layout], edit lineages: Lineages) -> List<Rename> {
+  claim identical(lineages.headers, old lineages.headers)
+
+  var proposals = List<Rename>()
+  for later, elders in candidate_pairs(all_layouts, lineages) {
+    for earlier in elders { proposals += propose(all_layouts, earlier, later, lineages) }
+  }
+
+  var accepted = List<Rename>()
+  for rename in proposals.sorted_by(rename => -rename.points()) {
+    is_news = lineages.id(rename.from) != lineages.id(rename.to)
+    if is_news and lineages.join(rename.from, rename.to) { accepted.push(rename) }
+  }
+
+  accepted.sorted_by(rename => rename.later)
+}
+
+// How many of a station's previous layouts are compared with its next one.
+const recent_layouts = 4
+
+// A station may rename every column at once, so its recent layouts are candidates too.
+fn candidate_pairs(all_layouts: [Layout], lineages: Lineages) -> List<List<Int>> {
+  var elders = kinship.closest_elders(all_layouts, lineages), history = Map<Text?, List<Int>>()
+  for at, layout in all_layouts {
+    for use in layout.usage {
+      edit used = history.get_or_insert(use.station, [])
+      for elder in used.last_items(recent_layouts) { elders[at].push_unique(elder) }
+      used.push(at)
+    }
+  }
+
+  elders
+}
+
+// A column that only one of two layouts has. Its `place` is the shared column before it, if there
+// is one, and how far after that it comes.
+data Unmatched { suspect: evidence.Suspect, place: (Text, Int) }
+
+fn unmatched(layout: Layout, other_keys: Set<Text>) -> List<Unmatched> {
+  var found = List<Unmatched>(), place = ("", 0)
+  for column in layout.columns {
+    if other_keys.has(column.key) {
+      place = (column.key, 0)
+    } else {
+      place.1 += 1
+      found.push(Unmatched { suspect: evidence.suspect(column), place })
+    }
+  }
+
+  found
+}
+
+fn propose(all_layouts: [Layout], earlier: Int, later: Int, lineages: Lineages) -> List<Rename> {
+  before = all_layouts[earlier]
+  after = all_layouts[later]
+  old_keys = Set.of(before.keys())
+  gone = unmatched(before, Set.of(after.keys()))
+  arrived = unmatched(after, old_keys)
+  timing = evidence.timing(before, after)
+
+  var candidates = List<Rename>()
+  for from in gone {
+    for to in arrived {
+      var clues = evidence.compare(from.suspect, to.suspect) else continue
+      if from.place == to.place { clues.push(:same_place) }
+      if timing is some(clue) { clues.push(clue) }
+      if evidence.points(clues) >= evidence.enough_points {
+        candidates.push(Rename {
+          from: from.suspect.key,
+          to: to.suspect.key,
+          earlier,
+          later,
+          clues,
+        })
+      }
+    }
+  }
+
+  // A pair that's ruled out mustn't stand in the way of the next best.
+  proposals = clear_winners(candidates.filter(rename => lineages.can_join(rename.from, rename.to)))
+  common = after.keys().filter(key => old_keys.has(key)) + proposals.map(rename => rename.to)
+  if kinship.are_related(before, after, common) { proposals } else { [] }
+}
+
+// Takes the best supported first. Where two are tied for a column, neither is taken.
+fn clear_winners(candidates: [Rename]) -> List<Rename> {
+  var settled = Set<Text>(), winners = List<Rename>()
+  for tier in candidates
+      .sorted_by(rename => -rename.points())
+      .chunks_by(rename => rename.points()) {
+    open = tier.filter(rename => not settled.has(rename.from) and not settled.has(rename.to))
+    var claims = Map<Text, Int>()
+    for rename in open {
+      claims.increment(rename.from)
+      claims.increment(rename.to)
+    }
+
+    winners += open.filter(rename => claims[rename.from] == 1 and claims[rename.to] == 1)
+    settled.extend(claims.keys())
+  }
+
+  winners
+}
