@@ -34,6 +34,10 @@ test "every file is under its layout or has a reason" with scenarios {
               - Ames/2004.csv
               - Ames/2005.csv
 
+        Combining
+        =========
+        L1 (2 files): can be stacked on all columns
+
         Unassigned
         ==========
         b\u{fffd}[2J.zip: not text, so perhaps compressed or a spreadsheet

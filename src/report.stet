@@ -4,7 +4,7 @@ import ./dates { Period }
 import ./family { Descent }
 import ./layouts { Layout, Use }
 import ./survey { Survey }
-import ./warnings { Scale }
+import ./warnings { Scale, Warning }
 
 // Names and headings come from other people's files, so every line is made safe for a terminal.
 fn add_line(edit out: Text, line: Str) { out.add("{printf.replace_control_chars(line)}\n") }
@@ -24,6 +24,7 @@ pub fn render(found: Survey, lists_files: Bool) -> Text {
   add_layouts(edit out, found, lists_files)
   add_renames(edit out, found)
   add_warnings(edit out, found, lists_files)
+  add_combinations(edit out, found)
   add_unassigned(edit out, found)
   out
 }
@@ -116,7 +117,7 @@ fn add_renames(edit out: Text, found: Survey) {
 fn add_warnings(edit out: Text, found: Survey, lists_files: Bool) {
   if not found.warnings.is_empty() { add_title(edit out, "Unit warnings") }
   for at, warning in found.warnings {
-    names = warning.keys.map(key => found.heading(key)).join(" / ")
+    names = subject_of(warning, found)
     place = if warning.station is some(station) { " at {station}" } else { "" }
     add_line(edit out, "{warnings.label(at)}  {names} seems to have changed units{place}")
     for scale in warning.scales {
@@ -128,6 +129,10 @@ fn add_warnings(edit out: Text, found: Survey, lists_files: Bool) {
       if lists_files { add_paths(edit out, found, scale.files) }
     }
   }
+}
+
+fn subject_of(warning: Warning, found: Survey) -> Text {
+  warning.keys.map(key => found.heading(key)).join(" / ")
 }
 
 fn describe_scale(scale: Scale) -> Text {
@@ -153,6 +158,20 @@ fn describe_ratio(ratio: F64) -> Text {
 // Keeps three significant digits.
 fn rounded(number: F64) -> Text {
   "{printf.format_double(number, 'e', 2).to_float() else number}"
+}
+
+fn add_combinations(edit out: Text, found: Survey) {
+  if not found.combinations.is_empty() { add_title(edit out, "Combining") }
+  for set in found.combinations {
+    members = set.layouts.map(at => layouts.label(at)).join(" + ")
+    files = count_files(set.layouts.sum(at => found.layouts[at].files.size))
+    columns = if set.is_whole { "all columns" } else { list_headings(set.columns, found) }
+    add_line(edit out, "{members} ({files}): can be stacked on {columns}")
+    for at in set.warnings {
+      subject = subject_of(found.warnings[at], found)
+      add_line(edit out, "    but first settle the units of {subject} ({warnings.label(at)})")
+    }
+  }
 }
 
 fn add_unassigned(edit out: Text, found: Survey) {

@@ -1,4 +1,5 @@
 // Works out everything that the report says, from the files' tops. It uses no ports.
+import ./combining { Combination }
 import ./family { Descent }
 import ./headings
 import ./layouts { Layout }
@@ -16,6 +17,7 @@ pub data Survey {
   renames: List<Rename>,
   descents: List<Descent?>,
   warnings: List<Warning>,
+  combinations: List<Combination>,
 }
 
 // Returns the heading that a key was first seen as.
@@ -34,6 +36,7 @@ pub fn of(take files: List<File>) -> Survey {
   accepted = renames.find(all_layouts, edit lineages)
   descents = family.trace(all_layouts, lineages)
   unit_warnings = warnings.find(files, all_layouts, lineages)
+  combinations = combining.find(all_layouts, family.families(descents), lineages, unit_warnings)
   Survey {
     files,
     layouts: all_layouts,
@@ -41,6 +44,7 @@ pub fn of(take files: List<File>) -> Survey {
     renames: accepted,
     descents,
     warnings: unit_warnings,
+    combinations,
   }
 }
 

@@ -61,5 +61,10 @@ test "a change at one station shows though others fill the gap" {
         values near 36, 2.56 times smaller, as if cm became in
             Ames: 2 files, 2002 to 2003
 
+    Combining
+    =========
+    L1 (6 files): can be stacked on all columns
+        but first settle the units of height (W1)
+
     """)
 }

@@ -1,0 +1,68 @@
+import ./fixtures { plots, survey_of }
+import ./report
+
+test "layouts combine whole, or on what they share, once their units agree" {
+  found = survey_of([
+    ("Ames/2000.csv", "plot,yld,oil\n1,4500,40\n2,5000,42\n"),
+    ("Ames/2001.csv", "oil,plot,yield\n40,1,4500\n42,2,5000\n"),
+    ("Ames/2002.csv", "plot,yield,height\n1,4.5,80\n2,5.0,90\n"),
+    ("Ames/2003.csv", "day,rain\n1,0\n"),
+  ])
+
+  expect report.render(found, false).contains("""
+    Combining
+    =========
+    L1 + L2 (2 files): can be stacked on all columns
+    L1 + L2 + L3 (3 files): can be stacked on plot, yield
+        but first settle the units of yld / yield (W1)
+
+    """)
+}
+
+test "even one layout's files can't be stacked across a change of units" {
+  found = survey_of([("2000.csv", plots("yield", 5000.0)), ("2001.csv", plots("yield", 5.0))])
+  expect found.combinations
+    == [Combination { layouts: [0], columns: ["plot", "yield"], is_whole: true, warnings: [0] }]
+}
+
+test "a change of units in a column that's left out doesn't stand in the way" {
+  found = survey_of([
+    ("2000.csv", "plot,oil,yield\n1,40,4500\n2,42,5000\n"),
+    ("2001.csv", "plot,oil,yield\n1,40,4.5\n2,42,5.0\n"),
+    ("2002.csv", "plot,oil\n1,40\n2,42\n"),
+  ])
+
+  expect found.combinations.map(set => (set.layouts, set.warnings)) == [([0], [0]), ([0, 1], [])]
+}
+
+// Each table has a heading, and is in tonnes or in kilograms.
+test "tonnes and kilograms are never stacked without a warning" (tables: List<(Bool, Bool)>) {
+  texts = tables.map(((is_short, is_tonnes)) => {
+    plots(if is_short { "yld" } else { "yield" }, if is_tonnes { 5.0 } else { 5000.0 })
+  })
+
+  paths = List.filled_by(texts.size, at => "Ames/{2000 + at}.csv")
+  found = survey_of(List.filled_by(texts.size, at => (paths[at][..], texts[at][..])))
+  for set in found.combinations {
+    files = set.layouts.flat_map(at => found.layouts[at].files)
+    kinds =
+      Set.of(files.map(at => tables[paths.find(found.files[at].path) else panic("unknown")].1))
+    expect set.warnings.is_empty() == (kinds.size == 1)
+  }
+}
+
+test "one station's change of units stands between it and the other stations" {
+  found = survey_of([
+    ("Ames/2000.csv", plots("height", 90.0).replace("plot", "entry")),
+    ("Ames/2001.csv", plots("height", 92.0).replace("plot", "entry")),
+    ("Ames/2002.csv", plots("height", 36.0)),
+    ("Ames/2003.csv", plots("height", 35.0)),
+    ("Boone/2004.csv", plots("height", 50.0)),
+    ("Clay/2004.csv", plots("height", 68.0)),
+  ])
+
+  expect found.warnings.map(warning => warning.station) == ["Ames"]
+  plot_files = Set.of(found.layouts[1].files)
+  expect divides(found.warnings[0], plot_files)
+  expect not divides(found.warnings[0], Set.of(found.layouts[0].files))
+}
