@@ -5,6 +5,7 @@ import cli
 import cores
 import io
 import ./archive
+import ./export
 import ./report
 import ./survey
 import ./tables
@@ -16,6 +17,7 @@ type HeadSize = Size where it >= 1, "must be at least 1"
 data Options {
   folder: cli.File,
   files: Bool,               // list the files of each layout
+  json: Bool,                // print JSON in place of the report
   bytes: HeadSize = 65_536,  // read at most N bytes of each file
   stations_by_folder: Bool,  // name stations by their folders, whatever the tables say
 }
@@ -44,7 +46,8 @@ fn main() -> u8 {
   options = cli.read<Options>("column-tree") catch e { return cli.report(e) }
   files = examine_all(options) catch e { return io.report(2, "column-tree: {e}") }
   found = survey.of(files)
-  io.with_stdout(add => add(report.render(found, options.files))) catch e {
+  output = if options.json { export.render(found) } else { report.render(found, options.files) }
+  io.with_stdout(add => add(output)) catch e {
     return io.report(3, "column-tree: the report is incomplete: {e}")
   }
 
