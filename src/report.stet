@@ -141,7 +141,9 @@ fn describe_scale(scale: Scale) -> Text {
   if scale.spread is some(spread) { facts.push("values near {rounded(spread.middle)}") }
   if scale.jump is some(jump) {
     if jump.guess?.0.quantity != :temperature { facts.push(describe_ratio(jump.ratio)) }
-    if jump.guess is some((from, to)) { facts.push("as if {from.symbol} became {to.symbol}") }
+    if jump.guess is some((from, to)) {
+      facts.push("as if in {to.symbol} rather than {from.symbol}")
+    }
   }
 
   facts.join(", ")

@@ -9,7 +9,7 @@ pub table Unit | symbol: Str | quantity: Quantity | spellings: Str | scale: F64
   mm         | "mm"       | :length      | "mm"                            | 0.001
   cm         | "cm"       | :length      | "cm"                            | 0.01
   metre      | "m"        | :length      | "m|metres|meters"               | 1.0
-  inch       | "in"       | :length      | "in|inch|inches"                | 0.0254
+  inch       | "inches"   | :length      | "in|inch|inches"                | 0.0254
   foot       | "ft"       | :length      | "ft|feet"                       | 0.3048
   gram       | "g"        | :mass        | "g|grams"                       | 1.0
   kg         | "kg"       | :mass        | "kg"                            | 1000.0

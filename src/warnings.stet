@@ -1,4 +1,5 @@
 // Finds the headings that seem to have been used with more than one unit.
+import time
 import ./headings
 import ./jumps { Jump }
 import ./layouts { Layout }
@@ -64,7 +65,16 @@ fn warnings_for(series: Series, files: [File]) -> List<Warning> {
   keys = series.keys.keys()
   quantity = series.readings.filter_map(reading => reading.unit?.quantity).first()
     else keys.filter_map(key => headings.suggested_quantity(key)).first()
-  scales = scales_of(series.readings, quantity)
+  by_file = scales_of(series.readings, quantity)
+  by_year = yearly_scales_of(series.readings, quantity, files)
+
+  // Single files are more exact, except that a Fahrenheit winter passes for a Celsius summer.
+  scales = if by_year.size > 1 and (by_file.size == 1 or quantity == :temperature) {
+    by_year
+  } else {
+    by_file
+  }
+
   if scales.size > 1 { return [Warning { keys, station: none, scales }] }
 
   // Other stations' values can fill the gap that a change leaves in one station's.
@@ -78,6 +88,41 @@ fn warnings_for(series: Series, files: [File]) -> List<Warning> {
   by_station
     .map((station, readings) => Warning { keys, station, scales: scales_of(readings, quantity) })
     .filter(warning => warning.scales.count(scale => scale.files.size >= 2) >= 2)
+}
+
+// Weather varies so much from file to file that it can hide a change. This compares each station's
+// whole years instead, and returns no scales unless two years or more are on each side.
+fn yearly_scales_of(readings: [Reading], quantity: Quantity?, files: [File]) -> List<Scale> {
+  var by_year = Map<(List<Text>, time.Year?, Unit?), List<Reading>>()
+  for reading in readings {
+    table = layouts.table_at(files, reading.file)
+    year = table.period?.first.year
+    by_year.get_or_insert((table.stations, year, reading.unit), []).push(reading)
+  }
+
+  years = by_year.values()
+  summaries = List.filled_by(years.size, at => {
+    spreads = years[at].filter_map(reading => reading.spread)
+    spread = if quantity == :temperature {
+      spreads.max_by(own => own.middle)
+    } else {
+      samples.typical(spreads)
+    }
+
+    // Here `file` stands for a year.
+    Reading { file: at, unit: years[at][0].unit, spread }
+  })
+
+  scales = scales_of(summaries, quantity)
+  if scales.any(scale => scale.files.size < 2) { return [] }
+  scales.map(scale => {
+    members = scale.files.flat_map(year => years[year])
+    Scale {
+      ..scale,
+      files: members.map(reading => reading.file).sorted(),
+      spread: samples.typical(members.filter_map(reading => reading.spread)),
+    }
+  })
 }
 
 // Each cluster joins the largest scale that it doesn't conflict with, or else starts one.

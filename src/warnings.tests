@@ -44,6 +44,16 @@ test "no warning for eighty years of showers" {
   expect scales_in(years).is_empty()
 }
 
+test "a Fahrenheit winter goes with its own summer" {
+  celsius = [3.0, 15.0, 27.0, 14.0]
+  fahrenheit = [37.0, 59.0, 81.0, 57.0]
+  texts = (fahrenheit[..] + fahrenheit + celsius + celsius).map(middle => plots("tmax", middle))
+  paths = List.filled_by(16, at => "Ames/{2000 + at / 4}/{at % 4}.csv")
+  found = survey_of(List.filled_by(16, at => (paths[at][..], texts[at][..])))
+  expect found.warnings.map(warning => warning.scales.map(scale => scale.files))
+    == [[List.filled_by(8, at => at), List.filled_by(8, at => 8 + at)]]
+}
+
 test "a change at one station shows though others fill the gap" {
   found = survey_of([
     ("Ames/2000.csv", plots("height", 90.0)),
@@ -58,7 +68,7 @@ test "a change at one station shows though others fill the gap" {
     W1  height seems to have changed units at Ames
         values near 92
             Ames: 2 files, 2000 to 2001
-        values near 36, 2.56 times smaller, as if cm became in
+        values near 36, 2.56 times smaller, as if in inches rather than cm
             Ames: 2 files, 2002 to 2003
 
     Combining

@@ -58,7 +58,10 @@ def write_weather(station, year, month):
     rows = []
     for day in range(1, 29):
         rain = rng.expovariate(1 / 6) if rng.random() < 0.3 else 0.0
-        rows.append([datetime.date(year, month, day), rng.gauss(usual - 5, 3), rng.gauss(usual + 5, 3), rain])
+        low, high = rng.gauss(usual - 5, 3), rng.gauss(usual + 5, 3)
+        if station == "Floyd" and year < 2010:
+            low, high, rain = low * 1.8 + 32, high * 1.8 + 32, f"{rain / 25.4:.2f}"
+        rows.append([datetime.date(year, month, day), low, high, rain])
     write(station, year, f"weather{month}", headings, rows)
 
 
@@ -109,7 +112,11 @@ odd_ones = {
     tuple(warning["columns"]): sorted(min((scale["files"] for scale in warning["scales"]), key=len))
     for warning in survey["warnings"]
 }
+imperial = sorted(f"Floyd/{year}/weather{month}.csv" for year in range(2005, 2010) for month in range(1, 13))
 assert odd_ones == {
+    ("tmin", "temp min"): imperial,
+    ("tmax", "temp max"): imperial,
+    ("rain",): imperial,
     ("yld", "grain yield"): [f"Clay/{year}/trial{number}.csv" for year in range(2018, 2025) for number in range(1, 8)],
     ("soil temp",): [f"Boone/{year}/soil.csv" for year in range(2005, 2010)],
 }, odd_ones
