@@ -25,12 +25,14 @@ pub const enough_points = 4
 
 pub fn points(clues: [Clue]) -> Int { clues.sum(clue => clue.points) }
 
-// What's needed of a column, worked out once since it's compared with many others.
+// What's needed of a column, worked out once since it's compared with many others. `sides` has
+// the pairs of opposites that its name uses one of, and whether that's the first.
 pub data Suspect {
   key: Text,
   words: List<Text>,
   letters: Text,
   digits: Text,
+  sides: List<(Int, Bool)>,
   unit: Unit?,
   quantity: Quantity?,
   is_bookkeeping: Bool,
@@ -44,6 +46,7 @@ pub fn suspect(column: Column) -> Suspect {
     words: stem.words().map(word => "{word}"),
     letters: stem.replace(" ", ""),
     digits: stem.bytes.filter(byte => byte.is_digit()).utf8_lossy(),
+    sides: sides_of(stem),
     unit: column.unit,
     quantity: column.unit?.quantity else headings.suggested_quantity(stem),
     is_bookkeeping: headings.is_bookkeeping(column.key),
@@ -59,7 +62,7 @@ pub fn compare(a: Suspect, b: Suspect) -> List<Clue>? {
 
   if a.digits != b.digits and not a.digits.is_empty() and not b.digits.is_empty() { return none }
   if a.quantity is some(first) and b.quantity is some(second) and first != second { return none }
-  if are_opposites(a.letters, b.letters) { return none }
+  if a.sides.any(((pair, is_first)) => b.sides.has((pair, not is_first))) { return none }
 
   name: Clue? = if a.letters == b.letters {
     :same_name
@@ -92,15 +95,13 @@ const opposites: [(Str, Str)] = [
   ("root", "shoot"),
 ]
 
-fn are_opposites(a: Str, b: Str) -> Bool {
-  opposites.any(
-    ((one, other)) => says_only(a, one, other) and says_only(b, other, one)
-      or says_only(a, other, one) and says_only(b, one, other)
-  )
-}
+fn sides_of(name: Str) -> List<(Int, Bool)> {
+  var sides = List<(Int, Bool)>()
+  for pair, (first, second) in opposites {
+    if name.contains(first) != name.contains(second) { sides.push((pair, name.contains(first))) }
+  }
 
-fn says_only(name: Str, word: Str, opposite: Str) -> Bool {
-  name.contains(word) and not name.contains(opposite)
+  sides
 }
 
 // As "tmax" is to "temp max", or "ht" to "plant height".
