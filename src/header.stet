@@ -9,7 +9,8 @@ import ./rows { Delimiter, Row }
 import ./units
 
 // A header and the rows under it. `misfits` counts the rows that don't line up with the header, and
-// `has_values` says which columns have held a number or a date.
+// `has_values` says which columns have held a number or a date. `rows_below` counts all the rows
+// after the header, in this block or not.
 pub data Block {
   delimiter: Delimiter,
   header: Row,
@@ -17,7 +18,7 @@ pub data Block {
   rows: List<Row> = [],
   misfits: Int = 0,
   has_values: List<Bool>,
-  is_last: Bool = false,
+  rows_below: Int,
 }
 
 pub fn Block.headings(self) -> [Str] { @header.cells[..@header.width()] }
@@ -25,6 +26,9 @@ pub fn Block.column(self, at: Int) -> List<Str> { @rows.map(row => row.cell(at))
 
 // How many rows are consulted about whether the row above them is a header.
 const lookahead = 12
+
+// How many lines of notes can be around even the shortest table.
+const stray_lines = 20
 
 // Returns every block, for every delimiter.
 pub fn find_blocks(text: Str) -> List<Block> {
@@ -47,13 +51,17 @@ fn blocks_of(all_rows: [Row], delimiter: Delimiter) -> List<Block> {
   for at, row in all_rows {
     below = all_rows[at + 1..].first_items(lookahead)
     if could_be_header(row, below) and (blocks.last()?.gives_way_to(row, below) else true) {
-      blocks.push(Block { delimiter, header: row, has_values: List.filled(row.width(), false) })
+      blocks.push(Block {
+        delimiter,
+        header: row,
+        has_values: List.filled(row.width(), false),
+        rows_below: all_rows.size - at - 1,
+      })
     } else if edit blocks.last() is some(block) {
       block.add(row)
     }
   }
 
-  if edit blocks.last() is some(block) { block.is_last = true }
   blocks
 }
 
@@ -112,7 +120,9 @@ fn Block.gives_way_to(self, row: Row, below: [Row]) -> Bool {
     return false
   }
 
-  if @rows.is_empty() and @header.is_comment { return true }
+  is_under_prose =
+    @header.is_comment or (not is_compact(@header) and is_compact(row) and row.cells.size != width)
+  if @rows.is_empty() and is_under_prose { return true }
   if row.is_comment and not row.follows_gap and not @header.is_comment and row.width() <= width {
     return false
   }
@@ -183,6 +193,8 @@ fn Block.fits(self, row: Row) -> Bool {
 // Prose has commas and spaces too, so a block needs more to show for itself the fewer values it
 // has.
 fn Block.is_table(self, is_cut: Bool) -> Bool {
+  // A few lines that happen to line up in a long script or document aren't its table.
+  if @rows_below > 4 * @rows.size + stray_lines or looks_like_code(@header) { return false }
   if @delimiter == :spaces {
     return not @header.text.bytes.any(byte => byte is ',' | ';' | '|' | '\t' | ':' | '=')
       and @rows.size > @misfits
@@ -195,19 +207,27 @@ fn Block.is_table(self, is_cut: Bool) -> Bool {
     return 2 * @rows.size >= @misfits
   }
 
-  is_terse = @headings().all(heading => heading.words().count() <= 5)
-  is_compact = not @header.text.contains(", ") and not @header.text.contains("; ")
+  if @header.line > @rows.size + stray_lines { return false }
+  if @headings().any(heading => heading.words().count() > 5) { return false }
   if @rows.is_empty() {
-    return is_terse
-      and is_compact
-      and @is_last
-      and not is_cut
-      and @misfits == 0
-      and not @header.is_comment
+    return is_compact(@header) and @rows_below == 0 and not is_cut and not @header.is_comment
   }
 
   full_rows = @rows.count(row => row.cells.size >= @has_values.size)
-  is_terse and (is_compact or full_rows >= 3) and 4 * full_rows >= 3 * (@rows.size + @misfits)
+  (is_compact(@header) or full_rows >= 3) and 4 * full_rows >= 3 * (@rows.size + @misfits)
+}
+
+// People put a space after a comma, and most programs don't.
+fn is_compact(row: Row) -> Bool { not row.text.contains(", ") and not row.text.contains("; ") }
+
+fn looks_like_code(row: Row) -> Bool {
+  row.cells.any(cell => {
+    cell.has('{')
+      or cell.contains(" = ")
+      or cell.contains("<-")
+      or cell.ends_with(";")
+      or cell.count("(") > cell.count(")")
+  })
 }
 
 // A preamble such as "Station,Ames" over "Latitude,42.0" looks like a table of two columns.

@@ -32,8 +32,13 @@ test "a table of two columns is told from a preamble of two" {
 
 test "a table with no numbers" {
   expect header_of(
-    each("", "Seed list\n", "Station,Ames\nYear,2004\n", "# a, b, c\n")
-      + "name,origin,habit\nApollo,DE,winter\nBrock,UK,spring\n"
+    each(
+      "",
+      "Seed list\n",
+      "Seeds, by Ann, for Bo, at Ames\n",
+      "Station,Ames\nYear,2004\n",
+      "# a, b, c\n",
+    ) + "name,origin,habit\nApollo,DE,winter\nBrock,UK,spring\n"
   ) == "name|origin|habit"
 }
 
@@ -75,6 +80,8 @@ test "what isn't a table has no header" {
     "Dear Ann,\nHere are the files, at last.\nThe rest, I fear, are lost.\nYours, Bo\n",
     "Station,Ames\nLatitude,42.0\nOperator,Bo\nSoil,loam\n",
     "\{\"a\":\"x\",\"b\":\"y\"}\n\{\"a\":\"z\",\"b\":\"w\"}\n",
+    "plot(x,y,z)\nf(a,1,2)\nf(b,3,4)\n",
+    "To do\nsow,reap\n1,2\n\n{"More,prose here,and,here\nand on\n".repeat(20)}",
     "plot,yield\n1,2,3,4\n5,6,7,8\n",
   )
   expect header_of(text) is none
@@ -101,3 +108,7 @@ test "any text gives blocks of two columns or more" (pieces: List<Piece>) {
   _ = choose(blocks, false)
   expect blocks.all(block => block.headings().size >= 2)
 }
+
+// A comma in a heading doesn't make the header prose.
+expect header_of("name;origin, if known\nApollo;DE\nBrock;UK\nCadenza;UK\n")
+  == "name|origin, if known"
