@@ -10,7 +10,8 @@ import ./units
 
 // A header and the rows under it. `misfits` counts the rows that don't line up with the header, and
 // `has_values` says which columns have held a number or a date. `rows_below` counts all the rows
-// after the header, in this block or not.
+// after the header, in this block or not. `rivals` are rows among the values that look like
+// headers too, as when two files were joined end to end.
 pub data Block {
   delimiter: Delimiter,
   header: Row,
@@ -19,9 +20,15 @@ pub data Block {
   misfits: Int = 0,
   has_values: List<Bool>,
   rows_below: Int,
+  rivals: List<Row> = [],
 }
 
 pub fn Block.headings(self) -> [Str] { @header.cells[..@header.width()] }
+
+pub fn Block.possible_headers(self) -> List<List<Text>> {
+  [headings.keys_of(@headings())] + @rivals.map(row => headings.keys_of(row.cells))
+}
+
 pub fn Block.column(self, at: Int) -> List<Str> { @rows.map(row => row.cell(at)) }
 
 // How many rows are consulted about whether the row above them is a header.
@@ -50,7 +57,8 @@ fn blocks_of(all_rows: [Row], delimiter: Delimiter) -> List<Block> {
   var blocks = List<Block>()
   for at, row in all_rows {
     below = all_rows[at + 1..].first_items(lookahead)
-    if could_be_header(row, below) and (blocks.last()?.gives_way_to(row, below) else true) {
+    is_header_like = could_be_header(row, below)
+    if is_header_like and (blocks.last()?.gives_way_to(row, below) else true) {
       blocks.push(Block {
         delimiter,
         header: row,
@@ -58,6 +66,7 @@ fn blocks_of(all_rows: [Row], delimiter: Delimiter) -> List<Block> {
         rows_below: all_rows.size - at - 1,
       })
     } else if edit blocks.last() is some(block) {
+      if is_header_like and block.has_values.has(true) { block.rivals.push(copy row) }
       block.add(row)
     }
   }

@@ -19,7 +19,12 @@ test "a rename is shown in the tree, and with its evidence" {
 }
 
 test "columns that any header has together aren't a rename, even if its file is unassigned" {
-  witness = each("yld,grain yield\n1,2\n", "Grain_Yield;YLD\n", "yld,grain yield\n1,2,3,4\n")
+  witness = each(
+    "yld,grain yield\n1,2\n",
+    "Grain_Yield;YLD\n",
+    "yld,grain yield\n1,2,3,4\n",
+    "a,b\n1,2\nyld,grain yield\n3,4\n",
+  )
   expect renames_in([("Ames/2004.csv", before), ("Ames/2005.csv", after), ("Boone/x.csv", witness)])
     == ["cultivar > variety"]
 }

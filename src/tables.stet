@@ -66,7 +66,7 @@ pub fn examine(path: Str, head: Head, stations_by_folder: Bool = false) -> File 
     :unassigned(if head.is_cut { :no_header_in_top } else { :no_header })
   }
 
-  File { path, contents, headers: blocks.map(block => headings.keys_of(block.headings())) }
+  File { path, contents, headers: blocks.flat_map(block => block.possible_headers()) }
 }
 
 fn table_of(path: Str, preamble: Str, block: Block, stations_by_folder: Bool) -> Table {
