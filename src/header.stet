@@ -114,11 +114,18 @@ fn shares_a_word(row: Row, other: Row) -> Bool {
 
 fn is_unit_row(row: Row) -> Bool {
   if has_value(row) { return false }
-  unit_count = row.cells.count(cell => {
-    cell.get(0) is some('(' | '[') or units.named(headings.key_of(cell)) is not none
-  })
-
+  unit_count = row.cells.count(cell => looks_like_unit(cell))
   unit_count > 0 and 2 * unit_count >= row.cells.count(cell => cells.kind_of(cell) == :word)
+}
+
+// This takes in units that can't be converted, such as dS/m, and the format of a date.
+fn looks_like_unit(cell: Str) -> Bool {
+  key = headings.key_of(cell)
+  cell.get(0) is some('(' | '[')
+    or units.named(key) is not none
+    or (cell.has('/') and cell.size <= 8 and cells.kind_of(cell) == :word)
+    or key.contains("yyyy")
+    or key is "days" | "units" | "unitless"
 }
 
 // Whether `row`, which could be a header, is a better one than this block's for the rows below it.

@@ -64,6 +64,9 @@ test "a logger's four lines of header" {
 expect header_of("plot;yield, t;moisture, %\n1;4,5;12,3\n2;4,6;12,1\n")
   == "plot|yield, t|moisture, %"
 
+expect header_of("when,ec,lai\n{each("", "yyyy-mm-dd")},dS/m,m2/m2\n2004-08-01,1,2\n")
+  == "when|ec|lai"
+
 expect header_of("# Ames\n# plot,yield\n1,4.5\n") == "plot|yield"
 expect header_of("a,b,c\n# seen by Al, Bo, Cy\n1,2,3\na,b,c\n4,5,6\n") == "a|b|c"
 expect header_of(",Soil,,Grain\nplot,n,p,protein\n1,2,3,4\n") == "plot|n|p|protein"
