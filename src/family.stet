@@ -12,8 +12,16 @@ pub data Descent {
   is_reordered: Bool,
 }
 
+pub spec fn has_known_renames(descent: Descent, lineages: Lineages) -> Bool {
+  every names in descent.renamed { lineages.is_rename(names.0, names.1) }
+}
+
 // Returns each layout's descent, or none for one that starts a family.
 pub fn trace(all_layouts: [Layout], lineages: Lineages) -> List<Descent?> {
+  claim every descent in result {
+    if descent is some(changes) { has_known_renames(changes, lineages) }
+  }
+
   elders = kinship.closest_elders(all_layouts, lineages)
   List.filled_by(
     all_layouts.size,
@@ -24,6 +32,8 @@ pub fn trace(all_layouts: [Layout], lineages: Lineages) -> List<Descent?> {
 // The parent is the relative that needs the fewest changes. Gaining or losing a column is a larger
 // change than a new name or order. A tie goes to one that the same station used.
 fn best_descent(all_layouts: [Layout], child: Int, elders: [Int], lineages: Lineages) -> Descent? {
+  claim if result is some(changes) { has_known_renames(changes, lineages) }
+
   later = all_layouts[child]
   keys = later.keys()
   descents = elders.map(parent => compare(parent, all_layouts[parent].keys(), keys, lineages))
@@ -46,6 +56,8 @@ fn best_descent(all_layouts: [Layout], child: Int, elders: [Int], lineages: Line
 }
 
 fn compare(parent: Int, earlier: [Text], later: [Text], lineages: Lineages) -> Descent {
+  claim has_known_renames(result, lineages)
+
   earlier_places = Map.of_pairs(List.filled_by(earlier.size, at => (lineages.id(earlier[at]), at)))
   later_ids = Set.of(later.map(key => lineages.id(key)))
   var added = List<Text>(), renamed = List<(Text, Text)>(), places = List<Int>()

@@ -14,6 +14,11 @@ spec fn keeps_apart(header: Set<Text>, ids: Map<Text, Int>) -> Bool {
   }
 }
 
+// Whether two different headings are one column.
+pub spec fn Lineages.is_rename(self, a: Text, b: Text) -> Bool {
+  a != b and @ids.get(a) == @ids.get(b)
+}
+
 // Takes the keys of every header that was seen.
 pub fn Lineages.new(take headers: List<Set<Text>>) -> Lineages {
   claim identical(result.headers, old headers)
@@ -59,6 +64,13 @@ pub fn Lineages.id(self, key: Str) -> Int {
 pub fn Lineages.join(edit self, a: Str, b: Str) -> Bool {
   claim identical(@headers, old @headers)
   claim if result { @ids.get(a) == @ids.get(b) } else { identical(@ids, old @ids) }
+
+  // What was one column stays one.
+  claim every x: Text {
+    every y: Text {
+      if (old @ids).get(x) == (old @ids).get(y) { @ids.get(x) == @ids.get(y) }
+    }
+  }
 
   if not @can_join(a, b) { return false }
   kept = @id(a)

@@ -15,6 +15,7 @@ pub fn Rename.is_likely(self) -> Bool { @points() > evidence.enough_points }
 // Returns the renames that were accepted, which `lineages` then knows.
 pub fn find(all_layouts: [Layout], edit lineages: Lineages) -> List<Rename> {
   claim identical(lineages.headers, old lineages.headers)
+  claim every rename in result { lineages.is_rename(rename.from, rename.to) }
 
   var proposals = List<Rename>()
   for later, elders in candidate_pairs(all_layouts, lineages) {
@@ -23,6 +24,9 @@ pub fn find(all_layouts: [Layout], edit lineages: Lineages) -> List<Rename> {
 
   var accepted = List<Rename>()
   for rename in proposals.sorted_by(rename => -rename.points()) {
+    invariant identical(lineages.headers, old lineages.headers)
+    invariant every known in accepted { lineages.is_rename(known.from, known.to) }
+
     is_news = lineages.id(rename.from) != lineages.id(rename.to)
     if is_news and lineages.join(rename.from, rename.to) { accepted.push(rename) }
   }

@@ -24,6 +24,14 @@ pub data Survey {
 pub fn Survey.heading(self, key: Str) -> Str { @spellings[key] }
 
 pub fn of(take files: List<File>) -> Survey {
+  // Two columns that appear together in any file are never reported as a rename.
+  claim every rename in result.renames { never_together(rename.from, rename.to, result.files) }
+  claim every descent in result.descents {
+    if descent is some(changes) {
+      every names in changes.renamed { never_together(names.0, names.1, result.files) }
+    }
+  }
+
   files.sort_by(file => {
     start = file.table()?.period?.first.day_number()
     (start is none, start else 0, file.path[..])
@@ -48,6 +56,12 @@ pub fn of(take files: List<File>) -> Survey {
   }
 }
 
+spec fn never_together(a: Text, b: Text, files: [File]) -> Bool {
+  every file in files {
+    every header in file.headers { not (header.has(a) and header.has(b)) }
+  }
+}
+
 fn first_spellings(all_layouts: [Layout]) -> Map<Text, Text> {
   var spellings = Map<Text, Text>()
   for layout in all_layouts {
@@ -58,6 +72,14 @@ fn first_spellings(all_layouts: [Layout]) -> Map<Text, Text> {
 }
 
 fn distinct_headers(files: [File]) -> List<Set<Text>> {
+  claim every file in files {
+    every header in file.headers {
+      any keys in result {
+        every key in header { keys.has(key) }
+      }
+    }
+  }
+
   Set.of(files.flat_map(file => file.headers)).map(keys => Set.of(keys))
 }
 
