@@ -66,3 +66,13 @@ test "one station's change of units stands between it and the other stations" {
   expect divides(found.warnings[0], plot_files)
   expect not divides(found.warnings[0], Set.of(found.layouts[0].files))
 }
+
+test "columns are spelled as in their own family" {
+  found = survey_of([
+    ("2000.csv", "PLOT,PH\n1,7\n"),
+    ("2001.csv", "Plot,Oil\n1,40\n"),
+    ("2002.csv", "Plot,Oil,Height\n1,40,90\n"),
+  ])
+
+  expect report.render(found, false).contains("L2 + L3 (2 files): can be stacked on Plot, Oil\n")
+}

@@ -54,6 +54,11 @@ pub data Layout { columns: List<Column>, files: List<Int>, usage: List<Use>, per
 
 pub fn Layout.keys(self) -> List<Text> { @columns.map(column => column.key) }
 
+pub fn Layout.heading(self, key: Str) -> Str {
+  @columns.first_where(column => column.key == key)?.shown()
+    else panic("the layout has no such column")
+}
+
 pub fn Layout.shares_a_station(self, other: Layout) -> Bool {
   @usage.any(use => other.usage.any(others => others.station == use.station))
 }

@@ -45,7 +45,7 @@ fn add_tree(edit out: Text, found: Survey) {
     while pending.pop() is some((at, branch, indent)) {
       layout = found.layouts[at]
       changes = if found.descents[at] is some(descent) {
-        describe_descent(descent, found)
+        describe_descent(descent, found.layouts[descent.parent], layout)
       } else {
         header_of(layout)
       }
@@ -70,19 +70,19 @@ fn add_tree(edit out: Text, found: Survey) {
 
 fn header_of(layout: Layout) -> Text { layout.columns.map(column => column.shown()).join(" | ") }
 
-fn list_headings(keys: [Text], found: Survey) -> Text {
-  keys.map(key => found.heading(key)).join(", ")
+fn list_headings(keys: [Text], layout: Layout) -> Text {
+  keys.map(key => layout.heading(key)).join(", ")
 }
 
-fn describe_descent(descent: Descent, found: Survey) -> Text {
+fn describe_descent(descent: Descent, parent: Layout, child: Layout) -> Text {
   var changes = List<Text>()
-  if not descent.added.is_empty() { changes.push("added {list_headings(descent.added, found)}") }
+  if not descent.added.is_empty() { changes.push("added {list_headings(descent.added, child)}") }
   if not descent.removed.is_empty() {
-    changes.push("removed {list_headings(descent.removed, found)}")
+    changes.push("removed {list_headings(descent.removed, parent)}")
   }
 
   for (from, to) in descent.renamed {
-    changes.push("renamed {found.heading(from)} → {found.heading(to)}")
+    changes.push("renamed {parent.heading(from)} → {child.heading(to)}")
   }
 
   if descent.is_reordered { changes.push("reordered") }
@@ -106,10 +106,11 @@ fn add_paths(edit out: Text, found: Survey, files: [Int]) {
 fn add_renames(edit out: Text, found: Survey) {
   if not found.renames.is_empty() { add_title(edit out, "Apparent renames") }
   for rename in found.renames {
-    names = "{found.heading(rename.from)} → {found.heading(rename.to)}"
+    from = found.layouts[rename.earlier].heading(rename.from)
+    to = found.layouts[rename.later].heading(rename.to)
     confidence = if rename.is_likely() { "likely" } else { "possible" }
     between = "{layouts.label(rename.earlier)} to {layouts.label(rename.later)}"
-    add_line(edit out, "{names} ({confidence}, {between})")
+    add_line(edit out, "{from} → {to} ({confidence}, {between})")
     add_line(edit out, "    {rename.clues.map(clue => clue.description).join(", ")}")
   }
 }
@@ -167,7 +168,8 @@ fn add_combinations(edit out: Text, found: Survey) {
   for set in found.combinations {
     members = set.layouts.map(at => layouts.label(at)).join(" + ")
     files = count_files(set.layouts.sum(at => found.layouts[at].files.size))
-    columns = if set.is_whole { "all columns" } else { list_headings(set.columns, found) }
+    newest = found.layouts[set.layouts[set.layouts.size - 1]]
+    columns = if set.is_whole { "all columns" } else { list_headings(set.columns, newest) }
     add_line(edit out, "{members} ({files}): can be stacked on {columns}")
     for at in set.warnings {
       subject = subject_of(found.warnings[at], found)
