@@ -24,6 +24,9 @@ pub fn Obstacle.message(self) -> Text {
 // A name below the archive's folder. `failure` is set if it's a folder that couldn't be listed.
 pub data Entry { path: Text, failure: FsError? = none }
 
+// This fails, without opening it, if the path is anything but a folder.
+pub fn open(path: Path) -> io.Folder { io.Folder.open_to_read(path) }
+
 // Lists everything but the folders that could be entered, at any depth. It follows no link.
 pub fn list(folder: io.Folder) -> List<Entry> {
   var entries = List<Entry>()

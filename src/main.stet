@@ -33,7 +33,7 @@ fn examine(folder: io.Folder, entry: archive.Entry, options: Options) -> tables.
 }
 
 fn examine_all(options: Options) -> List<tables.File> {
-  folder = io.Folder.open_to_read(options.folder.path())
+  folder = archive.open(options.folder.path())
   cores.map(archive.list(folder), entry => examine(folder, entry, options))
 }
 
