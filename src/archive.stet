@@ -45,14 +45,14 @@ pub fn list(folder: io.Folder) -> List<Entry> {
 }
 
 // Reads at most `max_bytes` from the start of a regular file, or fails with an Obstacle.
-pub fn read_head(folder: io.Folder, entry: Entry, max_bytes: Size) -> Head {
+pub fn read_head(folder: io.Folder, entry: Entry, max_bytes: Int) -> Head {
   if entry.failure is some(reason) { fail Obstacle.unlisted_folder(reason) }
   read_regular_file(folder, entry.path, max_bytes) catch io.Error(e) {
     fail Obstacle.unreadable(e.reason)
   }
 }
 
-fn read_regular_file(folder: io.Folder, path: Str, max_bytes: Size) -> Head {
+fn read_regular_file(folder: io.Folder, path: Str, max_bytes: Int) -> Head {
   // A name is opened only when the system has just said that it's a regular file.
   claim before io.Folder.open(_, opened) {
     last io.Folder.stat(_, opened) returned some(seen) and seen.kind == :file

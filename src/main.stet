@@ -10,7 +10,7 @@ import ./report
 import ./survey
 import ./tables
 
-type HeadSize = Size where it >= 1, "must be at least 1"
+type HeadSize = Int where it >= 1
 
 // Reads the top of every table below FOLDER, and reports which layouts exist, how they changed and
 // which can be combined.
