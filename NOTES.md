@@ -13,3 +13,37 @@
 4. A pipe, a socket or a device is never opened, whatever it's called.
 5. Only the top of a file is read, and nothing in the archive is changed.
 6. Tables that seem to use different units are never offered for combining without a warning.
+
+## Other rules
+
+### Files and headers
+- Every name at any depth is examined, whatever its extension, and hidden ones too. Compressed files and spreadsheets are listed as not text.
+- Text is UTF-8, UTF-16 with a byte-order mark, or else Latin-1. A line that `--bytes` cuts is dropped.
+- Cells are separated by tabs, semicolons, bars or commas. A table that's mostly numbers may use spaces.
+- A table has two columns or more, and a header of one line, which may begin with `#` and have a row of units beneath it.
+- Headings can't be numbers, apart from three or more consecutive years.
+- If a file's top has several tables, the largest decides its layout. The other headers still rule out renames, as do those of unassigned files.
+- A header with no rows is a table if it ends the file and has no space after its commas.
+- Headings are compared without regard to case, spacing or punctuation. The delimiter and the row of units aren't part of a layout, but a unit in a heading is.
+- A repeated heading is numbered, as in `flag (2)`, and a blank one is `(unnamed)`.
+- In JSON, a byte of a file's name that isn't UTF-8 is written as U+10FE00 plus that byte.
+
+### Stations, dates and values
+- A folder names a station if it's the first in the path with a letter in its name. Stations are compared as headings are.
+- A file whose station column names several stations counts for each, with the file's whole period.
+- If a column doesn't show whether the day or the month is first, its period covers both readings. Two-digit years are 1969 to 2068, and years outside 1901 to 2099 are ignored.
+- Each column has one decimal mark. If its cells fit either, it's a comma in a file with semicolons, and otherwise a point.
+- Marks such as `NA`, and the numbers -99, -99.9, -999, -999.9, -6999, -9999 and -99999, are missing values. Zeros are left out when values are compared.
+
+### Families and renames
+- Layouts are numbered by their first date, with undated ones last. A parent is the related earlier layout that needs the fewest changes.
+- Layouts are related if they share half of the smaller one's columns and half of its measurements. Bookkeeping, such as a date, a plot or a variety, isn't a measurement.
+- A rename needs two or more kinds of evidence, from names, values, place in the header and dates. It's "possible" with barely enough, and otherwise "likely".
+- Different kinds of value, values that are far apart with no conversion between them, and opposite names such as min and max rule a rename out. If two candidates tie, neither is taken.
+- A rename holds for the whole archive, and advice on combining assumes it, even if it's only possible.
+
+### Units and combining
+- A heading is followed through its renames, and with or without a unit at its end. Bookkeeping columns get no warnings.
+- A warning needs stated units that differ, or a gap between files' values. The gap has to be sevenfold, or to match a conversion for what the heading seems to measure.
+- So a small change that no label states, such as kg/ha to lb/ac, isn't noticed. Nor is a change in a file with fewer than two nonzero values, or to Fahrenheit in readings below 45.
+- Only layouts of one family are offered for combining.

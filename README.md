@@ -1,3 +1,83 @@
 # column-tree
 
-Surveys the tops of the delimited text tables below a folder. SPEC.md says what it's for.
+Surveys a folder of delimited text tables, on Linux. It reads only the top of each file, finds the header beneath any preamble, and groups the files into layouts. It then reports how the layouts descend from each other, which stations used each and when, which headings seem to have changed units, and which tables can be stacked.
+
+    stet build           # writes tmp/main
+    tmp/main example
+
+| Option | |
+|-|-|
+| `--files` | List the files of each layout, and on each side of a unit warning. |
+| `--json` | Print the findings as JSON, with each file's layout, delimiter and header line. |
+| `--bytes N` | Read at most N bytes of each file. The default is 65,536. |
+| `--stations-by-folder` | Name stations by their folders, whatever the tables say. |
+
+It exits with 0 after a survey, 1 if the system wouldn't let it read some file or subfolder (the report says which), 2 for a wrong option or a folder that it can't open, and 3 if the report couldn't be written.
+
+For example/, it prints:
+
+```text
+5 files: 4 in 4 layouts, 1 unassigned
+
+Family tree
+===========
+L1 (2005-07)  Date | Plot | Cultivar | Yld
+├─ L2 (2007-08)  reordered
+└─ L3 (2011-08)  added Moisture %
+   └─ L4 (2018-07)  renamed Cultivar → Variety; renamed Yld → Grain yield
+
+Layouts
+=======
+L1  Date | Plot | Cultivar | Yld
+    Ames: 1 file, 2005-07
+L2  plot | date | cultivar | yld
+    Boone: 1 file, 2007-08
+L3  Date | Plot | Cultivar | Yld | Moisture %
+    Ames: 1 file, 2011-08
+L4  Date | Plot | Variety | Grain yield | Moisture %
+    Ames: 1 file, 2018-07
+
+Apparent renames
+================
+Cultivar → Variety (likely, L3 to L4)
+    the same words in the cells, the same place in the header, one ends before the other begins
+Yld → Grain yield (likely, L3 to L4)
+    similar names, values that match after a change of units, the same place in the header, one ends before the other begins
+
+Unit warnings
+=============
+W1  Yld / Grain yield seems to have changed units
+    values near 5340
+        Ames: 2 files, 2005-07 to 2011-08
+        Boone: 1 file, 2007-08
+    values near 5.61, 952 times smaller, as if in t/ha rather than kg/ha
+        Ames: 1 file, 2018-07
+
+Combining
+=========
+L1 + L2 (2 files): can be stacked on all columns
+L3 + L4 (2 files): can be stacked on all columns
+    but first settle the units of Yld / Grain yield (W1)
+L1 + L2 + L3 + L4 (4 files): can be stacked on Date, Plot, Variety, Grain yield
+    but first settle the units of Yld / Grain yield (W1)
+
+Unassigned
+==========
+Boone/notes.txt: no header of two or more columns with rows that line up beneath it
+```
+
+Renames and unit warnings are guesses for a person to confirm. Dates come from the top of each file, so a long table may go on later than the report says. NOTES.md has the rules for each guess.
+
+Ten thousand files of over 64 KiB take about 8 seconds and 30 MB on four cores.
+
+## What's proved
+- Given each file's columns, the grouping puts every table in exactly one group, whose files all have those columns in that order. Nothing else is in a group.
+- No rename in the survey's findings joins two columns that were found together in a header of any file, even through a chain of renames.
+- A file is opened only after the system has just said that it's a regular file. It's then read once, from its start, for no more than the limit.
+
+The program has no permission to write a file, run a program or use the network.
+
+One gap is left by the system calls that are available: if someone swaps a file for a pipe or a device in the instant between that check and the open, it's opened without blocking and closed unread. The file is then listed as unreadable.
+
+## What's only tested
+Walking the folders, finding headers, reading stations and dates, proposing renames, choosing parents, unit warnings, the advice on combining, and printing the findings. One script checks the built program against 4,000 tables with a known history. Another runs it among real pipes, sockets and links, and asks the kernel what it opened.

@@ -1,0 +1,1 @@
+The 2009 harvest was lost to hail.
