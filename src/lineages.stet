@@ -24,14 +24,7 @@ pub fn Lineages.new(take headers: List<Set<Text>>) -> Lineages {
   claim identical(result.headers, old headers)
 
   var ids = Map<Text, Int>()
-  for at, header in headers {
-    invariant are_numbered_apart(ids)
-    invariant every done in headers[..at] {
-      every key in done { ids.has(key) }
-    }
-
-    number_new_keys(edit ids, header)
-  }
+  for header in headers { number_new_keys(edit ids, header) }
 
   Lineages { headers, ids }
 }

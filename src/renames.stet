@@ -24,7 +24,6 @@ pub fn find(all_layouts: [Layout], edit lineages: Lineages) -> List<Rename> {
 
   var accepted = List<Rename>()
   for rename in proposals.sorted_by(rename => -rename.points()) {
-    invariant identical(lineages.headers, old lineages.headers)
     invariant every known in accepted { lineages.is_rename(known.from, known.to) }
 
     is_news = lineages.id(rename.from) != lineages.id(rename.to)
