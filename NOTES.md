@@ -5,6 +5,7 @@
 - **How is a file's date known?** We take it from the sampled rows, then from the preamble, and then from the file's path. Modification times are ignored, since copying an archive changes them.
 - **What does "can be combined" mean?** We take it to mean that the rows can be stacked in one table, on all their columns or on those that they share.
 - **Is a symbolic link a special file?** We treat it as one: it's listed and never followed.
+- **Does "never opened" have to hold against someone who is changing the archive during a survey?** We assume not. A file that's swapped for a pipe just between the check and the open is opened without blocking, and closed unread. Closing that gap needs an `O_PATH` open, and so foreign code.
 
 ## Rules that must always hold
 1. Every file is in exactly one layout, or is listed with the reason that it isn't.

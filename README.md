@@ -73,11 +73,11 @@ Ten thousand files of over 64 KiB take about 8 seconds and 30 MB on four cores.
 ## What's proved
 - Given each file's columns, the grouping puts every table in exactly one group, whose files all have those columns in that order. Nothing else is in a group.
 - No rename in the survey's findings joins two columns that were found together in a header of any file, even through a chain of renames.
-- A file is opened only after the system has just said that it's a regular file. It's then read once, from its start, for no more than the limit.
+- A file is opened only after the system has just said that it's a regular file. There's then at most one read, from its start, of no more than the limit.
 
 The program has no permission to write a file, run a program or use the network.
 
-One gap is left by the system calls that are available: if someone swaps a file for a pipe or a device in the instant between that check and the open, it's opened without blocking and closed unread. The file is then listed as unreadable.
+The check and the open are two system calls. If someone swaps a file for a pipe or a device in the instant between them, it's opened without blocking and closed unread. The file is then listed as unreadable.
 
 ## What's only tested
 Walking the folders, finding headers, reading stations and dates, proposing renames, choosing parents, unit warnings, the advice on combining, and printing the findings. One script checks the built program against 4,000 tables with a known history. Another runs it among real pipes, sockets and links, and asks the kernel what it opened.

@@ -46,3 +46,7 @@ while events:
     opened.add(events[16 : 16 + size].rstrip(b"\0"))
     events = events[16 + size :]
 assert opened == {b"", b"real.csv"}, opened  # The empty name is the folder itself.
+
+with open("/dev/full", "w") as full:
+    lost = subprocess.run([os.environ["PROGRAM"], "archive"], stdout=full, stderr=subprocess.PIPE, text=True)
+assert lost.returncode == 3 and "the report is incomplete" in lost.stderr, lost
