@@ -1,11 +1,7 @@
 # Notes
 
 ## Open questions about the spec
-- **How is a file's station known?** The spec doesn't say. We take it from a `Station:` line in the preamble, then from a station column, and then from the file's folder.
-- **How is a file's date known?** We take it from the sampled rows, then from the preamble, and then from the file's path. Modification times are ignored, since copying an archive changes them.
-- **What does "can be combined" mean?** We take it to mean that the rows can be stacked in one table, on all their columns or on those that they share.
-- **Is a symbolic link a special file?** We treat it as one: it's listed and never followed.
-- **Does "never opened" have to hold against someone who is changing the archive during a survey?** We assume not. A file that's swapped for a pipe just between the check and the open is opened without blocking, and closed unread. Closing that gap needs an `O_PATH` open, and so foreign code.
+None.
 
 ## Rules that must always hold
 1. Every file is in exactly one layout, or is listed with the reason that it isn't.
@@ -16,6 +12,13 @@
 6. Tables that seem to use different units are never offered for combining without a warning.
 
 ## Other rules
+
+### Settled by the owner
+- A file's station comes from a `Station:` line in the preamble, then from a station column, and then from the file's folder.
+- A file's date comes from the sampled rows, then from the preamble, and then from the file's path. Modification times are ignored, since copying an archive changes them.
+- Tables "can be combined" if their rows can be stacked in one table, on all their columns or on those that they share.
+- A symbolic link is a special file: it's listed and never followed.
+- "Never opened" doesn't have to hold against someone who is changing the archive during a survey. A file that's swapped for a pipe just between the check and the open is opened without blocking, and closed unread.
 
 ### Files and headers
 - Every name at any depth is examined, whatever its extension, and hidden ones too. Compressed files and spreadsheets are listed as not text.
