@@ -84,3 +84,76 @@ test "JSON gives unfamiliar units" {
       + `"combinations":[{"layouts":["L1"],"columns":["day","rain","radiation"],"whole":true,"warnings":["W1"]}]}`
       + "\n"
 }
+
+// Spellings with the same `meaning` are one unit.
+table Spelling | text: Str | meaning: Int? {
+  blank        | ""        | none
+  missing      | "NA"      | none
+  dash         | "[-]"     | none
+  tonnes       | "t/ha"    | 1
+  megagrams    | "Mg/ha"   | 1
+  kilograms    | "kg/ha"   | 2
+  tons         | "ton/ac"  | 3
+  joules       | "MJ/m2"   | 4
+  small_joules | "[mj/m²]" | 4
+  nitrogen     | "kg N/ha" | 5
+  knots        | "knots"   | 6
+  degrees      | "°"       | 7
+  feet         | "'"       | 8
+}
+
+type Written = listed(Spelling) | made_up(u8)
+
+fn Written.text(self) -> Text {
+  match self {
+    :listed(spelling) => spelling.text
+    :made_up(number) => "u{number}/ha"
+  }
+}
+
+fn Written.meaning(self) -> Int? {
+  match self {
+    :listed(spelling) => spelling.meaning
+    :made_up(number) => 100 + Int(number)
+  }
+}
+
+// Temperatures are compared by whole years, and the others by files.
+type Measurement = yield | temperature | mystery
+
+data Drawn { unit: Written, is_at_ames: Bool, has_notes: Bool, has_values: Bool }
+
+// Every file has the same values, so only its unit sets it apart.
+fn Drawn.text(self, measurement: Measurement) -> Text {
+  header = "Plot,Height,{measurement.name}{if @has_notes { ",Notes" } else { "" }}"
+  rows = if @has_values { "1,80,4.9\n2,82,5.1\n" } else { "1,80,NA\n2,82,NA\n" }
+  "{header}\n,cm,{@unit.text()}\n{rows}"
+}
+
+test "files are stacked with a warning exactly when they state different units" (
+  measurement: Measurement,
+  drawn: List<Drawn>,
+) {
+  texts = drawn.map(file => file.text(measurement))
+  paths = List.filled_by(drawn.size, at => {
+    "{if drawn[at].is_at_ames { "Ames" } else { "Boone" }}/{2000 + at}.csv"
+  })
+
+  found = survey_of(List.filled_by(drawn.size, at => (paths[at][..], texts[at][..])))
+  meanings = found.files.map(file => {
+    drawn[paths.find(file.path) else panic("unknown")].unit.meaning()
+  })
+
+  expect found.layouts.sum(layout => layout.files.size) == drawn.size
+  expect found.warnings.is_empty() == (count_units(meanings) <= 1)
+  for warning in found.warnings {
+    expect warning.scales.all(scale => count_units(scale.files.map(at => meanings[at])) <= 1)
+  }
+
+  for set in found.combinations {
+    files = set.layouts.flat_map(at => found.layouts[at].files)
+    if count_units(files.map(at => meanings[at])) > 1 { expect not set.warnings.is_empty() }
+  }
+}
+
+fn count_units(meanings: [Int?]) -> Int { Set.of(meanings.filter_map(meaning => meaning)).size }
