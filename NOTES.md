@@ -1,7 +1,8 @@
 # Notes
 
 ## Open questions about the spec
-None.
+- **Do numbers and words still rule out a rename when their units can't be converted?** The owner says that such values are no evidence for or against one. We take that to be about how close they are, so different kinds of value still rule it out.
+- **What if a heading and the row of units both state a unit?** The row's counts. But if one unfamiliar word stands under headings that state different units, as `dry` may under `Yield (kg/ha)` and `Yield (t/ha)`, we warn of "kg/ha dry" and "t/ha dry".
 
 ## Rules that must always hold
 1. Every file is in exactly one layout, or is listed with the reason that it isn't.
@@ -10,6 +11,8 @@ None.
 4. A pipe, a socket or a device is never opened, whatever it's called.
 5. Only the top of a file is read, and nothing in the archive is changed.
 6. Tables that seem to use different units are never offered for combining without a warning.
+7. Files that state different units for a measurement are never offered for stacking on it without a warning, whatever those units are.
+8. Files that all state the same unit for a column, and whose values agree, get no warning about it.
 
 ## Other rules
 
@@ -44,9 +47,13 @@ None.
 - Layouts are related if they share half of the smaller one's columns and half of its measurements. Bookkeeping, such as a date, a plot or a variety, isn't a measurement.
 - A rename needs two or more kinds of evidence, from names, values, place in the header and dates. It's "possible" with barely enough, and otherwise "likely".
 - Different kinds of value, values that are far apart with no conversion between them, and opposite names such as min and max rule a rename out. If two candidates tie, neither is taken.
+- If two stated units differ and either is unfamiliar, the columns' values are no evidence for or against a rename.
 - A rename holds for the whole archive, and advice on combining assumes it, even if it's only possible.
 
 ### Units and combining
+- In a row of units, whatever stands under a heading is its stated unit. An empty cell or a mark for a missing value states nothing, even in brackets.
+- Spellings of a known unit agree, and it's shown by its usual symbol. An unfamiliar unit is compared as a heading is, or exactly if it's all punctuation, such as `°`. It's shown as the earliest file on its side of a warning spells it, without enclosing brackets.
+- A warning has no "as if in" guess between two sides if either states an unfamiliar unit.
 - A heading is followed through its renames, and with or without a unit at its end. Bookkeeping columns get no warnings.
 - A warning needs stated units that differ, or a gap between files' values. The gap has to be sevenfold, or to match a conversion for what the heading seems to measure.
 - So a small change that no label states, such as kg/ha to lb/ac, isn't noticed. Nor is a change in a file with fewer than two nonzero values, or to Fahrenheit in readings below 45.

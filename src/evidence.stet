@@ -4,8 +4,9 @@ import ./headings
 import ./jumps
 import ./layouts { Layout }
 import ./samples { Sample, Spread }
+import ./stated { Stated }
 import ./tables { Column }
-import ./units { Quantity, Unit }
+import ./units { Quantity }
 
 pub table Clue      | points: Int | description: Str {
   same_name         | 3           | "the same name but for its unit or spacing"
@@ -33,22 +34,22 @@ pub data Suspect {
   letters: Text,
   digits: Text,
   sides: List<(Int, Bool)>,
-  unit: Unit?,
+  unit: Stated?,
   quantity: Quantity?,
   is_bookkeeping: Bool,
   sample: Sample,
 }
 
 pub fn suspect(column: Column) -> Suspect {
-  stem = headings.name_of(column.key).stem
+  stem = column.name.stem[..]
   Suspect {
     key: column.key,
     words: stem.words().map(word => "{word}"),
     letters: stem.replace(" ", ""),
     digits: stem.bytes.filter(byte => byte.is_digit()).utf8_lossy(),
     sides: sides_of(stem),
-    unit: column.unit,
-    quantity: column.unit?.quantity else headings.suggested_quantity(stem),
+    unit: column.unit(),
+    quantity: column.unit()?.quantity() else headings.suggested_quantity(stem),
     is_bookkeeping: headings.is_bookkeeping(column.key),
     sample: column.sample,
   }
@@ -61,7 +62,7 @@ pub fn compare(a: Suspect, b: Suspect) -> List<Clue>? {
   }
 
   if a.digits != b.digits and not a.digits.is_empty() and not b.digits.is_empty() { return none }
-  if a.quantity is some(first) and b.quantity is some(second) and first != second { return none }
+  if measure_different_things(a, b) { return none }
   if a.sides.any(((pair, is_first)) => b.sides.has((pair, not is_first))) { return none }
 
   name: Clue? = if a.letters == b.letters {
@@ -78,9 +79,25 @@ pub fn compare(a: Suspect, b: Suspect) -> List<Clue>? {
     return none
   }
 
+  // Values in units with no conversion between them could be any distance apart.
+  if stated.differ(a.unit, b.unit) and has_unfamiliar_unit(a, b) {
+    return [name].filter_map(clue => clue)
+  }
+
   values = value_clue(a, b)
   if values is none and name != :same_name and are_far_apart(a, b) { return none }
   [name, values].filter_map(clue => clue)
+}
+
+fn has_unfamiliar_unit(a: Suspect, b: Suspect) -> Bool {
+  stated.is_unfamiliar(a.unit) or stated.is_unfamiliar(b.unit)
+}
+
+// With an unfamiliar unit, the quantity is a guess from the name, which can't tell a name from
+// itself: a grain weight in ton/ac is no more a mass than one in kg/ha.
+fn measure_different_things(a: Suspect, b: Suspect) -> Bool {
+  if a.letters == b.letters and has_unfamiliar_unit(a, b) { return false }
+  a.quantity is some(first) and b.quantity is some(second) and first != second
 }
 
 const opposites: [(Str, Str)] = [
@@ -162,7 +179,7 @@ fn value_clue(a: Suspect, b: Suspect) -> Clue? {
     }
   }
 
-  if a.unit is some(from) and b.unit is some(to) and from != to {
+  if a.unit?.unit() is some(from) and b.unit?.unit() is some(to) and from != to {
     converted = units.convert(first.middle, from, to)
     return if jumps.factor_between(converted, second.middle) <= 1.5 {
       :converted_numbers

@@ -1,9 +1,15 @@
 import ./fixtures { survey_of }
 
-fn column_of(heading: Str, cells: Str) -> Suspect {
+fn column_of(heading: Str, cells: Str, unit: Str = "") -> Suspect {
   key = headings.key_of(heading)
   sample = samples.of_column(cells.words().list(), :point)
-  suspect(Column { key, heading, unit: headings.name_of(key).unit, sample })
+  suspect(Column {
+    key,
+    heading,
+    name: headings.name_of(key),
+    unit_below: stated.in_cell(unit),
+    sample,
+  })
 }
 
 fn by_name(a: Str, b: Str) -> List<Clue>? { compare(column_of(a, ""), column_of(b, "")) }
@@ -40,6 +46,21 @@ test "values support a rename, say nothing, or rule it out" {
   expect compare(column_of("yld", "4000 5000"), column_of("yield", "4 5"))
     == [:similar_name, :converted_numbers]
 }
+
+test "values in units that can't be converted are no evidence either way" {
+  later = column_of("yield", each("4 5 6", "400 500 600", "4000 5000 6000"), "cwt/ac")
+  expect compare(column_of("yld", "4 5 6", each("t/ha", "ton/ac")), later) == [:similar_name]
+  expect compare(column_of("height", "4 5 6", "hands"), later) is none
+}
+
+test "values in one unfamiliar unit are evidence" {
+  earlier = column_of("x", "4 5 6", "MJ/m2")
+  expect compare(earlier, column_of("y", "4 5 6", "mj/m²")) == [:similar_numbers]
+  expect compare(earlier, column_of("y", "40 50 60", "mj/m²")) is none
+}
+
+expect compare(column_of("weight", "4000", "kg/ha"), column_of("weight", "2", "ton/ac"))
+  == [:same_name]
 
 fn timing_of(old_years: Str, new_years: Str) -> Clue? {
   old_text = "year,a\n{old_years.replace(" ", ",1\n")},1\n"

@@ -116,7 +116,7 @@ fn layout_entry(found: Survey, at: Int) -> LayoutEntry {
       key: column.key,
       heading: column.heading,
       kind: column.sample.kind.name,
-      unit: column.unit?.symbol,
+      unit: column.unit()?.shown,
     }),
     usage: layout.usage,
     descent: found.descents[at].map(descent => DescentEntry {
@@ -136,7 +136,7 @@ fn warning_entry(found: Survey, at: Int) -> WarningEntry {
     columns: warning.keys,
     station: warning.station,
     scales: warning.scales.map(scale => ScaleEntry {
-      unit: scale.unit?.symbol,
+      unit: scale.unit?.shown,
       typical: scale.spread?.middle,
       conversion: scale.jump?.guess.map(((from, to)) => ("{from.symbol}", "{to.symbol}")),
       files: scale.files.map(file => found.files[file].path),

@@ -1,6 +1,7 @@
 // What a heading says, apart from how it was typed.
 import unicode
-import ./units { Quantity, Unit }
+import ./stated { Stated }
+import ./units { Quantity }
 
 // Returns the heading's words in lower case, so "Yield (kg/ha)" and "yield_kg_ha" are one column.
 // Signs that may carry meaning, such as % or <, are kept as words.
@@ -39,14 +40,32 @@ pub fn keys_of(headings: [Str]) -> List<Text> {
   keys
 }
 
+// If a text ends in round or square brackets, returns what's before them and what's inside.
+pub fn closing_text(text: Str) -> (Str, Str)? {
+  (open, close): (u8, u8) = match text.bytes.last() {
+    some(')') => ('(', ')')
+    some(']') => ('[', ']')
+    else => return none
+  }
+
+  var depth = 0
+  for at, byte in reverse text.bytes {
+    if byte == close { depth += 1 }
+    if byte == open { depth -= 1 }
+    if depth == 0 { return (text[..at], text[at + 1..text.size - 1].trim()) }
+  }
+
+  none
+}
+
 // A key without the unit at its end, and that unit.
-pub data Name { stem: Text, unit: Unit? }
+pub data Name { stem: Text, unit: Stated? }
 
 pub fn name_of(key: Str) -> Name {
   words = key.words().list()
   for start in max(words.size - 3, 1)..words.size {
     if units.named(words[start..].join(" ")) is some(unit) {
-      name = Name { stem: words[..start].join(" "), unit }
+      name = Name { stem: words[..start].join(" "), unit: stated.known(unit) }
 
       // "organic c" is carbon.
       is_bare_letter = words[start] is "c" | "f"
@@ -89,9 +108,9 @@ test "no two columns of a header have the same key" (headings: List<Text>) {
 }
 
 expect name_of(key_of(each("Grain yield (kg ha⁻¹)", "grain_yield_kg_per_ha")))
-  == Name { stem: "grain yield", unit: :kg_ha }
+  == Name { stem: "grain yield", unit: stated.known(:kg_ha) }
 
-expect name_of("air temp f") == Name { stem: "air temp", unit: :fahrenheit }
+expect name_of("air temp f") == Name { stem: "air temp", unit: stated.known(:fahrenheit) }
 expect name_of(each("organic c", "m", "yield")).unit is none
 expect is_bookkeeping(each("plot no", "sowing date", "bag id", "(unnamed)", "flag (2)"))
 expect not is_bookkeeping(each("plot yield", "ph"))

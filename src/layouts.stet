@@ -81,12 +81,14 @@ pub fn table_at(files: [File], at: Int) -> read Table {
 
 // The pool has a unit only if all the files agree on it.
 fn pool(columns: [Column]) -> Column {
-  first = columns[0]
-  Column {
-    ..first,
-    unit: if columns.all(column => column.unit == first.unit) { first.unit } else { none },
-    sample: samples.pool(columns.map(column => column.sample)),
+  var pooled = Column { ..columns[0], sample: samples.pool(columns.map(column => column.sample)) }
+  id = pooled.unit()?.id
+  if columns.any(column => column.unit()?.id != id) {
+    pooled.name.unit = none
+    pooled.unit_below = none
   }
+
+  pooled
 }
 
 // Returns the stations of the files at these positions, by name, with the unknown one last.

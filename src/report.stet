@@ -138,7 +138,7 @@ fn subject_of(warning: Warning, found: Survey) -> Text {
 
 fn describe_scale(scale: Scale) -> Text {
   var facts = List<Text>()
-  if scale.unit is some(unit) { facts.push("labeled {unit.symbol}") }
+  if scale.unit is some(unit) { facts.push("labeled {unit.shown}") }
   if scale.spread is some(spread) { facts.push("values near {rounded(spread.middle)}") }
   if scale.jump is some(jump) {
     if jump.guess?.0.quantity != :temperature { facts.push(describe_ratio(jump.ratio)) }

@@ -157,3 +157,43 @@ test "files are stacked with a warning exactly when they state different units" 
 }
 
 fn count_units(meanings: [Int?]) -> Int { Set.of(meanings.filter_map(meaning => meaning)).size }
+
+// Surveys one station's tables, a year apart, and returns the sides of each warning as it's
+// printed.
+fn sides_in(texts: [Text]) -> List<Text> {
+  paths = List.filled_by(texts.size, at => "Ames/{2000 + at}.csv")
+  found = survey_of(List.filled_by(texts.size, at => (paths[at][..], texts[at][..])))
+  lines = report.render(found, false)
+  lines.lines().filter(line => line.contains("values near")).map(line => "{line.trim()}")
+}
+
+fn table_of(heading: Str, unit: Str, value: Int) -> Text {
+  "Plot,Height,{heading}\n,cm,{unit}\n1,80,{value}\n2,82,{value}\n"
+}
+
+// The file with no values goes with the larger side.
+test "each side is spelled as in its own earliest file" {
+  expect sides_in([
+    table_of("Sun", "MJ/m2", 18),
+    table_of("Sun", "", 18_000),
+    "Plot,Height,Sun\n,cm,[mj/m²]\n1,80,NA\n",
+    table_of("Sun", "Mj/M2", 18_000),
+    table_of("Sun", "MJ/m2", 18_000),
+  ]) == ["labeled MJ/m2, values near 18", "labeled mj/m², values near 18000, 1000 times larger"]
+}
+
+test "there's no guess at a conversion if either unit is unfamiliar" {
+  (a, b) = each(("kg/ha", "ton/ac"), ("ton/ac", "t/ha"), ("ton/ac", "ton/ac"))
+  expect sides_in([table_of("Yield", a, 5000), table_of("Yield", b, 5)])
+    == ["labeled {a}, values near 5000", "labeled {b}, values near 5, 1000 times smaller"]
+}
+
+test "a row of units outranks a heading, but doesn't hide that headings differ" {
+  expect sides_in([table_of("Yield (t/ha)", "ton/ac", 5), table_of("Yield (t/ha)", "", 5)])
+    == ["labeled ton/ac, values near 5", "labeled t/ha, values near 5"]
+  expect sides_in([table_of("Yield (t/ha)", "ton/ac", 5), table_of("Yield", "ton/ac", 5)]) == []
+  expect sides_in([table_of("Yield (kg/ha)", "dry", 5), table_of("Yield (lb/ac)", "dry", 5)])
+    == ["labeled kg/ha dry, values near 5", "labeled lb/ac dry, values near 5"]
+}
+
+expect sides_in([table_of("Rep", "no.", 1), table_of("Rep", "#", 1)]) == []

@@ -3,15 +3,17 @@ import ./archive { Head, Obstacle }
 import ./dates { Period }
 import ./decoding
 import ./header { Block }
-import ./headings
+import ./headings { Name }
 import ./origin
 import ./rows { Delimiter }
 import ./samples { Sample }
-import ./units { Unit }
+import ./stated { Stated }
 
-// `key` identifies the column, and `heading` is how this file spells it. `unit` is the one that the
-// heading or a row of units states.
-pub data Column { key: Text, heading: Text, unit: Unit?, sample: Sample }
+// `key` identifies the column, `heading` is how this file spells it, and `name` is what that says.
+// `unit_below` is from the row of units.
+pub data Column { key: Text, heading: Text, name: Name, unit_below: Stated?, sample: Sample }
+
+pub fn Column.unit(self) -> Stated? { @unit_below else @name.unit }
 
 // A heading that's blank or repeated is shown by its key, which tells it from the others.
 pub fn Column.shown(self) -> Str {
@@ -74,7 +76,8 @@ fn table_of(path: Str, preamble: Str, block: Block, stations_by_folder: Bool) ->
   columns = List.filled_by(keys.size, at => Column {
     key: keys[at],
     heading: rows.unescape(block.header.cell(at)),
-    unit: unit_in_row(block, at) else headings.name_of(keys[at]).unit,
+    name: headings.name_of(keys[at]),
+    unit_below: unit_in_row(block, at),
 
     // Semicolons are what a spreadsheet writes where the decimal mark is a comma.
     sample: samples.of_column(
@@ -94,6 +97,6 @@ fn table_of(path: Str, preamble: Str, block: Block, stations_by_folder: Bool) ->
   }
 }
 
-fn unit_in_row(block: Block, column: Int) -> Unit? {
-  units.named(headings.key_of(try block.unit_row?.cell(column)))
+fn unit_in_row(block: Block, column: Int) -> Stated? {
+  stated.in_cell(rows.unescape(try block.unit_row?.cell(column)))
 }

@@ -13,7 +13,7 @@ fn when(text: Str, path: Str = "a.csv") -> Text {
 test "a table's columns, units and samples" {
   table = table_in("Trial\n\nPlot;Height (cm);Yield\n;;t/ha\n1;80;4,250\n")
   expect table.keys() == ["plot", "height cm", "yield"]
-  expect table.columns.map(column => column.unit) == [none, :cm, :t_ha]
+  expect table.columns.map(column => column.unit()?.unit()) == [none, :cm, :t_ha]
   expect table.columns[2].sample.spread?.middle == 4.25
   expect table.header_line == 3 and table.delimiter == :semicolon
 }

@@ -5,12 +5,13 @@ import ./jumps { Jump }
 import ./layouts { Layout }
 import ./lineages { Lineages }
 import ./samples { Spread }
+import ./stated { Identity, Stated }
 import ./tables { File }
-import ./units { Quantity, Unit }
+import ./units { Quantity }
 
-// Files that seem to agree on a unit. `unit` is the one that they state, if any do. `jump` is from
-// the values of the warning's first scale.
-pub data Scale { files: List<Int>, unit: Unit?, spread: Spread?, jump: Jump? = none }
+// Files that seem to agree on a unit. `unit` is as the earliest of them to state one spells it.
+// `jump` is from the values of the warning's first scale.
+pub data Scale { files: List<Int>, unit: Stated?, spread: Spread?, jump: Jump? = none }
 
 // `scales` has two or more, by date. `station` is set if the change only shows within its files.
 pub data Warning { keys: List<Text>, station: Text?, scales: List<Scale> }
@@ -18,7 +19,7 @@ pub data Warning { keys: List<Text>, station: Text?, scales: List<Scale> }
 pub fn label(warning: Int) -> Text { "W{warning + 1}" }
 
 // What one file says about a column.
-data Reading { file: Int, unit: Unit?, spread: Spread? }
+data Reading { file: Int, unit: Stated?, spread: Spread?, heading_unit: Stated? = none }
 
 // One measurement, under all of its headings.
 data Series { keys: Set<Text>, readings: List<Reading> }
@@ -46,7 +47,7 @@ fn all_series(files: [File], lineages: Lineages) -> List<Series> {
       // One value alone says too little.
       sample = column.sample
       spread = if sample.kind == :number and sample.count >= 2 { sample.spread } else { none }
-      if spread is none and column.unit is none { continue }
+      if spread is none and column.unit() is none { continue }
 
       edit series = by_lineage.get_or_insert_by(lineages.id(column.key), () => Series {
         keys: Set(),
@@ -54,7 +55,12 @@ fn all_series(files: [File], lineages: Lineages) -> List<Series> {
       })
 
       _ = series.keys.add(column.key)
-      series.readings.push(Reading { file: at, unit: column.unit, spread })
+      series.readings.push(Reading {
+        file: at,
+        unit: column.unit(),
+        spread,
+        heading_unit: column.name.unit,
+      })
     }
   }
 
@@ -63,10 +69,11 @@ fn all_series(files: [File], lineages: Lineages) -> List<Series> {
 
 fn warnings_for(series: Series, files: [File]) -> List<Warning> {
   keys = series.keys.keys()
-  quantity = series.readings.filter_map(reading => reading.unit?.quantity).first()
+  readings = with_heading_units(series.readings)
+  quantity = readings.filter_map(reading => reading.unit?.quantity()).first()
     else keys.filter_map(key => headings.suggested_quantity(key)).first()
-  by_file = scales_of(series.readings, quantity)
-  by_year = yearly_scales_of(series.readings, quantity, files)
+  by_file = scales_of(readings, quantity)
+  by_year = yearly_scales_of(readings, quantity, files)
 
   // Single files are more exact, except that a Fahrenheit winter passes for a Celsius summer.
   scales = if by_year.size > 1 and (by_file.size == 1 or quantity == :temperature) {
@@ -79,25 +86,46 @@ fn warnings_for(series: Series, files: [File]) -> List<Warning> {
 
   // Other stations' values can fill the gap that a change leaves in one station's.
   var by_station = Map<Text, List<Reading>>()
-  for reading in series.readings {
+  for reading in readings {
     for station in layouts.table_at(files, reading.file).stations {
       by_station.get_or_insert(station, []).push(reading)
     }
   }
 
   by_station
-    .map((station, readings) => Warning { keys, station, scales: scales_of(readings, quantity) })
+    .map((station, own) => Warning { keys, station, scales: scales_of(own, quantity) })
     .filter(warning => warning.scales.count(scale => scale.files.size >= 2) >= 2)
+}
+
+// A word such as "dry" beneath both "Yield (kg/ha)" and "Yield (t/ha)" mustn't hide that they
+// differ. There the units become "kg/ha dry" and "t/ha dry".
+fn with_heading_units(take readings: List<Reading>) -> List<Reading> {
+  var above = Map<Identity, Set<Identity>>()
+  for reading in readings {
+    if reading.unit is some(unit) and reading.heading_unit is some(heading) {
+      _ = above.get_or_insert(unit.id, Set()).add(heading.id)
+    }
+  }
+
+  for edit reading in readings {
+    unit = reading.unit else continue
+    heading = reading.heading_unit else continue
+    if stated.is_unfamiliar(unit) and heading.id != unit.id and above[unit.id].size > 1 {
+      reading.unit = stated.spelled("{heading.shown} {unit.shown}")
+    }
+  }
+
+  readings
 }
 
 // Weather varies so much from file to file that it can hide a change. This compares each station's
 // whole years instead, and returns no scales unless two years or more are on each side.
 fn yearly_scales_of(readings: [Reading], quantity: Quantity?, files: [File]) -> List<Scale> {
-  var by_year = Map<(List<Text>, time.Year?, Unit?), List<Reading>>()
+  var by_year = Map<(List<Text>, time.Year?, Identity?), List<Reading>>()
   for reading in readings {
     table = layouts.table_at(files, reading.file)
     year = table.period?.first.year
-    by_year.get_or_insert((table.stations, year, reading.unit), []).push(reading)
+    by_year.get_or_insert((table.stations, year, reading.unit?.id), []).push(reading)
   }
 
   years = by_year.values()
@@ -127,9 +155,8 @@ fn yearly_scales_of(readings: [Reading], quantity: Quantity?, files: [File]) -> 
 
 // Each cluster joins the largest scale that it doesn't conflict with, or else starts one.
 fn scales_of(readings: [Reading], quantity: Quantity?) -> List<Scale> {
-  stated = Set.of(readings.map(reading => reading.unit)).keys()
-  clusters =
-    stated.flat_map(unit => clusters_of(readings.filter(reading => reading.unit == unit), quantity))
+  by_unit = readings.group_by(reading => reading.unit?.id)
+  clusters = by_unit.values().flat_map(alike => clusters_of(alike, quantity))
 
   var scales = List<Scale>()
   for cluster in clusters.sorted_by(cluster => -cluster.files.size) {
@@ -142,7 +169,12 @@ fn scales_of(readings: [Reading], quantity: Quantity?) -> List<Scale> {
     }
   }
 
-  for edit scale in scales { scale.files.sort() }
+  unit_of = Map.of(readings, reading => (reading.file, reading.unit))
+  for edit scale in scales {
+    scale.files.sort()
+    scale.unit = scale.files.filter_map(file => unit_of[file]).first()
+  }
+
   scales.sort_by(scale => scale.files[0])
   for at in 1..scales.size {
     scales[at].jump = jump_between(scales[0], scales[at], quantity)
@@ -152,12 +184,13 @@ fn scales_of(readings: [Reading], quantity: Quantity?) -> List<Scale> {
 }
 
 fn conflict(a: Scale, b: Scale, quantity: Quantity?) -> Bool {
-  (a.unit is some(first) and b.unit is some(second) and first != second)
-    or jump_between(a, b, quantity) is not none
+  stated.differ(a.unit, b.unit) or jump_between(a, b, quantity) is not none
 }
 
 fn jump_between(a: Scale, b: Scale, quantity: Quantity?) -> Jump? {
-  jumps.between(try a.spread, try b.spread, quantity, a.unit)
+  jump = try jumps.between(try a.spread, try b.spread, quantity, a.unit?.unit())
+  is_unfamiliar = stated.is_unfamiliar(a.unit) or stated.is_unfamiliar(b.unit)
+  if is_unfamiliar { Jump { ..jump, guess: none } } else { jump }
 }
 
 // Divides readings that state the same unit wherever there's a gap between their middle values.

@@ -1,0 +1,44 @@
+// The units that files state, whether or not they can be converted.
+import ./cells
+import ./headings
+import ./units { Quantity, Unit }
+
+// Spellings of one unit have the same identity. An unfamiliar one is compared as a heading is.
+pub type Identity = known(Unit) | unfamiliar(Text)
+
+// Two of these agree if their `id`s do, however they're shown.
+pub data Stated { id: Identity, shown: Text }
+
+pub fn known(unit: Unit) -> Stated { Stated { id: :known(unit), shown: unit.symbol } }
+
+pub fn spelled(text: Str) -> Stated {
+  key = headings.key_of(text)
+  if units.named(key) is some(unit) { return known(unit) }
+
+  // Nothing is left of ° or of " in a key, and they aren't one unit.
+  Stated { id: :unfamiliar(if key.is_empty() { text } else { key[..] }), shown: text }
+}
+
+// Reads a cell in a row of units.
+pub fn in_cell(cell: Str) -> Stated? {
+  text = if headings.closing_text(cell) is some(("", inside)) { inside } else { cell }
+  if cells.kind_of(text) == :empty { none } else { spelled(text) }
+}
+
+pub fn Stated.unit(self) -> Unit? {
+  if @id is :known(unit) { unit } else { none }
+}
+
+pub fn Stated.quantity(self) -> Quantity? { @unit()?.quantity }
+
+pub fn is_unfamiliar(unit: Stated?) -> Bool { unit?.id is some(:unfamiliar(_)) }
+
+// A unit that isn't stated differs from none.
+pub fn differ(a: Stated?, b: Stated?) -> Bool {
+  a is some(first) and b is some(second) and first.id != second.id
+}
+
+expect in_cell(each("bu/A", "(bu/acre)")) == known(:bu_ac)
+expect in_cell(each("", "NA", "-", "[-]", "()")) is none
+expect in_cell(each("MJ/m2", "(MJ/m2)", "[ MJ/m2 ]"))?.shown == "MJ/m2"
+expect in_cell("(mg/kg)/(d)")?.shown == "(mg/kg)/(d)"
