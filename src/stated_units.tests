@@ -197,3 +197,122 @@ test "a row of units outranks a heading, but doesn't hide that headings differ" 
 }
 
 expect sides_in([table_of("Rep", "no.", 1), table_of("Rep", "#", 1)]) == []
+
+test "a heading that changes an unfamiliar unit is a rename, with a warning" {
+  found = survey_of([
+    ("Ames/2005.csv", "Plot,Yield,Test weight (lb/bu)\n1,4.9,59.5\n2,5.1,60.1\n3,5.3,60.8\n"),
+    ("Ames/2008.csv", "Plot,Yield,Test weight (kg/hL)\n1,4.9,76.6\n2,5.1,77.3\n3,5.3,78.2\n"),
+  ])
+
+  expect report.render(found, false) == """
+    2 files: 2 in 2 layouts, 0 unassigned
+
+    Family tree
+    ===========
+    L1 (2005)  Plot | Yield | Test weight (lb/bu)
+    └─ L2 (2008)  renamed Test weight (lb/bu) → Test weight (kg/hL)
+
+    Layouts
+    =======
+    L1  Plot | Yield | Test weight (lb/bu)
+        Ames: 1 file, 2005
+    L2  Plot | Yield | Test weight (kg/hL)
+        Ames: 1 file, 2008
+
+    Apparent renames
+    ================
+    Test weight (lb/bu) → Test weight (kg/hL) (likely, L1 to L2)
+        the same name but for its unit or spacing, the same place in the header, one ends before the other begins
+
+    Unit warnings
+    =============
+    W1  Test weight (lb/bu) / Test weight (kg/hL) seems to have changed units
+        labeled lb/bu, values near 60.1
+            Ames: 1 file, 2005
+        labeled kg/hL, values near 77.3
+            Ames: 1 file, 2008
+
+    Combining
+    =========
+    L1 + L2 (2 files): can be stacked on all columns
+        but first settle the units of Test weight (lb/bu) / Test weight (kg/hL) (W1)
+
+    """
+}
+
+test "all of the text in a heading's brackets is its unit" {
+  found = survey_of([
+    ("Ames/2005.csv", "Plot,Yield,N rate (kg N/ha)\n1,4.9,112\n2,5.1,151\n3,5.3,168\n"),
+    ("Ames/2008.csv", "Plot,Yield,N rate (lb N/ac)\n1,4.9,101\n2,5.1,135\n3,5.3,152\n"),
+  ])
+
+  expect report.render(found, false) == """
+    2 files: 2 in 2 layouts, 0 unassigned
+
+    Family tree
+    ===========
+    L1 (2005)  Plot | Yield | N rate (kg N/ha)
+    └─ L2 (2008)  renamed N rate (kg N/ha) → N rate (lb N/ac)
+
+    Layouts
+    =======
+    L1  Plot | Yield | N rate (kg N/ha)
+        Ames: 1 file, 2005
+    L2  Plot | Yield | N rate (lb N/ac)
+        Ames: 1 file, 2008
+
+    Apparent renames
+    ================
+    N rate (kg N/ha) → N rate (lb N/ac) (likely, L1 to L2)
+        the same name but for its unit or spacing, the same place in the header, one ends before the other begins
+
+    Unit warnings
+    =============
+    W1  N rate (kg N/ha) / N rate (lb N/ac) seems to have changed units
+        labeled kg N/ha, values near 151
+            Ames: 1 file, 2005
+        labeled lb N/ac, values near 135
+            Ames: 1 file, 2008
+
+    Combining
+    =========
+    L1 + L2 (2 files): can be stacked on all columns
+        but first settle the units of N rate (kg N/ha) / N rate (lb N/ac) (W1)
+
+    """
+}
+
+test "headings in two units aren't a rename if a table has both" {
+  found = survey_of([
+    ("Ames/2005.csv", "Plot,Yield,Test weight (lb/bu)\n1,4.9,59.5\n2,5.1,60.1\n3,5.3,60.8\n"),
+    ("Ames/2008.csv", "Plot,Yield,Test weight (kg/hL)\n1,4.9,76.6\n2,5.1,77.3\n3,5.3,78.2\n"),
+    (
+      "Boone/2010.csv",
+      "Plot,Yield,Test weight (lb/bu),Test weight (kg/hL)\n1,4.9,59.5,76.6\n2,5.1,60.1,77.3\n3,5.3,60.8,78.2\n",
+    ),
+  ])
+
+  expect report.render(found, false) == """
+    3 files: 3 in 3 layouts, 0 unassigned
+
+    Family tree
+    ===========
+    L1 (2005)  Plot | Yield | Test weight (lb/bu)
+    └─ L2 (2008)  added Test weight (kg/hL); removed Test weight (lb/bu)
+       └─ L3 (2010)  added Test weight (lb/bu)
+
+    Layouts
+    =======
+    L1  Plot | Yield | Test weight (lb/bu)
+        Ames: 1 file, 2005
+    L2  Plot | Yield | Test weight (kg/hL)
+        Ames: 1 file, 2008
+    L3  Plot | Yield | Test weight (lb/bu) | Test weight (kg/hL)
+        Boone: 1 file, 2010
+
+    Combining
+    =========
+    L1 + L2 + L3 (3 files): can be stacked on Plot, Yield
+
+    """
+}
