@@ -86,20 +86,22 @@ test "JSON gives unfamiliar units" {
 }
 
 // Spellings with the same `meaning` are one unit.
-table Spelling | text: Str | meaning: Int? {
-  blank        | ""        | none
-  missing      | "NA"      | none
-  dash         | "[-]"     | none
-  tonnes       | "t/ha"    | 1
-  megagrams    | "Mg/ha"   | 1
-  kilograms    | "kg/ha"   | 2
-  tons         | "ton/ac"  | 3
-  joules       | "MJ/m2"   | 4
-  small_joules | "[mj/m²]" | 4
-  nitrogen     | "kg N/ha" | 5
-  knots        | "knots"   | 6
-  degrees      | "°"       | 7
-  feet         | "'"       | 8
+table Spelling | text: Str     | meaning: Int? {
+  blank        | ""            | none
+  missing      | "NA"          | none
+  dash         | "[-]"         | none
+  tonnes       | "t/ha"        | 1
+  megagrams    | "Mg/ha"       | 1
+  kilograms    | "kg/ha"       | 2
+  tons         | "ton/ac"      | 3
+  joules       | "MJ/m2"       | 4
+  small_joules | "[mj/m²]"     | 4
+  nitrogen     | "kg N/ha"     | 5
+  knots        | "knots"       | 6
+  degrees      | "°"           | 7
+  yearly       | "t/ha/year"   | 9
+  flux         | "µmol/(m2 s)" | 10
+  feet         | "'"           | 8
 }
 
 type Written = listed(Spelling) | made_up(u8)
@@ -121,20 +123,39 @@ fn Written.meaning(self) -> Int? {
 // Temperatures are compared by whole years, and the others by files.
 type Measurement = yield | temperature | mystery
 
-data Drawn { unit: Written, is_at_ames: Bool, has_notes: Bool, has_values: Bool }
+// `run_on` is a heading such as yield_kg_N_ha.
+type Place = row | round | square | run_on
+
+data Drawn { unit: Written, place: Place, is_at_ames: Bool, has_notes: Bool, has_values: Bool }
+
+// A unit goes in the row if a heading couldn't state it. One that's run on needs another file to
+// show where it begins.
+fn Drawn.place_among(self, others: [Drawn]) -> Place {
+  has_twin = others.any(other => other.unit == @unit and other.place is :round | :square)
+  fits_heading = @unit.text().has('/') and not @unit.text().starts_with("[")
+  if fits_heading and (@place != :run_on or has_twin) { @place } else { :row }
+}
 
 // Every file has the same values, so only its unit sets it apart.
-fn Drawn.text(self, measurement: Measurement) -> Text {
-  header = "Plot,Height,{measurement.name}{if @has_notes { ",Notes" } else { "" }}"
+fn Drawn.text(self, measurement: Measurement, others: [Drawn]) -> Text {
+  unit = @unit.text()
+  (ending, below) = match @place_among(others) {
+    :row => ("", unit[..])
+    :round => (" ({unit})", "")
+    :square => (" [{unit}]", "")
+    :run_on => ("_{unit.replace("/", "_").replace(" ", "_")}", "")
+  }
+
+  header = "Plot,Height,{measurement.name}{ending}{if @has_notes { ",Notes" } else { "" }}"
   rows = if @has_values { "1,80,4.9\n2,82,5.1\n" } else { "1,80,NA\n2,82,NA\n" }
-  "{header}\n,cm,{@unit.text()}\n{rows}"
+  "{header}\n,cm,{below}\n{rows}"
 }
 
 test "files are stacked with a warning exactly when they state different units" (
   measurement: Measurement,
   drawn: List<Drawn>,
 ) {
-  texts = drawn.map(file => file.text(measurement))
+  texts = drawn.map(file => file.text(measurement, drawn))
   paths = List.filled_by(drawn.size, at => {
     "{if drawn[at].is_at_ames { "Ames" } else { "Boone" }}/{2000 + at}.csv"
   })
