@@ -52,9 +52,11 @@
 
 ### Units and combining
 - In a row of units, whatever stands under a heading is its stated unit. An empty cell or a mark for a missing value states nothing, even in brackets.
+- In a heading, closing text in round or square brackets is a stated unit, all of it, if it begins with a letter and has a slash. Any other heading states a unit only by ending in a known one.
+- Spellings of one heading, such as `N rate (kg N/ha)` and `n_rate_kg_n_ha`, all state the unit that the earliest such brackets hold.
 - Spellings of a known unit agree, and it's shown by its usual symbol. An unfamiliar unit is compared as a heading is, or exactly if it's all punctuation, such as `°`. It's shown as the earliest file on its side of a warning spells it, without enclosing brackets.
 - A warning has no "as if in" guess between two sides if either states an unfamiliar unit.
-- A heading is followed through its renames, and with or without a unit at its end. Bookkeeping columns get no warnings.
+- A heading is followed through its renames, and with or without a unit at its end. Bookkeeping columns get no warnings. `Date (dd/mm/yyyy)` is one, but numbers under `Treatment (kg N/ha)` or `Yield (t/ha/year)` are measurements.
 - A warning needs stated units that differ, or a gap between files' values. The gap has to be sevenfold, or to match a conversion for what the heading seems to measure.
 - So a small change that no label states, such as kg/ha to lb/ac, isn't noticed. Nor is a change in a file with fewer than two nonzero values, or to Fahrenheit in readings below 45.
 - Only layouts of one family are offered for combining.

@@ -50,7 +50,7 @@ pub fn suspect(column: Column) -> Suspect {
     sides: sides_of(stem),
     unit: column.unit(),
     quantity: column.unit()?.quantity() else headings.suggested_quantity(stem),
-    is_bookkeeping: headings.is_bookkeeping(column.key),
+    is_bookkeeping: column.is_bookkeeping(),
     sample: column.sample,
   }
 }

@@ -6,7 +6,7 @@ fn column_of(heading: Str, cells: Str, unit: Str = "") -> Suspect {
   suspect(Column {
     key,
     heading,
-    name: headings.name_of(key),
+    name: headings.name_of(heading, key),
     unit_below: stated.in_cell(unit),
     sample,
   })

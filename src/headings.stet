@@ -58,10 +58,25 @@ pub fn closing_text(text: Str) -> (Str, Str)? {
   none
 }
 
-// A key without the unit at its end, and that unit.
-pub data Name { stem: Text, unit: Stated? }
+// A key without the unit at its end, and that unit. `is_bracketed` says that brackets showed where
+// the unit begins, which the key doesn't.
+pub data Name { stem: Text, unit: Stated?, is_bracketed: Bool = false }
 
-pub fn name_of(key: Str) -> Name {
+// `key` is the one that keys_of gave the heading.
+pub fn name_of(heading: Str, key: Str) -> Name {
+  some((before, inside)) = closing_text(heading) else return name_in_key(key)
+  if not (inside.has('/') and unicode.is_letter(inside.char_list()[0])) { return name_in_key(key) }
+
+  stem = key_of(before)
+  repeat_number = key.trim_prefix(key_of(heading))
+  Name {
+    stem: if stem.is_empty() { key } else { stem + repeat_number },
+    unit: stated.spelled(inside),
+    is_bracketed: true,
+  }
+}
+
+fn name_in_key(key: Str) -> Name {
   words = key.words().list()
   for start in max(words.size - 3, 1)..words.size {
     if units.named(words[start..].join(" ")) is some(unit) {
@@ -107,10 +122,29 @@ test "no two columns of a header have the same key" (headings: List<Text>) {
   expect Set.of(keys).size == 2 * headings.size
 }
 
-expect name_of(key_of(each("Grain yield (kg ha⁻¹)", "grain_yield_kg_per_ha")))
+expect name_in_key(key_of(each("Grain yield (kg ha⁻¹)", "grain_yield_kg_per_ha")))
   == Name { stem: "grain yield", unit: stated.known(:kg_ha) }
 
-expect name_of("air temp f") == Name { stem: "air temp", unit: stated.known(:fahrenheit) }
-expect name_of(each("organic c", "m", "yield")).unit is none
+expect name_in_key("air temp f") == Name { stem: "air temp", unit: stated.known(:fahrenheit) }
+expect name_in_key(each("organic c", "m", "yield")).unit is none
+
+test "closing brackets hold a unit if it begins with a letter and has a slash" {
+  (heading, stem, unit) = each(
+    ("N rate (kg N/ha)", "n rate", "kg N/ha"),
+    ("Flux (soil) [ µmol/(m2 s) ]", "flux soil", "µmol/(m2 s)"),
+    ("Flux(mg/(m2 s))", "flux", "mg/(m2 s)"),
+    ("Yield (bu/A)", "yield", "bu/ac"),
+    ("(MJ/m2)", "mj m2", "MJ/m2"),
+    ("Seeds (1000/ha)", "seeds 1000", "ha"),
+    ("Yield (dry)", "yield dry", ""),
+    ("Ratio (C/N) mean", "ratio c n mean", ""),
+    ("Ratio C/N)", "ratio c n", ""),
+  )
+
+  name = name_of(heading, key_of(heading))
+  expect name.stem == stem and (name.unit?.shown else "") == unit
+}
+
+expect name_of("Sun (MJ/m2)", "sun mj m2 (2)").stem == "sun (2)"
 expect is_bookkeeping(each("plot no", "sowing date", "bag id", "(unnamed)", "flag (2)"))
 expect not is_bookkeeping(each("plot yield", "ph"))

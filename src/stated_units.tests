@@ -337,3 +337,26 @@ test "headings in two units aren't a rename if a table has both" {
 
     """
 }
+
+test "spellings of one heading are one column, with one unit" {
+  spellings = ["n_rate_kg_n_ha", "N rate (kg N/ha)", "N rate kg (N/ha)", "N RATE [KG N/HA]"]
+  texts = spellings.map(heading => table_of(heading, "", 150))
+  expect sides_in(texts) == []
+  expect sides_in(texts + [table_of("N rate (lb N/ac)", "", 135)])
+    == ["labeled kg N/ha, values near 150", "labeled lb N/ac, values near 135"]
+}
+
+test "the format of a date is no reason for a warning" {
+  found = survey_of([
+    ("2005.csv", "Date (dd/mm/yyyy),Yield\n17/08/2005,5\n18/08/2005,5\n"),
+    ("2006.csv", "Date (mm/dd/yyyy),Yield\n08/17/2006,5\n08/18/2006,5\n"),
+  ])
+
+  expect found.warnings.is_empty()
+}
+
+test "a bookkeeping word doesn't hide a measurement" {
+  (name, a, b) = each(("Treatment", "kg N/ha", "lb N/ac"), ("Rain", "mm/year", "in/year"))
+  expect sides_in([table_of("{name} ({a})", "", 90), table_of("{name} ({b})", "", 80)])
+    == ["labeled {a}, values near 90", "labeled {b}, values near 80"]
+}

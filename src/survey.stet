@@ -1,10 +1,11 @@
 // Works out everything that the report says, from the files' tops. It uses no ports.
 import ./combining { Combination }
 import ./family { Descent }
-import ./headings
+import ./headings { Name }
 import ./layouts { Layout }
 import ./lineages { Lineages }
 import ./renames { Rename }
+import ./stated
 import ./tables { File }
 import ./warnings { Warning }
 
@@ -38,6 +39,7 @@ pub fn of(take files: List<File>) -> Survey {
   })
 
   unify_stations(edit files)
+  unify_names(edit files)
   groups = layouts.group(files.map(file => file.table()?.keys()))
   all_layouts = groups.map(group => layouts.summarize(group, files))
   var lineages = Lineages(distinct_headers(files))
@@ -94,6 +96,29 @@ fn unify_stations(edit files: [File]) {
       }
 
       table.stations = stations.keys()
+    }
+  }
+}
+
+// Reads each key as the earliest heading with its unit in brackets does, so "N rate (kg N/ha)" and
+// n_rate_kg_n_ha never disagree. A heading whose brackets agree keeps its own spelling.
+fn unify_names(edit files: [File]) {
+  var names = Map<Text, Name>()
+  for file in files {
+    table = file.table() else continue
+    for column in table.columns {
+      if column.name.is_bracketed { _ = names.get_or_insert(column.key, column.name) }
+    }
+  }
+
+  for edit file in files {
+    if edit file.contents is :table(table) {
+      for edit column in table.columns {
+        name = names.get(column.key) else continue
+        if not column.name.is_bracketed or stated.differ(column.name.unit, name.unit) {
+          column.name = name
+        }
+      }
     }
   }
 }

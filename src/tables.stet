@@ -15,6 +15,14 @@ pub data Column { key: Text, heading: Text, name: Name, unit_below: Stated?, sam
 
 pub fn Column.unit(self) -> Stated? { @unit_below else @name.unit }
 
+// An unfamiliar unit can mislead a key either way. "Yield (t/ha/year)" is a measurement and
+// "Date (dd/mm/yyyy)" isn't, though "Treatment (kg N/ha)" is.
+pub fn Column.is_bookkeeping(self) -> Bool {
+  by_key = headings.is_bookkeeping(@key)
+  if not stated.is_unfamiliar(@name.unit) { return by_key }
+  headings.is_bookkeeping(@name.stem) and (by_key or @sample.kind != :number)
+}
+
 // A heading that's blank or repeated is shown by its key, which tells it from the others.
 pub fn Column.shown(self) -> Str {
   if @key.ends_with(")") { @key } else { @heading }
@@ -76,7 +84,7 @@ fn table_of(path: Str, preamble: Str, block: Block, stations_by_folder: Bool) ->
   columns = List.filled_by(keys.size, at => Column {
     key: keys[at],
     heading: rows.unescape(block.header.cell(at)),
-    name: headings.name_of(keys[at]),
+    name: headings.name_of(rows.unescape(block.header.cell(at)), keys[at]),
     unit_below: unit_in_row(block, at),
 
     // Semicolons are what a spreadsheet writes where the decimal mark is a comma.

@@ -21,8 +21,8 @@ pub fn label(warning: Int) -> Text { "W{warning + 1}" }
 // What one file says about a column.
 data Reading { file: Int, unit: Stated?, spread: Spread?, heading_unit: Stated? = none }
 
-// One measurement, under all of its headings.
-data Series { keys: Set<Text>, readings: List<Reading> }
+// One column, under all of its headings.
+data Series { keys: Set<Text>, readings: List<Reading>, is_measurement: Bool = false }
 
 pub fn find(files: [File], all_layouts: [Layout], take lineages: Lineages) -> List<Warning> {
   join_stems(all_layouts, edit lineages)
@@ -31,11 +31,13 @@ pub fn find(files: [File], all_layouts: [Layout], take lineages: Lineages) -> Li
 
 // "yield", "yield kg ha" and "yield t ha" are one familiar heading, unless a table has two of them.
 fn join_stems(all_layouts: [Layout], edit lineages: Lineages) {
-  var by_stem = Map<Text, List<Text>>()
-  for key in Set.of(all_layouts.flat_map(layout => layout.keys())) {
-    if headings.is_bookkeeping(key) { continue }
-    edit earlier = by_stem.get_or_insert(headings.name_of(key).stem, [])
-    if not earlier.any(other => lineages.join(other, key)) { earlier.push(key) }
+  var by_stem = Map<Text, List<Text>>(), seen = Set<Text>()
+  for layout in all_layouts {
+    for column in layout.columns {
+      if column.is_bookkeeping() or not seen.add(column.key) { continue }
+      edit earlier = by_stem.get_or_insert(column.name.stem, [])
+      if not earlier.any(other => lineages.join(other, column.key)) { earlier.push(column.key) }
+    }
   }
 }
 
@@ -55,6 +57,7 @@ fn all_series(files: [File], lineages: Lineages) -> List<Series> {
       })
 
       _ = series.keys.add(column.key)
+      series.is_measurement = series.is_measurement or not column.is_bookkeeping()
       series.readings.push(Reading {
         file: at,
         unit: column.unit(),
@@ -64,7 +67,7 @@ fn all_series(files: [File], lineages: Lineages) -> List<Series> {
     }
   }
 
-  by_lineage.values().filter(series => not series.keys.all(key => headings.is_bookkeeping(key)))
+  by_lineage.values().filter(series => series.is_measurement)
 }
 
 fn warnings_for(series: Series, files: [File]) -> List<Warning> {
