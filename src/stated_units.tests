@@ -360,3 +360,83 @@ test "a bookkeeping word doesn't hide a measurement" {
   expect sides_in([table_of("{name} ({a})", "", 90), table_of("{name} ({b})", "", 80)])
     == ["labeled {a}, values near 90", "labeled {b}, values near 80"]
 }
+
+test "a row of mostly unfamiliar units isn't the header" {
+  found = survey_of([
+    (
+      "Ames/2005.csv",
+      "Plot,Yield,Lodging,Heading,Stand\nno.,bu/A,score,DAP,plants/m2\n1,61,2,70,245\n2,63,3,71,251\n3,65,4,72,262\n",
+    ),
+    (
+      "Ames/2008.csv",
+      "Plot,Yield,Lodging,Heading,Stand\nno.,bu/A,score,DAP,plants/yd2\n1,61,2,70,205\n2,63,3,71,211\n3,65,4,72,219\n",
+    ),
+  ])
+
+  expect report.render(found, false) == """
+    2 files: 2 in 1 layout, 0 unassigned
+
+    Family tree
+    ===========
+    L1 (2005 to 2008)  Plot | Yield | Lodging | Heading | Stand
+
+    Layouts
+    =======
+    L1  Plot | Yield | Lodging | Heading | Stand
+        Ames: 2 files, 2005 to 2008
+
+    Unit warnings
+    =============
+    W1  Stand seems to have changed units
+        labeled plants/m2, values near 251
+            Ames: 1 file, 2005
+        labeled plants/yd2, values near 211
+            Ames: 1 file, 2008
+
+    Combining
+    =========
+    L1 (2 files): can be stacked on all columns
+        but first settle the units of Stand (W1)
+
+    """
+}
+
+test "a row of mostly unfamiliar units isn't data" {
+  found = survey_of([
+    (
+      "Ames/2005.csv",
+      "Record,Air temp,Battery,Direction,Wind\nRN,Deg C,Volts,degrees,knots\n1,17.5,12.4,170,5.5\n2,18.5,12.5,180,6.1\n3,19.5,12.6,190,6.8\n",
+    ),
+    (
+      "Ames/2008.csv",
+      "Record,Air temp,Battery,Direction,Wind\nRN,Deg C,Volts,degrees,mph\n1,17.5,12.4,170,6.3\n2,18.5,12.5,180,7.1\n3,19.5,12.6,190,7.8\n",
+    ),
+  ])
+
+  expect report.render(found, false) == """
+    2 files: 2 in 1 layout, 0 unassigned
+
+    Family tree
+    ===========
+    L1 (2005 to 2008)  Record | Air temp | Battery | Direction | Wind
+
+    Layouts
+    =======
+    L1  Record | Air temp | Battery | Direction | Wind
+        Ames: 2 files, 2005 to 2008
+
+    Unit warnings
+    =============
+    W1  Wind seems to have changed units
+        labeled knots, values near 6.1
+            Ames: 1 file, 2005
+        labeled mph, values near 7.1
+            Ames: 1 file, 2008
+
+    Combining
+    =========
+    L1 (2 files): can be stacked on all columns
+        but first settle the units of Wind (W1)
+
+    """
+}
