@@ -115,3 +115,38 @@ test "any text gives blocks of two columns or more" (pieces: List<Piece>) {
 // A comma in a heading doesn't make the header prose.
 expect header_of("name;origin, if known\nApollo;DE\nBrock;UK\nCadenza;UK\n")
   == "name|origin, if known"
+
+// Measurements, and what stations write beneath them.
+table Measured | title: Str | unit: Str {
+  yield        | "Yield"    | "bu/A"
+  height       | "Height"   | "hands"
+  lodging      | "Lodging"  | "score"
+  heading      | "Heading"  | "DAP"
+  stand        | "Stand"    | "plants/m2"
+  battery      | "Battery"  | "Volts"
+  wind         | "Wind"     | "knots"
+  oil          | "Oil"      | ""
+  acidity      | "Acidity"  | "-"
+}
+
+test "whatever words stand between a header and its numbers are its units" (
+  first: Measured,
+  others: List<Measured>,
+  preamble: Preamble,
+) {
+  var columns: List<Measured> = [first]
+  for other in others { columns.push_unique(other) }
+  under_plot = each("no.", "", "-")
+  delimiter = each(",", "\t")
+  header = "Plot,{columns.map(column => column.title).join(",")}"
+  unit_row = "{under_plot},{columns.map(column => column.unit).join(",")}"
+  numbers = "1{",4.5".repeat(columns.size)}\n"
+  body = "{header}\n{unit_row}\n{numbers.repeat(5)}"
+  text = preamble.text + body.replace(",", delimiter)
+  blocks = find_blocks(text)
+  block = choose(blocks, false) else panic("no table")
+  expect block.headings().join(",") == header
+  if unit_row.bytes.any(byte => byte.is_letter()) {
+    expect block.unit_row?.cells.join(",") == unit_row and block.rows.size == 5
+  }
+}
