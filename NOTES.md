@@ -28,6 +28,8 @@
 - Text is UTF-8, UTF-16 with a byte-order mark, or else Latin-1. A line that `--bytes` cuts is dropped.
 - Cells are separated by tabs, semicolons, bars or commas. A table that's mostly numbers may use spaces.
 - A table has two columns or more, and a header of one line, which may begin with `#` and have a row of units beneath it.
+- README.md says what a row of units is. A line that could also be the header is taken for the units of the line above if half of its words look like units. So it is if it has one such word, `no.` or a blank, and fewer familiar headings, such as Plot or Yield, than that line.
+- A line that begins with `#` can be a row of units only if it has as many cells as the header. Beneath a header with no `#`, half of its words have to look like units.
 - Headings can't be numbers, apart from three or more consecutive years.
 - If a file's top has several tables, the largest decides its layout. The other headers still rule out renames, as do those of unassigned files.
 - A header with no rows is a table if it ends the file and has no space after its commas.

@@ -70,6 +70,13 @@ Renames and unit warnings are guesses for a person to confirm. Dates come from t
 
 Ten thousand files of over 64 KiB take about 8 seconds and 30 MB on four cores.
 
+## Stated units
+A file states a unit in a heading, as `N rate (kg N/ha)` does, or in a row of units. Stated units that differ bring a warning, whether or not the survey can convert them. Two spellings of an unfamiliar unit, such as `knots` and `kt`, may bring a needless one.
+
+The first line beneath the header is a row of units if it has no number or date, and at least as many of its words look like units as don't. A word that stands above numbers doesn't count against it, so `RN,Volts,knots` over readings is one, and `Apollo,failed` over `Brock,4.5` isn't. A word looks like a unit if the survey knows it, it's in brackets, or it's short and has a slash.
+
+A line of words can't always be told from data or from a header. A first row such as `border,failed` over `2,4.5` is taken for units, and a row of units with a `1` in it is taken for data. Unfamiliar units beneath unfamiliar headings may be taken for the header, and a header such as `Line,Mg,K` for the units of a preamble such as `Site,Ames,Iowa`.
+
 ## What's proved
 - Given each file's columns, the grouping puts every table in exactly one group, whose files all have those columns in that order. Nothing else is in a group.
 - No rename in the survey's findings joins two columns that were found together in a header of any file, even through a chain of renames.
@@ -80,4 +87,4 @@ The program has no permission to write a file, run a program or use the network.
 The check and the open are two system calls. If someone swaps a file for a pipe or a device in the instant between them, it's opened without blocking and closed unread. The file is then listed as unreadable.
 
 ## What's only tested
-Walking the folders, finding headers, reading stations and dates, proposing renames, choosing parents, unit warnings, the advice on combining, and printing the findings. One script checks the built program against 4,000 tables with a known history. Another runs it among real pipes, sockets and links, and asks the kernel what it opened.
+Walking the folders, finding headers, reading stations, dates and stated units, proposing renames, choosing parents, unit warnings, the advice on combining, and printing the findings. Drawn archives with equal values check that files are stacked with a warning exactly when they state different units. One script checks the built program against 4,000 tables with a known history. Another runs it among real pipes, sockets and links, and asks the kernel what it opened.

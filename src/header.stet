@@ -67,7 +67,7 @@ fn blocks_of(all_rows: [Row], delimiter: Delimiter) -> List<Block> {
       })
     } else if edit blocks.last() is some(block) {
       if is_header_like and block.has_values.has(true) { block.rivals.push(copy row) }
-      block.add(row)
+      block.add(row, below)
     }
   }
 
@@ -82,7 +82,11 @@ fn could_be_header(row: Row, below: [Row]) -> Bool {
     row.cells.count(cell => cells.kind_of(cell) == :word) >= 2
   }
 
-  has_names and not recurs_in(row, below)
+  if not has_names { return false }
+
+  // A unit may repeat its heading, as pH does.
+  has_units = below.first() is some(next) and reads_as_units(next, row)
+  not recurs_in(row, if has_units { below[1..] } else { below })
 }
 
 fn is_value(cell: Str) -> Bool { cells.kind_of(cell).is_value() }
@@ -100,7 +104,7 @@ fn is_headed_by_years(row: Row) -> Bool {
 // A word that turns up again in its own column is data, unless the whole header was repeated.
 fn recurs_in(row: Row, others: [Row]) -> Bool {
   others.any(other => {
-    shares_a_word(row, other) and other.cells != row.cells and not is_unit_row(other)
+    shares_a_word(row, other) and other.cells != row.cells and not is_mostly_units(other)
   })
 }
 
@@ -112,7 +116,31 @@ fn shares_a_word(row: Row, other: Row) -> Bool {
   false
 }
 
-fn is_unit_row(row: Row) -> Bool {
+// The first line under a header is its row of units if it has words but no value, and at least as
+// many of them look like units as don't. A word above numbers doesn't count against it.
+fn Block.is_unit_row(self, row: Row, below: [Row]) -> Bool {
+  if has_value(row) or (row.is_comment and row.cells.size != @header.cells.size) { return false }
+  lines_up = @fits(row) and (@header.is_comment or not row.is_comment)
+  words = List.filled_by(row.width(), i => i).filter(at => cells.kind_of(row.cell(at)) == :word)
+  plain = words.filter(at => not looks_like_unit(row.cell(at)))
+  against = plain.count(at => not (lines_up and mostly_values(below, at)))
+  not words.is_empty() and words.size - plain.size >= against
+}
+
+// A header's words stand above numbers too, so it takes more to show that `row` is the units of the
+// line just `above`, and not the header beneath a preamble. Unless it's mostly units, it needs a
+// cell that's at home among them, such as "no." or a blank, and fewer familiar headings.
+fn reads_as_units(row: Row, above: Row) -> Bool {
+  if is_mostly_units(row) { return true }
+  if has_value(row) or row.follows_gap or is_compact(row) != is_compact(above) { return false }
+  others = row.cells.filter(cell => {
+    cells.kind_of(cell) == :word and not looks_like_unit(cell) and headings.key_of(cell) != "no"
+  })
+
+  others.size < row.width() and others.count(cell => is_familiar(cell)) < familiar_count(above)
+}
+
+fn is_mostly_units(row: Row) -> Bool {
   if has_value(row) { return false }
   unit_count = row.cells.count(cell => looks_like_unit(cell))
   unit_count > 0 and 2 * unit_count >= row.cells.count(cell => cells.kind_of(cell) == :word)
@@ -132,7 +160,7 @@ fn looks_like_unit(cell: Str) -> Bool {
 fn Block.gives_way_to(self, row: Row, below: [Row]) -> Bool {
   width = @header.width()
   if row.cells == @header.cells
-      or (@rows.is_empty() and is_unit_row(row) and row.width() <= width) {
+      or (@rows.is_empty() and row.width() <= width and reads_as_units(row, @header)) {
     return false
   }
 
@@ -180,14 +208,14 @@ fn is_familiar(heading: Str) -> Bool {
 
 fn familiar_count(row: Row) -> Int { row.cells.count(cell => is_familiar(cell)) }
 
-fn Block.add(edit self, row: Row) {
+fn Block.add(edit self, row: Row, below: [Row]) {
   from row
 
-  if row.cells == @header.cells or (row.is_comment and not has_value(row)) { return }
-  if @rows.is_empty() and @unit_row is none and is_unit_row(row) {
+  if row.cells == @header.cells { return }
+  if @rows.is_empty() and @unit_row is none and @is_unit_row(row, below) {
     @unit_row = copy row
   } else if row.is_comment {
-    // Data that was commented out says nothing for or against the header.
+    // A comment, or data that was commented out, says nothing for or against the header.
   } else if @fits(row) {
     for column, edit seen in @has_values { seen = seen or is_value(row.cell(column)) }
     @rows.push(copy row)

@@ -55,6 +55,48 @@ test "a row of units belongs to the header above it" {
   expect block.header.line == 1 and block.unit_row?.line == 2 and block.rows.size == 1
 }
 
+// Returns the row of units of a text whose header is its first line.
+fn unit_row_of(text: Str) -> Text? {
+  blocks = find_blocks(text)
+  block = choose(blocks, false) else panic("no table")
+  if block.header.line != 1 { panic("the header is on line {block.header.line}") }
+  block.unit_row?.cells.join(",")
+}
+
+test "a row of units may name a column of words, repeat a heading or be a comment" {
+  expect unit_row_of("Variety,Plot,Yield,Stand\nname,no.,bu/A,plants/m2\nApollo,1,61,245\n")
+    == "name,no.,bu/A,plants/m2"
+  expect unit_row_of("Plot,pH,Wind\n,pH,knots\n1,6.5,5\n") == ",pH,knots"
+  expect unit_row_of("# Plot,Wind\n{each("", "# ")}no.,knots\n1,5\n") == "no.,knots"
+}
+
+test "data and notes aren't a row of units" {
+  text = each(
+    "Variety,Yield,Height\nApollo,failed,failed\nBrock,4.5,80\nCadenza,5,82\n",
+    "Name,Origin,Habit\nApollo,DE,W/S\nBrock,UK,spring\n",
+    "Plot,Yield,Notes\n,,sown late\n1,4.5,\n",
+    "Yield,Height\nNA,NA\n4.5,80\n",
+    "Yield,Height\nIrrigated plots\n4.5,80\n",
+    "Yield,Height\n# by Al, Bo\n4.5,80\n",
+    "# Yield,Height\n# (provisional)\n4.5,80\n",
+  )
+  expect unit_row_of(text) is none
+}
+
+test "blank cells further down don't make a row of words the header" {
+  rows = "A1,oats,yes\nA2,rye,yes\n\nB1,yield check,yes,spare\nB2,oats,no,4\nB3,,yes\n"
+  expect find_blocks("bag,contents,checked\n{rows}")
+      .filter(block => block.delimiter == :comma)
+      .map(block => block.header.line)
+    == [1]
+}
+
+test "a header with a heading that looks like a unit isn't the units of a preamble" {
+  preamble = each("Station,Ames,Iowa\n", "Yield trial, Ames, Iowa\n", "Site,Ames,Crop,Oats\n\n")
+  header = each("Plot,Mg,K", "Plot,C/N,pH", "Plot,Tillers/m2,N rate (kg N/ha)", "n,p,k")
+  expect header_of("{preamble}{header}\n1,2,3\n4,5,6\n") == header.replace(",", "|")
+}
+
 test "a logger's four lines of header" {
   text = "TOA5,Ames,CR1000,s1,os,prog,sig,Daily\nTIMESTAMP,RECORD,AirT,RH,Rain\nTS,RN,Deg C,%,mm\n"
     + ",,Avg,Smp,Tot\n\"2004-08-01 00:00\",1,20.5,60,0\n\"2004-08-02 00:00\",2,21,65,0\n"
