@@ -68,7 +68,7 @@ Boone/notes.txt: no header of two or more columns with rows that line up beneath
 
 Renames and unit warnings are guesses for a person to confirm. Dates come from the top of each file, so a long table may go on later than the report says. NOTES.md has the rules for each guess.
 
-Ten thousand files of over 64 KiB take about 8 seconds and 30 MB on four cores.
+Ten thousand files of over 64 KiB take about 8 seconds and 55 MB on four cores.
 
 ## Stated units
 A file states a unit in a heading, as `N rate (kg N/ha)` does, or in a row of units. Stated units that differ bring a warning, whether or not the survey can convert them. Two spellings of an unfamiliar unit, such as `knots` and `kt`, may bring a needless one.

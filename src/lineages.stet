@@ -87,9 +87,15 @@ fn Lineages.are_together(self, first: Int, second: Int) -> Bool {
 
   first_keys = @keys_with(first)
   second_keys = @keys_with(second)
-  @headers.any(header => {
-    first_keys.any(key => header.has(key)) and second_keys.any(key => header.has(key))
-  })
+
+  // A column may have thousands of names, and the other's few rule out most headers.
+  (few, many) = if first_keys.size <= second_keys.size {
+    (first_keys, second_keys)
+  } else {
+    (second_keys, first_keys)
+  }
+
+  @headers.any(header => few.any(key => header.has(key)) and many.any(key => header.has(key)))
 }
 
 fn Lineages.keys_with(self, id: Int) -> List<Text> {
