@@ -28,7 +28,7 @@
 - Text is UTF-8, UTF-16 with a byte-order mark, or else Latin-1. A line that `--bytes` cuts is dropped.
 - Cells are separated by tabs, semicolons, bars or commas. A table that's mostly numbers may use spaces.
 - A table has two columns or more, and a header of one line, which may begin with `#` and have a row of units beneath it.
-- README.md says what a row of units is. A line that could also be the header is taken for the units of the line above if half of its words look like units. So it is if it has one such word, `no.` or a blank, and fewer familiar headings, such as Plot or Yield, than that line.
+- README.md says what a row of units is. A line that could also be the header is taken for the units of the line above if half of its words look like units. One such word, a `no.` or a blank is enough if it has fewer familiar headings, such as Plot or Yield, than the line just above.
 - A line that begins with `#` can be a row of units only if it has as many cells as the header. Beneath a header with no `#`, half of its words have to look like units.
 - Headings can't be numbers, apart from three or more consecutive years.
 - If a file's top has several tables, the largest decides its layout. The other headers still rule out renames, as do those of unassigned files.
@@ -50,6 +50,7 @@
 - A rename needs two or more kinds of evidence, from names, values, place in the header and dates. It's "possible" with barely enough, and otherwise "likely".
 - Different kinds of value, values that are far apart with no conversion between them, and opposite names such as min and max rule a rename out. If two candidates tie, neither is taken.
 - If two stated units differ and either is unfamiliar, the columns' values are no evidence for or against a rename.
+- Headings that differ only in their units aren't ruled out as measuring different things if either unit is unfamiliar.
 - A rename holds for the whole archive, and advice on combining assumes it, even if it's only possible.
 
 ### Units and combining

@@ -33,7 +33,7 @@ pub fn Stated.quantity(self) -> Quantity? { @unit()?.quantity }
 
 pub fn is_unfamiliar(unit: Stated?) -> Bool { unit?.id is some(:unfamiliar(_)) }
 
-// A unit that isn't stated differs from none.
+// Whether both state a unit, and not the same one.
 pub fn differ(a: Stated?, b: Stated?) -> Bool {
   a is some(first) and b is some(second) and first.id != second.id
 }
