@@ -173,8 +173,21 @@ test "files are stacked with a warning exactly when they state different units" 
 
   for set in found.combinations {
     files = set.layouts.flat_map(at => found.layouts[at].files)
-    if count_units(files.map(at => meanings[at])) > 1 { expect not set.warnings.is_empty() }
+    is_stacked = set.columns.any(key => key.starts_with(measurement.name))
+    are_mixed = count_units(files.map(at => meanings[at])) > 1
+    expect not set.warnings.is_empty() or not (is_stacked and are_mixed)
   }
+}
+
+test "units needn't be settled for a column that isn't stacked" {
+  found = survey_of([
+    ("2000.csv", "Plot,Height,temperature\n,cm,'\n1,80,NA\n"),
+    ("2001.csv", "Plot,Height,temperature (Mg/ha)\n,cm,\n1,80,NA\n"),
+    ("2002.csv", "Plot,Height,temperature\n,cm,knots\n1,80,NA\n"),
+  ])
+
+  expect found.combinations.map(set => (set.columns, set.warnings))
+    == [(["plot", "height", "temperature"], [0]), (["plot", "height"], [])]
 }
 
 fn count_units(meanings: [Int?]) -> Int { Set.of(meanings.filter_map(meaning => meaning)).size }
