@@ -1,8 +1,7 @@
 # Notes
 
 ## Open questions about the spec
-- **Do numbers and words still rule out a rename when their units can't be converted?** The owner says that such values are no evidence for or against one. We take that to be about how close they are, so different kinds of value still rule it out.
-- **What if a heading and the row of units both state a unit?** The row's counts. But if one unfamiliar word stands under headings that state different units, as `dry` may under `Yield (kg/ha)` and `Yield (t/ha)`, we warn of "kg/ha dry" and "t/ha dry".
+None.
 
 ## Rules that must always hold
 1. Every file is in exactly one layout, or is listed with the reason that it isn't.
@@ -22,6 +21,8 @@
 - Tables "can be combined" if their rows can be stacked in one table, on all their columns or on those that they share.
 - A symbolic link is a special file: it's listed and never followed.
 - "Never opened" doesn't have to hold against someone who is changing the archive during a survey. A file that's swapped for a pipe just between the check and the open is opened without blocking, and closed unread.
+- Different kinds of value, such as numbers and words, rule out a rename even if the columns' units can't be converted.
+- If a heading and the row of units both state a unit, the row's counts. But if one unfamiliar word stands under headings that state different units, as `dry` may under `Yield (kg/ha)` and `Yield (t/ha)`, there's a warning of "kg/ha dry" and "t/ha dry".
 
 ### Files and headers
 - Every name at any depth is examined, whatever its extension, and hidden ones too. Compressed files and spreadsheets are listed as not text.
