@@ -1,6 +1,6 @@
 // Whole surveys of files that state their units.
 import ./export
-import ./fixtures { survey_of }
+import ./fixtures { count_units, sides_in, survey_of, table_of }
 import ./report
 
 test "a unit that can't be converted still brings a warning" {
@@ -188,21 +188,6 @@ test "units needn't be settled for a column that isn't stacked" {
 
   expect found.combinations.map(set => (set.columns, set.warnings))
     == [(["plot", "height", "temperature"], [0]), (["plot", "height"], [])]
-}
-
-fn count_units(meanings: [Int?]) -> Int { Set.of(meanings.filter_map(meaning => meaning)).size }
-
-// Surveys one station's tables, a year apart, and returns the sides of each warning as it's
-// printed.
-fn sides_in(texts: [Text]) -> List<Text> {
-  paths = List.filled_by(texts.size, at => "Ames/{2000 + at}.csv")
-  found = survey_of(List.filled_by(texts.size, at => (paths[at][..], texts[at][..])))
-  lines = report.render(found, false)
-  lines.lines().filter(line => line.contains("values near")).map(line => "{line.trim()}")
-}
-
-fn table_of(heading: Str, unit: Str, value: Int) -> Text {
-  "Plot,Height,{heading}\n,cm,{unit}\n1,80,{value}\n2,82,{value}\n"
 }
 
 // The file with no values goes with the larger side.
