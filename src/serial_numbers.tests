@@ -1,5 +1,5 @@
 // Whole surveys of loggers' exports, whose headings end in serial numbers.
-import ./fixtures { survey_of }
+import ./fixtures { count_units, survey_of, survey_of_years, table_of }
 import ./report
 
 test "a serial number doesn't hide a change of units" {
@@ -180,4 +180,116 @@ test "two sensors in one table are two columns" {
     L1 + L2 + L3 (3 files): can be stacked on #, RH, %
 
     """
+}
+
+type Style = logger | sensor | square | labeled | twice
+
+data Serial { style: Style, number: u8 }
+
+fn Serial.text(self) -> Text {
+  match @style {
+    :logger => " (LGR S/N: {@number})"
+    :sensor => " (LGR S/N: {@number}, SEN S/N: 71)"
+    :square => "[s/n:{@number}]"
+    :labeled => " (S/N: {@number}, LBL: temp (max) id)"
+    :twice => " (LGR S/N: {@number})\u{a0}[SEN S/n: 7 m]"
+  }
+}
+
+// Headings with the same `meaning` state one unit.
+table Temperature | heading: Str        | unit: Str    | meaning: Int? {
+  plain           | "Temp"              | ""           | none
+  fahrenheit      | "Temp, °F"          | "°F"         | 1
+  run_on          | "temp_degf"         | "°F"         | 1
+  celsius         | "Temp (°C)"         | "°C"         | 2
+  raw             | "Temp [mV/V]"       | "mV/V"       | 3
+  yearly          | "Temp (deg C/year)" | "deg C/year" | 4
+}
+
+// With `is_in_row`, the serial number is in the row of units, and so is the unit if `moves_unit`.
+data Export { temperature: Temperature, serial: Serial?, is_in_row: Bool, moves_unit: Bool }
+
+fn Export.text(self) -> Text {
+  serial = @serial?.text() else ""
+  (heading, below): (Text, Text) = if not @is_in_row {
+    ("{@temperature.heading}{serial}", "")
+  } else if @moves_unit {
+    ("Temp", "{@temperature.unit}{serial}")
+  } else {
+    (@temperature.heading, serial)
+  }
+
+  table_of("\"{heading}\"", "\"{below}\"", 20)
+}
+
+test "whatever the loggers, a warning gives just the units that the files state" (
+  exports: List<Export>,
+) {
+  found = survey_of_years(exports.map(file => file.text()))
+  unit_count = count_units(exports.map(file => file.temperature.meaning))
+  stated_units = Set.of(exports.map(file => "{file.temperature.unit}")).filter(unit => unit != "")
+  labels = found.warnings.flat_map(warning => warning.scales.filter_map(scale => scale.unit?.shown))
+
+  expect found.layouts.sum(layout => layout.files.size) == exports.size
+  if unit_count > 1 {
+    expect labels.sorted() == stated_units.keys().sorted()
+  } else {
+    expect found.warnings.is_empty()
+  }
+}
+
+table Field | heading: Str {
+  record    | "Record"
+  plot      | "Plot no"
+  sample    | "Sample id"
+  date      | "Date (dd/mm/yyyy)"
+  warm      | "Temp, °F"
+  cool      | "Temp, °C"
+  humidity  | "RH, %"
+  knots     | "Wind (knots)"
+  wind      | "Wind (m/s)"
+  treatment | "Treatment (kg N/ha)"
+  depth     | "Probe 10"
+  level     | "Level"
+}
+
+table Magnitude | value: Int {
+  small         | 20
+  medium        | 68
+  large         | 20_000
+}
+
+data Drawn { fields: List<(Field, Magnitude)>, is_at_ames: Bool }
+
+// Each field has a sensor of its own, which is the same in every file.
+fn serial_of(field: Field, style: Style?) -> Text {
+  if style is some(own) { Serial { style: own, number: u8(Int(field)) }.text() } else { "" }
+}
+
+fn Drawn.text(self, style: Style?) -> Text {
+  fields = Map.of_pairs(@fields.first_items(6))
+  header = fields.map((field, _) => ",\"{field.heading}{serial_of(field, style)}\"").join("")
+  row = fields.map((_, magnitude) => ",{magnitude.value}").join("")
+  "#,Day{header}\n1,1{row}\n2,2{row}\n"
+}
+
+fn report_of(drawn: [Drawn], style: Style?) -> Text {
+  texts = drawn.map(file => file.text(style))
+  paths = List.filled_by(drawn.size, at => {
+    "{if drawn[at].is_at_ames { "Ames" } else { "Boone" }}/{2000 + at}.csv"
+  })
+
+  report.render(survey_of(List.filled_by(drawn.size, at => (paths[at][..], texts[at][..]))), false)
+}
+
+test "serial numbers that never change alter nothing in the report but its headings" (
+  drawn: List<Drawn>,
+  style: Style,
+) {
+  var text = report_of(drawn, style)
+  for field in Field.all {
+    text = text.replace("{field.heading}{serial_of(field, style)}", field.heading)
+  }
+
+  expect text == report_of(drawn, none)
 }
