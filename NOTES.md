@@ -1,7 +1,7 @@
 # Notes
 
 ## Open questions about the spec
-None.
+- **Can a row of units hold a serial number?** We say yes: `°F (S/N: 7)` there states °F, and `(S/N: 7)` states nothing. But it takes brackets to make one, so a bare `S/N: 7` in that row is a stated unit like any other text.
 
 ## Rules that must always hold
 1. Every file is in exactly one layout, or is listed with the reason that it isn't.
@@ -12,6 +12,7 @@ None.
 6. Tables that seem to use different units are never offered for combining without a warning.
 7. Files that state different units for a measurement are never offered for stacking on it without a warning, whatever those units are.
 8. Files that all state the same unit for a column, and whose values agree, get no warning about it.
+9. A serial number is never reported as a unit, and never hides the unit that its heading states.
 
 ## Other rules
 
@@ -55,6 +56,7 @@ None.
 - A rename holds for the whole archive, and advice on combining assumes it, even if it's only possible.
 
 ### Units and combining
+- README.md says what a serial number is. A heading may end in several. Its other spellings, such as `temp_f_lgr_s_n_7` beside `Temp, °F (LGR S/N: 7)`, are read as it is.
 - In a row of units, whatever stands under a heading is its stated unit. An empty cell or a mark for a missing value states nothing, even in brackets.
 - In a heading, closing text in round or square brackets is a stated unit, all of it, if it begins with a letter and has a slash. Any other heading states a unit only by ending in a known one.
 - Spellings of one heading, such as `N rate (kg N/ha)` and `n_rate_kg_n_ha`, all state the unit that the earliest such brackets hold.

@@ -77,6 +77,9 @@ The first line beneath the header is a row of units if it has no number or date,
 
 A line of words can't always be told from data or from a header. A first row such as `border,failed` over `2,4.5` is taken for units, and a row of units with a `1` in it is taken for data. Unfamiliar units beneath unfamiliar headings may be taken for the header, and a header such as `Line,Mg,K` for the units of a preamble such as `Site,Ames,Iowa`.
 
+## Serial numbers
+Closing round or square brackets with `S/N:` in them, in either case, hold a serial number, as in `Temp, °F (LGR S/N: 1001, SEN S/N: 71)`. For its unit, for renames and for whether it's bookkeeping, the heading is read as if those brackets weren't there, so a unit inside them isn't seen. The serial number is still part of the heading: it's shown, it tells layouts apart, and two sensors in one table are two columns.
+
 ## What's proved
 - Given each file's columns, the grouping puts every table in exactly one group, whose files all have those columns in that order. Nothing else is in a group.
 - No rename in the survey's findings joins two columns that were found together in a header of any file, even through a chain of renames.

@@ -201,7 +201,7 @@ fn is_named(row: Row, column: Int) -> Bool {
 }
 
 fn is_familiar(heading: Str) -> Bool {
-  key = headings.key_of(heading)
+  key = headings.key_of(headings.without_serial(heading))
   not key.is_empty()
     and (headings.is_bookkeeping(key) or headings.suggested_quantity(key) is not none)
 }

@@ -31,13 +31,17 @@ fn is_separator(char: Char) -> Bool {
 pub fn keys_of(headings: [Str]) -> List<Text> {
   var seen = Map<Text, Int>(), keys = List<Text>()
   for heading in headings {
-    plain = key_of(heading)
-    key = if plain.is_empty() { "(unnamed)" } else { plain }
+    key = unnumbered_key(heading)
     seen.increment(key)
     keys.push(if seen[key] == 1 { key } else { "{key} ({seen[key]})" })
   }
 
   keys
+}
+
+fn unnumbered_key(heading: Str) -> Text {
+  key = key_of(heading)
+  if key.is_empty() { "(unnamed)" } else { key }
 }
 
 // If a text ends in round or square brackets, returns what's before them and what's inside.
@@ -58,12 +62,36 @@ pub fn closing_text(text: Str) -> (Str, Str)? {
   none
 }
 
-// A key without the unit at its end, and that unit. `is_bracketed` says that brackets showed where
-// the unit begins, which the key doesn't.
-pub data Name { stem: Text, unit: Stated?, is_bracketed: Bool = false }
+// Leaves off closing brackets that hold a serial number, such as "(LGR S/N: 1001, SEN S/N: 71)".
+pub fn without_serial(text: Str) -> Str {
+  var rest = text
+  while closing_text(rest) is some((before, inside)) and inside.lower_ascii().contains("s/n:") {
+    rest = unicode.trim(before)
+  }
+
+  rest
+}
+
+// A key without the unit and the serial number at its end, and that unit. `is_bracketed` says that
+// brackets showed where the unit begins, which the key doesn't. `key_before_serial` is set if there
+// was a serial number.
+pub data Name {
+  stem: Text,
+  unit: Stated?,
+  is_bracketed: Bool = false,
+  key_before_serial: Text? = none,
+}
 
 // `key` is the one that keys_of gave the heading.
 pub fn name_of(heading: Str, key: Str) -> Name {
+  plain = without_serial(heading)
+  if plain == heading { return name_in_heading(heading, key) }
+
+  plain_key = unnumbered_key(plain) + key.trim_prefix(key_of(heading))
+  Name { ..name_in_heading(plain, plain_key), key_before_serial: plain_key }
+}
+
+fn name_in_heading(heading: Str, key: Str) -> Name {
   some((before, inside)) = closing_text(heading) else return name_in_key(key)
   if not (inside.has('/') and unicode.is_letter(inside.char_list()[0])) { return name_in_key(key) }
 
@@ -145,6 +173,14 @@ test "closing brackets hold a unit if it begins with a letter and has a slash" {
   expect name.stem == stem and (name.unit?.shown else "") == unit
 }
 
+test "only closing brackets with S/N: in them hold a serial number" {
+  expect without_serial(each("Sun (ly) (S/N: 1)", "Sun (ly)[s/n:1] (SEN S/N: 2)")) == "Sun (ly)"
+  heading = each("", "Ratio (S/N)", "Sun S/N: 1", "Sun (S/N: 1) mean", "Sun S/N: 1)")
+  expect without_serial(heading) == heading
+}
+
+expect name_of("(S/N: 1)", "s n 1").stem == "(unnamed)"
+expect name_of("Sun (MJ/m2) (S/N: 1)", "sun mj m2 s n 1 (2)").stem == "sun (2)"
 expect name_of("Sun (MJ/m2)", "sun mj m2 (2)").stem == "sun (2)"
 expect is_bookkeeping(each("plot no", "sowing date", "bag id", "(unnamed)", "flag (2)"))
 expect not is_bookkeeping(each("plot yield", "ph"))

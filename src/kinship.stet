@@ -2,23 +2,28 @@
 import ./headings
 import ./layouts { Layout }
 import ./lineages { Lineages }
+import ./tables { Column }
 
 // Only this many of a layout's closest elders are compared with it column by column.
 const max_candidates = 8
 
 // Tables on any subject share a date and a plot, so what they measure counts for more.
-fn weight_of(key: Str) -> Int {
-  if headings.is_bookkeeping(key) { 1 } else { 3 }
+fn weight_of(column: Column) -> Int {
+  if is_measurement(column) { 3 } else { 1 }
+}
+
+fn is_measurement(column: Column) -> Bool {
+  not headings.is_bookkeeping(column.key_without_serial())
 }
 
 // Returns, for each layout, the earlier ones that share the most columns with it, closest first.
 pub fn closest_elders(all_layouts: [Layout], lineages: Lineages) -> List<List<Int>> {
-  weights = all_layouts.map(layout => layout.columns.sum(column => weight_of(column.key)))
+  weights = all_layouts.map(layout => layout.columns.sum(column => weight_of(column)))
   var users = Map<Int, List<Int>>(), elders = List<List<Int>>()
   for at, layout in all_layouts {
     var common = List.filled(at, 0)
     for column in layout.columns {
-      weight = weight_of(column.key)
+      weight = weight_of(column)
       edit earlier = users.get_or_insert(lineages.id(column.key), [])
       for elder in earlier { common[elder] += weight }
       earlier.push(at)
@@ -55,15 +60,19 @@ pub fn are_related(earlier: Layout, later: Layout, common: [Text]) -> Bool {
   if common.size == larger { return true }
   if common.size < 2 or 2 * common.size < smaller { return false }
 
-  measurements = min(count_measurements(earlier.keys()), count_measurements(later.keys()))
+  measurements = min(count_measurements(earlier), count_measurements(later))
   if measurements == 0 {
     3 * common.size >= 2 * larger
   } else {
-    2 * count_measurements(common) >= measurements
+    keys = Set.of(common)
+    2 * later.columns.count(column => keys.has(column.key) and is_measurement(column))
+      >= measurements
   }
 }
 
-fn count_measurements(keys: [Text]) -> Int { keys.count(key => not headings.is_bookkeeping(key)) }
+fn count_measurements(layout: Layout) -> Int {
+  layout.columns.count(column => is_measurement(column))
+}
 
 expect highest([0.5, 0.0, 0.9, 0.5]) == [2, 3, 0]
 expect highest(List.filled_by(10, i => F64(10 - i))) == [0, 1, 2, 3, 4, 5, 6, 7]

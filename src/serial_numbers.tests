@@ -1,5 +1,5 @@
 // Whole surveys of loggers' exports, whose headings end in serial numbers.
-import ./fixtures { count_units, survey_of, survey_of_years, table_of }
+import ./fixtures { count_units, sides_in, survey_of, survey_of_years, table_of }
 import ./report
 
 test "a serial number doesn't hide a change of units" {
@@ -180,6 +180,26 @@ test "two sensors in one table are two columns" {
     L1 + L2 + L3 (3 files): can be stacked on #, RH, %
 
     """
+}
+
+test "a spelling without the brackets or the colon has the same serial number, and the same unit" {
+  spellings = ["temp_f_lgr_s_n_7", "Temp °F (LGR S/N 7)", "Temp °F (LGR S/N: 7)"]
+  texts = spellings.map(heading => table_of(heading, "", 20))
+  expect sides_in(texts) == []
+  found = survey_of_years(texts + [table_of("Temp °C", "", 20)])
+  expect found.warnings[0].scales.map(scale => (scale.unit?.shown, scale.files))
+    == [("°F", [0, 1, 2]), ("°C", [3])]
+}
+
+test "a serial number neither makes a column bookkeeping nor stops it from being so" {
+  expect sides_in([1, 5000].map(value => table_of("Record (S/N: 7)", "", value))) == []
+  expect sides_in([1, 5000].map(value => table_of("Level (S/N: 7 ID)", "", value)))
+    == ["values near 1", "values near 5000, 5000 times larger"]
+}
+
+test "bookkeeping with a serial number still tells a header from its row of units" {
+  found = survey_of_years(["Record (S/N: 7),Battery (S/N: 7)\nno.,Volts\n1,12.4\n2,12.5\n"])
+  expect found.layouts[0].keys() == ["record s n 7", "battery s n 7"]
 }
 
 type Style = logger | sensor | square | labeled | twice

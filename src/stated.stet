@@ -21,7 +21,8 @@ pub fn spelled(text: Str) -> Stated {
 
 // Reads a cell in a row of units.
 pub fn in_cell(cell: Str) -> Stated? {
-  text = if headings.closing_text(cell) is some(("", inside)) { inside } else { cell }
+  plain = headings.without_serial(cell)
+  text = if headings.closing_text(plain) is some(("", inside)) { inside } else { plain }
   if cells.kind_of(text) == :empty { none } else { spelled(text) }
 }
 

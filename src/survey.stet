@@ -100,14 +100,21 @@ fn unify_stations(edit files: [File]) {
   }
 }
 
-// Reads each key as the earliest heading with its unit in brackets does, so "N rate (kg N/ha)" and
+// How much a heading's brackets show that its key doesn't. A serial number counts for most, since
+// another spelling may take it for a unit.
+fn clarity(name: Name) -> Int {
+  (if name.key_before_serial is none { 0 } else { 2 }) + (if name.is_bracketed { 1 } else { 0 })
+}
+
+// Reads each key as the earliest of its clearest headings does, so "N rate (kg N/ha)" and
 // n_rate_kg_n_ha never disagree. A heading whose brackets agree keeps its own spelling.
 fn unify_names(edit files: [File]) {
   var names = Map<Text, Name>()
   for file in files {
     table = file.table() else continue
     for column in table.columns {
-      if column.name.is_bracketed { _ = names.get_or_insert(column.key, column.name) }
+      best = names.get(column.key).map(name => clarity(name)) else 0
+      if clarity(column.name) > best { names[column.key] = column.name }
     }
   }
 
@@ -115,7 +122,7 @@ fn unify_names(edit files: [File]) {
     if edit file.contents is :table(table) {
       for edit column in table.columns {
         name = names.get(column.key) else continue
-        if not column.name.is_bracketed or stated.differ(column.name.unit, name.unit) {
+        if clarity(column.name) < clarity(name) or stated.differ(column.name.unit, name.unit) {
           column.name = name
         }
       }

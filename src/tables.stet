@@ -15,10 +15,13 @@ pub data Column { key: Text, heading: Text, name: Name, unit_below: Stated?, sam
 
 pub fn Column.unit(self) -> Stated? { @unit_below else @name.unit }
 
+// A serial number tells columns apart, but says nothing about what they hold.
+pub fn Column.key_without_serial(self) -> Str { @name.key_before_serial else @key }
+
 // An unfamiliar unit can mislead a key either way. "Yield (t/ha/year)" is a measurement and
 // "Date (dd/mm/yyyy)" isn't, though "Treatment (kg N/ha)" is.
 pub fn Column.is_bookkeeping(self) -> Bool {
-  by_key = headings.is_bookkeeping(@key)
+  by_key = headings.is_bookkeeping(@key_without_serial())
   if not stated.is_unfamiliar(@name.unit) { return by_key }
   headings.is_bookkeeping(@name.stem) and (by_key or @sample.kind != :number)
 }

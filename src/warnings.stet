@@ -21,8 +21,13 @@ pub fn label(warning: Int) -> Text { "W{warning + 1}" }
 // What one file says about a column.
 data Reading { file: Int, unit: Stated?, spread: Spread?, heading_unit: Stated? = none }
 
-// One column, under all of its headings.
-data Series { keys: Set<Text>, readings: List<Reading>, is_measurement: Bool = false }
+// One column, under all of its headings. `suggested` is what the first to hint at a quantity says.
+data Series {
+  keys: Set<Text>,
+  readings: List<Reading>,
+  is_measurement: Bool = false,
+  suggested: Quantity? = none,
+}
 
 pub fn find(files: [File], all_layouts: [Layout], take lineages: Lineages) -> List<Warning> {
   join_stems(all_layouts, edit lineages)
@@ -56,7 +61,10 @@ fn all_series(files: [File], lineages: Lineages) -> List<Series> {
         readings: [],
       })
 
-      _ = series.keys.add(column.key)
+      if series.keys.add(column.key) and series.suggested is none {
+        series.suggested = headings.suggested_quantity(column.key_without_serial())
+      }
+
       series.is_measurement = series.is_measurement or not column.is_bookkeeping()
       series.readings.push(Reading {
         file: at,
@@ -73,8 +81,7 @@ fn all_series(files: [File], lineages: Lineages) -> List<Series> {
 fn warnings_for(series: Series, files: [File]) -> List<Warning> {
   keys = series.keys.keys()
   readings = with_heading_units(series.readings)
-  quantity = readings.filter_map(reading => reading.unit?.quantity()).first()
-    else keys.filter_map(key => headings.suggested_quantity(key)).first()
+  quantity = readings.filter_map(reading => reading.unit?.quantity()).first() else series.suggested
   by_file = scales_of(readings, quantity)
   by_year = yearly_scales_of(readings, quantity, files)
 
