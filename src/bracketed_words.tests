@@ -1,5 +1,5 @@
 // Whole surveys of headings that end in a word in brackets, which may or may not be a unit.
-import ./fixtures { survey_of }
+import ./fixtures { count_units, survey_of, survey_of_years }
 import ./report
 
 test "a word in brackets is a unit if the column states one in another file" {
@@ -150,4 +150,62 @@ test "brackets with a slash and a colon may still hold a unit" {
         but first settle the units of EC (dS/m, 1:5) / EC (uS/cm, 1:5) (W1)
 
     """
+}
+
+// Texts with the same `meaning` are one unit. `is_stated` says that it needs no other file to
+// count.
+table Ending      | text: Str         | meaning: Int? | is_stated: Bool {
+  bare            | ""                | none          | false
+  empty           | " ()"             | none          | false
+  numbered        | " (2nd)"          | none          | false
+  knots           | " (knots)"        | 1             | false
+  square_knots    | " [ Knots ]"      | 1             | false
+  second_brackets | " (mean) (knots)" | 1             | false
+  beaufort        | " (Bft)"          | 2             | false
+  cyrillic        | " (узлы)"         | 3             | false
+  metres          | " (m/s)"          | 4             | true
+  miles           | " mph"            | 5             | true
+  run             | " (km/day)"       | 6             | true
+}
+
+table Below | text: Str | meaning: Int? {
+  blank     | ""        | none
+  missing   | "-"       | none
+  knots     | "knots"   | 1
+  metres    | "m/s"     | 4
+}
+
+data Drawn { ending: Ending, below: Below, has_serial: Bool, has_notes: Bool, has_values: Bool }
+
+fn Drawn.meaning(self) -> Int? { @below.meaning else @ending.meaning }
+fn Drawn.states_unit(self) -> Bool { @below.meaning is not none or @ending.is_stated }
+
+// Every file has the same values, so only its unit sets it apart.
+fn Drawn.text(self) -> Text {
+  serial = if @has_serial { " (S/N: 7)" } else { "" }
+  notes = if @has_notes { ",Notes" } else { "" }
+  rows = if @has_values { "1,80,4.9\n2,82,5.1\n" } else { "1,80,NA\n2,82,NA\n" }
+  "Plot,Height,Wind{@ending.text}{serial}{notes}\n,cm,{@below.text}\n{rows}"
+}
+
+fn are_mixed(files: [Int], drawn: [Drawn]) -> Bool {
+  files.any(at => drawn[at].states_unit()) and count_units(files.map(at => drawn[at].meaning())) > 1
+}
+
+test "brackets bring a warning just where they differ in a column that states a unit" (
+  drawn: List<Drawn>,
+) {
+  found = survey_of_years(drawn.map(file => file.text()))
+  expect found.layouts.sum(layout => layout.files.size) == drawn.size
+  for warning in found.warnings {
+    expect are_mixed(warning.scales.flat_map(scale => scale.files), drawn)
+    expect warning.scales.all(scale => count_units(scale.files.map(at => drawn[at].meaning())) <= 1)
+  }
+
+  for set in found.combinations {
+    is_stacked = set.columns.any(key => key.starts_with("wind"))
+    if is_stacked and are_mixed(set.layouts.flat_map(at => found.layouts[at].files), drawn) {
+      expect not set.warnings.is_empty()
+    }
+  }
 }
