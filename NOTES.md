@@ -2,6 +2,7 @@
 
 ## Open questions about the spec
 - **Can a row of units hold a serial number?** We say yes: `°F (S/N: 7)` there states °F, and `(S/N: 7)` states nothing. But it takes brackets to make one, so a bare `S/N: 7` in that row is a stated unit like any other text.
+- **Do words in brackets bring warnings for bookkeeping columns?** The owner's rule says "a column", but bookkeeping has never had warnings, and we keep that. So `Date (yyyy-mm-dd)` beside `Date (dd/mm/yyyy)` brings none.
 
 ## Rules that must always hold
 1. Every file is in exactly one layout, or is listed with the reason that it isn't.
@@ -13,6 +14,7 @@
 7. Files that state different units for a measurement are never offered for stacking on it without a warning, whatever those units are.
 8. Files that all state the same unit for a column, and whose values agree, get no warning about it.
 9. A serial number is never reported as a unit, and never hides the unit that its heading states.
+10. A column that has a stated unit in one file, and only a different one in its heading's brackets in another, is never offered for stacking without a warning, unless it's bookkeeping.
 
 ## Other rules
 
@@ -60,6 +62,7 @@
 - In a row of units, whatever stands under a heading is its stated unit. An empty cell or a mark for a missing value states nothing, even in brackets.
 - In a heading, closing text in round or square brackets is a stated unit, all of it, if it begins with a letter and has a slash. Any other heading states a unit only by ending in a known one.
 - Spellings of one heading, such as `N rate (kg N/ha)` and `n_rate_kg_n_ha`, all state the unit that the earliest such brackets hold.
+- Where the word in `Wind (knots)` counts as a unit for a warning, it does for a spelling with no brackets too, such as `wind_knots`. In JSON it's the unit of a warning's side, and not of a layout's column.
 - Spellings of a known unit agree, and it's shown by its usual symbol. An unfamiliar unit is compared as a heading is, or exactly if it's all punctuation, such as `°`. It's shown as the earliest file on its side of a warning spells it, without enclosing brackets.
 - A warning has no "as if in" guess between two sides if either states an unfamiliar unit.
 - A heading is followed through its renames, and with or without a unit at its end. Bookkeeping columns get no warnings. `Date (dd/mm/yyyy)` is one, but numbers under `Treatment (kg N/ha)` or `Yield (t/ha/year)` are measurements.

@@ -77,6 +77,11 @@ The first line beneath the header is a row of units if it has no number or date,
 
 A line of words can't always be told from data or from a header. A first row such as `border,failed` over `2,4.5` is taken for units, and a row of units with a `1` in it is taken for data. Unfamiliar units beneath unfamiliar headings may be taken for the header, and a header such as `Line,Mg,K` for the units of a preamble such as `Site,Ames,Iowa`.
 
+## Words in brackets
+`Wind (knots)` states no unit by itself, since the survey doesn't know knots and the word has no slash. But if a column states a unit in any file, under any of its names, then in a file where it states none, the text in its heading's closing brackets counts as its unit, provided that it begins with a letter. This is for warnings alone, and is no evidence for or against a rename. So `Wind (knots)` brings a warning when it's renamed `Wind (m/s)`. `Yield (dry)` and `Yield (DM)` alone bring none, and `Yield (dry)` over a row that says `t/ha` agrees with `Yield (t/ha)`.
+
+A word in brackets can't always be told from a unit. `Yield (dry)` with no row of units brings a needless warning beside `Yield (t/ha)`. A change between two unfamiliar words, such as `(ly)` and `(MJ)`, shows only by its values.
+
 ## Serial numbers
 Closing round or square brackets with `S/N:` in them, in either case, hold a serial number, as in `Temp, °F (LGR S/N: 1001, SEN S/N: 71)`. For its unit, for renames and for whether it's bookkeeping, the heading is read as if those brackets weren't there, so a unit inside them isn't seen. The serial number is still part of the heading: it's shown, it tells layouts apart, and two sensors in one table are two columns.
 
@@ -90,4 +95,4 @@ The program has no permission to write a file, run a program or use the network.
 The check and the open are two system calls. If someone swaps a file for a pipe or a device in the instant between them, it's opened without blocking and closed unread. The file is then listed as unreadable.
 
 ## What's only tested
-Walking the folders, finding headers, reading stations, dates and stated units, proposing renames, choosing parents, unit warnings, the advice on combining, and printing the findings. Drawn archives with equal values check that files are stacked with a warning exactly when they state different units. One script checks the built program against 4,000 tables with a known history. Another runs it among real pipes, sockets and links, and asks the kernel what it opened.
+Walking the folders, finding headers, reading stations, dates, stated units and serial numbers, proposing renames, choosing parents, unit warnings, the advice on combining, and printing the findings. Drawn archives with equal values check that files are stacked with a warning exactly when their units differ, whether stated or in brackets that count. Others check that a serial number is never given as a unit and hides none. One script checks the built program against 4,000 tables with a known history. Another runs it among real pipes, sockets and links, and asks the kernel what it opened.

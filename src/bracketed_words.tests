@@ -1,5 +1,6 @@
 // Whole surveys of headings that end in a word in brackets, which may or may not be a unit.
-import ./fixtures { count_units, survey_of, survey_of_years }
+import ./export
+import ./fixtures { count_units, sides_in, survey_of, survey_of_years, table_of }
 import ./report
 
 test "a word in brackets is a unit if the column states one in another file" {
@@ -152,6 +153,49 @@ test "brackets with a slash and a colon may still hold a unit" {
     """
 }
 
+test "JSON gives a word in brackets as the unit of a warning, and not of a layout" {
+  text =
+    export.render(survey_of_years([table_of("Wind (knots)", "", 6), table_of("Wind (m/s)", "", 3)]))
+  expect text.contains(`"scales":[{"unit":"knots",`)
+  expect text.contains(`{"key":"wind knots","heading":"Wind (knots)","kind":"number"}`)
+}
+
+test "a unit that's stated under any of a column's names makes its brackets count" {
+  texts = [
+    table_of("Wind (knots)", "", 6),
+    table_of("Wind (Bft)", "", 6),
+    table_of("Breeze", "knots", 6),
+  ]
+  expect sides_in(texts[..2]) == []
+  expect sides_in(texts) == ["labeled knots, values near 6", "labeled Bft, values near 6"]
+}
+
+test "a word that's no unit brings a needless warning beside one that is" {
+  expect sides_in([table_of("Yield (dry)", "", 5), table_of("Yield (t/ha)", "", 5)])
+    == ["labeled dry, values near 5", "labeled t/ha, values near 5"]
+}
+
+test "a known unit in brackets agrees with its other spellings" {
+  expect sides_in([table_of("Soil (C)", "", 9), table_of("Soil (C)", "deg C", 9)]) == []
+  expect sides_in([table_of("Soil (C)", "", 9), table_of("Soil (C)", "deg F", 9)])
+    == ["labeled °C, values near 9", "labeled °F, values near 9"]
+}
+
+test "a spelling with no brackets is on the same side as the one with them" {
+  spellings = ["wind_knots", "Wind (knots)", "Wind (m/s)", "Wind (m/s)"]
+  found = survey_of_years(spellings.map(heading => table_of(heading, "", 6)))
+  expect found.warnings[0].scales.map(scale => scale.files) == [[0, 1], [2, 3]]
+}
+
+test "the format of a date is no reason for a warning, with a slash or without" {
+  found = survey_of_years([
+    "Date (dd/mm/yyyy),Yield\n17/08/2005,5\n18/08/2005,5\n",
+    "Date (yyyy-mm-dd),Yield\n2006-08-17,5\n2006-08-18,5\n",
+  ])
+
+  expect found.renames.size == 1 and found.warnings.is_empty()
+}
+
 // Texts with the same `meaning` are one unit. `is_stated` says that it needs no other file to
 // count.
 table Ending      | text: Str         | meaning: Int? | is_stated: Bool {
@@ -192,13 +236,20 @@ fn are_mixed(files: [Int], drawn: [Drawn]) -> Bool {
   files.any(at => drawn[at].states_unit()) and count_units(files.map(at => drawn[at].meaning())) > 1
 }
 
+// An unfamiliar word in the row of units doesn't hide that the headings state different ones.
+fn differ_above_one_word(drawn: [Drawn]) -> Bool {
+  above = drawn.filter(file => file.below == :knots and file.ending.is_stated)
+  count_units(above.map(file => file.ending.meaning)) > 1
+}
+
 test "brackets bring a warning just where they differ in a column that states a unit" (
   drawn: List<Drawn>,
 ) {
   found = survey_of_years(drawn.map(file => file.text()))
   expect found.layouts.sum(layout => layout.files.size) == drawn.size
   for warning in found.warnings {
-    expect are_mixed(warning.scales.flat_map(scale => scale.files), drawn)
+    files = warning.scales.flat_map(scale => scale.files)
+    expect are_mixed(files, drawn) or differ_above_one_word(files.map(at => drawn[at]))
     expect warning.scales.all(scale => count_units(scale.files.map(at => drawn[at].meaning())) <= 1)
   }
 

@@ -74,12 +74,14 @@ pub fn without_serial(text: Str) -> Str {
 
 // A key without the unit and the serial number at its end, and that unit. `is_bracketed` says that
 // brackets showed where the unit begins, which the key doesn't. `key_before_serial` is set if there
-// was a serial number.
+// was a serial number. `possible_unit` is a text in closing brackets, such as "knots" or "dry",
+// that only other files can show to be a unit.
 pub data Name {
   stem: Text,
   unit: Stated?,
   is_bracketed: Bool = false,
   key_before_serial: Text? = none,
+  possible_unit: Text? = none,
 }
 
 // `key` is the one that keys_of gave the heading.
@@ -93,7 +95,8 @@ pub fn name_of(heading: Str, key: Str) -> Name {
 
 fn name_in_heading(heading: Str, key: Str) -> Name {
   some((before, inside)) = closing_text(heading) else return name_in_key(key)
-  if not (inside.has('/') and unicode.is_letter(inside.char_list()[0])) { return name_in_key(key) }
+  if inside.is_empty() or not unicode.is_letter(inside.char_list()[0]) { return name_in_key(key) }
+  if not inside.has('/') { return Name { ..name_in_key(key), possible_unit: inside } }
 
   stem = key_of(before)
   repeat_number = key.trim_prefix(key_of(heading))

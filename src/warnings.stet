@@ -6,7 +6,7 @@ import ./layouts { Layout }
 import ./lineages { Lineages }
 import ./samples { Spread }
 import ./stated { Identity, Stated }
-import ./tables { File }
+import ./tables { Column, File }
 import ./units { Quantity }
 
 // Files that seem to agree on a unit. `unit` is as the earliest of them to state one spells it.
@@ -47,6 +47,7 @@ fn join_stems(all_layouts: [Layout], edit lineages: Lineages) {
 }
 
 fn all_series(files: [File], lineages: Lineages) -> List<Series> {
+  implied = implied_units(files, lineages)
   var by_lineage = Map<Int, Series>()
   for at, file in files {
     table = file.table() else continue
@@ -54,7 +55,8 @@ fn all_series(files: [File], lineages: Lineages) -> List<Series> {
       // One value alone says too little.
       sample = column.sample
       spread = if sample.kind == :number and sample.count >= 2 { sample.spread } else { none }
-      if spread is none and column.unit() is none { continue }
+      unit = column.unit() else implied_unit(column, implied)
+      if spread is none and unit is none { continue }
 
       edit series = by_lineage.get_or_insert_by(lineages.id(column.key), () => Series {
         keys: Set(),
@@ -65,17 +67,38 @@ fn all_series(files: [File], lineages: Lineages) -> List<Series> {
         series.suggested = headings.suggested_quantity(column.key_without_serial())
       }
 
-      series.is_measurement = series.is_measurement or not column.is_bookkeeping()
-      series.readings.push(Reading {
-        file: at,
-        unit: column.unit(),
-        spread,
-        heading_unit: column.name.unit,
-      })
+      // "Date (ISO)" has no bookkeeping key, but its brackets don't make it a measurement.
+      is_measured = sample.kind == :number or column.unit() is not none
+      series.is_measurement = series.is_measurement or (is_measured and not column.is_bookkeeping())
+      series.readings.push(Reading { file: at, unit, spread, heading_unit: column.name.unit })
     }
   }
 
   by_lineage.values().filter(series => series.is_measurement)
+}
+
+// If a column states a unit in any file, its headings' brackets stand in for one where it doesn't.
+// Returns the earliest such text for each key.
+fn implied_units(files: [File], lineages: Lineages) -> Map<Text, Text> {
+  var implied = Map<Text, Text>(), with_units = Set<Int>()
+  for file in files {
+    table = file.table() else continue
+    for column in table.columns {
+      if column.unit() is not none {
+        _ = with_units.add(lineages.id(column.key))
+      } else if column.name.possible_unit is some(text) {
+        _ = implied.get_or_insert(column.key, text)
+      }
+    }
+  }
+
+  implied.filter((key, _) => with_units.has(lineages.id(key)))
+}
+
+// A spelling with no brackets of its own, such as wind_knots, goes with "Wind (knots)".
+fn implied_unit(column: Column, implied: Map<Text, Text>) -> Stated? {
+  earliest = try implied.get(column.key)
+  stated.spelled(column.name.possible_unit else earliest)
 }
 
 fn warnings_for(series: Series, files: [File]) -> List<Warning> {
