@@ -202,6 +202,17 @@ test "bookkeeping with a serial number still tells a header from its row of unit
   expect found.layouts[0].keys() == ["record s n 7", "battery s n 7"]
 }
 
+test "a new logger that writes two units in the other order has changed neither" {
+  found = survey_of_years([
+    "Day,Temp °F (S/N: 1),Temp °C (S/N: 1)\n1,68,20\n2,68,20\n",
+    "Day,Temp °C (S/N: 2),Temp °F (S/N: 2)\n1,20,68\n2,20,68\n",
+  ])
+
+  expect found.warnings.is_empty()
+  expect found.renames.map(rename => (rename.from, rename.to))
+    == [("temp f s n 1", "temp f s n 2"), ("temp c s n 1", "temp c s n 2")]
+}
+
 type Style = logger | sensor | square | labeled | twice
 
 data Serial { style: Style, number: u8 }
