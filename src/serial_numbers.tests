@@ -1,4 +1,5 @@
 // Whole surveys of loggers' exports, whose headings end in serial numbers.
+import random
 import ./fixtures { count_units, sides_in, survey_of, survey_of_years, table_of }
 import ./report
 
@@ -323,4 +324,23 @@ test "serial numbers that never change alter nothing in the report but its headi
   }
 
   expect text == report_of(drawn, none)
+}
+
+// A logger writes every field, in an order that its seed chooses.
+data Logger { serial: Serial, seed: u8 }
+
+fn Logger.text(self) -> Text {
+  var fields = Field.all.map(field => field), rng = random.new(@seed)
+  rng.shuffle(edit fields)
+  header = fields.map(field => ",\"{field.heading}{@serial.text()}\"").join("")
+  row = fields.map(field => if field == :warm { ",68" } else { ",20" }).join("")
+  "#,Day{header}\n1,1{row}\n2,2{row}\n"
+}
+
+test "loggers that write the same columns bring no warning, in whatever order" (
+  loggers: [Logger; 3],
+) {
+  found = survey_of_years(loggers.map(logger => logger.text()))
+  expect found.warnings.is_empty()
+  expect found.combinations.map(set => set.is_whole) == [true]
 }
