@@ -53,6 +53,7 @@
 - Layouts are related if they share half of the smaller one's columns and half of its measurements. Bookkeeping, such as a date, a plot or a variety, isn't a measurement.
 - A rename needs two or more kinds of evidence, from names, values, place in the header and dates. It's "possible" with barely enough, and otherwise "likely".
 - Different kinds of value, values that are far apart with no conversion between them, and opposite names such as min and max rule a rename out. If two candidates tie, neither is taken.
+- A rename that changes only a serial number is preferred to any other for its two columns. So a new logger that writes °F and °C in the other order has changed neither.
 - If two stated units differ and either is unfamiliar, the columns' values are no evidence for or against a rename.
 - Headings that differ only in their units aren't ruled out as measuring different things if either unit is unfamiliar.
 - A rename holds for the whole archive, and advice on combining assumes it, even if it's only possible.

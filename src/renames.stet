@@ -5,7 +5,15 @@ import ./layouts { Layout }
 import ./lineages { Lineages }
 
 // The column `from` in the layout `earlier` seems to be `to` in the layout `later`.
-pub data Rename { from: Text, to: Text, earlier: Int, later: Int, clues: List<Clue> }
+// `is_new_serial` says that the headings differ only in their serial numbers.
+pub data Rename {
+  from: Text,
+  to: Text,
+  earlier: Int,
+  later: Int,
+  clues: List<Clue>,
+  is_new_serial: Bool,
+}
 
 pub fn Rename.points(self) -> Int { evidence.points(@clues) }
 
@@ -52,7 +60,7 @@ fn candidate_pairs(all_layouts: [Layout], lineages: Lineages) -> List<List<Int>>
 
 // A column that only one of two layouts has. Its `place` is the shared column before it, if there
 // is one, and how far after that it comes.
-data Unmatched { suspect: evidence.Suspect, place: (Text, Int) }
+data Unmatched { suspect: evidence.Suspect, key_without_serial: Text, place: (Text, Int) }
 
 fn unmatched(layout: Layout, other_keys: Set<Text>) -> List<Unmatched> {
   var found = List<Unmatched>(), place = ("", 0)
@@ -61,7 +69,11 @@ fn unmatched(layout: Layout, other_keys: Set<Text>) -> List<Unmatched> {
       place = (column.key, 0)
     } else {
       place.1 += 1
-      found.push(Unmatched { suspect: evidence.suspect(column), place })
+      found.push(Unmatched {
+        suspect: evidence.suspect(column),
+        key_without_serial: column.key_without_serial(),
+        place,
+      })
     }
   }
 
@@ -89,15 +101,29 @@ fn propose(all_layouts: [Layout], earlier: Int, later: Int, lineages: Lineages) 
           earlier,
           later,
           clues,
+          is_new_serial: from.key_without_serial == to.key_without_serial,
         })
       }
     }
   }
 
   // A pair that's ruled out mustn't stand in the way of the next best.
-  proposals = clear_winners(candidates.filter(rename => lineages.can_join(rename.from, rename.to)))
+  allowed = candidates.filter(rename => lineages.can_join(rename.from, rename.to))
+  proposals = clear_winners(prefer_new_serials(allowed))
   common = after.keys().filter(key => old_keys.has(key)) + proposals.map(rename => rename.to)
   if kinship.are_related(before, after, common) { proposals } else { [] }
+}
+
+// A heading that's still there with a new serial number hasn't become some other heading.
+fn prefer_new_serials(candidates: [Rename]) -> List<Rename> {
+  var kept = Set<Text>()
+  for rename in candidates {
+    if rename.is_new_serial { kept.extend([rename.from, rename.to]) }
+  }
+
+  candidates.filter(rename => {
+    rename.is_new_serial or not (kept.has(rename.from) or kept.has(rename.to))
+  })
 }
 
 // Takes the best supported first. Where two are tied for a column, neither is taken.

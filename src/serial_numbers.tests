@@ -214,6 +214,15 @@ test "a new logger that writes two units in the other order has changed neither"
     == [("temp f s n 1", "temp f s n 2"), ("temp c s n 1", "temp c s n 2")]
 }
 
+test "unrelated loggers that both write two units bring no warning" {
+  found = survey_of([
+    ("Ames/2005.csv", "Temp °F (S/N: 1),Temp °C (S/N: 1)\n68,20\n68,20\n"),
+    ("Boone/2005.csv", "Temp °C (S/N: 2),Temp °F (S/N: 2)\n20,68\n20,68\n"),
+  ])
+
+  expect found.layouts.size == 2 and found.warnings.is_empty()
+}
+
 type Style = logger | sensor | square | labeled | twice
 
 data Serial { style: Style, number: u8 }

@@ -30,17 +30,20 @@ data Series {
 }
 
 pub fn find(files: [File], all_layouts: [Layout], take lineages: Lineages) -> List<Warning> {
-  join_stems(all_layouts, edit lineages)
+  // "yield", "yield kg ha" and "yield t ha" are one familiar heading. But where a table has two of
+  // them, each goes first with the heading that differs only in its serial number.
+  join_alike(all_layouts, edit lineages, column => column.key_without_serial())
+  join_alike(all_layouts, edit lineages, column => column.name.stem)
   all_series(files, lineages).flat_map(series => warnings_for(series, files))
 }
 
-// "yield", "yield kg ha" and "yield t ha" are one familiar heading, unless a table has two of them.
-fn join_stems(all_layouts: [Layout], edit lineages: Lineages) {
-  var by_stem = Map<Text, List<Text>>(), seen = Set<Text>()
+// Joins the measurements that have the same name, unless a table has two of them.
+fn join_alike(all_layouts: [Layout], edit lineages: Lineages, name_of: fn(Column) -> Text) {
+  var by_name = Map<Text, List<Text>>(), seen = Set<Text>()
   for layout in all_layouts {
     for column in layout.columns {
       if column.is_bookkeeping() or not seen.add(column.key) { continue }
-      edit earlier = by_stem.get_or_insert(column.name.stem, [])
+      edit earlier = by_name.get_or_insert(name_of(column), [])
       if not earlier.any(other => lineages.join(other, column.key)) { earlier.push(column.key) }
     }
   }
