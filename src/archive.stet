@@ -54,8 +54,10 @@ pub fn read_head(folder: io.Folder, entry: Entry, max_bytes: Int) -> Head {
 
 fn read_regular_file(folder: io.Folder, path: Str, max_bytes: Int) -> Head {
   // A name is opened only when the system has just said that it's a regular file.
-  claim before io.Folder.open(_, opened) {
-    last io.Folder.stat(_, opened) returned some(seen) and seen.kind == :file
+  claim before io.Folder.open(within, opened) {
+    opened == path
+      and last io.Folder.stat(within, opened) returned some(seen)
+      and seen.kind == :file
   }
 
   // There's one read, of no more than the file's top.

@@ -3,12 +3,26 @@
 // Surveys the tops of the delimited text tables below a folder.
 import cli
 import cores
+import file_trees
 import io
 import ./archive
 import ./export
 import ./report
 import ./survey
 import ./tables
+
+// The program opens a folder and walks it. Every other use of a file is in read_regular_file, whose
+// claims say what's opened and how much is read.
+claim never uses files except [
+  io.Folder.open_to_read,
+  file_trees.walk_in,
+  archive.read_regular_file,
+]
+
+// That function's limit is always the one on the command line.
+claim before archive.read_regular_file(_, _, max_bytes) {
+  any cli.read<Options>(_, _, _, _, _) returned options { max_bytes == options.bytes }
+}
 
 type HeadSize = Int where it >= 1
 
@@ -25,6 +39,10 @@ data Options {
 Options is cli.Cli { folder as "FOLDER", bytes as "--bytes N" }
 
 fn examine(folder: io.Folder, entry: archive.Entry, options: Options) -> tables.File {
+  // A name is read at most once, and no other is read in its place.
+  claim archive.read_regular_file.calls.size <= 1
+  claim before archive.read_regular_file(_, path, _) { path == entry.path }
+
   head = archive.read_head(folder, entry, options.bytes) catch obstacle {
     return tables.unassigned(entry.path, :not_read(obstacle))
   }
