@@ -46,6 +46,10 @@ pub fn find_blocks(text: Str) -> List<Block> {
 
 // Returns the block that is the file's table. A tie goes to the first.
 pub fn choose(blocks: [Block], is_cut: Bool) -> read Block? {
+  claim if result is some(chosen) {
+    any block in blocks { identical(block, chosen) }
+  }
+
   at = try blocks.find_min_by(block => {
     (not block.is_table(is_cut), block.may_be_settings(), -block.weight())
   })

@@ -88,16 +88,7 @@ fn distinct_headers(files: [File]) -> List<Set<Text>> {
 // Spells each station as its earliest file does, so "North Farm" and north_farm/ are one.
 fn unify_stations(edit files: [File]) {
   var spellings = Map<Text, Text>()
-  for edit file in files {
-    if edit file.contents is :table(table) {
-      var stations = Set<Text>()
-      for name in table.stations {
-        _ = stations.add(spellings.get_or_insert(headings.key_of(name), name))
-      }
-
-      table.stations = stations.keys()
-    }
-  }
+  for edit file in files { file.respell_stations(edit spellings) }
 }
 
 // How much a heading's brackets show that its key doesn't. A serial number counts for most, since
@@ -119,13 +110,10 @@ fn unify_names(edit files: [File]) {
   }
 
   for edit file in files {
-    if edit file.contents is :table(table) {
-      for edit column in table.columns {
-        name = names.get(column.key) else continue
-        if clarity(column.name) < clarity(name) or stated.differ(column.name.unit, name.unit) {
-          column.name = name
-        }
-      }
-    }
+    file.reread_headings(column => {
+      name = try names.get(column.key)
+      is_better = clarity(column.name) < clarity(name) or stated.differ(column.name.unit, name.unit)
+      if is_better { name } else { none }
+    })
   }
 }

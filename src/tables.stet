@@ -57,10 +57,43 @@ pub type Contents = table(Table) | unassigned(Reason)
 
 // `headers` has the keys of every line that might be a header, even if the file is unassigned or
 // the line heads a second table. Columns that are together in any of them can't be a rename.
-pub data File { path: Text, contents: Contents, headers: List<List<Text>> = [] }
+pub type File {
+  pub readonly path: Text,
+  pub readonly contents: Contents,
+  pub readonly headers: List<List<Text>> = [],
+}
+  // A table's own columns are among its file's headers.
+  claim if @contents is :table(table) {
+    any header in @headers { are_keys_of(table.columns, header) }
+  }
+
+pub spec fn are_keys_of(columns: [Column], keys: [Text]) -> Bool {
+  columns.size == keys.size and every at, column in columns { column.key == keys[at] }
+}
 
 pub fn File.table(self) -> read Table? {
   if @contents is :table(table) { table } else { none }
+}
+
+// Spells each station as `spellings` does, and adds those that it lacks.
+pub fn File.respell_stations(edit self, edit spellings: Map<Text, Text>) {
+  if edit @contents is :table(table) {
+    var stations = Set<Text>()
+    for name in table.stations {
+      _ = stations.add(spellings.get_or_insert(headings.key_of(name), name))
+    }
+
+    table.stations = stations.keys()
+  }
+}
+
+// Gives each column the name that `name_of` returns for it, if it returns one.
+pub fn File.reread_headings(edit self, name_of: fn(Column) -> Name?) {
+  if edit @contents is :table(table) {
+    for edit column in table.columns {
+      if name_of(column) is some(name) { column.name = name }
+    }
+  }
 }
 
 pub fn unassigned(path: Str, take reason: Reason) -> File {
@@ -83,6 +116,8 @@ pub fn examine(path: Str, head: Head, stations_by_folder: Bool = false) -> File 
 }
 
 fn table_of(path: Str, preamble: Str, block: Block, stations_by_folder: Bool) -> Table {
+  claim are_keys_of(result.columns, headings.keys_of(block.headings()))
+
   keys = headings.keys_of(block.headings())
   columns = List.filled_by(keys.size, at => Column {
     key: keys[at],
