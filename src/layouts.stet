@@ -1,5 +1,6 @@
 // Groups files by their columns, and says who used each group and when.
 import ./dates { Period }
+import ./rules
 import ./samples
 import ./tables { Column, File, Table }
 
@@ -41,9 +42,11 @@ pub fn group(files: [List<Text>?]) -> List<Group> {
 }
 
 spec fn holds_only(positions: [Int], keys: [Text], files: [List<Text>?]) -> Bool {
-  (every at in positions {
-    0 <= at < files.size and files[at] is some(own) and own == keys
-  }) and every i in 1..positions.size { positions[i - 1] < positions[i] }
+  positions.size > 0
+    and (every at in positions {
+      0 <= at < files.size and files[at] is some(own) and own == keys
+    })
+    and every i in 1..positions.size { positions[i - 1] < positions[i] }
 }
 
 // One station's part in some files. `station` is none for the files whose station isn't known.
@@ -65,7 +68,19 @@ pub fn Layout.shares_a_station(self, other: Layout) -> Bool {
 
 pub fn label(layout: Int) -> Text { "L{layout + 1}" }
 
-pub fn summarize(group: Group, files: [File]) -> Layout {
+pub fn of(files: [File]) -> List<Layout> {
+  claim rules.has_every_table(result, files)
+  claim every layout in result { rules.has_only_its_own(layout, files) }
+  claim rules.are_all_different(result)
+
+  groups = group(files.map(file => file.table()?.keys()))
+  groups.map(each_group => summarize(each_group, files))
+}
+
+fn summarize(group: Group, files: [File]) -> Layout {
+  proved require rules.all_have_keys(group.files, group.keys, files)
+  claim result.files == group.files and tables.keys_of(result.columns) == group.keys
+
   columns = List.filled_by(group.keys.size, at => {
     pool(group.files.map(file => table_at(files, file).columns[at]))
   })

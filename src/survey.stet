@@ -5,6 +5,7 @@ import ./headings { Name }
 import ./layouts { Layout }
 import ./lineages { Lineages }
 import ./renames { Rename }
+import ./rules
 import ./stated
 import ./tables { File }
 import ./warnings { Warning }
@@ -25,6 +26,11 @@ pub data Survey {
 pub fn Survey.heading(self, key: Str) -> Str { @spellings[key] }
 
 pub fn of(take files: List<File>) -> Survey {
+  // Each table is in exactly one layout, with the others that have the same columns in that order.
+  claim rules.has_every_table(result.layouts, result.files)
+  claim every layout in result.layouts { rules.has_only_its_own(layout, result.files) }
+  claim rules.are_all_different(result.layouts)
+
   // Two columns that appear together in any file are never reported as a rename.
   claim every rename in result.renames { never_together(rename.from, rename.to, result.files) }
   claim every descent in result.descents {
@@ -40,8 +46,7 @@ pub fn of(take files: List<File>) -> Survey {
 
   unify_stations(edit files)
   unify_names(edit files)
-  groups = layouts.group(files.map(file => file.table()?.keys()))
-  all_layouts = groups.map(group => layouts.summarize(group, files))
+  all_layouts = layouts.of(files)
   var lineages = Lineages(distinct_headers(files))
   accepted = renames.find(all_layouts, edit lineages)
   descents = family.trace(all_layouts, lineages)

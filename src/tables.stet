@@ -39,6 +39,8 @@ pub data Table {
   period: Period?,
 }
 
+pub spec fn keys_of(columns: [Column]) -> [Text] { columns.map(column => column.key) }
+
 pub fn Table.keys(self) -> List<Text> { @columns.map(column => column.key) }
 
 pub type Reason = not_read(Obstacle) | empty | not_text | no_header | no_header_in_top
