@@ -24,6 +24,16 @@ claim before archive.read_regular_file(_, _, max_bytes) {
   any cli.read<Options>(_, _, _, _, _) returned options { max_bytes == options.bytes }
 }
 
+// What's printed is a survey of every name in the listing, each once.
+claim before report.render(found, _) { covers_the_listing(found) }
+claim before export.render(found) { covers_the_listing(found) }
+
+spec fn covers_the_listing(found: survey.Survey) -> Bool {
+  any archive.list(_) returned entries {
+    is_permutation(survey.paths(found.files), entries.map(entry => entry.path))
+  }
+}
+
 type HeadSize = Int where it >= 1
 
 // Reads the top of every table below FOLDER, and reports which layouts exist, how they changed and
@@ -42,6 +52,7 @@ fn examine(folder: io.Folder, entry: archive.Entry, options: Options) -> tables.
   // A name is read at most once, and no other is read in its place.
   claim archive.read_regular_file.calls.size <= 1
   claim before archive.read_regular_file(_, path, _) { path == entry.path }
+  claim result.path == entry.path
 
   head = archive.read_head(folder, entry, options.bytes) catch obstacle {
     return tables.unassigned(entry.path, :not_read(obstacle))
@@ -50,9 +61,25 @@ fn examine(folder: io.Folder, entry: archive.Entry, options: Options) -> tables.
   tables.examine(entry.path, head, options.stations_by_folder)
 }
 
+fn examine_each(
+  folder: io.Folder,
+  entries: [archive.Entry],
+  options: Options,
+) -> List<tables.File> {
+  claim survey.paths(result) == entries.map(entry => entry.path)
+
+  cores.map(entries, entry => examine(folder, entry, options))
+}
+
 fn examine_all(options: Options) -> List<tables.File> {
+  claim if succeeds {
+    any archive.list(_) returned entries {
+      survey.paths(result) == entries.map(entry => entry.path)
+    }
+  }
+
   folder = archive.open(options.folder.path())
-  cores.map(archive.list(folder), entry => examine(folder, entry, options))
+  examine_each(folder, archive.list(folder), options)
 }
 
 // Whether the system refused something, so that the survey may be missing tables.

@@ -26,6 +26,10 @@ pub data Survey {
 pub fn Survey.heading(self, key: Str) -> Str { @spellings[key] }
 
 pub fn of(take files: List<File>) -> Survey {
+  // No file is lost or repeated, and each keeps its path, its headers and its columns or reason.
+  claim is_permutation(gists(result.files), gists(old files))
+  claim is_permutation(paths(result.files), paths(old files))
+
   // Each table is in exactly one layout, with the others that have the same columns in that order.
   claim rules.has_every_table(result.layouts, result.files)
   claim every layout in result.layouts { rules.has_only_its_own(layout, result.files) }
@@ -39,13 +43,7 @@ pub fn of(take files: List<File>) -> Survey {
     }
   }
 
-  files.sort_by(file => {
-    start = file.table()?.period?.first.day_number()
-    (start is none, start else 0, file.path[..])
-  })
-
-  unify_stations(edit files)
-  unify_names(edit files)
+  put_in_order(edit files)
   all_layouts = layouts.of(files)
   var lineages = Lineages(distinct_headers(files))
   accepted = renames.find(all_layouts, edit lineages)
@@ -61,6 +59,28 @@ pub fn of(take files: List<File>) -> Survey {
     warnings: unit_warnings,
     combinations,
   }
+}
+
+pub spec fn paths(files: [File]) -> [Text] { files.map(file => file.path) }
+spec fn gists(files: [File]) -> [tables.Gist] { files.map(file => file.gist()) }
+
+// Sorts the files by date, and has them agree on how stations are spelled and headings are read.
+fn put_in_order(edit files: [File]) {
+  claim is_permutation(gists(files), gists(old files))
+  claim is_permutation(paths(files), paths(old files))
+
+  files.sort_by(file => {
+    start = file.table()?.period?.first.day_number()
+    (start is none, start else 0, file.path[..])
+  })
+
+  proof permutation_map(files, old files, file => file.gist())
+  proof permutation_map(files, old files, file => file.path)
+  spec sorted = files
+  unify_stations(edit files)
+  unify_names(edit files)
+  prove every at in 0..files.size { files[at].gist().path == gists(sorted)[at].path }
+  prove paths(files) == paths(sorted)
 }
 
 spec fn never_together(a: Text, b: Text, files: [File]) -> Bool {
@@ -92,6 +112,8 @@ fn distinct_headers(files: [File]) -> List<Set<Text>> {
 
 // Spells each station as its earliest file does, so "North Farm" and north_farm/ are one.
 fn unify_stations(edit files: [File]) {
+  claim identical(gists(files), gists(old files))
+
   var spellings = Map<Text, Text>()
   for edit file in files { file.respell_stations(edit spellings) }
 }
@@ -105,6 +127,8 @@ fn clarity(name: Name) -> Int {
 // Reads each key as the earliest of its clearest headings does, so "N rate (kg N/ha)" and
 // n_rate_kg_n_ha never disagree. A heading whose brackets agree keeps its own spelling.
 fn unify_names(edit files: [File]) {
+  claim identical(gists(files), gists(old files))
+
   var names = Map<Text, Name>()
   for file in files {
     table = file.table() else continue

@@ -77,8 +77,30 @@ pub fn File.table(self) -> read Table? {
   if @contents is :table(table) { table } else { none }
 }
 
+// What was read of a file that no other file can change. It has columns or else a reason.
+pub spec data Gist {
+  path: Text,
+  headers: List<List<Text>>,
+  columns: List<(Text, Stated?, Sample)>,
+  reason: Reason?,
+}
+
+pub spec fn File.gist(self) -> Gist {
+  match @contents {
+    :table(table) => Gist {
+      path: @path,
+      headers: @headers,
+      columns: table.columns.map(column => (column.key, column.unit_below, column.sample)),
+      reason: none,
+    }
+    :unassigned(reason) => Gist { path: @path, headers: @headers, columns: [], reason }
+  }
+}
+
 // Spells each station as `spellings` does, and adds those that it lacks.
 pub fn File.respell_stations(edit self, edit spellings: Map<Text, Text>) {
+  claim identical(@gist(), (old self).gist())
+
   if edit @contents is :table(table) {
     var stations = Set<Text>()
     for name in table.stations {
@@ -91,6 +113,8 @@ pub fn File.respell_stations(edit self, edit spellings: Map<Text, Text>) {
 
 // Gives each column the name that `name_of` returns for it, if it returns one.
 pub fn File.reread_headings(edit self, name_of: fn(Column) -> Name?) {
+  claim identical(@gist(), (old self).gist())
+
   if edit @contents is :table(table) {
     for edit column in table.columns {
       if name_of(column) is some(name) { column.name = name }
@@ -104,6 +128,8 @@ pub fn unassigned(path: Str, take reason: Reason) -> File {
 
 // With `stations_by_folder`, what a table says about its station is ignored.
 pub fn examine(path: Str, head: Head, stations_by_folder: Bool = false) -> File {
+  claim result.path == path
+
   text = decoding.decode(head.bytes, head.is_cut) else return unassigned(path, :not_text)
   if text.is_blank() and not head.is_cut { return unassigned(path, :empty) }
 
