@@ -14,14 +14,28 @@ spec fn keeps_apart(header: Set<Text>, ids: Map<Text, Int>) -> Bool {
   }
 }
 
+pub spec fn Lineages.are_one(self, a: Text, b: Text) -> Bool {
+  @ids.has(a) and @ids.get(a) == @ids.get(b)
+}
+
 // Whether two different headings are one column.
-pub spec fn Lineages.is_rename(self, a: Text, b: Text) -> Bool {
-  a != b and @ids.get(a) == @ids.get(b)
+pub spec fn Lineages.is_rename(self, a: Text, b: Text) -> Bool { a != b and @are_one(a, b) }
+
+// Whether `names` has all of each column's headings, or else none of them.
+pub spec fn Lineages.has_whole_columns(self, names: [Text]) -> Bool {
+  every a: Text {
+    every b: Text {
+      if @are_one(a, b) { names.has(a) == names.has(b) }
+    }
+  }
 }
 
 // Takes the keys of every header that was seen.
 pub fn Lineages.new(take headers: List<Set<Text>>) -> Lineages {
   claim identical(result.headers, old headers)
+  claim every a: Text {
+    every b: Text { not result.is_rename(a, b) }
+  }
 
   var ids = Map<Text, Int>()
   for header in headers { number_new_keys(edit ids, header) }
@@ -56,12 +70,19 @@ pub fn Lineages.id(self, key: Str) -> Int {
 // Makes two headings one column, and returns true, unless that would merge two columns of a table.
 pub fn Lineages.join(edit self, a: Str, b: Str) -> Bool {
   claim identical(@headers, old @headers)
-  claim if result { @ids.get(a) == @ids.get(b) } else { identical(@ids, old @ids) }
+  claim if result { @are_one(a, b) } else { identical(@ids, old @ids) }
 
   // What was one column stays one.
   claim every x: Text {
     every y: Text {
-      if (old @ids).get(x) == (old @ids).get(y) { @ids.get(x) == @ids.get(y) }
+      if (old self).are_one(x, y) { @are_one(x, y) }
+    }
+  }
+
+  // Nothing else is joined.
+  claim every names: List<Text> {
+    if (old self).has_whole_columns(names) and names.has(a) == names.has(b) {
+      @has_whole_columns(names)
     }
   }
 

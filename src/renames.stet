@@ -3,6 +3,7 @@ import ./evidence { Clue }
 import ./kinship
 import ./layouts { Layout }
 import ./lineages { Lineages }
+import ./rules
 
 // The column `from` in the layout `earlier` seems to be `to` in the layout `later`.
 // `is_new_serial` says that the headings differ only in their serial numbers.
@@ -22,8 +23,10 @@ pub fn Rename.is_likely(self) -> Bool { @points() > evidence.enough_points }
 
 // Returns the renames that were accepted, which `lineages` then knows.
 pub fn find(all_layouts: [Layout], edit lineages: Lineages) -> List<Rename> {
+  proved require rules.are_joined_only_by([], lineages)
   claim identical(lineages.headers, old lineages.headers)
   claim every rename in result { lineages.is_rename(rename.from, rename.to) }
+  claim rules.are_joined_only_by(result, lineages)
 
   var proposals = List<Rename>()
   for later, elders in candidate_pairs(all_layouts, lineages) {
@@ -33,6 +36,7 @@ pub fn find(all_layouts: [Layout], edit lineages: Lineages) -> List<Rename> {
   var accepted = List<Rename>()
   for rename in proposals.sorted_by(rename => -rename.points()) {
     invariant every known in accepted { lineages.is_rename(known.from, known.to) }
+    invariant rules.are_joined_only_by(accepted, lineages)
 
     is_news = lineages.id(rename.from) != lineages.id(rename.to)
     if is_news and lineages.join(rename.from, rename.to) { accepted.push(rename) }

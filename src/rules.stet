@@ -1,5 +1,8 @@
 // The rules of NOTES.md, in terms of a finished survey. survey.of claims them. None of this runs.
 import ./layouts { Layout }
+import ./lineages { Lineages }
+import ./renames { Rename }
+import ./survey { Survey }
 import ./tables { File }
 
 // Rules 1 and 2. A file that isn't a table has a reason, by its type.
@@ -31,6 +34,42 @@ pub spec fn are_all_different(all_layouts: [Layout]) -> Bool {
   every i in 0..all_layouts.size {
     every j in 0..i {
       tables.keys_of(all_layouts[i].columns) != tables.keys_of(all_layouts[j].columns)
+    }
+  }
+}
+
+// Rule 3.
+
+pub spec fn never_together(a: Text, b: Text, files: [File]) -> Bool {
+  every file in files {
+    (every header in file.headers { not (header.has(a) and header.has(b)) })
+      and if file.contents is :table(table) {
+        not (tables.keys_of(table.columns).has(a) and tables.keys_of(table.columns).has(b))
+      }
+  }
+}
+
+// Whether the list of renames or the family tree says that `from` became `to`.
+pub spec fn shows_rename(found: Survey, from: Text, to: Text) -> Bool {
+  (any rename in found.renames { rename.from == from and rename.to == to })
+    or any descent in found.descents {
+      descent is some(changes) and changes.renamed.has((from, to))
+    }
+}
+
+// Each step is a rename, in either direction.
+pub spec fn is_chain(names: [Text], found: Survey) -> Bool {
+  every i in 1..names.size {
+    shows_rename(found, names[i - 1], names[i]) or shows_rename(found, names[i], names[i - 1])
+  }
+}
+
+// Headings are one column only if a chain of these renames links them. In other words, if no rename
+// leads out of some names, then they include all of their columns' other names.
+pub spec fn are_joined_only_by(accepted: [Rename], lineages: Lineages) -> Bool {
+  every names: List<Text> {
+    if every rename in accepted { names.has(rename.from) == names.has(rename.to) } {
+      lineages.has_whole_columns(names)
     }
   }
 }

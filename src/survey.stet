@@ -11,12 +11,13 @@ import ./tables { File }
 import ./warnings { Warning }
 
 // Files and layouts are in order of date, with the undated ones last. `descents` has an entry for
-// each layout.
+// each layout. `lineages` says which headings the renames make one column.
 pub data Survey {
   files: List<File>,
   layouts: List<Layout>,
   spellings: Map<Text, Text>,
   renames: List<Rename>,
+  lineages: Lineages,
   descents: List<Descent?>,
   warnings: List<Warning>,
   combinations: List<Combination>,
@@ -35,13 +36,28 @@ pub fn of(take files: List<File>) -> Survey {
   claim every layout in result.layouts { rules.has_only_its_own(layout, result.files) }
   claim rules.are_all_different(result.layouts)
 
-  // Two columns that appear together in any file are never reported as a rename.
-  claim every rename in result.renames { never_together(rename.from, rename.to, result.files) }
-  claim every descent in result.descents {
-    if descent is some(changes) {
-      every names in changes.renamed { never_together(names.0, names.1, result.files) }
+  // Two columns that appear together in any file are never reported as a rename, nor linked by a
+  // chain of renames.
+  claim every from: Text {
+    every to: Text {
+      if rules.shows_rename(result, from, to) { result.lineages.is_rename(from, to) }
     }
   }
+
+  claim every a: Text {
+    every b: Text {
+      if result.lineages.is_rename(a, b) { rules.never_together(a, b, result.files) }
+    }
+  }
+
+  claim every names: List<Text> {
+    if rules.is_chain(names, result) and names.size > 0 and names[0] != names[names.size - 1] {
+      rules.never_together(names[0], names[names.size - 1], result.files)
+    }
+  }
+
+  // No headings are taken for one column unless the renames that are listed link them.
+  claim rules.are_joined_only_by(result.renames, result.lineages)
 
   put_in_order(edit files)
   all_layouts = layouts.of(files)
@@ -50,15 +66,27 @@ pub fn of(take files: List<File>) -> Survey {
   descents = family.trace(all_layouts, lineages)
   unit_warnings = warnings.find(files, all_layouts, lineages)
   combinations = combining.find(all_layouts, family.families(descents), lineages, unit_warnings)
-  Survey {
+  found = Survey {
     files,
     layouts: all_layouts,
     spellings: first_spellings(all_layouts),
     renames: accepted,
+    lineages,
     descents,
     warnings: unit_warnings,
     combinations,
   }
+
+  proof renames_are_never_together(found.lineages, found.files)
+  prove every names: List<Text> {
+    if rules.is_chain(names, found) and names.size > 1 {
+      found.lineages.are_one(names[0], names[names.size - 1])
+    }
+  } by {
+    chain_is_one_column(names, found)
+  }
+
+  found
 }
 
 pub spec fn paths(files: [File]) -> [Text] { files.map(file => file.path) }
@@ -83,10 +111,43 @@ fn put_in_order(edit files: [File]) {
   prove paths(files) == paths(sorted)
 }
 
-spec fn never_together(a: Text, b: Text, files: [File]) -> Bool {
+spec fn has_every_header(headers: [Set<Text>], files: [File]) -> Bool {
   every file in files {
-    every header in file.headers { not (header.has(a) and header.has(b)) }
+    every header in file.headers {
+      any keys in headers {
+        every key in header { keys.has(key) }
+      }
+    }
   }
+}
+
+proof fn renames_are_never_together(lineages: Lineages, files: [File]) {
+  require has_every_header(lineages.headers, files)
+  claim every a: Text {
+    every b: Text {
+      if lineages.is_rename(a, b) { rules.never_together(a, b, files) }
+    }
+  }
+
+  prove every file in files {
+    if file.contents is :table(table) {
+      any header in file.headers { header == tables.keys_of(table.columns) }
+    }
+  }
+}
+
+proof fn chain_is_one_column(names: [Text], found: Survey) {
+  require every from: Text {
+    every to: Text {
+      if rules.shows_rename(found, from, to) { found.lineages.is_rename(from, to) }
+    }
+  }
+
+  claim if rules.is_chain(names, found) and names.size > 1 {
+    found.lineages.are_one(names[0], names[names.size - 1])
+  }
+
+  if names.size > 2 { chain_is_one_column(names[..names.size - 1], found) }
 }
 
 fn first_spellings(all_layouts: [Layout]) -> Map<Text, Text> {
@@ -99,13 +160,7 @@ fn first_spellings(all_layouts: [Layout]) -> Map<Text, Text> {
 }
 
 fn distinct_headers(files: [File]) -> List<Set<Text>> {
-  claim every file in files {
-    every header in file.headers {
-      any keys in result {
-        every key in header { keys.has(key) }
-      }
-    }
-  }
+  claim has_every_header(result, files)
 
   Set.of(files.flat_map(file => file.headers)).map(keys => Set.of(keys))
 }
