@@ -1,6 +1,7 @@
 // Says which layouts' rows can be stacked in one table, and what has to be converted first.
 import ./layouts { Layout }
 import ./lineages { Lineages }
+import ./rules
 import ./warnings { Warning }
 
 // The rows of `layouts` can be stacked on `columns`, which are given by their newest keys.
@@ -20,6 +21,8 @@ pub fn find(
   lineages: Lineages,
   unit_warnings: [Warning],
 ) -> List<Combination> {
+  claim every set in result { rules.stacks_like_on_like(set, all_layouts, lineages) }
+
   var found = List<Combination>()
   for family in families {
     var alike = Map<List<Int>, List<Int>>()
@@ -30,30 +33,57 @@ pub fn find(
     var sets = alike.values()
     if sets.size > 1 { sets.push(family) }
     for members in sets {
-      files = Set.of(members.flat_map(at => all_layouts[at].files))
-      columns = shared_columns(members.map(at => all_layouts[at].keys()), lineages)
-      if files.size < 2 or columns.is_empty() { continue }
-
-      ids = Set.of(columns.map(key => lineages.id(key)))
-      found.push(Combination {
-        layouts: members,
-        columns,
-        is_whole: members.all(at => all_layouts[at].columns.size == columns.size),
-        warnings: conflicts(unit_warnings, files, ids, lineages),
-      })
+      if combine(members, all_layouts, lineages, unit_warnings) is some(set) { found.push(set) }
     }
   }
 
   found
 }
 
-fn shared_columns(headers: [List<Text>], lineages: Lineages) -> List<Text> {
-  var counts = Map<Int, Int>()
-  for keys in headers {
-    for key in keys { counts.increment(lineages.id(key)) }
+fn combine(
+  members: [Int],
+  all_layouts: [Layout],
+  lineages: Lineages,
+  unit_warnings: [Warning],
+) -> Combination? {
+  claim if result is some(set) { rules.stacks_like_on_like(set, all_layouts, lineages) }
+
+  files = Set.of(members.flat_map(at => all_layouts[at].files))
+  headers = members.map(at => all_layouts[at].keys())
+  columns = shared_columns(headers, lineages)
+  if files.size < 2 or columns.is_empty() { return none }
+
+  ids = ids_of(columns, lineages)
+  Combination {
+    layouts: members,
+    columns,
+    is_whole: headers.all(keys => keys.all(key => ids.has(lineages.id(key)))),
+    warnings: conflicts(unit_warnings, files, ids, lineages),
+  }
+}
+
+fn ids_of(keys: [Text], lineages: Lineages) -> Set<Int> {
+  claim every key in keys { lineages.ids.get(key) is some(id) and result.has(id) }
+  claim every id in result {
+    any key in keys { lineages.ids.get(key) == id }
   }
 
-  headers[headers.size - 1].filter(key => counts[lineages.id(key)] == headers.size)
+  Set.of(keys.map(key => lineages.id(key)))
+}
+
+// Returns the last header's keys for the columns that they all have.
+fn shared_columns(headers: [List<Text>], lineages: Lineages) -> List<Text> {
+  claim every keys in headers { rules.has_each_of(keys, result, lineages) }
+
+  var shared_keys = headers[headers.size - 1]
+  for at, keys in headers {
+    invariant every done in 0..at { rules.has_each_of(headers[done], shared_keys, lineages) }
+
+    ids = ids_of(keys, lineages)
+    shared_keys.retain(key => ids.has(lineages.id(key)))
+  }
+
+  shared_keys
 }
 
 // Returns the warnings that are about one of these columns, and that have these files on two sides.

@@ -1,4 +1,5 @@
 // The rules of NOTES.md, in terms of a finished survey. survey.of claims them. None of this runs.
+import ./combining { Combination }
 import ./layouts { Layout }
 import ./lineages { Lineages }
 import ./renames { Rename }
@@ -71,5 +72,27 @@ pub spec fn are_joined_only_by(accepted: [Rename], lineages: Lineages) -> Bool {
     if every rename in accepted { names.has(rename.from) == names.has(rename.to) } {
       lineages.has_whole_columns(names)
     }
+  }
+}
+
+// Each layout has each column that's stacked, under one of its names. If the advice is to stack all
+// columns, it has no others.
+pub spec fn stacks_like_on_like(
+  set: Combination,
+  all_layouts: [Layout],
+  lineages: Lineages,
+) -> Bool {
+  every at in set.layouts {
+    0 <= at < all_layouts.size
+      and has_each_of(tables.keys_of(all_layouts[at].columns), set.columns, lineages)
+      and if set.is_whole {
+        has_each_of(set.columns, tables.keys_of(all_layouts[at].columns), lineages)
+      }
+  }
+}
+
+pub spec fn has_each_of(keys: [Text], wanted: [Text], lineages: Lineages) -> Bool {
+  every key in wanted {
+    any own in keys { lineages.are_one(own, key) }
   }
 }

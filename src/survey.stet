@@ -58,6 +58,9 @@ pub fn of(take files: List<File>) -> Survey {
 
   // No headings are taken for one column unless the renames that are listed link them.
   claim rules.are_joined_only_by(result.renames, result.lineages)
+  claim every set in result.combinations {
+    rules.stacks_like_on_like(set, result.layouts, result.lineages)
+  }
 
   put_in_order(edit files)
   all_layouts = layouts.of(files)
