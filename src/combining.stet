@@ -22,6 +22,9 @@ pub fn find(
   unit_warnings: [Warning],
 ) -> List<Combination> {
   claim every set in result { rules.stacks_like_on_like(set, all_layouts, lineages) }
+  claim every set in result {
+    rules.names_its_warnings(set, all_layouts, lineages, unit_warnings)
+  }
 
   var found = List<Combination>()
   for family in families {
@@ -47,6 +50,9 @@ fn combine(
   unit_warnings: [Warning],
 ) -> Combination? {
   claim if result is some(set) { rules.stacks_like_on_like(set, all_layouts, lineages) }
+  claim if result is some(set) {
+    rules.names_its_warnings(set, all_layouts, lineages, unit_warnings)
+  }
 
   files = Set.of(members.flat_map(at => all_layouts[at].files))
   headers = members.map(at => all_layouts[at].keys())
@@ -58,7 +64,7 @@ fn combine(
     layouts: members,
     columns,
     is_whole: headers.all(keys => keys.all(key => ids.has(lineages.id(key)))),
-    warnings: conflicts(unit_warnings, files, ids, lineages),
+    warnings: conflicts(unit_warnings, files, columns, lineages),
   }
 }
 
@@ -90,9 +96,16 @@ fn shared_columns(headers: [List<Text>], lineages: Lineages) -> List<Text> {
 fn conflicts(
   unit_warnings: [Warning],
   files: Set<Int>,
-  ids: Set<Int>,
+  columns: [Text],
   lineages: Lineages,
 ) -> List<Int> {
+  claim every at, warning in unit_warnings {
+    if rules.is_about(warning, columns, lineages) and rules.divides(warning, files.keys()) {
+      result.has(at)
+    }
+  }
+
+  ids = ids_of(columns, lineages)
   List.filled_by(unit_warnings.size, at => at).filter(at => {
     warning = unit_warnings[at]
     warning.keys.any(key => ids.has(lineages.id(key))) and divides(warning, files)
@@ -101,8 +114,11 @@ fn conflicts(
 
 // A warning about one station doesn't say which side the other stations' files are on.
 fn divides(warning: Warning, files: Set<Int>) -> Bool {
-  sides = warning.scales
-    .map(scale => scale.files.count(file => files.has(file)))
-    .filter(count => count > 0)
-  sides.size >= 2 or (warning.station is not none and sides.size == 1 and sides[0] < files.size)
+  claim result == rules.divides(warning, files.keys())
+
+  first =
+    warning.scales.find_where(scale => scale.files.any(file => files.has(file))) else return false
+  last = warning.scales.find_last_where(scale => scale.files.any(file => files.has(file)))
+  last != first
+    or (warning.station is not none and not Set.of(warning.scales[first].files).has_all(files))
 }

@@ -5,6 +5,7 @@ import ./lineages { Lineages }
 import ./renames { Rename }
 import ./survey { Survey }
 import ./tables { File }
+import ./warnings { Warning }
 
 // Rules 1 and 2. A file that isn't a table has a reason, by its type.
 
@@ -95,4 +96,49 @@ pub spec fn has_each_of(keys: [Text], wanted: [Text], lineages: Lineages) -> Boo
   every key in wanted {
     any own in keys { lineages.are_one(own, key) }
   }
+}
+
+// Rule 6. Tables seem to use different units if a warning says so.
+
+// The advice names each warning that's about a stacked column, and that divides the stacked files.
+pub spec fn names_its_warnings(
+  set: Combination,
+  all_layouts: [Layout],
+  lineages: Lineages,
+  unit_warnings: [Warning],
+) -> Bool {
+  every at, warning in unit_warnings {
+    if is_about(warning, set.columns, lineages)
+        and divides(warning, stacked_files(set, all_layouts)) {
+      set.warnings.has(at)
+    }
+  }
+}
+
+pub spec fn stacked_files(set: Combination, all_layouts: [Layout]) -> [Int] {
+  set.layouts.flat_map(at => files_of(at, all_layouts))
+}
+
+spec fn files_of(at: Int, all_layouts: [Layout]) -> [Int] {
+  if 0 <= at < all_layouts.size { all_layouts[at].files } else { [] }
+}
+
+pub spec fn is_about(warning: Warning, columns: [Text], lineages: Lineages) -> Bool {
+  any key in warning.keys {
+    any column in columns { lineages.are_one(key, column) }
+  }
+}
+
+// Some of the files are on one side, and some on another. If the warning is about one station, a
+// file that's on no side might be on any.
+pub spec fn divides(warning: Warning, files: [Int]) -> Bool {
+  any i, scale in warning.scales {
+    has_any(scale.files, files)
+      and ((any j, other in warning.scales { i != j and has_any(other.files, files) })
+        or (warning.station is not none and any file in files { not scale.files.has(file) }))
+  }
+}
+
+pub spec fn has_any(side: [Int], files: [Int]) -> Bool {
+  any file in side { files.has(file) }
 }

@@ -62,6 +62,11 @@ pub fn of(take files: List<File>) -> Survey {
     rules.stacks_like_on_like(set, result.layouts, result.lineages)
   }
 
+  // Files that a warning divides are never stacked on its column without that warning.
+  claim every set in result.combinations {
+    rules.names_its_warnings(set, result.layouts, result.lineages, result.warnings)
+  }
+
   put_in_order(edit files)
   all_layouts = layouts.of(files)
   var lineages = Lineages(distinct_headers(files))
