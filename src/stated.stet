@@ -6,8 +6,18 @@ import ./units { Quantity, Unit }
 // Spellings of one unit have the same identity. An unfamiliar one is compared as a heading is.
 pub type Identity = known(Unit) | unfamiliar(Text)
 
-// Two of these agree if their `id`s do, however they're shown.
-pub data Stated { id: Identity, shown: Text }
+// Two of these agree if their `id`s and `above`s do, however they're shown. `above` is the
+// heading's unit, where a word in the row of units says too little without it.
+pub data Stated { id: Identity, shown: Text, above: Identity? = none }
+
+pub type Meaning = (Identity, Identity?)
+
+pub fn Stated.meaning(self) -> Meaning { (@id, @above) }
+
+// As "dry" beneath kg/ha is "kg/ha dry".
+pub fn Stated.beneath(self, heading: Stated) -> Stated {
+  Stated { id: @id, shown: "{heading.shown} {@shown}", above: heading.id }
+}
 
 pub fn known(unit: Unit) -> Stated { Stated { id: :known(unit), shown: unit.symbol } }
 
@@ -36,7 +46,7 @@ pub fn is_unfamiliar(unit: Stated?) -> Bool { unit?.id is some(:unfamiliar(_)) }
 
 // Whether both state a unit, and not the same one.
 pub fn differ(a: Stated?, b: Stated?) -> Bool {
-  a is some(first) and b is some(second) and first.id != second.id
+  a is some(first) and b is some(second) and (first.id != second.id or first.above != second.above)
 }
 
 expect in_cell(each("bu/A", "(bu/acre)")) == known(:bu_ac)

@@ -215,6 +215,19 @@ test "a row of units outranks a heading, but doesn't hide that headings differ" 
     == ["labeled kg/ha dry, values near 5", "labeled lb/ac dry, values near 5"]
 }
 
+// The third file brings in the headings' units, and `cm "` was once read as plain cm.
+test "a heading's unit doesn't hide that rows of units differ" {
+  (heading, first, second) = each(("cm", "\"", ""), ("cm", "°", "'"), ("kg/ha", "dry", "kg/ha dry"))
+  found = survey_of([
+    ("2000.csv", table_of("Gain ({heading})", first, 5)),
+    ("2001.csv", table_of("Gain ({heading})", second, 5)),
+    ("2002.csv", "Plot,Gain (mm),Notes\n,{first},\n1,5,\n2,5,\n"),
+    ("2003.csv", "Plot,Gain (mm),Notes\n,{second},\n1,5,\n2,5,\n"),
+  ])
+
+  expect found.combinations.first_where(set => set.layouts == [0])?.warnings == [0]
+}
+
 expect sides_in([table_of("Rep", "no.", 1), table_of("Rep", "#", 1)]) == []
 
 test "a heading that changes an unfamiliar unit is a rename, with a warning" {

@@ -5,7 +5,7 @@ import ./jumps { Jump }
 import ./layouts { Layout }
 import ./lineages { Lineages }
 import ./samples { Spread }
-import ./stated { Identity, Stated }
+import ./stated { Identity, Meaning, Stated }
 import ./tables { Column, File }
 import ./units { Quantity }
 
@@ -147,7 +147,7 @@ fn with_heading_units(take readings: List<Reading>) -> List<Reading> {
     unit = reading.unit else continue
     heading = reading.heading_unit else continue
     if stated.is_unfamiliar(unit) and heading.id != unit.id and above[unit.id].size > 1 {
-      reading.unit = stated.spelled("{heading.shown} {unit.shown}")
+      reading.unit = unit.beneath(heading)
     }
   }
 
@@ -157,11 +157,11 @@ fn with_heading_units(take readings: List<Reading>) -> List<Reading> {
 // Weather varies so much from file to file that it can hide a change. This compares each station's
 // whole years instead, and returns no scales unless two years or more are on each side.
 fn yearly_scales_of(readings: [Reading], quantity: Quantity?, files: [File]) -> List<Scale> {
-  var by_year = Map<(List<Text>, time.Year?, Identity?), List<Reading>>()
+  var by_year = Map<(List<Text>, time.Year?, Meaning?), List<Reading>>()
   for reading in readings {
     table = layouts.table_at(files, reading.file)
     year = table.period?.first.year
-    by_year.get_or_insert((table.stations, year, reading.unit?.id), []).push(reading)
+    by_year.get_or_insert((copy table.stations, year, reading.unit?.meaning()), []).push(reading)
   }
 
   years = by_year.values()
@@ -191,7 +191,7 @@ fn yearly_scales_of(readings: [Reading], quantity: Quantity?, files: [File]) -> 
 
 // Each cluster joins the largest scale that it doesn't conflict with, or else starts one.
 fn scales_of(readings: [Reading], quantity: Quantity?) -> List<Scale> {
-  by_unit = readings.group_by(reading => reading.unit?.id)
+  by_unit = readings.group_by(reading => reading.unit?.meaning())
   clusters = by_unit.values().flat_map(alike => clusters_of(alike, quantity))
 
   var scales = List<Scale>()
