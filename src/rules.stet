@@ -3,9 +3,10 @@ import ./combining { Combination }
 import ./layouts { Layout }
 import ./lineages { Lineages }
 import ./renames { Rename }
+import ./stated { Identity }
 import ./survey { Survey }
 import ./tables { File }
-import ./warnings { Warning }
+import ./warnings { Scale, Warning }
 
 // Rules 1 and 2. A file that isn't a table has a reason, by its type.
 
@@ -141,4 +142,13 @@ pub spec fn divides(warning: Warning, files: [Int]) -> Bool {
 
 pub spec fn has_any(side: [Int], files: [Int]) -> Bool {
   any file in side { files.has(file) }
+}
+
+// Rules 7 and 10.
+
+// Whether the file is on a side that's labeled with this unit.
+pub spec fn has_side(scales: [Scale], file: Int, unit: Identity) -> Bool {
+  any scale in scales {
+    scale.files.has(file) and scale.unit is some(label) and label.id == unit
+  }
 }

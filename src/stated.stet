@@ -10,9 +10,7 @@ pub type Identity = known(Unit) | unfamiliar(Text)
 // heading's unit, where a word in the row of units says too little without it.
 pub data Stated { id: Identity, shown: Text, above: Identity? = none }
 
-pub type Meaning = (Identity, Identity?)
-
-pub fn Stated.meaning(self) -> Meaning { (@id, @above) }
+pub fn Stated.meaning(self) -> (Identity, Identity?) { (@id, @above) }
 
 // As "dry" beneath kg/ha is "kg/ha dry".
 pub fn Stated.beneath(self, heading: Stated) -> Stated {

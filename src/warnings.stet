@@ -1,11 +1,11 @@
 // Finds the headings that seem to have been used with more than one unit.
-import time
 import ./headings
 import ./jumps { Jump }
 import ./layouts { Layout }
 import ./lineages { Lineages }
+import ./rules
 import ./samples { Spread }
-import ./stated { Identity, Meaning, Stated }
+import ./stated { Identity, Stated }
 import ./tables { Column, File }
 import ./units { Quantity }
 
@@ -104,7 +104,28 @@ fn implied_unit(column: Column, implied: Map<Text, Text>) -> Stated? {
   stated.spelled(column.name.possible_unit else earliest)
 }
 
+// Each reading that has a unit is on a side that's labeled with it.
+spec fn show_units(scales: [Scale], readings: [Reading]) -> Bool {
+  every reading in readings {
+    if reading.unit is some(unit) { rules.has_side(scales, reading.file, unit.id) }
+  }
+}
+
+spec fn have_two_units(readings: [Reading]) -> Bool {
+  any a in readings {
+    any b in readings {
+      a.unit is some(first) and b.unit is some(second) and first.id != second.id
+    }
+  }
+}
+
 fn warnings_for(series: Series, files: [File]) -> List<Warning> {
+  claim if have_two_units(series.readings) {
+    any warning in result {
+      warning.keys == series.keys.keys() and show_units(warning.scales, series.readings)
+    }
+  }
+
   keys = series.keys.keys()
   readings = with_heading_units(series.readings)
   quantity = readings.filter_map(reading => reading.unit?.quantity()).first() else series.suggested
@@ -136,6 +157,11 @@ fn warnings_for(series: Series, files: [File]) -> List<Warning> {
 // A word such as "dry" beneath both "Yield (kg/ha)" and "Yield (t/ha)" mustn't hide that they
 // differ. There the units become "kg/ha dry" and "t/ha dry".
 fn with_heading_units(take readings: List<Reading>) -> List<Reading> {
+  claim result.size == (old readings).size
+  claim every at, reading in old readings {
+    result[at].file == reading.file and result[at].unit?.id == reading.unit?.id
+  }
+
   var above = Map<Identity, Set<Identity>>()
   for reading in readings {
     if reading.unit is some(unit) and reading.heading_unit is some(heading) {
@@ -157,66 +183,132 @@ fn with_heading_units(take readings: List<Reading>) -> List<Reading> {
 // Weather varies so much from file to file that it can hide a change. This compares each station's
 // whole years instead, and returns no scales unless two years or more are on each side.
 fn yearly_scales_of(readings: [Reading], quantity: Quantity?, files: [File]) -> List<Scale> {
-  var by_year = Map<(List<Text>, time.Year?, Meaning?), List<Reading>>()
-  for reading in readings {
-    table = layouts.table_at(files, reading.file)
-    year = table.period?.first.year
-    by_year.get_or_insert((copy table.stations, year, reading.unit?.meaning()), []).push(reading)
-  }
+  claim result.is_empty() or show_units(result, readings)
 
-  years = by_year.values()
+  years = years_of(readings, files)
   summaries = List.filled_by(years.size, at => {
-    spreads = years[at].filter_map(reading => reading.spread)
-    spread = if quantity == :temperature {
-      spreads.max_by(own => own.middle)
-    } else {
-      samples.typical(spreads)
-    }
-
     // Here `file` stands for a year.
-    Reading { file: at, unit: years[at][0].unit, spread }
+    Reading { file: at, unit: years[at][0].unit, spread: spread_of_year(years[at], quantity) }
   })
 
   scales = scales_of(summaries, quantity)
   if scales.any(scale => scale.files.size < 2) { return [] }
-  scales.map(scale => {
-    members = scale.files.flat_map(year => years[year])
-    Scale {
-      ..scale,
-      files: members.map(reading => reading.file).sorted(),
-      spread: samples.typical(members.filter_map(reading => reading.spread)),
-    }
-  })
+  prove every at in 0..years.size {
+    if summaries[at].unit is some(unit) { rules.has_side(scales, at, unit.id) }
+  }
+
+  by_file = scales.map(scale => in_files(scale, years))
+  prove every year in years { show_units(by_file, year) }
+  by_file
 }
 
-// Each cluster joins the largest scale that it doesn't conflict with, or else starts one.
-fn scales_of(readings: [Reading], quantity: Quantity?) -> List<Scale> {
-  by_unit = readings.group_by(reading => reading.unit?.meaning())
-  clusters = by_unit.values().flat_map(alike => clusters_of(alike, quantity))
-
-  var scales = List<Scale>()
-  for cluster in clusters.sorted_by(cluster => -cluster.files.size) {
-    if edit scales.first_where(scale => not conflict(scale, cluster, quantity)) is some(scale) {
-      scale.files.extend(cluster.files)
-      scale.unit = scale.unit else cluster.unit
-      scale.spread = scale.spread else cluster.spread
-    } else {
-      scales.push(cluster)
+// Gathers the readings that have the same stations, year and unit.
+fn years_of(readings: [Reading], files: [File]) -> List<List<Reading>> {
+  claim every reading in readings {
+    any year in result {
+      any own in year { identical(own, reading) }
     }
   }
+
+  claim every year in result {
+    year.size > 0 and every reading in year { reading.unit?.id == year[0].unit?.id }
+  }
+
+  by_year = readings.group_by(reading => {
+    table = layouts.table_at(files, reading.file)
+    (copy table.stations, table.period?.first.year, reading.unit?.meaning())
+  })
+
+  by_year.values()
+}
+
+fn spread_of_year(year: [Reading], quantity: Quantity?) -> Spread? {
+  spreads = year.filter_map(reading => reading.spread)
+  if quantity == :temperature {
+    spreads.max_by(own => own.middle)
+  } else {
+    samples.typical(spreads)
+  }
+}
+
+// Takes a scale whose `files` stand for years, and returns it with those years' files.
+fn in_files(scale: Scale, years: [List<Reading>]) -> Scale {
+  claim identical(result.unit, scale.unit)
+  claim every at, year in years {
+    if scale.files.has(at) {
+      every reading in year { result.files.has(reading.file) }
+    }
+  }
+
+  members = scale.files.flat_map(year => years[year])
+  Scale {
+    ..scale,
+    files: members.map(reading => reading.file).sorted(),
+    spread: samples.typical(members.filter_map(reading => reading.spread)),
+  }
+}
+
+// Returns the sets of files that seem to agree. The largest clusters have first call on the others.
+fn scales_of(readings: [Reading], quantity: Quantity?) -> List<Scale> {
+  claim show_units(result, readings)
+
+  by_unit = readings.group_by(reading => reading.unit?.meaning())
+  clusters = by_unit.values().flat_map(alike => clusters_of(alike, quantity))
+  prove show_units(clusters, readings)
+
+  var scales = List<Scale>()
+  largest_first = clusters.sorted_by(cluster => -cluster.files.size)
+  for at, cluster in largest_first {
+    invariant keep_sides(scales, largest_first[..at])
+
+    add_cluster(edit scales, cluster, quantity)
+  }
+
+  prove show_units(largest_first, readings)
+  prove show_units(scales, readings)
+  put_in_order(edit scales, readings, quantity)
+  scales
+}
+
+// A file that was on a labeled side of `earlier` is on one with that label in `scales`.
+spec fn keep_sides(scales: [Scale], earlier: [Scale]) -> Bool {
+  every scale in earlier {
+    if scale.unit is some(unit) {
+      every file in scale.files { rules.has_side(scales, file, unit.id) }
+    }
+  }
+}
+
+// A cluster joins the first scale that it doesn't conflict with, or else starts one.
+fn add_cluster(edit scales: List<Scale>, cluster: Scale, quantity: Quantity?) {
+  claim keep_sides(scales, old scales) and keep_sides(scales, [cluster])
+
+  if edit scales.first_where(scale => not conflict(scale, cluster, quantity)) is some(scale) {
+    scale.files.extend(cluster.files)
+    scale.unit = scale.unit else cluster.unit
+    scale.spread = scale.spread else cluster.spread
+  } else {
+    scales.push(cluster)
+  }
+}
+
+// Sorts files and scales by date. The earliest file spells its scale's unit, and jumps are from the
+// earliest scale.
+fn put_in_order(edit scales: [Scale], readings: [Reading], quantity: Quantity?) {
+  claim keep_sides(scales, old scales)
 
   unit_of = Map.of(readings, reading => (reading.file, reading.unit))
   for edit scale in scales {
     scale.files.sort()
-    scale.unit = scale.files.filter_map(file => unit_of[file]).first()
+    if edit scale.unit is some(unit) {
+      unit.shown = scale.files.filter_map(file => unit_of[file])[0].shown
+    }
   }
 
   scales.sort_by(scale => scale.files[0])
   for at in 1..scales.size {
     scales[at].jump = jump_between(scales[0], scales[at], quantity)
   }
-
-  scales
 }
 
 fn conflict(a: Scale, b: Scale, quantity: Quantity?) -> Bool {
@@ -232,6 +324,11 @@ fn jump_between(a: Scale, b: Scale, quantity: Quantity?) -> Jump? {
 // Divides readings that state the same unit wherever there's a gap between their middle values.
 // Ordinary variation leaves no gaps, however far apart its extremes are.
 fn clusters_of(readings: [Reading], quantity: Quantity?) -> List<Scale> {
+  claim every cluster in result { cluster.unit == readings[0].unit }
+  claim every reading in readings {
+    any cluster in result { cluster.files.has(reading.file) }
+  }
+
   unit = readings[0].unit
   measured = readings
     .filter_map(reading => (reading.file, try reading.spread))
@@ -240,14 +337,24 @@ fn clusters_of(readings: [Reading], quantity: Quantity?) -> List<Scale> {
 
   var clusters = List<Scale>(), start = 0
   min_gap = min_gap_for(measured.map(((_, spread)) => spread))
-  for end in 1..=measured.size {
+  for last in 0..measured.size {
+    invariant start <= last and (last < measured.size or start == last)
+    invariant every done in 0..start {
+      any cluster in clusters { cluster.files.has(measured[done].0) }
+    }
+
+    end = last + 1
     if end == measured.size
-        or is_gap(measured[end - 1].1.middle, measured[end].1.middle, min_gap, quantity) {
+        or is_gap(measured[last].1.middle, measured[end].1.middle, min_gap, quantity) {
       part = measured[start..end]
       spread = samples.typical(part.map(((_, own)) => own))
       clusters.push(Scale { files: part.map(((file, _)) => file), unit, spread })
       start = end
     }
+  }
+
+  prove every reading in readings {
+    unmeasured.has(reading.file) or any pair in measured { pair.0 == reading.file }
   }
 
   if not unmeasured.is_empty() {
