@@ -81,7 +81,7 @@ pub data Name {
   unit: Stated?,
   is_bracketed: Bool = false,
   key_before_serial: Text? = none,
-  possible_unit: Text? = none,
+  possible_unit: Stated? = none,
 }
 
 // `key` is the one that keys_of gave the heading.
@@ -96,7 +96,9 @@ pub fn name_of(heading: Str, key: Str) -> Name {
 fn name_in_heading(heading: Str, key: Str) -> Name {
   some((before, inside)) = closing_text(heading) else return name_in_key(key)
   if inside.is_empty() or not unicode.is_letter(inside.char_list()[0]) { return name_in_key(key) }
-  if not inside.has('/') { return Name { ..name_in_key(key), possible_unit: inside } }
+  if not inside.has('/') {
+    return Name { ..name_in_key(key), possible_unit: stated.spelled(inside) }
+  }
 
   stem = key_of(before)
   repeat_number = key.trim_prefix(key_of(heading))

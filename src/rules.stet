@@ -5,7 +5,7 @@ import ./lineages { Lineages }
 import ./renames { Rename }
 import ./stated { Identity }
 import ./survey { Survey }
-import ./tables { File }
+import ./tables { Column, File }
 import ./warnings { Scale, Warning }
 
 // Rules 1 and 2. A file that isn't a table has a reason, by its type.
@@ -145,6 +145,27 @@ pub spec fn has_any(side: [Int], files: [Int]) -> Bool {
 }
 
 // Rules 7 and 10.
+
+pub spec fn columns_of(file: File) -> [Column] {
+  if file.contents is :table(table) { table.columns } else { [] }
+}
+
+// The row of units counts first, then a unit in the heading, and then a word in its brackets.
+pub spec fn unit_of(column: Column) -> Identity? {
+  (column.unit_below else column.name.unit else column.name.possible_unit)?.id
+}
+
+// Bookkeeping gets no warnings.
+pub spec fn states_a_unit(column: Column) -> Bool {
+  (column.unit_below is not none or column.name.unit is not none) and not column.is_bookkeeping()
+}
+
+// Whether some file states a unit for this column, under any of its names.
+pub spec fn has_a_stated_unit(key: Text, files: [File], lineages: Lineages) -> Bool {
+  any file in files {
+    any column in columns_of(file) { lineages.are_one(column.key, key) and states_a_unit(column) }
+  }
+}
 
 // Whether the file is on a side that's labeled with this unit.
 pub spec fn has_side(scales: [Scale], file: Int, unit: Identity) -> Bool {

@@ -49,48 +49,166 @@ fn join_alike(all_layouts: [Layout], edit lineages: Lineages, name_of: fn(Column
   }
 }
 
+// The series has the column's key, and what its file says of its unit.
+spec fn records(series: Series, file: Int, column: Column) -> Bool {
+  if rules.unit_of(column) is some(unit) {
+    series.keys.has(column.key) and any reading in series.readings {
+      reading.file == file and reading.unit is some(own) and own.id == unit
+    }
+  }
+}
+
+spec fn records_all(series: Series, key: Text, files: [File], lineages: Lineages) -> Bool {
+  every at, file in files {
+    every column in rules.columns_of(file) {
+      if lineages.are_one(column.key, key) { records(series, at, column) }
+    }
+  }
+}
+
+// The column is in its lineage's series, unless it says nothing about a unit that counts.
+spec fn is_gathered(
+  by_lineage: Map<Int, Series>,
+  file: Int,
+  column: Column,
+  implied: Map<Text, Stated>,
+  lineages: Lineages,
+) -> Bool {
+  if column.unit() is not none
+      or (column.name.possible_unit is not none and implied.has(column.key)) {
+    lineages.ids.get(column.key) is some(id)
+      and by_lineage.get(id) is some(series)
+      and records(series, file, column)
+      and if rules.states_a_unit(column) { series.is_measurement }
+  }
+}
+
 fn all_series(files: [File], lineages: Lineages) -> List<Series> {
-  implied = implied_units(files, lineages)
-  var by_lineage = Map<Int, Series>()
-  for at, file in files {
-    table = file.table() else continue
-    for column in table.columns {
-      // One value alone says too little.
-      sample = column.sample
-      spread = if sample.kind == :number and sample.count >= 2 { sample.spread } else { none }
-      unit = column.unit() else implied_unit(column, implied)
-      if spread is none and unit is none { continue }
-
-      edit series = by_lineage.get_or_insert_by(lineages.id(column.key), () => Series {
-        keys: Set(),
-        readings: [],
-      })
-
-      if series.keys.add(column.key) and series.suggested is none {
-        series.suggested = headings.suggested_quantity(column.key_without_serial())
-      }
-
-      // "Date (ISO)" has no bookkeeping key, but its brackets don't make it a measurement.
-      is_measured = sample.kind == :number or column.unit() is not none
-      series.is_measurement = series.is_measurement or (is_measured and not column.is_bookkeeping())
-      series.readings.push(Reading { file: at, unit, spread, heading_unit: column.name.unit })
+  claim every key: Text {
+    if rules.has_a_stated_unit(key, files, lineages) {
+      any series in result { records_all(series, key, files, lineages) }
     }
   }
 
-  by_lineage.values().filter(series => series.is_measurement)
+  implied = implied_units(files, lineages)
+  var by_lineage = Map<Int, Series>()
+  for at, file in files {
+    invariant every done in 0..at {
+      every column in rules.columns_of(files[done]) {
+        is_gathered(by_lineage, done, column, implied, lineages)
+      }
+    }
+
+    table = file.table() else continue
+    for position, column in table.columns {
+      invariant every done in 0..at {
+        every own in rules.columns_of(files[done]) {
+          is_gathered(by_lineage, done, own, implied, lineages)
+        }
+      }
+
+      invariant every done in 0..position {
+        is_gathered(by_lineage, at, table.columns[done], implied, lineages)
+      }
+
+      gather(edit by_lineage, at, column, implied, lineages)
+    }
+  }
+
+  measurements = by_lineage.values().filter(series => series.is_measurement)
+  prove every key: Text {
+    if rules.has_a_stated_unit(key, files, lineages) {
+      lineages.ids.get(key) is some(id)
+        and by_lineage.get(id) is some(series)
+        and series.is_measurement
+        and records_all(series, key, files, lineages)
+    }
+  }
+
+  measurements
+}
+
+fn gather(
+  edit by_lineage: Map<Int, Series>,
+  file: Int,
+  column: Column,
+  implied: Map<Text, Stated>,
+  lineages: Lineages,
+) {
+  claim is_gathered(by_lineage, file, column, implied, lineages)
+  claim every id, earlier in old by_lineage {
+    by_lineage.get(id) is some(series) and keeps_all_of(series, earlier)
+  }
+
+  // One value alone says too little.
+  sample = column.sample
+  spread = if sample.kind == :number and sample.count >= 2 { sample.spread } else { none }
+  unit = column.unit() else implied_unit(column, implied)
+  if spread is none and unit is none { return }
+
+  edit series =
+    by_lineage.get_or_insert_by(lineages.id(column.key), () => Series { keys: Set(), readings: [] })
+
+  series.add(column, Reading { file, unit, spread, heading_unit: column.name.unit })
+}
+
+spec fn keeps_all_of(series: Series, earlier: Series) -> Bool {
+  (every key in earlier.keys { series.keys.has(key) })
+    and (series.is_measurement or not earlier.is_measurement)
+    and series.readings.size >= earlier.readings.size
+    and every at, reading in earlier.readings { identical(series.readings[at], reading) }
+}
+
+fn Series.add(edit self, column: Column, take reading: Reading) {
+  claim keeps_all_of(self, old self) and @keys.has(column.key)
+  claim identical(@readings, old @readings + [old reading])
+  claim if rules.states_a_unit(column) { @is_measurement }
+
+  if @keys.add(column.key) and @suggested is none {
+    @suggested = headings.suggested_quantity(column.key_without_serial())
+  }
+
+  // "Date (ISO)" has no bookkeeping key, but its brackets don't make it a measurement.
+  is_measured = column.sample.kind == :number or column.unit() is not none
+  @is_measurement = @is_measurement or (is_measured and not column.is_bookkeeping())
+  @readings.push(reading)
 }
 
 // If a column states a unit in any file, its headings' brackets stand in for one where it doesn't.
 // Returns the earliest such text for each key.
-fn implied_units(files: [File], lineages: Lineages) -> Map<Text, Text> {
-  var implied = Map<Text, Text>(), with_units = Set<Int>()
-  for file in files {
+fn implied_units(files: [File], lineages: Lineages) -> Map<Text, Stated> {
+  claim every file in files {
+    every column in rules.columns_of(file) {
+      if column.unit() is none
+          and column.name.possible_unit is not none
+          and rules.has_a_stated_unit(column.key, files, lineages) {
+        result.has(column.key)
+      }
+    }
+  }
+
+  var implied = Map<Text, Stated>(), with_units = Set<Int>()
+  for at, file in files {
+    invariant every done in 0..at {
+      every column in rules.columns_of(files[done]) {
+        is_noted(column, implied, with_units, lineages)
+      }
+    }
+
     table = file.table() else continue
-    for column in table.columns {
+    for position, column in table.columns {
+      invariant every done in 0..at {
+        every own in rules.columns_of(files[done]) { is_noted(own, implied, with_units, lineages) }
+      }
+
+      invariant every done in 0..position {
+        is_noted(table.columns[done], implied, with_units, lineages)
+      }
+
       if column.unit() is not none {
         _ = with_units.add(lineages.id(column.key))
-      } else if column.name.possible_unit is some(text) {
-        _ = implied.get_or_insert(column.key, text)
+      } else if column.name.possible_unit is some(unit) {
+        _ = implied.get_or_insert(column.key, unit)
       }
     }
   }
@@ -98,10 +216,23 @@ fn implied_units(files: [File], lineages: Lineages) -> Map<Text, Text> {
   implied.filter((key, _) => with_units.has(lineages.id(key)))
 }
 
+spec fn is_noted(
+  column: Column,
+  implied: Map<Text, Stated>,
+  with_units: Set<Int>,
+  lineages: Lineages,
+) -> Bool {
+  if column.unit() is not none {
+    lineages.ids.get(column.key) is some(id) and with_units.has(id)
+  } else {
+    column.name.possible_unit is none or implied.has(column.key)
+  }
+}
+
 // A spelling with no brackets of its own, such as wind_knots, goes with "Wind (knots)".
-fn implied_unit(column: Column, implied: Map<Text, Text>) -> Stated? {
+fn implied_unit(column: Column, implied: Map<Text, Stated>) -> Stated? {
   earliest = try implied.get(column.key)
-  stated.spelled(column.name.possible_unit else earliest)
+  column.name.possible_unit else earliest
 }
 
 // Each reading that has a unit is on a side that's labeled with it.
