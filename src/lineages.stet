@@ -21,6 +21,15 @@ pub spec fn Lineages.are_one(self, a: Text, b: Text) -> Bool {
 // Whether two different headings are one column.
 pub spec fn Lineages.is_rename(self, a: Text, b: Text) -> Bool { a != b and @are_one(a, b) }
 
+// What was one column stays one.
+pub spec fn Lineages.keeps_joined(self, earlier: Lineages) -> Bool {
+  every a: Text {
+    every b: Text {
+      if earlier.are_one(a, b) { @are_one(a, b) }
+    }
+  }
+}
+
 // Whether `names` has all of each column's headings, or else none of them.
 pub spec fn Lineages.has_whole_columns(self, names: [Text]) -> Bool {
   every a: Text {
@@ -72,12 +81,7 @@ pub fn Lineages.join(edit self, a: Str, b: Str) -> Bool {
   claim identical(@headers, old @headers)
   claim if result { @are_one(a, b) } else { identical(@ids, old @ids) }
 
-  // What was one column stays one.
-  claim every x: Text {
-    every y: Text {
-      if (old self).are_one(x, y) { @are_one(x, y) }
-    }
-  }
+  claim @keeps_joined(old self)
 
   // Nothing else is joined.
   claim every names: List<Text> {

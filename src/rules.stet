@@ -167,6 +167,59 @@ pub spec fn has_a_stated_unit(key: Text, files: [File], lineages: Lineages) -> B
   }
 }
 
+// Whether two headings are one column, which some file states a unit for, in different units.
+pub spec fn disagree(first: Column, second: Column, files: [File], lineages: Lineages) -> Bool {
+  lineages.are_one(first.key, second.key)
+    and has_a_stated_unit(first.key, files, lineages)
+    and unit_of(first) is some(one)
+    and unit_of(second) is some(other)
+    and one != other
+}
+
+// Wherever two files disagree, some warning shows them both.
+pub spec fn show_each_disagreement(
+  unit_warnings: [Warning],
+  files: [File],
+  lineages: Lineages,
+) -> Bool {
+  every a in 0..files.size {
+    every b in 0..files.size {
+      every first in columns_of(files[a]) {
+        every second in columns_of(files[b]) {
+          if disagree(first, second, files, lineages) {
+            any warning in unit_warnings { shows(warning, a, first) and shows(warning, b, second) }
+          }
+        }
+      }
+    }
+  }
+}
+
+// If files `a` and `b` are stacked on a column that they disagree about, the advice names a warning
+// that shows them both.
+pub spec fn warns_of_units(set: Combination, a: Int, b: Int, found: Survey) -> Bool {
+  files = stacked_files(set, found.layouts)
+  if files.has(a) and files.has(b) and 0 <= a < found.files.size and 0 <= b < found.files.size {
+    every first in columns_of(found.files[a]) {
+      every second in columns_of(found.files[b]) {
+        if disagree(first, second, found.files, found.lineages)
+            and any key in set.columns { found.lineages.are_one(first.key, key) } {
+          any at, warning in found.warnings {
+            set.warnings.has(at) and shows(warning, a, first) and shows(warning, b, second)
+          }
+        }
+      }
+    }
+  }
+}
+
+// The warning names the column, and has its file on a side that's labeled with its unit.
+pub spec fn shows(warning: Warning, file: Int, column: Column) -> Bool {
+  warning.keys.has(column.key)
+    and unit_of(column) is some(unit)
+    and has_side(warning.scales, file, unit)
+}
+
 // Whether the file is on a side that's labeled with this unit.
 pub spec fn has_side(scales: [Scale], file: Int, unit: Identity) -> Bool {
   any scale in scales {

@@ -67,6 +67,13 @@ pub fn of(take files: List<File>) -> Survey {
     rules.names_its_warnings(set, result.layouts, result.lineages, result.warnings)
   }
 
+  // Nor are files that state different units, in a heading, in its brackets or in a row of units.
+  claim every set in result.combinations {
+    every a: Int {
+      every b: Int { rules.warns_of_units(set, a, b, result) }
+    }
+  }
+
   put_in_order(edit files)
   all_layouts = layouts.of(files)
   var lineages = Lineages(distinct_headers(files))
@@ -86,6 +93,7 @@ pub fn of(take files: List<File>) -> Survey {
   }
 
   proof renames_are_never_together(found.lineages, found.files)
+  proof disagreements_are_named(found)
   prove every names: List<Text> {
     if rules.is_chain(names, found) and names.size > 1 {
       found.lineages.are_one(names[0], names[names.size - 1])
@@ -140,6 +148,19 @@ proof fn renames_are_never_together(lineages: Lineages, files: [File]) {
   prove every file in files {
     if file.contents is :table(table) {
       any header in file.headers { header == tables.keys_of(table.columns) }
+    }
+  }
+}
+
+proof fn disagreements_are_named(found: Survey) {
+  require rules.show_each_disagreement(found.warnings, found.files, found.lineages)
+  require every set in found.combinations {
+    rules.names_its_warnings(set, found.layouts, found.lineages, found.warnings)
+  }
+
+  claim every set in found.combinations {
+    every a: Int {
+      every b: Int { rules.warns_of_units(set, a, b, found) }
     }
   }
 }

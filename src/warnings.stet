@@ -29,16 +29,41 @@ data Series {
   suggested: Quantity? = none,
 }
 
-pub fn find(files: [File], all_layouts: [Layout], take lineages: Lineages) -> List<Warning> {
+pub fn find(files: [File], all_layouts: [Layout], lineages: Lineages) -> List<Warning> {
+  claim rules.show_each_disagreement(result, files, lineages)
+
   // "yield", "yield kg ha" and "yield t ha" are one familiar heading. But where a table has two of
   // them, each goes first with the heading that differs only in its serial number.
-  join_alike(all_layouts, edit lineages, column => column.key_without_serial())
-  join_alike(all_layouts, edit lineages, column => column.name.stem)
-  all_series(files, lineages).flat_map(series => warnings_for(series, files))
+  var alike = lineages
+  join_alike(all_layouts, edit alike, column => column.key_without_serial())
+  join_alike(all_layouts, edit alike, column => column.name.stem)
+  prove every key: Text {
+    if rules.has_a_stated_unit(key, files, lineages) { rules.has_a_stated_unit(key, files, alike) }
+  }
+
+  warnings_in(files, alike)
+}
+
+fn warnings_in(files: [File], lineages: Lineages) -> List<Warning> {
+  claim rules.show_each_disagreement(result, files, lineages)
+
+  measurements = all_series(files, lineages)
+  found = measurements.flat_map(series => warnings_for(series, files))
+  prove every series in measurements {
+    if have_two_units(series.readings) {
+      any warning in found {
+        warning.keys == series.keys.keys() and show_units(warning.scales, series.readings)
+      }
+    }
+  }
+
+  found
 }
 
 // Joins the measurements that have the same name, unless a table has two of them.
 fn join_alike(all_layouts: [Layout], edit lineages: Lineages, name_of: fn(Column) -> Text) {
+  claim lineages.keeps_joined(old lineages)
+
   var by_name = Map<Text, List<Text>>(), seen = Set<Text>()
   for layout in all_layouts {
     for column in layout.columns {
