@@ -67,6 +67,23 @@ test "one station's change of units stands between it and the other stations" {
   expect not divides(found.warnings[0], Set.of(found.layouts[0].files))
 }
 
+test "a change elsewhere doesn't hide one station's" {
+  found = survey_of([
+    ("Ames/2000.csv", plots("height", 90.0)),
+    ("Ames/2001.csv", plots("height", 92.0)),
+    ("Ames/2002.csv", plots("height", 36.0)),
+    ("Ames/2003.csv", plots("height", 35.0)),
+    ("Boone/2004.csv", plots("height", 50.0)),
+    ("Clay/2004.csv", plots("height", 68.0)),
+    ("Dale/2005.csv", "plot,height,notes\n,{each("", "mm")},\n1,880,\n2,900,\n"),
+  ])
+
+  expect found.warnings.map(warning => (warning.station, warning.scales.map(scale => scale.files)))
+    == [(none, [[0, 1, 2, 3, 4, 5], [6]]), ("Ames", [[0, 1], [2, 3]])]
+  expect found.combinations.map(set => (set.layouts, set.warnings))
+    == [([0], [1]), ([0, 1], [0, 1])]
+}
+
 test "columns are spelled as in their own family" {
   found = survey_of([
     ("2000.csv", "PLOT,PH\n1,7\n"),

@@ -289,15 +289,31 @@ fn warnings_for(series: Series, files: [File]) -> List<Warning> {
   by_year = yearly_scales_of(readings, quantity, files)
 
   // Single files are more exact, except that a Fahrenheit winter passes for a Celsius summer.
-  scales = if by_year.size > 1 and (by_file.size == 1 or quantity == :temperature) {
-    by_year
-  } else {
-    by_file
+  if by_year.size > 1 and quantity == :temperature {
+    return [Warning { keys, station: none, scales: by_year }]
   }
 
-  if scales.size > 1 { return [Warning { keys, station: none, scales }] }
+  scales = if by_year.size > 1 and by_file.size == 1 { by_year } else { by_file }
+  at_stations = scales.flat_map(scale => {
+    side = Set.of(scale.files)
+    station_warnings(keys, readings.filter(reading => side.has(reading.file)), quantity, files)
+  })
 
-  // Other stations' values can fill the gap that a change leaves in one station's.
+  if scales.size > 1 {
+    [Warning { keys, station: none, scales }] + at_stations
+  } else {
+    at_stations
+  }
+}
+
+// Takes readings that seem to agree. Other stations' values can fill the gap that a change leaves
+// in one station's.
+fn station_warnings(
+  keys: [Text],
+  readings: [Reading],
+  quantity: Quantity?,
+  files: [File],
+) -> List<Warning> {
   var by_station = Map<Text, List<Reading>>()
   for reading in readings {
     for station in layouts.table_at(files, reading.file).stations {
