@@ -1,4 +1,5 @@
 // These tests run the real main on a simulated machine.
+import json
 import server/scenarios { CommandResult, run_command }
 
 test "a folder that's missing, or a wrong option, ends with 2" with scenarios {
@@ -57,5 +58,87 @@ test "a file or a folder that can't be read is listed, and the run ends with 1" 
     expect outcome.exit_code == 1
     expect outcome.stdout.lines()
       .any(line => line.starts_with("{path}: ") and line.contains("denied"))
+  })
+}
+
+table Place | folder: Str {
+  top       | ""
+  hidden    | ".old/"
+  deep      | "Ames/2004/a.csv/b/"
+}
+
+table Ending  | text: Str {
+  csv         | ".csv"
+  none_at_all | ""
+  backup      | ".csv~"
+  spaced      | " é.XLS"
+}
+
+// `fate` is the columns of the file's layout, or how its reason begins.
+table Content | text: Str                           | fate: Str {
+  plain       | "plot,yield\n1,4\n"                 | "plot | yield"
+  respelled   | "Trial\n\nPLOT;Yield\n;t/ha\n1;4\n" | "plot | yield"
+  reordered   | "yield,plot\n4,1\n"                 | "yield | plot"
+  repeated    | "plot,yield,yield\n1,4,4\n"         | "plot | yield | yield (2)"
+  empty       | ""                                  | "empty"
+  binary      | "PK\u{0}"                           | "not text"
+  prose       | "Sown late.\n"                      | "no header"
+  denied      | "plot,yield\n1,4\n"                 | "can't be read"
+}
+
+data Drawn { place: Place, ending: Ending, content: Content }
+type Archive = List<Drawn> where 1 <= it.size <= 8
+
+// Returns each path that's printed, with its layout's columns or its reason.
+fn fates_in_report(text: Str) -> List<(Text, Text)> {
+  var fates = List<(Text, Text)>(), columns = "", section = ""
+  for line in text.lines() {
+    if line is "Layouts" | "Apparent renames" | "Unit warnings" | "Combining" | "Unassigned" {
+      section = line
+    } else if section == "Layouts" and line.starts_with("L") {
+      columns = line.cut(' ').1?.trim().lower_ascii() else panic("there are no columns")
+    } else if section == "Layouts" and line.strip_prefix("      - ") is some(path) {
+      fates.push((path, columns))
+    } else if section == "Unassigned" and line.cut_text(": ") is (path, some(reason)) {
+      fates.push((path, reason))
+    }
+  }
+
+  fates
+}
+
+data Printed is json.Json { files: List<PrintedFile>, layouts: List<PrintedLayout> }
+data PrintedFile { path: Text, layout: Text?, reason: Text? }
+data PrintedLayout { label: Text, columns: List<PrintedColumn> }
+data PrintedColumn { key: Text }
+
+fn fates_in_json(text: Str) -> List<(Text, Text)> {
+  printed = json.decode<Printed>(text)
+  printed.files.map(file => {
+    layout = printed.layouts.first_where(own => own.label == file.layout)
+    columns = layout?.columns.map(column => column.key).join(" | ")
+    expect (columns is none) != (file.reason is none)
+    (file.path, columns else file.reason else "")
+  })
+}
+
+test "whatever the names and contents, each file is printed once, with its fate" (drawn: Archive)
+    with scenarios {
+  paths = List.filled_by(drawn.size, at => "{drawn[at].place.folder}{at}{drawn[at].ending.text}")
+  full_paths = paths.map(path => "in/{path}")
+  files = List.filled_by(drawn.size, at => (full_paths[at][..], drawn[at].content.text.bytes))
+  denied = List.filled_by(drawn.size, at => at).filter(at => drawn[at].content == :denied)
+  scenarios.run(main, autostart: false, files: files, () => {
+    scenarios.main_host().edit_disk(disk => { disk.denied = denied.map(at => full_paths[at]) })
+    text = run_command("in --files")
+    document = run_command("in --json")
+    expect text.exit_code == document.exit_code == if denied.is_empty() { 0 } else { 1 }
+    for fates in [fates_in_report(text.stdout), fates_in_json(document.stdout)] {
+      expect fates.map(fate => fate.0).sorted() == paths.sorted()
+      for (path, fate) in fates {
+        wanted = drawn[paths.find(path) else panic("unknown")].content.fate
+        expect if wanted.has('|') { fate == wanted } else { fate.starts_with(wanted) }
+      }
+    }
   })
 }
