@@ -1,3 +1,5 @@
+import json
+import ./export
 import ./fixtures { plots, survey_of }
 import ./report
 
@@ -92,4 +94,92 @@ test "columns are spelled as in their own family" {
   ])
 
   expect report.render(found, false).contains("L2 + L3 (2 files): can be stacked on Plot, Oil\n")
+}
+
+type Station = ames | boone | clay
+
+table Season | factor: F64 {
+  poor       | 0.8
+  usual      | 1.0
+  good       | 1.25
+}
+
+// A measurement is in a small unit or in one that's a thousand times larger, and may not say which.
+data Measured { is_large_unit: Bool, is_labeled: Bool, season: Season }
+
+fn Measured.label(self, small: Str, large: Str) -> Text {
+  if not @is_labeled { "" } else if @is_large_unit { "{large}" } else { "{small}" }
+}
+
+fn Measured.value(self, usual: F64) -> F64 {
+  usual * @season.factor / if @is_large_unit { 1000.0 } else { 1.0 }
+}
+
+data Trial { station: Station, crop: Measured, height: Measured?, has_notes: Bool }
+
+fn Trial.text(self) -> Text {
+  var lines = ["plot,yield", "no.,{@crop.label("kg/ha", "t/ha")}"].map(line => "{line}")
+  for row in 0..3 {
+    lines.push("{row + 1},{@crop.value(4800.0 + 200.0 * F64(row))}")
+  }
+
+  if @height is some(height) {
+    lines[0].add(",height")
+    lines[1].add(",{height.label("mm", "m")}")
+    for row in 0..3 {
+      lines[2 + row].add(",{height.value(880.0 + 20.0 * F64(row))}")
+    }
+  }
+
+  if @has_notes { lines[0].add(",notes") }
+  "{lines.join("\n")}\n"
+}
+
+// Returns the columns that each piece of printed advice says to settle first.
+fn to_settle_in_report(text: Str) -> List<List<Text>> {
+  var advice = List<List<Text>>()
+  for line in text.lines() {
+    if line.contains("can be stacked on") { advice.push([]) }
+    if line.strip_prefix("    but first settle the units of ") is some(rest) {
+      advice[advice.size - 1].push(rest.cut(' ').0)
+    }
+  }
+
+  advice.map(columns => columns.sorted())
+}
+
+data Printed is json.Json { warnings: List<PrintedWarning>, combinations: List<PrintedAdvice> }
+data PrintedWarning { label: Text, columns: List<Text> }
+data PrintedAdvice { warnings: List<Text> }
+
+fn to_settle_in_json(text: Str) -> List<List<Text>> {
+  printed = json.decode<Printed>(text)
+  printed.combinations.map(advice => {
+    named = printed.warnings.filter(warning => advice.warnings.has(warning.label))
+    named.flat_map(warning => warning.columns).sorted()
+  })
+}
+
+test "the printed advice says to settle just the stacked columns whose units differ" (
+  trials: List<Trial>,
+) {
+  texts = trials.map(trial => trial.text())
+  paths = List.filled_by(trials.size, at => "{trials[at].station.name}/{2000 + at}.csv")
+  found = survey_of(List.filled_by(trials.size, at => (paths[at][..], texts[at][..])))
+  expect found.layouts.sum(layout => layout.files.size) == trials.size
+  expect found.combinations.is_empty() == (trials.size < 2)
+
+  mixed = found.combinations.map(set => {
+    stacked = set.layouts
+      .flat_map(at => found.layouts[at].files)
+      .map(at => trials[paths.find(found.files[at].path) else panic("unknown")])
+    heights = stacked.filter_map(trial => trial.height?.is_large_unit)
+    var columns = List<Text>()
+    if heights.size == stacked.size and Set.of(heights).size > 1 { columns.push("height") }
+    if Set.of(stacked.map(trial => trial.crop.is_large_unit)).size > 1 { columns.push("yield") }
+    columns
+  })
+
+  expect to_settle_in_report(report.render(found, false)) == mixed
+  expect to_settle_in_json(export.render(found)) == mixed
 }
