@@ -8,13 +8,13 @@ pub type Identity = known(Unit) | unfamiliar(Text)
 
 // Two of these agree if their `id`s and `above`s do, however they're shown. `above` is the
 // heading's unit, where a word in the row of units says too little without it.
-pub data Stated { id: Identity, shown: Text, above: Identity? = none }
+pub data Stated { id: Identity, shown: Text, above: Box<Identity>? = none }
 
-pub fn Stated.meaning(self) -> (Identity, Identity?) { (@id, @above) }
+pub fn Stated.meaning(self) -> (Identity, Box<Identity>?) { (@id, @above) }
 
 // As "dry" beneath kg/ha is "kg/ha dry".
 pub fn Stated.beneath(self, heading: Stated) -> Stated {
-  Stated { id: @id, shown: "{heading.shown} {@shown}", above: heading.id }
+  Stated { id: @id, shown: "{heading.shown} {@shown}", above: Box.of(heading.id) }
 }
 
 pub fn known(unit: Unit) -> Stated { Stated { id: :known(unit), shown: unit.symbol } }
