@@ -35,6 +35,7 @@ pub fn find(all_layouts: [Layout], edit lineages: Lineages) -> List<Rename> {
 
   var accepted = List<Rename>()
   for rename in proposals.sorted_by(rename => -rename.points()) {
+    // The lineages join what has been accepted so far, and nothing else.
     invariant every known in accepted { lineages.is_rename(known.from, known.to) }
     invariant rules.are_joined_only_by(accepted, lineages)
 

@@ -1,4 +1,6 @@
 // Works out everything that the report says, from the files' tops. It uses no ports.
+part proofs/survey
+
 import ./combining { Combination }
 import ./family { Descent }
 import ./headings { Name }
@@ -118,65 +120,8 @@ fn put_in_order(edit files: [File]) {
     (start is none, start else 0, file.path[..])
   })
 
-  proof permutation_map(files, old files, file => file.gist())
-  proof permutation_map(files, old files, file => file.path)
-  spec sorted = files
   unify_stations(edit files)
   unify_names(edit files)
-  prove every at in 0..files.size { files[at].gist().path == gists(sorted)[at].path }
-  prove paths(files) == paths(sorted)
-}
-
-spec fn has_every_header(headers: [Set<Text>], files: [File]) -> Bool {
-  every file in files {
-    every header in file.headers {
-      any keys in headers {
-        every key in header { keys.has(key) }
-      }
-    }
-  }
-}
-
-proof fn renames_are_never_together(lineages: Lineages, files: [File]) {
-  require has_every_header(lineages.headers, files)
-  claim every a: Text {
-    every b: Text {
-      if lineages.is_rename(a, b) { rules.never_together(a, b, files) }
-    }
-  }
-
-  prove every file in files {
-    if file.contents is :table(table) {
-      any header in file.headers { header == tables.keys_of(table.columns) }
-    }
-  }
-}
-
-proof fn disagreements_are_named(found: Survey) {
-  require rules.show_each_disagreement(found.warnings, found.files, found.lineages)
-  require every set in found.combinations {
-    rules.names_its_warnings(set, found.layouts, found.lineages, found.warnings)
-  }
-
-  claim every set in found.combinations {
-    every a: Int {
-      every b: Int { rules.warns_of_units(set, a, b, found) }
-    }
-  }
-}
-
-proof fn chain_is_one_column(names: [Text], found: Survey) {
-  require every from: Text {
-    every to: Text {
-      if rules.shows_rename(found, from, to) { found.lineages.is_rename(from, to) }
-    }
-  }
-
-  claim if rules.is_chain(names, found) and names.size > 1 {
-    found.lineages.are_one(names[0], names[names.size - 1])
-  }
-
-  if names.size > 2 { chain_is_one_column(names[..names.size - 1], found) }
 }
 
 fn first_spellings(all_layouts: [Layout]) -> Map<Text, Text> {

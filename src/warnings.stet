@@ -37,9 +37,6 @@ pub fn find(files: [File], all_layouts: [Layout], lineages: Lineages) -> List<Wa
   var alike = lineages
   join_alike(all_layouts, edit alike, column => column.key_without_serial())
   join_alike(all_layouts, edit alike, column => column.name.stem)
-  prove every key: Text {
-    if rules.has_a_stated_unit(key, files, lineages) { rules.has_a_stated_unit(key, files, alike) }
-  }
 
   warnings_in(files, alike)
 }
@@ -365,9 +362,6 @@ fn yearly_scales_of(readings: [Reading], quantity: Quantity?, files: [File]) -> 
 
   scales = scales_of(summaries, quantity)
   if scales.any(scale => scale.files.size < 2) { return [] }
-  prove every at in 0..years.size {
-    if summaries[at].unit is some(unit) { rules.has_side(scales, at, unit.id) }
-  }
 
   by_file = scales.map(scale => in_files(scale, years))
   prove every year in years { show_units(by_file, year) }

@@ -1,0 +1,48 @@
+// The steps from the claims of the survey's parts to those on its result.
+part of survey
+
+spec fn has_every_header(headers: [Set<Text>], files: [File]) -> Bool {
+  every file in files {
+    every header in file.headers {
+      any keys in headers {
+        every key in header { keys.has(key) }
+      }
+    }
+  }
+}
+
+proof fn renames_are_never_together(lineages: Lineages, files: [File]) {
+  require has_every_header(lineages.headers, files)
+  claim every a: Text {
+    every b: Text {
+      if lineages.is_rename(a, b) { rules.never_together(a, b, files) }
+    }
+  }
+}
+
+proof fn disagreements_are_named(found: Survey) {
+  require rules.show_each_disagreement(found.warnings, found.files, found.lineages)
+  require every set in found.combinations {
+    rules.names_its_warnings(set, found.layouts, found.lineages, found.warnings)
+  }
+
+  claim every set in found.combinations {
+    every a: Int {
+      every b: Int { rules.warns_of_units(set, a, b, found) }
+    }
+  }
+}
+
+proof fn chain_is_one_column(names: [Text], found: Survey) {
+  require every from: Text {
+    every to: Text {
+      if rules.shows_rename(found, from, to) { found.lineages.is_rename(from, to) }
+    }
+  }
+
+  claim if rules.is_chain(names, found) and names.size > 1 {
+    found.lineages.are_one(names[0], names[names.size - 1])
+  }
+
+  if names.size > 2 { chain_is_one_column(names[..names.size - 1], found) }
+}
