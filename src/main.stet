@@ -28,6 +28,14 @@ claim before archive.read_regular_file(_, _, max_bytes) {
 claim before report.render(found, _) { covers_the_listing(found) }
 claim before export.render(found) { covers_the_listing(found) }
 
+// It's printed as survey.of made it, so that function's claims hold of it.
+claim before report.render(found, _) { is_as_made(found) }
+claim before export.render(found) { is_as_made(found) }
+
+spec fn is_as_made(found: survey.Survey) -> Bool {
+  any survey.of(_) returned made { identical(made, found) }
+}
+
 spec fn covers_the_listing(found: survey.Survey) -> Bool {
   any archive.list(_) returned entries {
     is_permutation(survey.paths(found.files), entries.map(entry => entry.path))
