@@ -1,6 +1,8 @@
 # Notes
 
 ## Open questions about the spec
+- **Should `Yield (tons per ha)` and `Yield (cwt per ha)` bring a warning?** A reader would say that rule 7 calls for one. But by the owner's rule, brackets with no slash state only the known unit that they end in, so both state hectares, and with close values they're stacked with no warning. We keep the owner's rule.
+- **Do numbers under a stated unit make a bookkeeping heading a measurement?** We say no, as the owner wants no warnings for bookkeeping. So `Treatment` over `kg/ha` and over `lb/ac` in rows of units brings none. Nor does `Rain per year` over `mm` and over `in`, since a heading that ends in "year" is bookkeeping.
 - **Can a row of units hold a serial number?** We say yes: `°F (S/N: 7)` there states °F, and `(S/N: 7)` states nothing. But it takes brackets to make one, so a bare `S/N: 7` in that row is a stated unit like any other text.
 - **Do words in brackets bring warnings for bookkeeping columns?** The owner's rule says "a column", but bookkeeping has never had warnings, and we keep that. So `Date (yyyy-mm-dd)` beside `Date (dd/mm/yyyy)` brings none.
 
@@ -65,8 +67,11 @@
 - Spellings of one heading, such as `N rate (kg N/ha)` and `n_rate_kg_n_ha`, all state the unit that the earliest such brackets hold.
 - Where the word in `Wind (knots)` counts as a unit for a warning, it does for a spelling with no brackets too, such as `wind_knots`. In JSON it's the unit of a warning's side, and not of a layout's column.
 - Spellings of a known unit agree, and it's shown by its usual symbol. An unfamiliar unit is compared as a heading is, or exactly if it's all punctuation, such as `°`. It's shown as the earliest file on its side of a warning spells it, without enclosing brackets.
+- Where `dry` beneath `Yield (kg/ha)` is shown as "kg/ha dry", it still differs from a row of units that says `kg/ha dry`.
 - A warning has no "as if in" guess between two sides if either states an unfamiliar unit.
 - A heading is followed through its renames, and with or without a unit at its end. Bookkeeping columns get no warnings. `Date (dd/mm/yyyy)` is one, but numbers under `Treatment (kg N/ha)` or `Yield (t/ha/year)` are measurements.
 - A warning needs stated units that differ, or a gap between files' values. The gap has to be sevenfold, or to match a conversion for what the heading seems to measure.
 - So a small change that no label states, such as kg/ha to lb/ac, isn't noticed. Nor is a change in a file with fewer than two nonzero values, or to Fahrenheit in readings below 45.
+- Files that seem to agree are also compared station by station, so a column can have a warning for the archive and others for single stations. A station's needs two files on each side.
+- Temperatures go by a station's warmest file in each year, if that puts two years or more on each side. All that year's files with the same label are then on one side, so a change partway through a year isn't shown.
 - Only layouts of one family are offered for combining.

@@ -68,7 +68,7 @@ Boone/notes.txt: no header of two or more columns with rows that line up beneath
 
 Renames and unit warnings are guesses for a person to confirm. Dates come from the top of each file, so a long table may go on later than the report says. NOTES.md has the rules for each guess.
 
-Ten thousand files of over 64 KiB take about 8 seconds and 55 MB on four cores.
+Ten thousand files of over 64 KiB take about 8 seconds and 65 MB on four cores.
 
 ## Stated units
 A file states a unit in a heading, as `N rate (kg N/ha)` does, or in a row of units. Stated units that differ bring a warning, whether or not the survey can convert them. Two spellings of an unfamiliar unit, such as `knots` and `kt`, may bring a needless one.
@@ -86,13 +86,31 @@ A word in brackets can't always be told from a unit. `Yield (dry)` with no row o
 Closing round or square brackets with `S/N:` in them, in either case, hold a serial number, as in `Temp, °F (LGR S/N: 1001, SEN S/N: 71)`. For its unit, for renames and for whether it's bookkeeping, the heading is read as if those brackets weren't there, so a unit inside them isn't seen. The serial number is still part of the heading: it's shown, it tells layouts apart, and two sensors in one table are two columns.
 
 ## What's proved
-- Given each file's columns, the grouping puts every table in exactly one group, whose files all have those columns in that order. Nothing else is in a group.
-- No rename in the survey's findings joins two columns that were found together in a header of any file, even through a chain of renames.
-- A file is opened only after the system has just said that it's a regular file. There's then at most one read, from its start, of no more than the limit.
+These hold of the findings that are handed to the report or the JSON, in any run that gets that far. The claims are in src/main.stet, src/archive.stet and `survey.of`, and src/rules.stet defines their terms.
+
+**Files.** Every name in the folder's listing is in the findings once, as a table or with a reason. Each table is in exactly one layout, and tables share a layout exactly when they have the same columns in the same order. Making the listing, finding a file's columns and telling when two headings are spelled alike are only tested.
+
+**Renames.** No rename, in the list or in the family tree, and no chain of renames, joins two columns of one table, or of any other header that was found in a file. Finding those other headers is only tested.
+
+**Stacking.** Each layout in a piece of advice has each stacked column, under that heading or one that the listed renames link to it. So two columns of one table are never stacked on each other. "All columns" leaves none out. That any advice is given at all is only tested.
+
+**Units.**
+- If two files are stacked on a column and state different units for it, the advice names a warning that has each file on a side for its unit. A word in a heading's brackets counts as a unit, as described above. This holds for any column that, in some file, states a unit and isn't bookkeeping. Reading the units, making the spellings of a heading agree on one, and telling what's bookkeeping are only tested.
+- If a warning is about a stacked column, and has the stacked files on two of its sides, the advice names it. It also names a warning about one station if only some of the files are on one of its sides. Noticing a change of units from the values is only tested.
+
+**Reading.** Apart from opening the folder and walking it, the whole program uses files in one function. That opens a name only after the system has just said that it's a regular file. Each time a name is examined there's at most one read, from the file's start, of no more than `--bytes`. The standard library is trusted for the rest: that its walk opens only folders, and that sharing the files among cores gives a plain loop's results.
 
 The program has no permission to write a file, run a program or use the network.
 
 The check and the open are two system calls. If someone swaps a file for a pipe or a device in the instant between them, it's opened without blocking and closed unread. The file is then listed as unreadable.
 
 ## What's only tested
-Walking the folders, finding headers, reading stations, dates, stated units and serial numbers, proposing renames, choosing parents, unit warnings, the advice on combining, and printing the findings. Drawn archives with equal values check that files are stacked with a warning exactly when their units differ, whether stated or in brackets that count. Others check that a serial number is never given as a unit and hides none. One script checks the built program against 4,000 tables with a known history. Another runs it among real pipes, sockets and links, and asks the kernel what it opened.
+Besides the jobs named above: reading stations, dates and serial numbers, proposing renames, choosing parents, avoiding needless warnings, and printing the findings. It isn't proved that the program never panics. Its indexes and lookups are checked at run time.
+
+Drawn archives check that:
+- Both reports print each file once, with the right layout or reason, whatever its name and depth.
+- Both say to settle just the stacked columns whose values differ a thousandfold, labeled or not.
+- Files with equal values bring a warning exactly when their units differ, whether stated or in brackets that count.
+- A serial number is never given as a unit, and hides none.
+
+One script checks the built program against 4,000 tables with a known history. Another runs it among real pipes, sockets and links, and asks the kernel what it opened.

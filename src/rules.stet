@@ -1,4 +1,4 @@
-// The rules of NOTES.md, in terms of a finished survey. survey.of claims them. None of this runs.
+// The rules of NOTES.md, as the claims of survey.of and of its parts state them. None of this runs.
 import ./combining { Combination }
 import ./layouts { Layout }
 import ./lineages { Lineages }
