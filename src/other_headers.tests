@@ -15,3 +15,44 @@ test "a short table keeps its header when the next table repeats a heading" {
   expect survey_of([("a.csv", text)]).layouts[0].keys() == ["plot", "yld", "grain yield"]
   expect not is_renamed_beside(text)
 }
+
+// The first column, which the tables of one file often share.
+table Label | title: Str | prefix: Str {
+  plot      | "Plot"     | ""
+  variety   | "Variety"  | "V"
+  line      | "Line"     | "L"
+}
+
+type Trait = yld | mean | tkw | height
+
+fn header_with(label: Label, traits: [Trait]) -> List<Text> {
+  [copy label.title] + Set.of(traits).map(each_trait => "{each_trait.name}")
+}
+
+fn table_with(label: Label, traits: [Trait], rows: Int) -> Text {
+  header = header_with(label, traits)
+  lines = List.filled_by(rows, at => "{label.prefix}{at + 1}{",4.5".repeat(header.size - 1)}\n")
+  "{header.join(",")}\n{lines.join("")}"
+}
+
+type Summaries = List<(Label, Trait)> where it.size <= 2
+type RowCount = Int where 4 <= it <= 15
+
+test "the largest of a file's tables decides its layout, and each header is remembered" (
+  label: Label,
+  rows: RowCount,
+  above: Summaries,
+  beneath: Summaries,
+) {
+  traits = [Trait.yld, :tkw]
+  summaries = (above + beneath).map(((own, measured)) => table_with(own, [measured], 1))
+  texts = summaries[..above.size] + [table_with(label, traits, rows)] + summaries[above.size..]
+  found = survey_of([("a.csv", texts.join("\n")[..])])
+
+  expect found.layouts.map(layout => layout.columns.map(column => column.heading))
+    == [header_with(label, traits)]
+  for text in texts {
+    keys = text.cut('\n').0.split(',').map(heading => heading.lower_ascii())
+    expect found.files[0].headers.has(keys)
+  }
+}
