@@ -90,7 +90,21 @@ fn could_be_header(row: Row, below: [Row]) -> Bool {
 
   // A unit may repeat its heading, as pH does.
   has_units = below.first() is some(next) and reads_as_units(next, row)
-  not recurs_in(row, if has_units { below[1..] } else { below })
+  not recurs_in(row, until_next_header(row, if has_units { below[1..] } else { below }))
+}
+
+// The next table may have some of this one's headings. Its top is a line with no values that comes
+// after some, and that follows a gap, is wider or has a familiar heading.
+fn until_next_header(header: Row, below: [Row]) -> [Row] {
+  from below
+
+  first = below.find_where(row => has_value(row)) else return below
+  count = below[first..].find_where(row => {
+    not has_value(row)
+      and (row.follows_gap or row.width() > header.width() or familiar_count(row) > 0)
+  }) else return below
+
+  below[..first + count]
 }
 
 fn is_value(cell: Str) -> Bool { cells.kind_of(cell).is_value() }

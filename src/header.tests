@@ -45,6 +45,7 @@ test "a table with no numbers" {
 test "a row of words isn't mistaken for the header" {
   expect header_of("variety,yield\nApollo,failed\nBrock,4.5\nCadenza,5\n") == "variety|yield"
   expect header_of("a,b,c\nnorth,oats,failed\nnorth,rye,4\nsouth,oats,5\n") == "a|b|c"
+  expect header_of("a,b,c\nnorth,oats,failed\nsouth,rye,4\nnorth,rye,lost\neast,rye,5\n") == "a|b|c"
   expect header_of("a,b,c\nnorth,oats,NA\nsouth,rye,4\n") == "a|b|c"
   expect header_of("a,b,c\nw,x,1\nnorth,oats,hail, wind\nsouth,rye,4\neast,corn,5\n") == "a|b|c"
 }
