@@ -56,3 +56,14 @@ test "the largest of a file's tables decides its layout, and each header is reme
     expect found.files[0].headers.has(keys)
   }
 }
+
+test "a table's columns aren't a rename, even if its header is refused" {
+  text = each(
+    "plot,yld,grain yield,10,20\n1,4,5,1,2\n2,4,5,1,2\n",
+    "variety,yld,grain yield,2004,2005\nApollo,4,5,1,2\nBrock,4,5,1,2\n",
+    "plot,irrigated,yld,grain yield\n1,irrigated,4,5\n2,rainfed,4,5\n",
+    "plot:,yld:,grain yield:\n1,4,5\n2,4,5\n",
+    "<2mm,yld,grain yield\n1,4,5\n2,4,5\n",
+  )
+  expect not is_renamed_beside(text)
+}
