@@ -67,3 +67,42 @@ test "a table's columns aren't a rename, even if its header is refused" {
   )
   expect not is_renamed_beside(text)
 }
+
+// A column that a table may have beside the two, with its cell in every row.
+table Neighbor | heading: Str | cell: Str {
+  plot         | "plot"       | "7"
+  variety      | "variety"    | "Apollo"
+  depth        | "10"         | "1.5"
+  year         | "2004"       | "1.5"
+  day          | "2004-08-01" | "1.5"
+  hour         | "09:00"      | "1.5"
+  echo         | "irrigated"  | "irrigated"
+  colon        | "rep:"       | "2"
+  sieve        | "<2mm"       | "40"
+  blank        | ""           | "3"
+}
+
+table Surroundings | above: Str                     | beneath: Str {
+  nothing          | ""                             | ""
+  labels           | "Station: Boone\nYear: 2004\n" | "End of file\n"
+  after_a_table    | "plot,oil\n1,40\n2,41\n\n"     | ""
+  joined           | "plot,oil\n1,40\n2,41\n"       | "plot,oil\n1,40\n"
+}
+
+test "two columns of numbers in one table aren't a rename, whatever is around them" (
+  left: List<Neighbor>,
+  right: List<Neighbor>,
+  surroundings: Surroundings,
+  has_units: Bool,
+  rows: RowCount,
+) {
+  header = left.map(it => it.heading) + ["yld", "grain yield"] + right.map(it => it.heading)
+  units = left.map(_ => "") + ["t/ha", "t/ha"] + right.map(_ => "")
+  cells = left.map(it => it.cell) + ["4.5", "4.6"] + right.map(it => it.cell)
+  delimiter = each(",", "\t")
+  unit_row = if has_units { "{units.join(delimiter)}\n" } else { "" }
+  body = "{header.join(delimiter)}\n{unit_row}{"{cells.join(delimiter)}\n".repeat(rows)}"
+
+  expect is_renamed_beside("{surroundings.above}{surroundings.beneath}")
+  expect not is_renamed_beside("{surroundings.above}{body}{surroundings.beneath}")
+}
