@@ -37,11 +37,52 @@ const lookahead = 12
 // How many lines of notes can be around even the shortest table.
 const stray_lines = 20
 
-// Returns every block, for every delimiter.
-pub fn find_blocks(text: Str) -> List<Block> {
-  Delimiter.all
-    .filter(delimiter => text.has(delimiter.byte))
-    .flat_map(delimiter => blocks_of(rows.split(text, delimiter), delimiter))
+// What a text holds, for every delimiter. `labels` has the keys of each line that seems to name the
+// values beneath it, even if it can't begin a block, as "plot,yield,10,20" can't.
+pub data Findings { blocks: List<Block> = [], labels: List<List<Text>> = [] }
+
+pub fn find(text: Str) -> Findings {
+  var found = Findings {}
+  for delimiter in Delimiter.all {
+    if not text.has(delimiter.byte) { continue }
+    all_rows = rows.split(text, delimiter)
+    found.blocks += blocks_of(all_rows, delimiter)
+    found.labels += labels_in(all_rows).map(row => headings.keys_of(row.cells))
+  }
+
+  found
+}
+
+// Returns the rows that have a word above a value. In a row that has values too, a word that its
+// column has had before is data, such as T for a trace of rain.
+fn labels_in(all_rows: [Row]) -> List<Row> {
+  var labels = List<Row>(), seen = Set<(Int, Str)>()
+  for at, row in all_rows {
+    if row.cells.size < 2 { continue }
+    is_all_words = not has_value(row)
+    var is_label = false
+    for column, cell in row.cells {
+      if not cell.bytes.any(byte => byte.is_letter() or byte >= 0x80) { continue }
+      may_be_heading = seen.add((column, cell)) or is_all_words
+      if may_be_heading and has_value_near_top(all_rows[at + 1..], column) and not is_value(cell) {
+        is_label = true
+      }
+    }
+
+    if is_label { labels.push(copy row) }
+  }
+
+  labels
+}
+
+// Two lines, such as a logger's units and its methods, may come before a header's first values.
+fn has_value_near_top(below: [Row], column: Int) -> Bool {
+  for at, row in below.first_items(3) {
+    if at > 0 and row.follows_gap { return false }
+    if is_value(row.cell(column)) { return true }
+  }
+
+  false
 }
 
 // Returns the block that is the file's table. A tie goes to the first.

@@ -1,6 +1,6 @@
 // Returns the headings of a text's table, with bars between them.
 fn header_of(text: Str, is_cut: Bool = false) -> Text? {
-  blocks = find_blocks(text)
+  blocks = find(text).blocks
   (try choose(blocks, is_cut)).headings().join("|")
 }
 
@@ -51,14 +51,14 @@ test "a row of words isn't mistaken for the header" {
 }
 
 test "a row of units belongs to the header above it" {
-  blocks = find_blocks("plot,ph,yield\n,ph,(kg/ha)\n1,6.5,4500\n")
+  blocks = find("plot,ph,yield\n,ph,(kg/ha)\n1,6.5,4500\n").blocks
   block = choose(blocks, false) else panic("no table")
   expect block.header.line == 1 and block.unit_row?.line == 2 and block.rows.size == 1
 }
 
 // Returns the row of units of a text whose header is its first line.
 fn unit_row_of(text: Str) -> Text? {
-  blocks = find_blocks(text)
+  blocks = find(text).blocks
   block = choose(blocks, false) else panic("no table")
   if block.header.line != 1 { panic("the header is on line {block.header.line}") }
   block.unit_row?.cells.join(",")
@@ -86,7 +86,7 @@ test "data and notes aren't a row of units" {
 
 test "blank cells further down don't make a row of words the header" {
   rows = "A1,oats,yes\nA2,rye,yes\n\nB1,yield check,yes,spare\nB2,oats,no,4\nB3,,yes\n"
-  expect find_blocks("bag,contents,checked\n{rows}")
+  expect find("bag,contents,checked\n{rows}").blocks
       .filter(block => block.delimiter == :comma)
       .map(block => block.header.line)
     == [1]
@@ -150,7 +150,7 @@ table Piece  | text: Str {
 
 test "any text gives blocks of two columns or more" (pieces: List<Piece>) {
   text = pieces.map(piece => piece.text).join("") + "\nx,y\n"
-  blocks = find_blocks(text)
+  blocks = find(text).blocks
   _ = choose(blocks, false)
   expect blocks.all(block => block.headings().size >= 2)
 }
@@ -186,7 +186,7 @@ test "whatever words stand between a header and its numbers are its units" (
   numbers = "1{",4.5".repeat(columns.size)}\n"
   body = "{header}\n{unit_row}\n{numbers.repeat(5)}"
   text = preamble.text + body.replace(",", delimiter)
-  blocks = find_blocks(text)
+  blocks = find(text).blocks
   block = choose(blocks, false) else panic("no table")
   expect block.headings().join(",") == header
   if unit_row.bytes.any(byte => byte.is_letter()) {

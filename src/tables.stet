@@ -133,14 +133,15 @@ pub fn examine(path: Str, head: Head, stations_by_folder: Bool = false) -> File 
   text = decoding.decode(head.bytes, head.is_cut) else return unassigned(path, :not_text)
   if text.is_blank() and not head.is_cut { return unassigned(path, :empty) }
 
-  blocks = header.find_blocks(text)
-  contents: Contents = if header.choose(blocks, head.is_cut) is some(block) {
+  found = header.find(text)
+  contents: Contents = if header.choose(found.blocks, head.is_cut) is some(block) {
     :table(table_of(path, text[..block.header.start], block, stations_by_folder))
   } else {
     :unassigned(if head.is_cut { :no_header_in_top } else { :no_header })
   }
 
-  File { path, contents, headers: blocks.flat_map(block => block.possible_headers()) }
+  headers = found.blocks.flat_map(block => block.possible_headers()) + found.labels
+  File { path, contents, headers: Set.of(headers).keys() }
 }
 
 fn table_of(path: Str, preamble: Str, block: Block, stations_by_folder: Bool) -> Table {
