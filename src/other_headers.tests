@@ -106,3 +106,18 @@ test "two columns of numbers in one table aren't a rename, whatever is around th
   expect is_renamed_beside("{surroundings.above}{surroundings.beneath}")
   expect not is_renamed_beside("{surroundings.above}{body}{surroundings.beneath}")
 }
+
+test "a note that mentions two headings doesn't rule their rename out" {
+  text = each(
+    "We changed Cultivar to Variety last spring.\nAsk Bo.\n",
+    "# Cultivar is now called Variety\nplot,ph\n1,6.5\n2,6.4\n",
+  )
+  seeds = "plot,cultivar,oil\n1,Apollo,40\n2,Brock,41\n3,Cadenza,41\n"
+  found = survey_of([
+    ("Ames/2004.csv", seeds),
+    ("Ames/2005.csv", seeds.replace("cultivar", "variety")[..]),
+    ("README.txt", text),
+  ])
+
+  expect found.renames.map(rename => (rename.from, rename.to)) == [("cultivar", "variety")]
+}
