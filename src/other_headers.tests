@@ -121,3 +121,22 @@ test "a note that mentions two headings doesn't rule their rename out" {
 
   expect found.renames.map(rename => (rename.from, rename.to)) == [("cultivar", "variety")]
 }
+
+table Word | text: Str {
+  earlier  | "Yld"
+  later    | "Grain_yield"
+  verb     | "became"
+  article  | "the"
+  year     | "2005"
+}
+
+test "sentences never rule a rename out, and a table with spaces does" (
+  sentences: List<List<Word>>,
+  surroundings: Surroundings,
+) {
+  notes = sentences.map(words => "Please note that {words.map(word => word.text).join(" ")} here\n")
+  table = each("", "plot,ph\n1,6.5\n2,6.4\n", "plot ph\n1 6.5\n2 6.4\n")
+  text = "{surroundings.above}{notes.join("")}{table}"
+  expect is_renamed_beside(text)
+  expect not is_renamed_beside("{text}\nplot Yld Grain_yield\n{each("", "t/ha t/ha\n")}1 4.5 4.6\n")
+}
