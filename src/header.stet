@@ -25,9 +25,7 @@ pub data Block {
 
 pub fn Block.headings(self) -> [Str] { @header.cells[..@header.width()] }
 
-pub fn Block.possible_headers(self) -> List<List<Text>> {
-  [headings.keys_of(@headings())] + @rivals.map(row => headings.keys_of(row.cells))
-}
+pub fn Block.keys(self) -> List<Text> { headings.keys_of(@headings()) }
 
 pub fn Block.column(self, at: Int) -> List<Str> { @rows.map(row => row.cell(at)) }
 
@@ -37,17 +35,27 @@ const lookahead = 12
 // How many lines of notes can be around even the shortest table.
 const stray_lines = 20
 
-// What a text holds, for every delimiter. `labels` has the keys of each line that seems to name the
-// values beneath it, even if it can't begin a block, as "plot,yield,10,20" can't.
-pub data Findings { blocks: List<Block> = [], labels: List<List<Text>> = [] }
+// What a text holds, for every delimiter. `headers` has the keys of each line that might be one,
+// even if it can't begin a block, as "plot,yield,10,20" can't.
+pub data Findings { blocks: List<Block> = [], headers: List<List<Text>> = [] }
 
 pub fn find(text: Str) -> Findings {
   var found = Findings {}
   for delimiter in Delimiter.all {
     if not text.has(delimiter.byte) { continue }
     all_rows = rows.split(text, delimiter)
-    found.blocks += blocks_of(all_rows, delimiter)
-    found.labels += labels_in(all_rows).map(row => headings.keys_of(row.cells))
+    blocks = blocks_of(all_rows, delimiter)
+
+    // Any sentence has words with spaces between them, so there it takes values to make a header.
+    if delimiter != :spaces {
+      for block in blocks {
+        found.headers.push(block.keys())
+        found.headers += block.rivals.map(row => headings.keys_of(row.cells))
+      }
+    }
+
+    found.headers += labels_in(all_rows, delimiter).map(row => headings.keys_of(row.cells))
+    found.blocks += blocks
   }
 
   found
@@ -55,16 +63,21 @@ pub fn find(text: Str) -> Findings {
 
 // Returns the rows that have a word above a value. In a row that has values too, a word that its
 // column has had before is data, such as T for a trace of rain.
-fn labels_in(all_rows: [Row]) -> List<Row> {
+fn labels_in(all_rows: [Row], delimiter: Delimiter) -> List<Row> {
   var labels = List<Row>(), seen = Set<(Int, Str)>()
   for at, row in all_rows {
     if row.cells.size < 2 { continue }
+    below = lines_after(all_rows, at)
+    if delimiter == :spaces and not below.any(other => is_line_of_values(other, row)) { continue }
+
     is_all_words = not has_value(row)
     var is_label = false
     for column, cell in row.cells {
       if not cell.bytes.any(byte => byte.is_letter() or byte >= 0x80) { continue }
       may_be_heading = seen.add((column, cell)) or is_all_words
-      if may_be_heading and has_value_near_top(all_rows[at + 1..], column) and not is_value(cell) {
+      if may_be_heading
+          and below.any(other => is_value(other.cell(column)))
+          and not is_value(cell) {
         is_label = true
       }
     }
@@ -76,13 +89,15 @@ fn labels_in(all_rows: [Row]) -> List<Row> {
 }
 
 // Two lines, such as a logger's units and its methods, may come before a header's first values.
-fn has_value_near_top(below: [Row], column: Int) -> Bool {
-  for at, row in below.first_items(3) {
-    if at > 0 and row.follows_gap { return false }
-    if is_value(row.cell(column)) { return true }
-  }
+fn lines_after(all_rows: [Row], at: Int) -> [Row] {
+  below = all_rows[at + 1..].first_items(3)
+  gap = below.find_where(row => row.follows_gap and row.line != below[0].line)
+  below[..gap else below.size]
+}
 
-  false
+// A heading with a space in it counts as two, so a header may be much wider than its values.
+fn is_line_of_values(row: Row, header: Row) -> Bool {
+  2 * row.width() >= header.width() and 2 * row.cells.count(cell => is_value(cell)) >= row.width()
 }
 
 // Returns the block that is the file's table. A tie goes to the first.

@@ -127,14 +127,18 @@ table Word | text: Str {
   later    | "Grain_yield"
   verb     | "became"
   article  | "the"
-  year     | "2005"
 }
 
+expect not is_renamed_beside("Plot no  Yld  Grain_yield  Test weight\n1  4.5  4.6  60\n")
+
 test "sentences never rule a rename out, and a table with spaces does" (
-  sentences: List<List<Word>>,
+  sentences: List<(List<Word>, Bool)>,
   surroundings: Surroundings,
 ) {
-  notes = sentences.map(words => "Please note that {words.map(word => word.text).join(" ")} here\n")
+  notes = sentences.map(((words, has_year)) => {
+    "Note that {words.map(word => word.text).join(" ")} {if has_year { "in 2005" } else { "here" }}\n"
+  })
+
   table = each("", "plot,ph\n1,6.5\n2,6.4\n", "plot ph\n1 6.5\n2 6.4\n")
   text = "{surroundings.above}{notes.join("")}{table}"
   expect is_renamed_beside(text)

@@ -134,20 +134,21 @@ pub fn examine(path: Str, head: Head, stations_by_folder: Bool = false) -> File 
   if text.is_blank() and not head.is_cut { return unassigned(path, :empty) }
 
   found = header.find(text)
-  contents: Contents = if header.choose(found.blocks, head.is_cut) is some(block) {
-    :table(table_of(path, text[..block.header.start], block, stations_by_folder))
-  } else {
-    :unassigned(if head.is_cut { :no_header_in_top } else { :no_header })
+  var headers = Set.of(found.headers)
+  block = header.choose(found.blocks, head.is_cut) else {
+    reason: Reason = if head.is_cut { :no_header_in_top } else { :no_header }
+    return File { path, contents: :unassigned(reason), headers: headers.keys() }
   }
 
-  headers = found.blocks.flat_map(block => block.possible_headers()) + found.labels
-  File { path, contents, headers: Set.of(headers).keys() }
+  _ = headers.add(block.keys())
+  table = table_of(path, text[..block.header.start], block, stations_by_folder)
+  File { path, contents: :table(table), headers: headers.keys() }
 }
 
 fn table_of(path: Str, preamble: Str, block: Block, stations_by_folder: Bool) -> Table {
-  claim are_keys_of(result.columns, headings.keys_of(block.headings()))
+  claim are_keys_of(result.columns, block.keys())
 
-  keys = headings.keys_of(block.headings())
+  keys = block.keys()
   columns = List.filled_by(keys.size, at => Column {
     key: keys[at],
     heading: rows.unescape(block.header.cell(at)),
