@@ -451,3 +451,16 @@ test "a row of mostly unfamiliar units isn't data" {
 
     """
 }
+
+test "an amount isn't bookkeeping, whatever its heading ends in" {
+  heading = each("Rain per year", "Rain to date", "Treatment", "")
+  expect sides_in([
+    "Plot,{heading},Height\n,mm,cm\n1,800,80\n2,800,82\n",
+    "Plot,{heading},Height\n,in,cm\n1,790,80\n2,790,82\n",
+  ]) == ["labeled mm, values near 800", "labeled inches, values near 790"]
+}
+
+test "nor does it need a row of units to show that it's an amount" {
+  heading = each("Rain per year", "Rain mm/year", "Yield previous year", "Tillers to date")
+  expect sides_in([table_of(heading, "", 5000), table_of(heading, "", 5)]).size == 2
+}
