@@ -464,3 +464,49 @@ test "nor does it need a row of units to show that it's an amount" {
   heading = each("Rain per year", "Rain mm/year", "Yield previous year", "Tillers to date")
   expect sides_in([table_of(heading, "", 5000), table_of(heading, "", 5)]).size == 2
 }
+
+table HeadingWord | text: Str {
+  rain            | "Rain"
+  mystery         | "Mystery"
+  treatment       | "Treatment"
+  plot            | "Plot"
+  per             | "per"
+  year            | "year"
+  date            | "date"
+  code            | "code"
+}
+
+type HeadingWords = List<HeadingWord> where it.size <= 3
+
+// Each of these is a unit that the survey knows, or has a slash.
+table Amount | text: Str {
+  mm         | "mm"
+  inches     | "in"
+  kilograms  | "kg/ha"
+  nitrogen   | "lb N/ac"
+}
+
+test "numbers in two units bring a warning, whatever their heading is" (
+  words: HeadingWords,
+  first: Amount,
+  second: Amount,
+) {
+  heading = words.map(word => word.text).join(" ")
+  texts = [first, second].map(unit => "Bag,{heading},Height\n,{unit.text},cm\n1,90,80\n2,90,82\n")
+  found = fixtures.survey_of_years(texts)
+  expect found.combinations.map(set => set.warnings.is_empty()) == [first == second]
+}
+
+test "dates, and numbers that only tell rows apart, bring no warning" {
+  (heading, first, second, cell) = each(
+    ("Sowing date", "dd/mm/yyyy", "yyyy-mm-dd", "2004-03-17"),
+    ("Height date", "dd/mm/yyyy", "yyyy-mm-dd", "2004-03-17"),
+    ("Sowing date", "dd/mm/yyyy", "mm/dd/yyyy", ""),
+    ("Harvest year", "yyyy", "year", "2004"),
+    ("Moisture sample id", "no.", "#", "17"),
+  )
+
+  texts =
+    [first, second].map(unit => "Plot,{heading},Height\n,{unit},cm\n1,{cell},80\n2,{cell},82\n")
+  expect fixtures.survey_of_years(texts).warnings.is_empty()
+}
