@@ -136,6 +136,15 @@ pub fn is_bookkeeping(key: Str) -> Bool {
     or (words.last() is some("id" | "code" | "date" | "year"))
 }
 
+// Whether a key ends as a date's does, but names an amount, as "rain per year" does.
+pub fn is_amount_for_a_time(key: Str) -> Bool {
+  match key.words().filter(word => not word.starts_with("("))[..] {
+    [.., "per", "year"] | [_, .., "to", "date"] => true
+    [.., "year"] => suggested_quantity(key) is not none
+    else => false
+  }
+}
+
 const bookkeeping_words: [Str] = [
   "station", "site", "location", "field", "trial", "plot", "block", "rep", "replicate", "row",
   "col", "column", "entry", "sample", "record", "name", "no", "number", "#", "date", "time",

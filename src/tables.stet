@@ -21,9 +21,17 @@ pub fn Column.key_without_serial(self) -> Str { @name.key_before_serial else @ke
 // An unfamiliar unit can mislead a key either way. "Yield (t/ha/year)" is a measurement and
 // "Date (dd/mm/yyyy)" isn't, though "Treatment (kg N/ha)" is.
 pub fn Column.is_bookkeeping(self) -> Bool {
+  if @holds_amounts() { return false }
   by_key = headings.is_bookkeeping(@key_without_serial())
   if not stated.is_unfamiliar(@name.unit) { return by_key }
   headings.is_bookkeeping(@name.stem) and (by_key or @sample.kind != :number)
+}
+
+// Numbers are amounts if their heading says so, or a unit above them does. A word such as "no."
+// doesn't.
+fn Column.holds_amounts(self) -> Bool {
+  has_unit = @unit_below is some(unit) and (unit.unit() is not none or unit.shown.has('/'))
+  @sample.kind == :number and (has_unit or headings.is_amount_for_a_time(@key_without_serial()))
 }
 
 // A heading that's blank or repeated is shown by its key, which tells it from the others.
