@@ -510,3 +510,19 @@ test "dates, and numbers that only tell rows apart, bring no warning" {
     [first, second].map(unit => "Plot,{heading},Height\n,{unit},cm\n1,{cell},80\n2,{cell},82\n")
   expect fixtures.survey_of_years(texts).warnings.is_empty()
 }
+
+test "°F and °C are units, whatever they follow" {
+  (a, b) = each(("Dew point (°F)", "Dew point (°C)"), ("DewPt °F (S/N: 1)", "DewPt °C (S/N: 1)"))
+  expect sides_in([table_of(a, "", 20), table_of(b, "", 19)])
+    == ["labeled °F, values near 20", "labeled °C, values near 19"]
+}
+
+test "a repeated heading states its unit each time" {
+  found = fixtures.survey_of_years([
+    "Plot,Yield kg/ha,Oil,Yield kg/ha\n1,5000,40,3000\n2,5100,41,3100\n",
+    "Plot,Yield lb/ac,Oil,Yield lb/ac\n1,4800,40,2900\n2,4900,41,3000\n",
+  ])
+
+  expect found.warnings.map(warning => warning.keys)
+    == [["yield kg ha", "yield lb ac"], ["yield kg ha (2)", "yield lb ac (2)"]]
+}
