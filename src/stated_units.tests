@@ -1,7 +1,9 @@
 // Whole surveys of files that state their units.
 import ./export
 import ./fixtures { count_units, sides_in, survey_of, table_of }
+import ./headings
 import ./report
+import ./units
 
 test "a unit that can't be converted still brings a warning" {
   found = survey_of([
@@ -525,4 +527,32 @@ test "a repeated heading states its unit each time" {
 
   expect found.warnings.map(warning => warning.keys)
     == [["yield kg ha", "yield lb ac"], ["yield kg ha (2)", "yield lb ac (2)"]]
+}
+
+table Ending | before: Str | after: Str {
+  bare       | " "         | ""
+  round      | " ("        | ")"
+  square     | " ["        | "]"
+  serial     | " "         | " (S/N: 7)"
+}
+
+type Repeats = Int where 1 <= it <= 3
+
+test "each heading that ends in a known unit states it, and so do its other spellings" (
+  unit: units.Unit,
+  ending: Ending,
+  repeats: Repeats,
+) {
+  // K alone is potassium.
+  symbol = if unit == :kelvin { "kelvin" } else { unit.symbol }
+  heading = "{each("Yield", "Temp", "Dew point")}{ending.before}{symbol}{ending.after}"
+  texts = [heading, headings.key_of(heading)].map(spelling => {
+    "Plot{",{spelling}".repeat(repeats)}\n1{",4.5".repeat(repeats)}\n"
+  })
+
+  for file in fixtures.survey_of_years(texts).files {
+    table = file.table() else panic("no table")
+    expect table.columns[1..].map(column => column.unit()?.unit())
+      == List.filled(repeats, some(unit))
+  }
 }
