@@ -7,7 +7,7 @@ import ./units { Quantity }
 // Signs that may carry meaning, such as % or <, are kept as words.
 pub fn key_of(heading: Str) -> Text {
   var spaced = ""
-  for char in unicode.name_key(unicode.nfkc(heading.replace("º", "°"))).chars {
+  for char in plain_spelling(heading).chars {
     if is_separator(char) {
       spaced.push(' ')
     } else if char is '%' | '#' | '<' | '>' | '+' {
@@ -18,6 +18,10 @@ pub fn key_of(heading: Str) -> Text {
   }
 
   spaced.words().list().join(" ")
+}
+
+fn plain_spelling(heading: Str) -> Text {
+  unicode.name_key(unicode.nfkc(heading.replace("º", "°")))
 }
 
 fn is_separator(char: Char) -> Bool {
@@ -72,14 +76,14 @@ pub fn without_serial(text: Str) -> Str {
   rest
 }
 
-// A key without the unit and the serial number at its end, and that unit. `is_bracketed` says that
-// brackets showed where the unit begins, which the key doesn't. `key_before_serial` is set if there
-// was a serial number. `possible_unit` is a text in closing brackets, such as "knots" or "dry",
-// that only other files can show to be a unit.
+// A key without the unit and the serial number at its end, and that unit. `is_marked` says that
+// brackets or a degree sign showed the unit, which the key doesn't. `key_before_serial` is set if
+// there was a serial number. `possible_unit` is a text in closing brackets, such as "knots" or
+// "dry", that only other files can show to be a unit.
 pub data Name {
   stem: Text,
   unit: Stated?,
-  is_bracketed: Bool = false,
+  is_marked: Bool = false,
   key_before_serial: Text? = none,
   possible_unit: Stated? = none,
 }
@@ -87,37 +91,51 @@ pub data Name {
 // `key` is the one that keys_of gave the heading.
 pub fn name_of(heading: Str, key: Str) -> Name {
   plain = without_serial(heading)
-  if plain == heading { return name_in_heading(heading, key) }
+  repeat_number = key.trim_prefix(unnumbered_key(heading))
+  var name = name_in_heading(plain)
+  name.stem += repeat_number
+  if plain != heading {
+    name.key_before_serial = unnumbered_key(plain) + repeat_number
+  }
 
-  plain_key = unnumbered_key(plain) + key.trim_prefix(key_of(heading))
-  Name { ..name_in_heading(plain, plain_key), key_before_serial: plain_key }
+  name
 }
 
-fn name_in_heading(heading: Str, key: Str) -> Name {
-  some((before, inside)) = closing_text(heading) else return name_in_key(key)
-  if inside.is_empty() or not unicode.is_letter(inside.char_list()[0]) { return name_in_key(key) }
+fn name_in_heading(heading: Str) -> Name {
+  key = unnumbered_key(heading)
+  by_key = name_in_key(key, ends_in_degrees(heading))
+  some((before, inside)) = closing_text(heading) else return by_key
+  if inside.is_empty() or not unicode.is_letter(inside.char_list()[0]) { return by_key }
   if not inside.has('/') {
-    return Name { ..name_in_key(key), possible_unit: stated.spelled(inside) }
+    return Name { ..by_key, possible_unit: stated.spelled(inside) }
   }
 
   stem = key_of(before)
-  repeat_number = key.trim_prefix(key_of(heading))
   Name {
-    stem: if stem.is_empty() { key } else { stem + repeat_number },
+    stem: if stem.is_empty() { key } else { stem },
     unit: stated.spelled(inside),
-    is_bracketed: true,
+    is_marked: true,
   }
 }
 
-fn name_in_key(key: Str) -> Name {
+const closing_marks = ascii_set(")] ")
+
+fn ends_in_degrees(heading: Str) -> Bool {
+  text = plain_spelling(heading).trim_chars(closing_marks).replace(" ", "")
+  text.ends_with("°c") or text.ends_with("°f")
+}
+
+fn name_in_key(key: Str, is_in_degrees: Bool = false) -> Name {
   words = key.words().list()
   for start in max(words.size - 3, 1)..words.size {
     if units.named(words[start..].join(" ")) is some(unit) {
-      name = Name { stem: words[..start].join(" "), unit: stated.known(unit) }
+      stem = words[..start].join(" ")
 
       // "organic c" is carbon.
       is_bare_letter = words[start] is "c" | "f"
-      if not is_bare_letter or suggested_quantity(name.stem) == :temperature { return name }
+      if not is_bare_letter or is_in_degrees or suggested_quantity(stem) == :temperature {
+        return Name { stem, unit: stated.known(unit), is_marked: is_in_degrees }
+      }
     }
   }
 

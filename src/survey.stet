@@ -147,10 +147,10 @@ fn unify_stations(edit files: [File]) {
   for edit file in files { file.respell_stations(edit spellings) }
 }
 
-// How much a heading's brackets show that its key doesn't. A serial number counts for most, since
-// another spelling may take it for a unit.
+// How much a heading's punctuation shows that its key doesn't. A serial number counts for most,
+// since another spelling may take it for a unit.
 fn clarity(name: Name) -> Int {
-  (if name.key_before_serial is none { 0 } else { 2 }) + (if name.is_bracketed { 1 } else { 0 })
+  (if name.key_before_serial is none { 0 } else { 2 }) + (if name.is_marked { 1 } else { 0 })
 }
 
 // Reads each key as the earliest of its clearest headings does, so "N rate (kg N/ha)" and
