@@ -556,3 +556,16 @@ test "each heading that ends in a known unit states it, and so do its other spel
       == List.filled(repeats, some(unit))
   }
 }
+
+test "in a table with spaces, a unit belongs to the heading above it" {
+  texts = ["kg/ha", "lb/ac"].map(unit => {
+    "Plot  Yield  Height\n      {unit}  cm\n1     5000   80\n2     5000   82\n"
+  })
+
+  expect sides_in(texts) == ["labeled kg/ha, values near 5000", "labeled lb/ac, values near 5000"]
+}
+
+test "a line beneath a heading isn't its unit" {
+  texts = ["-----", "=====", "_____", ":---:", ""].map(line => table_of("Yield (t/ha)", line, 5))
+  expect sides_in(texts) == []
+}
