@@ -569,3 +569,43 @@ test "a line beneath a heading isn't its unit" {
   texts = ["-----", "=====", "_____", ":---:", ""].map(line => table_of("Yield (t/ha)", line, 5))
   expect sides_in(texts) == []
 }
+
+// What stands beneath a heading, and the unit that it states.
+table Beneath | text: Str | unit: Str {
+  nothing     | ""        | ""
+  dashes      | "-----"   | ""
+  double_line | "===="    | ""
+  kilograms   | "kg/ha"   | "kg/ha"
+  degrees     | "°C"      | "°C"
+  two_words   | "(deg F)" | "°F"
+  joules      | "MJ/m2"   | "MJ/m2"
+}
+
+type Spacing = commas | tabs | to_the_left | to_the_right
+
+fn Spacing.line(self, cells: [Str]) -> Text {
+  match self {
+    :commas => cells.join(",")
+    :tabs => cells.join("\t")
+    :to_the_left => cells.map(cell => cell.pad_end(10)).join("")
+    :to_the_right => cells.map(cell => cell.pad_start(10)).join("")
+  }
+}
+
+type Neighbors = List<Beneath> where it.size <= 2
+
+test "each column has the unit that stands beneath its heading, however it's lined up" (
+  left: Neighbors,
+  right: Neighbors,
+  spacing: Spacing,
+) {
+  // The two units in the middle make it a row of units.
+  columns = [Beneath.nothing] + left + [Beneath.kilograms, :joules] + right
+  titles = ["Plot", "Yield", "Tempé", "N", "Height", "Sun", "Oil"].first_items(columns.size)
+  numbers = "{spacing.line(columns.map(_ => "4.5"[..]))}\n"
+  header = spacing.line(titles)
+  text = "{header}\n{spacing.line(columns.map(column => column.text))}\n{numbers.repeat(3)}"
+  found = fixtures.survey_of_years([text])
+  expect found.layouts[0].columns.map(column => column.unit()?.shown else "")
+    == columns.map(column => "{column.unit}")
+}
