@@ -192,13 +192,17 @@ fn shares_a_word(row: Row, other: Row) -> Bool {
 
 // The first line under a header is its row of units if it has words but no value, and at least as
 // many of them look like units as don't. A word above numbers doesn't count against it.
-fn Block.is_unit_row(self, row: Row, below: [Row]) -> Bool {
-  if has_value(row) or (row.is_comment and row.cells.size != @header.cells.size) { return false }
-  lines_up = @fits(row) and (@header.is_comment or not row.is_comment)
+fn Block.as_unit_row(self, line: Row, below: [Row]) -> Row? {
+  from line
+
+  if has_value(line) or (line.is_comment and line.cells.size != @header.cells.size) { return none }
+  row = if @delimiter == :spaces { line.aligned_with(@header) } else { copy line }
+  is_indented = @delimiter == :spaces and row.cell(0).is_empty()
+  lines_up = (@fits(line) or is_indented) and (@header.is_comment or not row.is_comment)
   words = List.filled_by(row.width(), i => i).filter(at => cells.kind_of(row.cell(at)) == :word)
   plain = words.filter(at => not looks_like_unit(row.cell(at)))
   against = plain.count(at => not (lines_up and mostly_values(below, at)))
-  not words.is_empty() and words.size - plain.size >= against
+  if not words.is_empty() and words.size - plain.size >= against { row } else { none }
 }
 
 // A header's words stand above numbers too, so it takes more to show that `row` is the units of the
@@ -286,8 +290,8 @@ fn Block.add(edit self, row: Row, below: [Row]) {
   from row
 
   if row.cells == @header.cells { return }
-  if @rows.is_empty() and @unit_row is none and @is_unit_row(row, below) {
-    @unit_row = copy row
+  if @rows.is_empty() and @unit_row is none and @as_unit_row(row, below) is some(unit_row) {
+    @unit_row = unit_row
   } else if row.is_comment {
     // A comment, or data that was commented out, says nothing for or against the header.
   } else if @fits(row) {

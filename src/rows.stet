@@ -31,6 +31,43 @@ pub fn Row.cell(self, column: Int) -> Str { @cells.get(column) else "" }
 
 pub fn Row.filled_count(self) -> Int { @cells.count(cell => not cell.is_empty()) }
 
+// Spaces leave no mark of an empty cell. So unless a row has a word for each of the header's, from
+// the first, each word goes with the heading that it's nearest to on the page.
+pub fn Row.aligned_with(self, header: Row) -> Row {
+  from self
+
+  headings = header.spans()
+  words = @spans()
+  if words.size == headings.size and words[0].left < headings[0].right { return copy self }
+
+  beneath = words.group_by(word => headings.find_min_by(heading => word.distance(heading)))
+  cells = List.filled_by(headings.size, column => {
+    own = beneath.get(column) else return ""
+    @text[own[0].start..own[own.size - 1].end]
+  })
+
+  Row { ..self, cells }
+}
+
+// Where a cell is in its line: from `start` to `end` in bytes, and `left` to `right` in characters.
+data Span { start: Int, end: Int, left: Int, right: Int }
+
+// This is negative if they overlap.
+fn Span.distance(self, other: Span) -> Int { max(@left, other.left) - min(@right, other.right) }
+
+fn Row.spans(self) -> List<Span> {
+  var spans = List<Span>(), last = Span { start: 0, end: 0, left: 0, right: 0 }
+  for cell in @cells[..@width()] {
+    start =
+      last.end + (@text[last.end..].find_bytes(cell) else panic("a cell is in its row's text"))
+    left = last.right + @text[last.end..start].char_count()
+    last = Span { start, end: start + cell.size, left, right: left + cell.char_count() }
+    spans.push(last)
+  }
+
+  spans
+}
+
 // Cells are borrowed from the text, so a quote inside one is still doubled.
 pub fn unescape(cell: Str) -> Text { cell.replace(`""`, `"`) }
 

@@ -31,7 +31,8 @@ pub fn spelled(text: Str) -> Stated {
 pub fn in_cell(cell: Str) -> Stated? {
   plain = headings.without_serial(cell)
   text = if headings.closing_text(plain) is some(("", inside)) { inside } else { plain }
-  if cells.kind_of(text) == :empty { none } else { spelled(text) }
+  is_underline = text.bytes.all(byte => byte is '-' | '=' | '_' | ':')
+  if is_underline or cells.kind_of(text) == :empty { none } else { spelled(text) }
 }
 
 pub fn Stated.unit(self) -> Unit? {
