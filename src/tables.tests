@@ -65,3 +65,22 @@ test "a damaged file is a table with columns, or has a reason" (
   if is_cut { bytes.truncate(at) } else { bytes[at] = byte }
   expect (examine("a", Head { bytes, is_cut }).table()?.columns.size else 2) >= 2
 }
+
+test "the next label or heading isn't a station's name" {
+  rows = "plot,yield\n1,4\n2,5\n3,4\n"
+  preamble = each(
+    "Station,Latitude,Longitude\nClay,42.0,-93.6\n\n",
+    "# Columns: station, plot, yield\n",
+    "Station:,,Operator:,Bo\n",
+    "Station: NA\n",
+  )
+
+  expect table_in("{preamble}{rows}", "Dale/a.csv").stations == ["Dale"]
+}
+
+test "a label's value ends where the next label begins, and not at a time's colon" {
+  rows = "plot,yield\n1,4\n"
+  expect table_in("Station: Clay    Year: 2004\n{rows}").stations == ["Clay"]
+  expect when("Station: Clay    Year: 2004\n{rows}") == "2004"
+  expect when("Date: 12 March 2001 10:30\n{rows}") == "2001-03"
+}
