@@ -84,3 +84,53 @@ test "a label's value ends where the next label begins, and not at a time's colo
   expect when("Station: Clay    Year: 2004\n{rows}") == "2004"
   expect when("Date: 12 March 2001 10:30\n{rows}") == "2001-03"
 }
+
+type StationName = blank | missing | one_word | two_words | with_state
+
+fn StationName.text(self) -> Str {
+  match self {
+    :blank => ""
+    :missing => "N/A"
+    :one_word => "Clay"
+    :two_words => "Wind River"
+    :with_state => "Aberdeen ID"
+  }
+}
+
+// What comes between a label and its value, and between that and the next label.
+table Form | mark: Str | between: Str {
+  lines    | ": "      | "\n"
+  spaced   | ": "      | "    "
+  run_on   | ": "      | " "
+  equals   | " = "     | "; "
+  cells    | ":,"      | ","
+  tabs     | "\t"      | "\n"
+}
+
+table Remark | label: Str | value: Str {
+  operator   | "Operator" | "Bo"
+  unsigned   | "Checked"  | ""
+  elevation  | "Height"   | "1950"
+  started    | "Started"  | "10:30"
+}
+
+type Remarks = List<Remark> where it.size <= 2
+
+test "a form gives the station and the date that were filled in, and no others" (
+  name: StationName,
+  has_date: Bool,
+  form: Form,
+  first: Remarks,
+  second: Remarks,
+) {
+  pairs = first.map(remark => (remark.label, remark.value))
+    + [("Station", name.text())]
+    + second.map(remark => (remark.label, remark.value))
+    + [("Date", if has_date { "12 March 2001 10:30" } else { "" })]
+  preamble = pairs.map(((label, value)) => "{label}{form.mark}{value}").join(form.between)
+  text = "{preamble}\n\nplot,yield,oil\n{"1,4,40\n".repeat(9)}"
+
+  station = if name is :blank | :missing { "Dale" } else { name.text() }
+  expect table_in(text, "Dale/2009.csv").stations == ["{station}"]
+  expect when(text, "Dale/2009.csv") == if has_date { "2001-03" } else { "2009" }
+}
