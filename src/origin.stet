@@ -72,26 +72,84 @@ fn path_period(path: Str) -> Period? {
 // A title is a first line that isn't a label and its value, such as "Elevation: 1950".
 fn title_period(preamble: Str) -> Period? {
   title = fields_of(preamble.cut('\n').0)
-  if title.size == 1 { dates.find_in(title[0]) } else { none }
+  if title.size == 1 { dates.find_in(title[0].text) } else { none }
 }
 
-// Returns the fields that follow a label, as in "# Station: Ames" or "Year,2004,,".
+// Returns the fields that follow a label, as in "# Station: Ames" or "Year,2004,,". A label that
+// was left blank has none, and nor has a heading in a list of them, as in
+// "Station,Latitude,Longitude".
 fn labeled(preamble: Str, label: Str) -> List<Str>? {
   for line in preamble.split('\n') {
     fields = fields_of(line)
     for at in 1..fields.size {
-      if headings.key_of(fields[at - 1]) == label { return copy fields[at..] }
+      if headings.key_of(fields[at - 1].text) != label { continue }
+      value = fields[at]
+      if value.is_label or cells.kind_of(value.text) == :empty { continue }
+      if fields[at - 1].is_label or not is_heading(value.text) {
+        return fields[at..].map(field => field.text)
+      }
     }
   }
 
   none
 }
 
+const place_words: [Str] = [
+  "lat", "latitude", "lon", "long", "longitude", "elev", "elevation", "altitude", "county", "state",
+  "region", "country",
+]
+
+// It takes all of the words, since a station may be called Wind River.
+fn is_heading(text: Str) -> Bool {
+  plain = headings.closing_text(text)?.0 else text
+  headings.key_of(plain).words().all(word => {
+    place_words.has(word)
+      or headings.is_bookkeeping(word)
+      or headings.suggested_quantity(word) is not none
+  })
+}
+
+// `is_label` says that a colon or an equals sign follows the text.
+data Field { text: Str, is_label: Bool }
+
 const field_ends = ascii_set(":=,;|\t")
 const field_padding = ascii_set("#\" ")
 
-fn fields_of(line: Str) -> List<Str> {
-  line.split_in(field_ends)
-    .map(field => field.trim_chars(field_padding))
-    .filter(field => not field.is_empty())
+fn fields_of(line: Str) -> List<Field> {
+  var fields = List<Field>(), start = 0, follows_label = false
+  for end in 0..=line.size {
+    if not is_field_end(line, end) { continue }
+    text = line[start..end]
+    is_label = line.get(end) is some(':' | '=')
+    cut = if follows_label and is_label { start_of_label(text) } else { 0 }
+    for field in [
+      Field { text: text[..cut], is_label: false },
+      Field { text: text[cut..], is_label },
+    ] {
+      trimmed = field.text.trim_chars(field_padding)
+      if not trimmed.is_empty() { fields.push(Field { ..field, text: trimmed }) }
+    }
+
+    start = end + 1
+    follows_label = is_label
+  }
+
+  fields
+}
+
+// The colon in 10:30 doesn't end a field.
+fn is_field_end(line: Str, at: Int) -> Bool {
+  byte = line.get(at) else return true
+  is_in_time = byte == ':' and [at - 1, at + 1].all(side => line.get(side)?.is_digit() else false)
+  field_ends.has(byte) and not is_in_time
+}
+
+// Divides a value from the next label, as in the middle of "Station: Ames  Plot size: 9".
+fn start_of_label(text: Str) -> Int {
+  words = text.trim_end()
+  if words.split_text("  ").list() is [_, .., last] { return words.size - last.size }
+  space = words.find_last(' ') else return 0
+  earlier = words[..space].find_last(' ') else 0
+  pair = headings.key_of(words[earlier..])
+  if (station_labels + date_labels + year_labels).has(pair) { earlier } else { space }
 }

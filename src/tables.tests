@@ -82,6 +82,8 @@ test "a label's value ends where the next label begins, and not at a time's colo
   rows = "plot,yield\n1,4\n"
   expect table_in("Station: Clay    Year: 2004\n{rows}").stations == ["Clay"]
   expect when("Station: Clay    Year: 2004\n{rows}") == "2004"
+  expect when("Station: Clay Harvest year: 2004\n{rows}") == "2004"
+  expect table_in("Note: Station name: Clay  Plot size: 9\n{rows}").stations == ["Clay"]
   expect when("Date: 12 March 2001 10:30\n{rows}") == "2001-03"
 }
 
