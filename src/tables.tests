@@ -136,3 +136,8 @@ test "a form gives the station and the date that were filled in, and no others" 
   expect table_in(text, "Dale/2009.csv").stations == ["{station}"]
   expect when(text, "Dale/2009.csv") == if has_date { "2001-03" } else { "2009" }
 }
+
+test "a fertilizer or a plot's code isn't a table's date" {
+  expect when("Year,Fertilizer,Yield\n2004,10-10-10,5\n2004,10-20-10,5\n2004,5-10-10,5\n") == "2004"
+  expect when("Plot,Harvest date\n1-1-01,2014-08-01\n1-2-02,2014-08-01\n") == "2014-08"
+}
