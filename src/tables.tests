@@ -141,3 +141,24 @@ test "a fertilizer or a plot's code isn't a table's date" {
   expect when("Year,Fertilizer,Yield\n2004,10-10-10,5\n2004,10-20-10,5\n2004,5-10-10,5\n") == "2004"
   expect when("Plot,Harvest date\n1-1-01,2014-08-01\n1-2-02,2014-08-01\n") == "2014-08"
 }
+
+// Each of these says that a table is from 2004.
+table Source | path: Str  | preamble: Str  | heading: Str   | cell: Str {
+  name       | "2004.csv" | ""             | "Oil"          | "40"
+  label      | "a.csv"    | "Year: 2004\n" | "Oil"          | "40"
+  year       | "2019.csv" | ""             | "Year"         | "2004"
+  harvest    | "2019.csv" | ""             | "Harvest date" | "17-08-04"
+  sampled    | "2019.csv" | ""             | "Sampled"      | "17/08/04"
+  cut        | "2019.csv" | ""             | "Cut"          | "17-Aug-04"
+}
+
+type Part = Int where 0 <= it <= 32
+
+test "a column of codes doesn't change a table's date" (source: Source, code: (Part, Part, Part)) {
+  (a, b, c) = code
+  row = "{a}-{b}-{c.zero_pad(2)},{source.cell},5\n"
+  text = "{source.preamble}{each("Plot", "NPK")},{source.heading},Yield\n{row.repeat(3)}"
+  expect when(text, source.path).starts_with("2004")
+}
+
+expect when("Sampled,Yield\n17-08-04,5\n") == "2004-08"
