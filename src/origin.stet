@@ -28,17 +28,19 @@ pub fn folder_station(path: Str) -> Str? {
 }
 
 pub fn period(path: Str, preamble: Str, block: Block, keys: [Text]) -> Period? {
-  sampled_period(block, keys)
+  sampled_period(block, keys, trusts_codes: false)
     else labeled_period(preamble)
     else path_period(path)
     else title_period(preamble)
+    else sampled_period(block, keys, trusts_codes: true)
 }
 
 // Uses one column, since another may be of something else, such as when a variety was released.
-fn sampled_period(block: Block, keys: [Text]) -> Period? {
+fn sampled_period(block: Block, keys: [Text], trusts_codes: Bool) -> Period? {
   columns = List.filled_by(keys.size, i => i).sorted_by(column => keys[column] != "date")
   for column in columns {
     values = block.column(column).filter(cell => cells.kind_of(cell) != :empty)
+    if not trusts_codes and may_be_codes(keys[column], values) { continue }
     var days = dates.parse_column(values)
     if keys[column].words().has("date") {
       days += values.filter_map(cell => dates.parse_compact(cell))
@@ -49,6 +51,14 @@ fn sampled_period(block: Block, keys: [Text]) -> Period? {
 
   column = try keys.find_where(key => year_labels.has(key))
   dates.cover(block.column(column).filter_map(cell => dates.find_in(cell)))
+}
+
+const date_words: [Str] = ["date", "datum", "day", "time"]
+
+// 10-10-10 is as likely a fertilizer or a plot as a date, unless its heading says which.
+fn may_be_codes(key: Str, values: [Str]) -> Bool {
+  not date_words.any(word => key.contains(word))
+    and values.any(cell => cell.count("-") == 2 and cell.split('-').all(part => part.size <= 2))
 }
 
 fn labeled_period(preamble: Str) -> Period? {
