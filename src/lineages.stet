@@ -6,6 +6,13 @@ pub type Lineages { pub readonly headers: List<Set<Text>>, pub readonly ids: Map
   // Two columns that appear together are never one, even through a chain of renames.
   claim every header in @headers { keeps_apart(header, @ids) }
 
+  // It knows no heading but those in its headers.
+  claim every key: Text {
+    if @ids.has(key) {
+      any header in @headers { header.has(key) }
+    }
+  }
+
 spec fn keeps_apart(header: Set<Text>, ids: Map<Text, Int>) -> Bool {
   every a in header {
     ids.has(a) and every b in header {
@@ -100,7 +107,17 @@ pub fn Lineages.join(edit self, a: Str, b: Str) -> Bool {
   true
 }
 
-pub fn Lineages.can_join(self, a: Str, b: Str) -> Bool {
+// Returns the headings that share a header with this one.
+pub fn Lineages.beside(self, key: Str) -> Set<Text> {
+  var keys = Set<Text>()
+  for header in @headers {
+    if header.has(key) { keys.add_all(header) }
+  }
+
+  keys
+}
+
+fn Lineages.can_join(self, a: Str, b: Str) -> Bool {
   @id(a) == @id(b) or not @are_together(@id(a), @id(b))
 }
 

@@ -113,7 +113,11 @@ fn propose(all_layouts: [Layout], earlier: Int, later: Int, lineages: Lineages) 
   }
 
   // A pair that's ruled out mustn't stand in the way of the next best.
-  allowed = candidates.filter(rename => lineages.can_join(rename.from, rename.to))
+  allowed = candidates.chunks_by(rename => rename.from[..]).flat_map(rivals => {
+    beside = lineages.beside(rivals[0].from)
+    rivals.filter(rename => not beside.has(rename.to))
+  })
+
   proposals = clear_winners(prefer_new_serials(allowed))
   common = after.keys().filter(key => old_keys.has(key)) + proposals.map(rename => rename.to)
   if kinship.are_related(before, after, common) { proposals } else { [] }

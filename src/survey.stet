@@ -78,7 +78,8 @@ pub fn of(take files: List<File>) -> Survey {
 
   put_in_order(edit files)
   all_layouts = layouts.of(files)
-  var lineages = Lineages(distinct_headers(files))
+  spellings = first_spellings(all_layouts)
+  var lineages = Lineages(distinct_headers(files, spellings))
   accepted = renames.find(all_layouts, edit lineages)
   descents = family.trace(all_layouts, lineages)
   unit_warnings = warnings.find(files, all_layouts, lineages)
@@ -86,7 +87,7 @@ pub fn of(take files: List<File>) -> Survey {
   found = Survey {
     files,
     layouts: all_layouts,
-    spellings: first_spellings(all_layouts),
+    spellings,
     renames: accepted,
     lineages,
     descents,
@@ -94,7 +95,7 @@ pub fn of(take files: List<File>) -> Survey {
     combinations,
   }
 
-  proof renames_are_never_together(found.lineages, found.files)
+  proof renames_are_never_together(found.lineages, found.files, found.spellings)
   proof disagreements_are_named(found)
   prove every names: List<Text> {
     if rules.is_chain(names, found) and names.size > 1 {
@@ -133,10 +134,30 @@ fn first_spellings(all_layouts: [Layout]) -> Map<Text, Text> {
   spellings
 }
 
-fn distinct_headers(files: [File]) -> List<Set<Text>> {
-  claim has_every_header(result, files)
+// Only layouts' columns can be renamed, so this keeps just the keys that are `in_use`. Rows of
+// words that might be headers can have millions of others.
+fn distinct_headers(files: [File], in_use: Map<Text, Text>) -> List<Set<Text>> {
+  claim has_every_header(result, files, in_use)
+  claim has_only(result, in_use)
 
-  Set.of(files.flat_map(file => file.headers)).map(keys => Set.of(keys))
+  kept = files.flat_map(file => headers_in_use(file, in_use))
+  Set.of(kept).map(keys => Set.of(keys))
+}
+
+fn headers_in_use(file: File, in_use: Map<Text, Text>) -> List<List<Text>> {
+  claim every header in file.headers {
+    any keys in result {
+      every key in header {
+        if in_use.has(key) { keys.has(key) }
+      }
+    }
+  }
+
+  claim every keys in result {
+    every key in keys { in_use.has(key) }
+  }
+
+  file.headers.map(keys => keys.filter(key => in_use.has(key)))
 }
 
 // Spells each station as its earliest file does, so "North Farm" and north_farm/ are one.

@@ -1,18 +1,26 @@
 // The steps from the claims of the survey's parts to those on its result.
 part of survey
 
-spec fn has_every_header(headers: [Set<Text>], files: [File]) -> Bool {
+spec fn has_every_header(headers: [Set<Text>], files: [File], in_use: Map<Text, Text>) -> Bool {
   every file in files {
     every header in file.headers {
       any keys in headers {
-        every key in header { keys.has(key) }
+        every key in header {
+          if in_use.has(key) { keys.has(key) }
+        }
       }
     }
   }
 }
 
-proof fn renames_are_never_together(lineages: Lineages, files: [File]) {
-  require has_every_header(lineages.headers, files)
+spec fn has_only(headers: [Set<Text>], in_use: Map<Text, Text>) -> Bool {
+  every keys in headers {
+    every key in keys { in_use.has(key) }
+  }
+}
+
+proof fn renames_are_never_together(lineages: Lineages, files: [File], in_use: Map<Text, Text>) {
+  require has_every_header(lineages.headers, files, in_use) and has_only(lineages.headers, in_use)
   claim every a: Text {
     every b: Text {
       if lineages.is_rename(a, b) { rules.never_together(a, b, files) }
