@@ -40,7 +40,9 @@ pub fn Row.aligned_with(self, header: Row) -> Row {
   words = @spans()
   if words.size == headings.size and words[0].left < headings[0].right { return copy self }
 
-  beneath = words.group_by(word => headings.find_min_by(heading => word.distance(heading)))
+  beneath = phrases_of(words, headings)
+    .group_by(phrase => { headings.find_min_by(heading => phrase.distance(heading)) })
+
   cells = List.filled_by(headings.size, column => {
     own = beneath.get(column) else return ""
     @text[own[0].start..own[own.size - 1].end]
@@ -54,6 +56,25 @@ data Span { start: Int, end: Int, left: Int, right: Int }
 
 // This is negative if they overlap.
 fn Span.distance(self, other: Span) -> Int { max(@left, other.left) - min(@right, other.right) }
+
+// Joins words that are one space apart, as in "deg F", unless each has a heading above it.
+fn phrases_of(words: [Span], headings: [Span]) -> List<Span> {
+  var phrases = List<Span>()
+  for word in words {
+    if edit phrases.last() is some(last)
+        and last.distance(word) == 1
+        and not (last.is_under(headings) and word.is_under(headings)) {
+      last.end = word.end
+      last.right = word.right
+    } else {
+      phrases.push(word)
+    }
+  }
+
+  phrases
+}
+
+fn Span.is_under(self, headings: [Span]) -> Bool { headings.any(heading => @distance(heading) < 0) }
 
 fn Row.spans(self) -> List<Span> {
   var spans = List<Span>(), last = Span { start: 0, end: 0, left: 0, right: 0 }

@@ -565,6 +565,15 @@ test "in a table with spaces, a unit belongs to the heading above it" {
   expect sides_in(texts) == ["labeled kg/ha, values near 5000", "labeled lb/ac, values near 5000"]
 }
 
+test "a unit of two words stays whole beneath a short heading" {
+  found = fixtures.survey_of_years([
+    "Plot  Yield  T       Height\n      kg/ha  (deg F) cm\n1     5000   60      80\n",
+  ])
+
+  expect found.layouts[0].columns.map(column => column.unit()?.unit())
+    == [none, :kg_ha, :fahrenheit, :cm]
+}
+
 test "a line beneath a heading isn't its unit" {
   texts = ["-----", "=====", "_____", ":---:", ""].map(line => table_of("Yield (t/ha)", line, 5))
   expect sides_in(texts) == []
