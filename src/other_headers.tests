@@ -16,6 +16,12 @@ test "a short table keeps its header when the next table repeats a heading" {
   expect not is_renamed_beside(text)
 }
 
+test "a second table needs no blank line just above it" {
+  between = each("", "\nYields\n", "\nYields,\n")
+  text = "plot,oil\n1,40\n{between}plot,yield\n1,4\n2,5\n3,4\n4,5\n"
+  expect survey_of([("a.csv", text[..])]).layouts[0].keys() == ["plot", "yield"]
+}
+
 // The first column, which the tables of one file often share.
 table Label | title: Str | prefix: Str {
   plot      | "Plot"     | ""
