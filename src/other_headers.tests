@@ -50,10 +50,10 @@ test "the largest of a file's tables decides its layout, and each header is reme
   above: Summaries,
   beneath: Summaries,
 ) {
-  traits = [Trait.yld, :tkw]
+  traits = [Trait.yld, :tkw].first_items(each(1, 2))
   summaries = (above + beneath).map(((own, measured)) => table_with(own, [measured], 1))
   texts = summaries[..above.size] + [table_with(label, traits, rows)] + summaries[above.size..]
-  found = survey_of([("a.csv", texts.join("\n")[..])])
+  found = survey_of([("a.csv", texts.join(each("\n", "\nMore results\n"))[..])])
 
   expect found.layouts.map(layout => layout.columns.map(column => column.heading))
     == [header_with(label, traits)]
