@@ -118,7 +118,7 @@ fn blocks_of(all_rows: [Row], delimiter: Delimiter) -> List<Block> {
   for at, row in all_rows {
     below = all_rows[at + 1..].first_items(lookahead)
     is_header_like = could_be_header(row, below)
-    if is_header_like and (blocks.last()?.gives_way_to(row, below) else true) {
+    if is_header_like and (blocks.last()?.gives_way_to(row, all_rows[..at], below) else true) {
       blocks.push(Block {
         delimiter,
         header: row,
@@ -146,7 +146,8 @@ fn could_be_header(row: Row, below: [Row]) -> Bool {
 
   // A unit may repeat its heading, as pH does.
   has_units = below.first() is some(next) and reads_as_units(next, row)
-  not recurs_in(row, until_next_header(row, if has_units { below[1..] } else { below }))
+  own_rows = until_next_header(row, if has_units { below[1..] } else { below })
+  not own_rows.any(other => recurs_in(row, other))
 }
 
 // The next table may have some of this one's headings. Its top is a line with no values that comes
@@ -176,10 +177,8 @@ fn is_headed_by_years(row: Row) -> Bool {
 }
 
 // A word that turns up again in its own column is data, unless the whole header was repeated.
-fn recurs_in(row: Row, others: [Row]) -> Bool {
-  others.any(other => {
-    shares_a_word(row, other) and other.cells != row.cells and not is_mostly_units(other)
-  })
+fn recurs_in(row: Row, other: Row) -> Bool {
+  shares_a_word(row, other) and other.cells != row.cells and not is_mostly_units(other)
 }
 
 fn shares_a_word(row: Row, other: Row) -> Bool {
@@ -235,7 +234,7 @@ fn looks_like_unit(cell: Str) -> Bool {
 }
 
 // Whether `row`, which could be a header, is a better one than this block's for the rows below it.
-fn Block.gives_way_to(self, row: Row, below: [Row]) -> Bool {
+fn Block.gives_way_to(self, row: Row, above: [Row], below: [Row]) -> Bool {
   width = @header.width()
   if row.cells == @header.cells
       or (@rows.is_empty() and row.width() <= width and reads_as_units(row, @header)) {
@@ -257,15 +256,36 @@ fn Block.gives_way_to(self, row: Row, below: [Row]) -> Bool {
 
   value_columns = List.filled_by(width, i => i).filter(column => mostly_values(below, column))
   if not value_columns.all(column => is_named(row, column)) { return false }
-  if recurs_in(row, @rows.last_items(lookahead)) { return false }
+
+  // Among values, a line of words may have been another table's header, and so isn't data.
+  has_values = @has_values.has(true)
+  recent = @rows.last_items(lookahead)
+  if recent.any(other => recurs_in(row, other) and (has_value(other) or not has_values)) {
+    return false
+  }
+
   if row.width() == width and familiar_count(@header) >= 2 and familiar_count(row) == 0 {
     return false
   }
 
-  is_all_words = not @rows.is_empty() and not @has_values.has(true)
+  heads_values = not value_columns.is_empty()
+  is_all_words = not @rows.is_empty() and not has_values
   value_columns.any(column => not @has_values[column])
     or (row.follows_gap and not (is_all_words and row.width() == width))
+    or (has_values and heads_values and (ends_in_title(above) or @is_echoed_by(row)))
     or (@rows.is_empty() and 2 * row.width() <= width and row.cells.size < width)
+}
+
+fn ends_in_title(some_rows: [Row]) -> Bool {
+  some_rows.last() is some(row) and row.follows_gap and row.filled_count() == 1
+}
+
+// Whether `row` begins as this header does, and goes on to other columns.
+fn Block.is_echoed_by(self, row: Row) -> Bool {
+  row.cell(0) == @header.cell(0)
+    and not row.cell(0).is_empty()
+    and headings.keys_of(row.cells[..row.width()]) != @keys()
+    and not reads_as_units(row, @header)
 }
 
 fn mostly_values(some_rows: [Row], column: Int) -> Bool {
