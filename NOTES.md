@@ -1,8 +1,17 @@
 # Notes
 
 ## Open questions about the spec
-- **Should `Yield (tons per ha)` and `Yield (cwt per ha)` bring a warning?** A reader would say that rule 7 calls for one. But by the owner's rule, brackets with no slash state only the known unit that they end in, so both state hectares, and with close values they're stacked with no warning. We keep the owner's rule.
-- **Do numbers under a stated unit make a bookkeeping heading a measurement?** We say no, as the owner wants no warnings for bookkeeping. So `Treatment` over `kg/ha` and over `lb/ac` in rows of units brings none. Nor does `Rain per year` over `mm` and over `in`, since a heading that ends in "year" is bookkeeping.
+- **Should a heading state its unit in more ways?** Each of these pairs is stacked with no warning if its values are close, though a reader would say that rule 7 calls for one. We keep the owner's rule for headings, but suggest reading `per` and `-1` in brackets as a slash.
+  - `N rate (kg N ha-1)` and `(lb N ac-1)`, which state nothing.
+  - `Yield (tons per ha)` and `(cwt per ha)`, or `Yield tons/ha` and `cwt/ha`, which all state hectares.
+  - `Yield (kg/ha) dry` and `Yield (lb/ac) dry`, where the brackets don't close the heading.
+  - `Wind (knots)` and `Wind (m/s)` when both have `avg` in the row of units, which outranks them.
+- **Should units be looked for beyond the first line beneath the header?** By the owner's rule they aren't. So there's no warning from units on a second line, in a row of units that has a `1` in it, beneath a repeat of the header partway down, or in cells such as `4.5 t/ha`.
+- **Is `Soil Mg` in milligrams, and `Soil T` in tonnes?** They end in known units, so today they are, and one can be taken for a rename of the other, with a warning. Telling them from `Seed mg` would take a list of elements or a rule about capitals.
+- **How far does rule 3 go for a table that can't be read?** Its header rules out nothing if it's beyond `--bytes`, or if the file's top has a zero byte, as after a logger's power cut. Nor may that of a table with no numbers, if it has only spaces between its cells or follows another table with no gap.
+- **Should a doubtful header be reported?** Today the survey guesses and doesn't say so. `Line,Pedigree,TKW` over `Apollo,AxB,n.d.` over numbers gets Apollo's row as its header, since it looks just like a header beneath a preamble. README.md has more such cases.
+- **Are `Mean` and `LSD` in a station column stations?** Today they are, since a summary row isn't told from data.
+- **Is `Time` over `h` and over `min` a measurement?** We say no. It's a bookkeeping word, and the survey knows neither unit.
 - **Can a row of units hold a serial number?** We say yes: `°F (S/N: 7)` there states °F, and `(S/N: 7)` states nothing. But it takes brackets to make one, so a bare `S/N: 7` in that row is a stated unit like any other text.
 - **Do words in brackets bring warnings for bookkeeping columns?** The owner's rule says "a column", but bookkeeping has never had warnings, and we keep that. So `Date (yyyy-mm-dd)` beside `Date (dd/mm/yyyy)` brings none.
 
@@ -37,13 +46,17 @@
 - README.md says what a row of units is. A line that could also be the header is taken for the units of the line above if half of its words look like units. One such word, a `no.` or a blank is enough if it has fewer familiar headings, such as Plot or Yield, than the line just above.
 - A line that begins with `#` can be a row of units only if it has as many cells as the header. Beneath a header with no `#`, half of its words have to look like units.
 - Headings can't be numbers, apart from three or more consecutive years.
-- If a file's top has several tables, the largest decides its layout. The other headers still rule out renames, as do those of unassigned files.
+- A line isn't taken for a header if one of its words recurs just beneath it, as `Irrigated` may in a column headed Irrigated.
+- If a file's top has several tables, the largest decides its layout. A table that's no wider than the one above, with numbers in the same columns, is taken for more of it unless it follows a gap or a title, or has the same first heading.
+- Every header rules out renames, even in an unassigned file, and so does any other line with a word above a value. A line with only spaces between its words, such as a sentence, does so only above a line that's mostly values.
 - A header with no rows is a table if it ends the file and has no space after its commas.
 - Headings are compared without regard to case, spacing or punctuation. The delimiter and the row of units aren't part of a layout, but a unit in a heading is.
 - A repeated heading is numbered, as in `flag (2)`, and a blank one is `(unnamed)`.
 - In JSON, a byte of a file's name that isn't UTF-8 is written as U+10FE00 plus that byte.
 
 ### Stations, dates and values
+- A preamble's label gives nothing if it's blank, has a mark for a missing value, or is followed by another label. With no colon or equals sign, it also gives nothing if a familiar heading follows, as in `Station,Latitude,Longitude`.
+- Cells such as `10-10-10` may be codes. Unless their heading says date, day or time, they date a file only if nothing else does.
 - A folder names a station if it's the first in the path with a letter in its name. Stations are compared as headings are.
 - A file whose station column names several stations counts for each, with the file's whole period.
 - If a column doesn't show whether the day or the month is first, its period covers both readings. Two-digit years are 1969 to 2068, and years outside 1901 to 2099 are ignored.
@@ -62,14 +75,15 @@
 
 ### Units and combining
 - README.md says what a serial number is. A heading may end in several. Its other spellings, such as `temp_f_lgr_s_n_7` beside `Temp, °F (LGR S/N: 7)`, are read as it is.
-- In a row of units, whatever stands under a heading is its stated unit. An empty cell or a mark for a missing value states nothing, even in brackets.
-- In a heading, closing text in round or square brackets is a stated unit, all of it, if it begins with a letter and has a slash. Any other heading states a unit only by ending in a known one.
+- In a row of units, whatever stands under a heading is its stated unit. An empty cell, an underline such as `-----` or a mark for a missing value states nothing, even in brackets. In a table with spaces, a row that lacks some units is read by where its words stand.
+- In a heading, closing text in round or square brackets is a stated unit, all of it, if it begins with a letter and has a slash. Any other heading states a unit only by ending in a known one. A closing C or F needs a degree sign, or a name that suggests a temperature.
 - Spellings of one heading, such as `N rate (kg N/ha)` and `n_rate_kg_n_ha`, all state the unit that the earliest such brackets hold.
 - Where the word in `Wind (knots)` counts as a unit for a warning, it does for a spelling with no brackets too, such as `wind_knots`. In JSON it's the unit of a warning's side, and not of a layout's column.
 - Spellings of a known unit agree, and it's shown by its usual symbol. An unfamiliar unit is compared as a heading is, or exactly if it's all punctuation, such as `°`. It's shown as the earliest file on its side of a warning spells it, without enclosing brackets.
 - Where `dry` beneath `Yield (kg/ha)` is shown as "kg/ha dry", it still differs from a row of units that says `kg/ha dry`.
 - A warning has no "as if in" guess between two sides if either states an unfamiliar unit.
-- A heading is followed through its renames, and with or without a unit at its end. Bookkeeping columns get no warnings. `Date (dd/mm/yyyy)` is one, but numbers under `Treatment (kg N/ha)` or `Yield (t/ha/year)` are measurements.
+- A heading is followed through its renames, and with or without a unit at its end. Bookkeeping columns get no warnings. `Date (dd/mm/yyyy)` is one.
+- Numbers are never bookkeeping under a known unit or one with a slash, in the heading or the row of units. Nor are they under a heading such as `Rain per year`, `Tillers to date` or `Yield previous year`.
 - A warning needs stated units that differ, or a gap between files' values. The gap has to be sevenfold, or to match a conversion for what the heading seems to measure.
 - So a small change that no label states, such as kg/ha to lb/ac, isn't noticed. Nor is a change in a file with fewer than two nonzero values, or to Fahrenheit in readings below 45.
 - Files that seem to agree are also compared station by station, so a column can have a warning for the archive and others for single stations. A station's needs two files on each side.

@@ -68,14 +68,16 @@ Boone/notes.txt: no header of two or more columns with rows that line up beneath
 
 Renames and unit warnings are guesses for a person to confirm. Dates come from the top of each file, so a long table may go on later than the report says. NOTES.md has the rules for each guess.
 
-Ten thousand files of over 64 KiB take about 8 seconds and 65 MB on four cores.
+Ten thousand files of over 64 KiB take 10 to 15 seconds and about 120 MB on four cores. A long list with many rows that have no number, such as a seed list, takes about 200 KB more.
 
 ## Stated units
 A file states a unit in a heading, as `N rate (kg N/ha)` does, or in a row of units. Stated units that differ bring a warning, whether or not the survey can convert them. Two spellings of an unfamiliar unit, such as `knots` and `kt`, may bring a needless one.
 
+An unfamiliar unit in a heading is only read if it has a slash and is in closing brackets. So a change from `(kg N ha-1)` to `(lb N ac-1)`, or from `(tons per ha)` to `(cwt per ha)`, shows only if the values differ greatly.
+
 The first line beneath the header is a row of units if it has no number or date, and at least as many of its words look like units as don't. A word that stands above numbers doesn't count against it, so `RN,Volts,knots` over readings is one, and `Apollo,failed` over `Brock,4.5` isn't. A word looks like a unit if the survey knows it, it's in brackets, or it's short and has a slash.
 
-A line of words can't always be told from data or from a header. A first row such as `border,failed` over `2,4.5` is taken for units, and a row of units with a `1` in it is taken for data. Unfamiliar units beneath unfamiliar headings may be taken for the header, and a header such as `Line,Mg,K` for the units of a preamble such as `Site,Ames,Iowa`.
+A line of words can't always be told from data or from a header. A first row such as `border,failed` over `2,4.5` is taken for units, and a row of units with a `1` in it is taken for data. Unfamiliar units beneath unfamiliar headings may be taken for the header, and a header such as `Line,Mg,K` for the units of a preamble such as `Site,Ames,Iowa`. Beneath unfamiliar headings, a first row with no number in it, such as `Apollo,AxB,n.d.`, may be taken for the header too.
 
 ## Words in brackets
 `Wind (knots)` states no unit by itself, since the survey doesn't know knots and the word has no slash. But if a column states a unit in any file, under any of its names, then in a file where it states none, the text in its heading's closing brackets counts as its unit, provided that it begins with a letter. This is for warnings alone, and is no evidence for or against a rename. So `Wind (knots)` brings a warning when it's renamed `Wind (m/s)`. `Yield (dry)` and `Yield (DM)` alone bring none, and `Yield (dry)` over a row that says `t/ha` agrees with `Yield (t/ha)`.
@@ -95,7 +97,7 @@ These hold of the findings that are handed to the report or the JSON, in any run
 **Stacking.** Each layout in a piece of advice has each stacked column, under that heading or one that the listed renames link to it. So two columns of one table are never stacked on each other. "All columns" leaves none out. That any advice is given at all is only tested.
 
 **Units.**
-- If two files are stacked on a column and state different units for it, the advice names a warning that has each file on a side for its unit. A word in a heading's brackets counts as a unit, as described above. This holds for any column that, in some file, states a unit and isn't bookkeeping. Reading the units, making the spellings of a heading agree on one, and telling what's bookkeeping are only tested.
+- If two files are stacked on a column and state different units for it, the advice names a warning that has each file on a side for its unit. Where a file has a row of units, that's the unit that counts, and a word in a heading's brackets counts as described above. This holds for any column that, in some file, states a unit and isn't bookkeeping. Reading the units, making the spellings of a heading agree on one, telling what's bookkeeping, and warning of headings that differ above the same word, such as `dry`, are only tested.
 - If a warning is about a stacked column, and has the stacked files on two of its sides, the advice names it. It also names a warning about one station if only some of the files are on one of its sides. Noticing a change of units from the values is only tested.
 
 **Reading.** Apart from opening the folder and walking it, the whole program uses files in one function. That opens a name only after the system has just said that it's a regular file. Each time a name is examined there's at most one read, from the file's start, of no more than `--bytes`. The standard library is trusted for the rest: that its walk opens only folders, and that sharing the files among cores gives a plain loop's results.
@@ -112,5 +114,7 @@ Drawn archives check that:
 - Both say to settle just the stacked columns whose values differ a thousandfold, labeled or not.
 - Files with equal values bring a warning exactly when their units differ, whether stated or in brackets that count.
 - A serial number is never given as a unit, and hides none.
+- Two columns of numbers in one table are no rename, whatever the other headings are.
+- The largest of a file's tables decides its layout.
 
-One script checks the built program against 4,000 tables with a known history. Another runs it among real pipes, sockets and links, and asks the kernel what it opened.
+One script checks the built program against 4,000 tables with a known history. Another runs it among real pipes, sockets and links, and asks the kernel what it opened. A third gives it long lists and wide tables, with a time limit.
