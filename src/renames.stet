@@ -35,8 +35,10 @@ pub fn find(all_layouts: [Layout], edit lineages: Lineages) -> List<Rename> {
 
   var accepted = List<Rename>()
   for rename in proposals.sorted_by(rename => -rename.points()) {
-    // The lineages join what has been accepted so far, and nothing else.
+    // The lineages join what has been accepted so far.
     invariant every known in accepted { lineages.is_rename(known.from, known.to) }
+
+    // They join nothing else.
     invariant rules.are_joined_only_by(accepted, lineages)
 
     is_news = lineages.id(rename.from) != lineages.id(rename.to)
