@@ -369,7 +369,12 @@ test "the format of a date is no reason for a warning" {
 }
 
 test "a bookkeeping word doesn't hide a measurement" {
-  (name, a, b) = each(("Treatment", "kg N/ha", "lb N/ac"), ("Rain", "mm/year", "in/year"))
+  (name, a, b) = each(
+    ("Treatment", "kg N/ha", "lb N/ac"),
+    ("Treatment", "kg N/ha/year", "lb N/ac/year"),
+    ("Rain", "mm/year", "in/year"),
+  )
+
   expect sides_in([table_of("{name} ({a})", "", 90), table_of("{name} ({b})", "", 80)])
     == ["labeled {a}, values near 90", "labeled {b}, values near 80"]
 }
@@ -504,6 +509,7 @@ test "dates, and numbers that only tell rows apart, bring no warning" {
     ("Sowing date", "dd/mm/yyyy", "yyyy-mm-dd", "2004-03-17"),
     ("Height date", "dd/mm/yyyy", "yyyy-mm-dd", "2004-03-17"),
     ("Sowing date", "dd/mm/yyyy", "mm/dd/yyyy", ""),
+    ("Date (day/month/year)", "no.", "#", "170304"),
     ("Harvest year", "yyyy", "year", "2004"),
     ("Moisture sample id", "no.", "#", "17"),
   )
