@@ -22,9 +22,10 @@ pub fn Column.key_without_serial(self) -> Str { @name.key_before_serial else @ke
 // "Date (dd/mm/yyyy)" isn't, though "Treatment (kg N/ha)" is.
 pub fn Column.is_bookkeeping(self) -> Bool {
   if @holds_amounts() { return false }
-  by_key = headings.is_bookkeeping(@key_without_serial())
-  if not stated.is_unfamiliar(@name.unit) { return by_key }
-  headings.is_bookkeeping(@name.stem) and (by_key or @sample.kind != :number)
+  key = @key_without_serial()
+  if not stated.is_unfamiliar(@name.unit) { return headings.is_bookkeeping(key) }
+  is_plain = key.trim_prefix(@name.stem).words().all(word => headings.is_bookkeeping(word))
+  headings.is_bookkeeping(@name.stem) and (is_plain or @sample.kind != :number)
 }
 
 // Numbers are amounts if their heading says so, or a unit above them does. A word such as "no."
