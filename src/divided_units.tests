@@ -134,3 +134,109 @@ test "an exponent alone isn't the unit that it divides by" {
   expect sides_in([table_of("Band", "cm-1", 5), table_of("Band", "cm", 5)])
     == ["labeled cm-1, values near 5", "labeled cm, values near 5"]
 }
+
+table Amount | text: Str {
+  kilograms  | "kg"
+  nitrogen   | "lb N"
+  joules     | "MJ"
+  volume     | "m3"
+  count      | "no"
+}
+
+table Divisor | base: Str | power: Int {
+  hectare     | "ha"      | 1
+  area        | "m"       | 2
+  volume      | "m"       | 3
+  year        | "year"    | 1
+  plot        | "plot"    | 1
+}
+
+type Style = slash | per | capital_per | hyphen | minus | caret | raised
+
+fn Style.text(self, divisor: Divisor) -> Text {
+  whole = if divisor.power == 1 { "{divisor.base}" } else { "{divisor.base}{divisor.power}" }
+  match self {
+    :slash => "/{whole}"
+    :per => " per {whole}"
+    :capital_per => " PER {whole}"
+    :hyphen => " {divisor.base}-{divisor.power}"
+    :minus => "\u{a0}{divisor.base}−{divisor.power}"
+    :caret => " {divisor.base}^-{divisor.power}"
+    :raised => " {divisor.base}⁻{["¹", "²", "³"][divisor.power - 1]}"
+  }
+}
+
+// `has_remark` puts a number just after the unit.
+data Rate { amount: Amount, first: Divisor, second: Divisor?, has_remark: Bool }
+
+fn Rate.text(self, style: Style) -> Text {
+  second = @second.map(divisor => style.text(divisor)) else ""
+  "{@amount.text}{style.text(@first)}{second}{if @has_remark { ", 1:5" } else { "" }}"
+}
+
+type Place = round | square | row | bracketed_row
+
+fn Place.table(self, name: Str, unit: Str, value: Int) -> Text {
+  match self {
+    :round => table_of("\"{name} ({unit})\"", "", value)
+    :square => table_of("\"{name} [{unit}]\"", "", value)
+    :row => table_of(name, "\"{unit}\"", value)
+    :bracketed_row => table_of(name, "\"({unit})\"", value)
+  }
+}
+
+data Written { style: Style, place: Place }
+
+test "equal values bring a warning just if their units differ, however each divides" (
+  rate: Rate,
+  other: Rate,
+  first: Written,
+  second: Written,
+) {
+  later = each(rate, other, Rate { ..rate, first: other.first })
+  found = fixtures.survey_of_years([
+    first.place.table("Uptake", rate.text(first.style), 90),
+    second.place.table("Uptake", later.text(second.style), 90),
+  ])
+
+  expect found.warnings.is_empty() == (rate == later)
+}
+
+// Returns the files on each side of each warning, and the warnings that each piece of advice names.
+fn warnings_about(texts: [Text]) -> (List<List<List<Int>>>, List<Int>) {
+  found = fixtures.survey_of_years(texts)
+  sides = found.warnings.map(warning => warning.scales.map(scale => scale.files))
+  (sides, Set.of(found.combinations.flat_map(set => set.warnings)).keys())
+}
+
+data Drawn { rate: Rate, written: Written, is_large: Bool }
+
+test "a unit brings the warnings that it would with a slash, even beside bookkeeping words" (
+  drawn: [Drawn; 2],
+) {
+  name = each("Rain", "Treatment", "Sample")
+  as_drawn = drawn.map(file => {
+    file.written.place.table(name, file.rate.text(file.written.style), file.value())
+  })
+
+  with_slashes =
+    drawn.map(file => file.written.place.table(name, file.rate.text(:slash), file.value()))
+  expect warnings_about(as_drawn) == warnings_about(with_slashes)
+}
+
+fn Drawn.value(self) -> Int {
+  if @is_large { 90_000 } else { 90 }
+}
+
+test "a spelling with no brackets agrees with its unit, however that divides" (style: Style) {
+  heading = "N rate (kg N{style.text(:hectare)})"
+  expect sides_in([table_of("n_rate_kg_n_ha", "", 90), table_of(heading, "", 90)]) == []
+}
+
+test "tables with the same two units bring no warning, in either order" (style: Style) {
+  per_hectare = style.text(:hectare)
+  expect fixtures.survey_of_years([
+    "Plot,Oil,N (kg N/ha),N (lb N/ha)\n1,40,90,90\n2,41,90,90\n",
+    "Plot,Oil,N (lb N{per_hectare}),N (kg N{per_hectare})\n1,40,NA,NA\n2,41,NA,NA\n",
+  ]).warnings.is_empty()
+}
