@@ -76,15 +76,50 @@ pub fn without_serial(text: Str) -> Str {
   rest
 }
 
-// A key without the unit and the serial number at its end, and that unit. `is_marked` says that
-// brackets or a degree sign showed the unit, which the key doesn't. `key_before_serial` is set if
-// there was a serial number. `possible_unit` is a text in closing brackets, such as "knots" or
-// "dry", that only other files can show to be a unit.
+// Whether a unit divides, as "kg N/ha", "kg N per ha" and "kg N ha-1" do.
+pub fn is_divided(unit: Str) -> Bool { unit.has('/') or with_slashes(unit) is not none }
+
+// Returns one key for each way of dividing, so that "MJ m-2 d-1" is "MJ/m2/d".
+pub fn key_of_unit(unit: Str) -> Text { key_of(with_slashes(unit) else unit.replace("^", "")) }
+
+// Rewrites each "per" and exponent as a slash, if there are any. One word, such as "rep-1", divides
+// nothing.
+fn with_slashes(unit: Str) -> Text? {
+  var spaced = ""
+  for char in plain_spelling(unit).chars {
+    match char {
+      '-' | '−' | '–' => spaced.push('-')
+      '^' => {}
+      else => spaced.push_char(if is_separator(char) or char == '·' { ' ' } else { char })
+    }
+  }
+
+  words = spaced.words().list()
+  if words.size < 2 or words.all(word => as_division(word) is none) { return none }
+  words.map(word => as_division(word) else "{word}").join(" ")
+}
+
+fn as_division(word: Str) -> Text? {
+  if word == "per" { return "/" }
+  (base, some(power)) = word.cut_last('-') else return none
+  if power is not "1" | "2" | "3" or not unicode.is_letter(try base.char_list().last()) {
+    return none
+  }
+
+  "/{base}{power.trim_suffix("1")}"
+}
+
+// A key without the unit and the serial number at its end, and that unit.
+// - `is_marked` says that brackets or a degree sign showed the unit, which the key doesn't.
+// - `plain_key` is set if the key would differ with no serial number, and with slashes to divide.
+// - `possible_unit` is a text in closing brackets, such as "knots" or "dry", that only other files
+//   can show to be a unit.
 pub data Name {
   stem: Text,
   unit: Stated?,
   is_marked: Bool = false,
-  key_before_serial: Text? = none,
+  has_serial: Bool = false,
+  plain_key: Text? = none,
   possible_unit: Stated? = none,
 }
 
@@ -94,27 +129,27 @@ pub fn name_of(heading: Str, key: Str) -> Name {
   repeat_number = key.trim_prefix(unnumbered_key(heading))
   var name = name_in_heading(plain)
   name.stem += repeat_number
-  if plain != heading {
-    name.key_before_serial = unnumbered_key(plain) + repeat_number
-  }
-
+  name.has_serial = plain != heading
+  plain_key = (name.plain_key else unnumbered_key(plain)) + repeat_number
+  name.plain_key = if plain_key == key { none } else { plain_key }
   name
 }
 
 fn name_in_heading(heading: Str) -> Name {
-  key = unnumbered_key(heading)
-  by_key = name_in_key(key, ends_in_degrees(heading))
+  by_key = name_in_key(unnumbered_key(heading), ends_in_degrees(heading))
   some((before, inside)) = closing_text(heading) else return by_key
   if inside.is_empty() or not unicode.is_letter(inside.char_list()[0]) { return by_key }
-  if not inside.has('/') {
+  if not is_divided(inside) {
     return Name { ..by_key, possible_unit: stated.spelled(inside) }
   }
 
   stem = key_of(before)
+  plain_key = key_of("{before} {key_of_unit(inside)}")
   Name {
-    stem: if stem.is_empty() { key } else { stem },
+    stem: if stem.is_empty() { plain_key } else { stem },
     unit: stated.spelled(inside),
     is_marked: true,
+    plain_key,
   }
 }
 

@@ -6,14 +6,14 @@ import ./lineages { Lineages }
 import ./rules
 
 // The column `from` in the layout `earlier` seems to be `to` in the layout `later`.
-// `is_new_serial` says that the headings differ only in their serial numbers.
+// `is_respelling` says that the headings have the same plain key.
 pub data Rename {
   from: Text,
   to: Text,
   earlier: Int,
   later: Int,
   clues: List<Clue>,
-  is_new_serial: Bool,
+  is_respelling: Bool,
 }
 
 pub fn Rename.points(self) -> Int { evidence.points(@clues) }
@@ -67,7 +67,7 @@ fn candidate_pairs(all_layouts: [Layout], lineages: Lineages) -> List<List<Int>>
 
 // A column that only one of two layouts has. Its `place` is the shared column before it, if there
 // is one, and how far after that it comes.
-data Unmatched { suspect: evidence.Suspect, key_without_serial: Text, place: (Text, Int) }
+data Unmatched { suspect: evidence.Suspect, plain_key: Text, place: (Text, Int) }
 
 fn unmatched(layout: Layout, other_keys: Set<Text>) -> List<Unmatched> {
   var found = List<Unmatched>(), place = ("", 0)
@@ -78,7 +78,7 @@ fn unmatched(layout: Layout, other_keys: Set<Text>) -> List<Unmatched> {
       place.1 += 1
       found.push(Unmatched {
         suspect: evidence.suspect(column),
-        key_without_serial: column.key_without_serial(),
+        plain_key: column.plain_key(),
         place,
       })
     }
@@ -108,7 +108,7 @@ fn propose(all_layouts: [Layout], earlier: Int, later: Int, lineages: Lineages) 
           earlier,
           later,
           clues,
-          is_new_serial: from.key_without_serial == to.key_without_serial,
+          is_respelling: from.plain_key == to.plain_key,
         })
       }
     }
@@ -120,20 +120,21 @@ fn propose(all_layouts: [Layout], earlier: Int, later: Int, lineages: Lineages) 
     rivals.filter(rename => not beside.has(rename.to))
   })
 
-  proposals = clear_winners(prefer_new_serials(allowed))
+  proposals = clear_winners(prefer_respellings(allowed))
   common = after.keys().filter(key => old_keys.has(key)) + proposals.map(rename => rename.to)
   if kinship.are_related(before, after, common) { proposals } else { [] }
 }
 
-// A heading that's still there with a new serial number hasn't become some other heading.
-fn prefer_new_serials(candidates: [Rename]) -> List<Rename> {
+// A heading that's still there, with a new serial number or its unit written another way, hasn't
+// become some other heading.
+fn prefer_respellings(candidates: [Rename]) -> List<Rename> {
   var kept = Set<Text>()
   for rename in candidates {
-    if rename.is_new_serial { kept.extend([rename.from, rename.to]) }
+    if rename.is_respelling { kept.extend([rename.from, rename.to]) }
   }
 
   candidates.filter(rename => {
-    rename.is_new_serial or not (kept.has(rename.from) or kept.has(rename.to))
+    rename.is_respelling or not (kept.has(rename.from) or kept.has(rename.to))
   })
 }
 

@@ -3,7 +3,7 @@ import ./cells
 import ./headings
 import ./units { Quantity, Unit }
 
-// Spellings of one unit have the same identity. An unfamiliar one is compared as a heading is.
+// Spellings of one unit have the same identity. An unfamiliar one is compared by its key.
 pub type Identity = known(Unit) | unfamiliar(Text)
 
 // Two of these agree if their `id`s and `above`s do, however they're shown. `above` is the
@@ -20,8 +20,11 @@ pub fn Stated.beneath(self, heading: Stated) -> Stated {
 pub fn known(unit: Unit) -> Stated { Stated { id: :known(unit), shown: unit.symbol } }
 
 pub fn spelled(text: Str) -> Stated {
-  key = headings.key_of(text)
-  if units.named(key) is some(unit) { return known(unit) }
+  if units.named(headings.key_of(text)) is some(unit) { return known(unit) }
+
+  // "per m2" agrees with "/m2", which is read as m2, but it would mislead to show it so.
+  key = headings.key_of_unit(text)
+  if units.named(key) is some(unit) { return Stated { id: :known(unit), shown: text } }
 
   // Nothing is left of ° or of " in a key, and they aren't one unit.
   Stated { id: :unfamiliar(if key.is_empty() { text } else { key[..] }), shown: text }

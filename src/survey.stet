@@ -171,7 +171,12 @@ fn unify_stations(edit files: [File]) {
 // How much a heading's punctuation shows that its key doesn't. A serial number counts for most,
 // since another spelling may take it for a unit.
 fn clarity(name: Name) -> Int {
-  (if name.key_before_serial is none { 0 } else { 2 }) + (if name.is_marked { 1 } else { 0 })
+  (if name.has_serial { 2 } else { 0 }) + (if name.is_marked { 1 } else { 0 })
+}
+
+fn keep_clearest(edit names: Map<Text, Name>, key: Str, name: Name) {
+  best = names.get(key).map(earlier => clarity(earlier)) else 0
+  if clarity(name) > best { names[key] = name }
 }
 
 // Reads each key as the earliest of its clearest headings does, so "N rate (kg N/ha)" and
@@ -183,8 +188,12 @@ fn unify_names(edit files: [File]) {
   for file in files {
     table = file.table() else continue
     for column in table.columns {
-      best = names.get(column.key).map(name => clarity(name)) else 0
-      if clarity(column.name) > best { names[column.key] = column.name }
+      keep_clearest(edit names, column.key, column.name)
+
+      // "N rate (kg N ha-1)" shows where the unit begins in n_rate_kg_n_ha too.
+      if stated.is_unfamiliar(column.name.unit) and not column.name.has_serial {
+        keep_clearest(edit names, column.plain_key(), column.name)
+      }
     }
   }
 

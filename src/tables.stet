@@ -15,14 +15,14 @@ pub data Column { key: Text, heading: Text, name: Name, unit_below: Stated?, sam
 
 pub fn Column.unit(self) -> Stated? { @unit_below else @name.unit }
 
-// A serial number tells columns apart, but says nothing about what they hold.
-pub fn Column.key_without_serial(self) -> Str { @name.key_before_serial else @key }
+// A serial number or a way of dividing tells columns apart, but says nothing about what they hold.
+pub fn Column.plain_key(self) -> Str { @name.plain_key else @key }
 
 // An unfamiliar unit can mislead a key either way. "Yield (t/ha/year)" is a measurement and
 // "Date (dd/mm/yyyy)" isn't, though "Treatment (kg N/ha)" is.
 pub fn Column.is_bookkeeping(self) -> Bool {
   if @holds_amounts() { return false }
-  key = @key_without_serial()
+  key = @plain_key()
   if not stated.is_unfamiliar(@name.unit) { return headings.is_bookkeeping(key) }
   is_plain = key.trim_prefix(@name.stem).words().all(word => headings.is_bookkeeping(word))
   headings.is_bookkeeping(@name.stem) and (is_plain or @sample.kind != :number)
@@ -31,8 +31,9 @@ pub fn Column.is_bookkeeping(self) -> Bool {
 // Numbers are amounts if their heading says so, or a unit above them does. A word such as "no."
 // doesn't.
 fn Column.holds_amounts(self) -> Bool {
-  has_unit = @unit_below is some(unit) and (unit.unit() is not none or unit.shown.has('/'))
-  @sample.kind == :number and (has_unit or headings.is_amount_for_a_time(@key_without_serial()))
+  has_unit =
+    @unit_below is some(unit) and (unit.unit() is not none or headings.is_divided(unit.shown))
+  @sample.kind == :number and (has_unit or headings.is_amount_for_a_time(@plain_key()))
 }
 
 // A heading that's blank or repeated is shown by its key, which tells it from the others.

@@ -33,9 +33,9 @@ pub fn find(files: [File], all_layouts: [Layout], lineages: Lineages) -> List<Wa
   claim rules.show_each_disagreement(result, files, lineages)
 
   // "yield", "yield kg ha" and "yield t ha" are one familiar heading. But where a table has two of
-  // them, each goes first with the heading that differs only in its serial number.
+  // them, each goes first with the heading that has the same plain key.
   var alike = lineages
-  join_alike(all_layouts, edit alike, column => column.key_without_serial())
+  join_alike(all_layouts, edit alike, column => column.plain_key())
   join_alike(all_layouts, edit alike, column => column.name.stem)
 
   warnings_in(files, alike)
@@ -187,7 +187,7 @@ fn Series.add(edit self, column: Column, take reading: Reading) {
   claim if rules.states_a_unit(column) { @is_measurement }
 
   if @keys.add(column.key) and @suggested is none {
-    @suggested = headings.suggested_quantity(column.key_without_serial())
+    @suggested = headings.suggested_quantity(column.plain_key())
   }
 
   // "Date (ISO)" has no bookkeeping key, but its brackets don't make it a measurement.
