@@ -1,5 +1,6 @@
 // Whole surveys of headings that go on after the brackets that hold their unit.
-import ./fixtures { sides_in, survey_of, survey_of_years, table_of }
+import ./fixtures { survey_of, survey_of_years, table_of }
+import ./headings
 import ./report
 
 test "a unit needn't close its heading" {
@@ -77,4 +78,67 @@ test "the last brackets that are all a unit count, unless the heading's end has 
   )
 
   expect unit_in(heading) == unit
+}
+
+table Measure | name: Str {
+  yield       | "Yield"
+  temperature | "Temp"
+  treatment   | "Treatment"
+  mystery     | "Mystery (top)"
+}
+
+// Texts with the same `meaning` are one unit.
+table Bracketed | text: Str       | meaning: Int {
+  kilograms     | "(kg/ha)"       | 1
+  raised        | "[kg ha⁻¹]"     | 1
+  pounds        | "(lb/ac)"       | 2
+  nitrogen      | "(kg N/ha)"     | 3
+  journal       | "(kg N ha-1)"   | 3
+  hundredweight | "(cwt per ha)"  | 4
+  celsius       | "(°C)"          | 5
+  percent       | "[%]"           | 6
+  inches        | "( in )"        | 7
+  flux          | "(µmol/(m2 s))" | 8
+}
+
+table Remark | text: Str {
+  word       | "mean"
+  moisture   | "at 13%"
+  decimal    | "@ 15.5 %"
+  depth      | "0–30 cm"
+  bracketed  | "(0-30 cm)"
+  dry        | "(dry)"
+  number     | "1"
+  year       | "last year"
+}
+
+type Remarks = List<Remark> where 1 <= it.size <= 2
+
+data Drawn { unit: Bracketed, is_large: Bool, has_serial: Bool }
+
+fn Drawn.text(self, name: Str, remark: Str) -> Text {
+  serial = if @has_serial { " (S/N: 7)" } else { "" }
+  table_of("{name} {@unit.text} {remark}{serial}", "", if @is_large { 9000 } else { 9 })
+}
+
+test "whatever follows its brackets, a unit gives the report that it would at the end" (
+  measure: Measure,
+  remarks: Remarks,
+  drawn: [Drawn; 2],
+) {
+  remark = remarks.map(own => own.text).join(" ")
+  inside = survey_of_years(drawn.map(file => file.text(measure.name, remark)))
+  at_end = survey_of_years(drawn.map(file => file.text("{measure.name} {remark}", "")))
+  expect inside.renames.map(rename => rename.clues) == at_end.renames.map(rename => rename.clues)
+  expect inside.warnings.map(warning => warning.scales)
+    == at_end.warnings.map(warning => warning.scales)
+  if drawn[0].unit.meaning != drawn[1].unit.meaning { expect inside.warnings.size == 1 }
+}
+
+test "a spelling without the brackets has the same unit" (unit: Bracketed, remark: Remark) {
+  heading = "Yield {unit.text} {remark.text}"
+  spellings = [headings.key_of(heading).replace(" ", "_"), heading]
+  found = survey_of_years(spellings.map(spelling => table_of(spelling, "", 5)))
+  expect found.layouts[0].columns[2].unit()?.shown == unit_in("Yield {unit.text}")
+  expect found.warnings.is_empty()
 }
