@@ -69,12 +69,14 @@ pub fn closing_text(text: Str) -> (Str, Str)? {
 // Leaves off closing brackets that hold a serial number, such as "(LGR S/N: 1001, SEN S/N: 71)".
 pub fn without_serial(text: Str) -> Str {
   var rest = text
-  while closing_text(rest) is some((before, inside)) and inside.lower_ascii().contains("s/n:") {
+  while closing_text(rest) is some((before, inside)) and is_serial(inside) {
     rest = unicode.trim(before)
   }
 
   rest
 }
+
+fn is_serial(text: Str) -> Bool { text.lower_ascii().contains("s/n:") }
 
 // Whether a unit divides, as "kg N/ha", "kg N per ha" and "kg N ha-1" do.
 pub fn is_divided(unit: Str) -> Bool { unit.has('/') or with_slashes(unit) is not none }
@@ -109,9 +111,10 @@ fn as_division(word: Str) -> Text? {
   "/{base}{power.trim_suffix("1")}"
 }
 
-// A key without the unit and the serial number at its end, and that unit.
+// A key without its unit and its serial number, and that unit.
 // - `is_marked` says that brackets or a degree sign showed the unit, which the key doesn't.
-// - `plain_key` is set if the key would differ with no serial number, and with slashes to divide.
+// - `plain_key` is set if the key would differ with no serial number, and with the unit at the end
+//   and divided by slashes.
 // - `possible_unit` is a text in closing brackets, such as "knots" or "dry", that only other files
 //   can show to be a unit.
 pub data Name {
@@ -136,22 +139,90 @@ pub fn name_of(heading: Str, key: Str) -> Name {
 }
 
 fn name_in_heading(heading: Str) -> Name {
-  by_key = name_in_key(unnumbered_key(heading), ends_in_degrees(heading))
-  some((before, inside)) = closing_text(heading) else return by_key
-  if inside.is_empty() or not unicode.is_letter(inside.char_list()[0]) { return by_key }
-  if not is_divided(inside) {
-    return Name { ..by_key, possible_unit: stated.spelled(inside) }
+  name = name_by_end(heading)
+  if name.unit is not none and not ends_in_amount(heading, name.stem) { return name }
+
+  is_temperature = suggested_quantity(name.stem) == :temperature
+  for (before, inside, after) in outer_brackets(heading).reversed() {
+    if is_all_a_unit(inside, is_temperature) {
+      rest = "{before} {after}"
+      return if key_of(rest).is_empty() { name } else { name_with_unit(rest, inside) }
+    }
   }
 
-  stem = key_of(before)
-  plain_key = key_of("{before} {key_of_unit(inside)}")
+  name
+}
+
+fn name_by_end(heading: Str) -> Name {
+  by_key = name_in_key(unnumbered_key(heading), ends_in_degrees(heading))
+  some((before, inside)) = closing_text(heading) else return by_key
+  if not begins_with_letter(inside) { return by_key }
+  if is_divided(inside) { return name_with_unit(before, inside) }
+  Name { ..by_key, possible_unit: stated.spelled(inside) }
+}
+
+// Takes the text in a heading's brackets, and the rest of that heading.
+fn name_with_unit(rest: Str, unit: Str) -> Name {
+  stem = key_of(rest)
+  plain_key = key_of("{rest} {key_of_unit(unit)}")
   Name {
     stem: if stem.is_empty() { plain_key } else { stem },
-    unit: stated.spelled(inside),
+    unit: stated.spelled(unit),
     is_marked: true,
     plain_key,
   }
 }
+
+fn begins_with_letter(text: Str) -> Bool {
+  not text.is_empty() and unicode.is_letter(text.char_list()[0])
+}
+
+const brackets = ascii_set("()[]")
+
+// Whether the unit after `stem` comes just after a number, as in "at 13%", or only seems to end the
+// heading, as in "(tons/ha).". The 1 in "(g g-1) %" is out of reach, behind its bracket.
+fn ends_in_amount(heading: Str, stem: Str) -> Bool {
+  parts = heading.trim_end_chars(closing_marks).split_in(brackets)
+  ending = key_of(parts[parts.size - 1])
+  words = ending.words().list()
+  unit_size = key_of(heading).words().count() - stem.words().count()
+  words.all(word => is_number(word))
+    or (words.get(words.size - unit_size - 1) is some(word) and is_number(word))
+}
+
+fn is_number(word: Str) -> Bool {
+  word.bytes.any(byte => byte.is_digit()) and not word.char_list().any(c => unicode.is_letter(c))
+}
+
+// Returns what's before, inside and after each pair of brackets that isn't inside another.
+fn outer_brackets(text: Str) -> List<(Str, Str, Str)> {
+  var found = List<(Str, Str, Str)>(), start = 0, depth = 0
+  for at, byte in text.bytes {
+    if byte is '(' | '[' {
+      if depth == 0 { start = at }
+      depth += 1
+    } else if byte is ')' | ']' and depth > 0 {
+      depth -= 1
+      if depth == 0 {
+        found.push((text[..start], text[start + 1..at].trim(), text[at + 1..]))
+      }
+    }
+  }
+
+  found
+}
+
+// Whether all of this text would be a heading's unit, in closing brackets.
+fn is_all_a_unit(text: Str, is_temperature: Bool) -> Bool {
+  if is_serial(text) { return false }
+  if begins_with_letter(text) and is_divided(text) { return true }
+  key = key_of(text)
+  units.named(key) is not none
+    and (not is_bare_letter(key) or ends_in_degrees(text) or is_temperature)
+}
+
+// "organic c" is carbon, so these need a degree sign or a name that suggests a temperature.
+fn is_bare_letter(key: Str) -> Bool { key is "c" | "f" }
 
 const closing_marks = ascii_set(")] ")
 
@@ -165,10 +236,9 @@ fn name_in_key(key: Str, is_in_degrees: Bool = false) -> Name {
   for start in max(words.size - 3, 1)..words.size {
     if units.named(words[start..].join(" ")) is some(unit) {
       stem = words[..start].join(" ")
-
-      // "organic c" is carbon.
-      is_bare_letter = words[start] is "c" | "f"
-      if not is_bare_letter or is_in_degrees or suggested_quantity(stem) == :temperature {
+      if not is_bare_letter(words[start])
+          or is_in_degrees
+          or suggested_quantity(stem) == :temperature {
         return Name { stem, unit: stated.known(unit), is_marked: is_in_degrees }
       }
     }
@@ -223,7 +293,7 @@ expect name_in_key(key_of(each("Grain yield (kg ha⁻¹)", "grain_yield_kg_per_h
 expect name_in_key("air temp f") == Name { stem: "air temp", unit: stated.known(:fahrenheit) }
 expect name_in_key(each("organic c", "m", "yield")).unit is none
 
-test "closing brackets hold a unit if it begins with a letter and has a slash" {
+test "brackets hold a unit if it begins with a letter and has a slash" {
   (heading, stem, unit) = each(
     ("N rate (kg N/ha)", "n rate", "kg N/ha"),
     ("Flux (soil) [ µmol/(m2 s) ]", "flux soil", "µmol/(m2 s)"),
@@ -232,7 +302,7 @@ test "closing brackets hold a unit if it begins with a letter and has a slash" {
     ("(MJ/m2)", "mj m2", "MJ/m2"),
     ("Seeds (1000/ha)", "seeds 1000", "ha"),
     ("Yield (dry)", "yield dry", ""),
-    ("Ratio (C/N) mean", "ratio c n mean", ""),
+    ("Ratio (C/N) mean", "ratio mean", "C/N"),
     ("Ratio C/N)", "ratio c n", ""),
   )
 

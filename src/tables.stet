@@ -15,7 +15,8 @@ pub data Column { key: Text, heading: Text, name: Name, unit_below: Stated?, sam
 
 pub fn Column.unit(self) -> Stated? { @unit_below else @name.unit }
 
-// A serial number or a way of dividing tells columns apart, but says nothing about what they hold.
+// A serial number tells columns apart, and so does how and where a unit is written. They say
+// nothing about what a column holds.
 pub fn Column.plain_key(self) -> Str { @name.plain_key else @key }
 
 // An unfamiliar unit can mislead a key either way. "Yield (t/ha/year)" is a measurement and
