@@ -1,5 +1,6 @@
 // Whole surveys of headings with T for a temperature, or Mg for magnesium.
 import ./fixtures { sides_in, survey_of, survey_of_years, table_of }
+import ./headings
 import ./report
 
 test "Soil Mg isn't in milligrams, nor Soil T in tonnes" {
@@ -99,12 +100,71 @@ test "in closing brackets, they count as other words do" {
 }
 
 test "brackets still count when another spelling takes their unit away" {
-  headings = ["Seed weight Mg", "Seed weight (mg)", "Seed weight (g)"]
-  expect sides_in(headings.map(heading => table_of(heading, "", 5)))
+  names = ["Seed weight Mg", "Seed weight (mg)", "Seed weight (g)"]
+  expect sides_in(names.map(heading => table_of(heading, "", 5)))
     == ["labeled mg, values near 5", "labeled g, values near 5"]
 }
 
 test "brackets with a slash outrank a capital" {
   texts = ["Price USD/T", "Price (USD/T)"].map(heading => table_of(heading, "", 5))
   expect survey_of_years(texts).layouts[0].columns[2].unit()?.shown == "USD/T"
+}
+
+table Subject | text: Str        | may_be_warm: Bool {
+  soil        | "Soil"           | true
+  shouted     | "AIR"            | true
+  numbered    | "Probe 2 (top)"  | true
+  yield       | "Yield"          | false
+  weight      | "Weight of leaf" | false
+}
+
+table Joint | before: Str | after: Str {
+  space     | " "         | ""
+  underline | "_"         | ""
+  dotted    | "."         | "."
+  round     | " ("        | ")"
+  square    | " ["        | "]"
+  serial    | " "         | " (S/N: 7)"
+}
+
+type Spelling = as_written | lower | upper | run_on
+
+fn Spelling.of(self, heading: Str) -> Text {
+  match self {
+    :as_written => heading
+    :lower => heading.lower_ascii()
+    :upper => heading.upper_ascii()
+    :run_on => headings.key_of(heading).replace(" ", "_")
+  }
+}
+
+type Spellings = List<Spelling> where it.size <= 2
+
+// Returns the heading among other spellings of it.
+fn spelled(heading: Str, earlier: [Spelling], later: [Spelling]) -> List<Text> {
+  (earlier + [Spelling.as_written] + later).map(spelling => spelling.of(heading))
+}
+
+test "no spelling of a heading that ends in T or Mg states a unit" (
+  subject: Subject,
+  joint: Joint,
+  earlier: Spellings,
+  later: Spellings,
+) {
+  heading = "{subject.text}{joint.before}{each("T", "Mg")}{joint.after}"
+  found = survey_of_years(spelled(heading, earlier, later).map(own => table_of(own, "", 5)))
+  expect found.files.all(file => (file.table() else panic("no table")).columns[2].unit() is none)
+  expect found.warnings.is_empty()
+}
+
+test "a name that ends in T is watched for Fahrenheit, unless it suggests something else" (
+  subject: Subject,
+  joint: Joint,
+  earlier: Spellings,
+  later: Spellings,
+) {
+  heading = "{subject.text}{joint.before}T{joint.after}"
+  texts = spelled(heading, earlier, later).map(own => table_of(own, "", 20))
+  sides = sides_in(texts + [table_of(heading.lower_ascii(), "", 68)])
+  expect sides.has("values near 68, as if in °F rather than °C") == subject.may_be_warm
 }
