@@ -49,7 +49,7 @@ pub fn suspect(column: Column) -> Suspect {
     digits: stem.bytes.filter(byte => byte.is_digit()).utf8_lossy(),
     sides: sides_of(stem),
     unit: column.unit(),
-    quantity: column.unit()?.quantity() else headings.suggested_quantity(stem),
+    quantity: column.unit()?.quantity() else column.name.suggested_by(stem),
     is_bookkeeping: column.is_bookkeeping(),
     sample: column.sample,
   }

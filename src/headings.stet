@@ -5,9 +5,11 @@ import ./units { Quantity }
 
 // Returns the heading's words in lower case, so "Yield (kg/ha)" and "yield_kg_ha" are one column.
 // Signs that may carry meaning, such as % or <, are kept as words.
-pub fn key_of(heading: Str) -> Text {
+pub fn key_of(heading: Str) -> Text { words_of(plain_spelling(heading)) }
+
+fn words_of(text: Str) -> Text {
   var spaced = ""
-  for char in plain_spelling(heading).chars {
+  for char in text.chars {
     if is_separator(char) {
       spaced.push(' ')
     } else if char is '%' | '#' | '<' | '>' | '+' {
@@ -20,9 +22,8 @@ pub fn key_of(heading: Str) -> Text {
   spaced.words().list().join(" ")
 }
 
-fn plain_spelling(heading: Str) -> Text {
-  unicode.name_key(unicode.nfkc(heading.replace("º", "°")))
-}
+fn plain_spelling(heading: Str) -> Text { unicode.name_key(plain_characters(heading)) }
+fn plain_characters(heading: Str) -> Text { unicode.nfkc(heading.replace("º", "°")) }
 
 fn is_separator(char: Char) -> Bool {
   char.is_space()
@@ -111,7 +112,23 @@ fn as_division(word: Str) -> Text? {
   "/{base}{power.trim_suffix("1")}"
 }
 
+// With just these capitals, a word is no unit, though "t" and "mg" are.
+pub table Symbol | text: Str {
+  temperature    | "T"
+  magnesium      | "Mg"
+}
+
+// Returns the symbol that a stem ends in. `heading` begins with the stem's words, as they were
+// typed.
+fn closing_symbol(stem: Str, heading: Str) -> Symbol? {
+  words = stem.words().list()
+  if words.last() is not some("t" | "mg") { return none }
+  typed = words_of(plain_characters(heading))
+  Symbol.all.first_where(symbol => typed.words().get(words.size - 1) == symbol.text)
+}
+
 // A key without its unit and its serial number, and that unit.
+// - `symbol` is the one that the stem ends in.
 // - `is_marked` says that brackets or a degree sign showed the unit, which the key doesn't.
 // - `plain_key` is set if the key would differ with no serial number, and with the unit at the end
 //   and divided by slashes.
@@ -120,11 +137,19 @@ fn as_division(word: Str) -> Text? {
 pub data Name {
   stem: Text,
   unit: Stated?,
+  symbol: Symbol? = none,
   is_marked: Bool = false,
   has_serial: Bool = false,
   plain_key: Text? = none,
   possible_unit: Stated? = none,
 }
+
+// What the words of `key` suggest that the column measures, or else what a closing T does.
+pub fn Name.suggested_by(self, key: Str) -> Quantity? {
+  suggested_quantity(key) else if @symbol == :temperature { :temperature } else { none }
+}
+
+fn Name.is_temperature(self) -> Bool { @suggested_by(@stem) == :temperature }
 
 // `key` is the one that keys_of gave the heading.
 pub fn name_of(heading: Str, key: Str) -> Name {
@@ -142,7 +167,7 @@ fn name_in_heading(heading: Str) -> Name {
   name = name_by_end(heading)
   if name.unit is not none and not ends_in_amount(heading, name.stem) { return name }
 
-  is_temperature = suggested_quantity(name.stem) == :temperature
+  is_temperature = name.is_temperature()
   for (before, inside, after) in outer_brackets(heading).reversed() {
     if is_all_a_unit(inside, is_temperature) {
       rest = "{before} {after}"
@@ -154,7 +179,7 @@ fn name_in_heading(heading: Str) -> Name {
 }
 
 fn name_by_end(heading: Str) -> Name {
-  by_key = name_in_key(unnumbered_key(heading), ends_in_degrees(heading))
+  by_key = name_in_words(heading)
   some((before, inside)) = closing_text(heading) else return by_key
   if not begins_with_letter(inside) { return by_key }
   if is_divided(inside) { return name_with_unit(before, inside) }
@@ -168,6 +193,7 @@ fn name_with_unit(rest: Str, unit: Str) -> Name {
   Name {
     stem: if stem.is_empty() { plain_key } else { stem },
     unit: stated.spelled(unit),
+    symbol: closing_symbol(stem, rest),
     is_marked: true,
     plain_key,
   }
@@ -218,6 +244,7 @@ fn is_all_a_unit(text: Str, is_temperature: Bool) -> Bool {
   if begins_with_letter(text) and is_divided(text) { return true }
   key = key_of(text)
   units.named(key) is not none
+    and closing_symbol(key, text) is none
     and (not is_bare_letter(key) or ends_in_degrees(text) or is_temperature)
 }
 
@@ -231,16 +258,18 @@ fn ends_in_degrees(heading: Str) -> Bool {
   text.ends_with("°c") or text.ends_with("°f")
 }
 
-fn name_in_key(key: Str, is_in_degrees: Bool = false) -> Name {
+fn name_in_words(heading: Str) -> Name {
+  key = unnumbered_key(heading)
+  if closing_symbol(key, heading) is some(symbol) { return Name { stem: key, unit: none, symbol } }
+
   words = key.words().list()
+  is_in_degrees = ends_in_degrees(heading)
   for start in max(words.size - 3, 1)..words.size {
     if units.named(words[start..].join(" ")) is some(unit) {
       stem = words[..start].join(" ")
-      if not is_bare_letter(words[start])
-          or is_in_degrees
-          or suggested_quantity(stem) == :temperature {
-        return Name { stem, unit: stated.known(unit), is_marked: is_in_degrees }
-      }
+      symbol = closing_symbol(stem, heading)
+      name = Name { stem, unit: stated.known(unit), symbol, is_marked: is_in_degrees }
+      if not is_bare_letter(words[start]) or is_in_degrees or name.is_temperature() { return name }
     }
   }
 
@@ -287,11 +316,11 @@ test "no two columns of a header have the same key" (headings: List<Text>) {
   expect Set.of(keys).size == 2 * headings.size
 }
 
-expect name_in_key(key_of(each("Grain yield (kg ha⁻¹)", "grain_yield_kg_per_ha")))
+expect name_in_words(each("Grain yield (kg ha⁻¹)", "grain_yield_kg_per_ha"))
   == Name { stem: "grain yield", unit: stated.known(:kg_ha) }
 
-expect name_in_key("air temp f") == Name { stem: "air temp", unit: stated.known(:fahrenheit) }
-expect name_in_key(each("organic c", "m", "yield")).unit is none
+expect name_in_words("air temp f") == Name { stem: "air temp", unit: stated.known(:fahrenheit) }
+expect name_in_words(each("organic c", "m", "yield")).unit is none
 
 test "brackets hold a unit if it begins with a letter and has a slash" {
   (heading, stem, unit) = each(

@@ -168,10 +168,12 @@ fn unify_stations(edit files: [File]) {
   for edit file in files { file.respell_stations(edit spellings) }
 }
 
-// How much a heading's punctuation shows that its key doesn't. A serial number counts for most,
-// since another spelling may take it for a unit.
+// How much a heading's punctuation and capitals show that its key doesn't. A serial number counts
+// for most, since another spelling may take it for a unit.
 fn clarity(name: Name) -> Int {
-  (if name.has_serial { 2 } else { 0 }) + (if name.is_marked { 1 } else { 0 })
+  (if name.has_serial { 4 } else { 0 })
+    + (if name.is_marked { 2 } else { 0 })
+    + (if name.symbol is none { 0 } else { 1 })
 }
 
 fn keep_clearest(edit names: Map<Text, Name>, key: Str, name: Name) {
@@ -201,7 +203,12 @@ fn unify_names(edit files: [File]) {
     file.reread_headings(column => {
       name = try names.get(column.key)
       is_better = clarity(column.name) < clarity(name) or stated.differ(column.name.unit, name.unit)
-      if is_better { name } else { none }
+      if not is_better { return none }
+
+      // "Seed (mg)" that's read as "Seed Mg" still has a word in brackets, unless that turns out to
+      // be a serial number.
+      own = if name.has_serial == column.name.has_serial { column.name.possible_unit } else { none }
+      Name { ..name, possible_unit: own else name.possible_unit }
     })
   }
 }

@@ -1,5 +1,4 @@
 // Finds the headings that seem to have been used with more than one unit.
-import ./headings
 import ./jumps { Jump }
 import ./layouts { Layout }
 import ./lineages { Lineages }
@@ -187,7 +186,7 @@ fn Series.add(edit self, column: Column, take reading: Reading) {
   claim if rules.states_a_unit(column) { @is_measurement }
 
   if @keys.add(column.key) and @suggested is none {
-    @suggested = headings.suggested_quantity(column.plain_key())
+    @suggested = column.name.suggested_by(column.plain_key())
   }
 
   // "Date (ISO)" has no bookkeeping key, but its brackets don't make it a measurement.
