@@ -2,6 +2,7 @@
 import ./archive { Head }
 import ./fixtures { survey_of }
 import ./report
+import ./rows { Delimiter }
 import ./survey
 import ./tables { File }
 
@@ -66,4 +67,50 @@ test "the line that a zero byte cuts rules out nothing, and nor do those after i
   text =
     each("Day,Temp °C,Air temp °C\u{0}\n1,19,19\n", "\u{0}\nDay,Temp °C,Air temp °C\n1,19,19\n")
   expect is_renamed_beside(file_of("x.csv", text))
+}
+
+type Encoding = utf8 | marked_utf8 | latin1 | little_endian | big_endian
+
+fn Encoding.bytes(self, text: Str) -> List<u8> {
+  match self {
+    :utf8 => copy text.bytes
+    :marked_utf8 => copy "\u{feff}{text}".bytes
+    :latin1 => text.char_list().map(char => u8(Int(char)))
+    :little_endian => "\u{feff}{text}".to_utf16().flat_map(unit => copy unit.le_bytes()[..])
+    :big_endian => "\u{feff}{text}".to_utf16().flat_map(unit => copy unit.be_bytes()[..])
+  }
+}
+
+table LineEnd | text: Str {
+  unix        | "\n"
+  windows     | "\r\n"
+  mac         | "\r"
+}
+
+data Logged { encoding: Encoding, line_end: LineEnd, delimiter: Delimiter, is_second: Bool }
+
+// Returns a table with both columns, and then `ending`.
+fn Logged.bytes(self, ending: Str) -> List<u8> {
+  above = if @is_second { "Day,Rain\n1,4\n2,5\n3,4\n\n" } else { "" }
+  text = "{above}Day,Temp_°C,Air_temp_°C\n1,19,19\n{ending}"
+  @encoding.bytes(text.replace(",", "{Char(@delimiter.byte)}").replace("\n", @line_end.text))
+}
+
+test "two columns of one table aren't a rename, whatever bytes come beneath them" (
+  logged: Logged,
+  damage: List<u8>,
+  is_cut: Bool,
+) {
+  bytes = logged.bytes(each("", "2,2")) + damage + List.filled(each(0, 3), u8(0))
+  expect not is_renamed_beside(file_of("x.csv", bytes, is_cut))
+}
+
+test "a file with a zero is not text, and has the headers of its whole lines before that" (
+  logged: Logged,
+  rest: List<u8>,
+  is_cut: Bool,
+) {
+  file = file_of("x.csv", logged.bytes("\nPlot,Oil\u{0}") + rest, is_cut)
+  expect file.contents == :unassigned(:not_text)
+  expect file.headers == file_of("x.csv", logged.bytes("")).headers
 }
