@@ -54,7 +54,7 @@ fn is_renamed_beside(file: File) -> Bool {
     file,
   ])
 
-  not found.renames.is_empty()
+  found.lineages.id("temp c") == found.lineages.id("air temp c")
 }
 
 test "so does one that ends in half of a character, or in bytes that were never written" {

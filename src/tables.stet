@@ -141,19 +141,37 @@ pub fn unassigned(path: Str, take reason: Reason) -> File {
 pub fn examine(path: Str, head: Head, stations_by_folder: Bool = false) -> File {
   claim result.path == path
 
-  text = decoding.decode(head.bytes, head.is_cut) else return unassigned(path, :not_text)
-  if text.is_blank() and not head.is_cut { return unassigned(path, :empty) }
+  top = decoding.decode(head.bytes, head.is_cut)
+  text = top.text
+  if text.is_blank() and not head.is_cut and not top.has_zero { return unassigned(path, :empty) }
 
-  found = header.find(text)
-  var headers = Set.of(found.headers)
-  block = header.choose(found.blocks, head.is_cut) else {
+  var headers = Set<List<Text>>()
+  chosen = find_table(text, head.is_cut, edit headers)
+  if top.as_utf8 is some(other) { _ = find_table(other, head.is_cut, edit headers) }
+  if top.has_zero {
+    return File { path, contents: :unassigned(:not_text), headers: headers.keys() }
+  }
+
+  block = chosen else {
     reason: Reason = if head.is_cut { :no_header_in_top } else { :no_header }
     return File { path, contents: :unassigned(reason), headers: headers.keys() }
   }
 
-  _ = headers.add(block.keys())
   table = table_of(path, text[..block.header.start], block, stations_by_folder)
   File { path, contents: :table(table), headers: headers.keys() }
+}
+
+// Returns a text's table if it has one, and adds every line that might be a header to `headers`.
+fn find_table(text: Str, is_cut: Bool, edit headers: Set<List<Text>>) -> Block? {
+  from text
+  claim headers.has_all(old headers)
+  claim if result is some(block) { headers.has(block.keys()) }
+
+  found = header.find(text)
+  headers.extend(found.headers)
+  block = try header.choose(found.blocks, is_cut)
+  _ = headers.add(block.keys())
+  copy block
 }
 
 fn table_of(path: Str, preamble: Str, block: Block, stations_by_folder: Bool) -> Table {
