@@ -1,4 +1,5 @@
 // Works out which station a table came from, and when.
+import unicode
 import ./cells
 import ./dates { Period }
 import ./header { Block }
@@ -18,7 +19,19 @@ pub fn named_stations(preamble: Str, block: Block, keys: [Text]) -> List<Text> {
   column =
     station_labels.filter_map(label => keys.find_where(key => key == label)).first() else return []
   names = block.column(column).filter(cell => cells.kind_of(cell) != :empty)
-  Set.of(names.map(name => rows.unescape(name))).keys()
+  Set.of(names.map(name => rows.unescape(name))).keys().filter(name => not is_summary(name))
+}
+
+const summary_words: [Str] = ["mean", "average", "total", "lsd", "cv"]
+
+// Any sign ends a word here, as in "Mean*" or "Mean±SE".
+fn is_summary(cell: Str) -> Bool {
+  var spaced = ""
+  for char in headings.key_of(cell).chars {
+    spaced.push_char(if unicode.is_letter(char) or char.is_digit() { char } else { ' ' })
+  }
+
+  spaced.words().any(word => summary_words.has(word))
 }
 
 // Returns the first folder with a letter in its name, which passes over folders for years.
