@@ -7,8 +7,9 @@ import ./units { Quantity, Unit }
 pub type Identity = known(Unit) | unfamiliar(Text)
 
 // Two of these agree if their `id`s and `above`s do, however they're shown. `above` is the
-// heading's unit, where a word in the row of units says too little without it.
-pub data Stated { id: Identity, shown: Text, above: Box<Identity>? = none }
+// heading's unit, where a word in the row of units says too little without it. `is_rate` is set for
+// an unfamiliar unit that divides.
+pub data Stated { id: Identity, shown: Text, above: Box<Identity>? = none, is_rate: Bool = false }
 
 pub fn Stated.meaning(self) -> (Identity, Box<Identity>?) { (@id, @above) }
 
@@ -27,7 +28,11 @@ pub fn spelled(text: Str) -> Stated {
   if units.named(key) is some(unit) { return Stated { id: :known(unit), shown: text } }
 
   // Nothing is left of ° or of " in a key, and they aren't one unit.
-  Stated { id: :unfamiliar(if key.is_empty() { text } else { key[..] }), shown: text }
+  Stated {
+    id: :unfamiliar(if key.is_empty() { text } else { key[..] }),
+    shown: text,
+    is_rate: headings.is_divided(text),
+  }
 }
 
 // Reads a cell in a row of units.

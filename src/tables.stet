@@ -32,8 +32,7 @@ pub fn Column.is_bookkeeping(self) -> Bool {
 // Numbers are amounts if their heading says so, or a unit above them does. A word such as "no."
 // doesn't.
 fn Column.holds_amounts(self) -> Bool {
-  has_unit =
-    @unit_below is some(unit) and (unit.unit() is not none or headings.is_divided(unit.shown))
+  has_unit = @unit_below is some(unit) and (unit.unit() is not none or unit.is_rate)
   @sample.kind == :number and (has_unit or headings.is_amount_for_a_time(@plain_key()))
 }
 
