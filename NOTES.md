@@ -1,24 +1,13 @@
 # Notes
 
 ## Open questions about the spec
-- **Should a heading state its unit in more ways?** Each of these pairs is stacked with no warning if its values are close, though a reader would say that rule 7 calls for one. We keep the owner's rule for headings, but suggest reading `per` and `-1` in brackets as a slash.
-  - `N rate (kg N ha-1)` and `(lb N ac-1)`, which state nothing.
-  - `Yield (tons per ha)` and `(cwt per ha)`, or `Yield tons/ha` and `cwt/ha`, which all state hectares.
-  - `Yield (kg/ha) dry` and `Yield (lb/ac) dry`, where the brackets don't close the heading.
-  - `Wind (knots)` and `Wind (m/s)` when both have `avg` in the row of units, which outranks them.
-- **Should units be looked for beyond the first line beneath the header?** By the owner's rule they aren't. So there's no warning from units on a second line, in a row of units that has a `1` in it, beneath a repeat of the header partway down, or in cells such as `4.5 t/ha`.
-- **Is `Soil Mg` in milligrams, and `Soil T` in tonnes?** They end in known units, so today they are, and one can be taken for a rename of the other, with a warning. Telling them from `Seed mg` would take a list of elements or a rule about capitals.
-- **How far does rule 3 go for a table that can't be read?** Its header rules out nothing if it's beyond `--bytes`, or if the file's top has a zero byte, as after a logger's power cut. Nor may that of a table with no numbers, if it has only spaces between its cells or follows another table with no gap.
-- **Should a doubtful header be reported?** Today the survey guesses and doesn't say so. `Line,Pedigree,TKW` over `Apollo,AxB,n.d.` over numbers gets Apollo's row as its header, since it looks just like a header beneath a preamble. README.md has more such cases.
-- **Are `Mean` and `LSD` in a station column stations?** Today they are, since a summary row isn't told from data.
-- **Is `Time` over `h` and over `min` a measurement?** We say no. It's a bookkeeping word, and the survey knows neither unit.
-- **Can a row of units hold a serial number?** We say yes: `°F (S/N: 7)` there states °F, and `(S/N: 7)` states nothing. But it takes brackets to make one, so a bare `S/N: 7` in that row is a stated unit like any other text.
-- **Do words in brackets bring warnings for bookkeeping columns?** The owner's rule says "a column", but bookkeeping has never had warnings, and we keep that. So `Date (yyyy-mm-dd)` beside `Date (dd/mm/yyyy)` brings none.
+- **Is a lone `m-2` in a row of units the same as `/m2`?** We say no, since it's one word, as `rep-1` is, and `cm-1` mustn't agree with `cm`. So it gets a needless warning beside `/m2` or `per m2`. Those two agree with each other, and with `m2`.
+- **Should UTF-8 with a stray byte in it be read as UTF-8?** It's read as Latin-1, so `Temp °C` is shown as `Temp Â°C` and makes a layout of its own. For rule 3, its headers are read both ways.
 
 ## Rules that must always hold
 1. Every file is in exactly one layout, or is listed with the reason that it isn't.
 2. Files share a layout exactly when they have the same columns in the same order.
-3. Two columns that appear together in any table are never treated as a rename, even through a chain of renames.
+3. Two columns that appear together in any table are never treated as a rename, even through a chain of renames, and even if the file is damaged beneath them.
 4. A pipe, a socket or a device is never opened, whatever it's called.
 5. Only the top of a file is read, and nothing in the archive is changed.
 6. Tables that seem to use different units are never offered for combining without a warning.
@@ -26,6 +15,7 @@
 8. Files that all state the same unit for a column, and whose values agree, get no warning about it.
 9. A serial number is never reported as a unit, and never hides the unit that its heading states.
 10. A column that has a stated unit in one file, and only a different one in its heading's brackets in another, is never offered for stacking without a warning, unless it's bookkeeping.
+11. A unit in brackets brings the same warnings whether it's written with a slash, `per` or an exponent.
 
 ## Other rules
 
@@ -37,6 +27,10 @@
 - "Never opened" doesn't have to hold against someone who is changing the archive during a survey. A file that's swapped for a pipe just between the check and the open is opened without blocking, and closed unread.
 - Different kinds of value, such as numbers and words, rule out a rename even if the columns' units can't be converted.
 - If a heading and the row of units both state a unit, the row's counts. But if one unfamiliar word stands under headings that state different units, as `dry` may under `Yield (kg/ha)` and `Yield (t/ha)`, there's a warning of "kg/ha dry" and "t/ha dry".
+- A doubtful header is guessed at, and the report doesn't say so.
+- A table with no numbers may rule out no rename, if it has only spaces between its cells or follows another table with no gap.
+- A row of units can hold a serial number: `°F (S/N: 7)` there states °F, and `(S/N: 7)` states nothing. A bare `S/N: 7` there is a stated unit like any other text.
+- Words in brackets bring no warning for bookkeeping, as with `Date (yyyy-mm-dd)` beside `Date (dd/mm/yyyy)`.
 
 ### Files and headers
 - Every name at any depth is examined, whatever its extension, and hidden ones too. Compressed files and spreadsheets are listed as not text.
@@ -68,7 +62,7 @@
 - Layouts are related if they share half of the smaller one's columns and half of its measurements. Bookkeeping, such as a date, a plot or a variety, isn't a measurement.
 - A rename needs two or more kinds of evidence, from names, values, place in the header and dates. It's "possible" with barely enough, and otherwise "likely".
 - Different kinds of value, values that are far apart with no conversion between them, and opposite names such as min and max rule a rename out. If two candidates tie, neither is taken.
-- A rename that changes only a serial number is preferred to any other for its two columns. So a new logger that writes °F and °C in the other order has changed neither.
+- A rename that changes only a serial number, how a unit divides or where its brackets stand is preferred to any other for its two columns. So a new logger that writes °F and °C in the other order has changed neither.
 - If two stated units differ and either is unfamiliar, the columns' values are no evidence for or against a rename.
 - Headings that differ only in their units aren't ruled out as measuring different things if either unit is unfamiliar.
 - A rename holds for the whole archive, and advice on combining assumes it, even if it's only possible.
@@ -76,14 +70,16 @@
 ### Units and combining
 - README.md says what a serial number is. A heading may end in several. Its other spellings, such as `temp_f_lgr_s_n_7` beside `Temp, °F (LGR S/N: 7)`, are read as it is.
 - In a row of units, whatever stands under a heading is its stated unit. An empty cell, an underline such as `-----` or a mark for a missing value states nothing, even in brackets. In a table with spaces, a row that lacks some units is read by where its words stand.
-- In a heading, closing text in round or square brackets is a stated unit, all of it, if it begins with a letter and has a slash. Any other heading states a unit only by ending in a known one. A closing C or F needs a degree sign, or a name that suggests a temperature.
-- Spellings of one heading, such as `N rate (kg N/ha)` and `n_rate_kg_n_ha`, all state the unit that the earliest such brackets hold.
+- A heading's closing C or F is a unit only with a degree sign, or a name that suggests a temperature.
+- In a unit, punctuation such as `.`, `_` or `·` separates words as a space does, apart from a hyphen. An exponent may have a minus sign, an en dash or a caret, as in `ha^-1`.
+- Spellings of one heading, such as `N rate (kg N/ha)` and `n_rate_kg_n_ha`, all state the unit that the earliest such brackets hold, even if one of them ends in `T` or `Mg`. `n_rate_kg_n_ha` is also read as `N rate (kg N ha-1)` is, though that's another column.
+- `Seed (mg)` is a spelling of `Seed Mg`, so in an archive with both it states no unit. Its `mg` still counts as a word in brackets.
 - Where the word in `Wind (knots)` counts as a unit for a warning, it does for a spelling with no brackets too, such as `wind_knots`. In JSON it's the unit of a warning's side, and not of a layout's column.
-- Spellings of a known unit agree, and it's shown by its usual symbol. An unfamiliar unit is compared as a heading is, or exactly if it's all punctuation, such as `°`. It's shown as the earliest file on its side of a warning spells it, without enclosing brackets.
+- Spellings of a known unit agree, and it's shown by its usual symbol. An unfamiliar unit is compared as a heading is once `per` and exponents are read as slashes, or exactly if it's all punctuation, such as `°`. It's shown as the earliest file on its side of a warning spells it, without enclosing brackets.
 - Where `dry` beneath `Yield (kg/ha)` is shown as "kg/ha dry", it still differs from a row of units that says `kg/ha dry`.
 - A warning has no "as if in" guess between two sides if either states an unfamiliar unit.
 - A heading is followed through its renames, and with or without a unit at its end. Bookkeeping columns get no warnings. `Date (dd/mm/yyyy)` is one.
-- Numbers are never bookkeeping under a known unit or one with a slash, in the heading or the row of units, apart from a heading's `(day/month/year)` and the like. Nor are they under a heading such as `Rain per year`, `Tillers to date` or `Yield previous year`.
+- Numbers are never bookkeeping under a known unit or one that divides, in the heading or the row of units, apart from a heading's `(day/month/year)` and the like. Nor are they under a heading such as `Rain per year`, `Tillers to date` or `Yield previous year`.
 - A warning needs stated units that differ, or a gap between files' values. The gap has to be sevenfold, or to match a conversion for what the heading seems to measure.
 - So a small change that no label states, such as kg/ha to lb/ac, isn't noticed. Nor is a change in a file with fewer than two nonzero values, or to Fahrenheit in readings below 45.
 - Files that seem to agree are also compared station by station, so a column can have a warning for the archive and others for single stations. A station's needs two files on each side.

@@ -73,26 +73,44 @@ Ten thousand files of over 64 KiB take 10 to 15 seconds and about 120 MB on four
 ## Stated units
 A file states a unit in a heading, as `N rate (kg N/ha)` does, or in a row of units. Stated units that differ bring a warning, whether or not the survey can convert them. Two spellings of an unfamiliar unit, such as `knots` and `kt`, may bring a needless one.
 
-An unfamiliar unit in a heading is only read if it has a slash and is in closing brackets. So a change from `(kg N ha-1)` to `(lb N ac-1)`, or from `(tons per ha)` to `(cwt per ha)`, shows only if the values differ greatly.
+A heading states a unit by ending in a known one, or in round or square brackets whose text begins with a letter and divides. A slash divides. In a text of two words or more, so does the word `per`, and so does a word that ends in a letter and then -1, -2 or -3, plain or raised. So `(rep-1)` states nothing, but `(plot A-1)` and `(as per protocol)` are taken for units. In brackets that begin with anything else, such as `(1000 seeds ha-1)`, only a known unit at the end is read.
 
-The first line beneath the header is a row of units if it has no number or date, and at least as many of its words look like units as don't. A word that stands above numbers doesn't count against it, so `RN,Volts,knots` over readings is one, and `Apollo,failed` over `Brock,4.5` isn't. A word looks like a unit if the survey knows it, it's in brackets, or it's short and has a slash.
+These ways of dividing agree, in headings and in rows of units. `kg N/ha`, `kg N per ha` and `kg N ha⁻¹` are one unit, as are `MJ/m2/d` and `MJ m-2 d-1`. Headings that differ in this way are still different columns, which a rename may link.
+
+If a heading's end states no unit, or only one just after a number, as in `at 13%` or `0-30 cm`, its unit is in the last brackets whose whole text would be a unit at its end. For its unit, for renames and for whether it's bookkeeping, the heading is read as if they closed it. So `Temp (°C) mean` states °C, `Moisture (w/w) %` states %, and `Nitrate (0-30 cm) ppm` states ppm. Brackets inside other brackets aren't searched. Some that hold no unit are taken for one, as in `Ratio (C/N) mean`, and with no such brackets `Yield at 13%` states %.
+
+`T` and `Mg`, with just those capitals, are never by themselves the unit that a heading states, and its other spellings in the archive, such as `soil_mg`, are read as it is. A name that ends in that `T` suggests a temperature, unless an earlier word suggests something else. `Mg/ha`, `T/ha` and `Seed mg` do state units, and so do `T` and `Mg` in a row of units. In closing brackets they count as other words there do, for tonnes and milligrams. Where no file has those capitals, `soil_mg` and `SOIL MG` are still in milligrams, and `Grain T` is taken for a temperature even if it's in tonnes.
+
+The first line beneath the header is a row of units if it has no number or date, and at least as many of its words look like units as don't. A word that stands above numbers doesn't count against it, so `RN,Volts,knots` over readings is one, and `Apollo,failed` over `Brock,4.5` isn't. A word looks like a unit if the survey knows it, it's in brackets, or it's short and has a slash. `per` or an exponent doesn't make it look like one.
 
 A line of words can't always be told from data or from a header. A first row such as `border,failed` over `2,4.5` is taken for units, and a row of units with a `1` in it is taken for data. Unfamiliar units beneath unfamiliar headings may be taken for the header, and a header such as `Line,Mg,K` for the units of a preamble such as `Site,Ames,Iowa`. Beneath unfamiliar headings, a first row with no number in it, such as `Apollo,AxB,n.d.`, may be taken for the header too.
 
+These changes of unit show only if the values differ greatly, or not at all:
+- **An unfamiliar unit outside brackets.** `Yield tons/ha` and `Yield cwt/ha` both state hectares.
+- **Units beyond the first line beneath the header,** whether on a second line, beneath a repeat of the header or in cells such as `4.5 t/ha`. They aren't seen.
+- **`avg` in a row of units.** It's taken for the unit, so it hides the change from `Wind (knots)` to `Wind (m/s)`.
+- **`Time` in hours.** It's a bookkeeping word, and the survey knows neither `h` nor `min`, so `Time` over each of those gets no warning.
+
 ## Words in brackets
-`Wind (knots)` states no unit by itself, since the survey doesn't know knots and the word has no slash. But if a column states a unit in any file, under any of its names, then in a file where it states none, the text in its heading's closing brackets counts as its unit, provided that it begins with a letter. This is for warnings alone, and is no evidence for or against a rename. So `Wind (knots)` brings a warning when it's renamed `Wind (m/s)`. `Yield (dry)` and `Yield (DM)` alone bring none, and `Yield (dry)` over a row that says `t/ha` agrees with `Yield (t/ha)`.
+`Wind (knots)` states no unit by itself, since the survey doesn't know knots and the word doesn't divide. But if a column states a unit in any file, under any of its names, then in a file where it states none, the text in its heading's closing brackets counts as its unit, provided that it begins with a letter. This is for warnings alone, and is no evidence for or against a rename. So `Wind (knots)` brings a warning when it's renamed `Wind (m/s)`. `Yield (dry)` and `Yield (DM)` alone bring none, and `Yield (dry)` over a row that says `t/ha` agrees with `Yield (t/ha)`.
 
 A word in brackets can't always be told from a unit. `Yield (dry)` with no row of units brings a needless warning beside `Yield (t/ha)`. A change between two unfamiliar words, such as `(ly)` and `(MJ)`, shows only by its values.
 
 ## Serial numbers
 Closing round or square brackets with `S/N:` in them, in either case, hold a serial number, as in `Temp, °F (LGR S/N: 1001, SEN S/N: 71)`. For its unit, for renames and for whether it's bookkeeping, the heading is read as if those brackets weren't there, so a unit inside them isn't seen. The serial number is still part of the heading: it's shown, it tells layouts apart, and two sensors in one table are two columns.
 
+## Damaged files
+A file with a zero byte in its top, as after a logger's power cut, is listed as not text. The whole lines before its first zero byte still rule out renames, as any file's do. In UTF-16, it takes a zero character. A header that's cut by the zero, comes after it or is beyond `--bytes` rules out nothing.
+
+## Summary rows
+A cell in a station column names no station if it has the word mean, average, total, LSD or CV, in any case. If no station is left, the folder names it. So a station that's really called `Mean Creek` is lost, while `Means`, `SE`, `C.V.` and `LSD0.05` are taken for stations. A summary row's numbers are still sampled with the rest.
+
 ## What's proved
 These hold of the findings that are handed to the report or the JSON, in any run that gets that far. The claims are in src/main.stet, src/archive.stet and `survey.of`, and src/rules.stet defines their terms.
 
 **Files.** Every name in the folder's listing is in the findings once, as a table or with a reason. Each table is in exactly one layout, and tables share a layout exactly when they have the same columns in the same order. Making the listing, finding a file's columns and telling when two headings are spelled alike are only tested.
 
-**Renames.** No rename, in the list or in the family tree, and no chain of renames, joins two columns of one table, or of any other header that was found in a file. Finding those other headers is only tested.
+**Renames.** No rename, in the list or in the family tree, and no chain of renames, joins two columns of one table, or of any other header that was found in a file. Finding those other headers, as in a damaged file, is only tested.
 
 **Stacking.** Each layout in a piece of advice has each stacked column, under that heading or one that the listed renames link to it. So two columns of one table are never stacked on each other. "All columns" leaves none out. That any advice is given at all is only tested.
 
@@ -113,8 +131,11 @@ Drawn archives check that:
 - Both reports print each file once, with the right layout or reason, whatever its name and depth.
 - Both say to settle just the stacked columns whose values differ a thousandfold, labeled or not.
 - Files with equal values bring a warning exactly when their units differ, whether stated or in brackets that count.
+- A unit brings the same warnings with a slash, `per` or an exponent, and whether or not its brackets close the heading.
+- No spelling of a heading that ends in `T` or `Mg` states that as its unit.
 - A serial number is never given as a unit, and hides none.
-- Two columns of numbers in one table are no rename, whatever the other headings are.
+- Two columns of numbers in one table are no rename, whatever the other headings are and whatever bytes come beneath them.
+- A table's stations are the places in its column, and none of its summaries.
 - The largest of a file's tables decides its layout.
 
 One script checks the built program against 4,000 tables with a known history. Another runs it among real pipes, sockets and links, and asks the kernel what it opened. A third gives it long lists and wide tables, with a time limit.
