@@ -1,6 +1,7 @@
 # Notes
 
 ## Open questions about the spec
+- **Does rule 11 cover brackets that don't begin with a letter?** We say no, since the ticket reads exponents only in those that do. So `(1000 seeds ha-1)` is stacked on `(1000 seeds ac-1)` with no warning if their values are close. With a slash or `per` there is one, because each then ends in a known unit.
 - **Is a lone `m-2` in a row of units the same as `/m2`?** We say no, since it's one word, as `rep-1` is, and `cm-1` mustn't agree with `cm`. So it gets a needless warning beside `/m2` or `per m2`. Those two agree with each other, and with `m2`.
 - **Should UTF-8 with a stray byte in it be read as UTF-8?** It's read as Latin-1, so `Temp °C` is shown as `Temp Â°C` and makes a layout of its own. For rule 3, its headers are read both ways.
 
