@@ -1,22 +1,27 @@
 # Notes
 
 ## Open questions about the spec
-- **Does rule 11 cover brackets that don't begin with a letter?** We say no, since the ticket reads exponents only in those that do. So `(1000 seeds ha-1)` is stacked on `(1000 seeds ac-1)` with no warning if their values are close. With a slash or `per` there is one, because each then ends in a known unit.
-- **Is a lone `m-2` in a row of units the same as `/m2`?** We say no, since it's one word, as `rep-1` is, and `cm-1` mustn't agree with `cm`. So it gets a needless warning beside `/m2` or `per m2`. Those two agree with each other, and with `m2`.
-- **Should UTF-8 with a stray byte in it be read as UTF-8?** It's read as Latin-1, so `Temp °C` is shown as `Temp Â°C` and makes a layout of its own. For rule 3, its headers are read both ways.
+- **May the decisions file be a symbolic link?** We say no, since a link is a special file. Links among the folders on the way to it are followed.
+- **Does a table with no decision get a warning if it agrees with some of the tables that were given a unit, and not with others?** We say yes, by rule 6. Beside maize near 230 and soybean near 90, both given cm, a third table near 90 may still be maize in inches. Giving it the unit too ends the warning.
+- **What does a `unit` line do if its unit is `-` or `NA`?** Those state nothing in a row of units, so we list the line as unused. A word such as `score` will do for a column with no unit.
+- **Do tables that are given `dry` agree, if that's their row's word beneath `Yield (kg/ha)` and `Yield (t/ha)`?** We say no. Rules 7 and 14 clash there, and we keep the warning.
 
 ## Rules that must always hold
 1. Every file is in exactly one layout, or is listed with the reason that it isn't.
 2. Files share a layout exactly when they have the same columns in the same order.
-3. Two columns that appear together in any table are never treated as a rename, even through a chain of renames, and even if the file is damaged beneath them.
+3. Two columns that appear together in any table are never treated as a rename, even through a chain of renames, even if the file is damaged beneath them, and whatever is decided.
 4. A pipe, a socket or a device is never opened, whatever it's called.
-5. Only the top of a file is read, and nothing in the archive is changed.
+5. Only the top of a file is read, apart from the decisions file, and nothing in the archive is changed.
 6. Tables that seem to use different units are never offered for combining without a warning.
-7. Files that state different units for a measurement are never offered for stacking on it without a warning, whatever those units are.
+7. Files that state different units for a measurement are never offered for stacking on it without a warning, whatever those units are and whatever is decided.
 8. Files that all state the same unit for a column, and whose values agree, get no warning about it.
 9. A serial number is never reported as a unit, and never hides the unit that its heading states.
 10. A column that has a stated unit in one file, and only a different one in its heading's brackets in another, is never offered for stacking without a warning, unless it's bookkeeping.
-11. A unit in brackets brings the same warnings whether it's written with a slash, `per` or an exponent.
+11. A unit in round or square brackets whose text begins with a letter brings the same warnings whether it's written with a slash, `per` or an exponent. An exponent counts only in a text of two words or more.
+12. Every decision is obeyed, listed as unused or refused.
+13. Headings that are decided to be different are never stacked on each other, even through a chain of renames.
+14. Tables that are given the same unit for a column are never on opposite sides of its warnings, unless rule 7 needs it.
+15. Advice on combining names each possible rename that it needs to link the headings that it stacks.
 
 ## Other rules
 
@@ -32,6 +37,9 @@
 - A table with no numbers may rule out no rename, if it has only spaces between its cells or follows another table with no gap.
 - A row of units can hold a serial number: `°F (S/N: 7)` there states °F, and `(S/N: 7)` states nothing. A bare `S/N: 7` there is a stated unit like any other text.
 - Words in brackets bring no warning for bookkeeping, as with `Date (yyyy-mm-dd)` beside `Date (dd/mm/yyyy)`.
+- Exponents aren't read in brackets that don't begin with a letter, such as `(1000 seeds ha-1)`.
+- A lone `m-2` in a row of units isn't the same as `/m2` or `per m2`. Those two agree with each other, and with `m2`.
+- UTF-8 with a stray byte in it is read as Latin-1. For rule 3, its headers are read both ways.
 
 ### Files and headers
 - Every name at any depth is examined, whatever its extension, and hidden ones too. Compressed files and spreadsheets are listed as not text.
@@ -66,7 +74,7 @@
 - A rename that changes only a serial number, how a unit divides or where its brackets stand is preferred to any other for its two columns. So a new logger that writes °F and °C in the other order has changed neither.
 - If two stated units differ and either is unfamiliar, the columns' values are no evidence for or against a rename.
 - Headings that differ only in their units aren't ruled out as measuring different things if either unit is unfamiliar.
-- A rename holds for the whole archive, and advice on combining assumes it, even if it's only possible.
+- A rename holds for the whole archive. Advice on combining assumes it, and asks for it to be confirmed if it's only possible.
 
 ### Units and combining
 - README.md says what a serial number is. A heading may end in several. Its other spellings, such as `temp_f_lgr_s_n_7` beside `Temp, °F (LGR S/N: 7)`, are read as it is.
@@ -86,3 +94,16 @@
 - Files that seem to agree are also compared station by station, so a column can have a warning for the archive and others for single stations. A station's needs two files on each side.
 - Temperatures go by a station's warmest file in each year, if that puts two years or more on each side. All that year's files with the same label are then on one side, so a change partway through a year isn't shown.
 - Only layouts of one family are offered for combining.
+
+### Decisions
+- The decisions file may have a byte-order mark and CR LF line ends. A line is trimmed before it's checked for `#`. One that isn't UTF-8 is refused by its number.
+- A line's first field is in lower case. A pattern is compared exactly, capitals included, and `*` is its only special sign.
+- `flag (2)` and `(unnamed)` name a repeated and a blank heading if a layout has such a column. Otherwise they're compared as any heading is.
+- A line of the wrong form is refused before any `same` line is judged. If both a table and a `different` line stand in a `same` line's way, the earliest such table is named.
+- Any header that rules out a rename also refuses a `same` line, even in an unassigned file.
+- A `same` line that only repeats what those above it imply is still listed as a rename.
+- A guess that the decisions rule out doesn't stand in the way of the next best. A confirmed rename helps to relate two layouts, and moves no other column's place in the header.
+- A given station is compared and spelled as any other is, so `AMES` is shown as `Ames` if an earlier file has that.
+- A `unit` line counts for a table that already states that unit. A word in a heading's brackets, such as `dry` or `knots`, isn't another unit, so the line overrides it as a row of units would.
+- Where tables are on one side of a warning only because they were given a unit, it shows their middle value. If just some of them differ from the other sides, it shows the value of those.
+- A hard link to the decisions file is the decisions file too.

@@ -73,9 +73,9 @@ Ten thousand files of over 64 KiB take 10 to 15 seconds and about 120 MB on four
 ## Stated units
 A file states a unit in a heading, as `N rate (kg N/ha)` does, or in a row of units. Stated units that differ bring a warning, whether or not the survey can convert them. Two spellings of an unfamiliar unit, such as `knots` and `kt`, may bring a needless one.
 
-A heading states a unit by ending in a known one, or in round or square brackets whose text begins with a letter and divides. A slash divides. In a text of two words or more, so does the word `per`, and so does a word that ends in a letter and then -1, -2 or -3, plain or raised. So `(rep-1)` states nothing, but `(plot A-1)` and `(as per protocol)` are taken for units. In brackets that begin with anything else, such as `(1000 seeds ha-1)`, only a known unit at the end is read.
+A heading states a unit by ending in a known one, or in round or square brackets whose text begins with a letter and divides. A slash divides. In a text of two words or more, so does the word `per`, and so does a word that ends in a letter and then -1, -2 or -3, plain or raised. So `(rep-1)` states nothing, but `(plot A-1)` and `(as per protocol)` are taken for units. In brackets that begin with anything else, such as `(1000 seeds ha-1)`, only a known unit at the end is read. So that's stacked on `(1000 seeds ac-1)` with no warning if their values are close, though with a slash or `per` there is one.
 
-These ways of dividing agree, in headings and in rows of units. `kg N/ha`, `kg N per ha` and `kg N ha⁻¹` are one unit, as are `MJ/m2/d` and `MJ m-2 d-1`. Headings that differ in this way are still different columns, which a rename may link.
+These ways of dividing agree, in headings and in rows of units. `kg N/ha`, `kg N per ha` and `kg N ha⁻¹` are one unit, as are `MJ/m2/d` and `MJ m-2 d-1`. But a lone `m-2` in a row of units is one word, so it gets a needless warning beside `/m2` or `per m2`. Headings that differ in this way are still different columns, which a rename may link.
 
 If a heading's end states no unit, or only one just after a number, as in `at 13%` or `0-30 cm`, its unit is in the last brackets whose whole text would be a unit at its end. For its unit, for renames and for whether it's bookkeeping, the heading is read as if they closed it. So `Temp (°C) mean` states °C, `Moisture (w/w) %` states %, and `Nitrate (0-30 cm) ppm` states ppm. Brackets inside other brackets aren't searched. Some that hold no unit are taken for one, as in `Ratio (C/N) mean`, and with no such brackets `Yield at 13%` states %.
 
@@ -101,6 +101,8 @@ Closing round or square brackets with `S/N:` in them, in either case, hold a ser
 
 ## Damaged files
 A file with a zero byte in its top, as after a logger's power cut, is listed as not text. The whole lines before its first zero byte still rule out renames, as any file's do. In UTF-16, it takes a zero character. A header that's cut by the zero, comes after it or is beyond `--bytes` rules out nothing.
+
+UTF-8 with a stray byte in its top is read as Latin-1, so `Temp °C` is shown as `Temp Â°C` and makes a layout of its own. Its headers rule out renames in both readings.
 
 ## Summary rows
 A cell in a station column names no station if it has the word mean, average, total, LSD or CV, in any case. If no station is left, the folder names it. So a station that's really called `Mean Creek` is lost, while `Means`, `SE`, `C.V.` and `LSD0.05` are taken for stations. A summary row's numbers are still sampled with the rest.
