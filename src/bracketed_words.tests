@@ -40,6 +40,7 @@ test "a word in brackets is a unit if the column states one in another file" {
     Combining
     =========
     L1 + L2 (2 files): can be stacked on all columns
+        but first confirm Wind (knots) → Wind (m/s)
         but first settle the units of Wind (knots) / Wind (m/s) (W1)
 
     """
@@ -74,6 +75,7 @@ test "words in brackets alone bring no warning" {
     Combining
     =========
     L1 + L2 (2 files): can be stacked on all columns
+        but first confirm Yield (dry) → Yield (DM)
 
     """
 }

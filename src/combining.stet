@@ -1,16 +1,20 @@
-// Says which layouts' rows can be stacked in one table, and what has to be converted first.
+// Says which layouts' rows can be stacked in one table, and what has to be settled first.
+import ./chains { Chains }
 import ./layouts { Layout }
 import ./lineages { Lineages }
+import ./renames { Rename }
 import ./rules
 import ./warnings { Warning }
 
 // The rows of `layouts` can be stacked on `columns`, which are given by their newest keys.
-// `is_whole` says that this leaves out no column. `warnings` have to be settled first.
+// `is_whole` says that this leaves out no column. `warnings` have to be settled first, and so do
+// the possible renames at the positions in `to_confirm`.
 pub data Combination {
   layouts: List<Int>,
   columns: List<Text>,
   is_whole: Bool,
   warnings: List<Int>,
+  to_confirm: List<Int> = [],
 }
 
 // Within each family, this gives the sets of layouts that differ only in names and order, and then
@@ -18,6 +22,7 @@ pub data Combination {
 pub fn find(
   all_layouts: [Layout],
   families: [List<Int>],
+  accepted: [Rename],
   lineages: Lineages,
   unit_warnings: [Warning],
 ) -> List<Combination> {
@@ -26,6 +31,7 @@ pub fn find(
     rules.names_its_warnings(set, all_layouts, lineages, unit_warnings)
   }
 
+  links = Chains(accepted)
   var found = List<Combination>()
   for family in families {
     var alike = Map<List<Int>, List<Int>>()
@@ -36,7 +42,12 @@ pub fn find(
     var sets = alike.values()
     if sets.size > 1 { sets.push(family) }
     for members in sets {
-      if combine(members, all_layouts, lineages, unit_warnings) is some(set) { found.push(set) }
+      set = combine(members, all_layouts, lineages, unit_warnings) else continue
+      needed = renames_for(set, all_layouts, lineages, links)
+      found.push(Combination {
+        ..set,
+        to_confirm: needed.filter(at => not accepted[at].is_likely()),
+      })
     }
   }
 
@@ -66,6 +77,23 @@ fn combine(
     is_whole: headers.all(keys => keys.all(key => ids.has(lineages.id(key)))),
     warnings: conflicts(unit_warnings, files, columns, lineages),
   }
+}
+
+// Returns the positions of the renames that link the stacked headings, in order.
+fn renames_for(
+  set: Combination,
+  all_layouts: [Layout],
+  lineages: Lineages,
+  links: Chains,
+) -> List<Int> {
+  var names = Map<Int, Set<Text>>()
+  for at in set.layouts {
+    for column in all_layouts[at].columns {
+      _ = names.get_or_insert(lineages.id(column.key), Set()).add(column.key)
+    }
+  }
+
+  set.columns.flat_map(key => links.between(key, names[lineages.id(key)])).sorted()
 }
 
 fn ids_of(keys: [Text], lineages: Lineages) -> Set<Int> {

@@ -60,6 +60,7 @@ data CombinationEntry {
   columns: List<Text>,
   whole: Bool,
   warnings: List<Text>,
+  confirm: List<(Text, Text)>?,
 }
 
 pub fn render(found: Survey) -> Text {
@@ -80,10 +81,17 @@ pub fn render(found: Survey) -> Text {
       columns: set.columns,
       whole: set.is_whole,
       warnings: set.warnings.map(at => warnings.label(at)),
+      confirm: unless_empty(
+        set.to_confirm.map(at => (copy found.renames[at].from, copy found.renames[at].to))
+      ),
     }),
   }
 
   "{json.encode(document)}\n"
+}
+
+fn unless_empty<T>(take items: List<T>) -> List<T>? {
+  if items.is_empty() { none } else { items }
 }
 
 fn file_entries(found: Survey) -> List<FileEntry> {

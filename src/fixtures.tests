@@ -35,3 +35,23 @@ pub fn sides_in(texts: [Text]) -> List<Text> {
 }
 
 pub fn count_units(meanings: [Int?]) -> Int { Set.of(meanings.filter_map(meaning => meaning)).size }
+
+// Soil P seems to become Soil K, which does become Avail soil K.
+pub const soil_tests: [(Str, Str)] = [
+  ("Ames/2005.csv", "Plot,pH,Soil P (ppm)\n1,6.1,40\n2,6.4,44\n3,6.2,42\n"),
+  ("Ames/2006.csv", "Plot,pH,Soil K (ppm)\n1,6.2,41\n2,6.3,45\n3,6.0,43\n"),
+  ("Ames/2007.csv", "Plot,pH,Soil K (ppm),Clay %\n1,6.2,42,21\n2,6.5,44,24\n3,6.1,41,22\n"),
+  ("Ames/2008.csv", "Plot,pH,Avail soil K (ppm),Clay %\n1,6.3,43,22\n2,6.4,45,23\n3,6.1,40,21\n"),
+]
+
+// Returns a key and all those that a chain of these pairs leads to.
+pub fn linked_to(key: Text, pairs: [(Text, Text)]) -> Set<Text> {
+  var reached = Set.of([key])
+  for _ in pairs {
+    for (a, b) in pairs {
+      if reached.has(a) or reached.has(b) { reached.extend([a, b]) }
+    }
+  }
+
+  reached
+}

@@ -3,6 +3,7 @@ import printf
 import ./dates { Period }
 import ./family { Descent }
 import ./layouts { Layout, Use }
+import ./renames { Rename }
 import ./survey { Survey }
 import ./warnings { Scale, Warning }
 
@@ -106,13 +107,17 @@ fn add_paths(edit out: Text, found: Survey, files: [Int]) {
 fn add_renames(edit out: Text, found: Survey) {
   if not found.renames.is_empty() { add_title(edit out, "Apparent renames") }
   for rename in found.renames {
-    from = found.layouts[rename.earlier].heading(rename.from)
-    to = found.layouts[rename.later].heading(rename.to)
     confidence = if rename.is_likely() { "likely" } else { "possible" }
     between = "{layouts.label(rename.earlier)} to {layouts.label(rename.later)}"
-    add_line(edit out, "{from} → {to} ({confidence}, {between})")
+    add_line(edit out, "{describe_rename(rename, found)} ({confidence}, {between})")
     add_line(edit out, "    {rename.clues.map(clue => clue.description).join(", ")}")
   }
+}
+
+fn describe_rename(rename: Rename, found: Survey) -> Text {
+  from = found.layouts[rename.earlier].heading(rename.from)
+  to = found.layouts[rename.later].heading(rename.to)
+  "{from} → {to}"
 }
 
 fn add_warnings(edit out: Text, found: Survey, lists_files: Bool) {
@@ -171,6 +176,10 @@ fn add_combinations(edit out: Text, found: Survey) {
     newest = found.layouts[set.layouts[set.layouts.size - 1]]
     columns = if set.is_whole { "all columns" } else { list_headings(set.columns, newest) }
     add_line(edit out, "{members} ({files}): can be stacked on {columns}")
+    for at in set.to_confirm {
+      add_line(edit out, "    but first confirm {describe_rename(found.renames[at], found)}")
+    }
+
     for at in set.warnings {
       subject = subject_of(found.warnings[at], found)
       add_line(edit out, "    but first settle the units of {subject} ({warnings.label(at)})")

@@ -83,7 +83,8 @@ pub fn of(take files: List<File>) -> Survey {
   accepted = renames.find(all_layouts, edit lineages)
   descents = family.trace(all_layouts, lineages)
   unit_warnings = warnings.find(files, all_layouts, lineages)
-  combinations = combining.find(all_layouts, family.families(descents), lineages, unit_warnings)
+  families = family.families(descents)
+  combinations = combining.find(all_layouts, families, accepted, lineages, unit_warnings)
   found = Survey {
     files,
     layouts: all_layouts,
