@@ -13,6 +13,7 @@ data Document is Json {
   renames: List<RenameEntry>,
   warnings: List<WarningEntry>,
   combinations: List<CombinationEntry>,
+  unused: List<Int>?,
 }
 
 // A file has either a reason, or a layout and what's needed to read it.
@@ -85,6 +86,7 @@ pub fn render(found: Survey) -> Text {
         set.to_confirm.map(at => (copy found.renames[at].from, copy found.renames[at].to))
       ),
     }),
+    unused: unless_empty(found.unused.map(decision => decision.line)),
   }
 
   "{json.encode(document)}\n"

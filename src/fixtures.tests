@@ -1,15 +1,20 @@
 // Helpers that the tests share.
 import ./archive { Head }
+import ./decisions
 import ./report
 import ./survey { Survey }
 import ./tables
 
-// Surveys files that are given as paths and texts.
-pub fn survey_of(files: [(Str, Str)]) -> Survey {
-  survey.of(files.map(((path, text)) => {
+// Surveys files that are given as paths and texts, with the text of a decisions file.
+pub fn survey_of(files: [(Str, Str)], decided: Str = "") -> Survey {
+  examined = files.map(((path, text)) => {
     tables.examine(path, Head { bytes: copy text.bytes, is_cut: false })
-  }))
+  })
+
+  survey.of(examined, decisions.parse(decided))
 }
+
+pub fn unused_lines(found: Survey) -> List<Int> { found.unused.map(decision => decision.line) }
 
 // Returns a table of plots 1 to 5, with a column whose values lie within 10% of `middle`.
 pub fn plots(heading: Str, middle: F64) -> Text {

@@ -33,7 +33,7 @@ claim before report.render(found, _) { is_as_made(found) }
 claim before export.render(found) { is_as_made(found) }
 
 spec fn is_as_made(found: survey.Survey) -> Bool {
-  any survey.of(_) returned made { identical(made, found) }
+  any survey.of(_, _) returned made { identical(made, found) }
 }
 
 spec fn covers_the_listing(found: survey.Survey) -> Bool {

@@ -27,6 +27,7 @@ pub fn render(found: Survey, lists_files: Bool) -> Text {
   add_warnings(edit out, found, lists_files)
   add_combinations(edit out, found)
   add_unassigned(edit out, found)
+  add_unused(edit out, found)
   out
 }
 
@@ -195,6 +196,11 @@ fn add_unassigned(edit out: Text, found: Survey) {
 
   if not lines.is_empty() { add_title(edit out, "Unassigned") }
   for line in lines { add_line(edit out, line) }
+}
+
+fn add_unused(edit out: Text, found: Survey) {
+  if not found.unused.is_empty() { add_title(edit out, "Unused decisions") }
+  for decision in found.unused { add_line(edit out, "line {decision.line}: {decision.text}") }
 }
 
 fn describe_use(use: Use) -> Text {

@@ -2,7 +2,9 @@
 part proofs/survey
 
 import ./combining { Combination }
+import ./decisions { Decision }
 import ./family { Descent }
+import ./given
 import ./headings { Name }
 import ./layouts { Layout }
 import ./lineages { Lineages }
@@ -13,7 +15,8 @@ import ./tables { File }
 import ./warnings { Warning }
 
 // Files and layouts are in order of date, with the undated ones last. `descents` has an entry for
-// each layout. `lineages` says which headings the renames make one column.
+// each layout. `lineages` says which headings the renames make one column. `unused` has the
+// decisions that had nothing to apply to.
 pub data Survey {
   files: List<File>,
   layouts: List<Layout>,
@@ -23,12 +26,13 @@ pub data Survey {
   descents: List<Descent?>,
   warnings: List<Warning>,
   combinations: List<Combination>,
+  unused: List<Decision>,
 }
 
 // Returns the heading that a key was first seen as.
 pub fn Survey.heading(self, key: Str) -> Str { @spellings[key] }
 
-pub fn of(take files: List<File>) -> Survey {
+pub fn of(take files: List<File>, decided: [Decision] = []) -> Survey {
   // No file is lost or repeated, and each keeps its path, its headers and its columns or reason.
   claim is_permutation(gists(result.files), gists(old files))
   claim is_permutation(paths(result.files), paths(old files))
@@ -76,6 +80,7 @@ pub fn of(take files: List<File>) -> Survey {
     }
   }
 
+  used = given.give_stations(edit files, decided)
   put_in_order(edit files)
   all_layouts = layouts.of(files)
   spellings = first_spellings(all_layouts)
@@ -94,6 +99,7 @@ pub fn of(take files: List<File>) -> Survey {
     descents,
     warnings: unit_warnings,
     combinations,
+    unused: decided.filter(decision => not used.has(decision.line)),
   }
 
   proof renames_are_never_together(found.lineages, found.files, found.spellings)

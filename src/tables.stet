@@ -107,6 +107,12 @@ pub spec fn File.gist(self) -> Gist {
   }
 }
 
+pub fn File.give_station(edit self, name: Str) {
+  claim identical(@gist(), (old self).gist())
+
+  if edit @contents is :table(table) { table.stations = [name] }
+}
+
 // Spells each station as `spellings` does, and adds those that it lacks.
 pub fn File.respell_stations(edit self, edit spellings: Map<Text, Text>) {
   claim identical(@gist(), (old self).gist())

@@ -1,0 +1,56 @@
+// Reads what a person has decided, with one decision on a line.
+import glob
+import unicode
+
+// Matches a file's whole path below the archive's folder.
+pub type Pattern { wildcard: Text }
+
+// Only * is special, so glob's other signs are escaped.
+pub fn Pattern.new(text: Str) -> Pattern {
+  Pattern { wildcard: text.replace(`\`, `\\`).replace("?", `\?`) }
+}
+
+pub fn Pattern.matches(self, path: Str) -> Bool { glob.matches_wildcard(@wildcard, path) }
+
+pub type Ruling = station(name: Text, Pattern)
+
+// `text` is the whole line, trimmed.
+pub data Decision { line: Int, text: Text, ruling: Ruling }
+
+pub type Problem = not_utf8 | no_such_form | empty_field
+
+// A line that can't be obeyed, so that there's no survey.
+pub data Refusal { line: Int, problem: Problem }
+
+pub fn Refusal.message(self) -> Text {
+  reason = match @problem {
+    :not_utf8 => "it isn't UTF-8"
+    :no_such_form => "expected station|NAME|PATTERN"
+    :empty_field => "a field is empty"
+  }
+
+  "line {@line}: {reason}"
+}
+
+// Fails with the Refusal of the first line that's no decision.
+pub fn parse(bytes: [u8]) -> List<Decision> {
+  var decided = List<Decision>()
+  for at, raw in (bytes.strip_prefix("\u{feff}") else bytes).split('\n').list() {
+    line = at + 1
+    text = unicode.trim(raw.utf8() else fail Refusal { line, problem: :not_utf8 })
+    if text.is_empty() or text.starts_with("#") { continue }
+    ruling = ruling_of(text) catch problem { fail Refusal { line, problem } }
+    decided.push(Decision { line, text, ruling })
+  }
+
+  decided
+}
+
+fn ruling_of(line: Str) -> Ruling {
+  fields = line.split('|').map(field => unicode.trim(field))
+  if fields.has("") { fail Problem.empty_field }
+  match fields[..] {
+    ["station", name, pattern] => :station(name, Pattern(pattern))
+    else => fail Problem.no_such_form
+  }
+}
