@@ -142,3 +142,49 @@ test "whatever the names and contents, each file is printed once, with its fate"
     }
   })
 }
+
+fn with_decisions(path: Str, text: Str) -> List<(Str, [u8])> {
+  [
+    ("in/Ames/2005.csv", "Plot,Yld,Oil\n1,5200,41\n2,5400,43\n"),
+    ("in/Boone/2006.csv", "Plot,GY,Oil\n1,5250,42\n2,5350,41\n"),
+    (path, text.bytes),
+  ]
+}
+
+test "decisions that can't be read or understood end with 2, and no report" with scenarios {
+  files = with_decisions("d.txt", "# From the field books\nstation|Ames|*\nstation|Boone\n")
+  scenarios.run(main, autostart: false, files: files, () => {
+    for (path, reason) in [
+      ("d.txt", "line 3: expected "),
+      ("x.txt", "can't be read: no such file"),
+      ("in/Ames", "not a regular file"),
+    ] {
+      outcome = run_command("in --decisions {path}")
+      expect outcome.exit_code == 2 and outcome.stdout == ""
+      expect outcome.stderr.starts_with("column-tree: --decisions: {reason}")
+    }
+
+    scenarios.main_host().edit_disk(disk => { disk.denied = ["d.txt"] })
+    outcome = run_command("in --decisions d.txt")
+    expect outcome.exit_code == 2 and outcome.stdout == "" and outcome.stderr.contains("denied")
+  })
+}
+
+test "decisions aren't cut by --bytes, and outrank --stations-by-folder" with scenarios {
+  text = "#{" ".repeat(70_000)}\nstation|Clay|*"
+  scenarios.run(main, autostart: false, files: with_decisions("d.txt", text), () => {
+    expect run_command("in --bytes 40 --stations-by-folder --decisions d.txt").stdout
+        .count("Clay: 1 file")
+      == 2
+  })
+}
+
+test "the decisions file is no table and rules out no rename, however it's spelled" with scenarios {
+  files = with_decisions("in/d.txt", "# Yld|GY|Oil\nstation|1|2\nstation|3|4\n")
+  scenarios.run(main, autostart: false, files: files, () => {
+    expect not run_command("in").stdout.contains("Yld → GY")
+    outcome = run_command("in --decisions {each("in/d.txt", "./in//d.txt", "in/Ames/../d.txt")}")
+    expect outcome.exit_code == 0 and outcome.stdout.contains("Yld → GY")
+    expect outcome.stdout.contains("\nd.txt: the decisions file\n")
+  })
+}

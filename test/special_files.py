@@ -9,6 +9,7 @@ import subprocess
 IN_OPEN = 0x20
 
 os.mkdir("archive")
+os.mkdir("decided")
 with open("archive/real.csv", "w") as table:
     table.write("plot,yield\n1,4.5\n")
 os.mkfifo("archive/pipe.csv")
@@ -22,8 +23,8 @@ watcher = libc.inotify_init1(os.O_NONBLOCK)
 assert watcher >= 0 and libc.inotify_add_watch(watcher, b"archive", IN_OPEN) >= 0
 
 
-def survey(folder):
-    return subprocess.run([os.environ["PROGRAM"], folder], capture_output=True, text=True, timeout=30)
+def survey(*args):
+    return subprocess.run([os.environ["PROGRAM"], *args], capture_output=True, text=True, timeout=30)
 
 
 result = survey("archive")
@@ -40,12 +41,32 @@ for name, reason in [
 assert survey("archive/pipe.csv").returncode == 2
 assert survey("archive/link.csv").returncode == 2
 
+# Nor when it's given as the decisions file.
+for path, reason in [
+    ("archive/pipe.csv", "a named pipe"),
+    ("archive/link.csv", "a symbolic link"),
+    ("archive/socket.csv", "a socket"),
+    ("/dev/null", "a device"),
+]:
+    for folder in ["archive", "decided"]:
+        result = survey(folder, "--decisions", path)
+        assert (result.returncode, result.stdout) == (2, "") and reason in result.stderr, result
+
 events, opened = os.read(watcher, 1 << 16), set()
 while events:
     size = struct.unpack_from("iIII", events)[3]
     opened.add(events[16 : 16 + size].rstrip(b"\0"))
     events = events[16 + size :]
 assert opened == {b"", b"real.csv"}, opened  # The empty name is the folder itself.
+
+# The decisions file is known by what it is, and not by its path.
+with open("decided/choices.txt", "w") as choices:
+    choices.write("station|Ames|*\n")
+os.symlink("decided", "shortcut")
+os.link("decided/choices.txt", "second_name.txt")
+for path in ["shortcut/choices.txt", "second_name.txt", os.path.abspath("decided/choices.txt")]:
+    result = survey("decided", "--decisions", path)
+    assert result.returncode == 0 and "choices.txt: the decisions file" in result.stdout, result
 
 with open("/dev/full", "w") as full:
     lost = subprocess.run([os.environ["PROGRAM"], "archive"], stdout=full, stderr=subprocess.PIPE, text=True)
