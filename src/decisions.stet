@@ -1,6 +1,7 @@
 // Reads what a person has decided, with one decision on a line.
 import glob
 import unicode
+import ./headings
 
 // Matches a file's whole path below the archive's folder.
 pub type Pattern { wildcard: Text }
@@ -12,12 +13,13 @@ pub fn Pattern.new(text: Str) -> Pattern {
 
 pub fn Pattern.matches(self, path: Str) -> Bool { glob.matches_wildcard(@wildcard, path) }
 
-pub type Ruling = station(name: Text, Pattern)
+// Headings are given by their keys.
+pub type Ruling = different(Text, Text) | station(name: Text, Pattern)
 
 // `text` is the whole line, trimmed.
 pub data Decision { line: Int, text: Text, ruling: Ruling }
 
-pub type Problem = not_utf8 | no_such_form | empty_field
+pub type Problem = not_utf8 | no_such_form | empty_field | one_heading_twice
 
 // A line that can't be obeyed, so that there's no survey.
 pub data Refusal { line: Int, problem: Problem }
@@ -25,31 +27,38 @@ pub data Refusal { line: Int, problem: Problem }
 pub fn Refusal.message(self) -> Text {
   reason = match @problem {
     :not_utf8 => "it isn't UTF-8"
-    :no_such_form => "expected station|NAME|PATTERN"
+    :no_such_form => "expected different|A|B or station|NAME|PATTERN"
     :empty_field => "a field is empty"
+    :one_heading_twice => "it has one heading twice"
   }
 
   "line {@line}: {reason}"
 }
 
-// Fails with the Refusal of the first line that's no decision.
-pub fn parse(bytes: [u8]) -> List<Decision> {
+// Fails with the Refusal of the first line that's no decision. `in_use` has the tables' keys.
+pub fn parse(bytes: [u8], in_use: Set<Text>) -> List<Decision> {
   var decided = List<Decision>()
   for at, raw in (bytes.strip_prefix("\u{feff}") else bytes).split('\n').list() {
     line = at + 1
     text = unicode.trim(raw.utf8() else fail Refusal { line, problem: :not_utf8 })
     if text.is_empty() or text.starts_with("#") { continue }
-    ruling = ruling_of(text) catch problem { fail Refusal { line, problem } }
+    ruling = ruling_of(text, in_use) catch problem { fail Refusal { line, problem } }
     decided.push(Decision { line, text, ruling })
   }
 
   decided
 }
 
-fn ruling_of(line: Str) -> Ruling {
+fn ruling_of(line: Str, in_use: Set<Text>) -> Ruling {
   fields = line.split('|').map(field => unicode.trim(field))
   if fields.has("") { fail Problem.empty_field }
   match fields[..] {
+    ["different", first, second] => {
+      a = headings.key_meant_by(first, in_use)
+      b = headings.key_meant_by(second, in_use)
+      if a == b { fail Problem.one_heading_twice }
+      :different(a, b)
+    }
     ["station", name, pattern] => :station(name, Pattern(pattern))
     else => fail Problem.no_such_form
   }

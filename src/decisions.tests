@@ -1,25 +1,48 @@
+fn decisions_in(bytes: [u8]) -> List<Decision> { parse(bytes, Set()) }
+
 test "lines and fields are trimmed, and blanks and comments still count as lines" {
-  expect parse("\u{feff}# a|b\r\n \t\r\n  # c\n\u{a0}station | North Farm |\ta b/* \r\n") == [
-    Decision {
-      line: 4,
-      text: "station | North Farm |\ta b/*",
-      ruling: :station("North Farm", Pattern("a b/*")),
-    },
-  ]
+  expect decisions_in("\u{feff}# a|b\r\n \t\r\n  # c\n\u{a0}station | North Farm |\ta b/* \r\n")
+    == [
+      Decision {
+        line: 4,
+        text: "station | North Farm |\ta b/*",
+        ruling: :station("North Farm", Pattern("a b/*")),
+      },
+    ]
 }
 
-expect parse("").is_empty()
+expect decisions_in("").is_empty()
 
-expect parse(
+expect decisions_in(
   "#\n{each("station", "station|A", "station|A|*|b", "Station|A|*", "site|A|*")}\n?"
 ) fails Refusal { line: 2, problem: :no_such_form }
 
-expect parse(each("station| |*", "station|A|", "station|A|*|", "|")) fails Refusal {
+expect decisions_in(each("station| |*", "station|A|", "station|A|*|", "|")) fails Refusal {
   line: 1,
   problem: :empty_field,
 }
 
-expect parse(concat(["\nstation|", [0xc9], "lan|*"])) fails Refusal { line: 2, problem: :not_utf8 }
+expect decisions_in(concat(["\nstation|", [0xc9], "lan|*"])) fails Refusal {
+  line: 2,
+  problem: :not_utf8,
+}
+
+expect decisions_in("different|Yield (t/ha)|yield_t_ha") fails Refusal {
+  line: 1,
+  problem: :one_heading_twice,
+}
+
+test "a repeated or blank heading is named as it's shown, if a table has it" {
+  (heading, shown, usual) = each(
+    ("Flag (2)", "flag (2)", "flag 2"),
+    ("(unnamed)", "(unnamed)", "unnamed"),
+    ("(unnamed) (2)", "(unnamed) (2)", "unnamed 2"),
+  )
+
+  line = "different|{heading}|QC"
+  expect parse(line, Set.of([copy shown]))[0].ruling == :different(shown, "qc")
+  expect decisions_in(line)[0].ruling == :different(usual, "qc")
+}
 
 expect Pattern(each("*", "a/*", "*/b/*", "a*.csv", "**a/b/c.csv*")).matches("a/b/c.csv")
 expect not Pattern(each("a", "b/*", "*.cs", "A/*", "?/*", "[a]/*", `\a/*`)).matches("a/b/c.csv")

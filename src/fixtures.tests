@@ -11,7 +11,7 @@ pub fn survey_of(files: [(Str, Str)], decided: Str = "") -> Survey {
     tables.examine(path, Head { bytes: copy text.bytes, is_cut: false })
   })
 
-  survey.of(examined, decisions.parse(decided))
+  survey.of(examined, decisions.parse(decided, tables.keys_in(examined)))
 }
 
 pub fn unused_lines(found: Survey) -> List<Int> { found.unused.map(decision => decision.line) }
@@ -28,9 +28,9 @@ pub fn table_of(heading: Str, unit: Str, value: Int) -> Text {
 }
 
 // Surveys one station's tables, a year apart.
-pub fn survey_of_years(texts: [Text]) -> Survey {
+pub fn survey_of_years(texts: [Text], decided: Str = "") -> Survey {
   paths = List.filled_by(texts.size, at => "Ames/{2000 + at}.csv")
-  survey_of(List.filled_by(texts.size, at => (paths[at][..], texts[at][..])))
+  survey_of(List.filled_by(texts.size, at => (paths[at][..], texts[at][..])), decided)
 }
 
 // Returns the sides of each warning about one station's tables, as they're printed.

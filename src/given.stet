@@ -8,7 +8,7 @@ pub fn give_stations(edit files: [File], decided: [Decision]) -> Set<Int> {
   for edit file in files {
     if file.table() is none { continue }
     for decision in reverse decided {
-      :station(name, pattern) = decision.ruling
+      :station(name, pattern) = decision.ruling else continue
       if pattern.matches(file.path) {
         file.give_station(name)
         _ = used.add(decision.line)

@@ -49,6 +49,18 @@ fn unnumbered_key(heading: Str) -> Text {
   if key.is_empty() { "(unnamed)" } else { key }
 }
 
+// Returns the key that a person means by a heading. A repeated or blank heading can be given as
+// it's shown, such as "flag (2)" or "(unnamed)", if that key is `in_use`.
+pub fn key_meant_by(heading: Str, in_use: Set<Text>) -> Text {
+  (name, number) = match closing_text(heading) {
+    some((before, inside)) if is_number(inside) => (before.trim(), " ({inside})")
+    else => (heading, "")
+  }
+
+  shown = unnumbered_key(if name == "(unnamed)" { "" } else { name }) + number
+  if in_use.has(shown) { shown } else { unnumbered_key(heading) }
+}
+
 // If a text ends in round or square brackets, returns what's before them and what's inside.
 pub fn closing_text(text: Str) -> (Str, Str)? {
   (open, close): (u8, u8) = match text.bytes.last() {

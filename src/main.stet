@@ -119,7 +119,10 @@ fn main() -> u8 {
   }
 
   files = examine_all(options, written?.id) catch e { return io.report(2, "column-tree: {e}") }
-  decided = decisions.parse(written?.bytes else []) catch e { return refuse_decisions(e.message()) }
+  decided = decisions.parse(written?.bytes else [], tables.keys_in(files)) catch e {
+    return refuse_decisions(e.message())
+  }
+
   found = survey.of(files, decided)
   output = if options.json { export.render(found) } else { report.render(found, options.files) }
   io.with_stdout(add => add(output)) catch e {

@@ -8,6 +8,7 @@ import ./given
 import ./headings { Name }
 import ./layouts { Layout }
 import ./lineages { Lineages }
+import ./pairings
 import ./renames { Rename }
 import ./rules
 import ./stated
@@ -80,11 +81,13 @@ pub fn of(take files: List<File>, decided: [Decision] = []) -> Survey {
     }
   }
 
-  used = given.give_stations(edit files, decided)
+  var used = given.give_stations(edit files, decided)
   put_in_order(edit files)
   all_layouts = layouts.of(files)
   spellings = first_spellings(all_layouts)
-  var lineages = Lineages(distinct_headers(files, spellings))
+  used.extend(pairings.lines_used(decided, spellings))
+  var lineages =
+    Lineages(distinct_headers(files, spellings) + pairings.kept_apart(decided, spellings))
   accepted = renames.find(all_layouts, edit lineages)
   descents = family.trace(all_layouts, lineages)
   unit_warnings = warnings.find(files, all_layouts, lineages)
