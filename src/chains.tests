@@ -34,7 +34,7 @@ test "renames are to be confirmed before units are settled" {
 
 test "a chain may lead through a heading that isn't stacked" {
   chains = Chains([("a", "b"), ("c", "b"), ("c", "d"), ("b", "e")].map(((from, to)) => {
-    Rename { from, to, earlier: 0, later: 1, clues: [], is_respelling: false }
+    Rename { from, to, earlier: 0, later: 1 }
   }))
 
   expect chains.between("a", Set.of(["a", "c"])).sorted() == [0, 1]

@@ -14,12 +14,18 @@ pub fn Pattern.new(text: Str) -> Pattern {
 pub fn Pattern.matches(self, path: Str) -> Bool { glob.matches_wildcard(@wildcard, path) }
 
 // Headings are given by their keys.
-pub type Ruling = different(Text, Text) | station(name: Text, Pattern)
+pub type Ruling = same(Text, Text) | different(Text, Text) | station(name: Text, Pattern)
 
 // `text` is the whole line, trimmed.
 pub data Decision { line: Int, text: Text, ruling: Ruling }
 
-pub type Problem = not_utf8 | no_such_form | empty_field | one_heading_twice
+pub type Problem =
+  | not_utf8
+  | no_such_form
+  | empty_field
+  | one_heading_twice
+  | side_by_side(path: Text)
+  | kept_apart(line: Int)
 
 // A line that can't be obeyed, so that there's no survey.
 pub data Refusal { line: Int, problem: Problem }
@@ -27,9 +33,11 @@ pub data Refusal { line: Int, problem: Problem }
 pub fn Refusal.message(self) -> Text {
   reason = match @problem {
     :not_utf8 => "it isn't UTF-8"
-    :no_such_form => "expected different|A|B or station|NAME|PATTERN"
+    :no_such_form => "expected same|A|B, different|A|B or station|NAME|PATTERN"
     :empty_field => "a field is empty"
     :one_heading_twice => "it has one heading twice"
+    :side_by_side(path) => "it would join two columns of {path}"
+    :kept_apart(line) => "it would join two headings that line {line} keeps apart"
   }
 
   "line {@line}: {reason}"
@@ -53,11 +61,11 @@ fn ruling_of(line: Str, in_use: Set<Text>) -> Ruling {
   fields = line.split('|').map(field => unicode.trim(field))
   if fields.has("") { fail Problem.empty_field }
   match fields[..] {
-    ["different", first, second] => {
+    ["same" | "different", first, second] => {
       a = headings.key_meant_by(first, in_use)
       b = headings.key_meant_by(second, in_use)
       if a == b { fail Problem.one_heading_twice }
-      :different(a, b)
+      if fields[0] == "same" { :same(a, b) } else { :different(a, b) }
     }
     ["station", name, pattern] => :station(name, Pattern(pattern))
     else => fail Problem.no_such_form

@@ -27,7 +27,7 @@ expect decisions_in(concat(["\nstation|", [0xc9], "lan|*"])) fails Refusal {
   problem: :not_utf8,
 }
 
-expect decisions_in("different|Yield (t/ha)|yield_t_ha") fails Refusal {
+expect decisions_in("{each("same", "different")}|Yield (t/ha)|yield_t_ha") fails Refusal {
   line: 1,
   problem: :one_heading_twice,
 }

@@ -74,7 +74,11 @@ pub fn render(found: Survey) -> Text {
       earlier: layouts.label(rename.earlier),
       later: layouts.label(rename.later),
       likely: rename.is_likely(),
-      evidence: rename.clues.map(clue => "{clue.name}"),
+      evidence: if rename.decided_on is none {
+        rename.clues.map(clue => "{clue.name}")
+      } else {
+        ["decided"]
+      },
     }),
     warnings: List.filled_by(found.warnings.size, at => warning_entry(found, at)),
     combinations: found.combinations.map(set => CombinationEntry {

@@ -107,14 +107,9 @@ pub fn Lineages.join(edit self, a: Str, b: Str) -> Bool {
   true
 }
 
-// Returns the headings that share a header with this one.
-pub fn Lineages.beside(self, key: Str) -> Set<Text> {
-  var keys = Set<Text>()
-  for header in @headers {
-    if header.has(key) { keys.add_all(header) }
-  }
-
-  keys
+// Returns the ids of each header's columns.
+pub fn Lineages.header_ids(self) -> List<Set<Int>> {
+  @headers.map(header => Set.of(header.map(key => @id(key))))
 }
 
 fn Lineages.can_join(self, a: Str, b: Str) -> Bool {

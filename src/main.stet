@@ -123,7 +123,7 @@ fn main() -> u8 {
     return refuse_decisions(e.message())
   }
 
-  found = survey.of(files, decided)
+  found = survey.of(files, decided) catch e { return refuse_decisions(e.message()) }
   output = if options.json { export.render(found) } else { report.render(found, options.files) }
   io.with_stdout(add => add(output)) catch e {
     return io.report(3, "column-tree: the report is incomplete: {e}")

@@ -188,3 +188,17 @@ test "the decisions file is no table and rules out no rename, however it's spell
     expect outcome.stdout.contains("\nd.txt: the decisions file\n")
   })
 }
+
+test "a same line that can't be obeyed is refused, with what stands in its way" with scenarios {
+  (text, reason) = each(
+    ("same | Yld | GY\nsame | GY | Oil\n", "two columns of Ames/2005.csv"),
+    ("\nsame|Yld|GY\ndifferent|gy|yld\n", "two headings that line 3 keeps apart"),
+  )
+
+  scenarios.run(main, autostart: false, files: with_decisions("d.txt", text), () => {
+    expect run_command("in --decisions d.txt") == CommandResult {
+      exit_code: 2,
+      stderr: "column-tree: --decisions: line 2: it would join {reason}\n",
+    }
+  })
+}

@@ -1,11 +1,17 @@
 // Obeys the decisions that are about two headings.
-import ./decisions { Decision }
+import ./decisions { Decision, Problem, Refusal }
+import ./layouts { Layout }
+import ./lineages { Lineages }
+import ./renames { Rename }
+import ./tables { File }
 
 // Such a decision is used if both of its headings are `in_use`, as some layouts' keys.
 pub fn lines_used(decided: [Decision], in_use: Map<Text, Text>) -> List<Int> {
   decided.filter_map(decision => {
-    :different(a, b) = decision.ruling else return none
-    if in_use.has(a) and in_use.has(b) { decision.line } else { none }
+    match decision.ruling {
+      :same(a, b) | :different(a, b) if in_use.has(a) and in_use.has(b) => decision.line
+      else => none
+    }
   })
 }
 
@@ -15,4 +21,63 @@ pub fn kept_apart(decided: [Decision], in_use: Map<Text, Text>) -> List<Set<Text
     :different(a, b) = decision.ruling else return none
     if in_use.has(a) and in_use.has(b) { Set.of([a, b]) } else { none }
   })
+}
+
+// Joins the headings that are decided to be the same, and returns a rename for each such line.
+// Fails with the Refusal of the first that `lineages` won't allow.
+pub fn confirm(
+  decided: [Decision],
+  files: [File],
+  all_layouts: [Layout],
+  edit lineages: Lineages,
+) -> List<Rename> {
+  first_layout = first_layouts(all_layouts)
+  var confirmed = List<Rename>()
+  for decision in decided {
+    :same(a, b) = decision.ruling else continue
+    if not first_layout.has(a) or not first_layout.has(b) { continue }
+    if not lineages.join(a, b) {
+      fail Refusal { line: decision.line, problem: reason_apart(a, b, decided, files, lineages) }
+    }
+
+    (from, to) = if first_layout[a] < first_layout[b] { (a, b) } else { (b, a) }
+    confirmed.push(Rename {
+      from,
+      to,
+      earlier: first_layout[from],
+      later: first_layout[to],
+      decided_on: decision.line,
+    })
+  }
+
+  confirmed
+}
+
+fn first_layouts(all_layouts: [Layout]) -> Map<Text, Int> {
+  var first = Map<Text, Int>()
+  for at, layout in all_layouts {
+    for column in layout.columns { _ = first.get_or_insert(column.key, at) }
+  }
+
+  first
+}
+
+// Returns the table or the line that has both of two columns, under any of their headings.
+fn reason_apart(a: Str, b: Str, decided: [Decision], files: [File], lineages: Lineages) -> Problem {
+  ids = [lineages.id(a), lineages.id(b)]
+  for file in files {
+    if file.headers.any(keys => has_each(keys, ids, lineages)) { return :side_by_side(file.path) }
+  }
+
+  for decision in decided {
+    if decision.ruling is :different(x, y) and has_each([x, y], ids, lineages) {
+      return :kept_apart(decision.line)
+    }
+  }
+
+  panic("every header is from a file or a different line")
+}
+
+fn has_each(keys: [Text], ids: [Int], lineages: Lineages) -> Bool {
+  ids.all(id => keys.any(key => lineages.ids.get(key) == id))
 }

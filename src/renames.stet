@@ -6,46 +6,56 @@ import ./lineages { Lineages }
 import ./rules
 
 // The column `from` in the layout `earlier` seems to be `to` in the layout `later`.
-// `is_respelling` says that the headings have the same plain key.
+// `is_respelling` says that the headings have the same plain key. `decided_on` is the line that
+// confirms it, if it's no guess.
 pub data Rename {
   from: Text,
   to: Text,
   earlier: Int,
   later: Int,
-  clues: List<Clue>,
-  is_respelling: Bool,
+  clues: List<Clue> = [],
+  is_respelling: Bool = false,
+  decided_on: Int? = none,
 }
 
 pub fn Rename.points(self) -> Int { evidence.points(@clues) }
 
-// One that has barely enough evidence is only possible.
-pub fn Rename.is_likely(self) -> Bool { @points() > evidence.enough_points }
+// A guess that has barely enough evidence is only possible.
+pub fn Rename.is_likely(self) -> Bool {
+  @decided_on is not none or @points() > evidence.enough_points
+}
 
-// Returns the renames that were accepted, which `lineages` then knows.
-pub fn find(all_layouts: [Layout], edit lineages: Lineages) -> List<Rename> {
-  proved require rules.are_joined_only_by([], lineages)
+// Returns the `confirmed` renames and then the guesses that were accepted, which `lineages` then
+// knows too.
+pub fn find(all_layouts: [Layout], confirmed: [Rename], edit lineages: Lineages) -> List<Rename> {
+  proved require rules.are_joined_only_by(confirmed, lineages)
+  proved require every rename in confirmed { lineages.is_rename(rename.from, rename.to) }
   claim identical(lineages.headers, old lineages.headers)
   claim every rename in result { lineages.is_rename(rename.from, rename.to) }
   claim rules.are_joined_only_by(result, lineages)
 
+  headers = lineages.header_ids()
   var proposals = List<Rename>()
   for later, elders in candidate_pairs(all_layouts, lineages) {
-    for earlier in elders { proposals += propose(all_layouts, earlier, later, lineages) }
+    for earlier in elders {
+      proposals += propose(all_layouts, earlier, later, lineages, headers)
+    }
   }
 
   var accepted = List<Rename>()
   for rename in proposals.sorted_by(rename => -rename.points()) {
     // The lineages join what has been accepted so far.
+    invariant every known in confirmed { lineages.is_rename(known.from, known.to) }
     invariant every known in accepted { lineages.is_rename(known.from, known.to) }
 
     // They join nothing else.
-    invariant rules.are_joined_only_by(accepted, lineages)
+    invariant rules.are_joined_only_by(confirmed + accepted, lineages)
 
     is_news = lineages.id(rename.from) != lineages.id(rename.to)
     if is_news and lineages.join(rename.from, rename.to) { accepted.push(rename) }
   }
 
-  accepted.sorted_by(rename => rename.later)
+  confirmed + accepted.sorted_by(rename => rename.later)
 }
 
 // How many of a station's previous layouts are compared with its next one.
@@ -87,12 +97,18 @@ fn unmatched(layout: Layout, other_keys: Set<Text>) -> List<Unmatched> {
   found
 }
 
-fn propose(all_layouts: [Layout], earlier: Int, later: Int, lineages: Lineages) -> List<Rename> {
+// `lineages` has only the confirmed renames so far, and `headers` has its ids.
+fn propose(
+  all_layouts: [Layout],
+  earlier: Int,
+  later: Int,
+  lineages: Lineages,
+  headers: [Set<Int>],
+) -> List<Rename> {
   before = all_layouts[earlier]
   after = all_layouts[later]
-  old_keys = Set.of(before.keys())
   gone = unmatched(before, Set.of(after.keys()))
-  arrived = unmatched(after, old_keys)
+  arrived = unmatched(after, Set.of(before.keys()))
   timing = evidence.timing(before, after)
 
   var candidates = List<Rename>()
@@ -116,13 +132,25 @@ fn propose(all_layouts: [Layout], earlier: Int, later: Int, lineages: Lineages) 
 
   // A pair that's ruled out mustn't stand in the way of the next best.
   allowed = candidates.chunks_by(rename => rename.from[..]).flat_map(rivals => {
-    beside = lineages.beside(rivals[0].from)
-    rivals.filter(rename => not beside.has(rename.to))
+    beside = columns_beside(lineages.id(rivals[0].from), headers)
+    rivals.filter(rename => not beside.has(lineages.id(rename.to)))
   })
 
   proposals = clear_winners(prefer_respellings(allowed))
-  common = after.keys().filter(key => old_keys.has(key)) + proposals.map(rename => rename.to)
+  old_ids = Set.of(before.columns.map(column => lineages.id(column.key)))
+  common =
+    after.keys().filter(key => old_ids.has(lineages.id(key))) + proposals.map(rename => rename.to)
   if kinship.are_related(before, after, common) { proposals } else { [] }
+}
+
+// Returns the columns that share a header with this one, itself included.
+fn columns_beside(id: Int, headers: [Set<Int>]) -> Set<Int> {
+  var ids = Set<Int>()
+  for header in headers {
+    if header.has(id) { ids.add_all(header) }
+  }
+
+  ids
 }
 
 // A heading that's still there, with a new serial number or its unit written another way, hasn't

@@ -108,10 +108,16 @@ fn add_paths(edit out: Text, found: Survey, files: [Int]) {
 fn add_renames(edit out: Text, found: Survey) {
   if not found.renames.is_empty() { add_title(edit out, "Apparent renames") }
   for rename in found.renames {
-    confidence = if rename.is_likely() { "likely" } else { "possible" }
+    (confidence, grounds) = if rename.decided_on is some(line) {
+      ("confirmed", "decided on line {line}")
+    } else {
+      clues = rename.clues.map(clue => clue.description).join(", ")
+      (if rename.is_likely() { "likely" } else { "possible" }, clues)
+    }
+
     between = "{layouts.label(rename.earlier)} to {layouts.label(rename.later)}"
     add_line(edit out, "{describe_rename(rename, found)} ({confidence}, {between})")
-    add_line(edit out, "    {rename.clues.map(clue => clue.description).join(", ")}")
+    add_line(edit out, "    {grounds}")
   }
 }
 

@@ -33,51 +33,67 @@ pub data Survey {
 // Returns the heading that a key was first seen as.
 pub fn Survey.heading(self, key: Str) -> Str { @spellings[key] }
 
+// Fails with a Refusal if a decision can't be obeyed.
 pub fn of(take files: List<File>, decided: [Decision] = []) -> Survey {
   // No file is lost or repeated, and each keeps its path, its headers and its columns or reason.
-  claim is_permutation(gists(result.files), gists(old files))
-  claim is_permutation(paths(result.files), paths(old files))
+  claim if succeeds { is_permutation(gists(result.files), gists(old files)) }
+  claim if succeeds { is_permutation(paths(result.files), paths(old files)) }
 
   // Each table is in exactly one layout, with the others that have the same columns in that order.
-  claim rules.has_every_table(result.layouts, result.files)
-  claim every layout in result.layouts { rules.has_only_its_own(layout, result.files) }
-  claim rules.are_all_different(result.layouts)
+  claim if succeeds { rules.has_every_table(result.layouts, result.files) }
+  claim if succeeds {
+    every layout in result.layouts { rules.has_only_its_own(layout, result.files) }
+  }
+
+  claim if succeeds { rules.are_all_different(result.layouts) }
 
   // Two columns that appear together in any file are never reported as a rename, nor linked by a
   // chain of renames.
-  claim every from: Text {
-    every to: Text {
-      if rules.shows_rename(result, from, to) { result.lineages.is_rename(from, to) }
+  claim if succeeds {
+    every from: Text {
+      every to: Text {
+        if rules.shows_rename(result, from, to) { result.lineages.is_rename(from, to) }
+      }
     }
   }
 
-  claim every a: Text {
-    every b: Text {
-      if result.lineages.is_rename(a, b) { rules.never_together(a, b, result.files) }
+  claim if succeeds {
+    every a: Text {
+      every b: Text {
+        if result.lineages.is_rename(a, b) { rules.never_together(a, b, result.files) }
+      }
     }
   }
 
-  claim every names: List<Text> {
-    if rules.is_chain(names, result) and names.size > 0 and names[0] != names[names.size - 1] {
-      rules.never_together(names[0], names[names.size - 1], result.files)
+  claim if succeeds {
+    every names: List<Text> {
+      if rules.is_chain(names, result) and names.size > 0 and names[0] != names[names.size - 1] {
+        rules.never_together(names[0], names[names.size - 1], result.files)
+      }
     }
   }
 
   // No headings are taken for one column unless the renames that are listed link them.
-  claim rules.are_joined_only_by(result.renames, result.lineages)
-  claim every set in result.combinations {
-    rules.stacks_like_on_like(set, result.layouts, result.lineages)
+  claim if succeeds { rules.are_joined_only_by(result.renames, result.lineages) }
+  claim if succeeds {
+    every set in result.combinations {
+      rules.stacks_like_on_like(set, result.layouts, result.lineages)
+    }
   }
 
   // Files that a warning divides are never stacked on its column without that warning.
-  claim every set in result.combinations {
-    rules.names_its_warnings(set, result.layouts, result.lineages, result.warnings)
+  claim if succeeds {
+    every set in result.combinations {
+      rules.names_its_warnings(set, result.layouts, result.lineages, result.warnings)
+    }
   }
 
   // Nor are files that state different units, in a heading, in its brackets or in a row of units.
-  claim every set in result.combinations {
-    every a: Int {
-      every b: Int { rules.warns_of_units(set, a, b, result) }
+  claim if succeeds {
+    every set in result.combinations {
+      every a: Int {
+        every b: Int { rules.warns_of_units(set, a, b, result) }
+      }
     }
   }
 
@@ -88,7 +104,8 @@ pub fn of(take files: List<File>, decided: [Decision] = []) -> Survey {
   used.extend(pairings.lines_used(decided, spellings))
   var lineages =
     Lineages(distinct_headers(files, spellings) + pairings.kept_apart(decided, spellings))
-  accepted = renames.find(all_layouts, edit lineages)
+  confirmed = pairings.confirm(decided, files, all_layouts, edit lineages)
+  accepted = renames.find(all_layouts, confirmed, edit lineages)
   descents = family.trace(all_layouts, lineages)
   unit_warnings = warnings.find(files, all_layouts, lineages)
   families = family.families(descents)
