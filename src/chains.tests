@@ -1,5 +1,5 @@
 import ./export
-import ./fixtures { linked_to, soil_tests, survey_of, survey_of_years }
+import ./fixtures { needed_guesses, soil_tests, survey_of, survey_of_years }
 import ./report
 
 test "advice asks for the possible renames that it needs, directly or in a chain" {
@@ -53,14 +53,5 @@ test "advice asks for just the possible renames that its headings fall apart wit
     "plot,height,{heading.name}{name}\n1,900,5{value}\n2,900,5{value}\n"
   }))
 
-  pairs = found.renames.map(rename => (copy rename.from, copy rename.to))
-  for set in found.combinations {
-    keys = Set.of(set.layouts.flat_map(at => found.layouts[at].keys()))
-    expect set.to_confirm == List.filled_by(pairs.size, at => at).filter(at => {
-      others = pairs.filter(pair => pair != pairs[at])
-      not found.renames[at].is_likely() and set.columns.any(key => {
-        not linked_to(key, others).has_all(linked_to(key, pairs).intersection(keys))
-      })
-    })
-  }
+  for set in found.combinations { expect set.to_confirm == needed_guesses(set, found) }
 }

@@ -1,5 +1,6 @@
 // Helpers that the tests share.
 import ./archive { Head }
+import ./combining { Combination }
 import ./decisions
 import ./report
 import ./survey { Survey }
@@ -59,4 +60,16 @@ pub fn linked_to(key: Text, pairs: [(Text, Text)]) -> Set<Text> {
   }
 
   reached
+}
+
+// Leaves out each possible rename in turn, and returns those that the stacked headings need.
+pub fn needed_guesses(set: Combination, found: Survey) -> List<Int> {
+  pairs = found.renames.map(rename => (copy rename.from, copy rename.to))
+  keys = Set.of(set.layouts.flat_map(at => found.layouts[at].keys()))
+  List.filled_by(pairs.size, at => at).filter(at => {
+    others = pairs[..at] + pairs[at + 1..]
+    not found.renames[at].is_likely() and set.columns.any(key => {
+      not linked_to(key, others).has_all(linked_to(key, pairs).intersection(keys))
+    })
+  })
 }

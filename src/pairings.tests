@@ -1,4 +1,6 @@
-import ./fixtures { plots, soil_tests, survey_of, survey_of_years, unused_lines }
+import ./fixtures {
+  linked_to, needed_guesses, plots, soil_tests, survey_of, survey_of_years, unused_lines,
+}
 import ./report
 import ./survey { Survey }
 
@@ -125,4 +127,82 @@ test "any header that rules out a rename refuses a same line" {
     soil_tests + [("x.csv", witness)],
     "same|Soil P (ppm)|Soil K (ppm)",
   ) fails Refusal { line: 1, problem: :side_by_side("x.csv") }
+}
+
+type Heading = yld | yield | ertrag | rendement | oogst
+
+data Line { is_same: Bool, a: Heading, b: Heading } where a != b
+
+fn Line.pair(self) -> (Text, Text) { (@a.name, @b.name) }
+
+fn Line.text(self) -> Text {
+  "{if @is_same { "same" } else { "different" }}|{@a.name}|{@b.name}"
+}
+
+fn are_linked(a: Heading, b: Heading, pairs: [(Text, Text)]) -> Bool {
+  linked_to(a.name, pairs).has(b.name)
+}
+
+// Each table has one heading, or two side by side.
+data Drawn { first: Heading, second: Heading? } where second != first
+
+fn Drawn.text(self) -> Text {
+  (name, value) = if @second is some(own) { (",{own.name}", ",5") } else { ("", "") }
+  "plot,height,{@first.name}{name}\n1,900,5{value}\n2,900,5{value}\n"
+}
+
+fn is_used(line: Line, drawn: [Drawn]) -> Bool {
+  [line.a, line.b].all(heading => drawn.any(own => own.first == heading or own.second == heading))
+}
+
+fn first_refusal(lines: [Line], drawn: [Drawn]) -> Refusal? {
+  var pairs = List<(Text, Text)>()
+  for at, line in lines {
+    if line.is_same and is_used(line, drawn) { pairs.push(line.pair()) }
+    for year, own in drawn {
+      if own.second is some(second) and are_linked(own.first, second, pairs) {
+        return Refusal { line: at + 1, problem: :side_by_side("Ames/{2000 + year}.csv") }
+      }
+    }
+
+    if lines.find_where(own => not own.is_same and are_linked(own.a, own.b, pairs)) is some(other) {
+      return Refusal { line: at + 1, problem: :kept_apart(other + 1) }
+    }
+  }
+
+  none
+}
+
+type Lines = List<Line> where it.size <= 5
+type Tables = List<Drawn> where it.size <= 6
+
+test "each line is obeyed, unused or refused" (lines: Lines, drawn: Tables) {
+  texts = drawn.map(own => own.text())
+  decided = lines.map(line => line.text()).join("\n")
+  found = survey_of_years(texts, decided) catch refusal {
+    expect first_refusal(lines, drawn) == refusal
+    return
+  }
+
+  expect first_refusal(lines, drawn) is none
+  pairs = found.renames.map(rename => (copy rename.from, copy rename.to))
+  var confirmed = List<Int?>()
+  for at, line in lines {
+    expect unused_lines(found).has(at + 1) == not is_used(line, drawn)
+    is_confirmed = line.is_same and is_used(line, drawn)
+    expect are_linked(line.a, line.b, pairs) == is_confirmed
+    if is_confirmed { confirmed.push(at + 1) }
+  }
+
+  expect found.renames[..confirmed.size].map(rename => rename.decided_on) == confirmed
+  for own in drawn {
+    if own.second is some(second) { expect not are_linked(own.first, second, pairs) }
+  }
+
+  for set in found.combinations { expect set.to_confirm == needed_guesses(set, found) }
+
+  // Unused lines have no effect.
+  used = lines.map(line => if is_used(line, drawn) { line.text() } else { "" }).join("\n")
+  expect report.render(Survey { ..found, unused: [] }, true)
+    == report.render(survey_of_years(texts, used), true)
 }
