@@ -2,6 +2,7 @@
 import glob
 import unicode
 import ./headings
+import ./stated { Stated }
 
 // Matches a file's whole path below the archive's folder.
 pub type Pattern { wildcard: Text }
@@ -13,8 +14,12 @@ pub fn Pattern.new(text: Str) -> Pattern {
 
 pub fn Pattern.matches(self, path: Str) -> Bool { glob.matches_wildcard(@wildcard, path) }
 
-// Headings are given by their keys.
-pub type Ruling = same(Text, Text) | different(Text, Text) | station(name: Text, Pattern)
+// Headings are given by their keys. A unit is none if it would state nothing in a row of units.
+pub type Ruling =
+  | same(Text, Text)
+  | different(Text, Text)
+  | unit(key: Text, Stated?, Pattern)
+  | station(name: Text, Pattern)
 
 // `text` is the whole line, trimmed.
 pub data Decision { line: Int, text: Text, ruling: Ruling }
@@ -33,7 +38,8 @@ pub data Refusal { line: Int, problem: Problem }
 pub fn Refusal.message(self) -> Text {
   reason = match @problem {
     :not_utf8 => "it isn't UTF-8"
-    :no_such_form => "expected same|A|B, different|A|B or station|NAME|PATTERN"
+    :no_such_form =>
+      "expected same|A|B, different|A|B, unit|HEADING|UNIT|PATTERN or station|NAME|PATTERN"
     :empty_field => "a field is empty"
     :one_heading_twice => "it has one heading twice"
     :side_by_side(path) => "it would join two columns of {path}"
@@ -66,6 +72,9 @@ fn ruling_of(line: Str, in_use: Set<Text>) -> Ruling {
       b = headings.key_meant_by(second, in_use)
       if a == b { fail Problem.one_heading_twice }
       if fields[0] == "same" { :same(a, b) } else { :different(a, b) }
+    }
+    ["unit", heading, unit, pattern] => {
+      :unit(headings.key_meant_by(heading, in_use), stated.in_cell(unit), Pattern(pattern))
     }
     ["station", name, pattern] => :station(name, Pattern(pattern))
     else => fail Problem.no_such_form

@@ -17,6 +17,10 @@ expect decisions_in(
   "#\n{each("station", "station|A", "station|A|*|b", "Station|A|*", "site|A|*")}\n?"
 ) fails Refusal { line: 2, problem: :no_such_form }
 
+expect decisions_in(
+  "# checked\nsame | Yld | GY\n{each("unit | GY | kg/ha", "same|A", "different|A|B|C")}"
+) fails Refusal { line: 3, problem: :no_such_form }
+
 expect decisions_in(each("station| |*", "station|A|", "station|A|*|", "|")) fails Refusal {
   line: 1,
   problem: :empty_field,

@@ -1,5 +1,6 @@
 // Gives tables what a person has decided about them.
-import ./decisions { Decision }
+import ./decisions { Decision, Pattern }
+import ./stated { Stated }
 import ./tables { File }
 
 // Returns the numbers of the station lines that count for some table.
@@ -18,4 +19,35 @@ pub fn give_stations(edit files: [File], decided: [Decision]) -> Set<Int> {
   }
 
   used
+}
+
+data UnitLine { number: Int, unit: Stated, pattern: Pattern }
+
+// Returns the numbers of the unit lines that count for some table.
+pub fn give_units(edit files: [File], decided: [Decision]) -> Set<Int> {
+  by_key = unit_lines(decided)
+  var used = Set<Int>()
+  for edit file in files {
+    path = copy file.path
+    file.give_units(column => {
+      line = try by_key.get(column.key)?.last_where(own => {
+        own.pattern.matches(path) and not stated.differ(own.unit, column.own_unit())
+      })
+
+      _ = used.add(line.number)
+      line.unit
+    })
+  }
+
+  used
+}
+
+fn unit_lines(decided: [Decision]) -> Map<Text, List<UnitLine>> {
+  var by_key = Map<Text, List<UnitLine>>()
+  for decision in decided {
+    :unit(key, some(unit), pattern) = decision.ruling else continue
+    by_key.get_or_insert(key, []).push(UnitLine { number: decision.line, unit, pattern })
+  }
+
+  by_key
 }

@@ -1,5 +1,5 @@
 import ./export
-import ./fixtures { survey_of, unused_lines }
+import ./fixtures { plots, survey_of, survey_of_years, table_of, unused_lines }
 import ./report
 import ./survey { Survey }
 
@@ -37,4 +37,113 @@ test "the last station line counts, and those that count for no table are listed
     line 4: station | Clay | c/*
 
     """)
+}
+
+test "the last unit line counts, unless the table states another unit" {
+  found = survey_of(
+    [
+      ("Ames/2005.csv", "Plot,Yield\n1,5000\n2,5200\n3,5100\n"),
+      ("Boone/old/2006.csv", "Plot,Yield\n1,4500\n2,4700\n3,4600\n"),
+      ("Clay/2007.csv", "Plot,Yield\n,t/ha\n1,5.0\n2,5.3\n3,5.2\n"),
+    ],
+    """
+      unit | Yield | kg/ha | *
+      unit | Yield | lb/ac | Boone/*.csv
+      unit | Yield | kg/ha | Clay/2007.csv
+      """,
+  )
+
+  expect report.render(found, false) == """
+    3 files: 3 in 1 layout, 0 unassigned
+
+    Family tree
+    ===========
+    L1 (2005 to 2007)  Plot | Yield
+
+    Layouts
+    =======
+    L1  Plot | Yield
+        Ames: 1 file, 2005
+        Boone: 1 file, 2006
+        Clay: 1 file, 2007
+
+    Unit warnings
+    =============
+    W1  Yield seems to have changed units
+        labeled kg/ha, values near 5100
+            Ames: 1 file, 2005
+        labeled lb/ac, values near 4600
+            Boone: 1 file, 2006
+        labeled t/ha, values near 5.2, 981 times smaller, as if in t/ha rather than kg/ha
+            Clay: 1 file, 2007
+
+    Combining
+    =========
+    L1 (3 files): can be stacked on all columns
+        but first settle the units of Yield (W1)
+
+    Unused decisions
+    ================
+    line 3: unit | Yield | kg/ha | Clay/2007.csv
+
+    """
+}
+
+fn given_units(found: Survey) -> List<Text> {
+  found.files.flat_map(
+    file => file.table()?.columns.filter_map(column => column.given_unit?.shown) else []
+  )
+}
+
+test "a unit line needs that very heading, and not one that it's renamed from" {
+  found = survey_of_years(
+    [plots("Yld", 5.0), plots("Yield", 5.0), plots("Yield (t/ha)", 5.0)],
+    "unit|YIELD|[Mg/ha]|*",
+  )
+  expect given_units(found) == ["t/ha"]
+}
+
+test "a later line that doesn't apply leaves an earlier one to count" {
+  found = survey_of_years(
+    [table_of("Yield", "t/ha", 5)],
+    "unit|Yield|t/ha|*\nunit|Yield|{each("kg/ha", "-", "NA")}|*",
+  )
+  expect given_units(found) == ["t/ha"] and unused_lines(found) == [2]
+}
+
+test "a heading states what its clearest spelling does, and a word in brackets is no obstacle" {
+  (first, second, unit) = each(
+    ("n_rate_kg_n_ha", "N rate (kg N/ha)", "kg N/ha"),
+    ("soil_mg", "Soil Mg", "ppm"),
+    ("yield_dry", "Yield (dry)", "t/ha"),
+  )
+
+  found = survey_of_years([plots(first, 5.0), plots(second, 5.0)], "unit|{first}|{unit}|*")
+  expect given_units(found) == [unit, unit]
+}
+
+table Heading | text: Str {
+  bare        | "Yield"
+  short       | "Yld"
+  dry         | "Yield (dry)"
+  sample      | "Sample"
+}
+
+table Label | text: Str {
+  kilograms | "kg/ha"
+  tonnes    | "(t/ha)"
+  bags      | "bags/plot"
+}
+
+test "a given unit is read as one in the row of units is" (drawn: List<(Heading, Label?, Bool)>) {
+  var in_rows = List<Text>(), texts = List<Text>(), decided = ""
+  for at, (heading, label, is_given) in drawn {
+    unit = label?.text else ""
+    value = if label == :kilograms { 5000 } else { 5 }
+    in_rows.push(table_of(heading.text, unit, value))
+    texts.push(table_of(heading.text, if is_given { "" } else { unit }, value))
+    if is_given and label is not none { decided.add("unit|{heading.text}|{unit}|*{2000 + at}*\n") }
+  }
+
+  expect export.render(survey_of_years(texts, decided)) == export.render(survey_of_years(in_rows))
 }

@@ -101,6 +101,7 @@ fn pool(columns: [Column]) -> Column {
   if columns.any(column => column.unit()?.id != id) {
     pooled.name.unit = none
     pooled.unit_below = none
+    pooled.given_unit = none
   }
 
   pooled

@@ -202,3 +202,26 @@ test "a same line that can't be obeyed is refused, with what stands in its way" 
     }
   })
 }
+
+test "JSON gives confirmed renames, those to confirm and unused lines" with scenarios {
+  files: List<(Str, [u8])> = [
+    ("in/Ames/2005.csv", "Plot,Yld,Moisture %\n1,5200,13.1\n2,5400,13.5\n3,5300,12.9\n"),
+    ("in/Ames/2006.csv", "Plot,GY,Protein %\n1,5250,12.8\n2,5350,13.2\n3,5150,13.0\n"),
+    ("in/decisions.txt", "same|Yld|GY\nunit|Moisture %|%|Boone/*\n"),
+  ]
+
+  ending = [
+    `"renamed":[["yld","gy"],["moisture %","protein %"]],"reordered":false}}],"renames":[`,
+    `{"from":"yld","to":"gy","earlier":"L1","later":"L2","likely":true,"evidence":["decided"]},`,
+    `{"from":"moisture %","to":"protein %","earlier":"L1","later":"L2","likely":false,`,
+    `"evidence":["similar_numbers","same_place","succession"]}],"warnings":[],`,
+    `"combinations":[{"layouts":["L1","L2"],"columns":["plot","gy","protein %"],"whole":true,`,
+    `"warnings":[],"confirm":[["moisture %","protein %"]]}],"unused":[2]}`,
+  ]
+
+  scenarios.run(main, autostart: false, files: files, () => {
+    document = run_command("in --json --decisions in/Ames/../decisions.txt").stdout
+    expect document.contains(`{"path":"decisions.txt","reason":"the decisions file"}`)
+    expect document.ends_with("{ending.join("")}\n")
+  })
+}

@@ -150,14 +150,19 @@ pub spec fn columns_of(file: File) -> [Column] {
   if file.contents is :table(table) { table.columns } else { [] }
 }
 
-// The row of units counts first, then a unit in the heading, and then a word in its brackets.
+// The row of units counts first, then a given unit, a unit in the heading and a word in its
+// brackets.
 pub spec fn unit_of(column: Column) -> Identity? {
-  (column.unit_below else column.name.unit else column.name.possible_unit)?.id
+  (column.unit_below
+    else column.given_unit
+    else column.name.unit
+    else column.name.possible_unit)?.id
 }
 
 // Bookkeeping gets no warnings.
 pub spec fn states_a_unit(column: Column) -> Bool {
-  (column.unit_below is not none or column.name.unit is not none) and not column.is_bookkeeping()
+  (column.unit_below is not none or column.given_unit is not none or column.name.unit is not none)
+    and not column.is_bookkeeping()
 }
 
 // Whether some file states a unit for this column, under any of its names.

@@ -99,6 +99,9 @@ pub fn of(take files: List<File>, decided: [Decision] = []) -> Survey {
 
   var used = given.give_stations(edit files, decided)
   put_in_order(edit files)
+
+  // What a heading states isn't known until its spellings agree, so this can't come sooner.
+  used.add_all(given.give_units(edit files, decided))
   all_layouts = layouts.of(files)
   spellings = first_spellings(all_layouts)
   used.extend(pairings.lines_used(decided, spellings))

@@ -10,10 +10,23 @@ import ./samples { Sample }
 import ./stated { Stated }
 
 // `key` identifies the column, `heading` is how this file spells it, and `name` is what that says.
-// `unit_below` is from the row of units.
-pub data Column { key: Text, heading: Text, name: Name, unit_below: Stated?, sample: Sample }
+// `unit_below` is from the row of units, and `given_unit` is from a person's decision.
+pub data Column {
+  key: Text,
+  heading: Text,
+  name: Name,
+  unit_below: Stated?,
+  sample: Sample,
+  given_unit: Stated? = none,
+}
 
-pub fn Column.unit(self) -> Stated? { @unit_below else @name.unit }
+pub fn Column.unit(self) -> Stated? { @row_unit() else @name.unit }
+
+// A given unit is read as if it were in the row of units.
+fn Column.row_unit(self) -> Stated? { @unit_below else @given_unit }
+
+// What the file itself states.
+pub fn Column.own_unit(self) -> Stated? { @unit_below else @name.unit }
 
 // A serial number tells columns apart, and so does how and where a unit is written. They say
 // nothing about what a column holds.
@@ -32,7 +45,7 @@ pub fn Column.is_bookkeeping(self) -> Bool {
 // Numbers are amounts if their heading says so, or a unit above them does. A word such as "no."
 // doesn't.
 fn Column.holds_amounts(self) -> Bool {
-  has_unit = @unit_below is some(unit) and (unit.unit() is not none or unit.is_rate)
+  has_unit = @row_unit() is some(unit) and (unit.unit() is not none or unit.is_rate)
   @sample.kind == :number and (has_unit or headings.is_amount_for_a_time(@plain_key()))
 }
 
@@ -121,6 +134,14 @@ pub fn File.give_station(edit self, name: Str) {
   claim identical(@gist(), (old self).gist())
 
   if edit @contents is :table(table) { table.stations = [name] }
+}
+
+pub fn File.give_units(edit self, unit_for: fn(Column) -> Stated?) {
+  claim identical(@gist(), (old self).gist())
+
+  if edit @contents is :table(table) {
+    for edit column in table.columns { column.given_unit = unit_for(column) }
+  }
 }
 
 // Spells each station as `spellings` does, and adds those that it lacks.
