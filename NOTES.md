@@ -2,7 +2,7 @@
 
 ## Open questions about the spec
 - **May the decisions file be a symbolic link?** We say no, since a link is a special file. Links among the folders on the way to it are followed.
-- **Does a table with no decision get a warning if it agrees with some of the tables that were given a unit, and not with others?** We say yes, by rule 6. Beside maize near 230 and soybean near 90, both given cm, a third table near 90 may still be maize in inches. Giving it the unit too ends the warning.
+- **Does a table with no decision get a warning if it agrees with some of the tables that were given a unit, and not with others?** We say yes, by rule 6, wherever only the decision keeps those tables on one side. Beside maize near 230 and soybean near 90, both given cm, a third table near 90 may still be maize in inches. Giving it the unit too ends the warning.
 - **What does a `unit` line do if its unit is `-` or `NA`?** Those state nothing in a row of units, so we list the line as unused. A word such as `score` will do for a column with no unit.
 - **Do tables that are given `dry` agree, if that's their row's word beneath `Yield (kg/ha)` and `Yield (t/ha)`?** We say no. Rules 7 and 14 clash there, and we keep the warning.
 

@@ -147,3 +147,146 @@ test "a given unit is read as one in the row of units is" (drawn: List<(Heading,
 
   expect export.render(survey_of_years(texts, decided)) == export.render(survey_of_years(in_rows))
 }
+
+test "maize and soybean that are given one unit no longer seem to differ" {
+  found = survey_of(
+    [
+      ("incoming/Ames/maize2005.csv", "Plot,Height\n1,230\n2,236\n3,228\n"),
+      ("incoming/Ames/soy2006.csv", "Plot,Height\n1,88\n2,92\n3,90\n"),
+      ("incoming/Boone/maize2007.csv", "Station: BNE\n\nPlot,Height\n1,225\n2,240\n3,232\n"),
+      ("incoming/Boone/soy2008.csv", "Plot,Height\n,cm\n1,91\n2,87\n3,93\n"),
+    ],
+    """
+      station | Ames | incoming/*
+      station | Boone | */Boone/*
+      station | Clay | Ames/*
+      unit | height | cm | *
+      """,
+  )
+
+  expect report.render(found, false) == """
+    4 files: 4 in 1 layout, 0 unassigned
+
+    Family tree
+    ===========
+    L1 (2005 to 2008)  Plot | Height
+
+    Layouts
+    =======
+    L1  Plot | Height
+        Ames: 2 files, 2005 to 2006
+        Boone: 2 files, 2007 to 2008
+
+    Combining
+    =========
+    L1 (4 files): can be stacked on all columns
+
+    Unused decisions
+    ================
+    line 3: station | Clay | Ames/*
+
+    """
+}
+
+// Returns the files on each side of each warning. The first heights are given a unit.
+fn sides_for(given: [F64], others: [F64]) -> List<List<Int>> {
+  survey_of_heights(given, others).warnings
+    .flat_map(warning => warning.scales.map(scale => scale.files))
+}
+
+fn survey_of_heights(given: [F64], others: [F64]) -> Survey {
+  survey_of_years(
+    (given + others).map(middle => plots("height", middle)),
+    List.filled_by(given.size, at => "unit|height|cm|*{2000 + at}*\n").join(""),
+  )
+}
+
+test "other tables are still compared with each of those that were given a unit" {
+  expect sides_for([230.0, 90.0], [228.0, 232.0, 235.0]).is_empty()
+  expect sides_for([230.0, 90.0, 230.0], [each(2.3, 36.0, 91.0)]) == [[0, 1, 2], [3]]
+  expect sides_for([230.0, 90.0, 90.0], [each(2.3, 36.0)]) == [[0, 1, 2], [3]]
+  expect sides_for([230.0, 90.0], [228.0, 232.0, 235.0, 36.0]) == [[0, 1, 2, 3, 4], [5]]
+
+  // With cm in their rows of units, these would get no warning either.
+  expect sides_for([230.0, 90.0, 90.0], [91.0]).is_empty()
+}
+
+test "other tables are still compared with each other" {
+  expect sides_for([230.0, 90.0], [40.0, 40.0, 400.0]) == [[0, 1, 4], [2, 3]]
+  expect sides_for([230.0, 230.0, 90.0], [45.0, 400.0]) == [[0, 1, 2, 3], [4]]
+}
+
+test "a warning shows the values of the given tables that it's about" {
+  expect report.render(survey_of_heights([900.0, 90.0, 90.0], [90.0]), false).contains("""
+    W1  height seems to have changed units
+        labeled cm, values near 900
+            Ames: 3 files, 2000 to 2002
+        values near 90, 10 times smaller
+    """)
+}
+
+table Measure | units: [Str; 2] {
+  height      | ["cm", "in"]
+  temp        | ["C", "F"]
+  vigor       | ["points", "stars"]
+}
+
+table Level | value: Str {
+  missing   | "NA"
+  tiny      | "2"
+  low       | "20"
+  middling  | "68"
+  high      | "173"
+  huge      | "2000"
+}
+
+type Station = ames | boone
+type Year = Int where 2000 <= it <= 2004
+type Choice = Int where 0 <= it <= 1
+
+// `own` is in its row of units, and `decided` is in a unit line for it alone.
+data Trial { station: Station, year: Year, level: Level, own: Choice?, decided: Choice? }
+
+fn Trial.is_given(self) -> Bool { @decided is not none and (@own else @decided) == @decided }
+
+test "given units are never on two sides, and hide no other unit" (
+  measure: Measure,
+  trials: List<Trial>,
+) {
+  var files = List<(Text, Text)>(), decided = "", unused = List<Int>()
+  for at, drawn in trials {
+    path = "{drawn.station.name}/{drawn.year}/t{at}.csv"
+    unit = if drawn.own is some(own) { measure.units[own] } else { "" }
+    rows = "1,40,{drawn.level.value}\n2,40,{drawn.level.value}\n"
+    files.push((path, "plot,oil,{measure.name}\n,%,{unit}\n{rows}"))
+    if drawn.decided is some(choice) {
+      decided.add("unit|{measure.name}|{measure.units[choice]}|{path}")
+      if not drawn.is_given() { unused.push(at + 1) }
+    }
+
+    decided.add("\n")
+  }
+
+  found = survey_of(files.map(((path, text)) => (path[..], text[..])), decided)
+  expect unused_lines(found) == unused
+
+  in_order = found.files.map(
+    file => trials[files.find_where(own => own.0 == file.path) else panic("unknown")]
+  )
+  for a, first in in_order {
+    for b, second in in_order[..a] {
+      is_parted = found.warnings.any(warning => {
+        warning.scales.count(scale => scale.files.has(a) or scale.files.has(b)) == 2
+      })
+
+      if (first.own else first.decided) is some(one)
+          and (second.own else second.decided) is some(other) {
+        if one != other {
+          expect is_parted and not found.combinations[0].warnings.is_empty()
+        }
+
+        if one == other and first.is_given() and second.is_given() { expect not is_parted }
+      }
+    }
+  }
+}

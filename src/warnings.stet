@@ -9,16 +9,29 @@ import ./tables { Column, File }
 import ./units { Quantity }
 
 // Files that seem to agree on a unit. `unit` is as the earliest of them to state one spells it.
-// `jump` is from the values of the warning's first scale.
-pub data Scale { files: List<Int>, unit: Stated?, spread: Spread?, jump: Jump? = none }
+// `jump` is from the values of the warning's first scale. If a given unit holds together files
+// whose values differ, `parts` has each cluster's values.
+pub data Scale {
+  files: List<Int>,
+  unit: Stated?,
+  spread: Spread?,
+  jump: Jump? = none,
+  parts: List<Spread> = [],
+}
 
 // `scales` has two or more, by date. `station` is set if the change only shows within its files.
 pub data Warning { keys: List<Text>, station: Text?, scales: List<Scale> }
 
 pub fn label(warning: Int) -> Text { "W{warning + 1}" }
 
-// What one file says about a column.
-data Reading { file: Int, unit: Stated?, spread: Spread?, heading_unit: Stated? = none }
+// What one file says about a column. `is_given` says that a person decided its unit.
+data Reading {
+  file: Int,
+  unit: Stated?,
+  spread: Spread?,
+  is_given: Bool,
+  heading_unit: Stated? = none,
+}
 
 // One column, under all of its headings. `suggested` is what the first to hint at a quantity says.
 data Series {
@@ -170,7 +183,8 @@ fn gather(
   edit series =
     by_lineage.get_or_insert_by(lineages.id(column.key), () => Series { keys: Set(), readings: [] })
 
-  series.add(column, Reading { file, unit, spread, heading_unit: column.name.unit })
+  is_given = column.given_unit is not none
+  series.add(column, Reading { file, unit, spread, is_given, heading_unit: column.name.unit })
 }
 
 spec fn keeps_all_of(series: Series, earlier: Series) -> Bool {
@@ -356,7 +370,12 @@ fn yearly_scales_of(readings: [Reading], quantity: Quantity?, files: [File]) -> 
   years = years_of(readings, files)
   summaries = List.filled_by(years.size, at => {
     // Here `file` stands for a year.
-    Reading { file: at, unit: years[at][0].unit, spread: spread_of_year(years[at], quantity) }
+    Reading {
+      file: at,
+      unit: years[at][0].unit,
+      spread: spread_of_year(years[at], quantity),
+      is_given: years[at].any(reading => reading.is_given),
+    }
   })
 
   scales = scales_of(summaries, quantity)
@@ -409,11 +428,11 @@ fn in_files(scale: Scale, years: [List<Reading>]) -> Scale {
   Scale {
     ..scale,
     files: members.map(reading => reading.file).sorted(),
-    spread: samples.typical(members.filter_map(reading => reading.spread)),
+    spread: typical_of(members),
   }
 }
 
-// Returns the sets of files that seem to agree. The largest clusters have first call on the others.
+// Returns the sets of files that seem to agree. Those that were given one unit always do.
 fn scales_of(readings: [Reading], quantity: Quantity?) -> List<Scale> {
   claim show_units(result, readings)
 
@@ -421,15 +440,62 @@ fn scales_of(readings: [Reading], quantity: Quantity?) -> List<Scale> {
   clusters = by_unit.values().flat_map(alike => clusters_of(alike, quantity))
   prove show_units(clusters, readings)
 
+  scales = join_clusters(clusters, readings, quantity)
+  if by_unit.all((_, alike) => given_on_each(scales, alike).size <= 1) { return scales }
+
+  regrouped = by_unit.values().flat_map(alike => clusters_as_decided(alike, quantity))
+  join_clusters(regrouped, readings, quantity)
+}
+
+// Returns the readings with a given unit on each scale that has any.
+fn given_on_each(scales: [Scale], readings: [Reading]) -> List<List<Reading>> {
+  given = Map.of(readings.filter(reading => reading.is_given), reading => (reading.file, reading))
+  if given.is_empty() { return [] }
+  scales
+    .map(scale => scale.files.filter_map(file => given.get(file)))
+    .filter(members => not members.is_empty())
+}
+
+// This is like clusters_of, but the readings with a given unit are all in one cluster.
+fn clusters_as_decided(readings: [Reading], quantity: Quantity?) -> List<Scale> {
+  clusters = clusters_of(readings, quantity)
+  parts = given_on_each(clusters, readings)
+  if parts.size <= 1 { return clusters }
+
+  unit = readings[0].unit
+  given = cluster_of(readings.filter(reading => reading.is_given), unit)
+  others = clusters.map(cluster => {
+    files = Set.of(cluster.files)
+    cluster_of(readings.filter(reading => files.has(reading.file) and not reading.is_given), unit)
+  })
+
+  [Scale { ..given, parts: parts.filter_map(members => typical_of(members)) }]
+    + others.filter(cluster => not cluster.files.is_empty())
+}
+
+fn cluster_of(readings: [Reading], unit: Stated?) -> Scale {
+  Scale { files: readings.map(reading => reading.file), unit, spread: typical_of(readings) }
+}
+
+fn typical_of(readings: [Reading]) -> Spread? {
+  samples.typical(readings.filter_map(reading => reading.spread))
+}
+
+// The largest clusters have first call on the others. But one with parts goes before them, so that
+// they're all compared with each part.
+fn join_clusters(clusters: [Scale], readings: [Reading], quantity: Quantity?) -> List<Scale> {
+  proved require show_units(clusters, readings)
+  claim show_units(result, readings)
+
   var scales = List<Scale>()
-  largest_first = clusters.sorted_by(cluster => -cluster.files.size)
-  for at, cluster in largest_first {
-    invariant keep_sides(scales, largest_first[..at])
+  ranked = clusters.sorted_by(cluster => (cluster.parts.is_empty(), -cluster.files.size))
+  for at, cluster in ranked {
+    invariant keep_sides(scales, ranked[..at])
 
     add_cluster(edit scales, cluster, quantity)
   }
 
-  prove show_units(largest_first, readings)
+  prove show_units(ranked, readings)
   prove show_units(scales, readings)
   put_in_order(edit scales, readings, quantity)
   scales
@@ -452,6 +518,7 @@ fn add_cluster(edit scales: List<Scale>, cluster: Scale, quantity: Quantity?) {
     scale.files.extend(cluster.files)
     scale.unit = scale.unit else cluster.unit
     scale.spread = scale.spread else cluster.spread
+    if not scale.parts.is_empty() and cluster.spread is some(own) { scale.parts.push(own) }
   } else {
     scales.push(cluster)
   }
@@ -463,7 +530,9 @@ fn put_in_order(edit scales: [Scale], readings: [Reading], quantity: Quantity?) 
   claim keep_sides(scales, old scales)
 
   unit_of = Map.of(readings, reading => (reading.file, reading.unit))
+  undecided = scales.filter(scale => scale.parts.is_empty())
   for edit scale in scales {
+    scale.spread = spread_to_show(scale, undecided, quantity)
     scale.files.sort()
     if edit scale.unit is some(unit) {
       unit.shown = scale.files.filter_map(file => unit_of[file])[0].shown
@@ -476,8 +545,23 @@ fn put_in_order(edit scales: [Scale], readings: [Reading], quantity: Quantity?) 
   }
 }
 
+// If only a part of a scale differs from the others, its middle value wouldn't explain the warning.
+fn spread_to_show(scale: Scale, others: [Scale], quantity: Quantity?) -> Spread? {
+  if scale.parts.is_empty() { return scale.spread }
+  rivals = others.filter(other => not stated.differ(scale.unit, other.unit))
+  if rivals.any(other => jump_between(scale, other, quantity) is not none) { return scale.spread }
+  rivals.filter_map(other => differing_part(scale, other, quantity)).first() else scale.spread
+}
+
 fn conflict(a: Scale, b: Scale, quantity: Quantity?) -> Bool {
-  stated.differ(a.unit, b.unit) or jump_between(a, b, quantity) is not none
+  stated.differ(a.unit, b.unit)
+    or jump_between(a, b, quantity) is not none
+    or differing_part(a, b, quantity) is not none
+}
+
+fn differing_part(a: Scale, b: Scale, quantity: Quantity?) -> Spread? {
+  other = try b.spread
+  a.parts.first_where(own => jumps.between(own, other, quantity, a.unit?.unit()) is not none)
 }
 
 fn jump_between(a: Scale, b: Scale, quantity: Quantity?) -> Jump? {
