@@ -19,8 +19,8 @@ def write(path, rows):
         file.writelines(",".join(map(str, row)) + "\n" for row in rows)
 
 
-def survey(folder):
-    run = subprocess.run([os.environ["PROGRAM"], folder, "--json"], stdout=subprocess.PIPE, check=True, timeout=40)
+def survey(*args):
+    run = subprocess.run([os.environ["PROGRAM"], *args, "--json"], stdout=subprocess.PIPE, check=True, timeout=40)
     return json.loads(run.stdout)
 
 
@@ -35,6 +35,13 @@ for number in range(1200):
 
 found = survey("seeds")
 assert len(found["layouts"]) == 1201 and len(found["renames"]) == 2 * 1199, len(found["renames"])
+
+with open("decisions.txt", "w", encoding="utf-8") as file:
+    for number in range(1, 1200):
+        file.write(f"same|Temp °F (S/N: 0)|Temp °F (S/N: {number})\ndifferent|Year|RH % (S/N: {number})\n")
+
+renames = survey("seeds", "--decisions", "decisions.txt")["renames"]
+assert [rename["evidence"] == ["decided"] for rename in renames] == [True] * 1199 + [False] * 1199
 
 # Every line's markers look like every other's, so each pair of columns is a candidate for a rename.
 for year in range(2000, 2008):

@@ -120,3 +120,21 @@ assert odd_ones == {
     ("yld", "grain yield"): [f"Clay/{year}/trial{number}.csv" for year in range(2018, 2025) for number in range(1, 8)],
     ("soil temp",): [f"Boone/{year}/soil.csv" for year in range(2005, 2010)],
 }, odd_ones
+
+# A line for every table gives it its station. Every table's odd columns get one unit, rightly or not.
+lines = [f"station|{station} Farm|{path}" for path, (_, station, *_) in truth.items()]
+lines += [f"unit|{key}|{unit}|*" for keys, unit in [
+    (["tmin", "temp min", "tmax", "temp max", "soil temp"], "°C"),
+    (["yld", "grain yield"], "kg/ha"),
+    (["rain"], "mm"),
+] for key in keys]
+with open("decisions.txt", "w", encoding="utf-8") as file:
+    file.write("\n".join(lines + ["unit|rain|in|Floyd/200*"]))
+
+command = [os.environ["PROGRAM"], "archive", "--json", "--decisions", "decisions.txt"]
+survey = json.loads(subprocess.run(command, stdout=subprocess.PIPE, check=True).stdout)
+assert [lines[number - 1] for number in survey["unused"]] == ["station|Ames Farm|Ames/2024/huge.csv"]
+assert all(file["stations"] == [f"{truth[file['path']][1]} Farm"] for file in survey["files"] if "layout" in file)
+(warning,) = survey["warnings"]
+sides = {scale["unit"]: sorted(scale["files"]) for scale in warning["scales"]}
+assert warning["columns"] == ["rain"] and len(warning["scales"]) == 2 and sides["inches"] == imperial, warning
