@@ -23,6 +23,7 @@ pub type Ruling =
 
 // `text` is the whole line, trimmed.
 pub data Decision { line: Int, text: Text, ruling: Ruling }
+  where not (ruling is :same(a, b) and a == b)
 
 pub type Problem =
   | not_utf8

@@ -1,10 +1,13 @@
 // Gives tables what a person has decided about them.
 import ./decisions { Decision, Pattern }
+import ./rules
 import ./stated { Stated }
-import ./tables { File }
+import ./tables { File, gists }
 
 // Returns the numbers of the station lines that count for some table.
 pub fn give_stations(edit files: [File], decided: [Decision]) -> Set<Int> {
+  claim identical(gists(files), gists(old files))
+
   var used = Set<Int>()
   for edit file in files {
     if file.table() is none { continue }
@@ -25,9 +28,14 @@ data UnitLine { number: Int, unit: Stated, pattern: Pattern }
 
 // Returns the numbers of the unit lines that count for some table.
 pub fn give_units(edit files: [File], decided: [Decision]) -> Set<Int> {
+  claim identical(gists(files), gists(old files))
+  claim every file in files { rules.keeps_its_own_units(file) }
+
   by_key = unit_lines(decided)
   var used = Set<Int>()
-  for edit file in files {
+  for at, edit file in files {
+    invariant every done in 0..at { rules.keeps_its_own_units(files[done]) }
+
     path = copy file.path
     file.give_units(column => {
       line = try by_key.get(column.key)?.last_where(own => {

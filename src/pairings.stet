@@ -3,6 +3,7 @@ import ./decisions { Decision, Problem, Refusal }
 import ./layouts { Layout }
 import ./lineages { Lineages }
 import ./renames { Rename }
+import ./rules
 import ./tables { File }
 
 // Such a decision is used if both of its headings are `in_use`, as some layouts' keys.
@@ -17,10 +18,27 @@ pub fn lines_used(decided: [Decision], in_use: Map<Text, Text>) -> List<Int> {
 
 // Returns a header for each pair that's decided to be different, as if a table had just those two.
 pub fn kept_apart(decided: [Decision], in_use: Map<Text, Text>) -> List<Set<Text>> {
+  claim has_every_pair(result, decided, in_use)
+  claim every keys in result {
+    every key in keys { in_use.has(key) }
+  }
+
   decided.filter_map(decision => {
     :different(a, b) = decision.ruling else return none
     if in_use.has(a) and in_use.has(b) { Set.of([a, b]) } else { none }
   })
+}
+
+pub spec fn has_every_pair(
+  headers: [Set<Text>],
+  decided: [Decision],
+  in_use: Map<Text, Text>,
+) -> Bool {
+  every decision in decided {
+    if decision.ruling is :different(a, b) and in_use.has(a) and in_use.has(b) {
+      any keys in headers { keys.has(a) and keys.has(b) }
+    }
+  }
 }
 
 // Joins the headings that are decided to be the same, and returns a rename for each such line.
@@ -31,9 +49,24 @@ pub fn confirm(
   all_layouts: [Layout],
   edit lineages: Lineages,
 ) -> List<Rename> {
+  proved require rules.are_joined_only_by([], lineages)
+  claim identical(lineages.headers, old lineages.headers)
+  claim if succeeds { rules.are_joined_only_by(result, lineages) }
+  claim if succeeds {
+    every rename in result { lineages.is_rename(rename.from, rename.to) }
+  }
+
+  claim if succeeds {
+    every decision in decided { rules.obeys_same(decision, all_layouts, lineages) }
+  }
+
   first_layout = first_layouts(all_layouts)
   var confirmed = List<Rename>()
-  for decision in decided {
+  for at, decision in decided {
+    invariant every known in confirmed { lineages.is_rename(known.from, known.to) }
+    invariant rules.are_joined_only_by(confirmed, lineages)
+    invariant every done in 0..at { rules.obeys_same(decided[done], all_layouts, lineages) }
+
     :same(a, b) = decision.ruling else continue
     if not first_layout.has(a) or not first_layout.has(b) { continue }
     if not lineages.join(a, b) {
@@ -54,6 +87,10 @@ pub fn confirm(
 }
 
 fn first_layouts(all_layouts: [Layout]) -> Map<Text, Int> {
+  claim every layout in all_layouts {
+    every column in layout.columns { result.has(column.key) }
+  }
+
   var first = Map<Text, Int>()
   for at, layout in all_layouts {
     for column in layout.columns { _ = first.get_or_insert(column.key, at) }

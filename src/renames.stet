@@ -31,6 +31,7 @@ pub fn find(all_layouts: [Layout], confirmed: [Rename], edit lineages: Lineages)
   proved require rules.are_joined_only_by(confirmed, lineages)
   proved require every rename in confirmed { lineages.is_rename(rename.from, rename.to) }
   claim identical(lineages.headers, old lineages.headers)
+  claim lineages.keeps_joined(old lineages)
   claim every rename in result { lineages.is_rename(rename.from, rename.to) }
   claim rules.are_joined_only_by(result, lineages)
 

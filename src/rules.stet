@@ -1,9 +1,10 @@
 // The rules of NOTES.md, as the claims of survey.of and of its parts state them. None of this runs.
 import ./combining { Combination }
+import ./decisions { Decision }
 import ./layouts { Layout }
 import ./lineages { Lineages }
 import ./renames { Rename }
-import ./stated { Identity }
+import ./stated { Identity, Stated }
 import ./survey { Survey }
 import ./tables { Column, File }
 import ./warnings { Scale, Warning }
@@ -159,6 +160,17 @@ pub spec fn unit_of(column: Column) -> Identity? {
     else column.name.possible_unit)?.id
 }
 
+// A given unit is never another than the one that the file states.
+pub spec fn keeps_its_own_units(file: File) -> Bool {
+  every column in columns_of(file) { may_be_given(column, column.given_unit) }
+}
+
+pub spec fn may_be_given(column: Column, unit: Stated?) -> Bool {
+  if (column.unit_below else column.name.unit) is some(own) and unit is some(given) {
+    given.id == own.id
+  }
+}
+
 // Bookkeeping gets no warnings.
 pub spec fn states_a_unit(column: Column) -> Bool {
   (column.unit_below is not none or column.given_unit is not none or column.name.unit is not none)
@@ -230,4 +242,25 @@ pub spec fn has_side(scales: [Scale], file: Int, unit: Identity) -> Bool {
   any scale in scales {
     scale.files.has(file) and scale.unit is some(label) and label.id == unit
   }
+}
+
+// Rules 12 and 13.
+
+pub spec fn is_in_a_layout(key: Text, all_layouts: [Layout]) -> Bool {
+  any layout in all_layouts {
+    any column in layout.columns { column.key == key }
+  }
+}
+
+pub spec fn obeys_same(decision: Decision, all_layouts: [Layout], lineages: Lineages) -> Bool {
+  if decision.ruling is :same(a, b)
+      and is_in_a_layout(a, all_layouts)
+      and is_in_a_layout(b, all_layouts) {
+    lineages.are_one(a, b)
+  }
+}
+
+// Only headings that are one column are linked by renames or stacked on each other.
+pub spec fn obeys_different(decision: Decision, lineages: Lineages) -> Bool {
+  if decision.ruling is :different(a, b) { not lineages.is_rename(a, b) }
 }

@@ -12,7 +12,7 @@ import ./pairings
 import ./renames { Rename }
 import ./rules
 import ./stated
-import ./tables { File }
+import ./tables { File, gists }
 import ./warnings { Warning }
 
 // Files and layouts are in order of date, with the undated ones last. `descents` has an entry for
@@ -97,11 +97,20 @@ pub fn of(take files: List<File>, decided: [Decision] = []) -> Survey {
     }
   }
 
-  var used = given.give_stations(edit files, decided)
-  put_in_order(edit files)
+  // No decision hides a unit that a file states.
+  claim if succeeds {
+    every file in result.files { rules.keeps_its_own_units(file) }
+  }
 
-  // What a heading states isn't known until its spellings agree, so this can't come sooner.
-  used.add_all(given.give_units(edit files, decided))
+  claim if succeeds {
+    every decision in decided { rules.obeys_same(decision, result.layouts, result.lineages) }
+  }
+
+  claim if succeeds {
+    every decision in decided { rules.obeys_different(decision, result.lineages) }
+  }
+
+  var used = prepare(edit files, decided)
   all_layouts = layouts.of(files)
   spellings = first_spellings(all_layouts)
   used.extend(pairings.lines_used(decided, spellings))
@@ -126,6 +135,7 @@ pub fn of(take files: List<File>, decided: [Decision] = []) -> Survey {
   }
 
   proof renames_are_never_together(found.lineages, found.files, found.spellings)
+  proof different_lines_are_obeyed(found.lineages, decided, found.spellings)
   proof disagreements_are_named(found)
   prove every names: List<Text> {
     if rules.is_chain(names, found) and names.size > 1 {
@@ -139,7 +149,23 @@ pub fn of(take files: List<File>, decided: [Decision] = []) -> Survey {
 }
 
 pub spec fn paths(files: [File]) -> [Text] { files.map(file => file.path) }
-spec fn gists(files: [File]) -> [tables.Gist] { files.map(file => file.gist()) }
+
+// Puts the files in order, and obeys the station and unit lines. Returns the numbers of those used.
+fn prepare(edit files: [File], decided: [Decision]) -> Set<Int> {
+  claim is_permutation(gists(files), gists(old files))
+  claim is_permutation(paths(files), paths(old files))
+  claim every file in files { rules.keeps_its_own_units(file) }
+
+  station_lines = given.give_stations(edit files, decided)
+  prove paths(files) == paths(old files)
+  put_in_order(edit files)
+  spec in_order = paths(files)
+
+  // What a heading states isn't known until its spellings agree, so this can't come sooner.
+  unit_lines = given.give_units(edit files, decided)
+  prove paths(files) == in_order
+  station_lines.union(unit_lines)
+}
 
 // Sorts the files by date, and has them agree on how stations are spelled and headings are read.
 fn put_in_order(edit files: [File]) {

@@ -6,6 +6,7 @@ import ./header { Block }
 import ./headings { Name }
 import ./origin
 import ./rows { Delimiter }
+import ./rules
 import ./samples { Sample }
 import ./stated { Stated }
 
@@ -130,6 +131,8 @@ pub spec fn File.gist(self) -> Gist {
   }
 }
 
+pub spec fn gists(files: [File]) -> [Gist] { files.map(file => file.gist()) }
+
 pub fn File.give_station(edit self, name: Str) {
   claim identical(@gist(), (old self).gist())
 
@@ -138,9 +141,16 @@ pub fn File.give_station(edit self, name: Str) {
 
 pub fn File.give_units(edit self, unit_for: fn(Column) -> Stated?) {
   claim identical(@gist(), (old self).gist())
+  claim rules.keeps_its_own_units(self)
 
   if edit @contents is :table(table) {
-    for edit column in table.columns { column.given_unit = unit_for(column) }
+    for at, edit column in table.columns {
+      invariant every done in 0..at {
+        rules.may_be_given(table.columns[done], table.columns[done].given_unit)
+      }
+
+      column.given_unit = unit_for(column)
+    }
   }
 }
 

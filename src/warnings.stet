@@ -436,15 +436,35 @@ fn in_files(scale: Scale, years: [List<Reading>]) -> Scale {
 fn scales_of(readings: [Reading], quantity: Quantity?) -> List<Scale> {
   claim show_units(result, readings)
 
-  by_unit = readings.group_by(reading => reading.unit?.meaning())
-  clusters = by_unit.values().flat_map(alike => clusters_of(alike, quantity))
+  groups = by_unit(readings)
+  clusters = groups.flat_map(alike => clusters_of(alike, quantity))
   prove show_units(clusters, readings)
 
   scales = join_clusters(clusters, readings, quantity)
-  if by_unit.all((_, alike) => given_on_each(scales, alike).size <= 1) { return scales }
+  if groups.all(alike => given_on_each(scales, alike).size <= 1) { return scales }
 
-  regrouped = by_unit.values().flat_map(alike => clusters_as_decided(alike, quantity))
-  join_clusters(regrouped, readings, quantity)
+  scales_as_decided(readings, quantity)
+}
+
+fn scales_as_decided(readings: [Reading], quantity: Quantity?) -> List<Scale> {
+  claim show_units(result, readings)
+
+  clusters = by_unit(readings).flat_map(alike => clusters_as_decided(alike, quantity))
+  join_clusters(clusters, readings, quantity)
+}
+
+fn by_unit(readings: [Reading]) -> List<List<Reading>> {
+  claim every reading in readings {
+    any alike in result {
+      any own in alike { identical(own, reading) }
+    }
+  }
+
+  claim every alike in result {
+    alike.size > 0 and every reading in alike { reading.unit?.id == alike[0].unit?.id }
+  }
+
+  readings.group_by(reading => reading.unit?.meaning()).values()
 }
 
 // Returns the readings with a given unit on each scale that has any.
@@ -458,19 +478,40 @@ fn given_on_each(scales: [Scale], readings: [Reading]) -> List<List<Reading>> {
 
 // This is like clusters_of, but the readings with a given unit are all in one cluster.
 fn clusters_as_decided(readings: [Reading], quantity: Quantity?) -> List<Scale> {
+  claim every cluster in result { cluster.unit == readings[0].unit }
+  claim every reading in readings {
+    any cluster in result { cluster.files.has(reading.file) }
+  }
+
+  unit = readings[0].unit
   clusters = clusters_of(readings, quantity)
   parts = given_on_each(clusters, readings)
   if parts.size <= 1 { return clusters }
 
-  unit = readings[0].unit
   given = cluster_of(readings.filter(reading => reading.is_given), unit)
-  others = clusters.map(cluster => {
-    files = Set.of(cluster.files)
-    cluster_of(readings.filter(reading => files.has(reading.file) and not reading.is_given), unit)
-  })
+  others = clusters
+    .map(cluster => without_given(cluster, readings))
+    .filter(cluster => not cluster.files.is_empty())
+  prove every reading in readings {
+    if reading.is_given {
+      given.files.has(reading.file)
+    } else {
+      any cluster in others { cluster.files.has(reading.file) }
+    }
+  }
 
-  [Scale { ..given, parts: parts.filter_map(members => typical_of(members)) }]
-    + others.filter(cluster => not cluster.files.is_empty())
+  [Scale { ..given, parts: parts.filter_map(members => typical_of(members)) }] + others
+}
+
+fn without_given(cluster: Scale, readings: [Reading]) -> Scale {
+  claim result.unit == cluster.unit
+  claim every reading in readings {
+    if cluster.files.has(reading.file) and not reading.is_given { result.files.has(reading.file) }
+  }
+
+  files = Set.of(cluster.files)
+  others = readings.filter(reading => files.has(reading.file) and not reading.is_given)
+  cluster_of(others, cluster.unit)
 }
 
 fn cluster_of(readings: [Reading], unit: Stated?) -> Scale {

@@ -28,6 +28,16 @@ proof fn renames_are_never_together(lineages: Lineages, files: [File], in_use: M
   }
 }
 
+proof fn different_lines_are_obeyed(
+  lineages: Lineages,
+  decided: [Decision],
+  in_use: Map<Text, Text>,
+) {
+  require pairings.has_every_pair(lineages.headers, decided, in_use)
+  require has_only(lineages.headers, in_use)
+  claim every decision in decided { rules.obeys_different(decision, lineages) }
+}
+
 proof fn disagreements_are_named(found: Survey) {
   require rules.show_each_disagreement(found.warnings, found.files, found.lineages)
   require every set in found.combinations {
