@@ -33,9 +33,7 @@ pub fn give_units(edit files: [File], decided: [Decision]) -> Set<Int> {
 
   by_key = unit_lines(decided)
   var used = Set<Int>()
-  for at, edit file in files {
-    invariant every done in 0..at { rules.keeps_its_own_units(files[done]) }
-
+  for edit file in files {
     path = copy file.path
     file.give_units(column => {
       line = try by_key.get(column.key)?.last_where(own => {

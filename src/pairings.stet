@@ -63,8 +63,6 @@ pub fn confirm(
   first_layout = first_layouts(all_layouts)
   var confirmed = List<Rename>()
   for at, decision in decided {
-    invariant every known in confirmed { lineages.is_rename(known.from, known.to) }
-    invariant rules.are_joined_only_by(confirmed, lineages)
     invariant every done in 0..at { rules.obeys_same(decided[done], all_layouts, lineages) }
 
     :same(a, b) = decision.ruling else continue

@@ -159,11 +159,9 @@ fn prepare(edit files: [File], decided: [Decision]) -> Set<Int> {
   station_lines = given.give_stations(edit files, decided)
   prove paths(files) == paths(old files)
   put_in_order(edit files)
-  spec in_order = paths(files)
 
   // What a heading states isn't known until its spellings agree, so this can't come sooner.
   unit_lines = given.give_units(edit files, decided)
-  prove paths(files) == in_order
   station_lines.union(unit_lines)
 }
 

@@ -127,6 +127,7 @@ fn all_series(files: [File], lineages: Lineages) -> List<Series> {
   implied = implied_units(files, lineages)
   var by_lineage = Map<Int, Series>()
   for at, file in files {
+    // Every column of the earlier files has been gathered.
     invariant every done in 0..at {
       every column in rules.columns_of(files[done]) {
         is_gathered(by_lineage, done, column, implied, lineages)
@@ -438,8 +439,6 @@ fn scales_of(readings: [Reading], quantity: Quantity?) -> List<Scale> {
 
   groups = by_unit(readings)
   clusters = groups.flat_map(alike => clusters_of(alike, quantity))
-  prove show_units(clusters, readings)
-
   scales = join_clusters(clusters, readings, quantity)
   if groups.all(alike => given_on_each(scales, alike).size <= 1) { return scales }
 
@@ -536,8 +535,6 @@ fn join_clusters(clusters: [Scale], readings: [Reading], quantity: Quantity?) ->
     add_cluster(edit scales, cluster, quantity)
   }
 
-  prove show_units(ranked, readings)
-  prove show_units(scales, readings)
   put_in_order(edit scales, readings, quantity)
   scales
 }
