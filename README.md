@@ -11,8 +11,9 @@ Surveys a folder of delimited text tables, on Linux. It reads only the top of ea
 | `--json` | Print the findings as JSON, with each file's layout, delimiter and header line. |
 | `--bytes N` | Read at most N bytes of each file. The default is 65,536. |
 | `--stations-by-folder` | Name stations by their folders, whatever the tables say. |
+| `--decisions FILE` | Settle the guesses as FILE says. See [Decisions](#decisions). |
 
-It exits with 0 after a survey, 1 if the system wouldn't let it read some file or subfolder (the report says which), 2 for a wrong option or a folder that it can't open, and 3 if the report couldn't be written.
+It exits with 0 after a survey, 1 if the system wouldn't let it read some file or subfolder (the report says which), 2 for a wrong option, a folder that it can't open, or decisions that it can't read or obey, and 3 if the report couldn't be written.
 
 For example/, it prints:
 
@@ -66,9 +67,37 @@ Unassigned
 Boone/notes.txt: no header of two or more columns with rows that line up beneath it
 ```
 
-Renames and unit warnings are guesses for a person to confirm. Dates come from the top of each file, so a long table may go on later than the report says. NOTES.md has the rules for each guess.
+Renames and unit warnings are guesses for a person to confirm. Beneath each piece of advice, `but first confirm Soil P → Soil K` names a possible rename that it needs, directly or in a chain. In JSON, a combination that needs any ends with `"confirm"`, a list of pairs of keys. Dates come from the top of each file, so a long table may go on later than the report says. NOTES.md has the rules for each guess.
 
 Ten thousand files of over 64 KiB take 10 to 15 seconds and about 120 MB on four cores. A long list with many rows that have no number, such as a seed list, takes about 200 KB more.
+
+## Decisions
+The file for `--decisions` is UTF-8, with one decision on a line. Bars separate its fields, which are trimmed. Blank lines and those that begin with `#` are skipped.
+
+```text
+# Checked against the field books
+same | Yld | GY
+different | Soil P | Soil K
+unit | Height | cm | *
+station | Boone | incoming/BNE*
+```
+
+| Line | |
+|-|-|
+| `same\|A\|B` | Makes two headings one column, whatever the evidence. It counts as a rename, and guesses give way to it. These renames are listed first, as `confirmed`. In JSON they're likely, with the evidence `["decided"]`. |
+| `different\|A\|B` | Treats two headings as if a table had them side by side. |
+| `unit\|HEADING\|UNIT\|PATTERN` | Gives the unit to matching tables with that very heading, as a row of units would, unless they state another. Tables that are given the same unit no longer seem to differ, whatever their values. Other tables are still compared with them. |
+| `station\|NAME\|PATTERN` | Gives matching tables this station alone, whatever else names one. |
+
+Headings are compared without regard to case, spacing or punctuation. A pattern matches a file's whole path below the folder, with `*` for any text, slashes included. Where several `unit` lines apply to one column of a table, or several `station` lines to one table, the last counts.
+
+A `same` or `different` line is unused if either heading is in no layout, and any other if it counts for no table. Unused lines have no effect. They're listed last, under `Unused decisions`, or by their numbers in the JSON's `"unused"`.
+
+There's no report, and standard error gives the line's number, for:
+- A line of no such form, with an empty field, or with one heading twice.
+- The first `same` line that, with those above it, would join two columns of one table, or two that any `different` line keeps apart. That table or line is named too.
+
+The file has to be a regular one, so a pipe or a symbolic link is refused unopened. `--bytes` doesn't limit it. If it's within the folder, it's unassigned as `the decisions file`, and rules out no rename.
 
 ## Stated units
 A file states a unit in a heading, as `N rate (kg N/ha)` does, or in a row of units. Stated units that differ bring a warning, whether or not the survey can convert them. Two spellings of an unfamiliar unit, such as `knots` and `kt`, may bring a needless one.
@@ -89,7 +118,7 @@ These changes of unit show only if the values differ greatly, or not at all:
 - **An unfamiliar unit outside brackets.** `Yield tons/ha` and `Yield cwt/ha` both state hectares.
 - **Units beyond the first line beneath the header,** whether on a second line, beneath a repeat of the header or in cells such as `4.5 t/ha`. They aren't seen.
 - **`avg` in a row of units.** It's taken for the unit, so it hides the change from `Wind (knots)` to `Wind (m/s)`.
-- **`Time` in hours.** It's a bookkeeping word, and the survey knows neither `h` nor `min`, so `Time` over each of those gets no warning.
+- **`Time` in hours.** It's a bookkeeping word, and the survey knows neither `h` nor `min`, so `Time` over each of those gets no warning. The same goes if `unit` lines give them.
 
 ## Words in brackets
 `Wind (knots)` states no unit by itself, since the survey doesn't know knots and the word doesn't divide. But if a column states a unit in any file, under any of its names, then in a file where it states none, the text in its heading's closing brackets counts as its unit, provided that it begins with a letter. This is for warnings alone, and is no evidence for or against a rename. So `Wind (knots)` brings a warning when it's renamed `Wind (m/s)`. `Yield (dry)` and `Yield (DM)` alone bring none, and `Yield (dry)` over a row that says `t/ha` agrees with `Yield (t/ha)`.
@@ -120,7 +149,14 @@ These hold of the findings that are handed to the report or the JSON, in any run
 - If two files are stacked on a column and state different units for it, the advice names a warning that has each file on a side for its unit. Where a file has a row of units, that's the unit that counts, and a word in a heading's brackets counts as described above. This holds for any column that, in some file, states a unit and isn't bookkeeping. Reading the units, making the spellings of a heading agree on one, telling what's bookkeeping, and warning of headings that differ above the same word, such as `dry`, are only tested.
 - If a warning is about a stacked column, and has the stacked files on two of its sides, the advice names it. It also names a warning about one station if only some of the files are on one of its sides. Noticing a change of units from the values is only tested.
 
-**Reading.** Apart from opening the folder and walking it, the whole program uses files in one function. That opens a name only after the system has just said that it's a regular file. Each time a name is examined there's at most one read, from the file's start, of no more than `--bytes`. The standard library is trusted for the rest: that its walk opens only folders, and that sharing the files among cores gives a plain loop's results.
+**Decisions.** All of the above holds whatever is decided, and a given unit counts as one in a row of units.
+- The headings of a `same` line are one column if each is in a layout.
+- The headings of a `different` line are never one column, so no chain of renames links them and they're never stacked on each other.
+- A table is never given a unit other than the one that it states.
+
+Reading the lines, telling which to refuse or list as unused, giving units and stations to the right tables, keeping tables with one given unit on one side, and saying which renames to confirm are only tested.
+
+**Reading.** Apart from opening the folder and walking it, the whole program uses files in two functions, one for the archive and one for the decisions file. Each opens a name only after the system has just said that it's a regular file. Each time a name in the archive is examined there's at most one read, from the file's start, of no more than `--bytes`. The standard library is trusted for the rest: that its walk opens only folders, and that sharing the files among cores gives a plain loop's results.
 
 The program has no permission to write a file, run a program or use the network.
 
@@ -139,5 +175,8 @@ Drawn archives check that:
 - Two columns of numbers in one table are no rename, whatever the other headings are and whatever bytes come beneath them.
 - A table's stations are the places in its column, and none of its summaries.
 - The largest of a file's tables decides its layout.
+- Advice asks to confirm just the possible renames that its headings need.
+- Each `same` or `different` line is obeyed, unused or refused as a slow model says, and unused ones have no effect.
+- A given unit is read as one in a row of units is, and tables that are given the same one are never on opposite sides.
 
-One script checks the built program against 4,000 tables with a known history. Another runs it among real pipes, sockets and links, and asks the kernel what it opened. A third gives it long lists and wide tables, with a time limit.
+One script checks the built program against 4,000 tables with a known history, with and without a decision for each. Another runs it among real pipes, sockets and links, and asks the kernel what it opened. A third gives it long lists and wide tables, with a time limit.
