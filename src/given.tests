@@ -225,6 +225,16 @@ test "a warning shows the values of the given tables that it's about" {
     """)
 }
 
+test "a given word doesn't hide that the headings above it state different units" {
+  found = survey_of_years(
+    [table_of("Yield (kg/ha)", "dry", 5), table_of("Yield (t/ha)", "dry", 5)],
+    "unit|Yield (kg/ha)|dry|*\nunit|Yield (t/ha)|dry|*",
+  )
+
+  expect given_units(found) == ["dry", "dry"]
+  expect found.combinations.map(set => set.warnings) == [[0]]
+}
+
 table Measure | units: [Str; 2] {
   height      | ["cm", "in"]
   temp        | ["C", "F"]
