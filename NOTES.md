@@ -1,15 +1,12 @@
 # Notes
 
 ## Open questions about the spec
-- **May the decisions file be a symbolic link?** We say no, since a link is a special file. Links among the folders on the way to it are followed.
-- **Does a table with no decision get a warning if it agrees with some of the tables that were given a unit, and not with others?** We say yes, by rule 6, wherever only the decision keeps those tables on one side. Beside maize near 230 and soybean near 90, both given cm, a third table near 90 may still be maize in inches. Giving it the unit too ends the warning.
-- **What does a `unit` line do if its unit is `-` or `NA`?** Those state nothing in a row of units, so we list the line as unused. A word such as `score` will do for a column with no unit.
-- **Do tables that are given `dry` agree, if that's their row's word beneath `Yield (kg/ha)` and `Yield (t/ha)`?** We say no. Rules 7 and 14 clash there, and we keep the warning.
+- **Does a skipped table still rule out renames?** We say yes, by rule 3, though family trees are otherwise drawn from the tables that remain. So a working copy with `Yld` beside `Yield` keeps those two apart, and `same|Yld|Yield` is refused.
 
 ## Rules that must always hold
 1. Every file is in exactly one layout, or is listed with the reason that it isn't.
 2. Files share a layout exactly when they have the same columns in the same order.
-3. Two columns that appear together in any table are never treated as a rename, even through a chain of renames, even if the file is damaged beneath them, and whatever is decided.
+3. Two columns that appear together in any table are never treated as a rename, even through a chain of renames, even if the file is skipped or is damaged beneath them, and whatever is decided.
 4. A pipe, a socket or a device is never opened, whatever it's called.
 5. Only the top of a file is read, apart from the decisions file, and nothing in the archive is changed.
 6. Tables that seem to use different units are never offered for combining without a warning.
@@ -22,6 +19,8 @@
 13. Headings that are decided to be different are never stacked on each other, even through a chain of renames.
 14. Tables that are given the same unit for a column are never on opposite sides of its warnings, unless rule 7 needs it.
 15. Advice on combining names each possible rename that it needs to link the headings that it stacks.
+16. A skipped table is never offered for combining, and is never on a side of a warning.
+17. Without a `skip` line, no table is skipped.
 
 ## Other rules
 
@@ -40,6 +39,10 @@
 - Exponents aren't read in brackets that don't begin with a letter, such as `(1000 seeds ha-1)`.
 - A lone `m-2` in a row of units isn't the same as `/m2` or `per m2`. Those two agree with each other, and with `m2`.
 - UTF-8 with a stray byte in it is read as Latin-1. For rule 3, its headers are read both ways.
+- The decisions file may not be a symbolic link. Links among the folders on the way to it are followed.
+- A table with no decision gets a warning if it differs from just some of the tables that only a given unit keeps on one side.
+- A `unit` line whose unit is `-` or `NA` is unused, since those state nothing in a row of units.
+- Tables that are given `dry` keep their warning if that's their row's word beneath `Yield (kg/ha)` and `Yield (t/ha)`. There rule 7 outranks rule 14.
 
 ### Files and headers
 - Every name at any depth is examined, whatever its extension, and hidden ones too. Compressed files and spreadsheets are listed as not text.
@@ -107,3 +110,5 @@
 - A `unit` line counts for a table that already states that unit. A word in a heading's brackets, such as `dry` or `knots`, isn't another unit, so the line overrides it as a row of units would.
 - Where tables are on one side of a warning only because they were given a unit, it shows their middle value. If just some of them differ from the other sides, it shows the value of those.
 - A hard link to the decisions file is the decisions file too.
+- A skipped table is listed among the unassigned files by its path, whatever its date. A refusal names it only if no dated table stands in the way.
+- A skipped table has no say in how the others' stations are spelled or their headings are read, and its columns aren't a layout's for a line that names `flag (2)` or `(unnamed)`.

@@ -97,7 +97,12 @@ There's no report, and standard error gives the line's number, for:
 - A line of no such form, with an empty field, or with one heading twice.
 - The first `same` line that, with those above it, would join two columns of one table, or two that any `different` line keeps apart. That table or line is named too.
 
-The file has to be a regular one, so a pipe or a symbolic link is refused unopened. `--bytes` doesn't limit it. If it's within the folder, it's unassigned as `the decisions file`, and rules out no rename.
+The file has to be a regular one, so a pipe or a symbolic link is refused unopened. Links among the folders on the way to it are followed. `--bytes` doesn't limit it. If it's within the folder, it's unassigned as `the decisions file`, and rules out no rename.
+
+A `unit` line has these limits:
+- **A table with no decision may get a warning though it agrees with some that were given a unit.** That happens where only the decision keeps those on one side. Beside maize near 230 and soybean near 90, both given cm, a third table near 90 may still be maize in inches. Giving it the unit too ends the warning.
+- **`-` and `NA` are no units,** as in a row of units, so a line that gives one is listed as unused. A word such as `score` will do for a column with no unit.
+- **A given word doesn't hide the units in the headings above it.** Tables with `dry` in their row of units, beneath `Yield (kg/ha)` and `Yield (t/ha)`, keep their warning even if both are given `dry`.
 
 ## Stated units
 A file states a unit in a heading, as `N rate (kg N/ha)` does, or in a row of units. Stated units that differ bring a warning, whether or not the survey can convert them. Two spellings of an unfamiliar unit, such as `knots` and `kt`, may bring a needless one.
