@@ -20,7 +20,6 @@
 14. Tables that are given the same unit for a column are never on opposite sides of its warnings, unless rule 7 needs it.
 15. Advice on combining names each possible rename that it needs to link the headings that it stacks.
 16. A skipped table is never offered for combining, and is never on a side of a warning.
-17. Without a `skip` line, no table is skipped.
 
 ## Other rules
 

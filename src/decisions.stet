@@ -20,6 +20,7 @@ pub type Ruling =
   | different(Text, Text)
   | unit(key: Text, Stated?, Pattern)
   | station(name: Text, Pattern)
+  | skip(reason: Text, Pattern)
 
 // `text` is the whole line, trimmed.
 pub data Decision { line: Int, text: Text, ruling: Ruling }
@@ -39,8 +40,7 @@ pub data Refusal { line: Int, problem: Problem }
 pub fn Refusal.message(self) -> Text {
   reason = match @problem {
     :not_utf8 => "it isn't UTF-8"
-    :no_such_form =>
-      "expected same|A|B, different|A|B, unit|HEADING|UNIT|PATTERN or station|NAME|PATTERN"
+    :no_such_form => "expected same|A|B, different|A|B, unit|HEADING|UNIT|PATTERN, station|NAME|PATTERN or skip|REASON|PATTERN"
     :empty_field => "a field is empty"
     :one_heading_twice => "it has one heading twice"
     :side_by_side(path) => "it would join two columns of {path}"
@@ -78,6 +78,7 @@ fn ruling_of(line: Str, in_use: Set<Text>) -> Ruling {
       :unit(headings.key_meant_by(heading, in_use), stated.in_cell(unit), Pattern(pattern))
     }
     ["station", name, pattern] => :station(name, Pattern(pattern))
+    ["skip", reason, pattern] => :skip(reason, Pattern(pattern))
     else => fail Problem.no_such_form
   }
 }

@@ -26,6 +26,19 @@ expect decisions_in(each("station| |*", "station|A|", "station|A|*|", "|")) fail
   problem: :empty_field,
 }
 
+expect decisions_in("skip | working copy | * copy.csv")[0].ruling
+  == :skip("working copy", Pattern("* copy.csv"))
+
+expect decisions_in(each("skip", "skip|*.bak", "skip|a|b|*", "Skip|draft|*")) fails Refusal {
+  line: 1,
+  problem: :no_such_form,
+}
+
+expect decisions_in("skip|backup|*.bak\n{each("skip| |*.csv", "skip|draft|")}\n") fails Refusal {
+  line: 2,
+  problem: :empty_field,
+}
+
 expect decisions_in(concat(["\nstation|", [0xc9], "lan|*"])) fails Refusal {
   line: 2,
   problem: :not_utf8,

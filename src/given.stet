@@ -4,6 +4,25 @@ import ./rules
 import ./stated { Stated }
 import ./tables { File, gists }
 
+// Returns the numbers of the skip lines that count for some table.
+pub fn skip_tables(edit files: [File], decided: [Decision]) -> Set<Int> {
+  // Most lines may be of other kinds, and needn't be looked at for each table.
+  skips = decided.filter(decision => decision.ruling is :skip(_, _))
+  var used = Set<Int>()
+  for edit file in files {
+    if file.table() is none { continue }
+    for decision in reverse skips {
+      if decision.ruling is :skip(why, pattern) and pattern.matches(file.path) {
+        file.skip(decision.line, why)
+        _ = used.add(decision.line)
+        break
+      }
+    }
+  }
+
+  used
+}
+
 // Returns the numbers of the station lines that count for some table.
 pub fn give_stations(edit files: [File], decided: [Decision]) -> Set<Int> {
   claim identical(gists(files), gists(old files))

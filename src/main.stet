@@ -51,11 +51,11 @@ type HeadSize = Int where it >= 1
 // which can be combined.
 data Options {
   folder: cli.File,
-  files: Bool,  // list the files of each layout
-  json: Bool,  // print JSON in place of the report
+  files: Bool,               // list the files of each layout
+  json: Bool,                // print JSON in place of the report
   bytes: HeadSize = 65_536,  // read at most N bytes of each file
   stations_by_folder: Bool,  // name stations by their folders, whatever the tables say
-  decisions: cli.File?,  // settle guesses by the same, different, unit and station lines in FILE
+  decisions: cli.File?,      // obey the same, different, unit, station and skip lines in FILE
 }
 
 Options is cli.Cli {

@@ -225,3 +225,80 @@ test "JSON gives confirmed renames, those to confirm and unused lines" with scen
     expect document.ends_with("{ending.join("")}\n")
   })
 }
+
+test "only tables are skipped, each by the last line that matches it" with scenarios {
+  ames = "Date,Plot,Yield\n2005-08-01,1,5100\n2005-08-02,2,5300\n2005-08-03,3,4900\n"
+  boone = "Date,Plot,Yield\n2006-08-01,1,5200\n2006-08-02,2,5500\n2006-08-03,3,5000\n"
+  decided = """
+    skip|first try|Boone/2006.bak
+    skip|backup|*.bak
+    skip|sent twice|Ames/*.bak
+    skip|not data|*.txt
+    skip|wrong case|ames/*
+
+    """
+
+  files: List<(Str, [u8])> = [
+    ("in/Ames/2005.csv", ames.bytes),
+    ("in/Ames/2005.bak", ames.bytes),
+    ("in/Boone/2006.csv", boone.bytes),
+    ("in/Boone/2006.bak", boone.bytes),
+    ("in/Boone/notes.txt", "Sown late.\n"),
+    ("in/decisions.txt", decided.bytes),
+  ]
+
+  scenarios.run(main, autostart: false, files: files, () => {
+    expect run_command("in --decisions in/decisions.txt") == CommandResult {
+      stdout: """
+        6 files: 2 in 1 layout, 4 unassigned
+
+        Family tree
+        ===========
+        L1 (2005-08 to 2006-08)  Date | Plot | Yield
+
+        Layouts
+        =======
+        L1  Date | Plot | Yield
+            Ames: 1 file, 2005-08
+            Boone: 1 file, 2006-08
+
+        Combining
+        =========
+        L1 (2 files): can be stacked on all columns
+
+        Unassigned
+        ==========
+        Ames/2005.bak: skipped on line 3: sent twice
+        Boone/2006.bak: skipped on line 2: backup
+        Boone/notes.txt: no header of two or more columns with rows that line up beneath it
+        decisions.txt: the decisions file
+
+        Unused decisions
+        ================
+        line 1: skip|first try|Boone/2006.bak
+        line 4: skip|not data|*.txt
+        line 5: skip|wrong case|ames/*
+
+        """,
+    }
+  })
+}
+
+test "a skip line with an empty field ends with 2, and no report" with scenarios {
+  files = with_decisions("d.txt", "skip|backup|*.bak\nskip| |*.csv\n")
+  scenarios.run(main, autostart: false, files: files, () => {
+    expect run_command("in --decisions d.txt") == CommandResult {
+      exit_code: 2,
+      stderr: "column-tree: --decisions: line 2: a field is empty\n",
+    }
+  })
+}
+
+test "a file that can't be read isn't skipped, and the run still ends with 1" with scenarios {
+  scenarios.run(main, autostart: false, files: with_decisions("d.txt", "skip|old|Ames/*"), () => {
+    scenarios.main_host().edit_disk(disk => { disk.denied = ["in/Ames/2005.csv"] })
+    outcome = run_command("in --decisions d.txt")
+    expect outcome.exit_code == 1 and outcome.stdout.contains("\nAmes/2005.csv: can't be read")
+    expect outcome.stdout.ends_with("\nline 1: skip|old|Ames/*\n")
+  })
+}

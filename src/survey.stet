@@ -110,7 +110,9 @@ pub fn of(take files: List<File>, decided: [Decision] = []) -> Survey {
     every decision in decided { rules.obeys_different(decision, result.lineages) }
   }
 
-  var used = prepare(edit files, decided)
+  // This comes first, so that no other line counts for a skipped table.
+  var used = given.skip_tables(edit files, decided)
+  used.add_all(prepare(edit files, decided))
   all_layouts = layouts.of(files)
   spellings = first_spellings(all_layouts)
   used.extend(pairings.lines_used(decided, spellings))

@@ -67,7 +67,13 @@ pub spec fn keys_of(columns: [Column]) -> [Text] { columns.map(column => column.
 
 pub fn Table.keys(self) -> List<Text> { @columns.map(column => column.key) }
 
-pub type Reason = not_read(Obstacle) | empty | not_text | no_header | no_header_in_top
+pub type Reason =
+  | not_read(Obstacle)
+  | empty
+  | not_text
+  | no_header
+  | no_header_in_top
+  | skipped(line: Int, why: Text)
 
 pub fn Reason.message(self) -> Text {
   match self {
@@ -76,6 +82,7 @@ pub fn Reason.message(self) -> Text {
     :not_text => "not text, so perhaps compressed or a spreadsheet"
     :no_header => "no header of two or more columns with rows that line up beneath it"
     :no_header_in_top => "no header with rows beneath it in the part that was read (see --bytes)"
+    :skipped(line, why) => "skipped on line {line}: {why}"
   }
 }
 
@@ -132,6 +139,9 @@ pub spec fn File.gist(self) -> Gist {
 }
 
 pub spec fn gists(files: [File]) -> [Gist] { files.map(file => file.gist()) }
+
+// Its headers stay, since columns that are together in any table are never a rename.
+pub fn File.skip(edit self, line: Int, why: Str) { @contents = :unassigned(:skipped(line, why)) }
 
 pub fn File.give_station(edit self, name: Str) {
   claim identical(@gist(), (old self).gist())

@@ -1,0 +1,182 @@
+// Tables that a skip line leaves out of the survey.
+import ./decisions { Refusal }
+import ./export
+import ./fixtures { plots, survey_of, survey_of_years, unused_lines }
+import ./report
+
+const of_2005 = "Date,Plot,Yield\n2005-08-01,1,5100\n2005-08-02,2,5300\n2005-08-03,3,4900\n"
+const of_2006 = "Date,Plot,Yield\n2006-08-01,1,5200\n2006-08-02,2,5500\n2006-08-03,3,5000\n"
+const real_tables: [(Str, Str)] = [("Ames/2005.csv", of_2005), ("Ames/2006.csv", of_2006)]
+
+test "a skipped table counts for no station or period, and is listed by its path" {
+  trial = "Date,Plot,Yield\n2001-08-01,1,5000\n2001-08-02,2,5100\n2001-08-03,3,5200\n"
+  found = survey_of(
+    real_tables + [("Ames/2005 copy.csv", of_2005), ("Scratch/try/2001.csv", trial)],
+    "# Not for analysis\nskip | working copy | * copy.csv\nskip|a test of the form|Scratch/*\n",
+  )
+
+  expect report.render(found, true) == """
+    4 files: 2 in 1 layout, 2 unassigned
+
+    Family tree
+    ===========
+    L1 (2005-08 to 2006-08)  Date | Plot | Yield
+
+    Layouts
+    =======
+    L1  Date | Plot | Yield
+        Ames: 2 files, 2005-08 to 2006-08
+          - Ames/2005.csv
+          - Ames/2006.csv
+
+    Combining
+    =========
+    L1 (2 files): can be stacked on all columns
+
+    Unassigned
+    ==========
+    Ames/2005 copy.csv: skipped on line 2: working copy
+    Scratch/try/2001.csv: skipped on line 3: a test of the form
+
+    """
+}
+
+test "a skipped draft brings no warning, and no unit or station line counts for it" {
+  draft = "Date,Plot,Yield\n2006-08-01,1,5.2\n2006-08-02,2,5.5\n2006-08-03,3,5.0\n"
+  files = real_tables + [("Ames/2006_draft.csv", draft)]
+  expect survey_of(files).warnings.size == 1
+
+  found =
+    survey_of(files, "unit|Yield|t/ha|*draft*\nskip|draft|*_draft.csv\nstation|Boone|*draft*\n")
+  expect report.render(found, false) == """
+    3 files: 2 in 1 layout, 1 unassigned
+
+    Family tree
+    ===========
+    L1 (2005-08 to 2006-08)  Date | Plot | Yield
+
+    Layouts
+    =======
+    L1  Date | Plot | Yield
+        Ames: 2 files, 2005-08 to 2006-08
+
+    Combining
+    =========
+    L1 (2 files): can be stacked on all columns
+
+    Unassigned
+    ==========
+    Ames/2006_draft.csv: skipped on line 2: draft
+
+    Unused decisions
+    ================
+    line 1: unit|Yield|t/ha|*draft*
+    line 3: station|Boone|*draft*
+
+    """
+}
+
+test "layouts are numbered from the tables that remain, and only their headings can be paired" {
+  found = survey_of(
+    [
+      (
+        "Ames/old/2003.csv",
+        "Date,Plot,Yld\n2003-08-01,1,5000\n2003-08-02,2,5400\n2003-08-03,3,4800\n",
+      ),
+      ("Ames/2005.csv", of_2005),
+      (
+        "Ames/2009.csv",
+        "Date,Plot,Yield,Height\n2009-08-01,1,5200,85\n2009-08-02,2,5500,88\n2009-08-03,3,5000,83\n",
+      ),
+    ],
+    "same|Yld|Yield\nskip|superseded|*/old/*\n",
+  )
+
+  expect report.render(found, false) == """
+    3 files: 2 in 2 layouts, 1 unassigned
+
+    Family tree
+    ===========
+    L1 (2005-08)  Date | Plot | Yield
+    └─ L2 (2009-08)  added Height
+
+    Layouts
+    =======
+    L1  Date | Plot | Yield
+        Ames: 1 file, 2005-08
+    L2  Date | Plot | Yield | Height
+        Ames: 1 file, 2009-08
+
+    Combining
+    =========
+    L1 + L2 (2 files): can be stacked on Date, Plot, Yield
+
+    Unassigned
+    ==========
+    Ames/old/2003.csv: skipped on line 2: superseded
+
+    Unused decisions
+    ================
+    line 1: same|Yld|Yield
+
+    """
+}
+
+test "JSON gives a skipped table its reason, and nothing else" {
+  draft = "Date,Plot,Yield,Note\n2006-08-01,1,5.2,wet\n2006-08-02,2,5.5,dry\n2006-08-03,3,5.0,wet\n"
+  found = survey_of(
+    real_tables + [("Ames/2006_draft.csv", draft)],
+    "skip|draft|*draft*\nskip|backup|*.bak\n",
+  )
+
+  document = [
+    `{"files":[{"path":"Ames/2005.csv","layout":"L1","delimiter":"comma","header_line":1,`,
+    `"stations":["Ames"],"period":{"first":"2005-08-01","last":"2005-08-03"}},`,
+    `{"path":"Ames/2006.csv","layout":"L1","delimiter":"comma","header_line":1,`,
+    `"stations":["Ames"],"period":{"first":"2006-08-01","last":"2006-08-03"}},`,
+    `{"path":"Ames/2006_draft.csv","reason":"skipped on line 1: draft"}],`,
+    `"layouts":[{"label":"L1","columns":[{"key":"date","heading":"Date","kind":"date"},`,
+    `{"key":"plot","heading":"Plot","kind":"number"},`,
+    `{"key":"yield","heading":"Yield","kind":"number"}],"usage":[{"station":"Ames","files":2,`,
+    `"period":{"first":"2005-08-01","last":"2006-08-03"}}]}],"renames":[],"warnings":[],`,
+    `"combinations":[{"layouts":["L1"],"columns":["date","plot","yield"],"whole":true,`,
+    `"warnings":[]}],"unused":[2]}`,
+  ]
+
+  expect export.render(found) == "{document.join("")}\n"
+}
+
+test "every table can be skipped" {
+  expect report.render(survey_of(real_tables, "skip|withdrawn|*\n"), false) == """
+    2 files: 0 in 0 layouts, 2 unassigned
+
+    Unassigned
+    ==========
+    Ames/2005.csv: skipped on line 1: withdrawn
+    Ames/2006.csv: skipped on line 1: withdrawn
+
+    """
+}
+
+test "a skipped table still rules out a rename, and refuses a same line" {
+  texts = [plots("Yld", 5000.0), plots("Yield", 5000.0), "plot,Yld,Yield\n1,5000,5000\n"]
+  expect survey_of_years(texts[..2]).renames.size == 1
+  expect survey_of_years(texts, "skip|working copy|*2002*").renames.is_empty()
+  expect survey_of_years(texts, "skip|working copy|*2002*\nsame|Yld|Yield") fails Refusal {
+    line: 2,
+    problem: :side_by_side("Ames/2002.csv"),
+  }
+}
+
+test "a skipped table has no say in how the others are spelled or read" {
+  found = survey_of(
+    [
+      ("NORTH FARM/2000.csv", plots("Seed Mg", 40.0)[..]),
+      ("North Farm/2001.csv", plots("seed_mg", 40.0)[..]),
+    ],
+    "skip|draft|*2000*",
+  )
+
+  expect found.layouts[0].usage.map(use => use.station else "") == ["North Farm"]
+  expect found.layouts[0].columns[1].unit()?.shown == "mg"
+}
