@@ -3,6 +3,7 @@ import glob
 import unicode
 import ./headings
 import ./stated { Stated }
+import ./tables { File }
 
 // Matches a file's whole path below the archive's folder.
 pub type Pattern { wildcard: Text }
@@ -50,10 +51,42 @@ pub fn Refusal.message(self) -> Text {
   "line {@line}: {reason}"
 }
 
-// Fails with the Refusal of the first line that's no decision. `in_use` has the tables' keys.
-pub fn parse(bytes: [u8], in_use: Set<Text>) -> List<Decision> {
+// Reads the decisions about these files. Fails with the Refusal of the first line that's none.
+pub fn about(files: [File], bytes: [u8]) -> List<Decision> {
+  parse(bytes, keys_left(files, skip_patterns(bytes)))
+}
+
+// What a heading means can depend on a skip line below it, so those are read ahead. Lines that are
+// wrong are left for `parse` to refuse, in their order.
+fn skip_patterns(bytes: [u8]) -> List<Pattern> {
+  lines_of(bytes).filter_map(raw => {
+    ruling = ruling_of(try raw.utf8(), Set()) catch _ { return none }
+    if ruling is :skip(_, pattern) { pattern } else { none }
+  })
+}
+
+// Returns the keys of the columns of all the tables that won't be skipped.
+fn keys_left(files: [File], skips: [Pattern]) -> Set<Text> {
+  var keys = Set<Text>()
+  for file in files {
+    table = file.table() else continue
+    is_news = table.columns.any(column => not keys.has(column.key))
+    if is_news and not skips.any(pattern => pattern.matches(file.path)) {
+      keys.extend(table.keys())
+    }
+  }
+
+  keys
+}
+
+fn lines_of(bytes: [u8]) -> List<[u8]> {
+  (bytes.strip_prefix("\u{feff}") else bytes).split('\n').list()
+}
+
+// `in_use` has the layouts' keys.
+fn parse(bytes: [u8], in_use: Set<Text>) -> List<Decision> {
   var decided = List<Decision>()
-  for at, raw in (bytes.strip_prefix("\u{feff}") else bytes).split('\n').list() {
+  for at, raw in lines_of(bytes) {
     line = at + 1
     text = unicode.trim(raw.utf8() else fail Refusal { line, problem: :not_utf8 })
     if text.is_empty() or text.starts_with("#") { continue }

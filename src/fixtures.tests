@@ -12,7 +12,7 @@ pub fn survey_of(files: [(Str, Str)], decided: Str = "") -> Survey {
     tables.examine(path, Head { bytes: copy text.bytes, is_cut: false })
   })
 
-  survey.of(examined, decisions.parse(decided, tables.keys_in(examined)))
+  survey.of(examined, decisions.about(examined, decided))
 }
 
 pub fn unused_lines(found: Survey) -> List<Int> { found.unused.map(decision => decision.line) }

@@ -119,7 +119,7 @@ fn main() -> u8 {
   }
 
   files = examine_all(options, written?.id) catch e { return io.report(2, "column-tree: {e}") }
-  decided = decisions.parse(written?.bytes else [], tables.keys_in(files)) catch e {
+  decided = decisions.about(files, written?.bytes else []) catch e {
     return refuse_decisions(e.message())
   }
 

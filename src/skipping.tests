@@ -180,3 +180,17 @@ test "a skipped table has no say in how the others are spelled or read" {
   expect found.layouts[0].usage.map(use => use.station else "") == ["North Farm"]
   expect found.layouts[0].columns[1].unit()?.shown == "mg"
 }
+
+test "a line doesn't name the repeated heading of a skipped table" {
+  texts: List<Text> = ["plot,Depth,Depth\n1,5,15\n", plots("Depth (2)", 15.0)]
+  expect unused_lines(survey_of_years(texts, "unit|Depth (2)|cm|*2001*")) == [1]
+
+  found = survey_of_years(texts, "unit|Depth (2)|cm|*2001*\nskip|draft|*2000*")
+  expect found.unused.is_empty() and found.layouts[0].columns[1].unit()?.shown == "cm"
+
+  // With no layout that repeats Depth, these are one heading, and that's the first fault.
+  expect survey_of_years(texts, "same|Depth (2)|depth_2\n?\nskip|draft|*2000*") fails Refusal {
+    line: 1,
+    problem: :one_heading_twice,
+  }
+}

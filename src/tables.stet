@@ -108,16 +108,6 @@ pub fn File.table(self) -> read Table? {
   if @contents is :table(table) { table } else { none }
 }
 
-// Returns the keys of all the tables' columns.
-pub fn keys_in(files: [File]) -> Set<Text> {
-  var keys = Set<Text>()
-  for file in files {
-    if file.table() is some(table) { keys.extend(table.keys()) }
-  }
-
-  keys
-}
-
 // What was read of a file that no other file can change. It has columns or else a reason.
 pub spec data Gist {
   path: Text,
