@@ -3,6 +3,8 @@ import ./decisions { Refusal }
 import ./export
 import ./fixtures { plots, survey_of, survey_of_years, unused_lines }
 import ./report
+import ./survey { Survey }
+import ./tables { Reason }
 
 const of_2005 = "Date,Plot,Yield\n2005-08-01,1,5100\n2005-08-02,2,5300\n2005-08-03,3,4900\n"
 const of_2006 = "Date,Plot,Yield\n2006-08-01,1,5200\n2006-08-02,2,5500\n2006-08-03,3,5000\n"
@@ -193,4 +195,110 @@ test "a line doesn't name the repeated heading of a skipped table" {
     line: 1,
     problem: :one_heading_twice,
   }
+}
+
+table Content | text: Str                                | is_table: Bool {
+  in_kg       | "plot,oil,yield\n1,40,5000\n2,41,5200\n" | true
+  in_tonnes   | "plot,oil,yield\n1,40,5.0\n2,41,5.2\n"   | true
+  labeled     | "plot,oil,yield\n,%,lb/ac\n1,40,4500\n2,41,4700\n" | true
+  renamed     | "plot,oil,yld\n1,40,5000\n2,41,5200\n"   | true
+  with_both   | "plot,oil,yld,yield\n1,40,5000,5000\n"   | true
+  prose       | "Sown late.\n"                           | false
+}
+
+type Station = ames | boone
+
+data Drawn { station: Station, is_draft: Bool, content: Content }
+
+table Choice | pattern: Str {
+  everything | "*"
+  drafts     | "*_draft.csv"
+  at_ames    | "ames/*"
+  nothing    | "Ames/*"
+}
+
+fn Choice.takes(self, file: Drawn) -> Bool {
+  match self {
+    :everything => true
+    :drafts => file.is_draft
+    :at_ames => file.station == :ames
+    :nothing => false
+  }
+}
+
+type Line = skip(Choice) | unit(Choice) | station(Choice) | same | different
+
+fn Line.text(self) -> Text {
+  match self {
+    :skip(choice) => "skip|{choice.name}|{choice.pattern}"
+    :unit(choice) => "unit|yield|kg/ha|{choice.pattern}"
+    :station(choice) => "station|Clay|{choice.pattern}"
+    :same => "same|yld|yield"
+    :different => "different|yld|yield"
+  }
+}
+
+// Returns the number of the line that skips a file, and the reason that it gives.
+fn slowly_skipped(file: Drawn, lines: [Line]) -> (Int, Text)? {
+  var last: (Int, Text)? = none
+  for at, line in lines {
+    if file.content.is_table and line is :skip(choice) and choice.takes(file) {
+      last = (at + 1, choice.name)
+    }
+  }
+
+  last
+}
+
+fn path_of(file: Drawn, at: Int) -> Text {
+  "{file.station.name}/{2000 + at}{if file.is_draft { "_draft" } else { "" }}.csv"
+}
+
+type Outcome = surveyed(Survey) | refused(Refusal)
+
+fn outcome_of(files: [(Text, Text)], lines: [Text]) -> Outcome {
+  found = survey_of(files.map(((path, text)) => (path[..], text[..])), lines.join("\n")) catch e {
+    return :refused(e)
+  }
+
+  :surveyed(found)
+}
+
+type Archive = List<Drawn> where it.size <= 8
+type Lines = List<Line> where it.size <= 5
+
+// A damaged file is in no layout either, and its header rules out renames too.
+test "the rest are surveyed as if the skipped tables were damaged" (drawn: Archive, lines: Lines) {
+  var files = List<(Text, Text)>(), damaged = List<(Text, Text)>(), skips = Map<Text, (Int, Text)>()
+  for at, file in drawn {
+    path = path_of(file, at)
+    if slowly_skipped(file, lines) is some(skip) { skips[path] = skip }
+    files.push((path, file.content.text))
+    damaged.push((path, file.content.text + if skips.has(path) { "\u{0}" } else { "" }))
+  }
+
+  actual = outcome_of(files, lines.map(line => line.text()))
+  model = outcome_of(damaged, lines.map(line => if line is :skip(_) { "" } else { line.text() }))
+  (:surveyed(found), :surveyed(wanted)) = (actual, model) else {
+    expect actual is :refused(refusal) and model is :refused(same) and refusal == same
+    return
+  }
+
+  var text = report.render(Survey { ..wanted, unused: [] }, true)
+  for path, (line, why) in skips {
+    text =
+      text.replace("{path}: {Reason.not_text.message()}", "{path}: skipped on line {line}: {why}")
+  }
+
+  expect report.render(Survey { ..found, unused: [] }, true) == text
+
+  idle = List.filled_by(lines.size, at => at + 1).filter(number => {
+    lines[number - 1] is :skip(_) and not skips.any((_, skip) => skip.0 == number)
+  })
+
+  expect unused_lines(found) == (idle + unused_lines(wanted)).sorted()
+
+  offered = found.combinations.flat_map(set => set.layouts.flat_map(at => found.layouts[at].files))
+  on_sides = found.warnings.flat_map(warning => warning.scales.flat_map(scale => scale.files))
+  for at in offered + on_sides { expect not skips.has(found.files[at].path) }
 }

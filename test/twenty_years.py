@@ -138,3 +138,15 @@ assert all(file["stations"] == [f"{truth[file['path']][1]} Farm"] for file in su
 (warning,) = survey["warnings"]
 sides = {scale["unit"]: sorted(scale["files"]) for scale in warning["scales"]}
 assert warning["columns"] == ["rain"] and len(warning["scales"]) == 2 and sides["inches"] == imperial, warning
+
+# A line for each table in odd units skips it, which leaves the same renames and nothing to warn of.
+odd_paths = sorted({path for paths in odd_ones.values() for path in paths})
+with open("decisions.txt", "w", encoding="utf-8") as file:
+    file.write("\n".join(["skip|no table|README.txt"] + [f"skip|odd units|{path}" for path in odd_paths]))
+
+survey = json.loads(subprocess.run(command, stdout=subprocess.PIPE, check=True).stdout)
+skipped = {file["path"]: file["reason"] for file in survey["files"] if file["path"] in truth and "layout" not in file}
+assert skipped == {path: f"skipped on line {at + 2}: odd units" for at, path in enumerate(odd_paths)}, skipped
+assert sum(use["files"] for layout in survey["layouts"] for use in layout["usage"]) == len(truth) - 1 - len(odd_paths)
+assert {(rename["from"], rename["to"]) for rename in survey["renames"]} == renames
+assert survey["warnings"] == [] and survey["unused"] == [1], survey["warnings"]
