@@ -6,6 +6,8 @@ import ./tables { File, gists }
 
 // Returns the numbers of the skip lines that count for some table.
 pub fn skip_tables(edit files: [File], decided: [Decision]) -> Set<Int> {
+  claim identical(gists(files), rules.gists_after_skips(old files, decided))
+
   // Most lines may be of other kinds, and needn't be looked at for each table.
   skips = decided.filter(decision => decision.ruling is :skip(_, _))
   var used = Set<Int>()

@@ -6,7 +6,7 @@ import ./lineages { Lineages }
 import ./renames { Rename }
 import ./stated { Identity, Stated }
 import ./survey { Survey }
-import ./tables { Column, File }
+import ./tables { Column, File, Gist }
 import ./warnings { Scale, Warning }
 
 // Rules 1 and 2. A file that isn't a table has a reason, by its type.
@@ -263,4 +263,35 @@ pub spec fn obeys_same(decision: Decision, all_layouts: [Layout], lineages: Line
 // Only headings that are one column are linked by renames or stacked on each other.
 pub spec fn obeys_different(decision: Decision, lineages: Lineages) -> Bool {
   if decision.ruling is :different(a, b) { not lineages.is_rename(a, b) }
+}
+
+// Rule 16.
+
+pub spec fn skips(decision: Decision, path: Text) -> Bool {
+  decision.ruling is :skip(_, pattern) and pattern.matches(path)
+}
+
+pub spec fn is_skipped(path: Text, decided: [Decision]) -> Bool {
+  any decision in decided { skips(decision, path) }
+}
+
+// A table loses its columns to the last skip line that matches it. Any other file stays as it is.
+pub spec fn after_skips(gist: Gist, decided: [Decision]) -> Gist {
+  if gist.reason is none
+      and decided.last_where(decision => skips(decision, gist.path)) is some(last)
+      and last.ruling is :skip(why, _) {
+    Gist { ..gist, columns: [], reason: :skipped(last.line, why) }
+  } else {
+    gist
+  }
+}
+
+pub spec fn gists_after_skips(files: [File], decided: [Decision]) -> [Gist] {
+  files.map(file => after_skips(file.gist(), decided))
+}
+
+pub spec fn has_none_skipped(positions: [Int], files: [File], decided: [Decision]) -> Bool {
+  every at in positions {
+    0 <= at < files.size and not is_skipped(files[at].path, decided)
+  }
 }

@@ -36,7 +36,11 @@ pub fn Survey.heading(self, key: Str) -> Str { @spellings[key] }
 // Fails with a Refusal if a decision can't be obeyed.
 pub fn of(take files: List<File>, decided: [Decision] = []) -> Survey {
   // No file is lost or repeated, and each keeps its path, its headers and its columns or reason.
-  claim if succeeds { is_permutation(gists(result.files), gists(old files)) }
+  // But a table that's skipped has the last such line for its reason, in place of its columns.
+  claim if succeeds {
+    is_permutation(gists(result.files), rules.gists_after_skips(old files, decided))
+  }
+
   claim if succeeds { is_permutation(paths(result.files), paths(old files)) }
 
   // Each table is in exactly one layout, with the others that have the same columns in that order.
@@ -110,6 +114,13 @@ pub fn of(take files: List<File>, decided: [Decision] = []) -> Survey {
     every decision in decided { rules.obeys_different(decision, result.lineages) }
   }
 
+  // No file that a skip line matches is offered for combining.
+  claim if succeeds {
+    every set in result.combinations {
+      rules.has_none_skipped(rules.stacked_files(set, result.layouts), result.files, decided)
+    }
+  }
+
   // This comes first, so that no other line counts for a skipped table.
   var used = given.skip_tables(edit files, decided)
   used.add_all(prepare(edit files, decided))
@@ -138,6 +149,8 @@ pub fn of(take files: List<File>, decided: [Decision] = []) -> Survey {
 
   proof renames_are_never_together(found.lineages, found.files, found.spellings)
   proof different_lines_are_obeyed(found.lineages, decided, found.spellings)
+  proof no_table_left_is_skipped(found.files, old files, decided)
+  proof nothing_skipped_is_stacked(found, decided)
   proof disagreements_are_named(found)
   prove every names: List<Text> {
     if rules.is_chain(names, found) and names.size > 1 {

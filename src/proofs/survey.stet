@@ -38,6 +38,25 @@ proof fn different_lines_are_obeyed(
   claim every decision in decided { rules.obeys_different(decision, lineages) }
 }
 
+spec fn has_no_skipped_table(files: [File], decided: [Decision]) -> Bool {
+  every file in files {
+    if file.contents is :table(_) { not rules.is_skipped(file.path, decided) }
+  }
+}
+
+proof fn no_table_left_is_skipped(files: [File], earlier: [File], decided: [Decision]) {
+  require is_permutation(gists(files), rules.gists_after_skips(earlier, decided))
+  claim has_no_skipped_table(files, decided)
+}
+
+proof fn nothing_skipped_is_stacked(found: Survey, decided: [Decision]) {
+  require has_no_skipped_table(found.files, decided)
+  require every layout in found.layouts { rules.has_only_its_own(layout, found.files) }
+  claim every set in found.combinations {
+    rules.has_none_skipped(rules.stacked_files(set, found.layouts), found.files, decided)
+  }
+}
+
 proof fn disagreements_are_named(found: Survey) {
   require rules.show_each_disagreement(found.warnings, found.files, found.lineages)
   require every set in found.combinations {
