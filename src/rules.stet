@@ -295,3 +295,13 @@ pub spec fn has_none_skipped(positions: [Int], files: [File], decided: [Decision
     0 <= at < files.size and not is_skipped(files[at].path, decided)
   }
 }
+
+pub spec fn is_a_table(at: Int, files: [File]) -> Bool {
+  0 <= at < files.size and files[at].contents is :table(_)
+}
+
+pub spec fn has_only_tables(warning: Warning, files: [File]) -> Bool {
+  every scale in warning.scales {
+    every at in scale.files { is_a_table(at, files) }
+  }
+}

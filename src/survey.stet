@@ -121,6 +121,13 @@ pub fn of(take files: List<File>, decided: [Decision] = []) -> Survey {
     }
   }
 
+  // Nor is one on a side of a warning.
+  claim if succeeds {
+    every warning in result.warnings {
+      every scale in warning.scales { rules.has_none_skipped(scale.files, result.files, decided) }
+    }
+  }
+
   // This comes first, so that no other line counts for a skipped table.
   var used = given.skip_tables(edit files, decided)
   used.add_all(prepare(edit files, decided))

@@ -43,6 +43,7 @@ data Series {
 
 pub fn find(files: [File], all_layouts: [Layout], lineages: Lineages) -> List<Warning> {
   claim rules.show_each_disagreement(result, files, lineages)
+  claim every warning in result { rules.has_only_tables(warning, files) }
 
   // "yield", "yield kg ha" and "yield t ha" are one familiar heading. But where a table has two of
   // them, each goes first with the heading that has the same plain key.
@@ -55,6 +56,7 @@ pub fn find(files: [File], all_layouts: [Layout], lineages: Lineages) -> List<Wa
 
 fn warnings_in(files: [File], lineages: Lineages) -> List<Warning> {
   claim rules.show_each_disagreement(result, files, lineages)
+  claim every warning in result { rules.has_only_tables(warning, files) }
 
   measurements = all_series(files, lineages)
   found = measurements.flat_map(series => warnings_for(series, files))
@@ -117,7 +119,12 @@ spec fn is_gathered(
   }
 }
 
+spec fn are_of_tables(readings: [Reading], files: [File]) -> Bool {
+  every reading in readings { rules.is_a_table(reading.file, files) }
+}
+
 fn all_series(files: [File], lineages: Lineages) -> List<Series> {
+  claim every series in result { are_of_tables(series.readings, files) }
   claim every key: Text {
     if rules.has_a_stated_unit(key, files, lineages) {
       any series in result { records_all(series, key, files, lineages) }
@@ -127,6 +134,8 @@ fn all_series(files: [File], lineages: Lineages) -> List<Series> {
   implied = implied_units(files, lineages)
   var by_lineage = Map<Int, Series>()
   for at, file in files {
+    invariant every _, series in by_lineage { are_of_tables(series.readings, files) }
+
     // Every column of the earlier files has been gathered.
     invariant every done in 0..at {
       every column in rules.columns_of(files[done]) {
@@ -136,6 +145,7 @@ fn all_series(files: [File], lineages: Lineages) -> List<Series> {
 
     table = file.table() else continue
     for position, column in table.columns {
+      invariant every _, series in by_lineage { are_of_tables(series.readings, files) }
       invariant every done in 0..at {
         every own in rules.columns_of(files[done]) {
           is_gathered(by_lineage, done, own, implied, lineages)
@@ -173,6 +183,13 @@ fn gather(
   claim is_gathered(by_lineage, file, column, implied, lineages)
   claim every id, earlier in old by_lineage {
     by_lineage.get(id) is some(series) and keeps_all_of(series, earlier)
+  }
+
+  claim every id, series in by_lineage {
+    every reading in series.readings {
+      reading.file == file
+        or ((old by_lineage).get(id) is some(earlier) and has_file(earlier.readings, reading.file))
+    }
   }
 
   // One value alone says too little.
@@ -278,6 +295,21 @@ spec fn show_units(scales: [Scale], readings: [Reading]) -> Bool {
   }
 }
 
+spec fn has_file(readings: [Reading], file: Int) -> Bool {
+  any reading in readings { reading.file == file }
+}
+
+spec fn are_among(part: [Reading], readings: [Reading]) -> Bool {
+  every own in part { has_file(readings, own.file) }
+}
+
+// No side has a file that isn't among the readings.
+spec fn are_drawn_from(scales: [Scale], readings: [Reading]) -> Bool {
+  every scale in scales {
+    every file in scale.files { has_file(readings, file) }
+  }
+}
+
 spec fn have_two_units(readings: [Reading]) -> Bool {
   any a in readings {
     any b in readings {
@@ -287,6 +319,7 @@ spec fn have_two_units(readings: [Reading]) -> Bool {
 }
 
 fn warnings_for(series: Series, files: [File]) -> List<Warning> {
+  claim every warning in result { are_drawn_from(warning.scales, series.readings) }
   claim if have_two_units(series.readings) {
     any warning in result {
       warning.keys == series.keys.keys() and show_units(warning.scales, series.readings)
@@ -295,6 +328,7 @@ fn warnings_for(series: Series, files: [File]) -> List<Warning> {
 
   keys = series.keys.keys()
   readings = with_heading_units(series.readings)
+  prove are_among(readings, series.readings)
   quantity = readings.filter_map(reading => reading.unit?.quantity()).first() else series.suggested
   by_file = scales_of(readings, quantity)
   by_year = yearly_scales_of(readings, quantity, files)
@@ -310,6 +344,7 @@ fn warnings_for(series: Series, files: [File]) -> List<Warning> {
     station_warnings(keys, readings.filter(reading => side.has(reading.file)), quantity, files)
   })
 
+  prove every warning in at_stations { are_drawn_from(warning.scales, readings) }
   if scales.size > 1 {
     [Warning { keys, station: none, scales }] + at_stations
   } else {
@@ -325,9 +360,15 @@ fn station_warnings(
   quantity: Quantity?,
   files: [File],
 ) -> List<Warning> {
+  claim every warning in result { are_drawn_from(warning.scales, readings) }
+
   var by_station = Map<Text, List<Reading>>()
   for reading in readings {
+    invariant every _, own in by_station { are_among(own, readings) }
+
     for station in layouts.table_at(files, reading.file).stations {
+      invariant every _, own in by_station { are_among(own, readings) }
+
       by_station.get_or_insert(station, []).push(reading)
     }
   }
@@ -367,6 +408,7 @@ fn with_heading_units(take readings: List<Reading>) -> List<Reading> {
 // whole years instead, and returns no scales unless two years or more are on each side.
 fn yearly_scales_of(readings: [Reading], quantity: Quantity?, files: [File]) -> List<Scale> {
   claim result.is_empty() or show_units(result, readings)
+  claim are_drawn_from(result, readings)
 
   years = years_of(readings, files)
   summaries = List.filled_by(years.size, at => {
@@ -389,6 +431,7 @@ fn yearly_scales_of(readings: [Reading], quantity: Quantity?, files: [File]) -> 
 
 // Gathers the readings that have the same stations, year and unit.
 fn years_of(readings: [Reading], files: [File]) -> List<List<Reading>> {
+  claim every year in result { are_among(year, readings) }
   claim every reading in readings {
     any year in result {
       any own in year { identical(own, reading) }
@@ -419,6 +462,10 @@ fn spread_of_year(year: [Reading], quantity: Quantity?) -> Spread? {
 // Takes a scale whose `files` stand for years, and returns it with those years' files.
 fn in_files(scale: Scale, years: [List<Reading>]) -> Scale {
   claim identical(result.unit, scale.unit)
+  claim every file in result.files {
+    any year in years { has_file(year, file) }
+  }
+
   claim every at, year in years {
     if scale.files.has(at) {
       every reading in year { result.files.has(reading.file) }
@@ -435,6 +482,7 @@ fn in_files(scale: Scale, years: [List<Reading>]) -> Scale {
 
 // Returns the sets of files that seem to agree. Those that were given one unit always do.
 fn scales_of(readings: [Reading], quantity: Quantity?) -> List<Scale> {
+  claim are_drawn_from(result, readings)
   claim show_units(result, readings)
 
   groups = by_unit(readings)
@@ -446,6 +494,7 @@ fn scales_of(readings: [Reading], quantity: Quantity?) -> List<Scale> {
 }
 
 fn scales_as_decided(readings: [Reading], quantity: Quantity?) -> List<Scale> {
+  claim are_drawn_from(result, readings)
   claim show_units(result, readings)
 
   clusters = by_unit(readings).flat_map(alike => clusters_as_decided(alike, quantity))
@@ -453,6 +502,7 @@ fn scales_as_decided(readings: [Reading], quantity: Quantity?) -> List<Scale> {
 }
 
 fn by_unit(readings: [Reading]) -> List<List<Reading>> {
+  claim every alike in result { are_among(alike, readings) }
   claim every reading in readings {
     any alike in result {
       any own in alike { identical(own, reading) }
@@ -477,6 +527,7 @@ fn given_on_each(scales: [Scale], readings: [Reading]) -> List<List<Reading>> {
 
 // This is like clusters_of, but the readings with a given unit are all in one cluster.
 fn clusters_as_decided(readings: [Reading], quantity: Quantity?) -> List<Scale> {
+  claim are_drawn_from(result, readings)
   claim every cluster in result { cluster.unit == readings[0].unit }
   claim every reading in readings {
     any cluster in result { cluster.files.has(reading.file) }
@@ -504,6 +555,7 @@ fn clusters_as_decided(readings: [Reading], quantity: Quantity?) -> List<Scale> 
 
 fn without_given(cluster: Scale, readings: [Reading]) -> Scale {
   claim result.unit == cluster.unit
+  claim every file in result.files { has_file(readings, file) }
   claim every reading in readings {
     if cluster.files.has(reading.file) and not reading.is_given { result.files.has(reading.file) }
   }
@@ -525,12 +577,15 @@ fn typical_of(readings: [Reading]) -> Spread? {
 // they're all compared with each part.
 fn join_clusters(clusters: [Scale], readings: [Reading], quantity: Quantity?) -> List<Scale> {
   proved require show_units(clusters, readings)
+  proved require are_drawn_from(clusters, readings)
+  claim are_drawn_from(result, readings)
   claim show_units(result, readings)
 
   var scales = List<Scale>()
   ranked = clusters.sorted_by(cluster => (cluster.parts.is_empty(), -cluster.files.size))
   for at, cluster in ranked {
     invariant keep_sides(scales, ranked[..at])
+    invariant are_drawn_from(scales, readings)
 
     add_cluster(edit scales, cluster, quantity)
   }
@@ -548,9 +603,18 @@ spec fn keep_sides(scales: [Scale], earlier: [Scale]) -> Bool {
   }
 }
 
+spec fn have_only_files_of(scales: [Scale], earlier: [Scale]) -> Bool {
+  every scale in scales {
+    every file in scale.files {
+      any own in earlier { own.files.has(file) }
+    }
+  }
+}
+
 // A cluster joins the first scale that it doesn't conflict with, or else starts one.
 fn add_cluster(edit scales: List<Scale>, cluster: Scale, quantity: Quantity?) {
   claim keep_sides(scales, old scales) and keep_sides(scales, [cluster])
+  claim have_only_files_of(scales, old scales + [cluster])
 
   if edit scales.first_where(scale => not conflict(scale, cluster, quantity)) is some(scale) {
     scale.files.extend(cluster.files)
@@ -566,6 +630,7 @@ fn add_cluster(edit scales: List<Scale>, cluster: Scale, quantity: Quantity?) {
 // earliest scale.
 fn put_in_order(edit scales: [Scale], readings: [Reading], quantity: Quantity?) {
   claim keep_sides(scales, old scales)
+  claim have_only_files_of(scales, old scales)
 
   unit_of = Map.of(readings, reading => (reading.file, reading.unit))
   undecided = scales.filter(scale => scale.parts.is_empty())
@@ -611,6 +676,7 @@ fn jump_between(a: Scale, b: Scale, quantity: Quantity?) -> Jump? {
 // Divides readings that state the same unit wherever there's a gap between their middle values.
 // Ordinary variation leaves no gaps, however far apart its extremes are.
 fn clusters_of(readings: [Reading], quantity: Quantity?) -> List<Scale> {
+  claim are_drawn_from(result, readings)
   claim every cluster in result { cluster.unit == readings[0].unit }
   claim every reading in readings {
     any cluster in result { cluster.files.has(reading.file) }
