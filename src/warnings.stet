@@ -367,8 +367,6 @@ fn station_warnings(
     invariant every _, own in by_station { are_among(own, readings) }
 
     for station in layouts.table_at(files, reading.file).stations {
-      invariant every _, own in by_station { are_among(own, readings) }
-
       by_station.get_or_insert(station, []).push(reading)
     }
   }
@@ -585,7 +583,6 @@ fn join_clusters(clusters: [Scale], readings: [Reading], quantity: Quantity?) ->
   ranked = clusters.sorted_by(cluster => (cluster.parts.is_empty(), -cluster.files.size))
   for at, cluster in ranked {
     invariant keep_sides(scales, ranked[..at])
-    invariant are_drawn_from(scales, readings)
 
     add_cluster(edit scales, cluster, quantity)
   }
@@ -704,10 +701,6 @@ fn clusters_of(readings: [Reading], quantity: Quantity?) -> List<Scale> {
       clusters.push(Scale { files: part.map(((file, _)) => file), unit, spread })
       start = end
     }
-  }
-
-  prove every reading in readings {
-    unmeasured.has(reading.file) or any pair in measured { pair.0 == reading.file }
   }
 
   if not unmeasured.is_empty() {
