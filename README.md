@@ -11,7 +11,7 @@ Surveys a folder of delimited text tables, on Linux. It reads only the top of ea
 | `--json` | Print the findings as JSON, with each file's layout, delimiter and header line. |
 | `--bytes N` | Read at most N bytes of each file. The default is 65,536. |
 | `--stations-by-folder` | Name stations by their folders, whatever the tables say. |
-| `--decisions FILE` | Settle the guesses as FILE says. See [Decisions](#decisions). |
+| `--decisions FILE` | Settle the guesses and skip tables as FILE says. See [Decisions](#decisions). |
 
 It exits with 0 after a survey, 1 if the system wouldn't let it read some file or subfolder (the report says which), 2 for a wrong option, a folder that it can't open, or decisions that it can't read or obey, and 3 if the report couldn't be written.
 
@@ -72,7 +72,7 @@ Renames and unit warnings are guesses for a person to confirm. Beneath each piec
 Ten thousand files of over 64 KiB take 10 to 15 seconds and about 120 MB on four cores. A long list with many rows that have no number, such as a seed list, takes about 200 KB more.
 
 ## Decisions
-The file for `--decisions` is UTF-8, with one decision on a line. Bars separate its fields, which are trimmed. Blank lines and those that begin with `#` are skipped.
+The file for `--decisions` is UTF-8, with one decision on a line. Bars separate its fields, which are trimmed. Blank lines and those that begin with `#` are ignored.
 
 ```text
 # Checked against the field books
@@ -80,6 +80,7 @@ same | Yld | GY
 different | Soil P | Soil K
 unit | Height | cm | *
 station | Boone | incoming/BNE*
+skip | working copy | * copy.csv
 ```
 
 | Line | |
@@ -88,8 +89,11 @@ station | Boone | incoming/BNE*
 | `different\|A\|B` | Treats two headings as if a table had them side by side. |
 | `unit\|HEADING\|UNIT\|PATTERN` | Gives the unit to matching tables with that very heading, as a row of units would, unless they state another. Tables that are given the same unit no longer seem to differ, whatever their values. Other tables are still compared with them. |
 | `station\|NAME\|PATTERN` | Gives matching tables this station alone, whatever else names one. |
+| `skip\|REASON\|PATTERN` | Lists matching tables as unassigned, with a reason such as `skipped on line 6: working copy`. |
 
-Headings are compared without regard to case, spacing or punctuation. A pattern matches a file's whole path below the folder, with `*` for any text, slashes included. Where several `unit` lines apply to one column of a table, or several `station` lines to one table, the last counts.
+Headings are compared without regard to case, spacing or punctuation. A pattern matches a file's whole path below the folder, with `*` for any text, slashes included. Where several `unit` lines apply to one column of a table, or several `station` or `skip` lines to one table, the last counts.
+
+A skipped table is in no layout, so it isn't counted for any station or period, brings no warning and isn't offered for combining. No `unit` or `station` line counts for it, whichever comes first. Layouts are numbered, and family trees drawn, from the tables that remain. But its top is still read, and two columns that it has side by side are still never a rename, so it can refuse a `same` line. Only tables are skipped. Any other file keeps its reason, and so does the decisions file.
 
 A `same` or `different` line is unused if either heading is in no layout, and any other if it counts for no table. Unused lines have no effect. They're listed last, under `Unused decisions`, or by their numbers in the JSON's `"unused"`.
 
@@ -158,8 +162,10 @@ These hold of the findings that are handed to the report or the JSON, in any run
 - The headings of a `same` line are one column if each is in a layout.
 - The headings of a `different` line are never one column, so no chain of renames links them and they're never stacked on each other.
 - A table is never given a unit other than the one that it states.
+- A table is skipped exactly when a `skip` line matches it, and has the last such line's number and reason. It keeps its headers, which rule out renames, and any other file keeps its reason.
+- No file that a `skip` line matches is offered for combining, or is on a side of a warning.
 
-Reading the lines, telling which to refuse or list as unused, giving units and stations to the right tables, keeping tables with one given unit on one side, and saying which renames to confirm are only tested.
+Reading the lines, matching patterns, telling which to refuse or list as unused, giving units and stations to the right tables, keeping tables with one given unit on one side, and saying which renames to confirm are only tested.
 
 **Reading.** Apart from opening the folder and walking it, the whole program uses files in two functions, one for the archive and one for the decisions file. Each opens a name only after the system has just said that it's a regular file. Each time a name in the archive is examined there's at most one read, from the file's start, of no more than `--bytes`. The standard library is trusted for the rest: that its walk opens only folders, and that sharing the files among cores gives a plain loop's results.
 
@@ -183,5 +189,6 @@ Drawn archives check that:
 - Advice asks to confirm just the possible renames that its headings need.
 - Each `same` or `different` line is obeyed, unused or refused as a slow model says, and unused ones have no effect.
 - A given unit is read as one in a row of units is, and tables that are given the same one are never on opposite sides.
+- The tables that `skip` lines leave are reported just as if the skipped ones were damaged, and a `skip` line is unused exactly when it counts for no table.
 
-One script checks the built program against 4,000 tables with a known history, with and without a decision for each. Another runs it among real pipes, sockets and links, and asks the kernel what it opened. A third gives it long lists and wide tables, with a time limit.
+One script checks the built program against 4,000 tables with a known history, with and without a decision for each, and with hundreds of them skipped. Another runs it among real pipes, sockets and links, and asks the kernel what it opened. A third gives it long lists and wide tables, with a time limit.
