@@ -148,26 +148,30 @@ A cell in a station column names no station if it has the word mean, average, to
 ## What's proved
 These hold of the findings that are handed to the report or the JSON, in any run that gets that far. The claims are in src/main.stet, src/archive.stet and `survey.of`, and src/rules.stet defines their terms.
 
-**Files.** Every name in the folder's listing is in the findings once, as a table or with a reason. Each table is in exactly one layout, and tables share a layout exactly when they have the same columns in the same order. Making the listing, finding a file's columns and telling when two headings are spelled alike are only tested.
+**The proofs start from what the survey made of each file.** Finding a file's headers, reading its columns and units, and telling when two headings or two units are the same are only tested. So a header that's missed or misread can still lead to a wrong layout, a false rename or a missing warning. REVIEWS.md has such cases.
 
-**Renames.** No rename, in the list or in the family tree, and no chain of renames, joins two columns of one table, or of any other header that was found in a file. Finding those other headers, as in a damaged file, is only tested.
+**Files.** Every name in the folder's listing is in the findings once, as a table or with a reason. Each table is in exactly one layout, and tables share a layout exactly when they have the same columns in the same order. Making the listing is only tested.
 
-**Stacking.** Each layout in a piece of advice has each stacked column, under that heading or one that the listed renames link to it. So two columns of one table are never stacked on each other. "All columns" leaves none out. That any advice is given at all is only tested.
+**Renames.** Two columns that were found in one header are never a rename, in the list or in the family tree, and no chain of renames joins them. That goes for every header that was found, even in a damaged or skipped file.
+
+**Stacking.** Each layout in a piece of advice has each stacked column, under that heading or one that the listed renames link to it. So two headings of one table are never stacked on each other. But a repeated heading is known only by its order, so one table's first `Flag` is stacked on another's first, whatever each one flags. "All columns" leaves out none of the layouts' columns. That any advice is given at all is only tested.
 
 **Units.**
-- If two files are stacked on a column and state different units for it, the advice names a warning that has each file on a side for its unit. Where a file has a row of units, that's the unit that counts, and a word in a heading's brackets counts as described above. This holds for any column that, in some file, states a unit and isn't bookkeeping. Reading the units, making the spellings of a heading agree on one, telling what's bookkeeping, and warning of headings that differ above the same word, such as `dry`, are only tested.
-- If a warning is about a stacked column, and has the stacked files on two of its sides, the advice names it. It also names a warning about one station if only some of the files are on one of its sides. Noticing a change of units from the values is only tested.
+- If two files are stacked on a column and state different units for it, the advice names a warning that lists each file under its unit. A file's unit is the first that it has of these: one in its row of units, one that a `unit` line gives, one in its heading, or a [word in brackets](#words-in-brackets). This is proved only if some file states a unit for the column and the column isn't bookkeeping there, as a date or a plot number is.
+- If a warning about a stacked column has the stacked files on different sides, the advice names it. A warning about one station is also named if one of its sides has just some of those files.
 
-**Decisions.** All of the above holds whatever is decided, and a given unit counts as one in a row of units.
+Telling what's bookkeeping, choosing one unit for all the spellings of a heading, and noticing a change of units from the values are only tested. So is the warning for headings whose units differ above the same word, such as `dry`, in a row of units.
+
+**Decisions.** All of the above holds whatever is decided.
 - The headings of a `same` line are one column if each is in a layout.
 - The headings of a `different` line are never one column, so no chain of renames links them and they're never stacked on each other.
-- A table is never given a unit other than the one that it states.
-- A table is skipped exactly when a `skip` line matches it, and has the last such line's number and reason. It keeps its headers, which rule out renames, and any other file keeps its reason.
+- A `unit` line never overrides a unit that a table states. It can override a word in brackets, so giving m/s to `Wind (knots)` ends its warning beside `Wind (m/s)`.
+- A table is skipped exactly when a `skip` line matches it, and has the last such line's number and reason. Any other file keeps its reason.
 - No file that a `skip` line matches is offered for combining, or is on a side of a warning.
 
-Reading the lines, matching patterns, telling which to refuse or list as unused, giving units and stations to the right tables, keeping tables with one given unit on one side, and saying which renames to confirm are only tested.
+Reading the lines and handing them to the survey, matching patterns, telling which to refuse or list as unused, giving units and stations to the right tables, keeping tables with one given unit on one side, and saying which renames to confirm are only tested.
 
-**Reading.** Apart from opening the folder and walking it, the whole program uses files in two functions, one for the archive and one for the decisions file. Each opens a name only after the system has just said that it's a regular file. Each time a name in the archive is examined there's at most one read, from the file's start, of no more than `--bytes`. The standard library is trusted for the rest: that its walk opens only folders, and that sharing the files among cores gives a plain loop's results.
+**Reading.** A file in the archive, or the decisions file, is opened only after the system has just said that it's a regular file. Each time a name in the archive is examined there's at most one read, from the file's start, of no more than `--bytes`. The program's only other use of files is to open the folder and walk it. The standard library is trusted to open nothing but folders there, and to give the same results on several cores as on one.
 
 The program has no permission to write a file, run a program or use the network.
 
