@@ -86,3 +86,101 @@ Named there, with other harm:
 - `Apollo,AxB,n.d.` beneath `Genotype,Pedigree,GY` becomes the header, and so does `Dale,ExF,lost` after a blank line in mid-table. `Site,Ames,Iowa` does above `Line,Mg,K`. The report shows no doubt.
 - A note such as `# Station: name of the field station` outranks a real station column. `Means` and `SE` count as stations, and `Mean Creek` doesn't.
 - A skipped draft still rules out a rename, and refuses a `same` line for it. This is NOTES.md's open question.
+
+## 2027-01-09, of commit c3ca997
+
+This looks where the review above didn't, and the code is the same. Tried about 140 small archives by hand: loggers' and agencies' formats, glossaries, footers, dates in file names, three sizes of value in one column, and the survey's own report and decisions left in the archive. Also tried twenty years of daily rain, files of 500 stations, 6,000 serial numbers and wide spectra.
+
+The handling of files held up: 300 surveys while files were swapped for pipes and links, too few file descriptors, a path of 5,000 bytes, and every `--bytes` of one file in three encodings. There was no panic, hang, lost file or followed link. Files that lack read permission still weren't tried, since this ran as root.
+
+### Bugs, worst first
+Each was seen in the built program, with no options unless they're given. `\n` ends a line, and `\t` is a tab.
+
+**11. Another station's files make a right warning vanish.**
+- `Ames/a.csv`: `Year,Yield\n2005,4.5\n2005,4.6`
+- `Ames/b.csv`: `Year,Yield\n2006,45\n2006,46`
+- `Boone/a.csv`: `Year,Yield\n2005,15\n2005,16`, and `Boone/b.csv` likewise for 2006
+
+Right: a warning, by rule 6. Without Boone, the survey itself says "10 times larger, as if in q/ha rather than t/ha". Got: all four "can be stacked on all columns", with none. It isn't for want of files: ten near 4.5 at one station and ten near 45 at another lose their warning to eleven near 15 at a third.
+
+**12. Rain that changes from millimetres to inches can get no warning.**
+- `Ames/a.csv`: `Year,Rain`, over rows for 2005 with 0.25, 5.08, 7.62, 10.16 and 25.4
+- `Ames/b.csv`: `Year,Rain`, over rows for 2006 with the same rain in inches: 0.01, 0.2, 0.3, 0.4 and 1
+
+Right: a warning. The change is 25-fold and matches a conversion, and NOTES.md excuses only small ones. Got: "can be stacked on all columns", with none. With ten years of daily rain in each unit, it missed 35 of 40 drawn archives that had much drizzle (wet days from a gamma of shape 0.5 and mean 8 mm, read to 0.1 mm), and 0 of 40 that had less (shape 0.75, read to 0.254 mm).
+
+**13. A measurement whose heading ends in "date" gets no warning, even if its units are stated.**
+- `Ames/a.csv`: `Year,Nitrate at sowing date\n,mmol\n2005,4.5\n2005,4.6`
+- `Ames/b.csv`: `Year,Nitrate at sowing date\n,µmol\n2006,4500\n2006,4600`
+
+Right: a warning, by rule 7, as there is for `Nitrate at sowing`. Got: "can be stacked on all columns", with none. It's the same for `Biomass at harvest date` at 4500 and 4.5, and for the gas `NO` over `ppt` and `ppb`.
+
+**14. `(0.1 mm)` in a heading is taken to agree with `(mm)`.**
+- `Ames/a.csv`: `Year,Rain (0.1 mm)`, over rows for 2005 with 3, 51, 76, 102 and 254
+- `Ames/b.csv`: `Year,Rain (mm)`, over rows for 2006 with 0.3, 5.1, 7.6, 10.2 and 25.4
+
+Right: a warning, by rule 7, as there is when a row of units says the same. Got: no warning, and only the rename to confirm. `Seed (100 g)` is stacked on `Seed (g)` with nothing to confirm, if their values are close.
+
+**15. A byte-order mark or an asterisk lets two columns of one table be called a rename.**
+- `Ames/2005.csv`: `Year,Plot,Yld\n2005,1,4.5\n2005,2,4.6`
+- `Ames/2007.csv`: `Year,Plot,Grain yield\n2007,1,4.5\n2007,2,4.6`
+- `Ames/both.csv`: `# Ames\n`, U+FEFF, and `Yld,Grain yield\n5.1,4.5\n5.2,4.6`, as when `cat` puts a note above a spreadsheet's export
+
+Right: no rename, by SPEC.md. Got: a layout that reads `Yld | Grain yield`, and `Yld → Grain yield` as likely, with nothing to confirm. Such a mark also splits a layout in two, with "renamed Date → Date". The rename is likely too if both.csv is `Plot,Yld*,Grain yield\n1,5.1,4.5`, though headings are compared without regard to punctuation.
+
+**16. Decimal commas are read a thousand times too large in a file with tabs.**
+- `Ames/a.tsv`: `Year\tPsi\n2005\t-0,512\n2005\t-0,634`
+- `Ames/b.tsv`: `Year\tPsi\n2006\t-512\n2006\t-634`
+
+Right: a warning, as there is without the minus signs. The comma in `-0,512` can't mark thousands. Got: "can be stacked on all columns", with none. Nor can the comma in `1013,250`, yet that and `1009,125` are "near 1010000", with a false warning beside `1013,2` and `1009,1`.
+
+**17. An editor's backup of the decisions, or a glossary, stops the survey.** Take 2005.csv and 2007.csv from bug 15, and put `same|Yld|Grain yield` in both `decisions.txt` and `decisions.txt~` in the folder. Run with `--decisions` naming the first.
+
+Right: a report with the rename confirmed, since no table has both columns. Got: exit 2, "it would join two columns of decisions.txt~". Adding `skip|backup|*~` doesn't help. The line is refused too if 2005.csv begins with the glossary `Column,Meaning\nPlot,Plot number\nYld,Grain yield\n\n`, and with no decisions that glossary hides the rename. The archive is a record, so the owner can't take it out.
+
+**18. A time of day in a file's name is read as a year, and turns the family tree over.**
+- `Ames/2005-07-10_0930.csv`: `Plot,Yld\n1,4.5\n2,4.6`
+- `Ames/2015-07-10_1930.csv`: `Plot,Yld,Height\n1,4.5,80\n2,4.6,81`
+
+Right: 2015 added Height. Got: the second is dated "1930-01 to 2015-07" and is the parent, and 2005 "removed Height". Seasons are misread as well: `2011/12`, `2010/11` and `2019/20` under `Season` give "2010-11 to 2011-12" (those are months), and 2019 is lost.
+
+**19. A preamble gives the wrong station.**
+- `in/a.csv`: `Station,"USDA, Ames"\n\nPlot,Yield\n1,4\n2,5`
+- `in/b.csv`: the same with `"USDA, Boone"`
+
+Right: two stations, since each name is one quoted cell. Got: "USDA: 2 files". Also, `Station:,,Observer,Jo` gives the station Observer, though NOTES.md says that a blank label gives nothing.
+
+**20. A line beneath the header takes its place.**
+- `Ames/a.csv`: `Genotype,GY,PH\ntext,numeric,numeric\nG1,4.1,80\nG2,4.2,81`
+- `Ames/b.csv`: `Date,Plot,Yield\n# Date,Plot,Yld\n2005-07-01,1,4\n2005-07-02,2,5`
+
+Right: the first line of each. Got: the layouts `text | numeric | numeric (2)` and `Date | Plot | Yld`. A USGS table with `agency_cd`, `site_no`, `datetime`, `flow` and `flow_cd` gets the layout `5s | 15s | 20d | 14n | 10s`, from its line of formats.
+
+**21. More plain tables are said to have no header.**
+- `Variety,2006,2005,2004\nApollo,4.1,4.2,4.3\nBrock,4.4,4.5,4.6`, though NOTES.md allows three consecutive years
+- `Plot,Variety,Yield\n#1,Apollo,4.5\n#2,Brock,4.6\n#3,Cole,4.7`
+- `Plot,Variety,Yield` over four good rows, a blank line and nine lines of remarks
+
+Right: a layout for each, since every row lines up. Got: "no header of two or more columns with rows that line up beneath it".
+
+**22. Decisions are dropped without a word if their lines end in a lone CR.** Take 2005.csv and 2007.csv from bug 15, with the decisions `# checked\rdifferent|Yld|Grain yield\r`.
+
+Right: it's obeyed, unused or refused, by rule 12. Tables with such line ends are read. Got: exit 0, no unused lines, and the two are stacked on a likely rename.
+
+### For the owner to decide
+These may be deliberate, but could hurt. Each was seen.
+
+Not named in README.md or NOTES.md:
+- **Capitals don't tell units apart.** `Irrigation (ML/ha)` is stacked on `Irrigation (mL/ha)` with no warning if their values are close.
+- **Units in a preamble or in a column aren't compared.** `Units: kg/ha` is stacked on `Units: lb/ac` with no warning, and so are tables whose `Unit` columns say so.
+- **Some columns' numbers aren't compared.** `ND`, `ND`, `ND`, 4500 and 4600 are stacked on values near 4.5 with no warning, as is `−1.5` with a true minus sign on -1500.
+- **Wide tables take much memory.** 2,000 spectra of 2,000 columns, 119 MB in all, took 8 seconds and 3.4 GB. It grows with the number of files.
+- **UTF-16 with no byte-order mark rules out no rename.** Nor does UTF-32, or a table with each whole line in quotes. All three are unassigned.
+- **A table whose rows leave off half their cells is unassigned,** as `Date,Plot,Yield,Pest,Disease,Notes` is over rows of three.
+
+Named there, with this harm:
+- Case and punctuation are ignored, so `Temp -5 cm` is stacked on `Temp 5 cm`. In `Year,Variety,n,N,Yield`, the count `n` is stacked on another table's nitrogen `N`.
+- A preamble outranks a station column, so the glossary line `Station,Where the trial was grown` becomes the station.
+- A heading may end in a known unit, so incoming sunlight, `SW_IN`, is "labeled inches" and brings a needless warning beside `SW_IN (W/m2)`.
+- Headings can't be just two years, so `Variety,Origin,2004,2005` gives way to its first row, `Apollo,US,NA,NA`.
+- A heading can't recur beneath itself, so `Plot,Check,Yield` over `1,Check,4.5` is unassigned.
