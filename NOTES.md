@@ -1,12 +1,12 @@
 # Notes
 
 ## Open questions about the spec
-- **Does a skipped table still rule out renames?** We say yes, by rule 3, though family trees are otherwise drawn from the tables that remain. So a working copy with `Yld` beside `Yield` keeps those two apart, and `same|Yld|Yield` is refused.
+- **Should the JSON say that a table was read by its wide gaps?** Its delimiter is `spaces` either way, since scripts may not expect a new value. So a script can't tell from that alone how to split the lines.
 
 ## Rules that must always hold
 1. Every file is in exactly one layout, or is listed with the reason that it isn't.
 2. Files share a layout exactly when they have the same columns in the same order.
-3. Two columns that appear together in any table are never treated as a rename, even through a chain of renames, even if the file is skipped or is damaged beneath them, and whatever is decided.
+3. Two columns that appear together in any table are never treated as a rename, whether delimiters or wide gaps separate them, even through a chain of renames, even if the file is skipped or is damaged beneath them, and whatever is decided.
 4. A pipe, a socket or a device is never opened, whatever it's called.
 5. Only the top of a file is read, apart from the decisions file, and nothing in the archive is changed.
 6. Tables that seem to use different units are never offered for combining without a warning.
@@ -32,6 +32,7 @@
 - Different kinds of value, such as numbers and words, rule out a rename even if the columns' units can't be converted.
 - If a heading and the row of units both state a unit, the row's counts. But if one unfamiliar word stands under headings that state different units, as `dry` may under `Yield (kg/ha)` and `Yield (t/ha)`, there's a warning of "kg/ha dry" and "t/ha dry".
 - A doubtful header is guessed at, and the report doesn't say so.
+- A skipped table still rules out renames, so it can refuse a `same` line.
 - A table with no numbers may rule out no rename, if it has only spaces between its cells or follows another table with no gap.
 - A row of units can hold a serial number: `°F (S/N: 7)` there states °F, and `(S/N: 7)` states nothing. A bare `S/N: 7` there is a stated unit like any other text.
 - Words in brackets bring no warning for bookkeeping, as with `Date (yyyy-mm-dd)` beside `Date (dd/mm/yyyy)`.
@@ -47,13 +48,15 @@
 - Every name at any depth is examined, whatever its extension, and hidden ones too. Compressed files and spreadsheets are listed as not text.
 - Text is UTF-8, UTF-16 with a byte-order mark, or else Latin-1. A line that `--bytes` cuts is dropped.
 - Cells are separated by tabs, semicolons, bars or commas. A table that's mostly numbers may use spaces.
+- If a table with spaces can be read both word by word and by its wide gaps, the gaps count if they line up more rows of values, or as many beneath a nearer header.
+- A header with spaces has no comma, semicolon, bar, tab, colon or equals sign. Between wide gaps, a heading may have a comma before a space, and any but a tab in its brackets.
 - A table has two columns or more, and a header of one line, which may begin with `#` and have a row of units beneath it.
 - README.md says what a row of units is. A line that could also be the header is taken for the units of the line above if half of its words look like units. One such word, a `no.` or a blank is enough if it has fewer familiar headings, such as Plot or Yield, than the line just above.
 - A line that begins with `#` can be a row of units only if it has as many cells as the header. Beneath a header with no `#`, half of its words have to look like units.
 - Headings can't be numbers, apart from three or more consecutive years.
 - A line isn't taken for a header if one of its words recurs just beneath it, as `Irrigated` may in a column headed Irrigated.
 - If a file's top has several tables, the largest decides its layout. A table that's no wider than the one above, with numbers in the same columns, is taken for more of it unless it follows a gap or a title, or has the same first heading.
-- Every header rules out renames, even in an unassigned file, and so does any other line with a word above a value. A line with only spaces between its words, such as a sentence, does so only above a line that's mostly values.
+- Every header rules out renames, even in an unassigned file, and so does any other line with a word above a value. A line with only spaces between its words, such as a sentence, does so only above a line that's mostly values. A header with wide gaps does so above words too, if most of the lines beneath it line up.
 - A header with no rows is a table if it ends the file and has no space after its commas.
 - Headings are compared without regard to case, spacing or punctuation. The delimiter and the row of units aren't part of a layout, but a unit in a heading is.
 - A repeated heading is numbered, as in `flag (2)`, and a blank one is `(unnamed)`.

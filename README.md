@@ -108,6 +108,14 @@ A `unit` line has these limits:
 - **`-` and `NA` are no units,** as in a row of units, so a line that gives one is listed as unused. A word such as `score` will do for a column with no unit.
 - **A given word doesn't hide the units in the headings above it.** Tables with `dry` in their row of units, beneath `Yield (kg/ha)` and `Yield (t/ha)`, keep their warning even if both are given `dry`.
 
+## Tables with spaces
+A table that's mostly numbers may be lined up with spaces. It's read word by word if it lines up that way, and otherwise with gaps of two or more spaces between its cells, so `Plot  Yld  Grain yield` has three columns. In JSON its delimiter is `spaces` either way.
+
+- **Headings of several words with only single spaces between them can't be told apart.** `Plot Yld Grain yield` over rows of three is unassigned, and doesn't keep `Yld` and `Grain yield` from being called a rename.
+- **A table that happens to line up word by word is read so.** `Variety  Grain yield` over nothing but rows such as `Red Fife  4.5` has three columns. Its headings between the gaps still rule out renames.
+- **A header's single words rule out renames too,** so the first one above also keeps `Yld` and `Yield` apart.
+- **Spaces leave no mark of an empty cell,** so a row that has one isn't sampled.
+
 ## Stated units
 A file states a unit in a heading, as `N rate (kg N/ha)` does, or in a row of units. Stated units that differ bring a warning, whether or not the survey can convert them. Two spellings of an unfamiliar unit, such as `knots` and `kt`, may bring a needless one.
 
@@ -188,6 +196,7 @@ Drawn archives check that:
 - No spelling of a heading that ends in `T` or `Mg` states that as its unit.
 - A serial number is never given as a unit, and hides none.
 - Two columns of numbers in one table are no rename, whatever the other headings are and whatever bytes come beneath them.
+- A table of numbers is reported the same with wide gaps as with tabs, and its columns are no rename even if it's unassigned.
 - A table's stations are the places in its column, and none of its summaries.
 - The largest of a file's tables decides its layout.
 - Advice asks to confirm just the possible renames that its headings need.

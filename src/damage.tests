@@ -93,7 +93,7 @@ data Logged { encoding: Encoding, line_end: LineEnd, delimiter: Delimiter, is_se
 fn Logged.bytes(self, ending: Str) -> List<u8> {
   above = if @is_second { "Day,Rain\n1,4\n2,5\n3,4\n\n" } else { "" }
   text = "{above}Day,Temp_°C,Air_temp_°C\n1,19,19\n{ending}"
-  @encoding.bytes(text.replace(",", "{Char(@delimiter.byte)}").replace("\n", @line_end.text))
+  @encoding.bytes(text.replace(",", @delimiter.text).replace("\n", @line_end.text))
 }
 
 test "two columns of one table aren't a rename, whatever bytes come beneath them" (

@@ -114,7 +114,7 @@ fn file_entry(file: File) -> FileEntry {
     :unassigned(reason) => FileEntry { path: file.path, reason: reason.message() }
     :table(table) => FileEntry {
       path: file.path,
-      delimiter: table.delimiter.name,
+      delimiter: table.delimiter.label,
       header_line: table.header_line,
       stations: table.stations,
       period: table.period,

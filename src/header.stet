@@ -42,23 +42,34 @@ pub data Findings { blocks: List<Block> = [], headers: List<List<Text>> = [] }
 pub fn find(text: Str) -> Findings {
   var found = Findings {}
   for delimiter in Delimiter.all {
-    if not text.has(delimiter.byte) { continue }
+    if not text.contains(delimiter.text) { continue }
     all_rows = rows.split(text, delimiter)
     blocks = blocks_of(all_rows, delimiter)
 
-    // Any sentence has words with spaces between them, so there it takes values to make a header.
-    if delimiter != :spaces {
-      for block in blocks {
-        found.headers.push(block.keys())
-        found.headers += block.rivals.map(row => headings.keys_of(row.cells))
-      }
+    for block in blocks {
+      if not block.shows_columns() { continue }
+      found.headers.push(block.keys())
+      found.headers += block.rivals.map(row => headings.keys_of(row.cells))
     }
 
-    found.headers += labels_in(all_rows, delimiter).map(row => headings.keys_of(row.cells))
+    var labels = labels_in(all_rows, delimiter)
+
+    // A header may have wide gaps even if its values don't.
+    if delimiter == :spaces {
+      labels += labels.flat_map(row => rows.split(row.text, :gaps))
+    }
+
+    found.headers += labels.map(row => headings.keys_of(row.cells))
     found.blocks += blocks
   }
 
   found
+}
+
+// Any sentence has words with spaces between them, so there it takes values to make a header. A
+// note may have a wide gap too, but not rows that line up beneath it.
+fn Block.shows_columns(self) -> Bool {
+  @delimiter != :spaces and (@delimiter != :gaps or @rows.size > @misfits)
 }
 
 // Returns the rows that have a word above a value. In a row that has values too, a word that its
@@ -106,11 +117,32 @@ pub fn choose(blocks: [Block], is_cut: Bool) -> read Block? {
     any block in blocks { identical(block, chosen) }
   }
 
-  at = try blocks.find_min_by(block => {
-    (not block.is_table(is_cut), block.may_be_settings(), -block.weight())
-  })
+  ranked = List
+    .filled_by(blocks.size, at => at)
+    .filter(at => blocks[at].is_table(is_cut))
+    .sorted_by(at => (blocks[at].may_be_settings(), -blocks[at].weight()))
 
-  if blocks[at].is_table(is_cut) { blocks[at] } else { none }
+  var misread: Delimiter? = none
+  if ranked.first_where(at => blocks[at].delimiter == :spaces) is some(by_words)
+      and ranked.first_where(at => blocks[at].delimiter == :gaps) is some(by_gaps) {
+    misread = worse_reading(blocks[by_words], blocks[by_gaps])
+  }
+
+  blocks[try ranked.first_where(at => blocks[at].delimiter != misread)]
+}
+
+// If these are two readings of one table, returns the one to pass over. Weight can't tell, as there
+// are always more words than cells. So gaps have to line up more rows of values, or else have the
+// nearer header, since a title may happen to have a word for each column.
+fn worse_reading(by_words: Block, by_gaps: Block) -> Delimiter? {
+  lines = Set.of(by_words.rows.map(row => row.line))
+  if not by_gaps.rows.any(row => lines.has(row.line)) { return none }
+  if (by_gaps.rows_with_values(), by_gaps.header.line)
+      > (by_words.rows_with_values(), by_words.header.line) {
+    :spaces
+  } else {
+    :gaps
+  }
 }
 
 fn blocks_of(all_rows: [Row], delimiter: Delimiter) -> List<Block> {
@@ -195,8 +227,8 @@ fn Block.as_unit_row(self, line: Row, below: [Row]) -> Row? {
   from line
 
   if has_value(line) or (line.is_comment and line.cells.size != @header.cells.size) { return none }
-  row = if @delimiter == :spaces { line.aligned_with(@header) } else { copy line }
-  is_indented = @delimiter == :spaces and row.cell(0).is_empty()
+  row = if @delimiter.is_spaces() { line.aligned_with(@header) } else { copy line }
+  is_indented = @delimiter.is_spaces() and row.cell(0).is_empty()
   lines_up = (@fits(line) or is_indented) and (@header.is_comment or not row.is_comment)
   words = List.filled_by(row.width(), i => i).filter(at => cells.kind_of(row.cell(at)) == :word)
   plain = words.filter(at => not looks_like_unit(row.cell(at)))
@@ -325,7 +357,7 @@ fn Block.add(edit self, row: Row, below: [Row]) {
 // A row may leave off its last cells, unless only spaces show which cells it has.
 fn Block.fits(self, row: Row) -> Bool {
   width = @has_values.size
-  if @delimiter == :spaces {
+  if @delimiter.is_spaces() {
     row.width() == width
   } else {
     row.width() <= width < 2 * row.cells.size
@@ -337,14 +369,14 @@ fn Block.fits(self, row: Row) -> Bool {
 fn Block.is_table(self, is_cut: Bool) -> Bool {
   // A few lines that happen to line up in a long script or document aren't its table.
   if @rows_below > 4 * @rows.size + stray_lines or looks_like_code(@header) { return false }
-  if @delimiter == :spaces {
-    return not @header.text.bytes.any(byte => byte is ',' | ';' | '|' | '\t' | ':' | '=')
+  if @delimiter.is_spaces() {
+    return not @has_other_separators()
       and @rows.size > @misfits
       and 2 * @value_count() >= @rows.size * @has_values.size
   }
 
   if @may_be_settings() and @has_values[1] and 4 * @value_count() < 3 * @rows.size { return false }
-  if 2 * @rows.count(row => has_value(row)) > @rows.size {
+  if 2 * @rows_with_values() > @rows.size {
     // Lines at the end of a short table, such as a signature, shouldn't outvote it.
     return 2 * @rows.size >= @misfits
   }
@@ -357,6 +389,20 @@ fn Block.is_table(self, is_cut: Bool) -> Bool {
 
   full_rows = @rows.count(row => row.cells.size >= @has_values.size)
   (is_compact(@header) or full_rows >= 3) and 4 * full_rows >= 3 * (@rows.size + @misfits)
+}
+
+// Whether a header with spaces is more likely a list of labels, or one with another delimiter.
+// Between wide gaps, a heading can be "Yield, t/ha" or "Temp (S/N: 7)".
+fn Block.has_other_separators(self) -> Bool {
+  @header.text.has('\t') or @headings().any(heading => {
+    plain = if @delimiter == :gaps {
+      headings.outside_brackets(heading).replace(", ", " ")
+    } else {
+      "{heading}"
+    }
+
+    plain.bytes.any(byte => byte is ',' | ';' | '|' | ':' | '=')
+  })
 }
 
 // People put a space after a comma, and most programs don't.
@@ -376,6 +422,8 @@ fn looks_like_code(row: Row) -> Bool {
 fn Block.may_be_settings(self) -> Bool {
   @has_values.size == 2 and not @has_values[0] and not is_familiar(@header.cell(1))
 }
+
+fn Block.rows_with_values(self) -> Int { @rows.count(row => has_value(row)) }
 
 fn Block.value_count(self) -> Int { @rows.sum(row => row.cells.count(cell => is_value(cell))) }
 

@@ -250,6 +250,17 @@ fn outer_brackets(text: Str) -> List<(Str, Str, Str)> {
   found
 }
 
+// Leaves out each pair of brackets, with what's inside it.
+pub fn outside_brackets(text: Str) -> Text {
+  var outside = "", start = 0
+  for (before, _, after) in outer_brackets(text) {
+    outside.add(before[start..])
+    start = text.size - after.size
+  }
+
+  outside + text[start..]
+}
+
 // Whether all of this text would be a heading's unit, in closing brackets.
 fn is_all_a_unit(text: Str, is_temperature: Bool) -> Bool {
   if is_serial(text) { return false }

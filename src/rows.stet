@@ -1,13 +1,17 @@
 // Splits text into rows of cells. The csv library isn't used, because a preamble is free text: a
 // stray quote there must cost nothing, and comments and blank lines are clues to the header.
 
-pub table Delimiter | byte: Ascii {
-  tab               | '\t'
-  semicolon         | ';'
-  bar               | '|'
-  comma             | ','
-  spaces            | ' '
+// With `spaces`, each word is a cell. With `gaps`, it takes two spaces or more to end one.
+pub table Delimiter | byte: Ascii | text: Str | label: Str {
+  tab               | '\t'        | "\t"      | "tab"
+  semicolon         | ';'         | ";"       | "semicolon"
+  bar               | '|'         | "|"       | "bar"
+  comma             | ','         | ","       | "comma"
+  spaces            | ' '         | " "       | "spaces"
+  gaps              | ' '         | "  "      | "spaces"
 }
+
+pub fn Delimiter.is_spaces(self) -> Bool { @byte == ' ' }
 
 // A row with something in it. Its cells have no quotes or spaces around them.
 // - `line` is the number of its first line, `start` is that line's offset, and `text` is all of it.
@@ -96,7 +100,7 @@ pub fn split(text: Str, delimiter: Delimiter) -> List<Row> {
   var rows = List<Row>(), at = 0, line = 1, follows_gap = false
   while at < text.size {
     start = at
-    is_comment = text[at] == '#' and (delimiter == :spaces or text.get(at + 1) != delimiter.byte)
+    is_comment = text[at] == '#' and (delimiter.is_spaces() or text.get(at + 1) != delimiter.byte)
     if is_comment { at = text.skip(at, "#") }
 
     var cells = List<Str>()
@@ -122,7 +126,7 @@ fn next_cell(text: Str, from: Int, delimiter: Delimiter) -> (Str, Int) {
 
   // A quote only opens a cell if a later one closes it at a cell's end. Otherwise it's plain text.
   if text.get(start) == '"' and closing_quote(text, start + 1) is some(close) {
-    end = if delimiter == :spaces { close + 1 } else { text.skip(close + 1, " ") }
+    end = if delimiter.is_spaces() { close + 1 } else { text.skip(close + 1, " ") }
     if is_cell_end(text, end, delimiter) { return (text[start + 1..close].trim(), end) }
   }
 
@@ -132,7 +136,8 @@ fn next_cell(text: Str, from: Int, delimiter: Delimiter) -> (Str, Int) {
 }
 
 fn is_cell_end(text: Str, at: Int, delimiter: Delimiter) -> Bool {
-  at == text.size or text[at] == '\n' or text[at] == delimiter.byte
+  if at == text.size or text[at] == '\n' { return true }
+  text[at] == delimiter.byte and (delimiter != :gaps or text.get(at + 1) is none | some(' ' | '\n'))
 }
 
 fn closing_quote(text: Str, from: Int) -> Int? {

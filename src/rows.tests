@@ -6,6 +6,7 @@ fn cells_of(text: Str, delimiter: Delimiter = :comma) -> List<List<Text>> {
 
 expect cells_of("a, b ,\n1,\"x,\"\"y\"\"\nz\"") == [["a", "b", ""], ["1", "x,\"y\"\nz"]]
 expect cells_of("  a   \"b c\"  d\n", :spaces) == [["a", "b c", "d"]]
+expect cells_of(" a b   \"c  d\" \n", :gaps) == [["a b", "c  d", ""]]
 expect cells_of("\ta\t\tb", :tab) == [["", "a", "", "b"]]
 
 test "a stray quote doesn't swallow the lines after it" {

@@ -1,4 +1,5 @@
 // Whole surveys of tables that are lined up with spaces, and have spaces inside their cells too.
+import ./export
 import ./fixtures { survey_of }
 import ./report
 import ./survey { Survey }
@@ -139,4 +140,38 @@ test "two columns with a wide gap between them aren't a rename, whatever is besi
 
   expect is_renamed_beside("{frame.above}{frame.beneath}")
   expect not is_renamed_beside("{frame.above}{table}{frame.beneath}")
+}
+
+test "a header with wide gaps rules a rename out above words, or above values with narrow ones" {
+  rows = each("high  good\nlow   poor\n", "5.1 4.5\n5.2 4.6\n")
+  expect not is_renamed_beside("Yld  Grain yield\n{rows}")
+}
+
+expect is_renamed_beside("These were renamed:\n  Yld    Grain yield\nAsk Bo about it.\n")
+
+fn headings_in(text: Str) -> Text {
+  found = survey_of([("a.txt", text)])
+  found.layouts.flat_map(layout => layout.columns.map(column => column.heading)).join("|")
+}
+
+test "a table that lines up word by word is read so" {
+  expect headings_in("Plot  Yld Oil\n1  5.1 40\n2  5.2 41\n") == "Plot|Yld|Oil"
+  expect headings_in("Operator  Bo\nSoil  loam\nDay Rain\n1    4.5\n2    0.5\n") == "Day|Rain"
+}
+
+test "but not if only some of its rows do" {
+  rows = "{"North Farm  4.5\n".repeat(9)}Ames        4.6\n"
+  expect headings_in("Station     Grain yield\n{rows}") == "Station|Grain yield"
+}
+
+expect headings_in("Plot,  Grain yield\n1,     4.5\n2,     4.6\n") == "Plot|Grain yield"
+expect headings_in("Plot Grain yield\n1    4.5\n2    4.6\n") == ""
+
+test "a row of units goes with the headings above it" {
+  found = survey_of([
+    ("a.txt", "Plot  Grain yield  N rate\n      t/ha         kg N/ha\n1     4.5          120\n"),
+  ])
+  expect found.layouts[0].columns.map(column => column.unit()?.shown else "")
+    == ["", "t/ha", "kg N/ha"]
+  expect export.render(found).contains(`"delimiter":"spaces"`)
 }
