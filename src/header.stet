@@ -81,14 +81,14 @@ fn labels_in(all_rows: [Row], delimiter: Delimiter) -> List<Row> {
     below = lines_after(all_rows, at)
     if delimiter == :spaces and not below.any(other => is_line_of_values(other, row)) { continue }
 
-    is_all_words = not has_value(row)
+    is_all_words = not row.has_value()
     var is_label = false
     for column, cell in row.cells {
       if not cell.bytes.any(byte => byte.is_letter() or byte >= 0x80) { continue }
       may_be_heading = seen.add((column, cell)) or is_all_words
       if may_be_heading
-          and below.any(other => is_value(other.cell(column)))
-          and not is_value(cell) {
+          and below.any(other => other.kind(column).is_value())
+          and not row.kind(column).is_value() {
         is_label = true
       }
     }
@@ -108,7 +108,7 @@ fn lines_after(all_rows: [Row], at: Int) -> [Row] {
 
 // A heading with a space in it counts as two, so a header may be much wider than its values.
 fn is_line_of_values(row: Row, header: Row) -> Bool {
-  2 * row.width() >= header.width() and 2 * row.cells.count(cell => is_value(cell)) >= row.width()
+  2 * row.width() >= header.width() and 2 * row.value_count() >= row.width()
 }
 
 // Returns the block that is the file's table. A tie goes to the first.
@@ -168,11 +168,7 @@ fn blocks_of(all_rows: [Row], delimiter: Delimiter) -> List<Block> {
 
 fn could_be_header(row: Row, below: [Row]) -> Bool {
   if row.cells.size < 2 or row.cell(0).ends_with(":") or row.text[0] is '{' | '<' { return false }
-  has_names = if has_value(row) {
-    is_headed_by_years(row)
-  } else {
-    row.cells.count(cell => cells.kind_of(cell) == :word) >= 2
-  }
+  has_names = if row.has_value() { is_headed_by_years(row) } else { row.word_count() >= 2 }
 
   if not has_names { return false }
 
@@ -187,24 +183,23 @@ fn could_be_header(row: Row, below: [Row]) -> Bool {
 fn until_next_header(header: Row, below: [Row]) -> [Row] {
   from below
 
-  first = below.find_where(row => has_value(row)) else return below
+  first = below.find_where(row => row.has_value()) else return below
   count = below[first..].find_where(row => {
-    not has_value(row)
+    not row.has_value()
       and (row.follows_gap or row.width() > header.width() or familiar_count(row) > 0)
   }) else return below
 
   below[..first + count]
 }
 
-fn is_value(cell: Str) -> Bool { cells.kind_of(cell).is_value() }
-fn has_value(row: Row) -> Bool { row.cells.any(cell => is_value(cell)) }
-
 // As in "variety,2004,2005,2006", which is the one kind of header that has numbers in it.
 fn is_headed_by_years(row: Row) -> Bool {
-  if row.width() < 4 or is_value(row.cell(0)) { return false }
-  first = row.cells.first_where(cell => is_value(cell))?.to_int() else return false
+  if row.width() < 4 or row.kind(0).is_value() { return false }
+  at = row.kinds.find_where(kind => kind.is_value()) else return false
+  first = row.cell(at).to_int() else return false
   if not (1900 < first < 2100) { return false }
-  values = row.cells.filter(cell => is_value(cell))
+  values =
+    List.filled_by(row.width(), i => i).filter(i => row.kind(i).is_value()).map(i => row.cell(i))
   values.size >= 3 and every i in 0..values.size { values[i].to_int() == first + i }
 }
 
@@ -215,7 +210,7 @@ fn recurs_in(row: Row, other: Row) -> Bool {
 
 fn shares_a_word(row: Row, other: Row) -> Bool {
   for column, cell in row.cells {
-    if cell == other.cell(column) and cells.kind_of(cell) == :word { return true }
+    if cell == other.cell(column) and row.kind(column) == :word { return true }
   }
 
   false
@@ -226,11 +221,11 @@ fn shares_a_word(row: Row, other: Row) -> Bool {
 fn Block.as_unit_row(self, line: Row, below: [Row]) -> Row? {
   from line
 
-  if has_value(line) or (line.is_comment and line.cells.size != @header.cells.size) { return none }
+  if line.has_value() or (line.is_comment and line.cells.size != @header.cells.size) { return none }
   row = if @delimiter.is_spaces() { line.aligned_with(@header) } else { copy line }
   is_indented = @delimiter.is_spaces() and row.cell(0).is_empty()
   lines_up = (@fits(line) or is_indented) and (@header.is_comment or not row.is_comment)
-  words = List.filled_by(row.width(), i => i).filter(at => cells.kind_of(row.cell(at)) == :word)
+  words = List.filled_by(row.width(), i => i).filter(at => row.kind(at) == :word)
   plain = words.filter(at => not looks_like_unit(row.cell(at)))
   against = plain.count(at => not (lines_up and mostly_values(below, at)))
   if not words.is_empty() and words.size - plain.size >= against { row } else { none }
@@ -241,7 +236,7 @@ fn Block.as_unit_row(self, line: Row, below: [Row]) -> Row? {
 // cell that's at home among them, such as "no." or a blank, and fewer familiar headings.
 fn reads_as_units(row: Row, above: Row) -> Bool {
   if is_mostly_units(row) { return true }
-  if has_value(row) or row.follows_gap or is_compact(row) != is_compact(above) { return false }
+  if row.has_value() or row.follows_gap or is_compact(row) != is_compact(above) { return false }
   others = row.cells.filter(cell => {
     cells.kind_of(cell) == :word and not looks_like_unit(cell) and headings.key_of(cell) != "no"
   })
@@ -250,9 +245,9 @@ fn reads_as_units(row: Row, above: Row) -> Bool {
 }
 
 fn is_mostly_units(row: Row) -> Bool {
-  if has_value(row) { return false }
+  if row.has_value() { return false }
   unit_count = row.cells.count(cell => looks_like_unit(cell))
-  unit_count > 0 and 2 * unit_count >= row.cells.count(cell => cells.kind_of(cell) == :word)
+  unit_count > 0 and 2 * unit_count >= row.word_count()
 }
 
 // This takes in units that can't be converted, such as dS/m, and the format of a date.
@@ -292,7 +287,7 @@ fn Block.gives_way_to(self, row: Row, above: [Row], below: [Row]) -> Bool {
   // Among values, a line of words may have been another table's header, and so isn't data.
   has_values = @has_values.has(true)
   recent = @rows.last_items(lookahead)
-  if recent.any(other => recurs_in(row, other) and (has_value(other) or not has_values)) {
+  if recent.any(other => recurs_in(row, other) and (other.has_value() or not has_values)) {
     return false
   }
 
@@ -321,13 +316,13 @@ fn Block.is_echoed_by(self, row: Row) -> Bool {
 }
 
 fn mostly_values(some_rows: [Row], column: Int) -> Bool {
-  kinds = some_rows.map(row => cells.kind_of(row.cell(column)))
+  kinds = some_rows.map(row => row.kind(column))
   kinds.count(kind => kind.is_value()) > kinds.count(kind => kind == :word)
 }
 
 // The first column may go without a name, as row numbers often do.
 fn is_named(row: Row, column: Int) -> Bool {
-  cells.kind_of(row.cell(column)) != :empty or (column == 0 and row.cell(0).is_empty())
+  row.kind(column) != :empty or (column == 0 and row.cell(0).is_empty())
 }
 
 fn is_familiar(heading: Str) -> Bool {
@@ -347,7 +342,7 @@ fn Block.add(edit self, row: Row, below: [Row]) {
   } else if row.is_comment {
     // A comment, or data that was commented out, says nothing for or against the header.
   } else if @fits(row) {
-    for column, edit seen in @has_values { seen = seen or is_value(row.cell(column)) }
+    for column, edit seen in @has_values { seen = seen or row.kind(column).is_value() }
     @rows.push(copy row)
   } else {
     @misfits += 1
@@ -423,9 +418,9 @@ fn Block.may_be_settings(self) -> Bool {
   @has_values.size == 2 and not @has_values[0] and not is_familiar(@header.cell(1))
 }
 
-fn Block.rows_with_values(self) -> Int { @rows.count(row => has_value(row)) }
+fn Block.rows_with_values(self) -> Int { @rows.count(row => row.has_value()) }
 
-fn Block.value_count(self) -> Int { @rows.sum(row => row.cells.count(cell => is_value(cell))) }
+fn Block.value_count(self) -> Int { @rows.sum(row => row.value_count()) }
 
 // Values count twice, since the wrong delimiter leaves few of them whole.
 fn Block.weight(self) -> Int { @rows.sum(row => row.filled_count()) + @value_count() }

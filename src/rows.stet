@@ -1,5 +1,6 @@
 // Splits text into rows of cells. The csv library isn't used, because a preamble is free text: a
 // stray quote there must cost nothing, and comments and blank lines are clues to the header.
+import ./cells { Kind }
 
 // With `spaces`, each word is a cell. With `gaps`, it takes two spaces or more to end one.
 pub table Delimiter | byte: Ascii | text: Str | label: Str {
@@ -14,10 +15,12 @@ pub table Delimiter | byte: Ascii | text: Str | label: Str {
 pub fn Delimiter.is_spaces(self) -> Bool { @byte == ' ' }
 
 // A row with something in it. Its cells have no quotes or spaces around them.
+// - `kinds` says what each cell holds.
 // - `line` is the number of its first line, `start` is that line's offset, and `text` is all of it.
 // - `is_comment` says that it began with a #, which isn't in its first cell.
 pub data Row {
   cells: List<Str>,
+  kinds: List<Kind>,
   text: Str,
   line: Int,
   start: Int,
@@ -33,6 +36,11 @@ pub fn Row.width(self) -> Int {
 // A row may leave off its last cells, which are then empty.
 pub fn Row.cell(self, column: Int) -> Str { @cells.get(column) else "" }
 
+pub fn Row.kind(self, column: Int) -> Kind { @kinds.get(column) else :empty }
+
+pub fn Row.has_value(self) -> Bool { @kinds.any(kind => kind.is_value()) }
+pub fn Row.value_count(self) -> Int { @kinds.count(kind => kind.is_value()) }
+pub fn Row.word_count(self) -> Int { @kinds.count(kind => kind == :word) }
 pub fn Row.filled_count(self) -> Int { @cells.count(cell => not cell.is_empty()) }
 
 // Spaces leave no mark of an empty cell. So unless a row has a word for each of the header's, from
@@ -47,12 +55,12 @@ pub fn Row.aligned_with(self, header: Row) -> Row {
   beneath = phrases_of(words, headings)
     .group_by(phrase => { headings.find_min_by(heading => phrase.distance(heading)) })
 
-  cells = List.filled_by(headings.size, column => {
+  aligned = List.filled_by(headings.size, column => {
     own = beneath.get(column) else return ""
     @text[own[0].start..own[own.size - 1].end]
   })
 
-  Row { ..self, cells }
+  Row { ..self, cells: aligned, kinds: aligned.map(cell => cells.kind_of(cell)) }
 }
 
 // Where a cell is in its line: from `start` to `end` in bytes, and `left` to `right` in characters.
@@ -103,15 +111,25 @@ pub fn split(text: Str, delimiter: Delimiter) -> List<Row> {
     is_comment = text[at] == '#' and (delimiter.is_spaces() or text.get(at + 1) != delimiter.byte)
     if is_comment { at = text.skip(at, "#") }
 
-    var cells = List<Str>()
+    var found = List<Str>()
     loop {
       (cell, end) = next_cell(text, at, delimiter)
-      cells.push(cell)
+      found.push(cell)
       at = end + 1
       if end == text.size or text[end] == '\n' { break }
     }
 
-    row = Row { cells, text: text[start..at - 1], line, start, is_comment, follows_gap }
+    kinds = found.map(cell => cells.kind_of(cell))
+    row = Row {
+      cells: found,
+      kinds,
+      text: text[start..at - 1],
+      line,
+      start,
+      is_comment,
+      follows_gap,
+    }
+
     line += 1 + row.text.count("\n")
     follows_gap = row.width() == 0
     if not follows_gap { rows.push(row) }
