@@ -337,7 +337,10 @@ fn Block.add(edit self, row: Row, below: [Row]) {
   from row
 
   if row.cells == @header.cells { return }
-  if @rows.is_empty() and @unit_row is none and @as_unit_row(row, below) is some(unit_row) {
+
+  // Many preambles have a wide gap, and it would be slow to try each line of their tables as units.
+  is_near_top = @rows.is_empty() and (@delimiter != :gaps or @misfits <= stray_lines)
+  if is_near_top and @unit_row is none and @as_unit_row(row, below) is some(unit_row) {
     @unit_row = unit_row
   } else if row.is_comment {
     // A comment, or data that was commented out, says nothing for or against the header.
