@@ -1,6 +1,11 @@
 // Whole surveys of tables with byte-order marks in them, or with marks in their headings.
-import ./fixtures { survey_of }
+import ./archive { Head }
+import ./export
+import ./fixtures { survey_of, survey_of_years, table_of }
+import ./headings
 import ./report
+import ./survey
+import ./tables
 
 test "a byte-order mark beneath a note is no part of a heading" {
   found = survey_of([
@@ -72,4 +77,106 @@ test "a heading with a footnote's mark is the same column, shown as it's spelled
     L1 + L2 + L3 (4 files): can be stacked on Date, Plot
 
     """
+}
+
+fn report_of(bytes: [u8]) -> Text {
+  found = survey.of([tables.examine("Dale/a.csv", Head { bytes: copy bytes, is_cut: false })])
+  report.render(found, true) + export.render(found)
+}
+
+// With `joined`, the text is Latin-1 but the marks are UTF-8, as when two files were made one.
+type Encoding = utf8 | utf16 | joined
+
+fn Encoding.bytes(self, text: Str) -> List<u8> {
+  match self {
+    :utf8 => copy text.bytes
+    :utf16 => "\u{feff}{text}".to_utf16().flat_map(unit => copy unit.le_bytes()[..])
+    :joined => text.replace("\u{feff}", "ï»¿").char_list().map(char => u8(Int(char)))
+  }
+}
+
+const logged =
+  "# Station: Å\r\n\"Date\",Temp °C,Yld\r\n,,t/ha\r\n2006-07-10,19,4.5\r\n2006-08-11,20,4.6\r\n"
+
+test "byte-order marks change no report, wherever they stand" (
+  places: List<u8>,
+  encoding: Encoding,
+) {
+  var marked = ""
+  for at, char in logged.char_list() {
+    marked.add("\u{feff}".repeat(places.count(place => Int(place) % logged.char_count() == at)))
+    marked.push_char(char)
+  }
+
+  expect report_of(encoding.bytes(marked)) == report_of(encoding.bytes(logged))
+}
+
+table Mark      | text: Str {
+  asterisk      | "*"
+  dagger        | "†"
+  double_dagger | "‡"
+  question      | "?"
+  exclamation   | "!"
+}
+
+// A heading, with a tilde at each place where marks may stand, and one that replaces it.
+table Heading | earlier: Str                 | later: Str {
+  plain       | "~Yld~"                      | "Grain yield"
+  two_words   | "Grain~ yield~"              | "Yld"
+  known       | "Height~ (cm~)~"             | "Height (m)"
+  divided     | "~N rate~ (kg N/ha~)~"       | "N rate (lb N/ac)"
+  exponent    | "Sun (MJ m-2~)~"             | "Sun (W m-2)"
+  word        | "~Wind~ (knots)~"            | "Wind (m/s)"
+  degrees     | "Canopy~ (°F~)~"             | "Canopy (°C)"
+  serial      | "Canopy °F~ (S/N: 7)~"       | "Canopy °C (S/N: 8)"
+  symbol      | "Soil~ Mg~"                  | "Soil magnesium"
+  date        | "Sowing date~ (dd/mm/yyyy)~" | "Sowing date (mm/dd/yyyy)"
+}
+
+type Marks = List<Mark> where it.size <= 2
+
+// Returns the heading with these marks at one of its places.
+fn Heading.marked(self, marks: [Mark], place: u8) -> Text {
+  var parts = @earlier.split('~').map(part => "{part}")
+  parts[Int(place) % (parts.size - 1)].add(marks.map(mark => mark.text).join(""))
+  parts.join("")
+}
+
+// Returns all that's found, with no marks in it.
+fn findings_in(texts: [Text], decided: Str = "") -> Text {
+  found = survey_of_years(texts, decided)
+  var findings = report.render(found, true) + export.render(found)
+  for mark in Mark.all { findings = findings.replace(mark.text, "") }
+  findings
+}
+
+test "marks in a heading change nothing but how it's shown" (
+  heading: Heading,
+  marks: Marks,
+  place: u8,
+) {
+  plain = heading.marked([], 0)
+  marked = heading.marked(marks, place)
+  earlier = table_of(plain, "", 5)
+  later = table_of(heading.later, "", 5)
+  expect findings_in([table_of(marked, "", 5), later]) == findings_in([earlier, later])
+  expect survey_of_years([table_of(marked, "", 5)]).layouts[0].columns[2].shown() == marked
+
+  decided = each("same|~|Other", "different|~|{heading.later}", "unit|~|bags|*")
+  texts = [earlier, later, table_of("Other", "", 5)]
+  expect findings_in(texts, decided.replace("~", marked))
+    == findings_in(texts, decided.replace("~", plain))
+}
+
+test "two columns of one table aren't a rename, whatever marks their headings carry" (
+  heading: Heading,
+  marks: Marks,
+  place: u8,
+) {
+  delimiter = each(",", "   ")
+  both = "{heading.marked(marks, place)}{delimiter}{heading.later}\n5{delimiter}5\n"
+  plain = heading.marked([], 0)
+  found = survey_of_years([table_of(plain, "", 5), table_of(heading.later, "", 5), both])
+  expect found.lineages.id(headings.key_of(plain))
+    != found.lineages.id(headings.key_of(heading.later))
 }
