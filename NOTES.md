@@ -6,7 +6,7 @@
 ## Rules that must always hold
 1. Every file is in exactly one layout, or is listed with the reason that it isn't.
 2. Files share a layout exactly when they have the same columns in the same order.
-3. Two columns that appear together in any table are never treated as a rename, whether delimiters or wide gaps separate them, even through a chain of renames, even if the file is skipped or is damaged beneath them, and whatever is decided.
+3. Two columns that appear together in any table are never treated as a rename, whether delimiters or wide gaps separate them, whatever marks their headings carry, even through a chain of renames, even if the file is skipped or is damaged beneath them, and whatever is decided.
 4. A pipe, a socket or a device is never opened, whatever it's called.
 5. Only the top of a file is read, apart from the decisions file, and nothing in the archive is changed.
 6. Tables that seem to use different units are never offered for combining without a warning.
@@ -86,6 +86,7 @@
 - In a row of units, whatever stands under a heading is its stated unit. An empty cell, an underline such as `-----` or a mark for a missing value states nothing, even in brackets. In a table with spaces, a row that lacks some units is read by where its words stand.
 - A heading's closing C or F is a unit only with a degree sign, or a name that suggests a temperature.
 - In a unit, punctuation such as `.`, `_` or `·` separates words as a space does, apart from a hyphen. An exponent may have a minus sign, an en dash or a caret, as in `ha^-1`.
+- A mark at a unit's end is ignored, so `t/ha*` is t/ha. A `*` within one is read as `·` is, so in a row of units `mS*m` differs from `mS/m`.
 - Spellings of one heading, such as `N rate (kg N/ha)` and `n_rate_kg_n_ha`, all state the unit that the earliest such brackets hold, even if one of them ends in `T` or `Mg`. `n_rate_kg_n_ha` is also read as `N rate (kg N ha-1)` is, though that's another column.
 - `Seed (mg)` is a spelling of `Seed Mg`, so in an archive with both it states no unit. Its `mg` still counts as a word in brackets.
 - Where the word in `Wind (knots)` counts as a unit for a warning, it does for a spelling with no brackets too, such as `wind_knots`. In JSON it's the unit of a warning's side, and not of a layout's column.

@@ -116,6 +116,11 @@ A table that's mostly numbers may be lined up with spaces. It's read word by wor
 - **A header's single words rule out renames too,** so the first one above also keeps `Yld` and `Yield` apart.
 - **Spaces leave no mark of an empty cell,** so a row that has one isn't sampled.
 
+## Stray marks
+A byte-order mark is ignored wherever it stands in a table's text. In headings, `*`, `†`, `‡`, `?` and `!` are punctuation, so `Yld*` is the column `Yld`, in decisions too. It's still shown as it's spelled.
+
+Any other sign is part of the heading, so `Yld§` is another column. Headings that differ only in their marks can't be told apart: `Yld` beside `Yld*` is a repeated heading, shown as `yld (2)`, and `Heat (°C*d)` is a spelling of `Heat (°C/d)`, with no warning.
+
 ## Stated units
 A file states a unit in a heading, as `N rate (kg N/ha)` does, or in a row of units. Stated units that differ bring a warning, whether or not the survey can convert them. Two spellings of an unfamiliar unit, such as `knots` and `kt`, may bring a needless one.
 
@@ -197,6 +202,7 @@ Drawn archives check that:
 - A serial number is never given as a unit, and hides none.
 - Two columns of numbers in one table are no rename, whatever the other headings are and whatever bytes come beneath them.
 - A table of numbers is reported the same with wide gaps as with tabs, and its columns are no rename even if it's unassigned.
+- Byte-order marks change no report, and marks in a heading or a decision change only how it's shown.
 - A table's stations are the places in its column, and none of its summaries.
 - The largest of a file's tables decides its layout.
 - Advice asks to confirm just the possible renames that its headings need.

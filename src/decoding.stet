@@ -1,9 +1,10 @@
 // Turns the top of a file into text, whichever computer wrote it.
 
-const utf8_mark: [u8] = [0xef, 0xbb, 0xbf]
+const byte_order_mark = "\u{feff}"
 const dos_end_of_file = "\u{1a}"
 
 // `text` has the whole lines before any zero, with LF between them. A file with a zero isn't text.
+// Byte-order marks are left out wherever they stand, since files may have been joined end to end.
 // `as_utf8` is a second reading of a file that was taken for Latin-1, but may be damaged UTF-8.
 pub data Top { text: Text, has_zero: Bool, as_utf8: Text? = none }
 
@@ -11,14 +12,17 @@ pub fn decode(bytes: [u8], is_cut: Bool) -> Top {
   match bytes {
     [0xff, 0xfe, ..] => top_of(from_utf16(bytes[2..], (low, high) => u16(high) * 256 + low), is_cut)
     [0xfe, 0xff, ..] => top_of(from_utf16(bytes[2..], (high, low) => u16(high) * 256 + low), is_cut)
-    else => from_bytes(bytes.strip_prefix(utf8_mark) else bytes, is_cut)
+
+    // The marks go first, or in Latin-1 each would be three characters.
+    else => from_bytes(bytes.replace(byte_order_mark, ""), is_cut)
   }
 }
 
 // A line that's cut, or that a zero cuts, is dropped, since half of a number would pass for a
 // smaller one.
 fn top_of(decoded: Str, is_cut: Bool) -> Top {
-  (before, after) = decoded.cut(0)
+  unmarked = decoded.replace(byte_order_mark, "")
+  (before, after) = unmarked.cut(0)
   has_zero = after is not none
 
   // Python on Windows writes CR CR LF, and old Macs write a lone CR.
@@ -56,7 +60,7 @@ test "each encoding gives the same text" {
   latin1: List<u8> = [0xb0, 'C']
   little: List<u8> = [0xff, 0xfe, 0xb0, 0, 'C', 0]
   big: List<u8> = [0xfe, 0xff, 0, 0xb0, 0, 'C']
-  for bytes in [copy "°C".bytes, concat([utf8_mark, "°C"]), latin1, little, big] {
+  for bytes in [copy "°C".bytes, concat([byte_order_mark, "°C"]), latin1, little, big] {
     expect decode(bytes, false).text == "°C"
   }
 }

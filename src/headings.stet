@@ -29,6 +29,21 @@ fn is_separator(char: Char) -> Bool {
   char.is_space()
     or char is '_' | '-' | '−' | '.' | ',' | ':' | ';' | '/' | '°' | '^' | '"' | '\''
     or char is '(' | ')' | '[' | ']'
+    or is_mark(char)
+}
+
+// These point to a footnote, or show doubt.
+fn is_mark(char: Char) -> Bool { char is '*' | '†' | '‡' | '?' | '!' }
+
+// Leaves off the marks at a text's end, which would hide the brackets or the unit before them.
+pub fn without_closing_marks(text: Str) -> Str {
+  var end = text.size
+  for char in reverse text.char_list() {
+    if not is_mark(char) and char != ' ' { break }
+    end -= char.utf8_size()
+  }
+
+  text[..end]
 }
 
 // Returns a different key for each of a header's columns. A repeated heading is numbered, and one
@@ -165,11 +180,12 @@ fn Name.is_temperature(self) -> Bool { @suggested_by(@stem) == :temperature }
 
 // `key` is the one that keys_of gave the heading.
 pub fn name_of(heading: Str, key: Str) -> Name {
-  plain = without_serial(heading)
+  unmarked = without_closing_marks(heading)
+  plain = without_closing_marks(without_serial(unmarked))
   repeat_number = key.trim_prefix(unnumbered_key(heading))
   var name = name_in_heading(plain)
   name.stem += repeat_number
-  name.has_serial = plain != heading
+  name.has_serial = plain != unmarked
   plain_key = (name.plain_key else unnumbered_key(plain)) + repeat_number
   name.plain_key = if plain_key == key { none } else { plain_key }
   name
@@ -220,7 +236,7 @@ const brackets = ascii_set("()[]")
 // Whether the unit after `stem` comes just after a number, as in "at 13%", or only seems to end the
 // heading, as in "(tons/ha).". The 1 in "(g g-1) %" is out of reach, behind its bracket.
 fn ends_in_amount(heading: Str, stem: Str) -> Bool {
-  parts = heading.trim_end_chars(closing_marks).split_in(brackets)
+  parts = heading.trim_end_chars(closing_brackets).split_in(brackets)
   ending = key_of(parts[parts.size - 1])
   words = ending.words().list()
   unit_size = key_of(heading).words().count() - stem.words().count()
@@ -274,10 +290,11 @@ fn is_all_a_unit(text: Str, is_temperature: Bool) -> Bool {
 // "organic c" is carbon, so these need a degree sign or a name that suggests a temperature.
 fn is_bare_letter(key: Str) -> Bool { key is "c" | "f" }
 
-const closing_marks = ascii_set(")] ")
+const closing_brackets = ascii_set(")] ")
 
 fn ends_in_degrees(heading: Str) -> Bool {
-  text = plain_spelling(heading).trim_chars(closing_marks).replace(" ", "")
+  text =
+    without_closing_marks(plain_spelling(heading).trim_chars(closing_brackets)).replace(" ", "")
   text.ends_with("°c") or text.ends_with("°f")
 }
 

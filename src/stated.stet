@@ -21,10 +21,12 @@ pub fn Stated.beneath(self, heading: Stated) -> Stated {
 pub fn known(unit: Unit) -> Stated { Stated { id: :known(unit), shown: unit.symbol } }
 
 pub fn spelled(text: Str) -> Stated {
-  if units.named(headings.key_of(text)) is some(unit) { return known(unit) }
+  // A * within a unit multiplies, so it mustn't be dropped as a slash is: mS*m isn't mS/m.
+  plain = headings.without_closing_marks(text).replace("*", "·")
+  if units.named(headings.key_of(plain)) is some(unit) { return known(unit) }
 
   // "per m2" agrees with "/m2", which is read as m2, but it would mislead to show it so.
-  key = headings.key_of_unit(text)
+  key = headings.key_of_unit(plain)
   if units.named(key) is some(unit) { return Stated { id: :known(unit), shown: text } }
 
   // Nothing is left of ° or of " in a key, and they aren't one unit.

@@ -1,7 +1,7 @@
 // Whole surveys of tables with byte-order marks in them, or with marks in their headings.
 import ./archive { Head }
 import ./export
-import ./fixtures { survey_of, survey_of_years, table_of }
+import ./fixtures { sides_in, survey_of, survey_of_years, table_of }
 import ./headings
 import ./report
 import ./survey
@@ -179,4 +179,16 @@ test "two columns of one table aren't a rename, whatever marks their headings ca
   found = survey_of_years([table_of(plain, "", 5), table_of(heading.later, "", 5), both])
   expect found.lineages.id(headings.key_of(plain))
     != found.lineages.id(headings.key_of(heading.later))
+}
+
+test "a mark at the end of a unit is ignored, but an asterisk within one multiplies" {
+  (first, second, sides) = each(
+    ("t/ha*", "t/ha", 0),
+    ("kg*ha-1", "kg/ha", 0),
+    ("mS*m", "mS/m", 2),
+    ("m*s", "m/s", 2),
+    ("†", "‡", 2),
+  )
+
+  expect sides_in([table_of("Flux", first, 5), table_of("Flux", second, 5)]).size == sides
 }
