@@ -192,3 +192,12 @@ test "a mark at the end of a unit is ignored, but an asterisk within one multipl
 
   expect sides_in([table_of("Flux", first, 5), table_of("Flux", second, 5)]).size == sides
 }
+
+test "a # that begins a header may be part of its first heading, or may begin a comment" {
+  delimiter = each(",", "\t", "  ")
+  first = each("# heads", "heads")
+  both = "# heads{delimiter}Heads counted\n450{delimiter}40\n460{delimiter}41\n"
+  texts = [table_of(first, "", 45), table_of("Heads counted", "", 45)]
+  expect survey_of_years(texts).renames.size == 1
+  expect survey_of_years(texts + [both]).renames.is_empty()
+}
