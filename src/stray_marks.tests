@@ -174,8 +174,9 @@ test "two columns of one table aren't a rename, whatever marks their headings ca
   place: u8,
 ) {
   delimiter = each(",", "   ")
-  both = "{heading.marked(marks, place)}{delimiter}{heading.later}\n5{delimiter}5\n"
-  plain = heading.marked([], 0)
+  opening = each("", "#", "# ", "## ")
+  both = "{opening}{heading.marked(marks, place)}{delimiter}{heading.later}\n5{delimiter}5\n"
+  plain = "{each("", opening)}{heading.marked([], 0)}"
   found = survey_of_years([table_of(plain, "", 5), table_of(heading.later, "", 5), both])
   expect found.lineages.id(headings.key_of(plain))
     != found.lineages.id(headings.key_of(heading.later))
