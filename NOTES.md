@@ -57,6 +57,7 @@
 - A line isn't taken for a header if one of its words recurs just beneath it, as `Irrigated` may in a column headed Irrigated.
 - If a file's top has several tables, the largest decides its layout. A table that's no wider than the one above, with numbers in the same columns, is taken for more of it unless it follows a gap or a title, or has the same first heading.
 - Every header rules out renames, even in an unassigned file, and so does any other line with a word above a value. A line with only spaces between its words, such as a sentence, does so only above a line that's mostly values. A header with wide gaps does so above words too, if most of the lines beneath it line up.
+- A header that begins with `#` rules out renames both with and without it in its first heading, as `# heads` and as `heads`.
 - A header with no rows is a table if it ends the file and has no space after its commas.
 - Headings are compared without regard to case, spacing or punctuation. The delimiter and the row of units aren't part of a layout, but a unit in a heading is.
 - A repeated heading is numbered, as in `flag (2)`, and a blank one is `(unnamed)`.

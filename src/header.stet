@@ -48,8 +48,8 @@ pub fn find(text: Str) -> Findings {
 
     for block in blocks {
       if not block.shows_columns() { continue }
-      found.headers.push(block.keys())
-      found.headers += block.rivals.map(row => headings.keys_of(row.cells))
+      found.add_header(block.header, block.headings())
+      for row in block.rivals { found.add_header(row, row.cells) }
     }
 
     var labels = labels_in(all_rows, delimiter)
@@ -59,11 +59,20 @@ pub fn find(text: Str) -> Findings {
       labels += labels.flat_map(row => rows.split(row.text, :gaps))
     }
 
-    found.headers += labels.map(row => headings.keys_of(row.cells))
+    for row in labels { found.add_header(row, row.cells) }
     found.blocks += blocks
   }
 
   found
+}
+
+// A # may begin a comment, or a heading such as "# heads", so such a line is kept both ways.
+fn Findings.add_header(edit self, row: Row, names: [Str]) {
+  @headers.push(headings.keys_of(names))
+  if row.is_comment {
+    first = "{row.text[..row.text.skip(0, "#")]}{names[0]}"
+    @headers.push(headings.keys_of([first[..]] + names[1..]))
+  }
 }
 
 // Any sentence has words with spaces between them, so there it takes values to make a header. A
