@@ -69,7 +69,8 @@
 - A folder names a station if it's the first in the path with a letter in its name. Stations are compared as headings are.
 - A file whose station column names several stations counts for each, with the file's whole period.
 - If a column doesn't show whether the day or the month is first, its period covers both readings. Two-digit years are 1969 to 2068, and years outside 1901 to 2099 are ignored.
-- Each column has one decimal mark. If its cells fit either, it's a comma in a file with semicolons, and otherwise a point.
+- Each column has one decimal mark. If its cells fit either, it's a comma in a file with semicolons, and otherwise a point. README.md says when points mark thousands.
+- A point could mark thousands if one to three digits come first, with no leading zero, and three follow each point. Any other number with a decimal point counts against that, even a code such as `1.1` or the missing value `-99.9`.
 - Marks such as `NA`, and the numbers -99, -99.9, -999, -999.9, -6999, -9999 and -99999, are missing values. Zeros are left out when values are compared.
 
 ### Families and renames

@@ -121,6 +121,11 @@ A byte-order mark is ignored wherever it stands in a table's text. In headings, 
 
 Any other sign is part of the heading, so `Yld§` is another column. Headings that differ only in their marks can't be told apart: `Yld` beside `Yld*` is a repeated heading, shown as `yld (2)`, and `Heat (°C*d)` is a spelling of `Heat (°C/d)`, with no warning.
 
+## Thousands
+In a file with semicolons, points mark thousands, so `4.500` is 4500, unless some number in the table's sampled rows can only have a decimal point, as `12.5` and `0.980` can. In other files `4.500` is four and a half.
+
+So a file with semicolons whose decimals all have three places, and none of which is below 1 or has four digits before its point, is read a thousand times too large. And one stray `12.5` makes the whole table's thousands a thousand times too small. Either can bring a needless warning, or hide a right one.
+
 ## Stated units
 A file states a unit in a heading, as `N rate (kg N/ha)` does, or in a row of units. Stated units that differ bring a warning, whether or not the survey can convert them. Two spellings of an unfamiliar unit, such as `knots` and `kt`, may bring a needless one.
 
@@ -203,6 +208,7 @@ Drawn archives check that:
 - Two columns of numbers in one table are no rename, whatever the other headings are and whatever bytes come beneath them.
 - A table of numbers is reported the same with wide gaps as with tabs, and its columns are no rename even if it's unassigned.
 - Byte-order marks change no report, and marks in a heading or a decision change only how it's shown.
+- Numbers are read back whether their points mark thousands or decimals.
 - A table's stations are the places in its column, and none of its summaries.
 - The largest of a file's tables decides its layout.
 - Advice asks to confirm just the possible renames that its headings need.

@@ -48,9 +48,37 @@ pub fn parse_column(cells: [Str], usual: DecimalMark) -> List<F64> {
   numbers.filter(number => not missing_numbers.has(number))
 }
 
+// Whether a cell is a number with points that could each mark thousands, as in 4.500 or
+// 1.234.567,8.
+pub fn may_have_thousands(cell: Str) -> Bool {
+  if not cell.has('.') { return false }
+  (whole, fraction) = bare_number(cell).trim_prefix("-").trim_prefix("+").cut(',')
+  groups = whole.split('.').list()
+  are_digits(fraction else "")
+    and groups.all(group => are_digits(group))
+    and 1 <= groups[0].size <= 3
+    and not groups[0].starts_with("0")
+    and groups[1..].all(group => group.size == 3)
+}
+
+fn are_digits(text: Str) -> Bool { text.bytes.all(byte => byte.is_digit()) }
+
+// Whether a cell is a number whose point can only be a decimal one, as in 12.5 or 0.980.
+pub fn has_decimal_point(cell: Str) -> Bool {
+  cell.has('.') and parse_number(cell, :point) is not none and not may_have_thousands(cell)
+}
+
+pub fn without_thousands(cell: Str) -> Text {
+  if may_have_thousands(cell) { cell.replace(".", "") } else { cell }
+}
+
 // A detection limit such as <0.05, or a percentage, counts as its number.
+fn bare_number(cell: Str) -> Str {
+  cell.trim_prefix("<").trim_prefix(">").trim_suffix("%").trim()
+}
+
 fn parse_number(cell: Str, mark: DecimalMark) -> F64? {
-  text = cell.trim_prefix("<").trim_prefix(">").trim_suffix("%").trim()
+  text = bare_number(cell)
   if not text.bytes.all(byte => byte is '0'..='9' | '.' | ',' | '-' | '+' | 'e' | 'E') {
     return none
   }

@@ -119,7 +119,7 @@ pub fn split(text: Str, delimiter: Delimiter) -> List<Row> {
       if end == text.size or text[end] == '\n' { break }
     }
 
-    kinds = found.map(cell => cells.kind_of(cell))
+    kinds = found.map(cell => kind_between(cell, delimiter))
     row = Row {
       cells: found,
       kinds,
@@ -136,6 +136,15 @@ pub fn split(text: Str, delimiter: Delimiter) -> List<Row> {
   }
 
   rows
+}
+
+// 1.234.567 is a number only between semicolons.
+fn kind_between(cell: Str, delimiter: Delimiter) -> Kind {
+  if delimiter == :semicolon and cells.may_have_thousands(cell) {
+    :number
+  } else {
+    cells.kind_of(cell)
+  }
 }
 
 // Returns the cell that begins at `from`, and the offset of the delimiter or line end after it.
