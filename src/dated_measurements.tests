@@ -1,5 +1,5 @@
 // Whole surveys of measurements whose headings end as a date's does.
-import ./fixtures { survey_of }
+import ./fixtures { sides_in, survey_of, survey_of_years, table_of }
 import ./report
 
 test "a measurement at a date gets a warning, and the date itself doesn't" {
@@ -46,4 +46,51 @@ test "a measurement at a date gets a warning, and the date itself doesn't" {
         but first settle the units of Biomass on harvest date (W2)
 
     """
+}
+
+table Word | text: Str {
+  nitrate  | "Nitrate"
+  plants   | "plants"
+  sowing   | "sowing"
+  at       | "at"
+  on       | "ON"
+  by       | "by"
+  onset    | "onset"
+}
+
+type Words = List<Word> where it.size <= 4
+
+// Two units, or none, for a column of these values.
+table Change | first: Str | second: Str | later_value: Int {
+  unfamiliar | "mmol"     | "µmol"      | 5
+  unlabeled  | ""         | ""          | 5000
+}
+
+fn names_a_measurement(words: [Word]) -> Bool {
+  words.size > 1 and words[1..].any(word => word is :at | :on | :by)
+}
+
+test "a heading that ends in a date brings a warning just if it's of something at, on or by it" (
+  words: Words,
+  change: Change,
+) {
+  ending = each("date", "Year", "date*", "date (no/plot)")
+  heading = (words.map(word => word.text) + [ending]).join(each(" ", "_"))
+  sides = sides_in([
+    table_of(heading, change.first, 5),
+    table_of(heading, change.second, change.later_value),
+  ])
+
+  expect sides.size == if names_a_measurement(words) { 2 } else { 0 }
+}
+
+// Layouts are related if they share half of the smaller one's measurements.
+test "and just then it counts as a measurement between layouts" (words: Words) {
+  heading = (words.map(word => word.text) + [each("date", "year")]).join(" ")
+  found = survey_of_years([
+    "Plot,{heading},Oil\n1,5,40\n2,5,41\n",
+    "Plot,{heading},Height\n1,5,800\n2,5,820\n",
+  ])
+
+  expect (found.descents[1] is not none) == names_a_measurement(words)
 }
