@@ -97,6 +97,7 @@
 - A warning has no "as if in" guess between two sides if either states an unfamiliar unit.
 - A heading is followed through its renames, and with or without a unit at its end. Bookkeeping columns get no warnings. `Date (dd/mm/yyyy)` is one.
 - Numbers are never bookkeeping under a known unit or one that divides, in the heading or the row of units, apart from a heading's `(day/month/year)` and the like. Nor are they under a heading such as `Rain per year`, `Tillers to date` or `Yield previous year`.
+- Numbers are a measurement, for warnings, renames and families, if their heading has `at`, `on` or `by` after its first word and before its closing `date` or `year`. A unit may follow that.
 - A warning needs stated units that differ, or a gap between files' values. The gap has to be sevenfold, or to match a conversion for what the heading seems to measure.
 - So a small change that no label states, such as kg/ha to lb/ac, isn't noticed. Nor is a change in a file with fewer than two nonzero values, or to Fahrenheit in readings below 45.
 - Files that seem to agree are also compared station by station, so a column can have a warning for the archive and others for single stations. A station's needs two files on each side.

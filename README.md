@@ -146,6 +146,7 @@ These changes of unit show only if the values differ greatly, or not at all:
 - **Units beyond the first line beneath the header,** whether on a second line, beneath a repeat of the header or in cells such as `4.5 t/ha`. They aren't seen.
 - **`avg` in a row of units.** It's taken for the unit, so it hides the change from `Wind (knots)` to `Wind (m/s)`.
 - **`Time` in hours.** It's a bookkeeping word, and the survey knows neither `h` nor `min`, so `Time` over each of those gets no warning. The same goes if `unit` lines give them.
+- **Other measurements that pass for bookkeeping,** over unfamiliar units that don't divide. `NO` is taken for a number, though it may be the gas, and `Nitrate sowing date` for a date, as `Sowing date` is. With `at`, `on` or `by` after its first word, as in `Nitrate at sowing date`, a heading over numbers is a measurement. So `Sown on date` over days of the year is one too, and may bring a needless warning.
 
 ## Words in brackets
 `Wind (knots)` states no unit by itself, since the survey doesn't know knots and the word doesn't divide. But if a column states a unit in any file, under any of its names, then in a file where it states none, the text in its heading's closing brackets counts as its unit, provided that it begins with a letter. This is for warnings alone, and is no evidence for or against a rename. So `Wind (knots)` brings a warning when it's renamed `Wind (m/s)`. `Yield (dry)` and `Yield (DM)` alone bring none, and `Yield (dry)` over a row that says `t/ha` agrees with `Yield (t/ha)`.
@@ -209,6 +210,7 @@ Drawn archives check that:
 - A table of numbers is reported the same with wide gaps as with tabs, and its columns are no rename even if it's unassigned.
 - Byte-order marks change no report, and marks in a heading or a decision change only how it's shown.
 - Numbers are read back whether their points mark thousands or decimals.
+- Numbers under a heading that ends in `date` or `year` are a measurement if they're at, on or by it.
 - A table's stations are the places in its column, and none of its summaries.
 - The largest of a file's tables decides its layout.
 - Advice asks to confirm just the possible renames that its headings need.

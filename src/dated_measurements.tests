@@ -94,3 +94,10 @@ test "and just then it counts as a measurement between layouts" (words: Words) {
 
   expect (found.descents[1] is not none) == names_a_measurement(words)
 }
+
+test "dates are bookkeeping under any such heading, and so is NO" {
+  expect sides_in([
+    "Plot,Sown on date,NO\n,ISO,ppt\n1,2004-03-01,5\n2,2004-03-02,6\n",
+    "Plot,Sown on date,NO\n,DMY,ppb\n1,01.03.2005,5\n2,02.03.2005,6\n",
+  ]).is_empty()
+}

@@ -337,6 +337,12 @@ pub fn is_amount_for_a_time(key: Str) -> Bool {
   }
 }
 
+// Whether a key names something at, on or by a date, as "nitrate at sowing date" does.
+pub fn is_taken_at_a_time(key: Str) -> Bool {
+  words = key.words().filter(word => not word.starts_with("("))
+  words.last() is some("date" | "year") and words[1..].any(word => word is "at" | "on" | "by")
+}
+
 const bookkeeping_words: [Str] = [
   "station", "site", "location", "field", "trial", "plot", "block", "rep", "replicate", "row",
   "col", "column", "entry", "sample", "record", "name", "no", "number", "#", "date", "time",

@@ -12,7 +12,9 @@ fn weight_of(column: Column) -> Int {
   if is_measurement(column) { 3 } else { 1 }
 }
 
-fn is_measurement(column: Column) -> Bool { not headings.is_bookkeeping(column.plain_key()) }
+fn is_measurement(column: Column) -> Bool {
+  not headings.is_bookkeeping(column.plain_key()) or column.is_dated_measurement()
+}
 
 // Returns, for each layout, the earlier ones that share the most columns with it, closest first.
 pub fn closest_elders(all_layouts: [Layout], lineages: Lineages) -> List<List<Int>> {

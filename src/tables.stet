@@ -37,7 +37,7 @@ pub fn Column.plain_key(self) -> Str { @name.plain_key else @key }
 // An unfamiliar unit can mislead a key either way. "Yield (t/ha/year)" is a measurement and
 // "Date (dd/mm/yyyy)" isn't, though "Treatment (kg N/ha)" is.
 pub fn Column.is_bookkeeping(self) -> Bool {
-  if @holds_amounts() { return false }
+  if @holds_amounts() or @is_dated_measurement() { return false }
   key = @plain_key()
   if not stated.is_unfamiliar(@name.unit) { return headings.is_bookkeeping(key) }
   is_plain = key.trim_prefix(@name.stem).words().all(word => headings.is_bookkeeping(word))
@@ -49,6 +49,12 @@ pub fn Column.is_bookkeeping(self) -> Bool {
 fn Column.holds_amounts(self) -> Bool {
   has_unit = @row_unit() is some(unit) and (unit.unit() is not none or unit.is_rate)
   @sample.kind == :number and (has_unit or headings.is_amount_for_a_time(@plain_key()))
+}
+
+// The date may close the heading, or come just before its unit.
+pub fn Column.is_dated_measurement(self) -> Bool {
+  @sample.kind == :number
+    and (headings.is_taken_at_a_time(@plain_key()) or headings.is_taken_at_a_time(@name.stem))
 }
 
 // A heading that's blank or repeated is shown by its key, which tells it from the others.
