@@ -1,6 +1,7 @@
 // Whole surveys of tables with an equals sign in a heading, or with remarks under no heading.
 import ./fixtures { survey_of }
 import ./report
+import ./samples { Sample }
 
 test "a heading may have an equals sign in its brackets" {
   found = survey_of([
@@ -54,4 +55,112 @@ test "a row may have a remark beneath a blank heading" {
     L1 (2 files): can be stacked on all columns
 
     """
+}
+
+table Preamble | text: Str {
+  nothing      | ""
+  padded       | "Station,Clay,,\n"
+  one_blank    | "Station,Clay,\n"
+  settings     | "Station,Clay,\nYear,2005,\n"
+  three_words  | "Site,Clay,Iowa,\n"
+  pairs        | "Station,Clay,Crop,Wheat,\n"
+  equals       | "Trial = Wheat, Sown = autumn\n"
+  bracketed    | "Design (reps = 4),blocks\n"
+}
+
+// Returns the report on one table, and all that was sampled from it.
+fn findings_in(text: Str) -> (Text, List<Sample>) {
+  found = survey_of([("Dale/a.csv", text)])
+  samples = found.layouts.flat_map(layout => layout.columns.map(column => column.sample))
+  (report.render(found, true), samples)
+}
+
+table Legend | heading: Str {
+  round      | "Lodging (1 = none)"
+  square     | "Lodging [1 = none]"
+  tight      | "Lodging(1=none)"
+  inside     | "Yield (n = 4) mean"
+  nested     | "Yield (mean (n = 4))"
+  long       | "Plant lodging score (1 = none)"
+}
+
+test "an equals sign in a heading's brackets changes nothing but the heading" (
+  legend: Legend,
+  preamble: Preamble,
+) {
+  (delimiter, row) = each(
+    (",", "Apollo,3,4.5\n"),
+    (";", "Apollo,3,4.5\n"),
+    ("\t", "Apollo,none,failed\n"),
+    ("   ", "Apollo,3,4.5\n"),
+  )
+
+  table = "Variety,{legend.heading},Yield\n{row.repeat(5)}".replace(",", delimiter)
+  (text, samples) = findings_in(preamble.text + table)
+  expect text.contains("Variety | {legend.heading} | Yield\n")
+  expect samples == findings_in(preamble.text + table.replace("=", "")).1
+}
+
+// A table's header, with its row of units if it has one, a row of it, and one with no values.
+table Kept   | top: Str                          | row: Str            | lost: Str {
+  dated      | "Date,Plot,Yield"                 | "2005-07-01,1,4500" | "NA,border,NA"
+  two_wide   | "Variety,Yield"                   | "Apollo,4.5"        | "Brock,failed"
+  labeled    | "Plot,Wind,Yield\nno.,knots,t/ha" | "1,5,4.5"           | "border,NA,NA"
+  unfamiliar | "Line,Loc,GY,PH"                  | "L1,north,4.5,80"   | "L2,south,NA,NA"
+  wordy      | "Variety,Crop,Origin"             | "Apollo,wheat,DE"   | "Brock,oats,UK"
+}
+
+table Remark | text: Str {
+  blank      | ""
+  word       | "hail"
+  familiar   | "wind damage"
+  bracketed  | "(resown)"
+}
+
+type Remarks = List<(Remark, Bool)> where 1 <= it.size <= 6
+
+test "remarks beneath blank headings change nothing that's found" (
+  kept: Kept,
+  remarks: Remarks,
+  beside_units: Remark,
+  preamble: Preamble,
+) {
+  (header, units) = kept.top.cut('\n')
+  blanks = each(1..header.count(",") + 1)
+  var plain = "{kept.top}\n", remarked = "{header}{",".repeat(blanks)}\n"
+  if units is some(row) {
+    remarked.add("{row}{",".repeat(blanks)}{beside_units.text}\n")
+  }
+
+  for (remark, is_lost) in remarks + List.filled(7, (remarks[0].0, false)) {
+    row = if is_lost { kept.lost } else { kept.row }
+    plain.add("{row}\n")
+    remarked.add("{row}{",".repeat(blanks)}{remark.text}\n")
+  }
+
+  above = if kept is :wordy | :unfamiliar { "" } else { preamble.text }
+  expect findings_in(above + remarked) == findings_in(above + plain)
+}
+
+// The last heading of each is above words, as a blank one may be above remarks.
+table Headed | header: Str             | row: Str {
+  familiar   | "Variety,Yield,Notes"   | "Apollo,4.5,hail"
+  unfamiliar | "Line,GY,Origin"        | "L1,4.5,DE"
+  four_wide  | "Line,GY,PH,Origin"     | "L1,4.5,80,DE"
+  five_wide  | "Line,DTH,GY,PH,Origin" | "L1,100,4.5,80,DE"
+  numbered   | ",GY,PH"                | "1,4.5,80"
+}
+
+test "a preamble that's padded with blanks is still no header" (
+  headed: Headed,
+  preamble: Preamble,
+) {
+  width = headed.header.count(",") + 1
+  lines = preamble.text.lines().map(line => line.trim_end_chars(","))
+  if lines.any(line => line.count(",") + 1 >= width) { return }
+
+  above = lines.map(line => "{line}{",".repeat(width - line.count(",") - 1)}\n").join("")
+  found = survey_of([("a.csv", "{above}{headed.header}\n{"{headed.row}\n".repeat(4)}"[..])])
+  expect found.layouts.map(layout => layout.columns.map(column => column.heading).join(","))
+    == ["{headed.header}"]
 }
