@@ -50,6 +50,7 @@
 - Cells are separated by tabs, semicolons, bars or commas. A table that's mostly numbers may use spaces.
 - If a table with spaces can be read both word by word and by its wide gaps, the gaps count if they line up more rows of values, or as many beneath a nearer header.
 - A header with spaces has no comma, semicolon, bar, tab, colon or equals sign. Between wide gaps, a heading may have a comma before a space, and any but a tab in its brackets.
+- An equals sign in a heading's round or square brackets never counts against a header, whatever its delimiter.
 - A table has two columns or more, and a header of one line, which may begin with `#` and have a row of units beneath it.
 - README.md says what a row of units is. A line that could also be the header is taken for the units of the line above if half of its words look like units. One such word, a `no.` or a blank is enough if it has fewer familiar headings, such as Plot or Yield, than the line just above.
 - A line that begins with `#` can be a row of units only if it has as many cells as the header. Beneath a header with no `#`, half of its words have to look like units.

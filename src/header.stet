@@ -389,7 +389,7 @@ fn Block.is_table(self, is_cut: Bool) -> Bool {
   }
 
   if @header.line > @rows.size + stray_lines { return false }
-  if @headings().any(heading => heading.words().count() > 5) { return false }
+  if @headings().any(heading => without_inner_equals(heading).words().count() > 5) { return false }
   if @rows.is_empty() {
     return is_compact(@header) and @rows_below == 0 and not is_cut and not @header.is_comment
   }
@@ -403,9 +403,9 @@ fn Block.is_table(self, is_cut: Bool) -> Bool {
 fn Block.has_other_separators(self) -> Bool {
   @header.text.has('\t') or @headings().any(heading => {
     plain = if @delimiter == :gaps {
-      headings.outside_brackets(heading).replace(", ", " ")
+      headings.replace_brackets(heading, _ => "").replace(", ", " ")
     } else {
-      "{heading}"
+      without_inner_equals(heading)
     }
 
     plain.bytes.any(byte => byte is ',' | ';' | '|' | ':' | '=')
@@ -418,11 +418,16 @@ fn is_compact(row: Row) -> Bool { not row.text.contains(", ") and not row.text.c
 fn looks_like_code(row: Row) -> Bool {
   row.cells.any(cell => {
     cell.has('{')
-      or cell.contains(" = ")
+      or without_inner_equals(cell).contains(" = ")
       or cell.contains("<-")
       or cell.ends_with(";")
       or cell.count("(") > cell.count(")")
   })
+}
+
+// An equals sign in brackets only explains its heading, as in "Lodging (1 = none)".
+fn without_inner_equals(heading: Str) -> Text {
+  headings.replace_brackets(heading, inside => inside.replace("=", ""))
 }
 
 // A preamble such as "Station,Ames" over "Latitude,42.0" looks like a table of two columns.

@@ -266,15 +266,16 @@ fn outer_brackets(text: Str) -> List<(Str, Str, Str)> {
   found
 }
 
-// Leaves out each pair of brackets, with what's inside it.
-pub fn outside_brackets(text: Str) -> Text {
-  var outside = "", start = 0
+// Rewrites each pair of brackets, with what's inside it.
+pub fn replace_brackets(text: Str, rewrite: fn(Str) -> Text) -> Text {
+  var replaced = "", start = 0
   for (before, _, after) in outer_brackets(text) {
-    outside.add(before[start..])
+    replaced.add(before[start..])
     start = text.size - after.size
+    replaced.add(rewrite(text[before.size..start]))
   }
 
-  outside + text[start..]
+  replaced + text[start..]
 }
 
 // Whether all of this text would be a heading's unit, in closing brackets.

@@ -98,7 +98,7 @@ test "an equals sign in a heading's brackets changes nothing but the heading" (
   table = "Variety,{legend.heading},Yield\n{row.repeat(5)}".replace(",", delimiter)
   (text, samples) = findings_in(preamble.text + table)
   expect text.contains("Variety | {legend.heading} | Yield\n")
-  expect samples == findings_in(preamble.text + table.replace("=", "")).1
+  expect samples == findings_in(preamble.text + table.replace(" = ", " ").replace("=", " ")).1
 }
 
 // A table's header, with its row of units if it has one, a row of it, and one with no values.
