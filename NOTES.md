@@ -54,6 +54,7 @@
 - A table has two columns or more, and a header of one line, which may begin with `#` and have a row of units beneath it.
 - README.md says what a row of units is. A line that could also be the header is taken for the units of the line above if half of its words look like units. One such word, a `no.` or a blank is enough if it has fewer familiar headings, such as Plot or Yield, than the line just above.
 - A line that begins with `#` can be a row of units only if it has as many cells as the header. Beneath a header with no `#`, half of its words have to look like units.
+- A line of words that reaches beneath a header's blank headings is a new header if it's above values there, begins as the header does or has as many familiar headings. Otherwise it's a row with a remark if the header is mostly familiar or the line stands among its table's values.
 - Headings can't be numbers, apart from three or more consecutive years.
 - A line isn't taken for a header if one of its words recurs just beneath it, as `Irrigated` may in a column headed Irrigated.
 - If a file's top has several tables, the largest decides its layout. A table that's no wider than the one above, with numbers in the same columns, is taken for more of it unless it follows a gap or a title, or has the same first heading.

@@ -116,6 +116,11 @@ A table that's mostly numbers may be lined up with spaces. It's read word by wor
 - **A header's single words rule out renames too,** so the first one above also keeps `Yld` and `Yield` apart.
 - **Spaces leave no mark of an empty cell,** so a row that has one isn't sampled.
 
+## Legends and remarks
+A heading may have an equals sign in its brackets, as `Lodging (1 = none)` does. Blank headings at a header's end make no columns. If they're fewer than the named ones, as in `Date,Plot,Yield,`, rows may have remarks beneath them, and are sampled like the rest. `Station,Ames,,` and `Trial = Wheat, Sown = autumn` above a header are preamble.
+
+A row with a remark and no number can't always be told from a header. Beneath mostly unfamiliar headings such as `Name,Origin,Habit,`, the row `Apollo,DE,winter,ok` is taken for one, as if those were a padded preamble. And rows of numbers with no header at all, beneath `Station,Ames,`, are taken for that line's table.
+
 ## Stray marks
 A byte-order mark is ignored wherever it stands in a table's text. In headings, `*`, `†`, `‡`, `?` and `!` are punctuation, so `Yld*` is the column `Yld`, in decisions too. It's still shown as it's spelled.
 
@@ -211,6 +216,7 @@ Drawn archives check that:
 - Byte-order marks change no report, and marks in a heading or a decision change only how it's shown.
 - Numbers are read back whether their points mark thousands or decimals.
 - Numbers under a heading that ends in `date` or `year` are a measurement if they're at, on or by it.
+- An equals sign in brackets, and remarks beneath blank headings, change nothing that's found, and a padded preamble is no header.
 - A table's stations are the places in its column, and none of its summaries.
 - The largest of a file's tables decides its layout.
 - Advice asks to confirm just the possible renames that its headings need.

@@ -167,7 +167,10 @@ fn blocks_of(all_rows: [Row], delimiter: Delimiter) -> List<Block> {
         rows_below: all_rows.size - at - 1,
       })
     } else if edit blocks.last() is some(block) {
-      if is_header_like and block.has_values.has(true) { block.rivals.push(copy row) }
+      if is_header_like and (block.has_values.has(true) or block.has_remark(row)) {
+        block.rivals.push(copy row)
+      }
+
       block.add(row, below)
     }
   }
@@ -231,7 +234,7 @@ fn Block.as_unit_row(self, line: Row, below: [Row]) -> Row? {
   from line
 
   if line.has_value() or (line.is_comment and line.cells.size != @header.cells.size) { return none }
-  row = if @delimiter.is_spaces() { line.aligned_with(@header) } else { copy line }
+  row = if @delimiter.is_spaces() { line.aligned_with(@header) } else { @without_remark(line) }
   is_indented = @delimiter.is_spaces() and row.cell(0).is_empty()
   lines_up = (@fits(line) or is_indented) and (@header.is_comment or not row.is_comment)
   words = List.filled_by(row.width(), i => i).filter(at => row.kind(at) == :word)
@@ -284,6 +287,11 @@ fn Block.gives_way_to(self, row: Row, above: [Row], below: [Row]) -> Bool {
     return false
   }
 
+  if @has_remark(row) {
+    own = @without_remark(row)
+    return not @is_header_of(own, below) or @gives_way_to(own, above, below)
+  }
+
   if row.width() > width {
     // It may only be a row with a delimiter in its text, after which the table carries on.
     size = @header.cells.size
@@ -293,9 +301,16 @@ fn Block.gives_way_to(self, row: Row, above: [Row], below: [Row]) -> Bool {
   value_columns = List.filled_by(width, i => i).filter(column => mostly_values(below, column))
   if not value_columns.all(column => is_named(row, column)) { return false }
 
+  // A line of a padded preamble, such as "Position,42,93", can pass for a row with a remark.
+  recent = @rows.last_items(lookahead)
+  if recent.any(other => @has_remark(other))
+      and not is_mostly_familiar(@header)
+      and is_as_familiar(row, @header) {
+    return true
+  }
+
   // Among values, a line of words may have been another table's header, and so isn't data.
   has_values = @has_values.has(true)
-  recent = @rows.last_items(lookahead)
   if recent.any(other => recurs_in(row, other) and (other.has_value() or not has_values)) {
     return false
   }
@@ -310,6 +325,24 @@ fn Block.gives_way_to(self, row: Row, above: [Row], below: [Row]) -> Bool {
     or (row.follows_gap and not (is_all_words and row.width() == width))
     or (has_values and heads_values and (ends_in_title(above) or @is_echoed_by(row)))
     or (@rows.is_empty() and 2 * row.width() <= width and row.cells.size < width)
+}
+
+// A line of words that reaches beneath blank headings may be a row with a remark, or the header
+// beneath a padded preamble such as "Station,Ames,". Takes the line without its remark, and says
+// whether there's enough to show that it's the first.
+fn Block.is_header_of(self, row: Row, below: [Row]) -> Bool {
+  value_columns =
+    List.filled_by(@header.cells.size, i => i).filter(column => mostly_values(below, column))
+  if value_columns.any(column => column >= @header.width())
+      or row.cell(0) == @header.cell(0)
+      or is_as_familiar(row, @header) {
+    return false
+  }
+
+  if is_mostly_familiar(@header) { return true }
+  carries_on = not value_columns.is_empty() and value_columns.all(column => @has_values[column])
+  (carries_on and familiar_count(row) == 0 and not @may_be_settings())
+    or not value_columns.all(column => is_named(row, column))
 }
 
 fn ends_in_title(some_rows: [Row]) -> Bool {
@@ -342,6 +375,13 @@ fn is_familiar(heading: Str) -> Bool {
 
 fn familiar_count(row: Row) -> Int { row.cells.count(cell => is_familiar(cell)) }
 
+// A preamble's labels, with a value after each, are at most half of their line.
+fn is_mostly_familiar(row: Row) -> Bool { 2 * familiar_count(row) > row.filled_count() }
+
+fn is_as_familiar(row: Row, other: Row) -> Bool {
+  familiar_count(row) >= max(familiar_count(other), 1)
+}
+
 fn Block.add(edit self, row: Row, below: [Row]) {
   from row
 
@@ -367,8 +407,23 @@ fn Block.fits(self, row: Row) -> Bool {
   if @delimiter.is_spaces() {
     row.width() == width
   } else {
-    row.width() <= width < 2 * row.cells.size
+    (row.width() <= width or @has_remark(row)) and width < 2 * row.cells.size
   }
+}
+
+// Blank headings at a header's end make no columns, but a row may have something beneath them if
+// they're fewer than the named ones. "Station,Ames,," is only a padded line.
+fn Block.has_remark(self, row: Row) -> Bool {
+  width = @has_values.size
+  not @delimiter.is_spaces()
+    and width < row.width() <= @header.cells.size
+    and @header.cells.size - width < @header.filled_count()
+}
+
+fn Block.without_remark(self, row: Row) -> Row {
+  from row
+
+  if @has_remark(row) { row.first_cells(@has_values.size) } else { copy row }
 }
 
 // Prose has commas and spaces too, so a block needs more to show for itself the fewer values it

@@ -138,8 +138,13 @@ test "remarks beneath blank headings change nothing that's found" (
     remarked.add("{row}{",".repeat(blanks)}{remark.text}\n")
   }
 
-  above = if kept is :wordy | :unfamiliar { "" } else { preamble.text }
-  expect findings_in(above + remarked) == findings_in(above + plain)
+  expect findings_in(remarked) == findings_in(plain)
+
+  // Even with no remarks, a header can lose out to a preamble that's as wide (bug 4 in REVIEWS.md).
+  expected = findings_in(preamble.text + plain)
+  if expected.0.contains("L1  {header.replace(",", " | ")}\n") {
+    expect findings_in(preamble.text + remarked) == expected
+  }
 }
 
 // The last heading of each is above words, as a blank one may be above remarks.
@@ -163,4 +168,17 @@ test "a preamble that's padded with blanks is still no header" (
   found = survey_of([("a.csv", "{above}{headed.header}\n{"{headed.row}\n".repeat(4)}"[..])])
   expect found.layouts.map(layout => layout.columns.map(column => column.heading).join(","))
     == ["{headed.header}"]
+}
+
+test "nor is one whose next line has something in its last cell" {
+  found = survey_of([
+    ("a.csv", "Operator,Bo,\nPosition,42,93\nVariety,Yield,\nApollo,4.5,\nBrock,4.6,\n"),
+  ])
+  expect found.layouts.map(layout => layout.keys()) == [["variety", "yield"]]
+}
+
+test "rows don't line up beyond the blank headings, or beneath as many as are named" {
+  text =
+    each("Plot,Yield,\n1,4.5,hail,wind\n2,4.6,ok,dry\n", "Plot,Yield,,\n1,4.5,hail\n2,4.6,ok\n")
+  expect survey_of([("a.csv", text)]).layouts.is_empty()
 }

@@ -43,6 +43,12 @@ pub fn Row.value_count(self) -> Int { @kinds.count(kind => kind.is_value()) }
 pub fn Row.word_count(self) -> Int { @kinds.count(kind => kind == :word) }
 pub fn Row.filled_count(self) -> Int { @cells.count(cell => not cell.is_empty()) }
 
+pub fn Row.first_cells(self, count: Int) -> Row {
+  from self
+
+  Row { ..self, cells: copy @cells.first_items(count), kinds: copy @kinds.first_items(count) }
+}
+
 // Spaces leave no mark of an empty cell. So unless a row has a word for each of the header's, from
 // the first, each word goes with the heading that it's nearest to on the page.
 pub fn Row.aligned_with(self, header: Row) -> Row {
