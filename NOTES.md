@@ -48,7 +48,7 @@
 - Every name at any depth is examined, whatever its extension, and hidden ones too. Compressed files and spreadsheets are listed as not text.
 - Text is UTF-8, UTF-16 with a byte-order mark, or else Latin-1. A line that `--bytes` cuts is dropped.
 - Cells are separated by tabs, semicolons, bars or commas. A table that's mostly numbers may use spaces.
-- If a table with spaces can be read both word by word and by its wide gaps, the gaps count if they line up more rows of values, or as many beneath a nearer header.
+- If a table with spaces can be read both word by word and by its wide gaps, the gaps count if they line up more values beneath the same header, or at least as many beneath a nearer one.
 - A header with spaces has no comma, semicolon, bar, tab, colon or equals sign. Between wide gaps, a heading may have a comma before a space, and any but a tab in its brackets.
 - An equals sign in a heading's round or square brackets never counts against a header, whatever its delimiter.
 - A table has two columns or more, and a header of one line, which may begin with `#` and have a row of units beneath it.

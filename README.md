@@ -112,7 +112,7 @@ A `unit` line has these limits:
 A table that's mostly numbers may be lined up with spaces. It's read word by word if it lines up that way, and otherwise with gaps of two or more spaces between its cells, so `Plot  Yld  Grain yield` has three columns. In JSON its delimiter is `spaces` either way.
 
 - **Headings of several words with only single spaces between them can't be told apart.** `Plot Yld Grain yield` over rows of three is unassigned, and doesn't keep `Yld` and `Grain yield` from being called a rename.
-- **A table that happens to line up word by word is read so.** `Variety  Grain yield` over nothing but rows such as `Red Fife  4.5` has three columns. Its headings between the gaps still rule out renames.
+- **A table that happens to line up word by word is read so.** `Plot  Variety  Grain yield` over nothing but rows such as `1  Red Fife  4.5` has four columns. Its headings between the gaps still rule out renames.
 - **A header's single words rule out renames too,** so the first one above also keeps `Yld` and `Yield` apart.
 - **Spaces leave no mark of an empty cell,** so a row that has one isn't sampled.
 

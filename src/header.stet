@@ -141,17 +141,14 @@ pub fn choose(blocks: [Block], is_cut: Bool) -> read Block? {
 }
 
 // If these are two readings of one table, returns the one to pass over. Weight can't tell, as there
-// are always more words than cells. So gaps have to line up more rows of values, or else have the
-// nearer header, since a title may happen to have a word for each column.
+// are always more words than cells. A header that's farther from the rows may be a preamble, which
+// happens to have a word or a gap for each column.
 fn worse_reading(by_words: Block, by_gaps: Block) -> Delimiter? {
   lines = Set.of(by_words.rows.map(row => row.line))
   if not by_gaps.rows.any(row => lines.has(row.line)) { return none }
-  if (by_gaps.rows_with_values(), by_gaps.header.line)
-      > (by_words.rows_with_values(), by_words.header.line) {
-    :spaces
-  } else {
-    :gaps
-  }
+  nearer = by_gaps.header.line - by_words.header.line
+  more_values = by_gaps.value_count() - by_words.value_count()
+  if min(nearer, more_values) >= 0 and max(nearer, more_values) > 0 { :spaces } else { :gaps }
 }
 
 fn blocks_of(all_rows: [Row], delimiter: Delimiter) -> List<Block> {
@@ -431,6 +428,12 @@ fn Block.without_remark(self, row: Row) -> Row {
 fn Block.is_table(self, is_cut: Bool) -> Bool {
   // A few lines that happen to line up in a long script or document aren't its table.
   if @rows_below > 4 * @rows.size + stray_lines or looks_like_code(@header) { return false }
+
+  // With no space inside any cell, it's for the reading word by word to say.
+  if @delimiter == :gaps and not has_phrase(@header) and not @rows.any(row => has_phrase(row)) {
+    return false
+  }
+
   if @delimiter.is_spaces() {
     return not @has_other_separators()
       and @rows.size > @misfits
@@ -438,7 +441,7 @@ fn Block.is_table(self, is_cut: Bool) -> Bool {
   }
 
   if @may_be_settings() and @has_values[1] and 4 * @value_count() < 3 * @rows.size { return false }
-  if 2 * @rows_with_values() > @rows.size {
+  if 2 * @rows.count(row => row.has_value()) > @rows.size {
     // Lines at the end of a short table, such as a signature, shouldn't outvote it.
     return 2 * @rows.size >= @misfits
   }
@@ -452,6 +455,8 @@ fn Block.is_table(self, is_cut: Bool) -> Bool {
   full_rows = @rows.count(row => row.cells.size >= @has_values.size)
   (is_compact(@header) or full_rows >= 3) and 4 * full_rows >= 3 * (@rows.size + @misfits)
 }
+
+fn has_phrase(row: Row) -> Bool { row.cells.any(cell => cell.has(' ')) }
 
 // Whether a header with spaces is more likely a list of labels, or one with another delimiter.
 // Between wide gaps, a heading can be "Yield, t/ha" or "Temp (S/N: 7)".
@@ -489,8 +494,6 @@ fn without_inner_equals(heading: Str) -> Text {
 fn Block.may_be_settings(self) -> Bool {
   @has_values.size == 2 and not @has_values[0] and not is_familiar(@header.cell(1))
 }
-
-fn Block.rows_with_values(self) -> Int { @rows.count(row => row.has_value()) }
 
 fn Block.value_count(self) -> Int { @rows.sum(row => row.value_count()) }
 

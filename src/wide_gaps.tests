@@ -175,3 +175,14 @@ test "a row of units goes with the headings above it" {
     == ["", "t/ha", "kg N/ha"]
   expect export.render(found).contains(`"delimiter":"spaces"`)
 }
+
+test "a last line or a preamble with wide gaps doesn't change how such a table is read" {
+  above = each("", "Operator  Bo\n", "Sown by hand  Bo\nYear  2005\n")
+  beneath = each("", "Mean  4.5\n")
+  (header, row) = each(("Line GY", "L1   4.5"), ("PH Line  GY", "84   L1 4.5"))
+  expect headings_in("{above}{header}\n{"{row}\n".repeat(4)}{beneath}")
+    == header.words().list().join("|")
+}
+
+// Word by word this has no header either, but it mustn't get a wrong one.
+expect headings_in("Station  Ames\nYear  2005\nLine GY\n{"L1   4.5\n".repeat(4)}") != "Station|Ames"
