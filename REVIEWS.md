@@ -1,5 +1,7 @@
 # Reviews
 
+Bugs 1, 2, 3, 7, 13 and 15 have been fixed, apart from the gas `NO` in 13, which the owner accepts. The others are open.
+
 ## 2027-01-09, of commit 7506ff3
 
 Tried about 150 small archives by hand, for preambles, units, dates, stations, decisions and the limits that README.md and NOTES.md name. Also tried 4,000 random archives with odd headings, damage and random decisions, 5,000 layouts at once, tables of 2,000 columns, pipes, links, a folder 300 deep, odd names, a 50 GB sparse file and a full output device. There was no panic, no lost file and no fault in `skip`. Files that the system refuses to read, and files swapped during a survey, weren't tried.

@@ -286,7 +286,7 @@ fn Block.gives_way_to(self, row: Row, above: [Row], below: [Row]) -> Bool {
 
   if @has_remark(row) {
     own = @without_remark(row)
-    return not @is_header_of(own, below) or @gives_way_to(own, above, below)
+    return not @may_be_its_row(own, below) or @gives_way_to(own, above, below)
   }
 
   if row.width() > width {
@@ -325,9 +325,9 @@ fn Block.gives_way_to(self, row: Row, above: [Row], below: [Row]) -> Bool {
 }
 
 // A line of words that reaches beneath blank headings may be a row with a remark, or the header
-// beneath a padded preamble such as "Station,Ames,". Takes the line without its remark, and says
-// whether there's enough to show that it's the first.
-fn Block.is_header_of(self, row: Row, below: [Row]) -> Bool {
+// beneath a padded preamble such as "Station,Ames,". This takes the line without its remark. It's
+// only judged as a row if something shows that the block is a real table.
+fn Block.may_be_its_row(self, row: Row, below: [Row]) -> Bool {
   value_columns =
     List.filled_by(@header.cells.size, i => i).filter(column => mostly_values(below, column))
   if value_columns.any(column => column >= @header.width())

@@ -51,3 +51,15 @@ for number in range(50):
     write(f"markers/Clay{number}/spectra.csv", [[f"scan{number} band{band}" for band in range(400)], [1] * 400])
 
 assert len(survey("markers")["layouts"]) == 58
+
+# These are as wide as the top of a file allows, with wide gaps, marks, thousands and remarks.
+names = [f"{word()} {word()}* (1 = none)" for _ in range(1200)]
+os.makedirs("wide")
+for name, delimiter, blanks in [("gaps", "  ", 0), ("semicolons", ";", 1199)]:
+    row = ["4.500" if blanks else "4500"] * 1200 + ["ok"] * blanks
+    with open(f"wide/{name}.txt", "w", encoding="utf-8") as file:
+        file.writelines("\ufeff" + delimiter.join(cells) + "\n" for cells in [names + [""] * blanks, *[row] * 9])
+
+found = survey("wide")
+assert [[column["heading"] for column in layout["columns"]] for layout in found["layouts"]] == [names]
+assert all("layout" in file for file in found["files"]) and found["warnings"] == []
