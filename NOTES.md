@@ -90,7 +90,7 @@
 - In a row of units, whatever stands under a heading is its stated unit. An empty cell, an underline such as `-----` or a mark for a missing value states nothing, even in brackets. In a table with spaces, a row that lacks some units is read by where its words stand.
 - A heading's closing C or F is a unit only with a degree sign, or a name that suggests a temperature.
 - In a unit, punctuation such as `.`, `_` or `·` separates words as a space does, apart from a hyphen. An exponent may have a minus sign, an en dash or a caret, as in `ha^-1`.
-- A mark at a unit's end is ignored, so `t/ha*` is t/ha. A `*` within one is read as `·` is, so in a row of units `mS*m` differs from `mS/m`.
+- A mark at a unit's end is ignored, so `t/ha*` is t/ha. A `*` within one is read as `·` is, so `mS*m` differs from `mS/m`, in a row of units or in a heading's closing brackets.
 - Spellings of one heading, such as `N rate (kg N/ha)` and `n_rate_kg_n_ha`, all state the unit that the earliest such brackets hold, even if one of them ends in `T` or `Mg`. `n_rate_kg_n_ha` is also read as `N rate (kg N ha-1)` is, though that's another column.
 - `Seed (mg)` is a spelling of `Seed Mg`, so in an archive with both it states no unit. Its `mg` still counts as a word in brackets.
 - Where the word in `Wind (knots)` counts as a unit for a warning, it does for a spelling with no brackets too, such as `wind_knots`. In JSON it's the unit of a warning's side, and not of a layout's column.

@@ -124,7 +124,7 @@ A row with a remark and no number can't always be told from a header. Beneath mo
 ## Stray marks
 A byte-order mark is ignored wherever it stands in a table's text. In headings, `*`, `†`, `‡`, `?` and `!` are punctuation, so `Yld*` is the column `Yld`, in decisions too. It's still shown as it's spelled.
 
-Any other sign is part of the heading, so `Yld§` is another column. Headings that differ only in their marks can't be told apart: `Yld` beside `Yld*` is a repeated heading, shown as `yld (2)`, and `Heat (°C*d)` is a spelling of `Heat (°C/d)`, with no warning.
+Other marks are part of a heading, so `Yld§` and `Yld¹` are other columns. Headings that differ only in their punctuation can't be told apart, so `Yld*` beside `Yld` is a repeated heading, shown as `yld (2)`.
 
 ## Thousands
 In a file with semicolons, points mark thousands, so `4.500` is 4500, unless some number in the table's sampled rows can only have a decimal point, as `12.5` and `0.980` can. In other files `4.500` is four and a half.

@@ -211,8 +211,17 @@ fn name_by_end(heading: Str) -> Name {
   some((before, inside)) = closing_text(heading) else return by_key
   if not begins_with_letter(inside) { return by_key }
   if is_divided(inside) { return name_with_unit(before, inside) }
-  Name { ..by_key, possible_unit: stated.spelled(inside) }
+
+  // "Flux (m*s)" has the key of "Flux (m/s)", but mustn't be read as it is.
+  possible_unit = stated.spelled(inside)
+  if multiplies(inside) {
+    return Name { stem: unnumbered_key(heading), unit: none, is_marked: true, possible_unit }
+  }
+
+  Name { ..by_key, possible_unit }
 }
+
+fn multiplies(unit: Str) -> Bool { without_closing_marks(unit).has('*') }
 
 // Takes the text in a heading's brackets, and the rest of that heading.
 fn name_with_unit(rest: Str, unit: Str) -> Name {
@@ -284,6 +293,7 @@ fn is_all_a_unit(text: Str, is_temperature: Bool) -> Bool {
   if begins_with_letter(text) and is_divided(text) { return true }
   key = key_of(text)
   units.named(key) is not none
+    and not multiplies(text)
     and closing_symbol(key, text) is none
     and (not is_bare_letter(key) or ends_in_degrees(text) or is_temperature)
 }

@@ -202,3 +202,10 @@ test "a # that begins a header may be part of its first heading, or may begin a 
   expect survey_of_years(texts).renames.size == 1
   expect survey_of_years(texts + [both]).renames.is_empty()
 }
+
+test "so it does in a heading's brackets, though the headings are one column" {
+  (first, second) = each(("mS*m", "mS/m"), ("m/s", "m*s"), ("m*s", "m/s"))
+  texts = [table_of("Flux ({first})", "", 5), table_of("Flux ({second})", "", 5)]
+  expect survey_of_years(texts).layouts.size == 1
+  expect sides_in(texts) == ["labeled {first}, values near 5", "labeled {second}, values near 5"]
+}
