@@ -100,7 +100,7 @@ pub spec fn has_each_of(keys: [Text], wanted: [Text], lineages: Lineages) -> Boo
   }
 }
 
-// Rule 6. Tables seem to use different units if a warning says so.
+// Rule 6, for tables that a warning says seem to use different units.
 
 // The advice names each warning that's about a stacked column, and that divides the stacked files.
 pub spec fn names_its_warnings(
@@ -145,7 +145,7 @@ pub spec fn has_any(side: [Int], files: [Int]) -> Bool {
   any file in side { files.has(file) }
 }
 
-// Rules 7 and 10.
+// Rule 6, for tables that state different units, or have one in brackets.
 
 pub spec fn columns_of(file: File) -> [Column] {
   if file.contents is :table(table) { table.columns } else { [] }
@@ -244,7 +244,7 @@ pub spec fn has_side(scales: [Scale], file: Int, unit: Identity) -> Bool {
   }
 }
 
-// Rules 12 and 13.
+// Rule 10.
 
 pub spec fn is_in_a_layout(key: Text, all_layouts: [Layout]) -> Bool {
   any layout in all_layouts {
@@ -265,7 +265,7 @@ pub spec fn obeys_different(decision: Decision, lineages: Lineages) -> Bool {
   if decision.ruling is :different(a, b) { not lineages.is_rename(a, b) }
 }
 
-// Rule 16.
+// Rule 12.
 
 pub spec fn skips(decision: Decision, path: Text) -> Bool {
   decision.ruling is :skip(_, pattern) and pattern.matches(path)
