@@ -26,3 +26,30 @@ test "the JSON has every file, and each finding" {
   expect document.at("combinations").json()
     == `[{"layouts":["L1","L2"],"columns":["plot","yield"],"whole":true,"warnings":["W1"]}]`
 }
+
+test "the delimiter is spaces for a table that's read by its gaps, and for one read word by word" {
+  found = survey_of([
+    (
+      "Ames/2005.txt",
+      "Plot  Grain yield  N rate\n      t/ha         kg N/ha\n1     4.5          120\n2     4.7          130\n",
+    ),
+    ("Ames/2006.txt", "Operator  Bo\nSoil  loam\nDay Rain\n1    4.5\n2    0.5\n"),
+  ])
+
+  document = [
+    `{"files":[{"path":"Ames/2005.txt","layout":"L1","delimiter":"spaces","header_line":1,`,
+    `"stations":["Ames"],"period":{"first":"2005-01-01","last":"2005-12-31"}},`,
+    `{"path":"Ames/2006.txt","layout":"L2","delimiter":"spaces","header_line":3,`,
+    `"stations":["Ames"],"period":{"first":"2006-01-01","last":"2006-12-31"}}],`,
+    `"layouts":[{"label":"L1","columns":[{"key":"plot","heading":"Plot","kind":"number"},`,
+    `{"key":"grain yield","heading":"Grain yield","kind":"number","unit":"t/ha"},`,
+    `{"key":"n rate","heading":"N rate","kind":"number","unit":"kg N/ha"}],`,
+    `"usage":[{"station":"Ames","files":1,"period":{"first":"2005-01-01",`,
+    `"last":"2005-12-31"}}]},{"label":"L2","columns":[{"key":"day","heading":"Day",`,
+    `"kind":"number"},{"key":"rain","heading":"Rain","kind":"number"}],`,
+    `"usage":[{"station":"Ames","files":1,"period":{"first":"2006-01-01",`,
+    `"last":"2006-12-31"}}]}],"renames":[],"warnings":[],"combinations":[]}`,
+  ]
+
+  expect render(found) == "{document.join("")}\n"
+}

@@ -51,3 +51,31 @@ test "a descent's changes turn the parent's columns into the child's" (
     expect change.is_reordered == (kept != keys.filter(key => not change.added.has(key)))
   }
 }
+
+test "a blank heading is shown as (unnamed), and a repeated one is known by its order" {
+  found = survey_of([
+    ("Ames/2005.csv", ",Rain,Flag,Temp,Flag\n1,4,a,19,a\n2,5,b,20,b\n"),
+    ("Ames/2006.csv", ",Temp,Flag,Rain\n1,19,a,4\n2,20,b,5\n"),
+  ])
+
+  expect report.render(found, false) == """
+    2 files: 2 in 2 layouts, 0 unassigned
+
+    Family tree
+    ===========
+    L1 (2005)  (unnamed) | Rain | Flag | Temp | flag (2)
+    └─ L2 (2006)  removed flag (2); reordered
+
+    Layouts
+    =======
+    L1  (unnamed) | Rain | Flag | Temp | flag (2)
+        Ames: 1 file, 2005
+    L2  (unnamed) | Temp | Flag | Rain
+        Ames: 1 file, 2006
+
+    Combining
+    =========
+    L1 + L2 (2 files): can be stacked on (unnamed), Temp, Flag, Rain
+
+    """
+}

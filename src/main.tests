@@ -302,3 +302,180 @@ test "a file that can't be read isn't skipped, and the run still ends with 1" wi
     expect outcome.stdout.ends_with("\nline 1: skip|old|Ames/*\n")
   })
 }
+
+test "--stations-by-folder outranks a preamble and a station column" with scenarios {
+  files: List<(Str, [u8])> = [
+    ("in/Ames/2005.csv", "Station: North Farm\nPlot,Yield\n1,4.5\n2,4.6\n"),
+    ("in/Boone/2006.csv", "Station,Plot,Yield\nClay,1,4.5\nDale,2,4.6\n"),
+  ]
+
+  scenarios.run(main, autostart: false, files: files, () => {
+    expect run_command("in --stations-by-folder") == CommandResult {
+      stdout: """
+        2 files: 2 in 2 layouts, 0 unassigned
+
+        Family tree
+        ===========
+        L1 (2005)  Plot | Yield
+        └─ L2 (2006)  added Station
+
+        Layouts
+        =======
+        L1  Plot | Yield
+            Ames: 1 file, 2005
+        L2  Station | Plot | Yield
+            Boone: 1 file, 2006
+
+        Combining
+        =========
+        L1 + L2 (2 files): can be stacked on Plot, Yield
+
+        """,
+    }
+  })
+}
+
+test "--bytes drops the line that it cuts, and may leave a file with no header" with scenarios {
+  files: List<(Str, [u8])> = [
+    ("in/Ames/a.csv", "Year,Yield\n2005,4.5\n2005,4.6\n2006,4.7\n"),
+    ("in/Ames/b.csv", "Winter wheat trial, sown late after rain\n\nYear,Yield\n2007,4.5\n"),
+    ("in/Boone/c.csv", "Year,Yield\n2008,4.4\n2008,4.7\n"),
+    ("in/Boone/d.csv", ""),
+  ]
+
+  scenarios.run(main, autostart: false, files: files, () => {
+    expect run_command("in --bytes 35") == CommandResult {
+      stdout: """
+        4 files: 2 in 1 layout, 2 unassigned
+
+        Family tree
+        ===========
+        L1 (2005 to 2008)  Year | Yield
+
+        Layouts
+        =======
+        L1  Year | Yield
+            Ames: 1 file, 2005
+            Boone: 1 file, 2008
+
+        Combining
+        =========
+        L1 (2 files): can be stacked on all columns
+
+        Unassigned
+        ==========
+        Ames/b.csv: no header with rows beneath it in the part that was read (see --bytes)
+        Boone/d.csv: empty
+
+        """,
+    }
+  })
+}
+
+test "--files lists the files on each side of a warning about one station" with scenarios {
+  files: List<(Str, [u8])> = [
+    ("in/Ames/2001.csv", "Plot,Height\n1,80\n2,82\n3,84\n"),
+    ("in/Ames/2002.csv", "Plot,Height\n1,79\n2,81\n3,83\n"),
+    ("in/Ames/2003.csv", "Plot,Height\n1,31\n2,32\n3,33\n"),
+    ("in/Ames/2004.csv", "Plot,Height\n1,32\n2,33\n3,34\n"),
+    ("in/Boone/2001.csv", "Plot,Height\n1,44\n2,45\n3,46\n"),
+    ("in/Boone/2002.csv", "Plot,Height\n1,59\n2,60\n3,61\n"),
+  ]
+
+  scenarios.run(main, autostart: false, files: files, () => {
+    expect run_command("in --files") == CommandResult {
+      stdout: """
+        6 files: 6 in 1 layout, 0 unassigned
+
+        Family tree
+        ===========
+        L1 (2001 to 2004)  Plot | Height
+
+        Layouts
+        =======
+        L1  Plot | Height
+            Ames: 4 files, 2001 to 2004
+            Boone: 2 files, 2001 to 2002
+              - Ames/2001.csv
+              - Boone/2001.csv
+              - Ames/2002.csv
+              - Boone/2002.csv
+              - Ames/2003.csv
+              - Ames/2004.csv
+
+        Unit warnings
+        =============
+        W1  Height seems to have changed units at Ames
+            values near 82
+                Ames: 2 files, 2001 to 2002
+              - Ames/2001.csv
+              - Ames/2002.csv
+            values near 33, 2.48 times smaller, as if in inches rather than cm
+                Ames: 2 files, 2003 to 2004
+              - Ames/2003.csv
+              - Ames/2004.csv
+
+        Combining
+        =========
+        L1 (6 files): can be stacked on all columns
+            but first settle the units of Height (W1)
+
+        """,
+    }
+  })
+}
+
+test "a table with no decision is compared with each of those that were given a unit"
+    with scenarios {
+  files: List<(Str, [u8])> = [
+    ("in/Ames/maize2004.csv", "Plot,Height\n1,226\n2,232\n3,229\n"),
+    ("in/Ames/maize2005.csv", "Plot,Height\n1,230\n2,236\n3,228\n"),
+    ("in/Ames/soy2006.csv", "Plot,Height\n1,88\n2,92\n3,90\n"),
+    ("in/Boone/2007.csv", "Plot,Height\n1,89\n2,91\n3,90\n"),
+    ("in/decisions.txt", "unit|Height|cm|Ames/*\n"),
+  ]
+
+  scenarios.run(main, autostart: false, files: files, () => {
+    expect run_command("in --decisions in/decisions.txt --files") == CommandResult {
+      stdout: """
+        5 files: 4 in 1 layout, 1 unassigned
+
+        Family tree
+        ===========
+        L1 (2004 to 2007)  Plot | Height
+
+        Layouts
+        =======
+        L1  Plot | Height
+            Ames: 3 files, 2004 to 2006
+            Boone: 1 file, 2007
+              - Ames/maize2004.csv
+              - Ames/maize2005.csv
+              - Ames/soy2006.csv
+              - Boone/2007.csv
+
+        Unit warnings
+        =============
+        W1  Height seems to have changed units
+            labeled cm, values near 229
+                Ames: 3 files, 2004 to 2006
+              - Ames/maize2004.csv
+              - Ames/maize2005.csv
+              - Ames/soy2006.csv
+            values near 90, 2.54 times smaller, as if in inches rather than cm
+                Boone: 1 file, 2007
+              - Boone/2007.csv
+
+        Combining
+        =========
+        L1 (4 files): can be stacked on all columns
+            but first settle the units of Height (W1)
+
+        Unassigned
+        ==========
+        decisions.txt: the decisions file
+
+        """,
+    }
+  })
+}

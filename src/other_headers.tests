@@ -1,5 +1,6 @@
 // Whole surveys of files that have more than one header, or a header that's hard to tell.
 import ./fixtures { survey_of }
+import ./report
 
 const before = "plot,yld,oil\n1,4.5,40\n2,5.0,41\n"
 const after = "plot,grain yield,oil\n1,4.6,40\n2,5.1,41\n"
@@ -149,4 +150,37 @@ test "sentences never rule a rename out, and a table with spaces does" (
   text = "{surroundings.above}{notes.join("")}{table}"
   expect is_renamed_beside(text)
   expect not is_renamed_beside("{text}\nplot Yld Grain_yield\n{each("", "t/ha t/ha\n")}1 4.5 4.6\n")
+}
+
+test "a file's smaller table makes no layout, but still rules out a rename" {
+  found = survey_of([
+    ("Ames/2005.csv", "Plot,Yld\n1,4.5\n2,4.6\n"),
+    (
+      "Ames/2006.csv",
+      "Plot,Yld,Grain yield\n1,4.5,4.4\n\nMore results\nPlot,Height\n1,80\n2,82\n3,81\n4,79\n5,83\n",
+    ),
+    ("Ames/2007.csv", "Plot,Grain yield\n1,4.5\n2,4.6\n"),
+  ])
+
+  expect report.render(found, false) == """
+    3 files: 3 in 3 layouts, 0 unassigned
+
+    Family tree
+    ===========
+    L1 (2005)  Plot | Yld
+
+    L2 (2006)  Plot | Height
+
+    L3 (2007)  Plot | Grain yield
+
+    Layouts
+    =======
+    L1  Plot | Yld
+        Ames: 1 file, 2005
+    L2  Plot | Height
+        Ames: 1 file, 2006
+    L3  Plot | Grain yield
+        Ames: 1 file, 2007
+
+    """
 }

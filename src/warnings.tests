@@ -78,3 +78,45 @@ test "a change at one station shows though others fill the gap" {
 
     """)
 }
+
+test "one word beneath headings in two units is shown with each of them" {
+  found = survey_of([
+    ("Ames/2005.csv", "Plot,Height,Yield (kg/ha)\n,cm,dry\n1,80,4500\n2,82,4600\n"),
+    ("Ames/2006.csv", "Plot,Height,Yield (lb/ac)\n,cm,dry\n1,80,4400\n2,82,4500\n"),
+  ])
+
+  expect report.render(found, false) == """
+    2 files: 2 in 2 layouts, 0 unassigned
+
+    Family tree
+    ===========
+    L1 (2005)  Plot | Height | Yield (kg/ha)
+    └─ L2 (2006)  renamed Yield (kg/ha) → Yield (lb/ac)
+
+    Layouts
+    =======
+    L1  Plot | Height | Yield (kg/ha)
+        Ames: 1 file, 2005
+    L2  Plot | Height | Yield (lb/ac)
+        Ames: 1 file, 2006
+
+    Apparent renames
+    ================
+    Yield (kg/ha) → Yield (lb/ac) (likely, L1 to L2)
+        the same name but for its unit or spacing, similar values, the same place in the header, one ends before the other begins
+
+    Unit warnings
+    =============
+    W1  Yield (kg/ha) / Yield (lb/ac) seems to have changed units
+        labeled kg/ha dry, values near 4600
+            Ames: 1 file, 2005
+        labeled lb/ac dry, values near 4500
+            Ames: 1 file, 2006
+
+    Combining
+    =========
+    L1 + L2 (2 files): can be stacked on all columns
+        but first settle the units of Yield (kg/ha) / Yield (lb/ac) (W1)
+
+    """
+}
