@@ -1,8 +1,8 @@
-import ./fixtures { survey_of }
+import ./fixtures { sample_of, survey_of }
 
 fn column_of(heading: Str, cells: Str, unit: Str = "") -> Suspect {
   key = headings.key_of(heading)
-  sample = samples.of_column(cells.words().list(), :point)
+  sample = sample_of(cells.words().list())
   suspect(Column {
     key,
     heading,

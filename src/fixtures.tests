@@ -1,8 +1,10 @@
 // Helpers that the tests share.
 import ./archive { Head }
+import ./cells { Cell }
 import ./combining { Combination }
 import ./decisions
 import ./report
+import ./samples { Sample }
 import ./survey { Survey }
 import ./tables
 
@@ -14,6 +16,12 @@ pub fn survey_of(files: [(Str, Str)], decided: Str = "") -> Survey {
 
   survey.of(examined, decisions.about(examined, decided))
 }
+
+pub fn cells_in(texts: [Str]) -> List<Cell> {
+  texts.map(text => Cell { text, kind: cells.kind_of(text) })
+}
+
+pub fn sample_of(texts: [Str]) -> Sample { samples.of_column(cells_in(texts), :plain) }
 
 pub fn unused_lines(found: Survey) -> List<Int> { found.unused.map(decision => decision.line) }
 

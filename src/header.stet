@@ -3,8 +3,9 @@
 // For each delimiter, the rows are divided into blocks. A block begins at a row that looks like a
 // header, and lasts until a better header for the rows below takes over. The table is the largest
 // block whose rows line up with its header.
-import ./cells
+import ./cells { Cell }
 import ./headings
+import ./notations { Notation }
 import ./rows { Delimiter, Row }
 import ./units
 
@@ -27,7 +28,13 @@ pub fn Block.headings(self) -> [Str] { @header.cells[..@header.width()] }
 
 pub fn Block.keys(self) -> List<Text> { headings.keys_of(@headings()) }
 
-pub fn Block.column(self, at: Int) -> List<Str> { @rows.map(row => row.cell(at)) }
+pub fn Block.column(self, at: Int) -> List<Cell> {
+  @rows.map(row => Cell { text: row.cell(at), kind: row.kind(at) })
+}
+
+pub fn Block.notation(self) -> Notation {
+  @delimiter.notation.checked_against(@rows.map(row => row.cells[..]))
+}
 
 // How many rows are consulted about whether the row above them is a header.
 const lookahead = 12

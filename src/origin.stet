@@ -18,8 +18,12 @@ pub fn named_stations(preamble: Str, block: Block, keys: [Text]) -> List<Text> {
 
   column =
     station_labels.filter_map(label => keys.find_where(key => key == label)).first() else return []
-  names = block.column(column).filter(cell => cells.kind_of(cell) != :empty)
+  names = filled_in(block, column)
   Set.of(names.map(name => rows.unescape(name))).keys().filter(name => not is_summary(name))
+}
+
+fn filled_in(block: Block, column: Int) -> List<Str> {
+  block.column(column).filter(cell => cell.kind != :empty).map(cell => cell.text)
 }
 
 const summary_words: [Str] = ["mean", "average", "total", "lsd", "cv"]
@@ -52,7 +56,7 @@ pub fn period(path: Str, preamble: Str, block: Block, keys: [Text]) -> Period? {
 fn sampled_period(block: Block, keys: [Text], trusts_codes: Bool) -> Period? {
   columns = List.filled_by(keys.size, i => i).sorted_by(column => keys[column] != "date")
   for column in columns {
-    values = block.column(column).filter(cell => cells.kind_of(cell) != :empty)
+    values = filled_in(block, column)
     if not trusts_codes and may_be_codes(keys[column], values) { continue }
     var days = dates.parse_column(values)
     if keys[column].words().has("date") {
@@ -63,7 +67,7 @@ fn sampled_period(block: Block, keys: [Text], trusts_codes: Bool) -> Period? {
   }
 
   column = try keys.find_where(key => year_labels.has(key))
-  dates.cover(block.column(column).filter_map(cell => dates.find_in(cell)))
+  dates.cover(block.column(column).filter_map(cell => dates.find_in(cell.text)))
 }
 
 const date_words: [Str] = ["date", "datum", "day", "time"]

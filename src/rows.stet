@@ -1,21 +1,23 @@
 // Splits text into rows of cells. The csv library isn't used, because a preamble is free text: a
 // stray quote there must cost nothing, and comments and blank lines are clues to the header.
 import ./cells { Kind }
+import ./notations { Notation }
 
 // With `spaces`, each word is a cell. With `gaps`, it takes two spaces or more to end one.
-pub table Delimiter | byte: Ascii | text: Str | label: Str {
-  tab               | '\t'        | "\t"      | "tab"
-  semicolon         | ';'         | ";"       | "semicolon"
-  bar               | '|'         | "|"       | "bar"
-  comma             | ','         | ","       | "comma"
-  spaces            | ' '         | " "       | "spaces"
-  gaps              | ' '         | "  "      | "spaces"
+// `notation` is how a table with this delimiter is presumed to write its numbers.
+pub table Delimiter | byte: Ascii | text: Str | label: Str  | notation: Notation {
+  tab               | '\t'        | "\t"      | "tab"       | :plain
+  semicolon         | ';'         | ";"       | "semicolon" | :continental
+  bar               | '|'         | "|"       | "bar"       | :plain
+  comma             | ','         | ","       | "comma"     | :plain
+  spaces            | ' '         | " "       | "spaces"    | :plain
+  gaps              | ' '         | "  "      | "spaces"    | :plain
 }
 
 pub fn Delimiter.is_spaces(self) -> Bool { @byte == ' ' }
 
 // A row with something in it. Its cells have no quotes or spaces around them.
-// - `kinds` says what each cell holds.
+// - `kinds` says what each cell holds, in its delimiter's notation.
 // - `line` is the number of its first line, `start` is that line's offset, and `text` is all of it.
 // - `is_comment` says that it began with a #, which isn't in its first cell.
 pub data Row {
@@ -125,7 +127,7 @@ pub fn split(text: Str, delimiter: Delimiter) -> List<Row> {
       if end == text.size or text[end] == '\n' { break }
     }
 
-    kinds = found.map(cell => kind_between(cell, delimiter))
+    kinds = found.map(cell => delimiter.notation.presumed_kind(cell))
     row = Row {
       cells: found,
       kinds,
@@ -142,15 +144,6 @@ pub fn split(text: Str, delimiter: Delimiter) -> List<Row> {
   }
 
   rows
-}
-
-// 1.234.567 is a number only between semicolons.
-fn kind_between(cell: Str, delimiter: Delimiter) -> Kind {
-  if delimiter == :semicolon and cells.may_have_thousands(cell) {
-    :number
-  } else {
-    cells.kind_of(cell)
-  }
 }
 
 // Returns the cell that begins at `from`, and the offset of the delimiter or line end after it.

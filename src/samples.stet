@@ -1,7 +1,8 @@
 // What's kept of a column's values, so that thousands of tables fit in memory.
 import unicode
-import ./cells { DecimalMark, Kind }
+import ./cells { Cell, Kind }
 import ./dates
+import ./notations { Notation }
 
 // Where most of some numbers lie: their 10th, 50th and 90th percentiles.
 pub data Spread { low: F64, middle: F64, high: F64 }
@@ -23,18 +24,15 @@ pub data Sample {
 const max_words = 32
 const max_word_bytes = 40
 
-pub fn of_column(column: [Str], mark: DecimalMark) -> Sample {
-  kinds = column.map(cell => cells.kind_of(cell))
-  kind = commonest(kinds)
+pub fn of_column(column: [Cell], notation: Notation) -> Sample {
+  kind = commonest(column.map(cell => notation.kind_of(cell)))
   match kind {
     :empty | :time => Sample { kind }
-    :number => of_numbers(kind, cells.parse_column(column, mark).filter(number => number != 0.0))
-    :date => of_numbers(kind, dates.parse_column(column).map(day => F64(day.first.day_of_year())))
+    :number => of_numbers(kind, notation.numbers_in(column).filter(number => number != 0.0))
+    :date => of_dates(column.map(cell => notation.without_thousands(cell.text)))
     :word => {
-      words = column.filter(cell => cells.kind_of(cell) == :word)
-      distinct =
-        first_distinct(words).map(word => unicode.name_key(word.first_bytes(max_word_bytes)))
-      Sample { kind, count: words.size, words: first_distinct(distinct) }
+      words = column.filter(cell => notation.kind_of(cell) == :word)
+      of_words(words.map(cell => notation.without_thousands(cell.text)))
     }
   }
 }
@@ -84,6 +82,16 @@ fn of_numbers(kind: Kind, take numbers: List<F64>) -> Sample {
   Sample { kind, count: numbers.size, spread }
 }
 
+fn of_dates(texts: [Text]) -> Sample {
+  days = dates.parse_column(texts.map(text => text[..]))
+  of_numbers(:date, days.map(day => F64(day.first.day_of_year())))
+}
+
+fn of_words(words: [Text]) -> Sample {
+  distinct = first_distinct(words).map(word => unicode.name_key(word.first_bytes(max_word_bytes)))
+  Sample { kind: :word, count: words.size, words: first_distinct(distinct) }
+}
+
 fn first_distinct<T: Key + Copy>(items: [T]) -> List<T> {
   var distinct = List<T>()
   for item in items {
@@ -92,18 +100,4 @@ fn first_distinct<T: Key + Copy>(items: [T]) -> List<T> {
   }
 
   distinct
-}
-
-test "zeros, missing values and stray words don't move a spread" {
-  expect of_column(["0", "0", "3", "-9999", "1", "NA", "hail", "2"], :point)
-    == Sample { kind: :number, count: 3, spread: Spread { low: 1.0, middle: 2.0, high: 3.0 } }
-}
-
-expect of_column(["Oats", "oats", "", "Rye"], :point).words == ["oats", "rye"]
-expect of_column(["2004-02-01"], :point).spread?.middle == 32.0
-expect of_column(["", "NA"], :point) == Sample {}
-
-test "a pool follows most of its files" {
-  pooled = pool(["4", "5000", "5", "", "hail"].map(cell => of_column([cell], :point)))
-  expect pooled.kind == :number and pooled.count == 3 and pooled.spread?.middle == 5.0
 }

@@ -1,6 +1,5 @@
 // Turns the top of a file into a Table, or the reason that it isn't one.
 import ./archive { Head, Obstacle }
-import ./cells
 import ./dates { Period }
 import ./decoding
 import ./header { Block }
@@ -231,13 +230,13 @@ fn table_of(path: Str, preamble: Str, block: Block, stations_by_folder: Bool) ->
   claim are_keys_of(result.columns, block.keys())
 
   keys = block.keys()
-  has_thousands = points_mark_thousands(block)
+  notation = block.notation()
   columns = List.filled_by(keys.size, at => Column {
     key: keys[at],
     heading: rows.unescape(block.header.cell(at)),
     name: headings.name_of(rows.unescape(block.header.cell(at)), keys[at]),
     unit_below: unit_in_row(block, at),
-    sample: sample_of(block, at, has_thousands),
+    sample: samples.of_column(block.column(at), notation),
   })
 
   var stations = if stations_by_folder { [] } else { origin.named_stations(preamble, block, keys) }
@@ -249,23 +248,6 @@ fn table_of(path: Str, preamble: Str, block: Block, stations_by_folder: Bool) ->
     stations,
     period: origin.period(path, preamble, block, keys),
   }
-}
-
-// Semicolons are what a spreadsheet writes where the decimal mark is a comma, and a point marks
-// thousands. But one number such as 12.5, in any column, shows that this table is from elsewhere.
-fn points_mark_thousands(block: Block) -> Bool {
-  block.delimiter == :semicolon
-    and not block.rows.any(row => row.cells.any(cell => cells.has_decimal_point(cell)))
-}
-
-fn sample_of(block: Block, at: Int, has_thousands: Bool) -> Sample {
-  column = block.column(at)
-  if has_thousands {
-    plain = column.map(cell => cells.without_thousands(cell))
-    return samples.of_column(plain.map(cell => cell[..]), :comma)
-  }
-
-  samples.of_column(column, if block.delimiter == :semicolon { :comma } else { :point })
 }
 
 fn unit_in_row(block: Block, column: Int) -> Stated? {

@@ -1,6 +1,20 @@
-// Whole surveys of numbers whose points may mark thousands.
-import ./fixtures { survey_of }
+import ./fixtures { cells_in, survey_of }
 import ./report
+
+test "a column has one decimal mark" {
+  expect Notation.plain.numbers_in(cells_in(["1,250", "980"])) == [1250.0, 980.0]
+  expect Notation.mixed.numbers_in(cells_in(["1,250", "980"])) == [1.25, 980.0]
+  expect Notation.plain.numbers_in(cells_in(["1,250", "4,5"])) == [1.25, 4.5]
+  expect Notation.mixed.numbers_in(cells_in(["1.250", "4.500"])) == [1.25, 4.5]
+}
+
+expect Notation.plain.numbers_in(cells_in(["-9999", "3", "NA", "-99.9"])) == [3.0]
+
+test "1.234.567 is a number between semicolons, unless the table has a decimal point" {
+  (neighbor, kind) = each(("12,5", Kind.number), ("12.5", Kind.word))
+  found = survey_of([("a.csv", "Oil;Seeds\n{neighbor};1.234.567\n"[..])])
+  expect found.layouts[0].columns[1].sample.kind == kind
+}
 
 test "with semicolons, 4.500 is 4500" {
   found = survey_of([
@@ -40,7 +54,7 @@ test "with semicolons, 4.500 is 4500" {
     """
 }
 
-test "but not in a table that has a decimal point" {
+test "4.500 is four and a half in a table that has a decimal point, even with semicolons" {
   found = survey_of([
     ("Ames/2005.csv", "Date;Plot;Yield;Moisture\n15.07.2005;1;4.500;12.5\n15.07.2005;2;4.600;13\n"),
     (
