@@ -1,6 +1,5 @@
 // Weighs the signs that one column is another under a new name.
 import time
-import ./headings
 import ./jumps
 import ./layouts { Layout }
 import ./samples { Sample, Spread }

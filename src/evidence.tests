@@ -1,4 +1,6 @@
 import ./fixtures { sample_of, survey_of }
+import ./headings/names
+import ./headings
 
 fn column_of(heading: Str, cells: Str, unit: Str = "") -> Suspect {
   key = headings.key_of(heading)
@@ -6,7 +8,7 @@ fn column_of(heading: Str, cells: Str, unit: Str = "") -> Suspect {
   suspect(Column {
     key,
     heading,
-    name: headings.name_of(heading, key),
+    name: names.name_of(heading, key),
     unit_below: stated.in_cell(unit),
     sample,
   })

@@ -5,6 +5,8 @@
 // block whose rows line up with its header.
 import ./cells { Cell }
 import ./headings
+import ./headings/brackets
+import ./headings/names
 import ./notations { Notation }
 import ./rows { Delimiter, Row }
 import ./units
@@ -372,9 +374,8 @@ fn is_named(row: Row, column: Int) -> Bool {
 }
 
 fn is_familiar(heading: Str) -> Bool {
-  key = headings.key_of(headings.without_serial(heading))
-  not key.is_empty()
-    and (headings.is_bookkeeping(key) or headings.suggested_quantity(key) is not none)
+  key = headings.key_of(brackets.without_serial(heading))
+  not key.is_empty() and (headings.is_bookkeeping(key) or names.suggested_quantity(key) is not none)
 }
 
 fn familiar_count(row: Row) -> Int { row.cells.count(cell => is_familiar(cell)) }
@@ -470,7 +471,7 @@ fn has_phrase(row: Row) -> Bool { row.cells.any(cell => cell.has(' ')) }
 fn Block.has_other_separators(self) -> Bool {
   @header.text.has('\t') or @headings().any(heading => {
     plain = if @delimiter == :gaps {
-      headings.replace_brackets(heading, _ => "").replace(", ", " ")
+      brackets.replace_brackets(heading, _ => "").replace(", ", " ")
     } else {
       without_inner_equals(heading)
     }
@@ -494,7 +495,7 @@ fn looks_like_code(row: Row) -> Bool {
 
 // An equals sign in brackets only explains its heading, as in "Lodging (1 = none)".
 fn without_inner_equals(heading: Str) -> Text {
-  headings.replace_brackets(heading, inside => inside.replace("=", ""))
+  brackets.replace_brackets(heading, inside => inside.replace("=", ""))
 }
 
 // A preamble such as "Station,Ames" over "Latitude,42.0" looks like a table of two columns.

@@ -4,6 +4,8 @@ import ./cells
 import ./dates { Period }
 import ./header { Block }
 import ./headings
+import ./headings/brackets
+import ./headings/names
 import ./rows
 
 const station_labels: [Str] = ["station", "station name", "station id", "station code"]
@@ -128,11 +130,11 @@ const place_words: [Str] = [
 
 // It takes all of the words, since a station may be called Wind River.
 fn is_heading(text: Str) -> Bool {
-  plain = headings.closing_text(text)?.0 else text
+  plain = brackets.closing_text(text)?.0 else text
   headings.key_of(plain).words().all(word => {
     place_words.has(word)
       or headings.is_bookkeeping(word)
-      or headings.suggested_quantity(word) is not none
+      or names.suggested_quantity(word) is not none
   })
 }
 

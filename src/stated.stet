@@ -1,6 +1,8 @@
 // The units that files state, whether or not they can be converted.
+import unicode
 import ./cells
 import ./headings
+import ./headings/brackets
 import ./units { Quantity, Unit }
 
 // Spellings of one unit have the same identity. An unfamiliar one is compared by its key.
@@ -26,21 +28,56 @@ pub fn spelled(text: Str) -> Stated {
   if units.named(headings.key_of(plain)) is some(unit) { return known(unit) }
 
   // "per m2" agrees with "/m2", which is read as m2, but it would mislead to show it so.
-  key = headings.key_of_unit(plain)
+  key = key_of_unit(plain)
   if units.named(key) is some(unit) { return Stated { id: :known(unit), shown: text } }
 
   // Nothing is left of ° or of " in a key, and they aren't one unit.
   Stated {
     id: :unfamiliar(if key.is_empty() { text } else { key[..] }),
     shown: text,
-    is_rate: headings.is_divided(text),
+    is_rate: is_divided(text),
   }
+}
+
+// Whether a unit divides, as "kg N/ha", "kg N per ha" and "kg N ha-1" do.
+pub fn is_divided(unit: Str) -> Bool { unit.has('/') or with_slashes(unit) is not none }
+
+// Returns one key for each way of dividing, so that "MJ m-2 d-1" is "MJ/m2/d".
+pub fn key_of_unit(unit: Str) -> Text {
+  headings.key_of(with_slashes(unit) else unit.replace("^", ""))
+}
+
+// Rewrites each "per" and exponent as a slash, if there are any. One word, such as "rep-1", divides
+// nothing.
+fn with_slashes(unit: Str) -> Text? {
+  var spaced = ""
+  for char in headings.plain_spelling(unit).chars {
+    match char {
+      '-' | '−' | '–' => spaced.push('-')
+      '^' => {}
+      else => spaced.push_char(if headings.is_separator(char) or char == '·' { ' ' } else { char })
+    }
+  }
+
+  words = spaced.words().list()
+  if words.size < 2 or words.all(word => as_division(word) is none) { return none }
+  words.map(word => as_division(word) else "{word}").join(" ")
+}
+
+fn as_division(word: Str) -> Text? {
+  if word == "per" { return "/" }
+  (base, some(power)) = word.cut_last('-') else return none
+  if power is not "1" | "2" | "3" or not unicode.is_letter(try base.char_list().last()) {
+    return none
+  }
+
+  "/{base}{power.trim_suffix("1")}"
 }
 
 // Reads a cell in a row of units.
 pub fn in_cell(cell: Str) -> Stated? {
-  plain = headings.without_serial(cell)
-  text = if headings.closing_text(plain) is some(("", inside)) { inside } else { plain }
+  plain = brackets.without_serial(cell)
+  text = if brackets.closing_text(plain) is some(("", inside)) { inside } else { plain }
   is_underline = text.bytes.all(byte => byte is '-' | '=' | '_' | ':')
   if is_underline or cells.kind_of(text) == :empty { none } else { spelled(text) }
 }

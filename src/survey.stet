@@ -5,7 +5,7 @@ import ./combining { Combination }
 import ./decisions { Decision }
 import ./family { Descent }
 import ./given
-import ./headings { Name }
+import ./headings/names { Name }
 import ./layouts { Layout }
 import ./lineages { Lineages }
 import ./pairings

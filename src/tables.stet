@@ -3,7 +3,8 @@ import ./archive { Head, Obstacle }
 import ./dates { Period }
 import ./decoding
 import ./header { Block }
-import ./headings { Name }
+import ./headings
+import ./headings/names { Name }
 import ./origin
 import ./rows { Delimiter }
 import ./rules
@@ -234,7 +235,7 @@ fn table_of(path: Str, preamble: Str, block: Block, stations_by_folder: Bool) ->
   columns = List.filled_by(keys.size, at => Column {
     key: keys[at],
     heading: rows.unescape(block.header.cell(at)),
-    name: headings.name_of(rows.unescape(block.header.cell(at)), keys[at]),
+    name: names.name_of(rows.unescape(block.header.cell(at)), keys[at]),
     unit_below: unit_in_row(block, at),
     sample: samples.of_column(block.column(at), notation),
   })
