@@ -1,6 +1,6 @@
 import ./fixtures { sample_of, survey_of }
-import ./headings/names
 import ./headings
+import ./headings/names
 
 fn column_of(heading: Str, cells: Str, unit: Str = "") -> Suspect {
   key = headings.key_of(heading)

@@ -5,13 +5,12 @@ import ./combining { Combination }
 import ./decisions { Decision }
 import ./family { Descent }
 import ./given
-import ./headings/names { Name }
+import ./headings/spellings
 import ./layouts { Layout }
 import ./lineages { Lineages }
 import ./pairings
 import ./renames { Rename }
 import ./rules
-import ./stated
 import ./tables { File, gists }
 import ./warnings { Warning }
 
@@ -198,7 +197,7 @@ fn put_in_order(edit files: [File]) {
   })
 
   unify_stations(edit files)
-  unify_names(edit files)
+  spellings.unify_names(edit files)
 }
 
 fn first_spellings(all_layouts: [Layout]) -> Map<Text, Text> {
@@ -242,49 +241,4 @@ fn unify_stations(edit files: [File]) {
 
   var spellings = Map<Text, Text>()
   for edit file in files { file.respell_stations(edit spellings) }
-}
-
-// How much a heading's punctuation and capitals show that its key doesn't. A serial number counts
-// for most, since another spelling may take it for a unit.
-fn clarity(name: Name) -> Int {
-  (if name.has_serial { 4 } else { 0 })
-    + (if name.is_marked { 2 } else { 0 })
-    + (if name.symbol is none { 0 } else { 1 })
-}
-
-fn keep_clearest(edit names: Map<Text, Name>, key: Str, name: Name) {
-  best = names.get(key).map(earlier => clarity(earlier)) else 0
-  if clarity(name) > best { names[key] = name }
-}
-
-// Reads each key as the earliest of its clearest headings does, so "N rate (kg N/ha)" and
-// n_rate_kg_n_ha never disagree. A heading whose brackets agree keeps its own spelling.
-fn unify_names(edit files: [File]) {
-  claim identical(gists(files), gists(old files))
-
-  var names = Map<Text, Name>()
-  for file in files {
-    table = file.table() else continue
-    for column in table.columns {
-      keep_clearest(edit names, column.key, column.name)
-
-      // "N rate (kg N ha-1)" shows where the unit begins in n_rate_kg_n_ha too.
-      if stated.is_unfamiliar(column.name.unit) and not column.name.has_serial {
-        keep_clearest(edit names, column.plain_key(), column.name)
-      }
-    }
-  }
-
-  for edit file in files {
-    file.reread_headings(column => {
-      name = try names.get(column.key)
-      is_better = clarity(column.name) < clarity(name) or stated.differ(column.name.unit, name.unit)
-      if not is_better { return none }
-
-      // "Seed (mg)" that's read as "Seed Mg" still has a word in brackets, unless that turns out to
-      // be a serial number.
-      own = if name.has_serial == column.name.has_serial { column.name.possible_unit } else { none }
-      Name { ..name, possible_unit: own else name.possible_unit }
-    })
-  }
 }
