@@ -52,7 +52,7 @@
 ### Measurements and bookkeeping
 - Bookkeeping says which observation a row is, as a date, a plot or a variety does. Any other column is a measurement.
 - Numbers are always a measurement if their heading has `at`, `on` or `by` after its first word and before its closing `date` or `year`. A unit may follow that.
-- For warnings, and as evidence for a rename, numbers are also a measurement under a known unit or one that divides, in the heading or the row of units, apart from a heading's `(day/month/year)` and the like. So they are under a heading such as `Rain per year`, `Tillers to date` or `Yield previous year`. `Date (dd/mm/yyyy)` is bookkeeping.
+- For warnings, and as evidence for a rename, numbers are also a measurement under a known unit or one that divides, in the heading or the row of units, apart from a heading's `(day/month/year)` and the like. So they are under a heading such as `Rain per year`, `Tillers to date` or `Yield previous year`. Dates under `Date (dd/mm/yyyy)` are bookkeeping.
 - For relating layouts, just the words of the heading count otherwise. There `Rain per year` is bookkeeping, since it ends in `year`, and `Date (dd/mm/yyyy)` is a measurement.
 - Bookkeeping gets no warnings, even for words in its brackets, as with `Date (yyyy-mm-dd)` beside `Date (dd/mm/yyyy)`.
 

@@ -1,5 +1,6 @@
 // Weighs the signs that one column is another under a new name.
 import time
+import ./headings/roles
 import ./jumps
 import ./layouts { Layout }
 import ./samples { Sample, Spread }
@@ -49,7 +50,7 @@ pub fn suspect(column: Column) -> Suspect {
     sides: sides_of(stem),
     unit: column.unit(),
     quantity: column.unit()?.quantity() else column.name.suggested_by(stem),
-    is_bookkeeping: column.is_bookkeeping(),
+    is_bookkeeping: roles.in_comparisons(column) == :bookkeeping,
     sample: column.sample,
   }
 }

@@ -7,6 +7,7 @@ import ./cells { Cell }
 import ./headings
 import ./headings/brackets
 import ./headings/names
+import ./headings/roles
 import ./notations { Notation }
 import ./rows { Delimiter, Row }
 import ./units
@@ -375,7 +376,8 @@ fn is_named(row: Row, column: Int) -> Bool {
 
 fn is_familiar(heading: Str) -> Bool {
   key = headings.key_of(brackets.without_serial(heading))
-  not key.is_empty() and (headings.is_bookkeeping(key) or names.suggested_quantity(key) is not none)
+  not key.is_empty()
+    and (roles.by_key(key) == :bookkeeping or names.suggested_quantity(key) is not none)
 }
 
 fn familiar_count(row: Row) -> Int { row.cells.count(cell => is_familiar(cell)) }

@@ -2,7 +2,6 @@
 // out what it means.
 import unicode
 import ./headings/brackets
-import ./headings/names
 
 // Returns the heading's words in lower case, so "Yield (kg/ha)" and "yield_kg_ha" are one column.
 // Signs that may carry meaning, such as % or <, are kept as words.
@@ -84,36 +83,6 @@ pub fn is_number(word: Str) -> Bool {
   word.bytes.any(byte => byte.is_digit()) and not word.char_list().any(c => unicode.is_letter(c))
 }
 
-// Whether a column says which observation a row is, and not what was measured. Tables on any
-// subject have these, and their numbers have no unit.
-pub fn is_bookkeeping(key: Str) -> Bool {
-  words = key.words().filter(word => not word.starts_with("("))
-  words.all(word => bookkeeping_words.has(word))
-    or (words.last() is some("id" | "code" | "date" | "year"))
-}
-
-// Whether a key ends as a date's does, but names an amount, as "rain per year" does.
-pub fn is_amount_for_a_time(key: Str) -> Bool {
-  match key.words().filter(word => not word.starts_with("("))[..] {
-    [.., "per", "year"] | [_, .., "to", "date"] => true
-    [.., "year"] => names.suggested_quantity(key) is not none
-    else => false
-  }
-}
-
-// Whether a key names something at, on or by a date, as "nitrate at sowing date" does.
-pub fn is_taken_at_a_time(key: Str) -> Bool {
-  words = key.words().filter(word => not word.starts_with("("))
-  words.last() is some("date" | "year") and words[1..].any(word => word is "at" | "on" | "by")
-}
-
-const bookkeeping_words: [Str] = [
-  "station", "site", "location", "field", "trial", "plot", "block", "rep", "replicate", "row",
-  "col", "column", "entry", "sample", "record", "name", "no", "number", "#", "date", "time",
-  "timestamp", "year", "month", "day", "doy", "season", "crop", "variety", "cultivar", "treatment",
-  "notes", "note", "comment", "comments", "remarks", "observer", "flag",
-]
-
 expect key_of(each("Yield (kg/ha)", "yield_kg_ha", " YIELD [kg/ha] ")) == "yield kg ha"
 expect key_of(each("Moisture%", "moisture (%)")) == "moisture %"
 expect key_of(each("Temp °C", "Temp (ºC)", "temp ℃")) == "temp c"
@@ -125,6 +94,3 @@ test "no two columns of a header have the same key" (headings: List<Text>) {
   keys = keys_of((headings + headings).map(heading => heading[..]))
   expect Set.of(keys).size == 2 * headings.size
 }
-
-expect is_bookkeeping(each("plot no", "sowing date", "bag id", "(unnamed)", "flag (2)"))
-expect not is_bookkeeping(each("plot yield", "ph"))

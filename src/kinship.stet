@@ -1,5 +1,5 @@
 // Says which layouts are close enough to be versions of each other.
-import ./headings
+import ./headings/roles
 import ./layouts { Layout }
 import ./lineages { Lineages }
 import ./tables { Column }
@@ -9,11 +9,7 @@ const max_candidates = 8
 
 // Tables on any subject share a date and a plot, so what they measure counts for more.
 fn weight_of(column: Column) -> Int {
-  if is_measurement(column) { 3 } else { 1 }
-}
-
-fn is_measurement(column: Column) -> Bool {
-  not headings.is_bookkeeping(column.plain_key()) or column.is_dated_measurement()
+  if roles.in_families(column) == :measurement { 3 } else { 1 }
 }
 
 // Returns, for each layout, the earlier ones that share the most columns with it, closest first.
@@ -65,13 +61,16 @@ pub fn are_related(earlier: Layout, later: Layout, common: [Text]) -> Bool {
     3 * common.size >= 2 * larger
   } else {
     keys = Set.of(common)
-    2 * later.columns.count(column => keys.has(column.key) and is_measurement(column))
-      >= measurements
+    in_both = later.columns.count(column => {
+      keys.has(column.key) and roles.in_families(column) == :measurement
+    })
+
+    2 * in_both >= measurements
   }
 }
 
 fn count_measurements(layout: Layout) -> Int {
-  layout.columns.count(column => is_measurement(column))
+  layout.columns.count(column => roles.in_families(column) == :measurement)
 }
 
 expect highest([0.5, 0.0, 0.9, 0.5]) == [2, 3, 0]

@@ -6,6 +6,7 @@ import ./header { Block }
 import ./headings
 import ./headings/brackets
 import ./headings/names
+import ./headings/roles
 import ./rows
 
 const station_labels: [Str] = ["station", "station name", "station id", "station code"]
@@ -133,7 +134,7 @@ fn is_heading(text: Str) -> Bool {
   plain = brackets.closing_text(text)?.0 else text
   headings.key_of(plain).words().all(word => {
     place_words.has(word)
-      or headings.is_bookkeeping(word)
+      or roles.by_key(word) == :bookkeeping
       or names.suggested_quantity(word) is not none
   })
 }

@@ -1,6 +1,7 @@
 // The rules of NOTES.md, as the claims of survey.of and of its parts state them. None of this runs.
 import ./combining { Combination }
 import ./decisions { Decision }
+import ./headings/roles
 import ./layouts { Layout }
 import ./lineages { Lineages }
 import ./renames { Rename }
@@ -174,7 +175,7 @@ pub spec fn may_be_given(column: Column, unit: Stated?) -> Bool {
 // Bookkeeping gets no warnings.
 pub spec fn states_a_unit(column: Column) -> Bool {
   (column.unit_below is not none or column.given_unit is not none or column.name.unit is not none)
-    and not column.is_bookkeeping()
+    and roles.in_comparisons(column) == :measurement
 }
 
 // Whether some file states a unit for this column, under any of its names.

@@ -25,7 +25,7 @@ pub data Column {
 pub fn Column.unit(self) -> Stated? { @row_unit() else @name.unit }
 
 // A given unit is read as if it were in the row of units.
-fn Column.row_unit(self) -> Stated? { @unit_below else @given_unit }
+pub fn Column.row_unit(self) -> Stated? { @unit_below else @given_unit }
 
 // What the file itself states.
 pub fn Column.own_unit(self) -> Stated? { @unit_below else @name.unit }
@@ -33,29 +33,6 @@ pub fn Column.own_unit(self) -> Stated? { @unit_below else @name.unit }
 // A serial number tells columns apart, and so does how and where a unit is written. They say
 // nothing about what a column holds.
 pub fn Column.plain_key(self) -> Str { @name.plain_key else @key }
-
-// An unfamiliar unit can mislead a key either way. "Yield (t/ha/year)" is a measurement and
-// "Date (dd/mm/yyyy)" isn't, though "Treatment (kg N/ha)" is.
-pub fn Column.is_bookkeeping(self) -> Bool {
-  if @holds_amounts() or @is_dated_measurement() { return false }
-  key = @plain_key()
-  if not stated.is_unfamiliar(@name.unit) { return headings.is_bookkeeping(key) }
-  is_plain = key.trim_prefix(@name.stem).words().all(word => headings.is_bookkeeping(word))
-  headings.is_bookkeeping(@name.stem) and (is_plain or @sample.kind != :number)
-}
-
-// Numbers are amounts if their heading says so, or a unit above them does. A word such as "no."
-// doesn't.
-fn Column.holds_amounts(self) -> Bool {
-  has_unit = @row_unit() is some(unit) and (unit.unit() is not none or unit.is_rate)
-  @sample.kind == :number and (has_unit or headings.is_amount_for_a_time(@plain_key()))
-}
-
-// The date may close the heading, or come just before its unit.
-pub fn Column.is_dated_measurement(self) -> Bool {
-  @sample.kind == :number
-    and (headings.is_taken_at_a_time(@plain_key()) or headings.is_taken_at_a_time(@name.stem))
-}
 
 // A heading that's blank or repeated is shown by its key, which tells it from the others.
 pub fn Column.shown(self) -> Str {

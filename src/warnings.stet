@@ -1,4 +1,5 @@
 // Finds the headings that seem to have been used with more than one unit.
+import ./headings/roles
 import ./jumps { Jump }
 import ./layouts { Layout }
 import ./lineages { Lineages }
@@ -78,7 +79,7 @@ fn join_alike(all_layouts: [Layout], edit lineages: Lineages, name_of: fn(Column
   var by_name = Map<Text, List<Text>>(), seen = Set<Text>()
   for layout in all_layouts {
     for column in layout.columns {
-      if column.is_bookkeeping() or not seen.add(column.key) { continue }
+      if roles.in_comparisons(column) == :bookkeeping or not seen.add(column.key) { continue }
       edit earlier = by_name.get_or_insert(name_of(column), [])
       if not earlier.any(other => lineages.join(other, column.key)) { earlier.push(column.key) }
     }
@@ -223,7 +224,10 @@ fn Series.add(edit self, column: Column, take reading: Reading) {
 
   // "Date (ISO)" has no bookkeeping key, but its brackets don't make it a measurement.
   is_measured = column.sample.kind == :number or column.unit() is not none
-  @is_measurement = @is_measurement or (is_measured and not column.is_bookkeeping())
+  if not @is_measurement and is_measured {
+    @is_measurement = roles.in_comparisons(column) == :measurement
+  }
+
   @readings.push(reading)
 }
 

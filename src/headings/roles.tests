@@ -1,6 +1,31 @@
-// Whole surveys of measurements whose headings end as a date's does.
-import ./fixtures { sides_in, survey_of, survey_of_years, table_of }
-import ./report
+import ../fixtures { sides_in, survey_of, survey_of_years, table_of }
+import ../report
+
+expect by_key(each("plot no", "sowing date", "bag id", "(unnamed)", "flag (2)")) == :bookkeeping
+expect by_key(each("plot yield", "ph")) == :measurement
+
+test "a column may have one role in comparisons, and another in families" {
+  (heading, unit, cell, compared, related) = each(
+    ("Rain", "", "800", Role.measurement, Role.measurement),
+    ("Rain per year", "", "800", Role.measurement, Role.bookkeeping),
+    ("Treatment", "kg/ha", "800", Role.measurement, Role.bookkeeping),
+    ("Date (dd/mm/yyyy)", "", "17/08/2005", Role.bookkeeping, Role.measurement),
+    ("Treatment", "", "800", Role.bookkeeping, Role.bookkeeping),
+  )
+
+  found = survey_of_years(["Plot,Height,{heading}\n,cm,{unit}\n1,80,{cell}\n"])
+  column = found.layouts[0].columns[2]
+  expect in_comparisons(column) == compared and in_families(column) == related
+}
+
+test "Rain per year gets a warning, but doesn't relate two layouts" {
+  found = survey_of_years([
+    "Plot,Rain per year,Oil\n1,800,40\n2,810,41\n",
+    "Plot,Rain per year,Height\n1,31,800\n2,32,820\n",
+  ])
+
+  expect found.warnings.size == 1 and found.descents[1] is none
+}
 
 test "a measurement at a date gets a warning, and the date itself doesn't" {
   found = survey_of([
@@ -85,7 +110,9 @@ test "a heading that ends in a date brings a warning just if it's of something a
 }
 
 // Layouts are related if they share half of the smaller one's measurements.
-test "and just then it counts as a measurement between layouts" (words: Words) {
+test "a heading that ends in a date relates layouts just if it's of something at, on or by it" (
+  words: Words,
+) {
   heading = (words.map(word => word.text) + [each("date", "year")]).join(" ")
   found = survey_of_years([
     "Plot,{heading},Oil\n1,5,40\n2,5,41\n",
@@ -95,7 +122,7 @@ test "and just then it counts as a measurement between layouts" (words: Words) {
   expect (found.descents[1] is not none) == names_a_measurement(words)
 }
 
-test "dates are bookkeeping under any such heading, and so is NO" {
+test "dates are bookkeeping even if they're at, on or by a date, and so is the gas NO" {
   expect sides_in([
     "Plot,Sown on date,NO\n,ISO,ppt\n1,2004-03-01,5\n2,2004-03-02,6\n",
     "Plot,Sown on date,NO\n,DMY,ppb\n1,01.03.2005,5\n2,02.03.2005,6\n",
