@@ -4,6 +4,7 @@
 // header, and lasts until a better header for the rows below takes over. The table is the largest
 // block whose rows line up with its header.
 import ./cells { Cell }
+import ./header/grid { Grid }
 import ./headings
 import ./headings/brackets
 import ./headings/names
@@ -19,6 +20,7 @@ import ./units
 pub data Block {
   delimiter: Delimiter,
   header: Row,
+  grid: Grid,
   unit_row: Row? = none,
   rows: List<Row> = [],
   misfits: Int = 0,
@@ -27,7 +29,7 @@ pub data Block {
   rivals: List<Row> = [],
 }
 
-pub fn Block.headings(self) -> [Str] { @header.cells[..@header.width()] }
+pub fn Block.headings(self) -> [Str] { @header.cells[..@grid.width] }
 
 pub fn Block.keys(self) -> List<Text> { headings.keys_of(@headings()) }
 
@@ -170,11 +172,12 @@ fn blocks_of(all_rows: [Row], delimiter: Delimiter) -> List<Block> {
       blocks.push(Block {
         delimiter,
         header: row,
+        grid: Grid(row, delimiter),
         has_values: List.filled(row.width(), false),
         rows_below: all_rows.size - at - 1,
       })
     } else if edit blocks.last() is some(block) {
-      if is_header_like and (block.has_values.has(true) or block.has_remark(row)) {
+      if is_header_like and (block.has_values.has(true) or block.grid.extent_of(row) == :remark) {
         block.rivals.push(copy row)
       }
 
@@ -241,9 +244,8 @@ fn Block.as_unit_row(self, line: Row, below: [Row]) -> Row? {
   from line
 
   if line.has_value() or (line.is_comment and line.cells.size != @header.cells.size) { return none }
-  row = if @delimiter.is_spaces() { line.aligned_with(@header) } else { @without_remark(line) }
-  is_indented = @delimiter.is_spaces() and row.cell(0).is_empty()
-  lines_up = (@fits(line) or is_indented) and (@header.is_comment or not row.is_comment)
+  (row, is_in_columns) = @grid.place(line, @header)
+  lines_up = is_in_columns and (@header.is_comment or not row.is_comment)
   words = List.filled_by(row.width(), i => i).filter(at => row.kind(at) == :word)
   plain = words.filter(at => not looks_like_unit(row.cell(at)))
   against = plain.count(at => not (lines_up and mostly_values(below, at)))
@@ -281,7 +283,7 @@ fn looks_like_unit(cell: Str) -> Bool {
 
 // Whether `row`, which could be a header, is a better one than this block's for the rows below it.
 fn Block.gives_way_to(self, row: Row, above: [Row], below: [Row]) -> Bool {
-  width = @header.width()
+  width = @grid.width
   if row.cells == @header.cells
       or (@rows.is_empty() and row.width() <= width and reads_as_units(row, @header)) {
     return false
@@ -294,8 +296,8 @@ fn Block.gives_way_to(self, row: Row, above: [Row], below: [Row]) -> Bool {
     return false
   }
 
-  if @has_remark(row) {
-    own = @without_remark(row)
+  if @grid.extent_of(row) == :remark {
+    own = @grid.without_remark(row)
     return not @may_be_its_row(own, below) or @gives_way_to(own, above, below)
   }
 
@@ -310,7 +312,7 @@ fn Block.gives_way_to(self, row: Row, above: [Row], below: [Row]) -> Bool {
 
   // A line of a padded preamble, such as "Position,42,93", can pass for a row with a remark.
   recent = @rows.last_items(lookahead)
-  if recent.any(other => @has_remark(other))
+  if recent.any(other => @grid.extent_of(other) == :remark)
       and not is_mostly_familiar(@header)
       and is_as_familiar(row, @header) {
     return true
@@ -340,7 +342,7 @@ fn Block.gives_way_to(self, row: Row, above: [Row], below: [Row]) -> Bool {
 fn Block.may_be_its_row(self, row: Row, below: [Row]) -> Bool {
   value_columns =
     List.filled_by(@header.cells.size, i => i).filter(column => mostly_values(below, column))
-  if value_columns.any(column => column >= @header.width())
+  if value_columns.any(column => column >= @grid.width)
       or row.cell(0) == @header.cell(0)
       or is_as_familiar(row, @header) {
     return false
@@ -400,37 +402,12 @@ fn Block.add(edit self, row: Row, below: [Row]) {
     @unit_row = unit_row
   } else if row.is_comment {
     // A comment, or data that was commented out, says nothing for or against the header.
-  } else if @fits(row) {
+  } else if @grid.fits(row) {
     for column, edit seen in @has_values { seen = seen or row.kind(column).is_value() }
     @rows.push(copy row)
   } else {
     @misfits += 1
   }
-}
-
-// A row may leave off its last cells, unless only spaces show which cells it has.
-fn Block.fits(self, row: Row) -> Bool {
-  width = @has_values.size
-  if @delimiter.is_spaces() {
-    row.width() == width
-  } else {
-    (row.width() <= width or @has_remark(row)) and width < 2 * row.cells.size
-  }
-}
-
-// Blank headings at a header's end make no columns, but a row may have something beneath them if
-// they're fewer than the named ones. "Station,Ames,," is only a padded line.
-fn Block.has_remark(self, row: Row) -> Bool {
-  width = @has_values.size
-  not @delimiter.is_spaces()
-    and width < row.width() <= @header.cells.size
-    and @header.cells.size - width < @header.filled_count()
-}
-
-fn Block.without_remark(self, row: Row) -> Row {
-  from row
-
-  if @has_remark(row) { row.first_cells(@has_values.size) } else { copy row }
 }
 
 // Prose has commas and spaces too, so a block needs more to show for itself the fewer values it
@@ -447,7 +424,7 @@ fn Block.is_table(self, is_cut: Bool) -> Bool {
   if @delimiter.is_spaces() {
     return not @has_other_separators()
       and @rows.size > @misfits
-      and 2 * @value_count() >= @rows.size * @has_values.size
+      and 2 * @value_count() >= @rows.size * @grid.width
   }
 
   if @may_be_settings() and @has_values[1] and 4 * @value_count() < 3 * @rows.size { return false }
@@ -462,7 +439,7 @@ fn Block.is_table(self, is_cut: Bool) -> Bool {
     return is_compact(@header) and @rows_below == 0 and not is_cut and not @header.is_comment
   }
 
-  full_rows = @rows.count(row => row.cells.size >= @has_values.size)
+  full_rows = @rows.count(row => row.cells.size >= @grid.width)
   (is_compact(@header) or full_rows >= 3) and 4 * full_rows >= 3 * (@rows.size + @misfits)
 }
 
@@ -502,7 +479,7 @@ fn without_inner_equals(heading: Str) -> Text {
 
 // A preamble such as "Station,Ames" over "Latitude,42.0" looks like a table of two columns.
 fn Block.may_be_settings(self) -> Bool {
-  @has_values.size == 2 and not @has_values[0] and not is_familiar(@header.cell(1))
+  @grid.width == 2 and not @has_values[0] and not is_familiar(@header.cell(1))
 }
 
 fn Block.value_count(self) -> Int { @rows.sum(row => row.value_count()) }
