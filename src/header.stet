@@ -5,6 +5,7 @@
 // block whose rows line up with its header.
 import ./cells { Cell }
 import ./header/grid { Grid }
+import ./header/side_by_side
 import ./headings
 import ./headings/brackets
 import ./headings/names
@@ -57,79 +58,11 @@ pub fn find(text: Str) -> Findings {
     if not text.contains(delimiter.text) { continue }
     all_rows = rows.split(text, delimiter)
     blocks = blocks_of(all_rows, delimiter)
-
-    for block in blocks {
-      if not block.shows_columns() { continue }
-      found.add_header(block.header, block.headings())
-      for row in block.rivals { found.add_header(row, row.cells) }
-    }
-
-    var labels = labels_in(all_rows, delimiter)
-
-    // A header may have wide gaps even if its values don't.
-    if delimiter == :spaces {
-      labels += labels.flat_map(row => rows.split(row.text, :gaps))
-    }
-
-    for row in labels { found.add_header(row, row.cells) }
+    found.headers += side_by_side.headers_in(all_rows, blocks, delimiter)
     found.blocks += blocks
   }
 
   found
-}
-
-// A # may begin a comment, or a heading such as "# heads", so such a line is kept both ways.
-fn Findings.add_header(edit self, row: Row, names: [Str]) {
-  @headers.push(headings.keys_of(names))
-  if row.is_comment {
-    first = "{row.text[..row.text.skip(0, "#")]}{names[0]}"
-    @headers.push(headings.keys_of([first[..]] + names[1..]))
-  }
-}
-
-// Any sentence has words with spaces between them, so there it takes values to make a header. A
-// note may have a wide gap too, but not rows that line up beneath it.
-fn Block.shows_columns(self) -> Bool {
-  @delimiter != :spaces and (@delimiter != :gaps or @rows.size > @misfits)
-}
-
-// Returns the rows that have a word above a value. In a row that has values too, a word that its
-// column has had before is data, such as T for a trace of rain.
-fn labels_in(all_rows: [Row], delimiter: Delimiter) -> List<Row> {
-  var labels = List<Row>(), seen = Set<(Int, Str)>()
-  for at, row in all_rows {
-    if row.cells.size < 2 { continue }
-    below = lines_after(all_rows, at)
-    if delimiter == :spaces and not below.any(other => is_line_of_values(other, row)) { continue }
-
-    is_all_words = not row.has_value()
-    var is_label = false
-    for column, cell in row.cells {
-      if not cell.bytes.any(byte => byte.is_letter() or byte >= 0x80) { continue }
-      may_be_heading = seen.add((column, cell)) or is_all_words
-      if may_be_heading
-          and below.any(other => other.kind(column).is_value())
-          and not row.kind(column).is_value() {
-        is_label = true
-      }
-    }
-
-    if is_label { labels.push(copy row) }
-  }
-
-  labels
-}
-
-// Two lines, such as a logger's units and its methods, may come before a header's first values.
-fn lines_after(all_rows: [Row], at: Int) -> [Row] {
-  below = all_rows[at + 1..].first_items(3)
-  gap = below.find_where(row => row.follows_gap and row.line != below[0].line)
-  below[..gap else below.size]
-}
-
-// A heading with a space in it counts as two, so a header may be much wider than its values.
-fn is_line_of_values(row: Row, header: Row) -> Bool {
-  2 * row.width() >= header.width() and 2 * row.value_count() >= row.width()
 }
 
 // Returns the block that is the file's table. A tie goes to the first.
