@@ -6,13 +6,14 @@
 import ./cells { Cell }
 import ./header/grid { Grid }
 import ./header/side_by_side
+import ./header/signs {
+  familiar_count, is_as_familiar, is_compact, is_familiar, is_mostly_familiar, mostly_values,
+}
+import ./header/unit_rows
 import ./headings
 import ./headings/brackets
-import ./headings/names
-import ./headings/roles
 import ./notations { Notation }
 import ./rows { Delimiter, Row }
-import ./units
 
 // A header and the rows under it. `misfits` counts the rows that don't line up with the header, and
 // `has_values` says which columns have held a number or a date. `rows_below` counts all the rows
@@ -128,7 +129,7 @@ fn could_be_header(row: Row, below: [Row]) -> Bool {
   if not has_names { return false }
 
   // A unit may repeat its heading, as pH does.
-  has_units = below.first() is some(next) and reads_as_units(next, row)
+  has_units = below.first() is some(next) and unit_rows.is_units_rather_than_header(next, row)
   own_rows = until_next_header(row, if has_units { below[1..] } else { below })
   not own_rows.any(other => recurs_in(row, other))
 }
@@ -160,7 +161,7 @@ fn is_headed_by_years(row: Row) -> Bool {
 
 // A word that turns up again in its own column is data, unless the whole header was repeated.
 fn recurs_in(row: Row, other: Row) -> Bool {
-  shares_a_word(row, other) and other.cells != row.cells and not is_mostly_units(other)
+  shares_a_word(row, other) and other.cells != row.cells and not unit_rows.is_units_by_itself(other)
 }
 
 fn shares_a_word(row: Row, other: Row) -> Bool {
@@ -171,54 +172,13 @@ fn shares_a_word(row: Row, other: Row) -> Bool {
   false
 }
 
-// The first line under a header is its row of units if it has words but no value, and at least as
-// many of them look like units as don't. A word above numbers doesn't count against it.
-fn Block.as_unit_row(self, line: Row, below: [Row]) -> Row? {
-  from line
-
-  if line.has_value() or (line.is_comment and line.cells.size != @header.cells.size) { return none }
-  (row, is_in_columns) = @grid.place(line, @header)
-  lines_up = is_in_columns and (@header.is_comment or not row.is_comment)
-  words = List.filled_by(row.width(), i => i).filter(at => row.kind(at) == :word)
-  plain = words.filter(at => not looks_like_unit(row.cell(at)))
-  against = plain.count(at => not (lines_up and mostly_values(below, at)))
-  if not words.is_empty() and words.size - plain.size >= against { row } else { none }
-}
-
-// A header's words stand above numbers too, so it takes more to show that `row` is the units of the
-// line just `above`, and not the header beneath a preamble. Unless it's mostly units, it needs a
-// cell that's at home among them, such as "no." or a blank, and fewer familiar headings.
-fn reads_as_units(row: Row, above: Row) -> Bool {
-  if is_mostly_units(row) { return true }
-  if row.has_value() or row.follows_gap or is_compact(row) != is_compact(above) { return false }
-  others = row.cells.filter(cell => {
-    cells.kind_of(cell) == :word and not looks_like_unit(cell) and headings.key_of(cell) != "no"
-  })
-
-  others.size < row.width() and others.count(cell => is_familiar(cell)) < familiar_count(above)
-}
-
-fn is_mostly_units(row: Row) -> Bool {
-  if row.has_value() { return false }
-  unit_count = row.cells.count(cell => looks_like_unit(cell))
-  unit_count > 0 and 2 * unit_count >= row.word_count()
-}
-
-// This takes in units that can't be converted, such as dS/m, and the format of a date.
-fn looks_like_unit(cell: Str) -> Bool {
-  key = headings.key_of(cell)
-  cell.get(0) is some('(' | '[')
-    or units.named(key) is not none
-    or (cell.has('/') and cell.size <= 8 and cells.kind_of(cell) == :word)
-    or key.contains("yyyy")
-    or key is "days" | "units" | "unitless"
-}
-
 // Whether `row`, which could be a header, is a better one than this block's for the rows below it.
 fn Block.gives_way_to(self, row: Row, above: [Row], below: [Row]) -> Bool {
   width = @grid.width
   if row.cells == @header.cells
-      or (@rows.is_empty() and row.width() <= width and reads_as_units(row, @header)) {
+      or (@rows.is_empty()
+        and row.width() <= width
+        and unit_rows.is_units_rather_than_header(row, @header)) {
     return false
   }
 
@@ -296,32 +256,12 @@ fn Block.is_echoed_by(self, row: Row) -> Bool {
   row.cell(0) == @header.cell(0)
     and not row.cell(0).is_empty()
     and headings.keys_of(row.cells[..row.width()]) != @keys()
-    and not reads_as_units(row, @header)
-}
-
-fn mostly_values(some_rows: [Row], column: Int) -> Bool {
-  kinds = some_rows.map(row => row.kind(column))
-  kinds.count(kind => kind.is_value()) > kinds.count(kind => kind == :word)
+    and not unit_rows.is_units_rather_than_header(row, @header)
 }
 
 // The first column may go without a name, as row numbers often do.
 fn is_named(row: Row, column: Int) -> Bool {
   row.kind(column) != :empty or (column == 0 and row.cell(0).is_empty())
-}
-
-fn is_familiar(heading: Str) -> Bool {
-  key = headings.key_of(brackets.without_serial(heading))
-  not key.is_empty()
-    and (roles.by_key(key) == :bookkeeping or names.suggested_quantity(key) is not none)
-}
-
-fn familiar_count(row: Row) -> Int { row.cells.count(cell => is_familiar(cell)) }
-
-// A preamble's labels, with a value after each, are at most half of their line.
-fn is_mostly_familiar(row: Row) -> Bool { 2 * familiar_count(row) > row.filled_count() }
-
-fn is_as_familiar(row: Row, other: Row) -> Bool {
-  familiar_count(row) >= max(familiar_count(other), 1)
 }
 
 fn Block.add(edit self, row: Row, below: [Row]) {
@@ -331,7 +271,9 @@ fn Block.add(edit self, row: Row, below: [Row]) {
 
   // Many preambles have a wide gap, and it would be slow to try each line of their tables as units.
   is_near_top = @rows.is_empty() and (@delimiter != :gaps or @misfits <= stray_lines)
-  if is_near_top and @unit_row is none and @as_unit_row(row, below) is some(unit_row) {
+  if is_near_top
+      and @unit_row is none
+      and unit_rows.read_beneath(@header, @grid, row, below) is some(unit_row) {
     @unit_row = unit_row
   } else if row.is_comment {
     // A comment, or data that was commented out, says nothing for or against the header.
@@ -391,9 +333,6 @@ fn Block.has_other_separators(self) -> Bool {
     plain.bytes.any(byte => byte is ',' | ';' | '|' | ':' | '=')
   })
 }
-
-// People put a space after a comma, and most programs don't.
-fn is_compact(row: Row) -> Bool { not row.text.contains(", ") and not row.text.contains("; ") }
 
 fn looks_like_code(row: Row) -> Bool {
   row.cells.any(cell => {
