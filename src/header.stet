@@ -11,7 +11,6 @@ import ./header/signs {
 }
 import ./header/unit_rows
 import ./headings
-import ./headings/brackets
 import ./notations { Notation }
 import ./rows { Delimiter, Row }
 
@@ -47,7 +46,7 @@ pub fn Block.notation(self) -> Notation {
 const lookahead = 12
 
 // How many lines of notes can be around even the shortest table.
-const stray_lines = 20
+pub const stray_lines = 20
 
 // What a text holds, for every delimiter. `headers` has the keys of each line that might be one,
 // even if it can't begin a block, as "plot,yield,10,20" can't.
@@ -64,37 +63,6 @@ pub fn find(text: Str) -> Findings {
   }
 
   found
-}
-
-// Returns the block that is the file's table. A tie goes to the first.
-pub fn choose(blocks: [Block], is_cut: Bool) -> read Block? {
-  claim if result is some(chosen) {
-    any block in blocks { identical(block, chosen) }
-  }
-
-  ranked = List
-    .filled_by(blocks.size, at => at)
-    .filter(at => blocks[at].is_table(is_cut))
-    .sorted_by(at => (blocks[at].may_be_settings(), -blocks[at].weight()))
-
-  var misread: Delimiter? = none
-  if ranked.first_where(at => blocks[at].delimiter == :spaces) is some(by_words)
-      and ranked.first_where(at => blocks[at].delimiter == :gaps) is some(by_gaps) {
-    misread = worse_reading(blocks[by_words], blocks[by_gaps])
-  }
-
-  blocks[try ranked.first_where(at => blocks[at].delimiter != misread)]
-}
-
-// If these are two readings of one table, returns the one to pass over. Weight can't tell, as there
-// are always more words than cells. A header that's farther from the rows may be a preamble, which
-// happens to have a word or a gap for each column.
-fn worse_reading(by_words: Block, by_gaps: Block) -> Delimiter? {
-  lines = Set.of(by_words.rows.map(row => row.line))
-  if not by_gaps.rows.any(row => lines.has(row.line)) { return none }
-  nearer = by_gaps.header.line - by_words.header.line
-  more_values = by_gaps.value_count() - by_words.value_count()
-  if min(nearer, more_values) >= 0 and max(nearer, more_values) > 0 { :spaces } else { :gaps }
 }
 
 fn blocks_of(all_rows: [Row], delimiter: Delimiter) -> List<Block> {
@@ -285,76 +253,9 @@ fn Block.add(edit self, row: Row, below: [Row]) {
   }
 }
 
-// Prose has commas and spaces too, so a block needs more to show for itself the fewer values it
-// has.
-fn Block.is_table(self, is_cut: Bool) -> Bool {
-  // A few lines that happen to line up in a long script or document aren't its table.
-  if @rows_below > 4 * @rows.size + stray_lines or looks_like_code(@header) { return false }
-
-  // With no space inside any cell, it's for the reading word by word to say.
-  if @delimiter == :gaps and not has_phrase(@header) and not @rows.any(row => has_phrase(row)) {
-    return false
-  }
-
-  if @delimiter.is_spaces() {
-    return not @has_other_separators()
-      and @rows.size > @misfits
-      and 2 * @value_count() >= @rows.size * @grid.width
-  }
-
-  if @may_be_settings() and @has_values[1] and 4 * @value_count() < 3 * @rows.size { return false }
-  if 2 * @rows.count(row => row.has_value()) > @rows.size {
-    // Lines at the end of a short table, such as a signature, shouldn't outvote it.
-    return 2 * @rows.size >= @misfits
-  }
-
-  if @header.line > @rows.size + stray_lines { return false }
-  if @headings().any(heading => without_inner_equals(heading).words().count() > 5) { return false }
-  if @rows.is_empty() {
-    return is_compact(@header) and @rows_below == 0 and not is_cut and not @header.is_comment
-  }
-
-  full_rows = @rows.count(row => row.cells.size >= @grid.width)
-  (is_compact(@header) or full_rows >= 3) and 4 * full_rows >= 3 * (@rows.size + @misfits)
-}
-
-fn has_phrase(row: Row) -> Bool { row.cells.any(cell => cell.has(' ')) }
-
-// Whether a header with spaces is more likely a list of labels, or one with another delimiter.
-// Between wide gaps, a heading can be "Yield, t/ha" or "Temp (S/N: 7)".
-fn Block.has_other_separators(self) -> Bool {
-  @header.text.has('\t') or @headings().any(heading => {
-    plain = if @delimiter == :gaps {
-      brackets.replace_brackets(heading, _ => "").replace(", ", " ")
-    } else {
-      without_inner_equals(heading)
-    }
-
-    plain.bytes.any(byte => byte is ',' | ';' | '|' | ':' | '=')
-  })
-}
-
-fn looks_like_code(row: Row) -> Bool {
-  row.cells.any(cell => {
-    cell.has('{')
-      or without_inner_equals(cell).contains(" = ")
-      or cell.contains("<-")
-      or cell.ends_with(";")
-      or cell.count("(") > cell.count(")")
-  })
-}
-
-// An equals sign in brackets only explains its heading, as in "Lodging (1 = none)".
-fn without_inner_equals(heading: Str) -> Text {
-  brackets.replace_brackets(heading, inside => inside.replace("=", ""))
-}
-
 // A preamble such as "Station,Ames" over "Latitude,42.0" looks like a table of two columns.
-fn Block.may_be_settings(self) -> Bool {
+pub fn Block.may_be_settings(self) -> Bool {
   @grid.width == 2 and not @has_values[0] and not is_familiar(@header.cell(1))
 }
 
-fn Block.value_count(self) -> Int { @rows.sum(row => row.value_count()) }
-
-// Values count twice, since the wrong delimiter leaves few of them whole.
-fn Block.weight(self) -> Int { @rows.sum(row => row.filled_count()) + @value_count() }
+pub fn Block.value_count(self) -> Int { @rows.sum(row => row.value_count()) }

@@ -1,4 +1,6 @@
 // Returns the headings of a text's table, with bars between them.
+import ./header/choice { choose }
+
 fn header_of(text: Str, is_cut: Bool = false) -> Text? {
   blocks = find(text).blocks
   (try choose(blocks, is_cut)).headings().join("|")

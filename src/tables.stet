@@ -3,6 +3,7 @@ import ./archive { Head, Obstacle }
 import ./dates { Period }
 import ./decoding
 import ./header { Block }
+import ./header/choice
 import ./headings
 import ./headings/names { Name }
 import ./origin
@@ -199,7 +200,7 @@ fn find_table(text: Str, is_cut: Bool, edit headers: Set<List<Text>>) -> Block? 
 
   found = header.find(text)
   headers.extend(found.headers)
-  block = try header.choose(found.blocks, is_cut)
+  block = try choice.choose(found.blocks, is_cut)
   _ = headers.add(block.keys())
   copy block
 }

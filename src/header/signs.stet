@@ -28,3 +28,8 @@ pub fn mostly_values(some_rows: [Row], column: Int) -> Bool {
   kinds = some_rows.map(row => row.kind(column))
   kinds.count(kind => kind.is_value()) > kinds.count(kind => kind == :word)
 }
+
+// An equals sign in brackets only explains its heading, as in "Lodging (1 = none)".
+pub fn without_inner_equals(heading: Str) -> Text {
+  brackets.replace_brackets(heading, inside => inside.replace("=", ""))
+}
