@@ -2,7 +2,7 @@
 import unicode
 import ./cells
 import ./dates { Period }
-import ./header { Block }
+import ./header/blocks { Block }
 import ./headings
 import ./headings/brackets
 import ./headings/names

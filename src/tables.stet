@@ -2,7 +2,8 @@
 import ./archive { Head, Obstacle }
 import ./dates { Period }
 import ./decoding
-import ./header { Block }
+import ./header
+import ./header/blocks { Block }
 import ./header/choice
 import ./headings
 import ./headings/names { Name }

@@ -1,6 +1,6 @@
 // Chooses which of a text's blocks is its table: the largest whose rows line up with its header.
-import ../header { Block, stray_lines }
 import ../rows { Row }
+import ./blocks { Block, stray_lines }
 import ./signs { is_compact, without_inner_equals }
 import ./spaces
 

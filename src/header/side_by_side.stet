@@ -1,8 +1,8 @@
 // Collects every line that might be a header, since two columns that stand side by side in any of
 // them are never a rename. It takes in far more than the header of the file's table.
-import ../header { Block }
 import ../headings
 import ../rows { Delimiter, Row }
+import ./blocks { Block }
 
 // Returns the keys of each such line. `all_blocks` are those that `all_rows` were divided into.
 pub fn headers_in(all_rows: [Row], all_blocks: [Block], delimiter: Delimiter) -> List<List<Text>> {

@@ -1,8 +1,7 @@
-// Judges the two readings of a text that's lined up with spaces: word by word, and by its wide
-// gaps.
-import ../header { Block }
+// Judges the two readings of a text that's lined up with spaces: word by word, and by wide gaps.
 import ../headings/brackets
 import ../rows { Delimiter, Row }
+import ./blocks { Block }
 import ./signs { without_inner_equals }
 
 pub fn is_table_by_words(block: Block) -> Bool {
