@@ -31,7 +31,7 @@ pub data Block {
   has_values: List<Bool>,
   rows_below: Int,
   rivals: List<Row> = [],
-}
+} where grid.width <= header.cells.size
 
 pub fn Block.headings(self) -> [Str] { @header.cells[..@grid.width] }
 

@@ -4,7 +4,7 @@ import ../rows { Delimiter, Row }
 
 // `width` counts the header's columns, which leave out the blank headings at its end. `reach`
 // counts those too, if rows may have remarks beneath them.
-pub type Grid { pub readonly width: Int, reach: Int, is_spaced: Bool }
+pub type Grid { pub readonly width: Size, reach: Int, is_spaced: Bool }
 
 // There's room for remarks if the blank headings are fewer than the named ones. "Station,Ames,," is
 // only a padded line.
