@@ -186,7 +186,7 @@ test "a known unit in brackets agrees with its other spellings" {
 test "a spelling with no brackets is on the same side as the one with them" {
   spellings = ["wind_knots", "Wind (knots)", "Wind (m/s)", "Wind (m/s)"]
   found = survey_of_years(spellings.map(heading => table_of(heading, "", 6)))
-  expect found.warnings[0].scales.map(scale => scale.files) == [[0, 1], [2, 3]]
+  expect found.warnings[0].sides.map(side => side.files) == [[0, 1], [2, 3]]
 }
 
 test "the format of a date is no reason for a warning, with a slash or without" {
@@ -250,9 +250,9 @@ test "brackets bring a warning just where they differ in a column that states a 
   found = survey_of_years(drawn.map(file => file.text()))
   expect found.layouts.sum(layout => layout.files.size) == drawn.size
   for warning in found.warnings {
-    files = warning.scales.flat_map(scale => scale.files)
+    files = warning.sides.flat_map(side => side.files)
     expect are_mixed(files, drawn) or differ_above_one_word(files.map(at => drawn[at]))
-    expect warning.scales.all(scale => count_units(scale.files.map(at => drawn[at].meaning())) <= 1)
+    expect warning.sides.all(side => count_units(side.files.map(at => drawn[at].meaning())) <= 1)
   }
 
   for set in found.combinations {

@@ -145,8 +145,8 @@ fn divides(warning: Warning, files: Set<Int>) -> Bool {
   claim result == rules.divides(warning, files.keys())
 
   first =
-    warning.scales.find_where(scale => scale.files.any(file => files.has(file))) else return false
-  last = warning.scales.find_last_where(scale => scale.files.any(file => files.has(file)))
+    warning.sides.find_where(side => side.files.any(file => files.has(file))) else return false
+  last = warning.sides.find_last_where(side => side.files.any(file => files.has(file)))
   last != first
-    or (warning.station is not none and not Set.of(warning.scales[first].files).has_all(files))
+    or (warning.station is not none and not Set.of(warning.sides[first].files).has_all(files))
 }

@@ -80,7 +80,7 @@ test "a change elsewhere doesn't hide one station's" {
     ("Dale/2005.csv", "plot,height,notes\n,{each("", "mm")},\n1,880,\n2,900,\n"),
   ])
 
-  expect found.warnings.map(warning => (warning.station, warning.scales.map(scale => scale.files)))
+  expect found.warnings.map(warning => (warning.station, warning.sides.map(side => side.files)))
     == [(none, [[0, 1, 2, 3, 4, 5], [6]]), ("Ames", [[0, 1], [2, 3]])]
   expect found.combinations.map(set => (set.layouts, set.warnings))
     == [([0], [1]), ([0, 1], [0, 1])]

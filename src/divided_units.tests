@@ -205,7 +205,7 @@ test "equal values bring a warning just if their units differ, however each divi
 // Returns the files on each side of each warning, and the warnings that each piece of advice names.
 fn warnings_about(texts: [Text]) -> (List<List<List<Int>>>, List<Int>) {
   found = fixtures.survey_of_years(texts)
-  sides = found.warnings.map(warning => warning.scales.map(scale => scale.files))
+  sides = found.warnings.map(warning => warning.sides.map(side => side.files))
   (sides, Set.of(found.combinations.flat_map(set => set.warnings)).keys())
 }
 

@@ -53,8 +53,9 @@ data RenameEntry {
   evidence: List<Text>,
 }
 
-data WarningEntry { label: Text, columns: List<Text>, station: Text?, scales: List<ScaleEntry> }
-data ScaleEntry { unit: Text?, typical: F64?, conversion: (Text, Text)?, files: List<Text> }
+// Scripts know a warning's sides as its scales.
+data WarningEntry { label: Text, columns: List<Text>, station: Text?, scales: List<SideEntry> }
+data SideEntry { unit: Text?, typical: F64?, conversion: (Text, Text)?, files: List<Text> }
 
 data CombinationEntry {
   layouts: List<Text>,
@@ -149,11 +150,11 @@ fn warning_entry(found: Survey, at: Int) -> WarningEntry {
     label: warnings.label(at),
     columns: warning.keys,
     station: warning.station,
-    scales: warning.scales.map(scale => ScaleEntry {
-      unit: scale.unit?.shown,
-      typical: scale.spread?.middle,
-      conversion: scale.jump?.guess.map(((from, to)) => ("{from.symbol}", "{to.symbol}")),
-      files: scale.files.map(file => found.files[file].path),
+    scales: warning.sides.map(side => SideEntry {
+      unit: side.unit?.shown,
+      typical: side.spread?.middle,
+      conversion: side.jump?.guess.map(((from, to)) => ("{from.symbol}", "{to.symbol}")),
+      files: side.files.map(file => found.files[file].path),
     }),
   }
 }

@@ -191,7 +191,7 @@ test "maize and soybean that are given one unit no longer seem to differ" {
 // Returns the files on each side of each warning. The first heights are given a unit.
 fn sides_for(given: [F64], others: [F64]) -> List<List<Int>> {
   survey_of_heights(given, others).warnings
-    .flat_map(warning => warning.scales.map(scale => scale.files))
+    .flat_map(warning => warning.sides.map(side => side.files))
 }
 
 fn survey_of_heights(given: [F64], others: [F64]) -> Survey {
@@ -286,7 +286,7 @@ test "given units are never on two sides, and hide no other unit" (
   for a, first in in_order {
     for b, second in in_order[..a] {
       is_parted = found.warnings.any(warning => {
-        warning.scales.count(scale => scale.files.has(a) or scale.files.has(b)) == 2
+        warning.sides.count(side => side.files.has(a) or side.files.has(b)) == 2
       })
 
       if (first.own else first.decided) is some(one)

@@ -15,7 +15,7 @@ table Preamble | text: Str {
   padded       | "Station,Ames,,\nYear,2004,,\n,,,\n"
   comments     | "# Wheat, barley, oats\n# checked; twice\n"
   stray_quote  | "\"Quoted title\n"
-  dictionary   | "column,meaning,source\nplot,its number,map\ndry,weighed,scale\n\n"
+  dictionary   | "column,meaning,source\nplot,its number,map\ndry,weighed,side\n\n"
 }
 
 test "the header is found beneath each preamble, with each delimiter" {

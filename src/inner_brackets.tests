@@ -130,8 +130,8 @@ test "whatever follows its brackets, a unit gives the report that it would at th
   inside = survey_of_years(drawn.map(file => file.text(measure.name, remark)))
   at_end = survey_of_years(drawn.map(file => file.text("{measure.name} {remark}", "")))
   expect inside.renames.map(rename => rename.clues) == at_end.renames.map(rename => rename.clues)
-  expect inside.warnings.map(warning => warning.scales)
-    == at_end.warnings.map(warning => warning.scales)
+  expect inside.warnings.map(warning => warning.sides)
+    == at_end.warnings.map(warning => warning.sides)
   if drawn[0].unit.meaning != drawn[1].unit.meaning { expect inside.warnings.size == 1 }
 }
 

@@ -5,7 +5,7 @@ import ./family { Descent }
 import ./layouts { Layout, Use }
 import ./renames { Rename }
 import ./survey { Survey }
-import ./warnings { Scale, Warning }
+import ./warnings { Side, Warning }
 
 // Names and headings come from other people's files, so every line is made safe for a terminal.
 fn add_line(edit out: Text, line: Str) { out.add("{printf.replace_control_chars(line)}\n") }
@@ -133,13 +133,13 @@ fn add_warnings(edit out: Text, found: Survey, lists_files: Bool) {
     names = subject_of(warning, found)
     place = if warning.station is some(station) { " at {station}" } else { "" }
     add_line(edit out, "{warnings.label(at)}  {names} seems to have changed units{place}")
-    for scale in warning.scales {
-      add_line(edit out, "    {describe_scale(scale)}")
-      for use in layouts.usage_of(scale.files, found.files) {
+    for side in warning.sides {
+      add_line(edit out, "    {describe_side(side)}")
+      for use in layouts.usage_of(side.files, found.files) {
         add_line(edit out, "        {describe_use(use)}")
       }
 
-      if lists_files { add_paths(edit out, found, scale.files) }
+      if lists_files { add_paths(edit out, found, side.files) }
     }
   }
 }
@@ -148,11 +148,11 @@ fn subject_of(warning: Warning, found: Survey) -> Text {
   warning.keys.map(key => found.heading(key)).join(" / ")
 }
 
-fn describe_scale(scale: Scale) -> Text {
+fn describe_side(side: Side) -> Text {
   var facts = List<Text>()
-  if scale.unit is some(unit) { facts.push("labeled {unit.shown}") }
-  if scale.spread is some(spread) { facts.push("values near {rounded(spread.middle)}") }
-  if scale.jump is some(jump) {
+  if side.unit is some(unit) { facts.push("labeled {unit.shown}") }
+  if side.spread is some(spread) { facts.push("values near {rounded(spread.middle)}") }
+  if side.jump is some(jump) {
     if jump.guess?.0.quantity != :temperature { facts.push(describe_ratio(jump.ratio)) }
     if jump.guess is some((from, to)) {
       facts.push("as if in {to.symbol} rather than {from.symbol}")

@@ -8,7 +8,7 @@ import ./renames { Rename }
 import ./stated { Identity, Stated }
 import ./survey { Survey }
 import ./tables { Column, File, Gist }
-import ./warnings { Scale, Warning }
+import ./warnings { Side, Warning }
 
 // Rules 1 and 2. A file that isn't a table has a reason, by its type.
 
@@ -135,15 +135,15 @@ pub spec fn is_about(warning: Warning, columns: [Text], lineages: Lineages) -> B
 // Some of the files are on one side, and some on another. If the warning is about one station, a
 // file that's on no side might be on any.
 pub spec fn divides(warning: Warning, files: [Int]) -> Bool {
-  any i, scale in warning.scales {
-    has_any(scale.files, files)
-      and ((any j, other in warning.scales { i != j and has_any(other.files, files) })
-        or (warning.station is not none and any file in files { not scale.files.has(file) }))
+  any i, side in warning.sides {
+    has_any(side.files, files)
+      and ((any j, other in warning.sides { i != j and has_any(other.files, files) })
+        or (warning.station is not none and any file in files { not side.files.has(file) }))
   }
 }
 
-pub spec fn has_any(side: [Int], files: [Int]) -> Bool {
-  any file in side { files.has(file) }
+pub spec fn has_any(some_files: [Int], files: [Int]) -> Bool {
+  any file in some_files { files.has(file) }
 }
 
 // Rule 6, for tables that state different units, or have one in brackets.
@@ -235,13 +235,13 @@ pub spec fn warns_of_units(set: Combination, a: Int, b: Int, found: Survey) -> B
 pub spec fn shows(warning: Warning, file: Int, column: Column) -> Bool {
   warning.keys.has(column.key)
     and unit_of(column) is some(unit)
-    and has_side(warning.scales, file, unit)
+    and has_side(warning.sides, file, unit)
 }
 
 // Whether the file is on a side that's labeled with this unit.
-pub spec fn has_side(scales: [Scale], file: Int, unit: Identity) -> Bool {
-  any scale in scales {
-    scale.files.has(file) and scale.unit is some(label) and label.id == unit
+pub spec fn has_side(sides: [Side], file: Int, unit: Identity) -> Bool {
+  any side in sides {
+    side.files.has(file) and side.unit is some(label) and label.id == unit
   }
 }
 
@@ -302,7 +302,7 @@ pub spec fn is_a_table(at: Int, files: [File]) -> Bool {
 }
 
 pub spec fn has_only_tables(warning: Warning, files: [File]) -> Bool {
-  every scale in warning.scales {
-    every at in scale.files { is_a_table(at, files) }
+  every side in warning.sides {
+    every at in side.files { is_a_table(at, files) }
   }
 }

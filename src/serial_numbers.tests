@@ -188,7 +188,7 @@ test "a spelling without the brackets or the colon has the same serial number, a
   texts = spellings.map(heading => table_of(heading, "", 20))
   expect sides_in(texts) == []
   found = survey_of_years(texts + [table_of("Temp °C", "", 20)])
-  expect found.warnings[0].scales.map(scale => (scale.unit?.shown, scale.files))
+  expect found.warnings[0].sides.map(side => (side.unit?.shown, side.files))
     == [("°F", [0, 1, 2]), ("°C", [3])]
 }
 
@@ -269,7 +269,7 @@ test "whatever the loggers, a warning gives just the units that the files state"
   found = survey_of_years(exports.map(file => file.text()))
   unit_count = count_units(exports.map(file => file.temperature.meaning))
   stated_units = Set.of(exports.map(file => "{file.temperature.unit}")).filter(unit => unit != "")
-  labels = found.warnings.flat_map(warning => warning.scales.filter_map(scale => scale.unit?.shown))
+  labels = found.warnings.flat_map(warning => warning.sides.filter_map(side => side.unit?.shown))
 
   expect found.layouts.sum(layout => layout.files.size) == exports.size
   if unit_count > 1 {

@@ -299,6 +299,6 @@ test "the rest are surveyed as if the skipped tables were damaged" (drawn: Archi
   expect unused_lines(found) == (idle + unused_lines(wanted)).sorted()
 
   offered = found.combinations.flat_map(set => set.layouts.flat_map(at => found.layouts[at].files))
-  on_sides = found.warnings.flat_map(warning => warning.scales.flat_map(scale => scale.files))
+  on_sides = found.warnings.flat_map(warning => warning.sides.flat_map(side => side.files))
   for at in offered + on_sides { expect not skips.has(found.files[at].path) }
 }

@@ -170,7 +170,7 @@ test "files are stacked with a warning exactly when they state different units" 
   expect found.layouts.sum(layout => layout.files.size) == drawn.size
   expect found.warnings.is_empty() == (count_units(meanings) <= 1)
   for warning in found.warnings {
-    expect warning.scales.all(scale => count_units(scale.files.map(at => meanings[at])) <= 1)
+    expect warning.sides.all(side => count_units(side.files.map(at => meanings[at])) <= 1)
   }
 
   for set in found.combinations {

@@ -123,7 +123,7 @@ pub fn of(take files: List<File>, decided: [Decision] = []) -> Survey {
   // Nor is one on a side of a warning.
   claim if succeeds {
     every warning in result.warnings {
-      every scale in warning.scales { rules.has_none_skipped(scale.files, result.files, decided) }
+      every side in warning.sides { rules.has_none_skipped(side.files, result.files, decided) }
     }
   }
 

@@ -12,7 +12,7 @@ import ./warnings/gathering { Reading, Series, are_among, has_file }
 // Files that seem to agree on a unit. `unit` is as the earliest of them to state one spells it.
 // `jump` is from the values of the warning's first scale. If a given unit holds together files
 // whose values differ, `parts` has each cluster's values.
-pub data Scale {
+pub data Side {
   files: List<Int>,
   unit: Stated?,
   spread: Spread?,
@@ -21,7 +21,7 @@ pub data Scale {
 }
 
 // `scales` has two or more, by date. `station` is set if the change only shows within its files.
-pub data Warning { keys: List<Text>, station: Text?, scales: List<Scale> }
+pub data Warning { keys: List<Text>, station: Text?, sides: List<Side> }
 
 pub fn label(warning: Int) -> Text { "W{warning + 1}" }
 
@@ -41,7 +41,7 @@ fn warnings_in(files: [File], lineages: Lineages) -> List<Warning> {
   prove every series in measurements {
     if have_two_units(series.readings) {
       any warning in found {
-        warning.keys == series.keys.keys() and show_units(warning.scales, series.readings)
+        warning.keys == series.keys.keys() and show_units(warning.sides, series.readings)
       }
     }
   }
@@ -50,14 +50,14 @@ fn warnings_in(files: [File], lineages: Lineages) -> List<Warning> {
 }
 
 // Each reading that has a unit is on a side that's labeled with it.
-spec fn show_units(scales: [Scale], readings: [Reading]) -> Bool {
+spec fn show_units(scales: [Side], readings: [Reading]) -> Bool {
   every reading in readings {
     if reading.unit is some(unit) { rules.has_side(scales, reading.file, unit.id) }
   }
 }
 
 // No side has a file that isn't among the readings.
-spec fn are_drawn_from(scales: [Scale], readings: [Reading]) -> Bool {
+spec fn are_drawn_from(scales: [Side], readings: [Reading]) -> Bool {
   every scale in scales {
     every file in scale.files { has_file(readings, file) }
   }
@@ -72,10 +72,10 @@ spec fn have_two_units(readings: [Reading]) -> Bool {
 }
 
 fn warnings_for(series: Series, files: [File]) -> List<Warning> {
-  claim every warning in result { are_drawn_from(warning.scales, series.readings) }
+  claim every warning in result { are_drawn_from(warning.sides, series.readings) }
   claim if have_two_units(series.readings) {
     any warning in result {
-      warning.keys == series.keys.keys() and show_units(warning.scales, series.readings)
+      warning.keys == series.keys.keys() and show_units(warning.sides, series.readings)
     }
   }
 
@@ -88,7 +88,7 @@ fn warnings_for(series: Series, files: [File]) -> List<Warning> {
 
   // Single files are more exact, except that a Fahrenheit winter passes for a Celsius summer.
   if by_year.size > 1 and quantity == :temperature {
-    return [Warning { keys, station: none, scales: by_year }]
+    return [Warning { keys, station: none, sides: by_year }]
   }
 
   scales = if by_year.size > 1 and by_file.size == 1 { by_year } else { by_file }
@@ -97,9 +97,9 @@ fn warnings_for(series: Series, files: [File]) -> List<Warning> {
     station_warnings(keys, readings.filter(reading => side.has(reading.file)), quantity, files)
   })
 
-  prove every warning in at_stations { are_drawn_from(warning.scales, readings) }
+  prove every warning in at_stations { are_drawn_from(warning.sides, readings) }
   if scales.size > 1 {
-    [Warning { keys, station: none, scales }] + at_stations
+    [Warning { keys, station: none, sides: scales }] + at_stations
   } else {
     at_stations
   }
@@ -113,7 +113,7 @@ fn station_warnings(
   quantity: Quantity?,
   files: [File],
 ) -> List<Warning> {
-  claim every warning in result { are_drawn_from(warning.scales, readings) }
+  claim every warning in result { are_drawn_from(warning.sides, readings) }
 
   var by_station = Map<Text, List<Reading>>()
   for reading in readings {
@@ -125,13 +125,13 @@ fn station_warnings(
   }
 
   by_station
-    .map((station, own) => Warning { keys, station, scales: scales_of(own, quantity) })
-    .filter(warning => warning.scales.count(scale => scale.files.size >= 2) >= 2)
+    .map((station, own) => Warning { keys, station, sides: scales_of(own, quantity) })
+    .filter(warning => warning.sides.count(scale => scale.files.size >= 2) >= 2)
 }
 
 // Weather varies so much from file to file that it can hide a change. This compares each station's
 // whole years instead, and returns no scales unless two years or more are on each side.
-fn yearly_scales_of(readings: [Reading], quantity: Quantity?, files: [File]) -> List<Scale> {
+fn yearly_scales_of(readings: [Reading], quantity: Quantity?, files: [File]) -> List<Side> {
   claim result.is_empty() or show_units(result, readings)
   claim are_drawn_from(result, readings)
 
@@ -185,7 +185,7 @@ fn spread_of_year(year: [Reading], quantity: Quantity?) -> Spread? {
 }
 
 // Takes a scale whose `files` stand for years, and returns it with those years' files.
-fn in_files(scale: Scale, years: [List<Reading>]) -> Scale {
+fn in_files(scale: Side, years: [List<Reading>]) -> Side {
   claim identical(result.unit, scale.unit)
   claim every file in result.files {
     any year in years { has_file(year, file) }
@@ -198,7 +198,7 @@ fn in_files(scale: Scale, years: [List<Reading>]) -> Scale {
   }
 
   members = scale.files.flat_map(year => years[year])
-  Scale {
+  Side {
     ..scale,
     files: members.map(reading => reading.file).sorted(),
     spread: typical_of(members),
@@ -206,7 +206,7 @@ fn in_files(scale: Scale, years: [List<Reading>]) -> Scale {
 }
 
 // Returns the sets of files that seem to agree. Those that were given one unit always do.
-fn scales_of(readings: [Reading], quantity: Quantity?) -> List<Scale> {
+fn scales_of(readings: [Reading], quantity: Quantity?) -> List<Side> {
   claim are_drawn_from(result, readings)
   claim show_units(result, readings)
 
@@ -218,7 +218,7 @@ fn scales_of(readings: [Reading], quantity: Quantity?) -> List<Scale> {
   scales_as_decided(readings, quantity)
 }
 
-fn scales_as_decided(readings: [Reading], quantity: Quantity?) -> List<Scale> {
+fn scales_as_decided(readings: [Reading], quantity: Quantity?) -> List<Side> {
   claim are_drawn_from(result, readings)
   claim show_units(result, readings)
 
@@ -242,7 +242,7 @@ fn by_unit(readings: [Reading]) -> List<List<Reading>> {
 }
 
 // Returns the readings with a given unit on each scale that has any.
-fn given_on_each(scales: [Scale], readings: [Reading]) -> List<List<Reading>> {
+fn given_on_each(scales: [Side], readings: [Reading]) -> List<List<Reading>> {
   given = Map.of(readings.filter(reading => reading.is_given), reading => (reading.file, reading))
   if given.is_empty() { return [] }
   scales
@@ -251,7 +251,7 @@ fn given_on_each(scales: [Scale], readings: [Reading]) -> List<List<Reading>> {
 }
 
 // This is like clusters_of, but the readings with a given unit are all in one cluster.
-fn clusters_as_decided(readings: [Reading], quantity: Quantity?) -> List<Scale> {
+fn clusters_as_decided(readings: [Reading], quantity: Quantity?) -> List<Side> {
   claim are_drawn_from(result, readings)
   claim every cluster in result { cluster.unit == readings[0].unit }
   claim every reading in readings {
@@ -275,10 +275,10 @@ fn clusters_as_decided(readings: [Reading], quantity: Quantity?) -> List<Scale> 
     }
   }
 
-  [Scale { ..given, parts: parts.filter_map(members => typical_of(members)) }] + others
+  [Side { ..given, parts: parts.filter_map(members => typical_of(members)) }] + others
 }
 
-fn without_given(cluster: Scale, readings: [Reading]) -> Scale {
+fn without_given(cluster: Side, readings: [Reading]) -> Side {
   claim result.unit == cluster.unit
   claim every file in result.files { has_file(readings, file) }
   claim every reading in readings {
@@ -290,8 +290,8 @@ fn without_given(cluster: Scale, readings: [Reading]) -> Scale {
   cluster_of(others, cluster.unit)
 }
 
-fn cluster_of(readings: [Reading], unit: Stated?) -> Scale {
-  Scale { files: readings.map(reading => reading.file), unit, spread: typical_of(readings) }
+fn cluster_of(readings: [Reading], unit: Stated?) -> Side {
+  Side { files: readings.map(reading => reading.file), unit, spread: typical_of(readings) }
 }
 
 fn typical_of(readings: [Reading]) -> Spread? {
@@ -300,13 +300,13 @@ fn typical_of(readings: [Reading]) -> Spread? {
 
 // The largest clusters have first call on the others. But one with parts goes before them, so that
 // they're all compared with each part.
-fn join_clusters(clusters: [Scale], readings: [Reading], quantity: Quantity?) -> List<Scale> {
+fn join_clusters(clusters: [Side], readings: [Reading], quantity: Quantity?) -> List<Side> {
   proved require show_units(clusters, readings)
   proved require are_drawn_from(clusters, readings)
   claim are_drawn_from(result, readings)
   claim show_units(result, readings)
 
-  var scales = List<Scale>()
+  var scales = List<Side>()
   ranked = clusters.sorted_by(cluster => (cluster.parts.is_empty(), -cluster.files.size))
   for at, cluster in ranked {
     invariant keep_sides(scales, ranked[..at])
@@ -319,7 +319,7 @@ fn join_clusters(clusters: [Scale], readings: [Reading], quantity: Quantity?) ->
 }
 
 // A file that was on a labeled side of `earlier` is on one with that label in `scales`.
-spec fn keep_sides(scales: [Scale], earlier: [Scale]) -> Bool {
+spec fn keep_sides(scales: [Side], earlier: [Side]) -> Bool {
   every scale in earlier {
     if scale.unit is some(unit) {
       every file in scale.files { rules.has_side(scales, file, unit.id) }
@@ -327,7 +327,7 @@ spec fn keep_sides(scales: [Scale], earlier: [Scale]) -> Bool {
   }
 }
 
-spec fn have_only_files_of(scales: [Scale], earlier: [Scale]) -> Bool {
+spec fn have_only_files_of(scales: [Side], earlier: [Side]) -> Bool {
   every scale in scales {
     every file in scale.files {
       any own in earlier { own.files.has(file) }
@@ -336,7 +336,7 @@ spec fn have_only_files_of(scales: [Scale], earlier: [Scale]) -> Bool {
 }
 
 // A cluster joins the first scale that it doesn't conflict with, or else starts one.
-fn add_cluster(edit scales: List<Scale>, cluster: Scale, quantity: Quantity?) {
+fn add_cluster(edit scales: List<Side>, cluster: Side, quantity: Quantity?) {
   claim keep_sides(scales, old scales) and keep_sides(scales, [cluster])
   claim have_only_files_of(scales, old scales + [cluster])
 
@@ -352,7 +352,7 @@ fn add_cluster(edit scales: List<Scale>, cluster: Scale, quantity: Quantity?) {
 
 // Sorts files and scales by date. The earliest file spells its scale's unit, and jumps are from the
 // earliest scale.
-fn put_in_order(edit scales: [Scale], readings: [Reading], quantity: Quantity?) {
+fn put_in_order(edit scales: [Side], readings: [Reading], quantity: Quantity?) {
   claim keep_sides(scales, old scales)
   claim have_only_files_of(scales, old scales)
 
@@ -373,25 +373,25 @@ fn put_in_order(edit scales: [Scale], readings: [Reading], quantity: Quantity?) 
 }
 
 // If only a part of a scale differs from the others, its middle value wouldn't explain the warning.
-fn spread_to_show(scale: Scale, others: [Scale], quantity: Quantity?) -> Spread? {
+fn spread_to_show(scale: Side, others: [Side], quantity: Quantity?) -> Spread? {
   if scale.parts.is_empty() { return scale.spread }
   rivals = others.filter(other => not stated.differ(scale.unit, other.unit))
   if rivals.any(other => jump_between(scale, other, quantity) is not none) { return scale.spread }
   rivals.filter_map(other => differing_part(scale, other, quantity)).first() else scale.spread
 }
 
-fn conflict(a: Scale, b: Scale, quantity: Quantity?) -> Bool {
+fn conflict(a: Side, b: Side, quantity: Quantity?) -> Bool {
   stated.differ(a.unit, b.unit)
     or jump_between(a, b, quantity) is not none
     or differing_part(a, b, quantity) is not none
 }
 
-fn differing_part(a: Scale, b: Scale, quantity: Quantity?) -> Spread? {
+fn differing_part(a: Side, b: Side, quantity: Quantity?) -> Spread? {
   other = try b.spread
   a.parts.first_where(own => jumps.between(own, other, quantity, a.unit?.unit()) is not none)
 }
 
-fn jump_between(a: Scale, b: Scale, quantity: Quantity?) -> Jump? {
+fn jump_between(a: Side, b: Side, quantity: Quantity?) -> Jump? {
   jump = try jumps.between(try a.spread, try b.spread, quantity, a.unit?.unit())
   is_unfamiliar = stated.is_unfamiliar(a.unit) or stated.is_unfamiliar(b.unit)
   if is_unfamiliar { Jump { ..jump, guess: none } } else { jump }
@@ -399,7 +399,7 @@ fn jump_between(a: Scale, b: Scale, quantity: Quantity?) -> Jump? {
 
 // Divides readings that state the same unit wherever there's a gap between their middle values.
 // Ordinary variation leaves no gaps, however far apart its extremes are.
-fn clusters_of(readings: [Reading], quantity: Quantity?) -> List<Scale> {
+fn clusters_of(readings: [Reading], quantity: Quantity?) -> List<Side> {
   claim are_drawn_from(result, readings)
   claim every cluster in result { cluster.unit == readings[0].unit }
   claim every reading in readings {
@@ -412,7 +412,7 @@ fn clusters_of(readings: [Reading], quantity: Quantity?) -> List<Scale> {
     .sorted_by(((_, spread)) => spread.middle)
   unmeasured = readings.filter(reading => reading.spread is none).map(reading => reading.file)
 
-  var clusters = List<Scale>(), start = 0
+  var clusters = List<Side>(), start = 0
   min_gap = min_gap_for(measured.map(((_, spread)) => spread))
   for last in 0..measured.size {
     invariant start <= last and (last < measured.size or start == last)
@@ -425,13 +425,13 @@ fn clusters_of(readings: [Reading], quantity: Quantity?) -> List<Scale> {
         or is_gap(measured[last].1.middle, measured[end].1.middle, min_gap, quantity) {
       part = measured[start..end]
       spread = samples.typical(part.map(((_, own)) => own))
-      clusters.push(Scale { files: part.map(((file, _)) => file), unit, spread })
+      clusters.push(Side { files: part.map(((file, _)) => file), unit, spread })
       start = end
     }
   }
 
   if not unmeasured.is_empty() {
-    clusters.push(Scale { files: unmeasured, unit, spread: none })
+    clusters.push(Side { files: unmeasured, unit, spread: none })
   }
 
   clusters

@@ -2,32 +2,34 @@ import random
 import ./fixtures { plots, survey_of }
 import ./report
 
-// Surveys one station's tables, a year apart, and returns the files of each scale that's warned of.
-fn scales_in(texts: [Text]) -> List<List<Int>> {
+// Surveys one station's tables, a year apart, and returns the files of each side that's warned of.
+fn files_by_side(texts: [Text]) -> List<List<Int>> {
   paths = List.filled_by(texts.size, i => "Ames/{2000 + i}.csv")
   found = survey_of(List.filled_by(texts.size, i => (paths[i][..], texts[i][..])))
-  found.warnings.flat_map(warning => warning.scales.map(scale => scale.files))
+  found.warnings.flat_map(warning => warning.sides.map(side => side.files))
 }
 
 test "values that jump under the same heading, even if they jump back" {
   heading = each("yield", "yield (kg/ha)", "mystery")
-  expect scales_in([5200.0, 4100.0, 5.5, 4.8, 6000.0].map(middle => plots(heading, middle)))
+  expect files_by_side([5200.0, 4100.0, 5.5, 4.8, 6000.0].map(middle => plots(heading, middle)))
     == [[0, 1, 4], [2, 3]]
 }
 
 test "stated units that differ, even if the values don't" {
-  expect scales_in([
+  expect files_by_side([
     plots("yield (kg/ha)", 5000.0),
     plots("yield_lb_ac", 4800.0),
     plots("yield", 5100.0),
   ]) == [[0, 2], [1]]
-  expect scales_in(["plot,yield\n,kg/ha\n1,NA\n2,4\n", "plot,yield\n,t/ha\n1,4\n"]) == [[0], [1]]
+  expect files_by_side(["plot,yield\n,kg/ha\n1,NA\n2,4\n", "plot,yield\n,t/ha\n1,4\n"])
+    == [[0], [1]]
 }
 
 test "no warning for a bad year, for plot numbers, or for two units side by side" {
-  expect scales_in([5200.0, 1900.0, 4800.0].map(middle => plots("yield", middle))).is_empty()
-  expect scales_in([2.0, 2000.0].map(middle => plots("sample_id", middle))).is_empty()
-  expect scales_in(["temp_c,temp_f\n20,68\n21,70\n", "temp_c,temp_f\n10,50\n11,52\n"]).is_empty()
+  expect files_by_side([5200.0, 1900.0, 4800.0].map(middle => plots("yield", middle))).is_empty()
+  expect files_by_side([2.0, 2000.0].map(middle => plots("sample_id", middle))).is_empty()
+  expect files_by_side(["temp_c,temp_f\n20,68\n21,70\n", "temp_c,temp_f\n10,50\n11,52\n"])
+    .is_empty()
 }
 
 test "no warning for eighty years of showers" {
@@ -41,7 +43,7 @@ test "no warning for eighty years of showers" {
     "day,rain\n{days.join("")}"
   })
 
-  expect scales_in(years).is_empty()
+  expect files_by_side(years).is_empty()
 }
 
 test "a Fahrenheit winter goes with its own summer" {
@@ -50,7 +52,7 @@ test "a Fahrenheit winter goes with its own summer" {
   texts = (fahrenheit[..] + fahrenheit + celsius + celsius).map(middle => plots("tmax", middle))
   paths = List.filled_by(16, at => "Ames/{2000 + at / 4}/{at % 4}.csv")
   found = survey_of(List.filled_by(16, at => (paths[at][..], texts[at][..])))
-  expect found.warnings.map(warning => warning.scales.map(scale => scale.files))
+  expect found.warnings.map(warning => warning.sides.map(side => side.files))
     == [[List.filled_by(8, at => at), List.filled_by(8, at => 8 + at)]]
 }
 
