@@ -5,7 +5,8 @@ import ./family { Descent }
 import ./layouts { Layout, Use }
 import ./renames { Rename }
 import ./survey { Survey }
-import ./warnings { Side, Warning }
+import ./warnings { Warning }
+import ./warnings/sides { Side }
 
 // Names and headings come from other people's files, so every line is made safe for a terminal.
 fn add_line(edit out: Text, line: Str) { out.add("{printf.replace_control_chars(line)}\n") }

@@ -8,7 +8,8 @@ import ./renames { Rename }
 import ./stated { Identity, Stated }
 import ./survey { Survey }
 import ./tables { Column, File, Gist }
-import ./warnings { Side, Warning }
+import ./warnings { Warning }
+import ./warnings/sides { Side }
 
 // Rules 1 and 2. A file that isn't a table has a reason, by its type.
 
