@@ -1,6 +1,6 @@
 import json
 import ./export
-import ./fixtures { plots, survey_of }
+import ./fixtures { plots, survey_at, survey_of, survey_of_years }
 import ./report
 
 test "layouts combine whole, or on what they share, once their units agree" {
@@ -43,12 +43,10 @@ test "tonnes and kilograms are never stacked without a warning" (tables: List<(B
     plots(if is_short { "yld" } else { "yield" }, if is_tonnes { 5.0 } else { 5000.0 })
   })
 
-  paths = List.filled_by(texts.size, at => "Ames/{2000 + at}.csv")
-  found = survey_of(List.filled_by(texts.size, at => (paths[at][..], texts[at][..])))
+  found = survey_of_years(texts)
   for set in found.combinations {
     files = set.layouts.flat_map(at => found.layouts[at].files)
-    kinds =
-      Set.of(files.map(at => tables[paths.find(found.files[at].path) else panic("unknown")].1))
+    kinds = Set.of(files.map(at => tables[at].1))
     expect set.warnings.is_empty() == (kinds.size == 1)
   }
 }
@@ -165,7 +163,7 @@ test "the printed advice says to settle just the stacked columns whose units dif
 ) {
   texts = trials.map(trial => trial.text())
   paths = List.filled_by(trials.size, at => "{trials[at].station.name}/{2000 + at}.csv")
-  found = survey_of(List.filled_by(trials.size, at => (paths[at][..], texts[at][..])))
+  found = survey_at(paths, texts)
   expect found.layouts.sum(layout => layout.files.size) == trials.size
   expect found.combinations.is_empty() == (trials.size < 2)
 

@@ -1,6 +1,5 @@
 // Whole surveys of files that are damaged beneath their headers.
-import ./archive { Head }
-import ./fixtures { survey_of }
+import ./fixtures { Encoding, file_of, survey_of }
 import ./report
 import ./rows { Delimiter }
 import ./survey
@@ -42,15 +41,11 @@ test "a table that ends in zero bytes still rules out a rename" {
     """
 }
 
-fn file_of(path: Str, bytes: [u8], is_cut: Bool = false) -> File {
-  tables.examine(path, Head { bytes: copy bytes, is_cut })
-}
-
 // Whether Temp °C is found to have become Air temp °C, in an archive that also has this file.
 fn is_renamed_beside(file: File) -> Bool {
   found = survey.of([
-    file_of("Ames/2004.csv", "Day,Rain,Temp °C\n1,4,19\n2,5,20\n"),
-    file_of("Ames/2005.csv", "Day,Rain,Air temp °C\n1,4,19\n2,5,20\n"),
+    file_of("Day,Rain,Temp °C\n1,4,19\n2,5,20\n", "Ames/2004.csv"),
+    file_of("Day,Rain,Air temp °C\n1,4,19\n2,5,20\n", "Ames/2005.csv"),
     file,
   ])
 
@@ -60,25 +55,13 @@ fn is_renamed_beside(file: File) -> Bool {
 test "so does one that ends in half of a character, or in bytes that were never written" {
   ending: List<u8> = each([0xc2], [0xff, 0xff], [0xc2, 0], [0, 0xff])
   bytes = concat(["Day,Temp °C,Air temp °C\n1,19,19\n2,", ending])
-  expect not is_renamed_beside(file_of("x.csv", bytes))
+  expect not is_renamed_beside(file_of(bytes))
 }
 
 test "the line that a zero byte cuts rules out nothing, and nor do those after it" {
   text =
     each("Day,Temp °C,Air temp °C\u{0}\n1,19,19\n", "\u{0}\nDay,Temp °C,Air temp °C\n1,19,19\n")
-  expect is_renamed_beside(file_of("x.csv", text))
-}
-
-type Encoding = utf8 | marked_utf8 | latin1 | little_endian | big_endian
-
-fn Encoding.bytes(self, text: Str) -> List<u8> {
-  match self {
-    :utf8 => copy text.bytes
-    :marked_utf8 => copy "\u{feff}{text}".bytes
-    :latin1 => text.char_list().map(char => u8(Int(char)))
-    :little_endian => "\u{feff}{text}".to_utf16().flat_map(unit => copy unit.le_bytes()[..])
-    :big_endian => "\u{feff}{text}".to_utf16().flat_map(unit => copy unit.be_bytes()[..])
-  }
+  expect is_renamed_beside(file_of(text))
 }
 
 table LineEnd | text: Str {
@@ -102,7 +85,7 @@ test "two columns of one table aren't a rename, whatever bytes come beneath them
   is_cut: Bool,
 ) {
   bytes = logged.bytes(each("", "2,2")) + damage + List.filled(each(0, 3), u8(0))
-  expect not is_renamed_beside(file_of("x.csv", bytes, is_cut))
+  expect not is_renamed_beside(file_of(bytes, is_cut: is_cut))
 }
 
 test "a file with a zero is not text, and has the headers of its whole lines before that" (
@@ -110,7 +93,7 @@ test "a file with a zero is not text, and has the headers of its whole lines bef
   rest: List<u8>,
   is_cut: Bool,
 ) {
-  file = file_of("x.csv", logged.bytes("\nPlot,Oil\u{0}") + rest, is_cut)
+  file = file_of(logged.bytes("\nPlot,Oil\u{0}") + rest, is_cut: is_cut)
   expect file.contents == :unassigned(:not_text)
-  expect file.headers == file_of("x.csv", logged.bytes("")).headers
+  expect file.headers == file_of(logged.bytes("")).headers
 }

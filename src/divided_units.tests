@@ -1,5 +1,5 @@
 // Whole surveys of units that divide, whether by a slash, by "per" or by an exponent.
-import ./fixtures { sides_in, survey_of, table_of }
+import ./fixtures { sides_in, survey_of, survey_of_years, table_of }
 import ./report
 
 test "an exponent in brackets states a unit" {
@@ -194,7 +194,7 @@ test "equal values bring a warning just if their units differ, however each divi
   second: Written,
 ) {
   later = each(rate, other, Rate { ..rate, first: other.first })
-  found = fixtures.survey_of_years([
+  found = survey_of_years([
     first.place.table("Uptake", rate.text(first.style), 90),
     second.place.table("Uptake", later.text(second.style), 90),
   ])
@@ -204,7 +204,7 @@ test "equal values bring a warning just if their units differ, however each divi
 
 // Returns the files on each side of each warning, and the warnings that each piece of advice names.
 fn warnings_about(texts: [Text]) -> (List<List<List<Int>>>, List<Int>) {
-  found = fixtures.survey_of_years(texts)
+  found = survey_of_years(texts)
   sides = found.warnings.map(warning => warning.sides.map(side => side.files))
   (sides, Set.of(found.combinations.flat_map(set => set.warnings)).keys())
 }
@@ -235,7 +235,7 @@ test "a spelling with no brackets agrees with its unit, however that divides" (s
 
 test "tables with the same two units bring no warning, in either order" (style: Style) {
   per_hectare = style.text(:hectare)
-  expect fixtures.survey_of_years([
+  expect survey_of_years([
     "Plot,Oil,N (kg N/ha),N (lb N/ha)\n1,40,90,90\n2,41,90,90\n",
     "Plot,Oil,N (lb N{per_hectare}),N (kg N{per_hectare})\n1,40,NA,NA\n2,41,NA,NA\n",
   ]).warnings.is_empty()

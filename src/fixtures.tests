@@ -6,15 +6,29 @@ import ./decisions
 import ./report
 import ./samples { Sample }
 import ./survey { Survey }
-import ./tables
+import ./tables { File }
+
+pub fn file_of(bytes: [u8], path: Str = "a.csv", is_cut: Bool = false) -> File {
+  tables.examine(path, Head { bytes: copy bytes, is_cut })
+}
 
 // Surveys files that are given as paths and texts, with the text of a decisions file.
 pub fn survey_of(files: [(Str, Str)], decided: Str = "") -> Survey {
-  examined = files.map(((path, text)) => {
-    tables.examine(path, Head { bytes: copy text.bytes, is_cut: false })
-  })
-
+  examined = files.map(((path, text)) => file_of(text, path))
   survey.of(examined, decisions.about(examined, decided))
+}
+
+pub fn survey_at(paths: [Text], texts: [Text], decided: Str = "") -> Survey {
+  survey_of(List.filled_by(paths.size, at => (paths[at][..], texts[at][..])), decided)
+}
+
+// Surveys one station's tables, a year apart. So the survey has them in this order.
+pub fn survey_of_years(texts: [Text], decided: Str = "") -> Survey {
+  survey_at(List.filled_by(texts.size, at => "Ames/{2000 + at}.csv"), texts, decided)
+}
+
+pub fn renames_in(found: Survey) -> List<Text> {
+  found.renames.map(rename => "{rename.from} > {rename.to}")
 }
 
 pub fn cells_in(texts: [Str]) -> List<Cell> {
@@ -34,12 +48,6 @@ pub fn plots(heading: Str, middle: F64) -> Text {
 // Returns a table whose last column has this heading, over `unit` in a row of units.
 pub fn table_of(heading: Str, unit: Str, value: Int) -> Text {
   "Plot,Height,{heading}\n,cm,{unit}\n1,80,{value}\n2,82,{value}\n"
-}
-
-// Surveys one station's tables, a year apart.
-pub fn survey_of_years(texts: [Text], decided: Str = "") -> Survey {
-  paths = List.filled_by(texts.size, at => "Ames/{2000 + at}.csv")
-  survey_of(List.filled_by(texts.size, at => (paths[at][..], texts[at][..])), decided)
 }
 
 // Returns the sides of each warning about one station's tables, as they're printed.
@@ -80,4 +88,17 @@ pub fn needed_guesses(set: Combination, found: Survey) -> List<Int> {
       not linked_to(key, others).has_all(linked_to(key, pairs).intersection(keys))
     })
   })
+}
+
+pub type Encoding = utf8 | marked_utf8 | latin1 | little_endian | big_endian
+
+// In Latin-1 a byte-order mark is left as UTF-8, as when two files were made one.
+pub fn Encoding.bytes(self, text: Str) -> List<u8> {
+  match self {
+    :utf8 => copy text.bytes
+    :marked_utf8 => copy "\u{feff}{text}".bytes
+    :latin1 => text.replace("\u{feff}", "ï»¿").char_list().map(char => u8(Int(char)))
+    :little_endian => "\u{feff}{text}".to_utf16().flat_map(unit => copy unit.le_bytes()[..])
+    :big_endian => "\u{feff}{text}".to_utf16().flat_map(unit => copy unit.be_bytes()[..])
+  }
 }

@@ -1,12 +1,9 @@
 import ./fixtures {
-  linked_to, needed_guesses, plots, soil_tests, survey_of, survey_of_years, unused_lines,
+  linked_to, needed_guesses, plots, renames_in, soil_tests, survey_of, survey_of_years,
+  unused_lines,
 }
 import ./report
 import ./survey { Survey }
-
-fn renames_in(found: Survey) -> List<Text> {
-  found.renames.map(rename => "{rename.from} > {rename.to}")
-}
 
 test "different headings aren't stacked, even through a chain of renames" {
   found = survey_of(soil_tests, "different | soil_p_ppm | Avail soil K (ppm)\n")

@@ -1,9 +1,5 @@
-import ./fixtures { plots, survey_of }
+import ./fixtures { plots, renames_in, survey_of, survey_of_years }
 import ./report
-
-fn renames_in(files: [(Str, Str)]) -> List<Text> {
-  survey_of(files).renames.map(rename => "{rename.from} > {rename.to}")
-}
 
 // They share a measurement, so they're related even if the yields aren't one column.
 const before = "plot,cultivar,yld,oil\n1,Apollo,4.5,40\n2,Brock,5.0,41\n3,Cadenza,5.5,42\n"
@@ -25,41 +21,50 @@ test "columns that any header has together aren't a rename, even if its file is 
     "yld,grain yield\n1,2,3,4\n",
     "a,b\n1,2\nyld,grain yield\n3,4\n",
   )
-  expect renames_in([("Ames/2004.csv", before), ("Ames/2005.csv", after), ("Boone/x.csv", witness)])
-    == ["cultivar > variety"]
+  expect renames_in(survey_of([
+    ("Ames/2004.csv", before),
+    ("Ames/2005.csv", after),
+    ("Boone/x.csv", witness),
+  ])) == ["cultivar > variety"]
 }
 
 test "nor are they joined through a third name" {
-  expect renames_in([
+  expect renames_in(survey_of([
     ("Ames/2004.csv", plots("yld", 5.0)),
     ("Ames/2005.csv", plots("yield", 5.0)),
     ("Ames/2006.csv", plots("grain yield", 5.0)),
     ("Boone/2000.csv", "bag,yld,grain yield\nx,900,900\n"),
-  ]).size == 1
+  ])).size == 1
 }
 
 test "names with nothing in common need values, place and dates to agree" {
   old_table = plots("ertrag", 5.0)
-  expect renames_in([("Ames/2004.csv", old_table), ("Ames/2005.csv", plots("yield", 5.1))])
-    == ["ertrag > yield"]
-  expect renames_in([("Ames/2004.csv", old_table), ("Ames/2005.csv", plots("yield", 12.0))])
-    .is_empty()
-  expect renames_in([("Ames/2004a.csv", old_table), ("Ames/2004b.csv", plots("yield", 5.1))])
-    .is_empty()
+  expect renames_in(survey_of([
+    ("Ames/2004.csv", old_table),
+    ("Ames/2005.csv", plots("yield", 5.1)),
+  ])) == ["ertrag > yield"]
+  expect renames_in(survey_of([
+    ("Ames/2004.csv", old_table),
+    ("Ames/2005.csv", plots("yield", 12.0)),
+  ])).is_empty()
+  expect renames_in(survey_of([
+    ("Ames/2004a.csv", old_table),
+    ("Ames/2004b.csv", plots("yield", 5.1)),
+  ])).is_empty()
 }
 
 test "a station may rename every column at once" {
-  expect renames_in([
+  expect renames_in(survey_of([
     ("Ames/2004.csv", "tmin,tmax\n5,20\n6,21\n"),
     ("Ames/2005.csv", "temp_min,temp_max\n5,20\n6,21\n"),
-  ]) == ["tmin > temp min", "tmax > temp max"]
+  ])) == ["tmin > temp min", "tmax > temp max"]
 }
 
 test "a tie is left alone" {
-  expect renames_in([
+  expect renames_in(survey_of([
     ("Ames/2004.csv", "yield,plot\n4,1\n5,2\n"),
     ("Ames/2005.csv", "plot,yield a,yield b\n1,4,4\n2,5,5\n"),
-  ]).is_empty()
+  ])).is_empty()
 }
 
 test "a unit warning follows a column through its rename" {
@@ -86,8 +91,7 @@ test "whatever the headers, no two columns of a table are linked by renames" (
     }
   })
 
-  paths = List.filled_by(tables.size, at => "Ames/{2000 + at}.csv")
-  found = survey_of(List.filled_by(tables.size, at => (paths[at][..], tables[at][..])))
+  found = survey_of_years(tables)
   for (first, second) in headers {
     var reached = Set.of([copy first.text])
     for _ in found.renames {

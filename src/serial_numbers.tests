@@ -1,6 +1,6 @@
 // Whole surveys of loggers' exports, whose headings end in serial numbers.
 import random
-import ./fixtures { count_units, sides_in, survey_of, survey_of_years, table_of }
+import ./fixtures { count_units, sides_in, survey_at, survey_of, survey_of_years, table_of }
 import ./report
 
 test "a serial number doesn't hide a change of units" {
@@ -320,7 +320,7 @@ fn report_of(drawn: [Drawn], style: Style?) -> Text {
     "{if drawn[at].is_at_ames { "Ames" } else { "Boone" }}/{2000 + at}.csv"
   })
 
-  report.render(survey_of(List.filled_by(drawn.size, at => (paths[at][..], texts[at][..]))), false)
+  report.render(survey_at(paths, texts), false)
 }
 
 test "serial numbers that never change alter nothing in the report but its headings" (

@@ -1,6 +1,6 @@
 // Whole surveys of files that state their units.
 import ./export
-import ./fixtures { count_units, sides_in, survey_of, table_of }
+import ./fixtures { count_units, sides_in, survey_at, survey_of, survey_of_years, table_of }
 import ./headings
 import ./report
 import ./units
@@ -162,7 +162,7 @@ test "files are stacked with a warning exactly when they state different units" 
     "{if drawn[at].is_at_ames { "Ames" } else { "Boone" }}/{2000 + at}.csv"
   })
 
-  found = survey_of(List.filled_by(drawn.size, at => (paths[at][..], texts[at][..])))
+  found = survey_at(paths, texts)
   meanings = found.files.map(file => {
     drawn[paths.find(file.path) else panic("unknown")].unit.meaning()
   })
@@ -500,7 +500,7 @@ test "numbers in two units bring a warning, whatever their heading is" (
 ) {
   heading = words.map(word => word.text).join(" ")
   texts = [first, second].map(unit => "Bag,{heading},Height\n,{unit.text},cm\n1,90,80\n2,90,82\n")
-  found = fixtures.survey_of_years(texts)
+  found = survey_of_years(texts)
   expect found.combinations.map(set => set.warnings.is_empty()) == [first == second]
 }
 
@@ -516,7 +516,7 @@ test "dates, and numbers that only tell rows apart, bring no warning" {
 
   texts =
     [first, second].map(unit => "Plot,{heading},Height\n,{unit},cm\n1,{cell},80\n2,{cell},82\n")
-  expect fixtures.survey_of_years(texts).warnings.is_empty()
+  expect survey_of_years(texts).warnings.is_empty()
 }
 
 test "°F and °C are units, whatever they follow" {
@@ -526,7 +526,7 @@ test "°F and °C are units, whatever they follow" {
 }
 
 test "a repeated heading states its unit each time" {
-  found = fixtures.survey_of_years([
+  found = survey_of_years([
     "Plot,Yield kg/ha,Oil,Yield kg/ha\n1,5000,40,3000\n2,5100,41,3100\n",
     "Plot,Yield lb/ac,Oil,Yield lb/ac\n1,4800,40,2900\n2,4900,41,3000\n",
   ])
@@ -556,7 +556,7 @@ test "each heading that ends in a known unit states it, and so do its other spel
     "Plot{",{spelling}".repeat(repeats)}\n1{",4.5".repeat(repeats)}\n"
   })
 
-  for file in fixtures.survey_of_years(texts).files {
+  for file in survey_of_years(texts).files {
     table = file.table() else panic("no table")
     expect table.columns[1..].map(column => column.unit()?.unit())
       == List.filled(repeats, some(unit))
@@ -572,7 +572,7 @@ test "in a table with spaces, a unit belongs to the heading above it" {
 }
 
 test "a unit of two words stays whole beneath a short heading" {
-  found = fixtures.survey_of_years([
+  found = survey_of_years([
     "Plot  Yield  T       Height\n      kg/ha  (deg F) cm\n1     5000   60      80\n",
   ])
 
@@ -620,7 +620,7 @@ test "each column has the unit that stands beneath its heading, however it's lin
   numbers = "{spacing.line(columns.map(_ => "4.5"[..]))}\n"
   header = spacing.line(titles)
   text = "{header}\n{spacing.line(columns.map(column => column.text))}\n{numbers.repeat(3)}"
-  found = fixtures.survey_of_years([text])
+  found = survey_of_years([text])
   expect found.layouts[0].columns.map(column => column.unit()?.shown else "")
     == columns.map(column => "{column.unit}")
 }

@@ -1,11 +1,9 @@
 // Whole surveys of tables with byte-order marks in them, or with marks in their headings.
-import ./archive { Head }
 import ./export
-import ./fixtures { sides_in, survey_of, survey_of_years, table_of }
+import ./fixtures { Encoding, file_of, sides_in, survey_of, survey_of_years, table_of }
 import ./headings
 import ./report
 import ./survey
-import ./tables
 
 test "a byte-order mark beneath a note is no part of a heading" {
   found = survey_of([
@@ -80,19 +78,8 @@ test "a heading with a footnote's mark is the same column, shown as it's spelled
 }
 
 fn report_of(bytes: [u8]) -> Text {
-  found = survey.of([tables.examine("Dale/a.csv", Head { bytes: copy bytes, is_cut: false })])
+  found = survey.of([file_of(bytes, "Dale/a.csv")])
   report.render(found, true) + export.render(found)
-}
-
-// With `joined`, the text is Latin-1 but the marks are UTF-8, as when two files were made one.
-type Encoding = utf8 | utf16 | joined
-
-fn Encoding.bytes(self, text: Str) -> List<u8> {
-  match self {
-    :utf8 => copy text.bytes
-    :utf16 => "\u{feff}{text}".to_utf16().flat_map(unit => copy unit.le_bytes()[..])
-    :joined => text.replace("\u{feff}", "ï»¿").char_list().map(char => u8(Int(char)))
-  }
 }
 
 const logged =

@@ -1,6 +1,4 @@
-fn file_of(text: Str, path: Str = "a.csv", is_cut: Bool = false) -> File {
-  examine(path, Head { bytes: copy text.bytes, is_cut })
-}
+import ./fixtures { file_of }
 
 fn table_in(text: Str, path: Str = "a.csv") -> Table {
   file_of(text, path).table() else panic("there's no table")

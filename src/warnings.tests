@@ -1,11 +1,10 @@
 import random
-import ./fixtures { plots, survey_of }
+import ./fixtures { plots, survey_at, survey_of, survey_of_years }
 import ./report
 
 // Surveys one station's tables, a year apart, and returns the files of each side that's warned of.
 fn files_by_side(texts: [Text]) -> List<List<Int>> {
-  paths = List.filled_by(texts.size, i => "Ames/{2000 + i}.csv")
-  found = survey_of(List.filled_by(texts.size, i => (paths[i][..], texts[i][..])))
+  found = survey_of_years(texts)
   found.warnings.flat_map(warning => warning.sides.map(side => side.files))
 }
 
@@ -51,7 +50,7 @@ test "a Fahrenheit winter goes with its own summer" {
   fahrenheit = [37.0, 59.0, 81.0, 57.0]
   texts = (fahrenheit[..] + fahrenheit + celsius + celsius).map(middle => plots("tmax", middle))
   paths = List.filled_by(16, at => "Ames/{2000 + at / 4}/{at % 4}.csv")
-  found = survey_of(List.filled_by(16, at => (paths[at][..], texts[at][..])))
+  found = survey_at(paths, texts)
   expect found.warnings.map(warning => warning.sides.map(side => side.files))
     == [[List.filled_by(8, at => at), List.filled_by(8, at => 8 + at)]]
 }
