@@ -102,3 +102,9 @@ pub fn Encoding.bytes(self, text: Str) -> List<u8> {
     :big_endian => "\u{feff}{text}".to_utf16().flat_map(unit => copy unit.be_bytes()[..])
   }
 }
+
+// These two share a measurement, so they're related even if the yields aren't one column.
+pub const old_trial = "plot,cultivar,yld,oil\n1,Apollo,4.5,40\n2,Brock,5.0,41\n3,Cadenza,5.5,42\n"
+
+pub const new_trial =
+  "plot,variety,grain yield,oil\n1,Brock,4.6,40\n2,Cadenza,5.2,41\n3,Apollo,5.4,42\n"

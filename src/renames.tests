@@ -1,12 +1,9 @@
-import ./fixtures { plots, renames_in, survey_of, survey_of_years }
+import ./fixtures { new_trial, old_trial, plots, renames_in, survey_of, survey_of_years }
 import ./report
 
-// They share a measurement, so they're related even if the yields aren't one column.
-const before = "plot,cultivar,yld,oil\n1,Apollo,4.5,40\n2,Brock,5.0,41\n3,Cadenza,5.5,42\n"
-const after = "plot,variety,grain yield,oil\n1,Brock,4.6,40\n2,Cadenza,5.2,41\n3,Apollo,5.4,42\n"
-
 test "a rename is shown in the tree, and with its evidence" {
-  text = report.render(survey_of([("Ames/2004.csv", before), ("Ames/2005.csv", after)]), false)
+  text =
+    report.render(survey_of([("Ames/2004.csv", old_trial), ("Ames/2005.csv", new_trial)]), false)
   expect text.contains("└─ L2 (2005)  renamed cultivar → variety; renamed yld → grain yield\n")
   expect text.contains("""
     cultivar → variety (likely, L1 to L2)
@@ -14,21 +11,7 @@ test "a rename is shown in the tree, and with its evidence" {
     """)
 }
 
-test "columns that any header has together aren't a rename, even if its file is unassigned" {
-  witness = each(
-    "yld,grain yield\n1,2\n",
-    "Grain_Yield;YLD\n",
-    "yld,grain yield\n1,2,3,4\n",
-    "a,b\n1,2\nyld,grain yield\n3,4\n",
-  )
-  expect renames_in(survey_of([
-    ("Ames/2004.csv", before),
-    ("Ames/2005.csv", after),
-    ("Boone/x.csv", witness),
-  ])) == ["cultivar > variety"]
-}
-
-test "nor are they joined through a third name" {
+test "two columns of a table aren't joined through a third name" {
   expect renames_in(survey_of([
     ("Ames/2004.csv", plots("yld", 5.0)),
     ("Ames/2005.csv", plots("yield", 5.0)),

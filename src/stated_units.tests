@@ -316,41 +316,6 @@ test "all of the text in a heading's brackets is its unit" {
     """
 }
 
-test "headings in two units aren't a rename if a table has both" {
-  found = survey_of([
-    ("Ames/2005.csv", "Plot,Yield,Test weight (lb/bu)\n1,4.9,59.5\n2,5.1,60.1\n3,5.3,60.8\n"),
-    ("Ames/2008.csv", "Plot,Yield,Test weight (kg/hL)\n1,4.9,76.6\n2,5.1,77.3\n3,5.3,78.2\n"),
-    (
-      "Boone/2010.csv",
-      "Plot,Yield,Test weight (lb/bu),Test weight (kg/hL)\n1,4.9,59.5,76.6\n2,5.1,60.1,77.3\n3,5.3,60.8,78.2\n",
-    ),
-  ])
-
-  expect report.render(found, false) == """
-    3 files: 3 in 3 layouts, 0 unassigned
-
-    Family tree
-    ===========
-    L1 (2005)  Plot | Yield | Test weight (lb/bu)
-    └─ L2 (2008)  added Test weight (kg/hL); removed Test weight (lb/bu)
-       └─ L3 (2010)  added Test weight (lb/bu)
-
-    Layouts
-    =======
-    L1  Plot | Yield | Test weight (lb/bu)
-        Ames: 1 file, 2005
-    L2  Plot | Yield | Test weight (kg/hL)
-        Ames: 1 file, 2008
-    L3  Plot | Yield | Test weight (lb/bu) | Test weight (kg/hL)
-        Boone: 1 file, 2010
-
-    Combining
-    =========
-    L1 + L2 + L3 (3 files): can be stacked on Plot, Yield
-
-    """
-}
-
 test "spellings of one heading are one column, with one unit" {
   spellings = ["n_rate_kg_n_ha", "N rate (kg N/ha)", "N rate kg (N/ha)", "N RATE [KG N/HA]"]
   texts = spellings.map(heading => table_of(heading, "", 150))

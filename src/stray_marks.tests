@@ -1,7 +1,7 @@
 // Whole surveys of tables with byte-order marks in them, or with marks in their headings.
 import ./export
 import ./fixtures { Encoding, file_of, sides_in, survey_of, survey_of_years, table_of }
-import ./headings
+import ./headings/marked { Heading, Mark, Marks }
 import ./report
 import ./survey
 
@@ -98,37 +98,6 @@ test "byte-order marks change no report, wherever they stand" (
   expect report_of(encoding.bytes(marked)) == report_of(encoding.bytes(logged))
 }
 
-table Mark      | text: Str {
-  asterisk      | "*"
-  dagger        | "†"
-  double_dagger | "‡"
-  question      | "?"
-  exclamation   | "!"
-}
-
-// A heading, with a tilde at each place where marks may stand, and one that replaces it.
-table Heading | earlier: Str                 | later: Str {
-  plain       | "~Yld~"                      | "Grain yield"
-  two_words   | "Grain~ yield~"              | "Yld"
-  known       | "Height~ (cm~)~"             | "Height (m)"
-  divided     | "~N rate~ (kg N/ha~)~"       | "N rate (lb N/ac)"
-  exponent    | "Sun (MJ m-2~)~"             | "Sun (W m-2)"
-  word        | "~Wind~ (knots)~"            | "Wind (m/s)"
-  degrees     | "Canopy~ (°F~)~"             | "Canopy (°C)"
-  serial      | "Canopy °F~ (S/N: 7)~"       | "Canopy °C (S/N: 8)"
-  symbol      | "Soil~ Mg~"                  | "Soil magnesium"
-  date        | "Sowing date~ (dd/mm/yyyy)~" | "Sowing date (mm/dd/yyyy)"
-}
-
-type Marks = List<Mark> where it.size <= 2
-
-// Returns the heading with these marks at one of its places.
-fn Heading.marked(self, marks: [Mark], place: u8) -> Text {
-  var parts = @earlier.split('~').map(part => "{part}")
-  parts[Int(place) % (parts.size - 1)].add(marks.map(mark => mark.text).join(""))
-  parts.join("")
-}
-
 // Returns all that's found, with no marks in it.
 fn findings_in(texts: [Text], decided: Str = "") -> Text {
   found = survey_of_years(texts, decided)
@@ -155,20 +124,6 @@ test "marks in a heading change nothing but how it's shown" (
     == findings_in(texts, decided.replace("~", plain))
 }
 
-test "two columns of one table aren't a rename, whatever marks their headings carry" (
-  heading: Heading,
-  marks: Marks,
-  place: u8,
-) {
-  delimiter = each(",", "   ")
-  opening = each("", "#", "# ", "## ")
-  both = "{opening}{heading.marked(marks, place)}{delimiter}{heading.later}\n5{delimiter}5\n"
-  plain = "{each("", opening)}{heading.marked([], 0)}"
-  found = survey_of_years([table_of(plain, "", 5), table_of(heading.later, "", 5), both])
-  expect found.lineages.id(headings.key_of(plain))
-    != found.lineages.id(headings.key_of(heading.later))
-}
-
 test "a mark at the end of a unit is ignored, but an asterisk within one multiplies" {
   (first, second, sides) = each(
     ("t/ha*", "t/ha", 0),
@@ -179,15 +134,6 @@ test "a mark at the end of a unit is ignored, but an asterisk within one multipl
   )
 
   expect sides_in([table_of("Flux", first, 5), table_of("Flux", second, 5)]).size == sides
-}
-
-test "a # that begins a header may be part of its first heading, or may begin a comment" {
-  delimiter = each(",", "\t", "  ")
-  first = each("# heads", "heads")
-  both = "# heads{delimiter}Heads counted\n450{delimiter}40\n460{delimiter}41\n"
-  texts = [table_of(first, "", 45), table_of("Heads counted", "", 45)]
-  expect survey_of_years(texts).renames.size == 1
-  expect survey_of_years(texts + [both]).renames.is_empty()
 }
 
 test "so it does in a heading's brackets, though the headings are one column" {

@@ -1,64 +1,9 @@
 // Whole surveys of tables that are lined up with spaces, and have spaces inside their cells too.
 import ./export
 import ./fixtures { survey_of }
+import ./header/spaced_tables { FewRows, Field, Frame, Gap, lined_up }
 import ./report
 import ./survey { Survey }
-
-test "a heading of two words is one column if wide gaps separate the cells" {
-  found = survey_of([
-    ("Ames/2005.csv", "Date,Plot,Yld\n2005-07-10,1,4.5\n2005-07-11,2,4.6\n"),
-    ("Ames/2006.txt", "Plot  Yld  Grain yield\n1     5.1  4.5\n2     5.2  4.6\n"),
-    ("Ames/2007.csv", "Date,Plot,Grain yield\n2007-07-10,1,4.5\n2007-07-11,2,4.6\n"),
-  ])
-
-  expect report.render(found, false) == """
-    3 files: 3 in 3 layouts, 0 unassigned
-
-    Family tree
-    ===========
-    L1 (2005-07)  Date | Plot | Yld
-    └─ L2 (2006)  added Grain yield; removed Date
-       └─ L3 (2007-07)  added Date; removed Yld
-
-    Layouts
-    =======
-    L1  Date | Plot | Yld
-        Ames: 1 file, 2005-07
-    L2  Plot | Yld | Grain yield
-        Ames: 1 file, 2006
-    L3  Date | Plot | Grain yield
-        Ames: 1 file, 2007-07
-
-    Combining
-    =========
-    L1 + L2 + L3 (3 files): can be stacked on Plot
-
-    """
-}
-
-// A column, with its cell in odd rows and in even ones.
-table Field | heading: Str          | odd: Str        | even: Str {
-  plot      | "Plot no"             | "1"             | "2"
-  station   | "Station"             | "North Farm"    | "Ames"
-  variety   | "Variety name"        | "Apollo"        | "Brock"
-  day       | "Date"                | "12 March 2006" | "2006-04-01"
-  moisture  | "Moisture at 13 days" | "12"            | "14"
-  height    | "Height, cm"          | "80"            | "82"
-  nitrogen  | "N rate (kg N/ha)"    | "120"           | "NA"
-  oil       | "Oil"                 | "40"            | "41"
-}
-
-type Gap = Int where 2 <= it <= 5
-type RowCount = Int where 2 <= it <= 6
-
-table Frame | above: Str                       | beneath: Str {
-  nothing   | ""                               | ""
-  two_words | "Wheat trial\n"                  | "Checked by Ann\n"
-  three     | "Winter wheat trial\n"           | "End of file\n"
-  four      | "Late sown wheat trial\n"        | "\nThis is the end\n"
-  labels    | "Station: Clay   Year: 2006\n\n" | ""
-  settings  | "Operator  Bo\nSoil      loam\n" | ""
-}
 
 // Returns the lines of a table that has Yld and Grain yield among these fields.
 fn cells_with(fields: [Field], rows: Int) -> List<List<Str>> {
@@ -77,19 +22,6 @@ fn cells_with(fields: [Field], rows: Int) -> List<List<Str>> {
   })
 }
 
-fn lined_up(lines: [List<Str>], gap: Int, is_flush_right: Bool) -> Text {
-  widths = List.filled_by(lines[0].size, at => lines.map(cells => cells[at].size).max() else 0)
-  texts = lines.map(cells => {
-    padded = List.filled_by(cells.size, at => {
-      if is_flush_right { cells[at].pad_start(widths[at]) } else { cells[at].pad_end(widths[at]) }
-    })
-
-    "{padded.join(" ".repeat(gap))}\n"
-  })
-
-  texts.join("")
-}
-
 // Surveys a text that comes between a table with Yld and one with Grain yield.
 fn survey_around(text: Str) -> Survey {
   survey_of([
@@ -99,14 +31,9 @@ fn survey_around(text: Str) -> Survey {
   ])
 }
 
-fn is_renamed_beside(text: Str) -> Bool {
-  found = survey_around(text)
-  found.lineages.id("yld") == found.lineages.id("grain yield")
-}
-
 test "a table of numbers is reported the same with wide gaps as with tabs" (
   fields: List<Field>,
-  rows: RowCount,
+  rows: FewRows,
   gap: Gap,
   is_flush_right: Bool,
   frame: Frame,
@@ -118,36 +45,6 @@ test "a table of numbers is reported the same with wide gaps as with tabs" (
   expect report.render(found, true)
     == report.render(survey_around("{frame.above}{with_tabs}{frame.beneath}"), true)
 }
-
-// What may stand in every row of a column, whether or not that lets the table be read.
-table Filling | cell: Str {
-  number      | "4.5"
-  word        | "failed"
-  two_words   | "not sown"
-  blank       | ""
-}
-
-test "two columns with a wide gap between them aren't a rename, whatever is beside them" (
-  others: List<(Field, Filling)>,
-  rows: RowCount,
-  gap: Gap,
-  is_flush_right: Bool,
-  frame: Frame,
-) {
-  header: List<Str> = ["Yld", "Grain yield"] + others.map(((field, _)) => field.heading)
-  row: List<Str> = ["5.1", "4.5"] + others.map(((_, filling)) => filling.cell)
-  table = lined_up([header] + List.filled(rows, row), gap, is_flush_right)
-
-  expect is_renamed_beside("{frame.above}{frame.beneath}")
-  expect not is_renamed_beside("{frame.above}{table}{frame.beneath}")
-}
-
-test "a header with wide gaps rules a rename out above words, or above values with narrow ones" {
-  rows = each("high  good\nlow   poor\n", "5.1 4.5\n5.2 4.6\n")
-  expect not is_renamed_beside("Yld  Grain yield\n{rows}")
-}
-
-expect is_renamed_beside("These were renamed:\n  Yld    Grain yield\nAsk Bo about it.\n")
 
 fn headings_in(text: Str) -> Text {
   found = survey_of([("a.txt", text)])

@@ -1,0 +1,39 @@
+// What the tests draw tables with wide gaps from.
+
+// A column, with its cell in odd rows and in even ones.
+pub table Field | heading: Str          | odd: Str        | even: Str {
+  plot          | "Plot no"             | "1"             | "2"
+  station       | "Station"             | "North Farm"    | "Ames"
+  variety       | "Variety name"        | "Apollo"        | "Brock"
+  day           | "Date"                | "12 March 2006" | "2006-04-01"
+  moisture      | "Moisture at 13 days" | "12"            | "14"
+  height        | "Height, cm"          | "80"            | "82"
+  nitrogen      | "N rate (kg N/ha)"    | "120"           | "NA"
+  oil           | "Oil"                 | "40"            | "41"
+}
+
+pub type Gap = Int where 2 <= it <= 5
+
+pub type FewRows = Int where 2 <= it <= 6
+
+pub table Frame | above: Str                       | beneath: Str {
+  nothing       | ""                               | ""
+  two_words     | "Wheat trial\n"                  | "Checked by Ann\n"
+  three         | "Winter wheat trial\n"           | "End of file\n"
+  four          | "Late sown wheat trial\n"        | "\nThis is the end\n"
+  labels        | "Station: Clay   Year: 2006\n\n" | ""
+  settings      | "Operator  Bo\nSoil      loam\n" | ""
+}
+
+pub fn lined_up(lines: [List<Str>], gap: Int, is_flush_right: Bool) -> Text {
+  widths = List.filled_by(lines[0].size, at => lines.map(cells => cells[at].size).max() else 0)
+  texts = lines.map(cells => {
+    padded = List.filled_by(cells.size, at => {
+      if is_flush_right { cells[at].pad_start(widths[at]) } else { cells[at].pad_end(widths[at]) }
+    })
+
+    "{padded.join(" ".repeat(gap))}\n"
+  })
+
+  texts.join("")
+}
