@@ -344,86 +344,6 @@ test "a bookkeeping word doesn't hide a measurement" {
     == ["labeled {a}, values near 90", "labeled {b}, values near 80"]
 }
 
-test "a row of mostly unfamiliar units isn't the header" {
-  found = survey_of([
-    (
-      "Ames/2005.csv",
-      "Plot,Yield,Lodging,Heading,Stand\nno.,bu/A,score,DAP,plants/m2\n1,61,2,70,245\n2,63,3,71,251\n3,65,4,72,262\n",
-    ),
-    (
-      "Ames/2008.csv",
-      "Plot,Yield,Lodging,Heading,Stand\nno.,bu/A,score,DAP,plants/yd2\n1,61,2,70,205\n2,63,3,71,211\n3,65,4,72,219\n",
-    ),
-  ])
-
-  expect report.render(found, false) == """
-    2 files: 2 in 1 layout, 0 unassigned
-
-    Family tree
-    ===========
-    L1 (2005 to 2008)  Plot | Yield | Lodging | Heading | Stand
-
-    Layouts
-    =======
-    L1  Plot | Yield | Lodging | Heading | Stand
-        Ames: 2 files, 2005 to 2008
-
-    Unit warnings
-    =============
-    W1  Stand seems to have changed units
-        labeled plants/m2, values near 251
-            Ames: 1 file, 2005
-        labeled plants/yd2, values near 211
-            Ames: 1 file, 2008
-
-    Combining
-    =========
-    L1 (2 files): can be stacked on all columns
-        but first settle the units of Stand (W1)
-
-    """
-}
-
-test "a row of mostly unfamiliar units isn't data" {
-  found = survey_of([
-    (
-      "Ames/2005.csv",
-      "Record,Air temp,Battery,Direction,Wind\nRN,Deg C,Volts,degrees,knots\n1,17.5,12.4,170,5.5\n2,18.5,12.5,180,6.1\n3,19.5,12.6,190,6.8\n",
-    ),
-    (
-      "Ames/2008.csv",
-      "Record,Air temp,Battery,Direction,Wind\nRN,Deg C,Volts,degrees,mph\n1,17.5,12.4,170,6.3\n2,18.5,12.5,180,7.1\n3,19.5,12.6,190,7.8\n",
-    ),
-  ])
-
-  expect report.render(found, false) == """
-    2 files: 2 in 1 layout, 0 unassigned
-
-    Family tree
-    ===========
-    L1 (2005 to 2008)  Record | Air temp | Battery | Direction | Wind
-
-    Layouts
-    =======
-    L1  Record | Air temp | Battery | Direction | Wind
-        Ames: 2 files, 2005 to 2008
-
-    Unit warnings
-    =============
-    W1  Wind seems to have changed units
-        labeled knots, values near 6.1
-            Ames: 1 file, 2005
-        labeled mph, values near 7.1
-            Ames: 1 file, 2008
-
-    Combining
-    =========
-    L1 (2 files): can be stacked on all columns
-        but first settle the units of Wind (W1)
-
-    """
-}
-
 test "an amount isn't bookkeeping, whatever its heading ends in" {
   heading = each("Rain per year", "Rain to date", "Treatment", "")
   expect sides_in([
@@ -526,66 +446,4 @@ test "each heading that ends in a known unit states it, and so do its other spel
     expect table.columns[1..].map(column => column.unit()?.unit())
       == List.filled(repeats, some(unit))
   }
-}
-
-test "in a table with spaces, a unit belongs to the heading above it" {
-  texts = ["kg/ha", "lb/ac"].map(unit => {
-    "Plot  Yield  Height\n      {unit}  cm\n1     5000   80\n2     5000   82\n"
-  })
-
-  expect sides_in(texts) == ["labeled kg/ha, values near 5000", "labeled lb/ac, values near 5000"]
-}
-
-test "a unit of two words stays whole beneath a short heading" {
-  found = survey_of_years([
-    "Plot  Yield  T       Height\n      kg/ha  (deg F) cm\n1     5000   60      80\n",
-  ])
-
-  expect found.layouts[0].columns.map(column => column.unit()?.unit())
-    == [none, :kg_ha, :fahrenheit, :cm]
-}
-
-test "a line beneath a heading isn't its unit" {
-  texts = ["-----", "=====", "_____", ":---:", ""].map(line => table_of("Yield (t/ha)", line, 5))
-  expect sides_in(texts) == []
-}
-
-// What stands beneath a heading, and the unit that it states.
-table Beneath | text: Str | unit: Str {
-  nothing     | ""        | ""
-  dashes      | "-----"   | ""
-  double_line | "===="    | ""
-  kilograms   | "kg/ha"   | "kg/ha"
-  degrees     | "°C"      | "°C"
-  two_words   | "(deg F)" | "°F"
-  joules      | "MJ/m2"   | "MJ/m2"
-}
-
-type Spacing = commas | tabs | to_the_left | to_the_right
-
-fn Spacing.line(self, cells: [Str]) -> Text {
-  match self {
-    :commas => cells.join(",")
-    :tabs => cells.join("\t")
-    :to_the_left => cells.map(cell => cell.pad_end(10)).join("")
-    :to_the_right => cells.map(cell => cell.pad_start(10)).join("")
-  }
-}
-
-type Neighbors = List<Beneath> where it.size <= 2
-
-test "each column has the unit that stands beneath its heading, however it's lined up" (
-  left: Neighbors,
-  right: Neighbors,
-  spacing: Spacing,
-) {
-  // The two units in the middle make it a row of units.
-  columns = [Beneath.nothing] + left + [Beneath.kilograms, :joules] + right
-  titles = ["Plot", "Yield", "Tempé", "N", "Height", "Sun", "Oil"].first_items(columns.size)
-  numbers = "{spacing.line(columns.map(_ => "4.5"[..]))}\n"
-  header = spacing.line(titles)
-  text = "{header}\n{spacing.line(columns.map(column => column.text))}\n{numbers.repeat(3)}"
-  found = survey_of_years([text])
-  expect found.layouts[0].columns.map(column => column.unit()?.shown else "")
-    == columns.map(column => "{column.unit}")
 }

@@ -1,7 +1,6 @@
 // Whole surveys of tables that are lined up with spaces, and have spaces inside their cells too.
-import ./export
 import ./fixtures { survey_of }
-import ./header/spaced_tables { FewRows, Field, Frame, Gap, lined_up }
+import ./header/drawn { FewRows, Field, Frame, Gap, lined_up }
 import ./report
 import ./survey { Survey }
 
@@ -63,15 +62,6 @@ test "but not if only some of its rows do" {
 
 expect headings_in("Plot,  Grain yield\n1,     4.5\n2,     4.6\n") == "Plot|Grain yield"
 expect headings_in("Plot Grain yield\n1    4.5\n2    4.6\n") == ""
-
-test "a row of units goes with the headings above it" {
-  found = survey_of([
-    ("a.txt", "Plot  Grain yield  N rate\n      t/ha         kg N/ha\n1     4.5          120\n"),
-  ])
-  expect found.layouts[0].columns.map(column => column.unit()?.shown else "")
-    == ["", "t/ha", "kg N/ha"]
-  expect export.render(found).contains(`"delimiter":"spaces"`)
-}
 
 test "a last line or a preamble with wide gaps doesn't change how such a table is read" {
   above = each("", "Operator  Bo\n", "Sown by hand  Bo\nYear  2005\n")

@@ -7,7 +7,7 @@ import ../fixtures {
 import ../headings/marked { Heading, Marks }
 import ../report
 import ../survey
-import ./spaced_tables { FewRows, Field, Frame, Gap, lined_up }
+import ./drawn { FewRows, Field, Frame, Gap, lined_up }
 
 table Rename   | earlier: Str | later: Str {
   yields       | "Yld"        | "Grain yield"

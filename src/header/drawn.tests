@@ -1,4 +1,23 @@
-// What the tests draw tables with wide gaps from.
+// What the tests of headers share.
+import ../header
+import ./choice
+
+pub fn header_of(text: Str, is_cut: Bool = false) -> Text? {
+  blocks = header.find(text).blocks
+  (try choice.choose(blocks, is_cut)).headings().join("|")
+}
+
+pub table Preamble | text: Str {
+  nothing          | ""
+  title            | "Winter wheat trial\n"
+  prose            | "Sown late, after rain, by hand, in rows, as agreed, see the diary.\n"
+  labels           | "Station: Ames, Iowa\nYear: 2004\n"
+  settings         | "Station,Ames\nLatitude,42.0\nOperator,Bo\nElevation,280\n"
+  padded           | "Station,Ames,,\nYear,2004,,\n,,,\n"
+  comments         | "# Wheat, barley, oats\n# checked; twice\n"
+  stray_quote      | "\"Quoted title\n"
+  dictionary       | "column,meaning,source\nplot,its number,map\ndry,weighed,side\n\n"
+}
 
 // A column, with its cell in odd rows and in even ones.
 pub table Field | heading: Str          | odd: Str        | even: Str {
