@@ -1,6 +1,8 @@
 // Returns the headings of a text's table, with bars between them.
+import ./fixtures { survey_of }
 import ./header/choice { choose }
-import ./header/drawn { Preamble, header_of }
+import ./header/drawn { Lookalike, Preamble, findings_in, header_of }
+import ./report
 
 test "the header is found beneath each preamble, with each delimiter" {
   delimiter = each(",", ";", "\t", "|", "   ")
@@ -26,22 +28,6 @@ test "a table with no numbers" {
       "# a, b, c\n",
     ) + "name,origin,habit\nApollo,DE,winter\nBrock,UK,spring\n"
   ) == "name|origin|habit"
-}
-
-test "a row of words isn't mistaken for the header" {
-  expect header_of("variety,yield\nApollo,failed\nBrock,4.5\nCadenza,5\n") == "variety|yield"
-  expect header_of("a,b,c\nnorth,oats,failed\nnorth,rye,4\nsouth,oats,5\n") == "a|b|c"
-  expect header_of("a,b,c\nnorth,oats,failed\nsouth,rye,4\nnorth,rye,lost\neast,rye,5\n") == "a|b|c"
-  expect header_of("a,b,c\nnorth,oats,NA\nsouth,rye,4\n") == "a|b|c"
-  expect header_of("a,b,c\nw,x,1\nnorth,oats,hail, wind\nsouth,rye,4\neast,corn,5\n") == "a|b|c"
-}
-
-test "blank cells further down don't make a row of words the header" {
-  rows = "A1,oats,yes\nA2,rye,yes\n\nB1,yield check,yes,spare\nB2,oats,no,4\nB3,,yes\n"
-  expect find("bag,contents,checked\n{rows}").blocks
-      .filter(block => block.delimiter == :comma)
-      .map(block => block.header.line)
-    == [1]
 }
 
 expect header_of("plot;yield, t;moisture, %\n1;4,5;12,3\n2;4,6;12,1\n")
@@ -98,3 +84,52 @@ test "any text gives blocks of two columns or more" (pieces: List<Piece>) {
 // A comma in a heading doesn't make the header prose.
 expect header_of("name;origin, if known\nApollo;DE\nBrock;UK\nCadenza;UK\n")
   == "name|origin, if known"
+
+test "a heading may have an equals sign in its brackets" {
+  found = survey_of([
+    (
+      "Ames/2005.csv",
+      "Trial = Wheat, Sown = autumn, Design = blocks\nPlot,Lodging (1 = none),Yield (n = 4)\n1,1,4.1\n2,3,5.2\n3,1,4.4\n",
+    ),
+  ])
+
+  expect report.render(found, false) == """
+    1 file: 1 in 1 layout, 0 unassigned
+
+    Family tree
+    ===========
+    L1 (2005)  Plot | Lodging (1 = none) | Yield (n = 4)
+
+    Layouts
+    =======
+    L1  Plot | Lodging (1 = none) | Yield (n = 4)
+        Ames: 1 file, 2005
+
+    """
+}
+
+table Legend | heading: Str {
+  round      | "Lodging (1 = none)"
+  square     | "Lodging [1 = none]"
+  tight      | "Lodging(1=none)"
+  inside     | "Yield (n = 4) mean"
+  nested     | "Yield (mean (n = 4))"
+  long       | "Plant lodging score (1 = none)"
+}
+
+test "an equals sign in a heading's brackets changes nothing but the heading" (
+  legend: Legend,
+  preamble: Lookalike,
+) {
+  (delimiter, row) = each(
+    (",", "Apollo,3,4.5\n"),
+    (";", "Apollo,3,4.5\n"),
+    ("\t", "Apollo,none,failed\n"),
+    ("   ", "Apollo,3,4.5\n"),
+  )
+
+  table = "Variety,{legend.heading},Yield\n{row.repeat(5)}".replace(",", delimiter)
+  (text, samples) = findings_in(preamble.text + table)
+  expect text.contains("Variety | {legend.heading} | Yield\n")
+  expect samples == findings_in(preamble.text + table.replace(" = ", " ").replace("=", " ")).1
+}

@@ -1,5 +1,8 @@
 // What the tests of headers share.
+import ../fixtures { survey_of }
 import ../header
+import ../report
+import ../samples { Sample }
 import ./choice
 
 pub fn header_of(text: Str, is_cut: Bool = false) -> Text? {
@@ -55,4 +58,23 @@ pub fn lined_up(lines: [List<Str>], gap: Int, is_flush_right: Bool) -> Text {
   })
 
   texts.join("")
+}
+
+// Lines that could pass for a header with blank headings, or with a legend.
+pub table Lookalike | text: Str {
+  nothing           | ""
+  padded            | "Station,Clay,,\n"
+  one_blank         | "Station,Clay,\n"
+  settings          | "Station,Clay,\nYear,2005,\n"
+  three_words       | "Site,Clay,Iowa,\n"
+  pairs             | "Station,Clay,Crop,Wheat,\n"
+  equals            | "Trial = Wheat, Sown = autumn\n"
+  bracketed         | "Design (reps = 4),blocks\n"
+}
+
+// Returns the report on one table, and all that was sampled from it.
+pub fn findings_in(text: Str) -> (Text, List<Sample>) {
+  found = survey_of([("Dale/a.csv", text)])
+  samples = found.layouts.flat_map(layout => layout.columns.map(column => column.sample))
+  (report.render(found, true), samples)
 }

@@ -1,30 +1,6 @@
-// Whole surveys of tables with an equals sign in a heading, or with remarks under no heading.
-import ./fixtures { survey_of }
-import ./report
-import ./samples { Sample }
-
-test "a heading may have an equals sign in its brackets" {
-  found = survey_of([
-    (
-      "Ames/2005.csv",
-      "Trial = Wheat, Sown = autumn, Design = blocks\nPlot,Lodging (1 = none),Yield (n = 4)\n1,1,4.1\n2,3,5.2\n3,1,4.4\n",
-    ),
-  ])
-
-  expect report.render(found, false) == """
-    1 file: 1 in 1 layout, 0 unassigned
-
-    Family tree
-    ===========
-    L1 (2005)  Plot | Lodging (1 = none) | Yield (n = 4)
-
-    Layouts
-    =======
-    L1  Plot | Lodging (1 = none) | Yield (n = 4)
-        Ames: 1 file, 2005
-
-    """
-}
+import ../fixtures { survey_of }
+import ../report
+import ./drawn { Lookalike, findings_in }
 
 test "a row may have a remark beneath a blank heading" {
   found = survey_of([
@@ -57,50 +33,6 @@ test "a row may have a remark beneath a blank heading" {
     """
 }
 
-table Preamble | text: Str {
-  nothing      | ""
-  padded       | "Station,Clay,,\n"
-  one_blank    | "Station,Clay,\n"
-  settings     | "Station,Clay,\nYear,2005,\n"
-  three_words  | "Site,Clay,Iowa,\n"
-  pairs        | "Station,Clay,Crop,Wheat,\n"
-  equals       | "Trial = Wheat, Sown = autumn\n"
-  bracketed    | "Design (reps = 4),blocks\n"
-}
-
-// Returns the report on one table, and all that was sampled from it.
-fn findings_in(text: Str) -> (Text, List<Sample>) {
-  found = survey_of([("Dale/a.csv", text)])
-  samples = found.layouts.flat_map(layout => layout.columns.map(column => column.sample))
-  (report.render(found, true), samples)
-}
-
-table Legend | heading: Str {
-  round      | "Lodging (1 = none)"
-  square     | "Lodging [1 = none]"
-  tight      | "Lodging(1=none)"
-  inside     | "Yield (n = 4) mean"
-  nested     | "Yield (mean (n = 4))"
-  long       | "Plant lodging score (1 = none)"
-}
-
-test "an equals sign in a heading's brackets changes nothing but the heading" (
-  legend: Legend,
-  preamble: Preamble,
-) {
-  (delimiter, row) = each(
-    (",", "Apollo,3,4.5\n"),
-    (";", "Apollo,3,4.5\n"),
-    ("\t", "Apollo,none,failed\n"),
-    ("   ", "Apollo,3,4.5\n"),
-  )
-
-  table = "Variety,{legend.heading},Yield\n{row.repeat(5)}".replace(",", delimiter)
-  (text, samples) = findings_in(preamble.text + table)
-  expect text.contains("Variety | {legend.heading} | Yield\n")
-  expect samples == findings_in(preamble.text + table.replace(" = ", " ").replace("=", " ")).1
-}
-
 // A table's header, with its row of units if it has one, a row of it, and one with no values.
 table Kept   | top: Str                          | row: Str            | lost: Str {
   dated      | "Date,Plot,Yield"                 | "2005-07-01,1,4500" | "NA,border,NA"
@@ -123,7 +55,7 @@ test "remarks beneath blank headings change nothing that's found" (
   kept: Kept,
   remarks: Remarks,
   beside_units: Remark,
-  preamble: Preamble,
+  preamble: Lookalike,
 ) {
   (header, units) = kept.top.cut('\n')
   blanks = each(1..header.count(",") + 1)
@@ -140,7 +72,7 @@ test "remarks beneath blank headings change nothing that's found" (
 
   expect findings_in(remarked) == findings_in(plain)
 
-  // Even with no remarks, a header can lose out to a preamble that's as wide (bug 4 in REVIEWS.md).
+  // Even with no remarks, a header can lose out to a preamble that's as wide, as README.md says.
   expected = findings_in(preamble.text + plain)
   if expected.0.contains("L1  {header.replace(",", " | ")}\n") {
     expect findings_in(preamble.text + remarked) == expected
@@ -156,10 +88,7 @@ table Headed | header: Str             | row: Str {
   numbered   | ",GY,PH"                | "1,4.5,80"
 }
 
-test "a preamble that's padded with blanks is still no header" (
-  headed: Headed,
-  preamble: Preamble,
-) {
+test "a preamble that's padded with blanks is no header" (headed: Headed, preamble: Lookalike) {
   width = headed.header.count(",") + 1
   lines = preamble.text.lines().map(line => line.trim_end_chars(","))
   if lines.any(line => line.count(",") + 1 >= width) { return }
@@ -170,7 +99,7 @@ test "a preamble that's padded with blanks is still no header" (
     == ["{headed.header}"]
 }
 
-test "nor is one whose next line has something in its last cell" {
+test "a padded preamble is no header even if its next line has something in its last cell" {
   found = survey_of([
     ("a.csv", "Operator,Bo,\nPosition,42,93\nVariety,Yield,\nApollo,4.5,\nBrock,4.6,\n"),
   ])

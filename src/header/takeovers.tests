@@ -1,5 +1,27 @@
-// Whole surveys of files that have more than one header, or a header that's hard to tell.
-import ./fixtures { survey_of }
+import ../fixtures { survey_of }
+import ../header { find }
+import ./drawn { header_of }
+
+test "a row of words isn't mistaken for the header" {
+  expect header_of("variety,yield\nApollo,failed\nBrock,4.5\nCadenza,5\n") == "variety|yield"
+  expect header_of("a,b,c\nnorth,oats,failed\nnorth,rye,4\nsouth,oats,5\n") == "a|b|c"
+  expect header_of("a,b,c\nnorth,oats,failed\nsouth,rye,4\nnorth,rye,lost\neast,rye,5\n") == "a|b|c"
+  expect header_of("a,b,c\nnorth,oats,NA\nsouth,rye,4\n") == "a|b|c"
+  expect header_of("a,b,c\nw,x,1\nnorth,oats,hail, wind\nsouth,rye,4\neast,corn,5\n") == "a|b|c"
+}
+
+test "blank cells further down don't make a row of words the header" {
+  rows = "A1,oats,yes\nA2,rye,yes\n\nB1,yield check,yes,spare\nB2,oats,no,4\nB3,,yes\n"
+  expect find("bag,contents,checked\n{rows}").blocks
+      .filter(block => block.delimiter == :comma)
+      .map(block => block.header.line)
+    == [1]
+}
+
+test "a short table keeps its header when the next table repeats a heading" {
+  text = "plot,yld,grain yield\n1,4,5\n2,4,5\n3,4,5\n4,4,5\n\nplot,height\n1,80\n"
+  expect survey_of([("a.csv", text)]).layouts[0].keys() == ["plot", "yld", "grain yield"]
+}
 
 test "a second table needs no blank line just above it" {
   between = each("", "\nYields\n", "\nYields,\n")
@@ -46,9 +68,4 @@ test "the largest of a file's tables decides its layout, and each header is reme
     keys = text.cut('\n').0.split(',').map(heading => heading.lower_ascii())
     expect found.files[0].headers.has(keys)
   }
-}
-
-test "a short table keeps its header when the next table repeats a heading" {
-  text = "plot,yld,grain yield\n1,4,5\n2,4,5\n3,4,5\n4,4,5\n\nplot,height\n1,80\n"
-  expect survey_of([("a.csv", text)]).layouts[0].keys() == ["plot", "yld", "grain yield"]
 }

@@ -1,8 +1,7 @@
-// Whole surveys of tables that are lined up with spaces, and have spaces inside their cells too.
-import ./fixtures { survey_of }
-import ./header/drawn { FewRows, Field, Frame, Gap, lined_up }
-import ./report
-import ./survey { Survey }
+import ../fixtures { survey_of }
+import ../report
+import ../survey { Survey }
+import ./drawn { FewRows, Field, Frame, Gap, lined_up }
 
 // Returns the lines of a table that has Yld and Grain yield among these fields.
 fn cells_with(fields: [Field], rows: Int) -> List<List<Str>> {
@@ -55,7 +54,7 @@ test "a table that lines up word by word is read so" {
   expect headings_in("Operator  Bo\nSoil  loam\nDay Rain\n1    4.5\n2    0.5\n") == "Day|Rain"
 }
 
-test "but not if only some of its rows do" {
+test "a table is read by its gaps if only some of its rows line up word by word" {
   rows = "{"North Farm  4.5\n".repeat(9)}Ames        4.6\n"
   expect headings_in("Station     Grain yield\n{rows}") == "Station|Grain yield"
 }
@@ -63,7 +62,7 @@ test "but not if only some of its rows do" {
 expect headings_in("Plot,  Grain yield\n1,     4.5\n2,     4.6\n") == "Plot|Grain yield"
 expect headings_in("Plot Grain yield\n1    4.5\n2    4.6\n") == ""
 
-test "a last line or a preamble with wide gaps doesn't change how such a table is read" {
+test "a last line or a preamble with wide gaps doesn't stop a table being read word by word" {
   above = each("", "Operator  Bo\n", "Sown by hand  Bo\nYear  2005\n")
   beneath = each("", "Mean  4.5\n")
   (header, row) = each(("Line GY", "L1   4.5"), ("PH Line  GY", "84   L1 4.5"))
