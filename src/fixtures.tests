@@ -6,10 +6,14 @@ import ./decisions
 import ./report
 import ./samples { Sample }
 import ./survey { Survey }
-import ./tables { File }
+import ./tables { File, Table }
 
 pub fn file_of(bytes: [u8], path: Str = "a.csv", is_cut: Bool = false) -> File {
   tables.examine(path, Head { bytes: copy bytes, is_cut })
+}
+
+pub fn table_in(text: Str, path: Str = "a.csv") -> Table {
+  file_of(text, path).table() else panic("there's no table")
 }
 
 // Surveys files that are given as paths and texts, with the text of a decisions file.

@@ -1,4 +1,3 @@
-// Whole surveys of units that divide, whether by a slash, by "per" or by an exponent.
 import ./fixtures { sides_in, survey_of, survey_of_years, table_of }
 import ./report
 
@@ -44,7 +43,7 @@ test "an exponent in brackets states a unit" {
     """
 }
 
-test "so does the word per" {
+test "the word per in brackets states a unit" {
   found = survey_of([
     ("Ames/2005.csv", "Plot,Height,Yield (tons per ha)\n1,80,4.9\n2,82,5.1\n3,84,5.3\n"),
     ("Ames/2008.csv", "Plot,Height,Yield (cwt per ha)\n1,80,4.9\n2,82,5.1\n3,84,5.3\n"),
@@ -125,7 +124,7 @@ test "ways of dividing agree, in headings and in rows of units" {
     """
 }
 
-test "other brackets with a hyphen or a per in them state nothing" {
+test "brackets with a hyphen or a per that divides nothing state no unit" {
   text = each("rep-1", "rep A-4", "rep A-12", "rep 2-1", "per", "upper leaf", "2 per plot")
   expect sides_in([table_of("Score ({text})", "", 5), table_of("Score (late)", "", 5)]) == []
 }
@@ -239,4 +238,23 @@ test "tables with the same two units bring no warning, in either order" (style: 
     "Plot,Oil,N (kg N/ha),N (lb N/ha)\n1,40,90,90\n2,41,90,90\n",
     "Plot,Oil,N (lb N{per_hectare}),N (kg N{per_hectare})\n1,40,NA,NA\n2,41,NA,NA\n",
   ]).warnings.is_empty()
+}
+
+test "a mark at the end of a unit is ignored, but an asterisk within one multiplies" {
+  (first, second, sides) = each(
+    ("t/ha*", "t/ha", 0),
+    ("kg*ha-1", "kg/ha", 0),
+    ("mS*m", "mS/m", 2),
+    ("m*s", "m/s", 2),
+    ("†", "‡", 2),
+  )
+
+  expect sides_in([table_of("Flux", first, 5), table_of("Flux", second, 5)]).size == sides
+}
+
+test "an asterisk multiplies in a heading's brackets too, though the headings are one column" {
+  (first, second) = each(("mS*m", "mS/m"), ("m/s", "m*s"), ("m*s", "m/s"))
+  texts = [table_of("Flux ({first})", "", 5), table_of("Flux ({second})", "", 5)]
+  expect survey_of_years(texts).layouts.size == 1
+  expect sides_in(texts) == ["labeled {first}, values near 5", "labeled {second}, values near 5"]
 }
