@@ -189,15 +189,6 @@ test "a spelling with no brackets is on the same side as the one with them" {
   expect found.warnings[0].sides.map(side => side.files) == [[0, 1], [2, 3]]
 }
 
-test "the format of a date is no reason for a warning, with a slash or without" {
-  found = survey_of_years([
-    "Date (dd/mm/yyyy),Yield\n17/08/2005,5\n18/08/2005,5\n",
-    "Date (yyyy-mm-dd),Yield\n2006-08-17,5\n2006-08-18,5\n",
-  ])
-
-  expect found.renames.size == 1 and found.warnings.is_empty()
-}
-
 // Texts with the same `meaning` are one unit. `is_stated` says that it needs no other file to
 // count.
 table Ending      | text: Str         | meaning: Int? | is_stated: Bool {

@@ -1,9 +1,7 @@
 // Whole surveys of files that state their units.
 import ./export
-import ./fixtures { count_units, sides_in, survey_at, survey_of, survey_of_years, table_of }
-import ./headings
+import ./fixtures { count_units, sides_in, survey_at, survey_of, table_of }
 import ./report
-import ./units
 
 test "a unit that can't be converted still brings a warning" {
   found = survey_of([
@@ -230,8 +228,6 @@ test "a heading's unit doesn't hide that rows of units differ" {
   expect found.combinations.first_where(set => set.layouts == [0])?.warnings == [0]
 }
 
-expect sides_in([table_of("Rep", "no.", 1), table_of("Rep", "#", 1)]) == []
-
 test "a heading that changes an unfamiliar unit is a rename, with a warning" {
   found = survey_of([
     ("Ames/2005.csv", "Plot,Yield,Test weight (lb/bu)\n1,4.9,59.5\n2,5.1,60.1\n3,5.3,60.8\n"),
@@ -272,178 +268,4 @@ test "a heading that changes an unfamiliar unit is a rename, with a warning" {
         but first settle the units of Test weight (lb/bu) / Test weight (kg/hL) (W1)
 
     """
-}
-
-test "all of the text in a heading's brackets is its unit" {
-  found = survey_of([
-    ("Ames/2005.csv", "Plot,Yield,N rate (kg N/ha)\n1,4.9,112\n2,5.1,151\n3,5.3,168\n"),
-    ("Ames/2008.csv", "Plot,Yield,N rate (lb N/ac)\n1,4.9,101\n2,5.1,135\n3,5.3,152\n"),
-  ])
-
-  expect report.render(found, false) == """
-    2 files: 2 in 2 layouts, 0 unassigned
-
-    Family tree
-    ===========
-    L1 (2005)  Plot | Yield | N rate (kg N/ha)
-    └─ L2 (2008)  renamed N rate (kg N/ha) → N rate (lb N/ac)
-
-    Layouts
-    =======
-    L1  Plot | Yield | N rate (kg N/ha)
-        Ames: 1 file, 2005
-    L2  Plot | Yield | N rate (lb N/ac)
-        Ames: 1 file, 2008
-
-    Apparent renames
-    ================
-    N rate (kg N/ha) → N rate (lb N/ac) (likely, L1 to L2)
-        the same name but for its unit or spacing, the same place in the header, one ends before the other begins
-
-    Unit warnings
-    =============
-    W1  N rate (kg N/ha) / N rate (lb N/ac) seems to have changed units
-        labeled kg N/ha, values near 151
-            Ames: 1 file, 2005
-        labeled lb N/ac, values near 135
-            Ames: 1 file, 2008
-
-    Combining
-    =========
-    L1 + L2 (2 files): can be stacked on all columns
-        but first settle the units of N rate (kg N/ha) / N rate (lb N/ac) (W1)
-
-    """
-}
-
-test "spellings of one heading are one column, with one unit" {
-  spellings = ["n_rate_kg_n_ha", "N rate (kg N/ha)", "N rate kg (N/ha)", "N RATE [KG N/HA]"]
-  texts = spellings.map(heading => table_of(heading, "", 150))
-  expect sides_in(texts) == []
-  expect sides_in(texts + [table_of("N rate (lb N/ac)", "", 135)])
-    == ["labeled kg N/ha, values near 150", "labeled lb N/ac, values near 135"]
-}
-
-test "the format of a date is no reason for a warning" {
-  found = survey_of([
-    ("2005.csv", "Date (dd/mm/yyyy),Yield\n17/08/2005,5\n18/08/2005,5\n"),
-    ("2006.csv", "Date (mm/dd/yyyy),Yield\n08/17/2006,5\n08/18/2006,5\n"),
-  ])
-
-  expect found.warnings.is_empty()
-}
-
-test "a bookkeeping word doesn't hide a measurement" {
-  (name, a, b) = each(
-    ("Treatment", "kg N/ha", "lb N/ac"),
-    ("Treatment", "kg N/ha/year", "lb N/ac/year"),
-    ("Rain", "mm/year", "in/year"),
-  )
-
-  expect sides_in([table_of("{name} ({a})", "", 90), table_of("{name} ({b})", "", 80)])
-    == ["labeled {a}, values near 90", "labeled {b}, values near 80"]
-}
-
-test "an amount isn't bookkeeping, whatever its heading ends in" {
-  heading = each("Rain per year", "Rain to date", "Treatment", "")
-  expect sides_in([
-    "Plot,{heading},Height\n,mm,cm\n1,800,80\n2,800,82\n",
-    "Plot,{heading},Height\n,in,cm\n1,790,80\n2,790,82\n",
-  ]) == ["labeled mm, values near 800", "labeled inches, values near 790"]
-}
-
-test "nor does it need a row of units to show that it's an amount" {
-  heading = each("Rain per year", "Rain mm/year", "Yield previous year", "Tillers to date")
-  expect sides_in([table_of(heading, "", 5000), table_of(heading, "", 5)]).size == 2
-}
-
-table HeadingWord | text: Str {
-  rain            | "Rain"
-  mystery         | "Mystery"
-  treatment       | "Treatment"
-  plot            | "Plot"
-  per             | "per"
-  year            | "year"
-  date            | "date"
-  code            | "code"
-}
-
-type HeadingWords = List<HeadingWord> where it.size <= 3
-
-// Each of these is a unit that the survey knows, or has a slash.
-table Amount | text: Str {
-  mm         | "mm"
-  inches     | "in"
-  kilograms  | "kg/ha"
-  nitrogen   | "lb N/ac"
-}
-
-test "numbers in two units bring a warning, whatever their heading is" (
-  words: HeadingWords,
-  first: Amount,
-  second: Amount,
-) {
-  heading = words.map(word => word.text).join(" ")
-  texts = [first, second].map(unit => "Bag,{heading},Height\n,{unit.text},cm\n1,90,80\n2,90,82\n")
-  found = survey_of_years(texts)
-  expect found.combinations.map(set => set.warnings.is_empty()) == [first == second]
-}
-
-test "dates, and numbers that only tell rows apart, bring no warning" {
-  (heading, first, second, cell) = each(
-    ("Sowing date", "dd/mm/yyyy", "yyyy-mm-dd", "2004-03-17"),
-    ("Height date", "dd/mm/yyyy", "yyyy-mm-dd", "2004-03-17"),
-    ("Sowing date", "dd/mm/yyyy", "mm/dd/yyyy", ""),
-    ("Date (day/month/year)", "no.", "#", "170304"),
-    ("Harvest year", "yyyy", "year", "2004"),
-    ("Moisture sample id", "no.", "#", "17"),
-  )
-
-  texts =
-    [first, second].map(unit => "Plot,{heading},Height\n,{unit},cm\n1,{cell},80\n2,{cell},82\n")
-  expect survey_of_years(texts).warnings.is_empty()
-}
-
-test "°F and °C are units, whatever they follow" {
-  (a, b) = each(("Dew point (°F)", "Dew point (°C)"), ("DewPt °F (S/N: 1)", "DewPt °C (S/N: 1)"))
-  expect sides_in([table_of(a, "", 20), table_of(b, "", 19)])
-    == ["labeled °F, values near 20", "labeled °C, values near 19"]
-}
-
-test "a repeated heading states its unit each time" {
-  found = survey_of_years([
-    "Plot,Yield kg/ha,Oil,Yield kg/ha\n1,5000,40,3000\n2,5100,41,3100\n",
-    "Plot,Yield lb/ac,Oil,Yield lb/ac\n1,4800,40,2900\n2,4900,41,3000\n",
-  ])
-
-  expect found.warnings.map(warning => warning.keys)
-    == [["yield kg ha", "yield lb ac"], ["yield kg ha (2)", "yield lb ac (2)"]]
-}
-
-table Ending | before: Str | after: Str {
-  bare       | " "         | ""
-  round      | " ("        | ")"
-  square     | " ["        | "]"
-  serial     | " "         | " (S/N: 7)"
-}
-
-type Repeats = Int where 1 <= it <= 3
-
-test "each heading that ends in a known unit states it, and so do its other spellings" (
-  unit: units.Unit,
-  ending: Ending,
-  repeats: Repeats,
-) {
-  // K alone is potassium.
-  symbol = if unit == :kelvin { "kelvin" } else { unit.symbol }
-  heading = "{each("Yield", "Temp", "Dew point")}{ending.before}{symbol}{ending.after}"
-  texts = [heading, headings.key_of(heading)].map(spelling => {
-    "Plot{",{spelling}".repeat(repeats)}\n1{",4.5".repeat(repeats)}\n"
-  })
-
-  for file in survey_of_years(texts).files {
-    table = file.table() else panic("no table")
-    expect table.columns[1..].map(column => column.unit()?.unit())
-      == List.filled(repeats, some(unit))
-  }
 }

@@ -128,3 +128,94 @@ test "dates are bookkeeping even if they're at, on or by a date, and so is the g
     "Plot,Sown on date,NO\n,DMY,ppb\n1,01.03.2005,5\n2,02.03.2005,6\n",
   ]).is_empty()
 }
+
+test "the format of a date is no reason for a warning" {
+  found = survey_of([
+    ("2005.csv", "Date (dd/mm/yyyy),Yield\n17/08/2005,5\n18/08/2005,5\n"),
+    ("2006.csv", "Date (mm/dd/yyyy),Yield\n08/17/2006,5\n08/18/2006,5\n"),
+  ])
+
+  expect found.warnings.is_empty()
+}
+
+test "the format of a date is no reason for a warning, with a slash or without" {
+  found = survey_of_years([
+    "Date (dd/mm/yyyy),Yield\n17/08/2005,5\n18/08/2005,5\n",
+    "Date (yyyy-mm-dd),Yield\n2006-08-17,5\n2006-08-18,5\n",
+  ])
+
+  expect found.renames.size == 1 and found.warnings.is_empty()
+}
+
+expect sides_in([table_of("Rep", "no.", 1), table_of("Rep", "#", 1)]) == []
+
+test "a bookkeeping word doesn't hide a measurement" {
+  (name, a, b) = each(
+    ("Treatment", "kg N/ha", "lb N/ac"),
+    ("Treatment", "kg N/ha/year", "lb N/ac/year"),
+    ("Rain", "mm/year", "in/year"),
+  )
+
+  expect sides_in([table_of("{name} ({a})", "", 90), table_of("{name} ({b})", "", 80)])
+    == ["labeled {a}, values near 90", "labeled {b}, values near 80"]
+}
+
+test "an amount isn't bookkeeping, whatever its heading ends in" {
+  heading = each("Rain per year", "Rain to date", "Treatment", "")
+  expect sides_in([
+    "Plot,{heading},Height\n,mm,cm\n1,800,80\n2,800,82\n",
+    "Plot,{heading},Height\n,in,cm\n1,790,80\n2,790,82\n",
+  ]) == ["labeled mm, values near 800", "labeled inches, values near 790"]
+}
+
+test "a heading such as Rain per year shows an amount with no row of units" {
+  heading = each("Rain per year", "Rain mm/year", "Yield previous year", "Tillers to date")
+  expect sides_in([table_of(heading, "", 5000), table_of(heading, "", 5)]).size == 2
+}
+
+table HeadingWord | text: Str {
+  rain            | "Rain"
+  mystery         | "Mystery"
+  treatment       | "Treatment"
+  plot            | "Plot"
+  per             | "per"
+  year            | "year"
+  date            | "date"
+  code            | "code"
+}
+
+type HeadingWords = List<HeadingWord> where it.size <= 3
+
+// Each of these is a unit that the survey knows, or has a slash.
+table Amount | text: Str {
+  mm         | "mm"
+  inches     | "in"
+  kilograms  | "kg/ha"
+  nitrogen   | "lb N/ac"
+}
+
+test "numbers in two units bring a warning, whatever their heading is" (
+  words: HeadingWords,
+  first: Amount,
+  second: Amount,
+) {
+  heading = words.map(word => word.text).join(" ")
+  texts = [first, second].map(unit => "Bag,{heading},Height\n,{unit.text},cm\n1,90,80\n2,90,82\n")
+  found = survey_of_years(texts)
+  expect found.combinations.map(set => set.warnings.is_empty()) == [first == second]
+}
+
+test "dates, and numbers that only tell rows apart, bring no warning" {
+  (heading, first, second, cell) = each(
+    ("Sowing date", "dd/mm/yyyy", "yyyy-mm-dd", "2004-03-17"),
+    ("Height date", "dd/mm/yyyy", "yyyy-mm-dd", "2004-03-17"),
+    ("Sowing date", "dd/mm/yyyy", "mm/dd/yyyy", ""),
+    ("Date (day/month/year)", "no.", "#", "170304"),
+    ("Harvest year", "yyyy", "year", "2004"),
+    ("Moisture sample id", "no.", "#", "17"),
+  )
+
+  texts =
+    [first, second].map(unit => "Plot,{heading},Height\n,{unit},cm\n1,{cell},80\n2,{cell},82\n")
+  expect survey_of_years(texts).warnings.is_empty()
+}

@@ -1,7 +1,7 @@
 // Whole surveys of loggers' exports, whose headings end in serial numbers.
 import random
-import ./fixtures { count_units, sides_in, survey_at, survey_of, survey_of_years, table_of }
-import ./report
+import ../fixtures { count_units, sides_in, survey_at, survey_of, survey_of_years, table_of }
+import ../report
 
 test "a serial number doesn't hide a change of units" {
   found = survey_of([
@@ -181,15 +181,6 @@ test "two sensors in one table are two columns" {
     L1 + L2 + L3 (3 files): can be stacked on #, RH, %
 
     """
-}
-
-test "a spelling without the brackets or the colon has the same serial number, and the same unit" {
-  spellings = ["temp_f_lgr_s_n_7", "Temp °F (LGR S/N 7)", "Temp °F (LGR S/N: 7)"]
-  texts = spellings.map(heading => table_of(heading, "", 20))
-  expect sides_in(texts) == []
-  found = survey_of_years(texts + [table_of("Temp °C", "", 20)])
-  expect found.warnings[0].sides.map(side => (side.unit?.shown, side.files))
-    == [("°F", [0, 1, 2]), ("°C", [3])]
 }
 
 test "a serial number neither makes a column bookkeeping nor stops it from being so" {
