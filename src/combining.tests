@@ -67,7 +67,7 @@ test "one station's change of units stands between it and the other stations" {
   expect not divides(found.warnings[0], Set.of(found.layouts[0].files))
 }
 
-test "a change elsewhere doesn't hide one station's" {
+test "a change of units elsewhere doesn't hide one at a single station" {
   found = survey_of([
     ("Ames/2000.csv", plots("height", 90.0)),
     ("Ames/2001.csv", plots("height", 92.0)),
@@ -180,4 +180,15 @@ test "the printed advice says to settle just the stacked columns whose units dif
 
   expect to_settle_in_report(report.render(found, false)) == mixed
   expect to_settle_in_json(export.render(found)) == mixed
+}
+
+test "units needn't be settled for a column that isn't stacked" {
+  found = survey_of([
+    ("2000.csv", "Plot,Height,temperature\n,cm,'\n1,80,NA\n"),
+    ("2001.csv", "Plot,Height,temperature (Mg/ha)\n,cm,\n1,80,NA\n"),
+    ("2002.csv", "Plot,Height,temperature\n,cm,knots\n1,80,NA\n"),
+  ])
+
+  expect found.combinations.map(set => (set.columns, set.warnings))
+    == [(["plot", "height", "temperature"], [0]), (["plot", "height"], [])]
 }

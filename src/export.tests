@@ -53,3 +53,25 @@ test "the delimiter is spaces for a table that's read by its gaps, and for one r
 
   expect render(found) == "{document.join("")}\n"
 }
+
+test "JSON gives unfamiliar units" {
+  found = survey_of([
+    ("Ames/2005.csv", "Day,Rain,Radiation\n,mm,(MJ/m2)\n1,4.5,17.5\n2,5.5,18.5\n3,6.5,19.5\n"),
+    ("Ames/2008.csv", "Day,Rain,Radiation\n,mm,(kWh/m2)\n1,4.5,4.9\n2,5.5,5.1\n3,6.5,5.4\n"),
+  ])
+
+  expect render(found)
+    == `{"files":[{"path":"Ames/2005.csv","layout":"L1","delimiter":"comma","header_line":1,`
+      + `"stations":["Ames"],"period":{"first":"2005-01-01","last":"2005-12-31"}},`
+      + `{"path":"Ames/2008.csv","layout":"L1","delimiter":"comma","header_line":1,`
+      + `"stations":["Ames"],"period":{"first":"2008-01-01","last":"2008-12-31"}}],`
+      + `"layouts":[{"label":"L1","columns":[{"key":"day","heading":"Day","kind":"number"},`
+      + `{"key":"rain","heading":"Rain","kind":"number","unit":"mm"},`
+      + `{"key":"radiation","heading":"Radiation","kind":"number"}],`
+      + `"usage":[{"station":"Ames","files":2,"period":{"first":"2005-01-01","last":"2008-12-31"}}]}],`
+      + `"renames":[],"warnings":[{"label":"W1","columns":["radiation"],`
+      + `"scales":[{"unit":"MJ/m2","typical":18.5,"files":["Ames/2005.csv"]},`
+      + `{"unit":"kWh/m2","typical":5.1,"files":["Ames/2008.csv"]}]}],`
+      + `"combinations":[{"layouts":["L1"],"columns":["day","rain","radiation"],"whole":true,"warnings":["W1"]}]}`
+      + "\n"
+}

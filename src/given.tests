@@ -188,43 +188,6 @@ test "maize and soybean that are given one unit no longer seem to differ" {
     """
 }
 
-// Returns the files on each side of each warning. The first heights are given a unit.
-fn sides_for(given: [F64], others: [F64]) -> List<List<Int>> {
-  survey_of_heights(given, others).warnings
-    .flat_map(warning => warning.sides.map(side => side.files))
-}
-
-fn survey_of_heights(given: [F64], others: [F64]) -> Survey {
-  survey_of_years(
-    (given + others).map(middle => plots("height", middle)),
-    List.filled_by(given.size, at => "unit|height|cm|*{2000 + at}*\n").join(""),
-  )
-}
-
-test "other tables are still compared with each of those that were given a unit" {
-  expect sides_for([230.0, 90.0], [228.0, 232.0, 235.0]).is_empty()
-  expect sides_for([230.0, 90.0, 230.0], [each(2.3, 36.0, 91.0)]) == [[0, 1, 2], [3]]
-  expect sides_for([230.0, 90.0, 90.0], [each(2.3, 36.0)]) == [[0, 1, 2], [3]]
-  expect sides_for([230.0, 90.0], [228.0, 232.0, 235.0, 36.0]) == [[0, 1, 2, 3, 4], [5]]
-
-  // With cm in their rows of units, these would get no warning either.
-  expect sides_for([230.0, 90.0, 90.0], [91.0]).is_empty()
-}
-
-test "other tables are still compared with each other" {
-  expect sides_for([230.0, 90.0], [40.0, 40.0, 400.0]) == [[0, 1, 4], [2, 3]]
-  expect sides_for([230.0, 230.0, 90.0], [45.0, 400.0]) == [[0, 1, 2, 3], [4]]
-}
-
-test "a warning shows the values of the given tables that it's about" {
-  expect report.render(survey_of_heights([900.0, 90.0, 90.0], [90.0]), false).contains("""
-    W1  height seems to have changed units
-        labeled cm, values near 900
-            Ames: 3 files, 2000 to 2002
-        values near 90, 10 times smaller
-    """)
-}
-
 test "a given word doesn't hide that the headings above it state different units" {
   found = survey_of_years(
     [table_of("Yield (kg/ha)", "dry", 5), table_of("Yield (t/ha)", "dry", 5)],

@@ -425,7 +425,7 @@ test "--files lists the files on each side of a warning about one station" with 
   })
 }
 
-test "a table with no decision is compared with each of those that were given a unit"
+test "a table with no decision may get a warning though it agrees with one that was given a unit"
     with scenarios {
   files: List<(Str, [u8])> = [
     ("in/Ames/maize2004.csv", "Plot,Height\n1,226\n2,232\n3,229\n"),

@@ -258,3 +258,29 @@ test "an asterisk multiplies in a heading's brackets too, though the headings ar
   expect survey_of_years(texts).layouts.size == 1
   expect sides_in(texts) == ["labeled {first}, values near 5", "labeled {second}, values near 5"]
 }
+
+test "spellings of an unfamiliar unit agree, and a missing value states nothing" {
+  found = survey_of([
+    ("Ames/2005.csv", "Day,Rain,Radiation\n,mm,MJ/m2\n1,4.5,17.5\n2,5.5,18.5\n3,6.5,19.5\n"),
+    ("Ames/2006.csv", "Day,Rain,Radiation\n,mm,-\n1,4.5,17.5\n2,5.5,18.5\n3,6.5,19.5\n"),
+    ("Ames/2008.csv", "Day,Rain,Radiation\n,(mm),[mj/m²]\n1,4.5,17.5\n2,5.5,18.5\n3,6.5,19.5\n"),
+  ])
+
+  expect report.render(found, false) == """
+    3 files: 3 in 1 layout, 0 unassigned
+
+    Family tree
+    ===========
+    L1 (2005 to 2008)  Day | Rain | Radiation
+
+    Layouts
+    =======
+    L1  Day | Rain | Radiation
+        Ames: 3 files, 2005 to 2008
+
+    Combining
+    =========
+    L1 (3 files): can be stacked on all columns
+
+    """
+}

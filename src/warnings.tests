@@ -1,5 +1,5 @@
 import random
-import ./fixtures { plots, survey_at, survey_of, survey_of_years }
+import ./fixtures { count_units, plots, survey_at, survey_of, survey_of_years }
 import ./report
 
 // Surveys one station's tables, a year apart, and returns the files of each side that's warned of.
@@ -80,10 +80,138 @@ test "a change at one station shows though others fill the gap" {
     """)
 }
 
-test "one word beneath headings in two units is shown with each of them" {
+test "a unit that can't be converted still brings a warning" {
   found = survey_of([
-    ("Ames/2005.csv", "Plot,Height,Yield (kg/ha)\n,cm,dry\n1,80,4500\n2,82,4600\n"),
-    ("Ames/2006.csv", "Plot,Height,Yield (lb/ac)\n,cm,dry\n1,80,4400\n2,82,4500\n"),
+    ("Ames/2005.csv", "Plot,Yield,Height\n,t/ha,cm\n1,4.9,80\n2,5.1,82\n3,5.3,84\n"),
+    ("Ames/2008.csv", "Plot,Yield,Height\n,ton/ac,cm\n1,2.2,80\n2,2.3,82\n3,2.4,84\n"),
+  ])
+
+  expect report.render(found, false) == """
+    2 files: 2 in 1 layout, 0 unassigned
+
+    Family tree
+    ===========
+    L1 (2005 to 2008)  Plot | Yield | Height
+
+    Layouts
+    =======
+    L1  Plot | Yield | Height
+        Ames: 2 files, 2005 to 2008
+
+    Unit warnings
+    =============
+    W1  Yield seems to have changed units
+        labeled t/ha, values near 5.1
+            Ames: 1 file, 2005
+        labeled ton/ac, values near 2.3
+            Ames: 1 file, 2008
+
+    Combining
+    =========
+    L1 (2 files): can be stacked on all columns
+        but first settle the units of Yield (W1)
+
+    """
+}
+
+// Spellings with the same `meaning` are one unit.
+table Spelling | text: Str     | meaning: Int? {
+  blank        | ""            | none
+  missing      | "NA"          | none
+  dash         | "[-]"         | none
+  tonnes       | "t/ha"        | 1
+  megagrams    | "Mg/ha"       | 1
+  kilograms    | "kg/ha"       | 2
+  tons         | "ton/ac"      | 3
+  joules       | "MJ/m2"       | 4
+  small_joules | "[mj/m²]"     | 4
+  nitrogen     | "kg N/ha"     | 5
+  knots        | "knots"       | 6
+  degrees      | "°"           | 7
+  yearly       | "t/ha/year"   | 9
+  flux         | "µmol/(m2 s)" | 10
+  feet         | "'"           | 8
+}
+
+type Written = listed(Spelling) | made_up(u8)
+
+fn Written.text(self) -> Text {
+  match self {
+    :listed(spelling) => spelling.text
+    :made_up(number) => "u{number}/ha"
+  }
+}
+
+fn Written.meaning(self) -> Int? {
+  match self {
+    :listed(spelling) => spelling.meaning
+    :made_up(number) => 100 + Int(number)
+  }
+}
+
+// Temperatures are compared by whole years, and the others by files.
+type Measurement = yield | temperature | mystery
+
+// `run_on` is a heading such as yield_kg_N_ha.
+type Place = row | round | square | run_on
+
+data Drawn { unit: Written, place: Place, is_at_ames: Bool, has_notes: Bool, has_values: Bool }
+
+// A unit goes in the row if a heading couldn't state it. One that's run on needs another file to
+// show where it begins.
+fn Drawn.place_among(self, others: [Drawn]) -> Place {
+  has_twin = others.any(other => other.unit == @unit and other.place is :round | :square)
+  fits_heading = @unit.text().has('/') and not @unit.text().starts_with("[")
+  if fits_heading and (@place != :run_on or has_twin) { @place } else { :row }
+}
+
+// Every file has the same values, so only its unit sets it apart.
+fn Drawn.text(self, measurement: Measurement, others: [Drawn]) -> Text {
+  unit = @unit.text()
+  (ending, below) = match @place_among(others) {
+    :row => ("", unit[..])
+    :round => (" ({unit})", "")
+    :square => (" [{unit}]", "")
+    :run_on => ("_{unit.replace("/", "_").replace(" ", "_")}", "")
+  }
+
+  header = "Plot,Height,{measurement.name}{ending}{if @has_notes { ",Notes" } else { "" }}"
+  rows = if @has_values { "1,80,4.9\n2,82,5.1\n" } else { "1,80,NA\n2,82,NA\n" }
+  "{header}\n,cm,{below}\n{rows}"
+}
+
+test "files are stacked with a warning exactly when they state different units" (
+  measurement: Measurement,
+  drawn: List<Drawn>,
+) {
+  texts = drawn.map(file => file.text(measurement, drawn))
+  paths = List.filled_by(drawn.size, at => {
+    "{if drawn[at].is_at_ames { "Ames" } else { "Boone" }}/{2000 + at}.csv"
+  })
+
+  found = survey_at(paths, texts)
+  meanings = found.files.map(file => {
+    drawn[paths.find(file.path) else panic("unknown")].unit.meaning()
+  })
+
+  expect found.layouts.sum(layout => layout.files.size) == drawn.size
+  expect found.warnings.is_empty() == (count_units(meanings) <= 1)
+  for warning in found.warnings {
+    expect warning.sides.all(side => count_units(side.files.map(at => meanings[at])) <= 1)
+  }
+
+  for set in found.combinations {
+    files = set.layouts.flat_map(at => found.layouts[at].files)
+    is_stacked = set.columns.any(key => key.starts_with(measurement.name))
+    are_mixed = count_units(files.map(at => meanings[at])) > 1
+    expect not set.warnings.is_empty() or not (is_stacked and are_mixed)
+  }
+}
+
+test "a heading that changes an unfamiliar unit is a rename, with a warning" {
+  found = survey_of([
+    ("Ames/2005.csv", "Plot,Yield,Test weight (lb/bu)\n1,4.9,59.5\n2,5.1,60.1\n3,5.3,60.8\n"),
+    ("Ames/2008.csv", "Plot,Yield,Test weight (kg/hL)\n1,4.9,76.6\n2,5.1,77.3\n3,5.3,78.2\n"),
   ])
 
   expect report.render(found, false) == """
@@ -91,33 +219,33 @@ test "one word beneath headings in two units is shown with each of them" {
 
     Family tree
     ===========
-    L1 (2005)  Plot | Height | Yield (kg/ha)
-    └─ L2 (2006)  renamed Yield (kg/ha) → Yield (lb/ac)
+    L1 (2005)  Plot | Yield | Test weight (lb/bu)
+    └─ L2 (2008)  renamed Test weight (lb/bu) → Test weight (kg/hL)
 
     Layouts
     =======
-    L1  Plot | Height | Yield (kg/ha)
+    L1  Plot | Yield | Test weight (lb/bu)
         Ames: 1 file, 2005
-    L2  Plot | Height | Yield (lb/ac)
-        Ames: 1 file, 2006
+    L2  Plot | Yield | Test weight (kg/hL)
+        Ames: 1 file, 2008
 
     Apparent renames
     ================
-    Yield (kg/ha) → Yield (lb/ac) (likely, L1 to L2)
-        the same name but for its unit or spacing, similar values, the same place in the header, one ends before the other begins
+    Test weight (lb/bu) → Test weight (kg/hL) (likely, L1 to L2)
+        the same name but for its unit or spacing, the same place in the header, one ends before the other begins
 
     Unit warnings
     =============
-    W1  Yield (kg/ha) / Yield (lb/ac) seems to have changed units
-        labeled kg/ha dry, values near 4600
+    W1  Test weight (lb/bu) / Test weight (kg/hL) seems to have changed units
+        labeled lb/bu, values near 60.1
             Ames: 1 file, 2005
-        labeled lb/ac dry, values near 4500
-            Ames: 1 file, 2006
+        labeled kg/hL, values near 77.3
+            Ames: 1 file, 2008
 
     Combining
     =========
     L1 + L2 (2 files): can be stacked on all columns
-        but first settle the units of Yield (kg/ha) / Yield (lb/ac) (W1)
+        but first settle the units of Test weight (lb/bu) / Test weight (kg/hL) (W1)
 
     """
 }

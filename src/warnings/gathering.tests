@@ -1,7 +1,6 @@
-// Whole surveys of headings that end in a word in brackets, which may or may not be a unit.
-import ./export
-import ./fixtures { count_units, sides_in, survey_of, survey_of_years, table_of }
-import ./report
+import ../export
+import ../fixtures { count_units, sides_in, survey_of, survey_of_years, table_of }
+import ../report
 
 test "a word in brackets is a unit if the column states one in another file" {
   found = survey_of([
@@ -252,4 +251,67 @@ test "brackets bring a warning just where they differ in a column that states a 
       expect not set.warnings.is_empty()
     }
   }
+}
+
+test "a row of units outranks a heading, but doesn't hide that headings differ" {
+  expect sides_in([table_of("Yield (t/ha)", "ton/ac", 5), table_of("Yield (t/ha)", "", 5)])
+    == ["labeled ton/ac, values near 5", "labeled t/ha, values near 5"]
+  expect sides_in([table_of("Yield (t/ha)", "ton/ac", 5), table_of("Yield", "ton/ac", 5)]) == []
+  expect sides_in([table_of("Yield (kg/ha)", "dry", 5), table_of("Yield (lb/ac)", "dry", 5)])
+    == ["labeled kg/ha dry, values near 5", "labeled lb/ac dry, values near 5"]
+}
+
+// The third file brings in the headings' units, and `cm "` was once read as plain cm.
+test "a heading's unit doesn't hide that rows of units differ" {
+  (heading, first, second) = each(("cm", "\"", ""), ("cm", "°", "'"), ("kg/ha", "dry", "kg/ha dry"))
+  found = survey_of([
+    ("2000.csv", table_of("Gain ({heading})", first, 5)),
+    ("2001.csv", table_of("Gain ({heading})", second, 5)),
+    ("2002.csv", "Plot,Gain (mm),Notes\n,{first},\n1,5,\n2,5,\n"),
+    ("2003.csv", "Plot,Gain (mm),Notes\n,{second},\n1,5,\n2,5,\n"),
+  ])
+
+  expect found.combinations.first_where(set => set.layouts == [0])?.warnings == [0]
+}
+
+test "one word beneath headings in two units is shown with each of them" {
+  found = survey_of([
+    ("Ames/2005.csv", "Plot,Height,Yield (kg/ha)\n,cm,dry\n1,80,4500\n2,82,4600\n"),
+    ("Ames/2006.csv", "Plot,Height,Yield (lb/ac)\n,cm,dry\n1,80,4400\n2,82,4500\n"),
+  ])
+
+  expect report.render(found, false) == """
+    2 files: 2 in 2 layouts, 0 unassigned
+
+    Family tree
+    ===========
+    L1 (2005)  Plot | Height | Yield (kg/ha)
+    └─ L2 (2006)  renamed Yield (kg/ha) → Yield (lb/ac)
+
+    Layouts
+    =======
+    L1  Plot | Height | Yield (kg/ha)
+        Ames: 1 file, 2005
+    L2  Plot | Height | Yield (lb/ac)
+        Ames: 1 file, 2006
+
+    Apparent renames
+    ================
+    Yield (kg/ha) → Yield (lb/ac) (likely, L1 to L2)
+        the same name but for its unit or spacing, similar values, the same place in the header, one ends before the other begins
+
+    Unit warnings
+    =============
+    W1  Yield (kg/ha) / Yield (lb/ac) seems to have changed units
+        labeled kg/ha dry, values near 4600
+            Ames: 1 file, 2005
+        labeled lb/ac dry, values near 4500
+            Ames: 1 file, 2006
+
+    Combining
+    =========
+    L1 + L2 (2 files): can be stacked on all columns
+        but first settle the units of Yield (kg/ha) / Yield (lb/ac) (W1)
+
+    """
 }
