@@ -19,7 +19,7 @@ pub table Preamble | text: Str {
   padded           | "Station,Ames,,\nYear,2004,,\n,,,\n"
   comments         | "# Wheat, barley, oats\n# checked; twice\n"
   stray_quote      | "\"Quoted title\n"
-  dictionary       | "column,meaning,source\nplot,its number,map\ndry,weighed,side\n\n"
+  dictionary       | "column,meaning,source\nplot,its number,map\ndry,weighed,scale\n\n"
 }
 
 // A column, with its cell in odd rows and in even ones.
