@@ -22,19 +22,18 @@
 - Cells are separated by tabs, semicolons, bars, commas or spaces.
 - If a table with spaces can be read both word by word and by its wide gaps, the gaps count if they line up more values beneath the same header, or at least as many beneath a nearer one.
 - A header with spaces has no comma, semicolon, bar, tab, colon or equals sign. Between wide gaps, a heading may have a comma before a space, and any but a tab in its brackets.
-- An equals sign in a heading's round or square brackets never counts against a header, whatever its delimiter.
-- A table has two columns or more, and a header of one line, which may begin with `#` and have a row of units beneath it. A doubtful header is guessed at, and the report doesn't say so.
+- A table has two columns or more, and a header of one line, which may begin with `#` and have a row of units beneath it.
 - A line that could be either a header or a row of units is taken for the units of the line above if half of its words look like units. One such word, a `no.` or a blank is enough if it has fewer familiar headings, such as Plot or Yield, than the line just above.
 - A line that begins with `#` can be a row of units only if it has as many cells as the header. Beneath a header with no `#`, half of its words have to look like units.
 - A line of words that reaches beneath a header's blank headings is a new header if it's above values there, begins as the header does or has as many familiar headings. Otherwise it's a row with a remark if the header is mostly familiar or the line stands among its table's values.
 - Headings can't be numbers, apart from three or more consecutive years.
 - A line isn't taken for a header if one of its words recurs just beneath it, as `Irrigated` may in a column headed Irrigated.
 - If a file's top has several tables, the largest decides its layout. A table that's no wider than the one above, with numbers in the same columns, is taken for more of it unless it follows a gap or a title, or has the same first heading.
-- Every header rules out renames, even in an unassigned file, and so does any other line with a word above a value. A line with only spaces between its words, such as a sentence, does so only above a line that's mostly values. A header with wide gaps does so above words too, if most of the lines beneath it line up. A table with no numbers may rule out no rename, if it has only spaces between its cells or follows another table with no gap.
+- Every header rules out renames, even in an unassigned file, and so does any other line with a word above a value. A line with only spaces between its words, such as a sentence, does so only above a line that's mostly values. A header with wide gaps does so above words too, if most of the lines beneath it line up.
 - A header that begins with `#` rules out renames both with and without it in its first heading, as `# heads` and as `heads`.
 - A header with no rows is a table if it ends the file and has no space after its commas.
 - The delimiter and the row of units aren't part of a layout, but a unit in a heading is.
-- A repeated heading is numbered, as in `flag (2)`, and a blank one is `(unnamed)`.
+- A blank heading that doesn't end its header is `(unnamed)`.
 - In JSON, a byte of a file's name that isn't UTF-8 is written as U+10FE00 plus that byte.
 
 ### Stations, dates and values
@@ -46,15 +45,14 @@
 - A file whose station column names several stations counts for each, with the file's whole period.
 - If a column doesn't show whether the day or the month is first, its period covers both readings. Two-digit years are 1969 to 2068, and years outside 1901 to 2099 are ignored.
 - Each column has one decimal mark. If its cells fit either, it's a comma in a file with semicolons, and otherwise a point.
-- A point could mark thousands if one to three digits come first, with no leading zero, and three follow each point. Any other number with a decimal point counts against that, even a code such as `1.1` or the missing value `-99.9`.
+- A point could mark thousands if one to three digits come first, with no leading zero, and three follow each point. Any other number with a decimal point counts against that, even a code such as `1.1` or the missing value `-99.9`. Where points don't mark thousands, `1.234.567` is sampled as a word.
 - Marks such as `NA`, and the numbers -99, -99.9, -999, -999.9, -6999, -9999 and -99999, are missing values. Zeros are left out when values are compared.
 
 ### Measurements and bookkeeping
-- Bookkeeping says which observation a row is, as a date, a plot or a variety does. Any other column is a measurement.
-- Numbers are always a measurement if their heading has `at`, `on` or `by` after its first word and before its closing `date` or `year`. A unit may follow that.
+- For warnings, renames and relating layouts alike, `at`, `on` or `by` makes numbers a measurement if it comes before a closing `date` or `year`, which a unit may follow.
 - For warnings, and as evidence for a rename, numbers are also a measurement under a known unit or one that divides, in the heading or the row of units, apart from a heading's `(day/month/year)` and the like. So they are under a heading such as `Rain per year`, `Tillers to date` or `Yield previous year`. Dates under `Date (dd/mm/yyyy)` are bookkeeping.
-- For relating layouts, just the words of the heading count otherwise. There `Rain per year` is bookkeeping, since it ends in `year`, and `Date (dd/mm/yyyy)` is a measurement.
-- Bookkeeping gets no warnings, even for words in its brackets, as with `Date (yyyy-mm-dd)` beside `Date (dd/mm/yyyy)`.
+- For relating layouts, a unit or an amount makes no such difference, and a heading goes by its words. There `Rain per year` is bookkeeping, since it ends in `year`, and `Date (dd/mm/yyyy)` is a measurement.
+- Words in brackets bring no warning for bookkeeping, as with `Date (yyyy-mm-dd)` beside `Date (dd/mm/yyyy)`.
 
 ### Families and renames
 - Layouts are numbered by their first date, with undated ones last. A parent is the related earlier layout that needs the fewest changes.
@@ -81,10 +79,9 @@
 - A warning has no "as if in" guess between two sides if either states an unfamiliar unit.
 - For warnings, a heading is followed through its renames, and with or without a unit at its end.
 - A warning needs stated units that differ, or a gap between files' values. The gap has to be sevenfold, or to match a conversion for what the heading seems to measure.
-- So a small change that no label states, such as kg/ha to lb/ac, isn't noticed. Nor is a change in a file with fewer than two nonzero values, or to Fahrenheit in readings below 45.
 - Files that seem to agree are also compared station by station, so a column can have a warning for the archive and others for single stations. A station's needs two files on each side.
 - Temperatures go by a station's warmest file in each year, if that puts two years or more on each side. All that year's files with the same label are then on one side, so a change partway through a year isn't shown.
-- Tables can be combined if their rows can be stacked in one table, on all their columns or on those that they share. Only layouts of one family are offered for that.
+- Tables can be stacked on all their columns, or on those that they share. Only layouts of one family are offered for that.
 
 ### Decisions
 - The decisions file may have a byte-order mark and CR LF line ends. A line is trimmed before it's checked for `#`. One that isn't UTF-8 is refused by its number.
