@@ -281,7 +281,7 @@ These changes of label show only if the values differ greatly, or not at all:
 - **A given word doesn't hide the units in the headings above it.** Tables with `dry` in their row of units, beneath `Yield (kg/ha)` and `Yield (t/ha)`, keep their warning even if both are given `dry`.
 
 ### Time and memory
-- **Wide tables whose headings keep changing are slow.** Twenty tables of genetic markers take about 18 seconds with 500 new headings each, and about four minutes and over 1 GB with 2,000.
+- **Wide tables whose headings keep changing are slow.** Twenty tables of genetic markers take about 18 seconds with 500 new headings each, and over four minutes and 1 GB with 2,000.
 - **Memory grows with the columns of all the files.** Two thousand spectra of 2,000 columns take about 3.4 GB. A long list with many rows that have no number, such as a seed list, takes about 200 KB more than another file.
 
 ## Finding your way in the code
