@@ -61,6 +61,8 @@ fn Notation.parse(self, text: Str, mark: DecimalMark) -> F64? {
   }
 }
 
+// Returns a cell's text as a date or a word is read from it. Points that mark thousands are no part
+// of that, just as they're no part of a number.
 pub fn Notation.without_thousands(self, text: Str) -> Text {
   if @marks_thousands_in(text) { text.replace(".", "") } else { text }
 }
